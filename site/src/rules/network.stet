@@ -1,0 +1,84 @@
+// A water network is places joined by pipes. Both are known by their positions in their lists.
+import json { Json }
+
+pub const map_width = 1200
+pub const map_height = 840
+
+pub type People = Int where 0 <= it <= 10_000_000, "must be from 0 to 10,000,000"
+
+// A stuck valve is stuck open. A reservoir and a tank are both sources of water.
+pub type Kind = junction | valve(is_stuck: Bool) | reservoir | tank | neighborhood(people: People)
+
+pub data Point { x: Int, y: Int } where 0 <= x <= map_width and 0 <= y <= map_height
+pub data Place { name: Text, kind: Kind, at: Point }
+
+// Water can run either way along a pipe.
+pub data Pipe { street: Text, from: Int, to: Int }
+
+pub data Network { title: Text, places: List<Place> = [], pipes: List<Pipe> = [] }
+  where pipes.all(pipe => 0 <= pipe.from < places.size and 0 <= pipe.to < places.size)
+
+pub Kind is Json
+pub Point is Json
+pub Place is Json
+pub Pipe is Json
+pub Network is Json
+
+pub fn Place.is_source(self) -> Bool { @kind is :reservoir | :tank }
+pub fn Place.is_neighborhood(self) -> Bool { @kind is :neighborhood(_) }
+pub fn Place.is_valve(self) -> Bool { @kind is :valve(_) }
+pub fn Place.is_stuck(self) -> Bool { @kind is :valve(true) }
+pub fn Place.can_close(self) -> Bool { @kind is :valve(false) }
+
+pub fn Place.people(self) -> People {
+  if @kind is :neighborhood(people) { people } else { 0 }
+}
+
+pub fn Pipe.touches(self, place: Int) -> Bool { @from == place or @to == place }
+
+pub fn Pipe.joins(self, one: Int, other: Int) -> Bool {
+  (@from == one and @to == other) or (@from == other and @to == one)
+}
+
+pub fn Network.has_place(self, place: Int) -> Bool { 0 <= place < @places.size }
+
+pub fn Network.joins(self, one: Int, other: Int) -> Bool {
+  @pipes.any(pipe => pipe.joins(one, other))
+}
+
+// The positions of the places that pass a test, in order.
+pub fn Network.places_where(self, passes: pure fn(Place) -> Bool) -> List<Int> {
+  claim every place: Int {
+    result.has(place) == (@has_place(place) and passes(@places[place]))
+  }
+
+  var found = List<Int>()
+  for position, place in @places {
+    if passes(place) { found.push(position) }
+  }
+
+  found
+}
+
+// For each place, the places that are one pipe away.
+pub fn Network.neighbors(self) -> List<List<Int>> {
+  claim result.size == @places.size
+  claim every place in 0..@places.size {
+    every other: Int { result[place].has(other) == @joins(place, other) }
+  }
+
+  var neighbors = List.filled(@places.size, List<Int>())
+  for done, pipe in @pipes {
+    invariant neighbors.size == @places.size
+    invariant every place in 0..@places.size {
+      every other: Int {
+        neighbors[place].has(other) == @pipes[..done].any(laid => laid.joins(place, other))
+      }
+    }
+
+    neighbors[pipe.from].push(pipe.to)
+    neighbors[pipe.to].push(pipe.from)
+  }
+
+  neighbors
+}
