@@ -60,6 +60,9 @@ pub fn Network.places_where(self, passes: pure fn(Place) -> Bool) -> List<Int> {
   found
 }
 
+pub fn Network.sources(self) -> List<Int> { @places_where(place => place.is_source()) }
+pub fn Network.working_valves(self) -> List<Int> { @places_where(place => place.can_close()) }
+
 // For each place, the places that are one pipe away.
 pub fn Network.neighbors(self) -> List<List<Int>> {
   claim result.size == @places.size

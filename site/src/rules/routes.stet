@@ -4,7 +4,9 @@ import ./network { Network }
 // An open route goes from place to place along pipes, and none of its places is a shut valve.
 pub spec fn is_open_route(network: Network, shut: [Int], route: [Int]) -> Bool {
   route.size > 0
-    and (every i in 0..route.size { network.has_place(route[i]) and not shut.has(route[i]) })
+    and (every i in 0..route.size {
+      0 <= route[i] < network.places.size and not shut.has(route[i])
+    })
     and (every i in 1..route.size { network.joins(route[i - 1], route[i]) })
 }
 
@@ -42,6 +44,8 @@ pub spec fn is_finished(network: Network, shut: [Int], starts: [Int], reach: Rea
     })
 }
 
+spec fn unreached(reach: Reach) -> Int { reach.routes.count(route => route.is_empty()) }
+
 spec fn lists_all(queue: [Int], reach: Reach) -> Bool {
   every place: Int { queue.has(place) == reach.has(place) }
 }
@@ -62,6 +66,7 @@ pub fn search(network: Network, shut: [Int], starts: [Int]) -> Reach {
     invariant done >= 0 and lists_all(queue, reach)
     invariant is_sound(network, shut, starts, reach) and covers(shut, reach, starts)
     invariant every i in 0..done { i < queue.size and covers(shut, reach, neighbors[queue[i]]) }
+    decreases unreached(reach) + queue.size - done
 
     place = queue[done]
     route = copy reach.routes[place]
@@ -95,6 +100,7 @@ fn visit(
 
   claim is_sound(network, shut, starts, reach) and lists_all(queue, reach)
   claim covers(shut, reach, next_places)
+  claim unreached(reach) + queue.size == old (unreached(reach) + queue.size)
   claim queue.size >= old queue.size
     and (every i in 0..old queue.size { queue[i] == (old queue)[i] })
   claim every place: Int {
@@ -113,17 +119,19 @@ fn visit(
   }
 }
 
-// A finished search has missed nothing: it has every place on every open route from a start.
-pub proof fn misses_nothing(
-  network: Network,
-  shut: [Int],
-  starts: [Int],
-  reach: Reach,
-  route: [Int],
-) {
-  require is_finished(network, shut, starts, reach)
-  require is_open_route(network, shut, route) and starts.has(route[0])
-  claim every i in 0..route.size { reach.has(route[i]) }
+// A finished search has the whole of an open route, or none of it.
+pub proof fn all_or_none(network: Network, shut: [Int], starts: [Int], reach: Reach, route: [Int]) {
+  require is_finished(network, shut, starts, reach) and is_open_route(network, shut, route)
+  claim every i in 0..route.size { reach.has(route[i]) == reach.has(route[0]) }
 
-  prove every i in 0..route.size { reach.has(route[i]) }
+  prove every i in 0..route.size { reach.has(route[i]) == reach.has(route[0]) }
+}
+
+// Whether a place is one pipe away from somewhere that the search has reached.
+pub fn Reach.borders(self, network: Network, place: Int) -> Bool {
+  claim result == any other: Int { @has(other) and network.joins(other, place) }
+
+  network.pipes.any(
+    pipe => (pipe.to == place and @has(pipe.from)) or (pipe.from == place and @has(pipe.to))
+  )
 }

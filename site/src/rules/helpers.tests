@@ -1,0 +1,82 @@
+// Small networks for tests, and a slow model of where water goes that shares no code with the
+// rules.
+import ./network { Kind, Network, Pipe, Place, Point }
+
+// Builds a network from chains such as "R-V1-N1 N1-S1-T". A name's first letter gives its kind:
+// Reservoir, Tank, Valve, Stuck valve, Neighborhood or Junction.
+pub fn sketch(chains: Str) -> Network {
+  var places = List<Place>(), pipes = List<Pipe>()
+  for chain in chains.words() {
+    var previous: Int? = none
+    for name in chain.split('-') {
+      position = places.find_where(place => place.name == name) else places.size
+      if position == places.size {
+        places.push(Place { name, kind: kind_of(name[0]), at: Point { x: 0, y: 0 } })
+      }
+
+      if previous is some(from) {
+        pipes.push(Pipe { street: "Main Street", from, to: position })
+      }
+
+      previous = position
+    }
+  }
+
+  Network { title: "Sketch", places, pipes }
+}
+
+table kind_of(letter: u8) -> Kind {
+  'R'  => :reservoir
+  'T'  => :tank
+  'V'  => :valve(false)
+  'S'  => :valve(true)
+  'N'  => :neighborhood(100)
+  else => :junction
+}
+
+pub fn position_of(network: Network, name: Str) -> Int {
+  network.places.find_where(place => place.name == name) else panic("no place has that name")
+}
+
+pub fn pipe_between(network: Network, one: Str, other: Str) -> Int {
+  (from, to) = (position_of(network, one), position_of(network, other))
+  network.pipes.find_where(pipe => pipe.joins(from, to)) else panic("no pipe joins those")
+}
+
+pub fn names(network: Network, places: [Int]) -> Text {
+  places.map(place => network.places[place].name).join(" ")
+}
+
+// Any network of nine places, including ones with loose ends, double pipes and pipes that loop
+// back.
+pub type Slot = Int where 0 <= it < 9
+pub data Tangle { kinds: [Slot; 9], first_pipe: (Slot, Slot), pipes: List<(Slot, Slot)> }
+
+pub fn Tangle.network(self) -> Network {
+  Network {
+    title: "Tangle",
+    places: List.filled_by(9, i => Place {
+      name: "P{i}",
+      kind: kind_of("JVVVVSNNT"[@kinds[i]]),
+      at: Point { x: 0, y: 0 },
+    }),
+    pipes: ([@first_pipe] + @pipes[..min(@pipes.size, 14)]).map(((from, to)) => Pipe {
+      street: "Main Street",
+      from,
+      to,
+    }),
+  }
+}
+
+// Spreads water along every pipe, again and again.
+pub fn wet_places(network: Network, shut: [Int]) -> List<Bool> {
+  var wet = network.places.map(place => place.kind == :reservoir or place.kind == :tank)
+  for _ in network.places {
+    for pipe in network.pipes {
+      if wet[pipe.from] and not shut.has(pipe.to) { wet[pipe.to] = true }
+      if wet[pipe.to] and not shut.has(pipe.from) { wet[pipe.from] = true }
+    }
+  }
+
+  wet
+}

@@ -1,0 +1,83 @@
+// The zone is all that's open to a burst even when every working valve is shut.
+import ./network { Network, Pipe }
+import ./routes { Reach, all_or_none, is_finished, is_open_route, is_sound, search }
+import ./supply { Route, end_of, flows_along, flows_on, is_from_source, is_supplied }
+
+// Some open route brings water from a source to one end or the other of the burst pipe.
+pub spec fn leaks(network: Network, shut: [Int], burst: Pipe) -> Bool {
+  is_supplied(network, shut, burst.from) or is_supplied(network, shut, burst.to)
+}
+
+// All of these are valves, and none is stuck.
+pub spec fn can_close(network: Network, valves: [Int]) -> Bool {
+  every valve in valves {
+    network.has_place(valve) and network.places[valve].kind == :valve(false)
+  }
+}
+
+// The boundary is the working valves round the edge of the zone.
+pub data Zone { inside: Reach, boundary: List<Int> }
+
+pub spec fn is_zone(network: Network, burst: Pipe, zone: Zone) -> Bool {
+  is_sound(network, network.working_valves(), [burst.from, burst.to], zone.inside)
+    and is_finished(network, zone.boundary, [burst.from, burst.to], zone.inside)
+    and can_close(network, zone.boundary)
+    and (every valve in zone.boundary {
+      burst.touches(valve) or zone.inside.borders(network, valve)
+    })
+}
+
+pub fn zone_of(network: Network, burst: Pipe) -> Zone {
+  require network.has_place(burst.from) and network.has_place(burst.to)
+  claim is_zone(network, burst, result)
+
+  working = network.working_valves()
+  inside = search(network, working, [burst.from, burst.to])
+  boundary = working.filter(valve => burst.touches(valve) or inside.borders(network, valve))
+  Zone { inside, boundary }
+}
+
+// Water that gets into the zone gets to the burst, whichever working valves are shut.
+pub proof fn leaks_from_inside(network: Network, burst: Pipe, zone: Zone, shut: [Int], place: Int) {
+  require is_zone(network, burst, zone) and can_close(network, shut)
+  require zone.inside.has(place) and is_supplied(network, shut, place)
+  claim leaks(network, shut, burst)
+
+  route = zone.inside.routes[place]
+  prove is_open_route(network, shut, route)
+  flows_along(network, shut, route)
+}
+
+// So does water that gets through a valve of the boundary.
+pub proof fn leaks_from_boundary(
+  network: Network,
+  burst: Pipe,
+  zone: Zone,
+  shut: [Int],
+  valve: Int,
+) {
+  require is_zone(network, burst, zone) and can_close(network, shut)
+  require zone.boundary.has(valve) and is_supplied(network, shut, valve)
+  claim leaks(network, shut, burst)
+
+  prove every place: Int {
+    if zone.inside.has(place) and network.joins(place, valve) { leaks(network, shut, burst) }
+  } by {
+    prove network.joins(valve, place) and not shut.has(place)
+    flows_on(network, shut, valve, place)
+    leaks_from_inside(network, burst, zone, shut, place)
+  }
+}
+
+// With the boundary shut, water only gets to the burst from a source that's inside the zone.
+pub proof fn boundary_holds(network: Network, burst: Pipe, zone: Zone) {
+  require is_zone(network, burst, zone)
+  require every source in network.sources() { not zone.inside.has(source) }
+  claim not leaks(network, zone.boundary, burst)
+
+  prove every route: Route {
+    if is_from_source(network, zone.boundary, route) { not zone.inside.has(end_of(route)) }
+  } by {
+    all_or_none(network, zone.boundary, [burst.from, burst.to], zone.inside, route.places)
+  }
+}
