@@ -4,6 +4,10 @@ import json { Json }
 pub const map_width = 1200
 pub const map_height = 840
 
+// Any more than this would cover the map.
+pub const most_places = 500
+pub const most_pipes = 1000
+
 pub type People = Int where 0 <= it <= 10_000_000, "must be from 0 to 10,000,000"
 
 // A stuck valve is stuck open. A reservoir and a tank are both sources of water.

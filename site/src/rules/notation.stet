@@ -1,0 +1,155 @@
+// A network as lines of text, for people to type and for files. alderwick.txt is an example.
+import ./naming { kind_name, name_problem, place_named }
+import ./network {
+  Kind, Network, People, Pipe, Place, Point, map_height, map_width, most_pipes, most_places,
+}
+
+pub data Mistake { line: Int, message: Text }
+
+// A line is a word, a colon, and then a name and its details with commas between them.
+data Line { number: Int, word: Text, name: Text, details: List<Text> }
+
+fn Line.refuse(self, message: Str) -> never { fail Mistake { line: @number, message } }
+
+pub fn read_network(text: Str) -> Network {
+  lines = split_lines(text)
+  var network = Network { title: "Untitled network" }
+
+  // The places are read first, so that a main can be written above the places that it joins.
+  for line in lines {
+    if line.word == "title" {
+      if not line.details.is_empty() { line.refuse("A name can't have a comma in it.") }
+      network.title = line.name
+    } else if line.word != "main" {
+      place = read_place(line, network)
+      network.places.push(place)
+    }
+  }
+
+  for line in lines {
+    if line.word == "main" { lay_main(line, edit network) }
+  }
+
+  network
+}
+
+fn split_lines(text: Str) -> List<Line> {
+  var lines = List<Line>()
+  for index, written in text.lines() {
+    if written.is_blank() or written.trim().starts_with("#") { continue }
+    (word, after) = written.cut(':')
+    rest = after else fail Mistake {
+      line: index + 1,
+      message: "Begin with a word and a colon, as in “valve: V1”.",
+    }
+
+    parts = rest.split(',').list().map(part => Text(part.trim()))
+    line = Line {
+      number: index + 1,
+      word: word.trim().lower_ascii(),
+      name: parts[0],
+      details: parts[1..],
+    }
+
+    if name_problem(line.name) is some(problem) { line.refuse(problem) }
+    lines.push(line)
+  }
+
+  lines
+}
+
+table kind_called(word: Str) -> Kind? {
+  "junction"     => :junction
+  "valve"        => :valve(false)
+  "reservoir"    => :reservoir
+  "tank"         => :tank
+  "neighborhood" => :neighborhood(0)
+  else           => none
+}
+
+fn read_place(line: Line, network: Network) -> Place {
+  var kind = kind_called(line.word) else line.refuse(
+    "A line begins with title, reservoir, tank, valve, junction, neighborhood or main."
+  )
+  if place_named(network, line.name) is not none {
+    line.refuse("There's already a place called “{line.name}”.")
+  }
+
+  if network.places.size >= most_places {
+    line.refuse("The map has room for {most_places} places.")
+  }
+
+  var at: Point? = none
+  for detail in line.details {
+    match detail.lower_ascii().words().list() {
+      ["at", x, y] => at = point_at(x, y)
+        else line.refuse("A position is from “at 0 0” to “at {map_width} {map_height}”.")
+      ["stuck"] if kind is :valve(_) => kind = :valve(true)
+      [count, "people"] if kind is :neighborhood(_) => kind = :neighborhood(
+        People.of(count.to_int() else -1)
+          else line.refuse("Give from 0 to 10000000 people, in digits.")
+      )
+      else => line.refuse("“{detail}” isn't something that a {line.word} can have.")
+    }
+  }
+
+  Place { name: line.name, kind, at: at else line.refuse("Say where it is, as in “at 600 420”.") }
+}
+
+fn point_at(across: Str, down: Str) -> Point? {
+  (x, y) = (try across.to_int(), try down.to_int())
+  if 0 <= x <= map_width and 0 <= y <= map_height { Point { x, y } } else { none }
+}
+
+// A main is a street's name and the places along it, and gives a pipe from each place to the next.
+fn lay_main(line: Line, edit network: Network) {
+  if line.details.size < 2 {
+    line.refuse("A main needs its street and then two or more places.")
+  }
+
+  stops = line.details.map(
+    name => place_named(network, name) else line.refuse("No place is called “{name}”.")
+  )
+  for i in 1..stops.size {
+    (from, to) = (stops[i - 1], stops[i])
+    if from == to {
+      line.refuse("A pipe can't join {line.details[i]} to itself.")
+    }
+
+    if network.joins(from, to) {
+      line.refuse("A pipe already joins {line.details[i - 1]} and {line.details[i]}.")
+    }
+
+    if network.pipes.size >= most_pipes { line.refuse("The map has room for {most_pipes} pipes.") }
+    network.pipes.push(Pipe { street: line.name, from, to })
+  }
+}
+
+pub fn write_network(network: Network) -> Text {
+  var text = "title: {network.title}\n"
+  for place in network.places { text.add("\n{place_line(place)}") }
+
+  var previous: Pipe? = none
+  if not network.pipes.is_empty() { text.add("\n") }
+  for pipe in network.pipes {
+    goes_on = previous is some(last) and last.street == pipe.street and last.to == pipe.from
+    if not goes_on {
+      text.add("\nmain: {pipe.street}, {network.places[pipe.from].name}")
+    }
+
+    text.add(", {network.places[pipe.to].name}")
+    previous = pipe
+  }
+
+  text + "\n"
+}
+
+fn place_line(place: Place) -> Text {
+  detail = match place.kind {
+    :valve(true) => ", stuck"
+    :neighborhood(people) => ", {people} people"
+    else => ""
+  }
+
+  "{kind_name(place.kind)}: {place.name}{detail}, at {place.at.x} {place.at.y}"
+}

@@ -1,0 +1,58 @@
+import ./sample { alderwick }
+
+const typed: Str = embed "alderwick.txt"
+
+fn complaint(text: Str) -> Text {
+  _ = read_network(text) catch mistake { return "{mistake.line}: {mistake.message}" }
+  "none"
+}
+
+test "every kind of line is read, in any order and whatever its capitals" {
+  network = read_network(
+    "# A note\r\nMain: Elm Road, lake, V1, Elms\r\n\r\n reservoir : Lake, at 1 2\nvalve: V1, at 3 4, Stuck\nneighborhood: Elms, 250 people, at 1200 840\ntitle: Elm"
+  )
+  expect network == Network {
+    title: "Elm",
+    places: [
+      Place { name: "Lake", kind: :reservoir, at: Point { x: 1, y: 2 } },
+      Place { name: "V1", kind: :valve(true), at: Point { x: 3, y: 4 } },
+      Place { name: "Elms", kind: :neighborhood(250), at: Point { x: 1200, y: 840 } },
+    ],
+    pipes: [
+      Pipe { street: "Elm Road", from: 0, to: 1 },
+      Pipe { street: "Elm Road", from: 1, to: 2 },
+    ],
+  }
+
+  expect read_network(write_network(network)) == network
+}
+
+test "the sample is written just as it was typed" { expect write_network(alderwick) == typed }
+
+test "a mistake is reported with its line" {
+  two = "tank: T, at 0 0\nvalve: V, at 9 9\n"
+  expect complaint("\nvalve V1") == "2: Begin with a word and a colon, as in “valve: V1”."
+  expect complaint("pump: P").starts_with("1: A line begins with title, reservoir")
+  expect complaint("valve: , at 0 0") == "1: A name can't be blank."
+  expect complaint("valve: {"x".repeat(33)}") == "1: A name can have at most 32 characters."
+  expect complaint("title: Bath, Avon") == "1: A name can't have a comma in it."
+  expect complaint(two + "tank: t") == "3: There's already a place called “t”."
+  expect complaint("tank: T, at 1201 0") == "1: A position is from “at 0 0” to “at 1200 840”."
+  expect complaint("tank: T, stuck") == "1: “stuck” isn't something that a tank can have."
+  expect complaint("valve: V, stuk") == "1: “stuk” isn't something that a valve can have."
+  expect complaint("neighborhood: N, 2,400 people").starts_with("1: “2” isn't something")
+  expect complaint("neighborhood: N, -1 people") == "1: Give from 0 to 10000000 people, in digits."
+  expect complaint(two + "main: T, V") == "3: A main needs its street and then two or more places."
+  expect complaint(two + "main: Elm, T, W") == "3: No place is called “W”."
+  expect complaint(two + "main: Elm, T, T") == "3: A pipe can't join T to itself."
+  expect complaint(two + "main: Elm, T, V, T") == "3: A pipe already joins V and T."
+}
+
+test "a network that would cover the map is refused" {
+  places = List.filled_by(501, i => "valve: V{i}, at 0 0")
+  expect complaint(places.join("\n")) == "501: The map has room for 500 places."
+  mains = List.filled_by(1001, i => "main: Elm, V{i % 400}, V{i % 400 + 1 + i / 400}")
+  expect complaint((places[..500] + mains).join("\n")) == "1501: The map has room for 1000 pipes."
+}
+
+test "any text is read or refused" (text: Text) { _ = complaint(text) }
