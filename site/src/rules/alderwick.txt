@@ -23,7 +23,7 @@ valve: V5, at 310 200
 valve: V6, at 590 220
 valve: V7, at 870 200
 valve: V8, at 215 320
-valve: V9, at 400 320
+valve: V9, at 445 320
 valve: V10, at 790 320
 valve: V11, at 940 320
 valve: V12, at 110 430

@@ -40,6 +40,10 @@ pub fn Place.people(self) -> People {
 
 pub fn Pipe.touches(self, place: Int) -> Bool { @from == place or @to == place }
 
+pub fn Pipe.other_end(self, place: Int) -> Int {
+  if @from == place { @to } else { @from }
+}
+
 pub fn Pipe.joins(self, one: Int, other: Int) -> Bool {
   (@from == one and @to == other) or (@from == other and @to == one)
 }

@@ -1,0 +1,73 @@
+// The picture of each kind of place, drawn round (0, 0).
+import ../rules/network { Place }
+import ./labels { Side, radius }
+
+pub view Symbol(place: Place) {
+  size = radius(place)
+
+  match place.kind {
+    :junction => <circle class="joint" r={size}/>
+    :valve(is_stuck) => <Valve is_stuck={is_stuck}/>
+    :reservoir => <Reservoir/>
+    :tank => <Tank/>
+    :neighborhood(_) => <Houses size={size}/>
+  }
+}
+
+pub view Valve(is_stuck: Bool) {
+  <circle class="disc" r="13"/>
+  if is_stuck {
+    <path class="cross" d="M-5 -5L5 5M5 -5L-5 5"/>
+  } else {
+    <path class="glyph" d="M-7.5 -5.5L7.5 5.5V-5.5L-7.5 5.5Z"/>
+  }
+}
+
+view Reservoir() {
+  <path class="lake" d="M-50 -6C-52 -30 -24 -40 -2 -36S42 -40 48 -14S40 30 14 35S-48 26 -50 -6Z"/>
+  <path
+    class="waves"
+    d="M-28 -12q7 -7 14 0t14 0t14 0M-18 2q7 -7 14 0t14 0t14 0M-28 16q7 -7 14 0t14 0"
+  />
+}
+
+view Tank() {
+  <circle class="lake" r="28"/>
+  <path class="tower" d="M-12 -11L0 -19L12 -11V3H-12Z"/>
+  <path class="waves" d="M-8 3L-11 18M8 3L11 18M-9 8L10 15M9 8L-10 15"/>
+}
+
+view Houses(size: F64) {
+  <circle class="disc" r={size}/>
+  <g transform="scale({size / 30.0})">
+    <path
+      class="glyph"
+      d="M-21 11V0L-15 -6L-9 0V11ZM-7 11V-8L1 -16L9 -8V11ZM11 11V2L16 -3L21 2V11Z"
+    />
+    <path class="windows" d="M-17 2h4v4h-4zM-1 -7h4v4h-4zM-1 3h4v8h-4zM14 4h4v3h-4z"/>
+  </g>
+}
+
+// A place's name, and a second line under it unless that's empty.
+pub view Name(place: Place, side: Side, note: Str) {
+  gap = radius(place) + 7.0
+  height = if note.is_empty() { 14.0 } else { 31.0 }
+  (x, y) = (side.dx * gap, side.dy * gap + (side.dy - 1.0) * height / 2.0 + 12.0)
+
+  <text class="name" x={x} y={y} text-anchor={side.anchor}>{place.name}</text>
+  if not note.is_empty() {
+    <text class="note" x={x} y={y + 17.0} text-anchor={side.anchor}>{note}</text>
+  }
+}
+
+// Contour lines, since a source stands on high ground.
+pub view Hill(place: Place) {
+  <g class="hill" transform="translate({place.at.x} {place.at.y})">
+    for ring in 1..=7 {
+      <path
+        transform="rotate({ring * 7 + place.at.x}) scale({0.9 + F64(ring * ring) * 0.07 + F64(ring) * 0.4})"
+        d="M-50 -6C-52 -30 -24 -44 -2 -38S42 -44 48 -14S44 34 14 39S-48 30 -50 -6Z"
+      />
+    }
+  </g>
+}
