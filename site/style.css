@@ -1,6 +1,7 @@
 @import "stet/look";
 @import "./styles/frame.css";
 @import "./styles/map.css";
+@import "./styles/panel.css";
 
 @palette { color: #0b74b8; gray: cool }
 

@@ -1,8 +1,6 @@
 import icons { Icon }
-import extra/zoomable { Zoomable }
-import ./map/drawing { Drawing }
-import ./map/scene { water_scene }
-import ./rules/sample { alderwick }
+import ./map/board { Board }
+import ./panels/isolate { IsolatePanel }
 
 view Page() {
   <div class="room">
@@ -10,11 +8,8 @@ view Page() {
       <h1><Icon name={icons.droplets}/>"Which Valves to Close"</h1>
     </header>
     <main>
-      <section class="map dark" aria-label="Map">
-        <Zoomable label="Water mains" fills={true} wheel_zooms={true} most={6.0}>
-          <Drawing network={alderwick} scene={water_scene(alderwick, [])}/>
-        </Zoomable>
-      </section>
+      <Board/>
+      <aside class="panel"><IsolatePanel/></aside>
     </main>
   </div>
 }

@@ -1,9 +1,83 @@
-import test_tabs { css, open_tab }
+import test_tabs { css, open_tab, wait }
+import ./helpers { click_pipe, click_place, closing_list, drawn_as, dry_list, pipe_look, totals }
 
-test "the map shows every place of the sample, all with water" with test_tabs {
+with test_tabs
+
+test "the page opens on a burst, with its closing list and everyone who goes dry" {
   tab = open_tab("/")
-  expect tab.count(css(".place[data-kind=valve][data-look=supplied]")) == 23
-  expect tab.count(css(".place[data-kind=neighborhood][data-look=supplied]")) == 13
-  expect tab.texts(css(".place[data-name='Old Town'] text")) == ["Old Town", "3,200"]
+  expect tab.is_visible("Burst on High Street") and tab.is_visible("Between V9 and J3")
+  expect closing_list(tab) == ["V6", "V9", "V10"]
+  expect tab.texts(css(".closing .where")) == ["Church Street", "High Street", "High Street"]
+  expect tab.is_visible("V16 can stay open, with no water on the far side.")
+  expect dry_list(tab) == ["Old Town", "Tanners Green", "Weavers Row"]
+  expect tab.texts(css(".rows.dry small")) == ["Beside the burst", "Farther along", "Farther along"]
+  expect tab.texts(css(".rows.dry .number")) == ["3,200", "870", "560"]
+  expect totals(tab) == ["3", "4,630"]
+}
+
+test "the map agrees with the lists" {
+  tab = open_tab("/")
+  expect drawn_as(tab, "shut") == ["V6", "V9", "V10"]
+  expect drawn_as(tab, "isolated") == ["Old Town", "J3"]
+  expect drawn_as(tab, "dry") == ["Weavers Row", "Tanners Green", "V16", "V18", "J6"]
+  expect tab.texts(css(".place[data-name='Old Town'] text")) == ["Old Town", "3,200 dry"]
+  expect pipe_look(tab, "Market Street, Old Town to V16") == "isolated"
+  expect pipe_look(tab, "Market Street, V16 to J6") == "dry"
+  expect pipe_look(tab, "High Street, Millbrook to V9") == "still"
+  expect pipe_look(tab, "Reservoir Road, V1 to J1") == "flowing"
+  expect pipe_look(tab, "Beacon Lane, J2 to V4") == "flowing_back"
   expect tab.attribute(css("[aria-label='High Street, V9 to J3'] .main"), "d") == "M445 320L590 320"
+  expect tab.attribute(css(".burst"), "transform") == "translate(521.5 320)"
+}
+
+test "a stuck valve widens the boundary, and freeing it narrows it again" {
+  tab = open_tab("/")
+  tab.click("Mark stuck: V10")
+  expect closing_list(tab) == ["V6", "V7", "V9", "V14"]
+  expect dry_list(tab)
+    == ["Old Town", "College Hill", "Tanners Green", "Weavers Row", "The Heights"]
+  expect totals(tab) == ["4", "7,940"]
+  expect drawn_as(tab, "stuck") == ["V10"] and tab.texts(css(".rows.stuck .tag")) == ["V10"]
+  tab.click("Mark freed: V10")
+  expect closing_list(tab) == ["V6", "V9", "V10"] and drawn_as(tab, "stuck") == []
+}
+
+test "stuck valves all the way to the tank make isolation impossible" {
+  tab = open_tab("/")
+  for valve in ["V10", "V7", "V4"] { click_place(tab, valve) }
+  expect tab.is_visible("Isolation is impossible")
+  expect tab.has_text(
+    css(".impossible"),
+    "Water from Beacon Tank gets to the burst through V4, V7 and V10",
+  )
+  expect tab.is_visible("Beacon Tank → V4 → J2 → V7 → J4 → V10 → J3 → burst")
+  expect closing_list(tab) == [] and drawn_as(tab, "shut") == [] and dry_list(tab) == []
+  expect tab.count(css(".pipe[data-look=leaking]")) == 7
+  click_place(tab, "V4")
+  expect closing_list(tab) == ["V3", "V4", "V6", "V9", "V14"]
+}
+
+test "a click on a pipe moves the burst, and a repair restores everyone" {
+  tab = open_tab("/")
+  click_pipe(tab, "Dock Road, V23 to The Docks")
+  expect closing_list(tab) == ["V23"] and dry_list(tab) == ["The Docks"]
+  click_pipe(tab, "Beacon Lane, V4 to Beacon Tank")
+  expect tab.has_text(css(".impossible"), "There is no valve between Beacon Tank and the burst.")
+  tab.click("Mark repaired")
+  expect tab.is_visible("No burst is reported") and tab.count(css(".burst")) == 0
+  expect tab.count(css(".place[data-kind=neighborhood][data-look=supplied]")) == 13
+}
+
+test "dragging the map about doesn't move the burst or mark a valve" {
+  tab = open_tab("/")
+  tab.resize(1440, 900)
+  tab.click("Zoom in")
+  wait(1s)
+  tab.drag(css(".place[data-name=V16] .target"), css(".place[data-name='Old Town'] .target"))
+  tab.drag(
+    css(".pipe[aria-label='Market Street, J3 to Old Town'] .target"),
+    css(".place[data-name=J3] .target"),
+  )
+  expect tab.bounding_box(css(".drawing")).width > 1440.0
+  expect closing_list(tab) == ["V6", "V9", "V10"] and tab.is_visible("Between V9 and J3")
 }

@@ -25,5 +25,10 @@
 
 .room > main {
   display: grid;
-  grid-template: minmax(0, 1fr) / minmax(0, 1fr);
+  grid-template: minmax(0, 1fr) / minmax(0, 1fr) 25rem;
+}
+
+/* On a phone, the map stays at the top while the panel scrolls under it. */
+@media (width < 52rem) {
+  .room > main { grid-template: min(82vw + 1rem, 45dvh) minmax(0, 1fr) / minmax(0, 1fr) }
 }

@@ -1,6 +1,8 @@
 /* The map is dark in either theme, like a control room's wall. */
 .map {
   position: relative;
+  display: grid;
+  grid-template: auto minmax(0, 1fr) auto / minmax(0, 1fr);
   min-height: 0;
   overflow: hidden;
   color: #dceaf5;
@@ -8,6 +10,29 @@
 }
 
 .map .zoomable-frame { background: none; border: 0; border-radius: 0 }
+
+.hint, .legend { background: #081521 }
+.hint { margin: 0; padding: 0.5rem 1rem; color: #a9c9e0; font-size: 0.9rem; text-align: center }
+
+.legend {
+  display: flex;
+  flex-wrap: wrap;
+  justify-content: center;
+  gap: 0.2rem 1.4rem;
+  margin: 0;
+  padding: 0.5rem 1rem;
+  color: #a9c9e0;
+  font-size: 0.82rem;
+  list-style: none;
+}
+
+.legend li { display: flex; align-items: center; gap: 0.45rem; margin: 0 }
+.legend li::before { content: ""; width: 1.3rem; border-top: 4px solid var(--water); border-radius: 2px }
+.legend .isolated::before { border-color: var(--burst) }
+.legend .dry::before { border-top: 3px dashed var(--dry) }
+.legend :is(.shut, .stuck)::before { width: 0.85rem; height: 0.85rem; border-radius: 50% }
+.legend .shut::before { border: 0; background: var(--shut) }
+.legend .stuck::before { border: 2px solid var(--stuck) }
 
 .drawing { display: block; width: 100%; height: 100%; overflow: visible; user-select: none }
 .drawing path { stroke-linecap: round; stroke-linejoin: round }
@@ -25,12 +50,21 @@
 .pipe[data-look^=flowing] .water { stroke: var(--foam); animation: flow 1.1s linear infinite }
 .pipe[data-look=flowing_back] .water { animation-direction: reverse }
 .pipe[data-look=dry] .main { stroke: var(--dry); stroke-width: 3.5; stroke-dasharray: 5 8 }
+.pipe[data-look=isolated] .road { stroke: #ff744826 }
+.pipe[data-look=isolated] .main { stroke: var(--burst) }
+.pipe[data-look=leaking] .road { stroke: #ff744840; animation: throb 1s ease-in-out infinite alternate }
+.pipe[data-look=leaking] .main { stroke: var(--burst); stroke-width: 8 }
+.pipe .target { fill: transparent }
+.pipe { cursor: pointer; outline: none }
+.pipe:hover .road { stroke: #ffffff30 }
 
+@keyframes throb { to { stroke-width: 30 } }
 @keyframes flow { to { stroke-dashoffset: -18 } }
 
 /* Places */
 .place { --ink: var(--water); --paper: #0f2c45 }
 .place[data-look=dry] { --ink: var(--dry); --paper: #2e2a26 }
+.place[data-look=isolated] { --ink: var(--burst); --paper: #3d231e }
 .place[data-look=shut] { --ink: var(--night); --paper: var(--shut) }
 .place[data-look=stuck] { --ink: var(--stuck); --paper: #3d1630 }
 
@@ -49,8 +83,32 @@
 .place[data-kind=valve] .name { fill: #a9c9e0; font-size: 13.5px }
 .place[data-kind=junction] .name { fill: #7492aa; font-size: 11.5px; font-weight: 400 }
 .place[data-kind=neighborhood][data-look=dry] text { fill: #ecd3ac }
+.place[data-kind=neighborhood][data-look=isolated] text { fill: #ffc3ae }
 .place[data-kind][data-look=shut] text { fill: var(--shut); font-weight: 700 }
 .place[data-kind][data-look=stuck] text { fill: var(--stuck); font-weight: 700 }
+
+.place { outline: none }
+.place text { pointer-events: none }
+.place .target { fill: transparent }
+.place:focus-visible .target { stroke: white; stroke-width: 2.5 }
+.place[data-kind=valve] { cursor: pointer }
+.place[data-kind=valve]:hover .disc { stroke: white }
+
+/* The burst */
+.burst { pointer-events: none }
+.burst .splash { fill: white; stroke: var(--burst); stroke-width: 3 }
+.burst .drop { fill: #1877b3 }
+.burst .ripple { fill: none; stroke: white; stroke-width: 2; opacity: 0; animation: ripple 2s ease-out infinite }
+.burst .late { animation-delay: 1s }
+
+@keyframes ripple { from { scale: 0.4; opacity: 0.9 } to { scale: 1.3; opacity: 0 } }
+
+@media (width < 52rem) {
+  .hint { padding: 0.25rem; font-size: 0.72rem }
+  .legend { gap: 0 0.6rem; padding: 0.25rem; font-size: 0.68rem }
+  .legend li { gap: 0.25rem }
+  .legend li::before { width: 0.8rem }
+}
 
 @media (prefers-reduced-motion: reduce) {
   .drawing * { animation: none !important }

@@ -1,11 +1,11 @@
 // The network as a picture.
 import ../rules/naming { kind_name, pipe_name }
 import ../rules/network { Network, Place, map_height, map_width }
-import ./labels { name_side, street_labels }
+import ./labels { bearing, distance, middle, name_side, radius, street_labels }
 import ./scene { PipeLook, PlaceLook, Scene }
-import ./symbols { Hill, Name, Symbol }
+import ./symbols { Burst, Hill, Name, Symbol }
 
-pub view Drawing(network: Network, scene: Scene) {
+pub view Drawing(network: Network, scene: Scene, on.pipe: Int, on.place: Int) {
   live streets = street_labels(network)
 
   <svg
@@ -15,7 +15,9 @@ pub view Drawing(network: Network, scene: Scene) {
     aria-label="Map of {network.title}"
   >
     for place in network.sources() { <Hill place={network.places[place]}/> }
-    for pipe, look in scene.pipes key pipe { <PipeLine network={network} pipe={pipe} look={look}/> }
+    for pipe, look in scene.pipes key pipe {
+      <PipeLine network={network} pipe={pipe} look={look} on.pick={on.pipe(pipe)}/>
+    }
     for label in @streets key label.street {
       <text
         class="street"
@@ -26,24 +28,40 @@ pub view Drawing(network: Network, scene: Scene) {
       </text>
     }
     for place, look in scene.places key place {
-      <Marker network={network} place={place} look={look}/>
+      <Marker network={network} place={place} look={look} on.pick={on.place(place)}/>
     }
+    if scene.burst is some(pipe) { <BurstMark network={network} pipe={pipe}/> }
   </svg>
 }
 
-view PipeLine(network: Network, pipe: Int, look: PipeLook) {
+view PipeLine(network: Network, pipe: Int, look: PipeLook, on.pick) {
   laid = network.pipes.get(pipe) else return
   (from, to) = (network.places[laid.from].at, network.places[laid.to].at)
   line = "M{from.x} {from.y}L{to.x} {to.y}"
 
-  <g class="pipe" data-look={look.name} aria-label={pipe_name(network, laid)}>
+  <g
+    class="pipe"
+    data-look={look.name}
+    aria-label={pipe_name(network, laid)}
+    role="button"
+    tabindex="-1"
+    on.click={on.pick()}
+    on.keydown.enter={on.pick()}
+  >
     <path class="road" d={line}/>
     <path class="main" d={line}/>
     <path class="water" d={line}/>
+    <rect
+      class="target"
+      y="-14"
+      width={distance(from, to)}
+      height="28"
+      transform="translate({from.x} {from.y}) rotate({bearing(from, to)})"
+    />
   </g>
 }
 
-view Marker(network: Network, place: Int, look: PlaceLook) {
+view Marker(network: Network, place: Int, look: PlaceLook, on.pick) {
   here = network.places.get(place) else return
 
   <g
@@ -52,16 +70,34 @@ view Marker(network: Network, place: Int, look: PlaceLook) {
     data-look={look.name}
     data-name={here.name}
     transform="translate({here.at.x} {here.at.y})"
+    role="button"
+    aria-label={spoken_name(here, look)}
+    tabindex={if here.is_valve() { 0 } else { -1 }}
+    on.click={on.pick()}
+    on.keydown.enter={on.pick()}
+    on.keydown.space.prevent={on.pick()}
   >
     <Symbol place={here}/>
     <Name place={here} side={name_side(network, place)} note={note(here, look)}/>
+    <circle class="target" r={radius(here) + 8.0}/>
   </g>
+}
+
+view BurstMark(network: Network, pipe: Int) {
+  laid = network.pipes.get(pipe) else return
+  (x, y) = middle(network.places[laid.from], network.places[laid.to])
+
+  <g class="burst" transform="translate({x} {y})"><Burst/></g>
+}
+
+fn spoken_name(place: Place, look: PlaceLook) -> Text {
+  "{place.name}, {kind_name(place.kind)} {note(place, look)}".trim()
 }
 
 // Each state is written out as well as colored.
 fn note(place: Place, look: PlaceLook) -> Text {
   match (place.kind, look) {
-    (:neighborhood(people), :dry) => "{people.with_commas()} dry"
+    (:neighborhood(people), :dry | :isolated) => "{people.with_commas()} dry"
     (:neighborhood(people), _) => people.with_commas()
     (_, :shut) => "close"
     (_, :stuck) => "stuck"

@@ -28,6 +28,11 @@ pub fn radius(place: Place) -> F64 {
 
 pub fn distance(from: Point, to: Point) -> F64 { F64(to.x - from.x).hypot(F64(to.y - from.y)) }
 
+// In degrees, clockwise from east.
+pub fn bearing(from: Point, to: Point) -> F64 {
+  F64(to.y - from.y).atan2(F64(to.x - from.x)) * 180.0 / pi
+}
+
 pub fn name_side(network: Network, place: Int) -> Side {
   here = network.places[place]
   ends = network.pipes
@@ -75,10 +80,19 @@ fn clear_length(network: Network, pipe: Pipe) -> F64 {
   distance(from.at, to.at) - radius(from) - radius(to)
 }
 
+// Halfway along the part of a pipe that its two places leave showing.
+pub fn middle(from: Place, to: Place) -> (F64, F64) {
+  length = max(distance(from.at, to.at), 1.0)
+  share = (0.5 + (radius(from) - radius(to)) / (2.0 * length)).clamp(0.0, 1.0)
+  (
+    F64(from.at.x) + F64(to.at.x - from.at.x) * share,
+    F64(from.at.y) + F64(to.at.y - from.at.y) * share,
+  )
+}
+
 fn label_along(street: Str, from: Place, to: Place) -> StreetLabel {
-  (dx, dy) = (F64(to.at.x - from.at.x), F64(to.at.y - from.at.y))
-  share = 0.5 + (radius(from) - radius(to)) / (2.0 * dx.hypot(dy))
-  degrees = dy.atan2(dx) * 180.0 / pi
+  (x, y) = middle(from, to)
+  degrees = bearing(from.at, to.at)
 
   // The words are never upside down.
   upright = if degrees >= 90.0 {
@@ -89,10 +103,5 @@ fn label_along(street: Str, from: Place, to: Place) -> StreetLabel {
     degrees
   }
 
-  StreetLabel {
-    street,
-    x: F64(from.at.x) + dx * share,
-    y: F64(from.at.y) + dy * share,
-    degrees: upright,
-  }
+  StreetLabel { street, x, y, degrees: upright }
 }

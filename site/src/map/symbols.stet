@@ -71,3 +71,13 @@ pub view Hill(place: Place) {
     }
   </g>
 }
+
+pub view Burst() {
+  <circle class="ripple" r="34"/>
+  <circle class="ripple late" r="34"/>
+  <path
+    class="splash"
+    d="M0 -18L4 -8L13 -14L9 -4L19 -1L9 4L14 14L4 9L0 19L-4 9L-14 13L-9 3L-19 0L-9 -4L-13 -14L-4 -8Z"
+  />
+  <path class="drop" d="M0 -7C3 -3 5 -1 5 2A5 5 0 0 1 -5 2C-5 -1 -3 -3 0 -7Z"/>
+}

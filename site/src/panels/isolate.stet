@@ -1,0 +1,140 @@
+// The answer: what to close, and who goes without water.
+import icons { Icon }
+import ../desk
+import ../rules/network { Pipe }
+import ../rules/plan { Plan }
+import ../rules/report { left_open, list_names, outages, people_in, streets_at, unstoppable_route }
+
+pub view IsolatePanel() {
+  if desk.scenario.burst_pipe() is some(burst) and desk.plan is some(plan) {
+    <BurstHeading burst={burst}/>
+    if plan.unstoppable is none { <Totals plan={plan}/> } else { <Impossible plan={plan}/> }
+    if plan.unstoppable is none { <ClosingList plan={plan}/> }
+    <StuckList/>
+    <DryList plan={plan}/>
+  } else {
+    <div class="empty">
+      <Icon name={icons.mouse_pointer_click}/>
+      <h2>"No burst is reported"</h2>
+      <p>"Click the pipe that has burst."</p>
+    </div>
+    <StuckList/>
+  }
+}
+
+view BurstHeading(burst: Pipe) {
+  <header class="burst-heading">
+    <hgroup>
+      <h2>"Burst on {burst.street}"</h2>
+      <p>"Between {list_names(desk.network, [burst.from, burst.to])}"</p>
+    </hgroup>
+    <button class="ghost small" on.click={desk.report_burst(none)}>
+      <Icon name={icons.check}/>"Mark repaired"
+    </button>
+  </header>
+}
+
+view Totals(plan: Plan) {
+  <dl class="totals" aria-live="polite" aria-atomic="true">
+    <div class="to-close"><dt>"Valves to close"</dt><dd>"{plan.closing.size}"</dd></div>
+    <div class="without">
+      <dt>"People without water"</dt><dd>{people_in(desk.network, plan.dry).with_commas()}</dd>
+    </div>
+  </dl>
+}
+
+view Impossible(plan: Plan) {
+  route = unstoppable_route(plan)
+  stuck = route.filter(place => desk.network.places[place].is_stuck())
+  source = list_names(desk.network, route[..1])
+
+  <div class="impossible" role="alert">
+    <h3><Icon name={icons.octagon_alert}/>"Isolation is impossible"</h3>
+    if stuck.is_empty() {
+      <p>"There is no valve between {source} and the burst. It has to be stopped at the source."</p>
+    } else {
+      <p>
+        "Water from {source} gets to the burst through {list_names(desk.network, stuck)}, which won't close. Free a valve on that route, or stop it at the source."
+      </p>
+    }
+    <p class="route">
+      {route.map(place => desk.network.places[place].name).join(" → ")} " → burst"
+    </p>
+  </div>
+}
+
+view ClosingList(plan: Plan) {
+  spare = left_open(plan)
+
+  <section aria-label="Closing list" tabindex="-1">
+    <h3>"Closing list"</h3>
+    if plan.closing.is_empty() {
+      <p class="muted">"No source feeds this pipe, so there is nothing to close."</p>
+    }
+    <ul class="rows closing">
+      for valve in plan.closing {
+        name = desk.network.places[valve].name
+        <li>
+          <b class="tag">{name}</b>
+          <div><span class="where">{streets_at(desk.network, valve)}</span></div>
+          <button
+            class="small"
+            aria-label="Mark stuck: {name}"
+            on.click={desk.set_stuck(valve, true)}
+          >
+            "Mark stuck"
+          </button>
+        </li>
+      }
+    </ul>
+    if not spare.is_empty() {
+      <p class="muted spare">
+        "{list_names(desk.network, spare)} can stay open, with no water on the far side."
+      </p>
+    }
+  </section>
+}
+
+view StuckList() {
+  stuck = desk.network.places_where(place => place.is_stuck())
+
+  if stuck.is_empty() { return }
+
+  <section aria-label="Stuck valves">
+    <h3>"Stuck open"</h3>
+    <ul class="rows stuck">
+      for valve in stuck {
+        name = desk.network.places[valve].name
+        <li>
+          <b class="tag">{name}</b>
+          <div>{streets_at(desk.network, valve)}</div>
+          <button
+            class="small"
+            aria-label="Mark freed: {name}"
+            on.click={desk.set_stuck(valve, false)}
+          >
+            "Mark freed"
+          </button>
+        </li>
+      }
+    </ul>
+  </section>
+}
+
+view DryList(plan: Plan) {
+  <section aria-label="Dry neighborhoods">
+    <h3>"Dry neighborhoods"</h3>
+    if plan.dry.is_empty() {
+      <p class="muted">"None. An open route still supplies every one."</p>
+    }
+    <ul class="rows dry">
+      for outage in outages(desk.network, plan) {
+        <li data-cause={outage.cause.name}>
+          <Icon name={icons.droplet_off}/>
+          <div><b>{outage.name}</b><small>{outage.cause.label}</small></div>
+          <span class="number">{outage.people.with_commas()}</span>
+        </li>
+      }
+    </ul>
+  </section>
+}

@@ -1,0 +1,31 @@
+import ./helpers { names, pipe_between, sketch }
+import ./plan { plan_for }
+
+fn planned(network: Network, one: Str, other: Str) -> Plan {
+  plan_for(network, network.pipes[pipe_between(network, one, other)])
+}
+
+test "each dry neighborhood has its cause" {
+  network = sketch("N0 N2-V2-N1-V1-R")
+  plan = planned(network, "N1", "V1")
+  expect outages(network, plan).map(outage => "{outage.name} {outage.cause.name}")
+    == ["N1 in_zone", "N2 farther_along", "N0 never_supplied"]
+  expect people_in(network, plan.dry) == 300
+  expect names(network, left_open(plan)) == "V2"
+}
+
+test "a route that can't be cut runs from its source to the burst" {
+  network = sketch("R-S1-J1-S2-N1-V1-N2")
+  plan = planned(network, "N1", "V1")
+  expect names(network, unstoppable_route(plan)) == "R S1 J1 S2 N1"
+  expect left_open(plan).is_empty()
+}
+
+test "names are listed as a person would say them" {
+  network = sketch("V1 V2 V3")
+  expect list_names(network, [1]) == "V2"
+  expect list_names(network, [0, 1]) == "V1 and V2"
+  expect list_names(network, [0, 1, 2]) == "V1, V2 and V3"
+}
+
+expect count_people(1) == "1 person" and count_people(1200) == "1,200 people"

@@ -1,0 +1,66 @@
+.panel {
+  display: flex;
+  flex-direction: column;
+  gap: 1.1rem;
+  min-height: 0;
+  padding: 1rem 1.25rem 1.5rem;
+  overflow-y: auto;
+  overflow-wrap: anywhere;
+}
+
+.panel > * { flex: none }
+.panel :is(h2, h3, p, hgroup) { margin: 0 }
+.panel h2 { font-size: 1.3rem }
+.panel section { display: grid; gap: 0.35rem; outline: none }
+.panel p.muted { font-size: 0.875rem }
+
+.panel section > h3 {
+  color: var(--muted-foreground);
+  font-size: 0.75rem;
+  letter-spacing: 0.07em;
+  text-transform: uppercase;
+}
+
+.burst-heading { display: flex; align-items: start; justify-content: space-between; gap: 0.5rem }
+.panel button { flex: none }
+
+.totals { display: grid; grid-template-columns: 1fr 1.3fr; gap: 0.6rem; margin: 0 }
+.totals > div { padding: 0.6rem 0.85rem; border-radius: var(--radius); background: var(--night) }
+.totals dt { color: #b9d0e2; font-size: 0.8rem; font-weight: 400 }
+.totals dd { margin: 0; font-size: 2rem; font-weight: 700; line-height: 1.15; font-variant-numeric: tabular-nums }
+.totals .to-close dd { color: var(--shut) }
+.totals .without dd { color: #ff9a78 }
+
+.impossible {
+  display: grid;
+  gap: 0.5rem;
+  padding: 0.9rem 1rem;
+  border-radius: var(--radius);
+  color: white;
+  background: #a52a12;
+}
+
+.impossible h3 { display: flex; align-items: center; gap: 0.5rem; font-size: 1.15rem }
+.impossible .route { color: #ffd9cc; font-size: 0.85rem }
+
+/* Lists of valves and neighborhoods */
+.rows { margin: 0; padding: 0; list-style: none }
+.rows li { display: flex; align-items: center; gap: 0.7rem; margin: 0; padding: 0.45rem 0 }
+.rows li + li { border-top: 1px solid var(--border) }
+.rows li > div { flex: 1; min-width: 0; line-height: 1.3 }
+.rows small { display: block; color: var(--muted-foreground); font-size: 0.8rem }
+.rows.dry svg { color: light-dark(#8a6a3c, var(--dry)) }
+.rows.dry [data-cause=in_zone] svg { color: light-dark(#cf4417, var(--burst)) }
+
+.tag {
+  min-width: 2.9rem;
+  max-width: 8rem;
+  padding: 0.25rem 0.5rem;
+  border-radius: 1rem;
+  color: var(--night);
+  background: var(--shut);
+  font-size: 0.9rem;
+  text-align: center;
+}
+
+.rows.stuck .tag { background: var(--stuck) }
