@@ -71,6 +71,10 @@ pub fn Network.places_where(self, passes: pure fn(Place) -> Bool) -> List<Int> {
 pub fn Network.sources(self) -> List<Int> { @places_where(place => place.is_source()) }
 pub fn Network.working_valves(self) -> List<Int> { @places_where(place => place.can_close()) }
 
+pub fn Network.pipes_at(self, place: Int) -> List<Int> {
+  List.filled_by(@pipes.size, pipe => pipe).filter(pipe => @pipes[pipe].touches(place))
+}
+
 // For each place, the places that are one pipe away.
 pub fn Network.neighbors(self) -> List<List<Int>> {
   claim result.size == @places.size
