@@ -1,6 +1,7 @@
 // The scenario that's on the operator's desk. Every change to it goes through `commit`.
 import ./rules/sample { alderwick }
 import ./rules/scenario { Scenario }
+import ./rules/walk { Step, Stop, walk }
 
 // The page opens with a burst on High Street, so that there's an answer to look at.
 pub var scenario = Scenario { network: alderwick, burst: 1 }
@@ -8,7 +9,25 @@ pub var scenario = Scenario { network: alderwick, burst: 1 }
 pub live network = @scenario.network
 pub live plan = @scenario.plan()
 
-pub fn commit(next: Scenario) { @scenario = next }
+// The walk is kept by its stop and not by a number, so it holds its place when a valve sticks.
+var stop: Stop? = none
+
+pub live steps: List<Step> = if @scenario.burst is some(burst) { walk(@network, burst) } else { [] }
+pub live step_number = @steps.find_where(step => step.stop == @stop)
+
+pub fn go_to_step(number: Int) {
+  if @steps.get(number) is some(step) { @stop = step.stop }
+}
+
+pub fn leave_walk() { @stop = none }
+
+pub fn commit(next: Scenario) {
+  if next.burst != @scenario.burst { leave_walk() }
+  @scenario = next
+
+  // Freeing a valve can leave the stop outside the walk.
+  if @step_number is none { leave_walk() }
+}
 
 pub fn report_burst(pipe: Int?) { commit(Scenario { ..@scenario, burst: pipe }) }
 

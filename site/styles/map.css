@@ -54,6 +54,8 @@
 .pipe[data-look=isolated] .main { stroke: var(--burst) }
 .pipe[data-look=leaking] .road { stroke: #ff744840; animation: throb 1s ease-in-out infinite alternate }
 .pipe[data-look=leaking] .main { stroke: var(--burst); stroke-width: 8 }
+.pipe[data-look=adjoining] .road { stroke: #ffffff24 }
+.pipe[data-look=adjoining] .main { stroke: #bfe9ff }
 .pipe .target { fill: transparent }
 .pipe { cursor: pointer; outline: none }
 .pipe:hover .road { stroke: #ffffff30 }
@@ -65,6 +67,7 @@
 .place { --ink: var(--water); --paper: #0f2c45 }
 .place[data-look=dry] { --ink: var(--dry); --paper: #2e2a26 }
 .place[data-look=isolated] { --ink: var(--burst); --paper: #3d231e }
+.place[data-look=walked] { --ink: var(--burst) }
 .place[data-look=shut] { --ink: var(--night); --paper: var(--shut) }
 .place[data-look=stuck] { --ink: var(--stuck); --paper: #3d1630 }
 
@@ -93,6 +96,14 @@
 .place:focus-visible .target { stroke: white; stroke-width: 2.5 }
 .place[data-kind=valve] { cursor: pointer }
 .place[data-kind=valve]:hover .disc { stroke: white }
+
+/* The walk */
+.trail { fill: none; stroke: white; pointer-events: none }
+.trail path { stroke-width: 3; stroke-dasharray: 1; animation: tread 0.7s ease-out }
+.trail circle { stroke-width: 3; animation: arrive 0.9s }
+
+@keyframes tread { from { stroke-dashoffset: 1 } }
+@keyframes arrive { 0%, 55% { r: 44px; opacity: 0 } }
 
 /* The burst */
 .burst { pointer-events: none }

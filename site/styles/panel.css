@@ -64,3 +64,21 @@
 }
 
 .rows.stuck .tag { background: var(--stuck) }
+
+/* The walk. Its caption has a least height, so that Next stays under the pointer. */
+.walk {
+  display: grid;
+  gap: 0.4rem;
+  padding: 0.5rem 0.9rem 0.9rem;
+  border: 1px solid var(--primary);
+  border-radius: var(--radius);
+  background: color-mix(in oklab, var(--primary) 7%, var(--background));
+  outline: none;
+}
+
+.walk :is(header, footer) { display: flex; align-items: center; gap: 0.5rem }
+.walk small { color: var(--muted-foreground); white-space: nowrap }
+.walk progress { flex: 1; min-width: 0; height: 0.3rem }
+.walk .caption { min-height: 6.2rem }
+.walk h3 { margin-bottom: 0.2rem; font-size: 1.1rem }
+.walk footer .primary { min-width: 5.5rem; margin-left: auto }

@@ -2,12 +2,15 @@
 import extra/zoomable { Zoomable }
 import ../desk
 import ./drawing { Drawing }
-import ./scene { plan_scene, water_scene }
+import ./scene { Scene, plan_scene, walk_scene, water_scene }
 
-live scene = if desk.scenario.burst is some(burst) and desk.plan is some(plan) {
-  plan_scene(desk.network, burst, plan)
-} else {
-  water_scene(desk.network, [])
+live scene = incident_scene()
+
+fn incident_scene() -> Scene {
+  (some(burst), some(plan)) =
+    (desk.scenario.burst, desk.plan) else return water_scene(desk.network, [])
+  number = desk.step_number else return plan_scene(desk.network, burst, plan)
+  walk_scene(desk.network, burst, plan, desk.steps[..number + 1])
 }
 
 fn click_place(place: Int) {

@@ -18,6 +18,9 @@ pub view Drawing(network: Network, scene: Scene, on.pipe: Int, on.place: Int) {
     for pipe, look in scene.pipes key pipe {
       <PipeLine network={network} pipe={pipe} look={look} on.pick={on.pipe(pipe)}/>
     }
+    if scene.burst is some(pipe) and scene.trail.last() is some(valve) {
+      <Trail key={valve} network={network} burst={pipe} places={scene.trail}/>
+    }
     for label in @streets key label.street {
       <text
         class="street"
@@ -80,6 +83,18 @@ view Marker(network: Network, place: Int, look: PlaceLook, on.pick) {
     <Symbol place={here}/>
     <Name place={here} side={name_side(network, place)} note={note(here, look)}/>
     <circle class="target" r={radius(here) + 8.0}/>
+  </g>
+}
+
+view Trail(network: Network, burst: Int, places: [Int]) {
+  laid = network.pipes.get(burst) else return
+  (x, y) = middle(network.places[laid.from], network.places[laid.to])
+  points = places.map(place => network.places[place].at)
+  end = points.last() else return
+
+  <g class="trail">
+    <path pathLength="1" d="M{x} {y}{points.map(point => "L{point.x} {point.y}").join("")}"/>
+    <circle cx={end.x} cy={end.y} r="22"/>
   </g>
 }
 

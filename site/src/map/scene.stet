@@ -4,11 +4,18 @@ import ../rules/plan { Plan }
 import ../rules/report { unstoppable_route }
 import ../rules/routes { Reach }
 import ../rules/supply { supply }
+import ../rules/walk { Step, trail_to }
 
-pub type PipeLook = flowing | flowing_back | still | dry | isolated | leaking
-pub type PlaceLook = supplied | dry | isolated | shut | stuck
+pub type PipeLook = flowing | flowing_back | still | dry | isolated | leaking | adjoining
+pub type PlaceLook = supplied | dry | isolated | walked | shut | stuck
 
-pub data Scene { pipes: List<PipeLook>, places: List<PlaceLook>, burst: Int? = none }
+pub data Scene {
+  pipes: List<PipeLook>,
+  places: List<PlaceLook>,
+  burst: Int? = none,
+  // The way from the burst to the valve that the walk has come to.
+  trail: List<Int> = [],
+}
 
 // Where the water is while these valves are shut.
 pub fn water_scene(network: Network, shut: [Int]) -> Scene {
@@ -39,6 +46,26 @@ pub fn plan_scene(network: Network, burst: Int, plan: Plan) -> Scene {
   for place in 0..network.places.size {
     if plan.zone.inside.has(place) and scene.places[place] == :dry {
       scene.places[place] = :isolated
+    }
+  }
+
+  scene
+}
+
+// How things stand after these steps of the walk, with only the valves passed so far closed.
+pub fn walk_scene(network: Network, burst: Int, plan: Plan, steps: [Step]) -> Scene {
+  current = steps[steps.size - 1]
+  if current.stop == :end { return plan_scene(network, burst, plan) }
+
+  shut = plan.closing.filter(valve => steps.any(step => step.stop == :valve(valve)))
+  var scene = Scene { ..water_scene(network, shut), burst }
+  if current.stop is :valve(valve) { scene.trail = trail_to(network, burst, valve) }
+  for pipe in current.beyond.flat_map(section => section.pipes) { scene.pipes[pipe] = :adjoining }
+
+  for section in steps.filter(step => step.enters).flat_map(step => step.beyond) {
+    for pipe in section.pipes { scene.pipes[pipe] = :isolated }
+    for place in section.places {
+      scene.places[place] = if scene.places[place] == :dry { :isolated } else { :walked }
     }
   }
 

@@ -4,11 +4,13 @@ import ../desk
 import ../rules/network { Pipe }
 import ../rules/plan { Plan }
 import ../rules/report { left_open, list_names, outages, people_in, streets_at, unstoppable_route }
+import ./walk_card { WalkCard }
 
 pub view IsolatePanel() {
   if desk.scenario.burst_pipe() is some(burst) and desk.plan is some(plan) {
     <BurstHeading burst={burst}/>
     if plan.unstoppable is none { <Totals plan={plan}/> } else { <Impossible plan={plan}/> }
+    <WalkCard plan={plan}/>
     if plan.unstoppable is none { <ClosingList plan={plan}/> }
     <StuckList/>
     <DryList plan={plan}/>

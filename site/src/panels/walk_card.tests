@@ -1,0 +1,63 @@
+import test_tabs { BrowserTab, css, open_tab }
+import ../helpers { click_pipe, closing_list, drawn_as, pipe_look }
+
+with test_tabs
+
+fn heading(tab: BrowserTab) -> List<Text> { tab.texts(css(".walk small, .walk h3")) }
+
+test "the walk closes one valve at a time, and ends farther along" {
+  tab = open_tab("/")
+  tab.click("Walk out from the burst")
+  expect tab.is_focused("Next") and tab.is_disabled("Back")
+  expect tab.is_visible(
+    "The burst is in the section with Old Town. It ends at V6, V9, V10 and V16."
+  )
+  expect drawn_as(tab, "shut") == [] and drawn_as(tab, "walked") == ["Old Town", "J3"]
+
+  tab.click("Next")
+  expect heading(tab) == ["Step 2 of 6", "Close V6"] and drawn_as(tab, "shut") == ["V6"]
+  expect tab.attribute(css(".trail path"), "d") == "M521.5 320L590 320L590 220"
+  expect pipe_look(tab, "North Road, V2 to Northgate") == "adjoining"
+  expect drawn_as(tab, "dry") == []
+
+  for _ in 0..3 { tab.click("Next") }
+  expect heading(tab) == ["Step 5 of 6", "Leave V16 open"]
+  expect drawn_as(tab, "shut") == ["V6", "V9", "V10"]
+  tab.click("Back")
+  expect heading(tab) == ["Step 4 of 6", "Close V10"]
+
+  for _ in 0..2 { tab.click("Next") }
+  expect tab.has_text(
+    css(".walk"),
+    "the last route to Tanners Green and Weavers Row, with 1,430 people.",
+  )
+  tab.click("Finish")
+  expect tab.is_focused("Walk out from the burst")
+}
+
+test "a valve that sticks on the way makes the walk longer" {
+  tab = open_tab("/")
+  tab.click("Walk out from the burst")
+  tab.click("Next")
+  tab.click("It's stuck")
+  expect heading(tab) == ["Step 2 of 8", "V6 is stuck"]
+  expect pipe_look(tab, "North Road, V2 to Northgate") == "isolated"
+  expect closing_list(tab) == ["V2", "V3", "V9", "V10"]
+  tab.click("It's freed")
+  expect heading(tab) == ["Step 2 of 6", "Close V6"]
+}
+
+test "the walk ends if its stop is no longer on the way, or the burst moves" {
+  tab = open_tab("/")
+  tab.click("Mark stuck: V6")
+  tab.click("Walk out from the burst")
+  for _ in 0..5 { tab.click("Next") }
+  expect heading(tab) == ["Step 6 of 8", "Close V2"]
+  tab.click("Mark freed: V6")
+  tab.click("Mark stuck: V6")
+  expect heading(tab) == []
+
+  tab.click("Walk out from the burst")
+  click_pipe(tab, "Dock Road, V23 to The Docks")
+  expect heading(tab) == []
+}
