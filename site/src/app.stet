@@ -1,4 +1,5 @@
 import icons { Icon }
+import widgets/toasts
 import ./map/board { Board }
 import ./panels/isolate { IsolatePanel }
 
@@ -11,5 +12,6 @@ view Page() {
       <Board/>
       <aside class="panel"><IsolatePanel/></aside>
     </main>
+    <toasts.ToastList/>
   </div>
 }

@@ -8,7 +8,7 @@ test "the page opens on a burst, with its closing list and everyone who goes dry
   expect tab.is_visible("Burst on High Street") and tab.is_visible("Between V9 and J3")
   expect closing_list(tab) == ["V6", "V9", "V10"]
   expect tab.texts(css(".closing .where")) == ["Church Street", "High Street", "High Street"]
-  expect tab.is_visible("V16 can stay open, with no water on the far side.")
+  expect tab.is_visible("V16 can stay open, as no water will come that way.")
   expect dry_list(tab) == ["Old Town", "Tanners Green", "Weavers Row"]
   expect tab.texts(css(".rows.dry small")) == ["Beside the burst", "Farther along", "Farther along"]
   expect tab.texts(css(".rows.dry .number")) == ["3,200", "870", "560"]

@@ -1,4 +1,5 @@
 // The scenario that's on the operator's desk. Every change to it goes through `commit`.
+import ./rules/revision { Revision, revision }
 import ./rules/sample { alderwick }
 import ./rules/scenario { Scenario }
 import ./rules/walk { Step, Stop, walk }
@@ -21,7 +22,11 @@ pub fn go_to_step(number: Int) {
 
 pub fn leave_walk() { @stop = none }
 
+// What changed in the plan, if the latest change was a valve sticking or being freed.
+pub var revised: Revision? = none
+
 pub fn commit(next: Scenario) {
+  @revised = none
   if next.burst != @scenario.burst { leave_walk() }
   @scenario = next
 
@@ -34,5 +39,9 @@ pub fn report_burst(pipe: Int?) { commit(Scenario { ..@scenario, burst: pipe }) 
 pub fn set_stuck(valve: Int, is_stuck: Bool) {
   var next = copy @scenario
   next.set_stuck(valve, is_stuck)
+  earlier_plan = copy @plan
   commit(next)
+  if earlier_plan is some(before) and @plan is some(after) {
+    @revised = revision(@network, valve, before, after)
+  }
 }

@@ -82,3 +82,12 @@
 .walk .caption { min-height: 6.2rem }
 .walk h3 { margin-bottom: 0.2rem; font-size: 1.1rem }
 .walk footer .primary { min-width: 5.5rem; margin-left: auto }
+
+.revision:not(:empty) {
+  padding: 0.5rem 0.75rem;
+  border-left: 3px solid var(--shut);
+  background: color-mix(in oklab, var(--shut) 16%, var(--background));
+  font-size: 0.9rem;
+}
+
+.closing .badge { margin-left: 0.4rem }

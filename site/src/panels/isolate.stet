@@ -1,19 +1,35 @@
 // The answer: what to close, and who goes without water.
 import icons { Icon }
+import widgets/toasts
 import ../desk
 import ../rules/network { Pipe }
 import ../rules/plan { Plan }
 import ../rules/report { left_open, list_names, outages, people_in, streets_at, unstoppable_route }
+import ../rules/revision { if_it_sticks }
+import ../rules/work_order { work_order }
 import ./walk_card { WalkCard }
+
+action copy_order(text: Text) {
+  skip if running
+
+  if await Clipboard.write(text) {
+    toasts.show("The work order is copied.", kind: :success)
+  } else {
+    toasts.show("This browser wouldn't copy it.", kind: :error)
+  }
+}
 
 pub view IsolatePanel() {
   if desk.scenario.burst_pipe() is some(burst) and desk.plan is some(plan) {
     <BurstHeading burst={burst}/>
     if plan.unstoppable is none { <Totals plan={plan}/> } else { <Impossible plan={plan}/> }
     <WalkCard plan={plan}/>
-    if plan.unstoppable is none { <ClosingList plan={plan}/> }
+    if plan.unstoppable is none { <ClosingList burst={burst} plan={plan}/> }
     <StuckList/>
     <DryList plan={plan}/>
+    <button on.click={copy_order(work_order(desk.network, burst, plan))}>
+      <Icon name={icons.clipboard_copy}/>"Copy the work order"
+    </button>
   } else {
     <div class="empty">
       <Icon name={icons.mouse_pointer_click}/>
@@ -65,33 +81,33 @@ view Impossible(plan: Plan) {
   </div>
 }
 
-view ClosingList(plan: Plan) {
+view ClosingList(burst: Pipe, plan: Plan) {
   spare = left_open(plan)
 
   <section aria-label="Closing list" tabindex="-1">
     <h3>"Closing list"</h3>
+    <p class="revision" role="status">{desk.revised?.text else ""}</p>
     if plan.closing.is_empty() {
       <p class="muted">"No source feeds this pipe, so there is nothing to close."</p>
     }
     <ul class="rows closing">
       for valve in plan.closing {
-        name = desk.network.places[valve].name
         <li>
-          <b class="tag">{name}</b>
-          <div><span class="where">{streets_at(desk.network, valve)}</span></div>
-          <button
-            class="small"
-            aria-label="Mark stuck: {name}"
-            on.click={desk.set_stuck(valve, true)}
-          >
-            "Mark stuck"
-          </button>
+          <b class="tag">{desk.network.places[valve].name}</b>
+          <div>
+            <span class="where">{streets_at(desk.network, valve)}</span>
+            if desk.revised is some(revised) and revised.added.has(valve) {
+              <span class="badge warning">"New"</span>
+            }
+            <small>{if_it_sticks(desk.network, burst, plan, valve)}</small>
+          </div>
+          <MarkButton valve={valve}/>
         </li>
       }
     </ul>
     if not spare.is_empty() {
       <p class="muted spare">
-        "{list_names(desk.network, spare)} can stay open, with no water on the far side."
+        "{list_names(desk.network, spare)} can stay open, as no water will come that way."
       </p>
     }
   </section>
@@ -106,21 +122,28 @@ view StuckList() {
     <h3>"Stuck open"</h3>
     <ul class="rows stuck">
       for valve in stuck {
-        name = desk.network.places[valve].name
         <li>
-          <b class="tag">{name}</b>
+          <b class="tag">{desk.network.places[valve].name}</b>
           <div>{streets_at(desk.network, valve)}</div>
-          <button
-            class="small"
-            aria-label="Mark freed: {name}"
-            on.click={desk.set_stuck(valve, false)}
-          >
-            "Mark freed"
-          </button>
+          <MarkButton valve={valve}/>
         </li>
       }
     </ul>
   </section>
+}
+
+view MarkButton(valve: Int) {
+  place = desk.network.places.get(valve) else return
+  words = if place.is_stuck() { "Mark freed" } else { "Mark stuck" }
+
+  // The list shifts after a click, so the second half of a double click would hit another valve.
+  <button
+    class="small"
+    aria-label="{words}: {place.name}"
+    on.click={if event.click_count < 2 { desk.set_stuck(valve, not place.is_stuck()) }}
+  >
+    {words}
+  </button>
 }
 
 view DryList(plan: Plan) {

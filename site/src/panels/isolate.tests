@@ -1,0 +1,78 @@
+import test_tabs { BrowserTab, css, open_tab }
+import ../helpers { click_pipe, click_place, closing_list, drawn_as, totals }
+
+with test_tabs
+
+fn revision_note(tab: BrowserTab) -> Text { tab.texts(css(".revision")).join("") }
+
+test "each valve says what it would cost if it stuck" {
+  tab = open_tab("/")
+  expect tab.texts(css(".closing small")) == [
+    "If it sticks: 2,100 more go dry",
+    "If it sticks: 1,750 more go dry",
+    "If it sticks: 3,310 more go dry",
+  ]
+  click_pipe(tab, "Reservoir Road, V1 to J1")
+  expect closing_list(tab) == ["V1", "V2", "V5"] and totals(tab) == ["3", "0"]
+  expect tab.texts(css(".closing small"))[0] == "If it sticks: can't isolate"
+  click_pipe(tab, "College Walk, V11 to College Hill")
+  expect tab.texts(css(".closing small")) == ["If it sticks: nobody else goes dry"]
+}
+
+test "a revised list says what's new" {
+  tab = open_tab("/")
+  tab.click("Mark stuck: V10")
+  expect revision_note(tab)
+    == "V10 is stuck. Now close V7 and V14. That cuts off another 3,310 people."
+  expect tab.texts(css(".closing li:has(.badge) .tag")) == ["V7", "V14"]
+
+  tab.click("Mark freed: V10")
+  expect revision_note(tab)
+    == "V10 is freed. Now close V10. There's no longer a need to close V7 and V14. That spares 3,310 people."
+
+  click_place(tab, "V23")
+  expect revision_note(tab) == "V23 is stuck. The closing list stays the same."
+  click_pipe(tab, "Reservoir Road, V1 to J1")
+  expect revision_note(tab) == "" and tab.count(css(".closing .badge")) == 0
+}
+
+test "a double click marks only one valve" {
+  tab = open_tab("/")
+  tab.double_click("Mark stuck: V9")
+  expect drawn_as(tab, "stuck") == ["V9"]
+}
+
+test "the work order has the revised plan" {
+  tab = open_tab("/")
+  tab.click("Mark stuck: V6")
+  tab.click("Copy the work order")
+  expect tab.copied() == """
+    Alderwick: burst on High Street, V9 to J3
+
+    Valves to close: 4
+    [ ] V2, North Road
+    [ ] V3, North Road
+    [ ] V9, High Street
+    [ ] V10, High Street
+    Stuck open: V6
+
+    Without water: 6,730 people
+    - Old Town, 3,200 people
+    - Northgate, 2,100 people
+    - Tanners Green, 870 people
+    - Weavers Row, 560 people
+    """
+}
+
+test "the work order says so if isolation is impossible" {
+  tab = open_tab("/")
+  click_pipe(tab, "Beacon Lane, V4 to Beacon Tank")
+  tab.click("Copy the work order")
+  expect tab.copied() == """
+    Alderwick: burst on Beacon Lane, V4 to Beacon Tank
+
+    ISOLATION IS IMPOSSIBLE. No working valve cuts off Beacon Tank.
+
+    Without water: 0 people
+    """
+}
