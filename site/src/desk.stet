@@ -1,11 +1,22 @@
 // The scenario that's on the operator's desk. Every change to it goes through `commit`.
+import storage
+import extra/undo
 import ./rules/revision { Revision, revision }
 import ./rules/sample { alderwick }
 import ./rules/scenario { Scenario }
 import ./rules/walk { Step, Stop, walk }
 
 // The page opens with a burst on High Street, so that there's an answer to look at.
-pub var scenario = Scenario { network: alderwick, burst: 1 }
+const opening = Scenario { network: alderwick, burst: 1 }
+
+live saved = storage.slot("scenario", opening, on.outside_change: follow_other_tab())
+
+// This is a var of its own, so that a stuck valve still counts when the browser won't save it.
+pub var scenario = @saved.value
+var history = undo.History<Scenario>.new(max_steps: 200)
+
+pub live can_undo = @history.can_undo()
+pub live can_redo = @history.can_redo()
 
 pub live network = @scenario.network
 pub live plan = @scenario.plan()
@@ -25,13 +36,40 @@ pub fn leave_walk() { @stop = none }
 // What changed in the plan, if the latest change was a valve sticking or being freed.
 pub var revised: Revision? = none
 
-pub fn commit(next: Scenario) {
+fn show(next: Scenario) {
   @revised = none
   if next.burst != @scenario.burst { leave_walk() }
   @scenario = next
 
   // Freeing a valve can leave the stop outside the walk.
   if @step_number is none { leave_walk() }
+}
+
+pub fn commit(next: Scenario) {
+  if next == @scenario { return }
+  @history.record(@scenario)
+  show_and_save(next)
+}
+
+fn show_and_save(next: Scenario) {
+  show(next)
+  @saved.set(next)
+}
+
+pub fn undo_change() {
+  var earlier = copy @scenario
+  if @history.undo(edit earlier) { show_and_save(earlier) }
+}
+
+pub fn redo_change() {
+  var later = copy @scenario
+  if @history.redo(edit later) { show_and_save(later) }
+}
+
+// Undo would erase the other tab's work, so the history goes.
+fn follow_other_tab() {
+  @history.clear()
+  show(@saved.value)
 }
 
 pub fn report_burst(pipe: Int?) { commit(Scenario { ..@scenario, burst: pipe }) }

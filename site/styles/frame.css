@@ -7,7 +7,7 @@
 .room > header {
   display: flex;
   align-items: center;
-  gap: 0.5rem 1rem;
+  gap: 0.25rem;
   padding: 0.6rem 1rem;
   border-bottom: 1px solid var(--border);
 }
