@@ -7,6 +7,7 @@ import ../rules/plan { Plan }
 import ../rules/report { left_open, list_names, outages, people_in, streets_at, unstoppable_route }
 import ../rules/revision { if_it_sticks }
 import ../rules/work_order { work_order }
+import ./pipe_finder { PipeFinder }
 import ./walk_card { WalkCard }
 
 action copy_order(text: Text) {
@@ -20,6 +21,7 @@ action copy_order(text: Text) {
 }
 
 pub view IsolatePanel() {
+  <PipeFinder label="Report a burst" on.pick={desk.report_burst(value)}/>
   if desk.scenario.burst_pipe() is some(burst) and desk.plan is some(plan) {
     <BurstHeading burst={burst}/>
     if plan.unstoppable is none { <Totals plan={plan}/> } else { <Impossible plan={plan}/> }
@@ -34,7 +36,7 @@ pub view IsolatePanel() {
     <div class="empty">
       <Icon name={icons.mouse_pointer_click}/>
       <h2>"No burst is reported"</h2>
-      <p>"Click the pipe that has burst."</p>
+      <p>"Click the pipe that has burst, or find it by its street."</p>
     </div>
     <StuckList/>
   }

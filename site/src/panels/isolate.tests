@@ -76,3 +76,17 @@ test "the work order says so if isolation is impossible" {
     Without water: 0 people
     """
 }
+
+test "a burst can be reported from the keyboard" {
+  tab = open_tab("/")
+  tab.type("Report a burst", "nowhere")
+  expect tab.is_visible("No pipe matches that.")
+  tab.press("enter")
+  expect tab.is_visible("Burst on High Street")
+  tab.type("Report a burst", "heights college")
+  expect tab.texts(css("[role=option]")) == ["College Walk, V15 to The Heights"]
+  tab.press("enter")
+  expect closing_list(tab) == ["V15"] and totals(tab) == ["1", "410"]
+  tab.press_in("V15, valve close", "enter")
+  expect closing_list(tab) == ["V11"] and totals(tab) == ["1", "3,310"]
+}
