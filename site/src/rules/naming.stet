@@ -6,6 +6,7 @@ const longest_name = 32
 // Says what's wrong with a name, if anything. A comma would split it in a network's text.
 pub fn name_problem(name: Str) -> Text? {
   if name.is_blank() { return "A name can't be blank." }
+  if name.bytes.any(byte => byte < ' ') { return "A name can't have a tab or a line break in it." }
   if name.has(',') { return "A name can't have a comma in it." }
   if name.char_count() > longest_name {
     return "A name can have at most {longest_name} characters."

@@ -1,0 +1,134 @@
+// Changes to a network. A refused change leaves all as it was, and the burst keeps to its pipe.
+import ./naming { name_problem, place_named }
+import ./network { Kind, Network, Pipe, Place, Point, most_pipes, most_places }
+import ./scenario { Scenario }
+
+pub data Refusal { message: Text }
+
+fn refuse(message: Str) -> never { fail Refusal { message } }
+
+table name_stem(kind: Kind) -> Str {
+  :junction        => "J"
+  :valve(_)        => "V"
+  :reservoir       => "Reservoir "
+  :tank            => "Tank "
+  :neighborhood(_) => "Neighborhood "
+}
+
+fn unused_name(network: Network, kind: Kind) -> Text {
+  var number = 1
+  while place_named(network, "{name_stem(kind)}{number}") is not none { number += 1 }
+  "{name_stem(kind)}{number}"
+}
+
+// Returns the new place.
+pub fn add_place(edit scenario: Scenario, kind: Kind, at: Point) -> Int {
+  if scenario.network.places.size >= most_places {
+    refuse("The map has room for {most_places} places.")
+  }
+
+  scenario.network.places.push(Place { name: unused_name(scenario.network, kind), kind, at })
+  scenario.network.places.size - 1
+}
+
+fn check_room_for_pipe(network: Network) {
+  if network.pipes.size >= most_pipes { refuse("The map has room for {most_pipes} pipes.") }
+}
+
+// Cuts a pipe in two with a new place, at its nearest point to `near`, and returns that place.
+pub fn insert_place(edit scenario: Scenario, pipe: Int, kind: Kind, near: Point) -> Int {
+  check_room_for_pipe(scenario.network)
+  whole = copy scenario.network.pipes[pipe]
+  (from, to) = (scenario.network.places[whole.from].at, scenario.network.places[whole.to].at)
+  share = share_along(from, to, near)
+  place = add_place(edit scenario, kind, Point {
+    x: mix(from.x, to.x, share),
+    y: mix(from.y, to.y, share),
+  })
+
+  // A burst is drawn halfway along its pipe, so it stays with the longer part.
+  (first, second) = (Pipe { ..whole, to: place }, Pipe { ..whole, from: place })
+  scenario.network.pipes[pipe] = if share >= 0.5 { first } else { second }
+
+  // allow(slow-guard): this checks the pipes once for a click.
+  scenario.network.pipes.push(if share >= 0.5 { second } else { first })
+  place
+}
+
+fn share_along(from: Point, to: Point, near: Point) -> F64 {
+  (dx, dy) = (to.x - from.x, to.y - from.y)
+  along = (near.x - from.x) * dx + (near.y - from.y) * dy
+  (F64(along) / F64(max(dx * dx + dy * dy, 1))).clamp(0.0, 1.0)
+}
+
+fn mix(from: Int, to: Int, share: F64) -> Int {
+  from + (F64(to - from) * share).round().to_int_clamped()
+}
+
+pub fn lay_pipe(edit scenario: Scenario, from: Int, to: Int) {
+  require scenario.network.has_place(from) and scenario.network.has_place(to)
+
+  if from == to { refuse("A pipe can't join a place to itself.") }
+  if scenario.network.joins(from, to) { refuse("A pipe already joins those two.") }
+  check_room_for_pipe(scenario.network)
+  scenario.network.pipes.push(Pipe { street: "New Main", from, to })
+}
+
+pub fn remove_pipe(edit scenario: Scenario, pipe: Int) {
+  require 0 <= pipe < scenario.network.pipes.size
+  claim scenario.burst_pipe()
+    == if old scenario.burst == pipe { none } else { old scenario.burst_pipe() }
+
+  burst = if scenario.burst is some(other) and other != pipe {
+    renumbered(other, pipe)
+  } else {
+    none
+  }
+
+  scenario.burst = none
+  _ = scenario.network.pipes.remove(pipe)
+  scenario.burst = burst
+}
+
+// An item's position once an item has been taken out of its list.
+fn renumbered(position: Int, removed: Int) -> Int {
+  if position > removed { position - 1 } else { position }
+}
+
+// A place's pipes go with it, unless it's a valve or a junction in a run of pipe, which is mended.
+pub fn remove_place(edit scenario: Scenario, place: Int) {
+  if scenario.network.places[place].kind is :valve(_) | :junction { bypass(edit scenario, place) }
+  for pipe in scenario.network.pipes_at(place).reversed() { remove_pipe(edit scenario, pipe) }
+
+  scenario.network.pipes = scenario.network.pipes.map(pipe => Pipe {
+    ..pipe,
+    from: renumbered(pipe.from, place),
+    to: renumbered(pipe.to, place),
+  })
+
+  _ = scenario.network.places.remove(place)
+}
+
+fn bypass(edit scenario: Scenario, place: Int) {
+  [kept, spare] = scenario.network.pipes_at(place) else return
+  (from, to) =
+    (scenario.network.pipes[kept].other_end(place), scenario.network.pipes[spare].other_end(place))
+  if from == to or scenario.network.joins(from, to) { return }
+
+  scenario.network.pipes[kept] = Pipe { ..scenario.network.pipes[kept], from, to }
+  if scenario.burst == spare { scenario.burst = kept }
+}
+
+pub fn rename_place(edit scenario: Scenario, place: Int, typed: Str) {
+  name = checked_name(typed)
+  if place_named(scenario.network, name) is some(other) and other != place {
+    refuse("There's already a place called “{name}”.")
+  }
+
+  scenario.network.places[place].name = name
+}
+
+pub fn checked_name(typed: Str) -> Text {
+  if name_problem(typed.trim()) is some(problem) { refuse(problem) }
+  typed.trim()
+}
