@@ -1,22 +1,39 @@
 import icons { Icon }
 import widgets/shortcuts
+import widgets/tabs
 import widgets/toasts
 import widgets/tooltips
-import ./desk
+import ./desk { Mode }
+import ./editor
 import ./map/board { Board }
+import ./panels/draw { DrawPanel }
 import ./panels/isolate { IsolatePanel }
 
-type Command = undo | redo
+type Command = undo | redo | remove | let_go
 
-const commands = [
+const history_commands: List<shortcuts.Command<Command>> = [
   shortcuts.Command { id: Command.undo, label: "Undo", keys: "mod+z" },
   shortcuts.Command { id: Command.redo, label: "Redo", keys: "mod+shift+z" },
 ]
+
+const selection_commands: List<shortcuts.Command<Command>> = [
+  shortcuts.Command { id: Command.remove, label: "Remove", keys: "delete" },
+  shortcuts.Command { id: Command.remove, label: "Remove", keys: "backspace" },
+  shortcuts.Command { id: Command.let_go, label: "Let go", keys: "escape" },
+]
+
+live commands = if editor.selection is none {
+  history_commands
+} else {
+  history_commands + selection_commands
+}
 
 fn run(command: Command) {
   match command {
     :undo => desk.undo_change()
     :redo => desk.redo_change()
+    :remove => editor.remove_selection()
+    :let_go => editor.let_go()
   }
 }
 
@@ -25,7 +42,7 @@ view Page() {
 
   <div
     class="room"
-    on.keydown={if @listener.press(event, commands) is some(command) { run(command) }}
+    on.keydown={if @listener.press(event, @commands) is some(command) { run(command) }}
   >
     <header>
       <h1><Icon name={icons.droplets}/>"Which Valves to Close"</h1>
@@ -50,9 +67,29 @@ view Page() {
     </header>
     <main>
       <Board/>
-      <aside class="panel"><IsolatePanel/></aside>
+      <SidePanel/>
     </main>
     <toasts.ToastList/>
     <tooltips.Tooltips/>
   </div>
+}
+
+view SidePanel() {
+  <aside>
+    <tabs.Tabs
+      id="modes"
+      aria-label="Modes"
+      items={Mode.all}
+      selected={desk.mode}
+      on.select={desk.switch_to(value)}
+    >
+      view label(mode) { {mode.label} }
+    </tabs.Tabs>
+    <tabs.Panel id="modes" class="panel" key={desk.mode}>
+      match desk.mode {
+        :isolate => <IsolatePanel/>
+        :draw => <DrawPanel/>
+      }
+    </tabs.Panel>
+  </aside>
 }

@@ -1,10 +1,23 @@
 // The scenario that's on the operator's desk. Every change to it goes through `commit`.
 import storage
 import extra/undo
+import ./editor
 import ./rules/revision { Revision, revision }
 import ./rules/sample { alderwick }
 import ./rules/scenario { Scenario }
 import ./rules/walk { Step, Stop, walk }
+
+pub table Mode | label: Str {
+  isolate      | "Isolate"
+  draw         | "Edit network"
+}
+
+pub var mode = Mode.isolate
+
+pub fn switch_to(next: Mode) {
+  editor.pick_tool(:select)
+  @mode = next
+}
 
 // The page opens with a burst on High Street, so that there's an answer to look at.
 const opening = Scenario { network: alderwick, burst: 1 }
@@ -57,17 +70,20 @@ fn show_and_save(next: Scenario) {
 }
 
 pub fn undo_change() {
+  editor.let_go()
   var earlier = copy @scenario
   if @history.undo(edit earlier) { show_and_save(earlier) }
 }
 
 pub fn redo_change() {
+  editor.let_go()
   var later = copy @scenario
   if @history.redo(edit later) { show_and_save(later) }
 }
 
 // Undo would erase the other tab's work, so the history goes.
 fn follow_other_tab() {
+  editor.let_go()
   @history.clear()
   show(@saved.value)
 }

@@ -21,3 +21,24 @@ pub fn drawn_as(tab: BrowserTab, look: Str) -> List<Text> {
 pub fn pipe_look(tab: BrowserTab, name: Str) -> Text {
   tab.attribute(css(".pipe[aria-label=\"{name}\"]"), "data-look") else "none"
 }
+
+// Moves the pointer to a point of the map, in the map's own units.
+pub fn point_to(tab: BrowserTab, x: Int, y: Int) {
+  (ground, frame) = (tab.bounding_box(css(".ground")), tab.bounding_box(css(".map")))
+  scale = ground.width / 1200.0
+  tab.point_at(
+    css(".map"),
+    ground.x - frame.x + F64(x) * scale,
+    ground.y - frame.y + F64(y) * scale,
+  )
+}
+
+pub fn click_at(tab: BrowserTab, x: Int, y: Int) {
+  point_to(tab, x, y)
+  tab.pointer_down()
+  tab.pointer_up()
+}
+
+pub fn position(tab: BrowserTab, name: Str) -> Text {
+  tab.attribute(css(".place[data-name=\"{name}\"]"), "transform") else "none"
+}

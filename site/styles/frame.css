@@ -28,6 +28,9 @@
   grid-template: minmax(0, 1fr) / minmax(0, 1fr) 25rem;
 }
 
+.room aside { display: grid; grid-template: auto minmax(0, 1fr) / minmax(0, 1fr) }
+.room aside > [role=tablist] { margin: 0; padding-inline: 1.25rem }
+
 /* On a phone, the map stays at the top while the panel scrolls under it. */
 @media (width < 52rem) {
   .room > main { grid-template: min(82vw + 1rem, 45dvh) minmax(0, 1fr) / minmax(0, 1fr) }

@@ -37,6 +37,7 @@
 .drawing { display: block; width: 100%; height: 100%; overflow: visible; user-select: none }
 .drawing path { stroke-linecap: round; stroke-linejoin: round }
 
+.hill { pointer-events: none }
 .hill path { fill: #7fb7e006; stroke: #7fb7e017; vector-effect: non-scaling-stroke }
 
 .drawing text { paint-order: stroke; stroke: #0e2337; stroke-width: 4px; stroke-linejoin: round }
@@ -96,6 +97,15 @@
 .place:focus-visible .target { stroke: white; stroke-width: 2.5 }
 .place[data-kind=valve] { cursor: pointer }
 .place[data-kind=valve]:hover .disc { stroke: white }
+
+/* The editor */
+.ground { fill: transparent }
+[data-mode=draw] .ground { fill: #7fb7e008; stroke: #7fb7e050; stroke-dasharray: 4 6 }
+[data-mode=draw] .place { cursor: pointer }
+[data-mode=draw]:not([data-tool=select]) :is(.ground, .pipe) { cursor: crosshair }
+.overlay { fill: none; stroke: white; pointer-events: none }
+circle.selected { stroke-width: 2.5; stroke-dasharray: 6 4 }
+path.selected { stroke-width: 7 }
 
 /* The walk */
 .trail { fill: none; stroke: white; pointer-events: none }

@@ -91,3 +91,10 @@
 }
 
 .closing .badge { margin-left: 0.4rem }
+
+/* The editor */
+.tools { display: grid; grid-template-columns: repeat(6, 1fr); gap: 0.4rem }
+.tools button { grid-column: span 2; flex-direction: column; gap: 0.2rem; height: auto; padding: 0.55rem 0.2rem; font-size: 0.85rem }
+.tools button:first-child { grid-column: span 6; flex-direction: row; gap: 0.5rem }
+.tools [aria-pressed=true] { color: var(--primary-foreground); background: var(--primary) }
+.tools .sideways { rotate: 90deg }

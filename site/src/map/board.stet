@@ -1,10 +1,20 @@
-// The map in its frame, and what a click on it does.
+// The map in its frame, with a hint above it and a key below.
 import extra/zoomable { Zoomable }
 import ../desk
+import ../editor
 import ./drawing { Drawing }
+import ./overlay { Overlay }
 import ./scene { Scene, plan_scene, walk_scene, water_scene }
 
-live scene = incident_scene()
+live scene = match desk.mode {
+  :isolate => incident_scene()
+  :draw => Scene { ..water_scene(desk.network, []), burst: desk.scenario.burst }
+}
+
+live hint: Text = match desk.mode {
+  :isolate => "Click a pipe to burst it. Click a valve to mark it stuck or freed."
+  :draw => editor.tool.hint
+}
 
 fn incident_scene() -> Scene {
   (some(burst), some(plan)) =
@@ -13,20 +23,16 @@ fn incident_scene() -> Scene {
   walk_scene(desk.network, burst, plan, desk.steps[..number + 1])
 }
 
-fn click_place(place: Int) {
-  if desk.network.places[place].kind is :valve(is_stuck) { desk.set_stuck(place, not is_stuck) }
-}
-
 pub view Board() {
-  <section class="map dark" aria-label="Map">
-    <p class="hint">"Click a pipe to burst it. Click a valve to mark it stuck or freed."</p>
+  <section
+    class="map dark"
+    aria-label="Map"
+    data-mode={desk.mode.name}
+    data-tool={editor.tool.name}
+  >
+    <p class="hint">{@hint}</p>
     <Zoomable label="Water mains" fills={true} wheel_zooms={true} most={6.0}>
-      <Drawing
-        network={desk.network}
-        scene={@scene}
-        on.pipe={desk.report_burst(value)}
-        on.place={click_place(value)}
-      />
+      <Drawing network={desk.network} scene={@scene}><Overlay/></Drawing>
     </Zoomable>
     <ul class="legend" aria-label="Key">
       <li class="supplied">"Supplied"</li>

@@ -1,11 +1,12 @@
 // The network as a picture.
 import ../rules/naming { kind_name, pipe_name }
 import ../rules/network { Network, Place, map_height, map_width }
+import ./controls
 import ./labels { bearing, distance, middle, name_side, radius, street_labels }
 import ./scene { PipeLook, PlaceLook, Scene }
 import ./symbols { Burst, Hill, Name, Symbol }
 
-pub view Drawing(network: Network, scene: Scene, on.pipe: Int, on.place: Int) {
+pub view Drawing(network: Network, scene: Scene, children: view()) {
   live streets = street_labels(network)
 
   <svg
@@ -15,12 +16,20 @@ pub view Drawing(network: Network, scene: Scene, on.pipe: Int, on.place: Int) {
     aria-label="Map of {network.title}"
   >
     for place in network.sources() { <Hill place={network.places[place]}/> }
+    <rect
+      class="ground"
+      width={map_width}
+      height={map_height}
+      role="presentation"
+      on.click={controls.click_ground(event)}
+    />
     for pipe, look in scene.pipes key pipe {
-      <PipeLine network={network} pipe={pipe} look={look} on.pick={on.pipe(pipe)}/>
+      <PipeLine network={network} pipe={pipe} look={look}/>
     }
     if scene.burst is some(pipe) and scene.trail.last() is some(valve) {
       <Trail key={valve} network={network} burst={pipe} places={scene.trail}/>
     }
+    children()
     for label in @streets key label.street {
       <text
         class="street"
@@ -31,13 +40,13 @@ pub view Drawing(network: Network, scene: Scene, on.pipe: Int, on.place: Int) {
       </text>
     }
     for place, look in scene.places key place {
-      <Marker network={network} place={place} look={look} on.pick={on.place(place)}/>
+      <Marker network={network} place={place} look={look}/>
     }
     if scene.burst is some(pipe) { <BurstMark network={network} pipe={pipe}/> }
   </svg>
 }
 
-view PipeLine(network: Network, pipe: Int, look: PipeLook, on.pick) {
+view PipeLine(network: Network, pipe: Int, look: PipeLook) {
   laid = network.pipes.get(pipe) else return
   (from, to) = (network.places[laid.from].at, network.places[laid.to].at)
   line = "M{from.x} {from.y}L{to.x} {to.y}"
@@ -48,8 +57,8 @@ view PipeLine(network: Network, pipe: Int, look: PipeLook, on.pick) {
     aria-label={pipe_name(network, laid)}
     role="button"
     tabindex="-1"
-    on.click={on.pick()}
-    on.keydown.enter={on.pick()}
+    on.click={controls.click_pipe(pipe, event)}
+    on.keydown.enter={controls.pick_pipe(pipe)}
   >
     <path class="road" d={line}/>
     <path class="main" d={line}/>
@@ -64,7 +73,7 @@ view PipeLine(network: Network, pipe: Int, look: PipeLook, on.pick) {
   </g>
 }
 
-view Marker(network: Network, place: Int, look: PlaceLook, on.pick) {
+view Marker(network: Network, place: Int, look: PlaceLook) {
   here = network.places.get(place) else return
 
   <g
@@ -75,10 +84,10 @@ view Marker(network: Network, place: Int, look: PlaceLook, on.pick) {
     transform="translate({here.at.x} {here.at.y})"
     role="button"
     aria-label={spoken_name(here, look)}
-    tabindex={if here.is_valve() { 0 } else { -1 }}
-    on.click={on.pick()}
-    on.keydown.enter={on.pick()}
-    on.keydown.space.prevent={on.pick()}
+    tabindex={if controls.is_control(here) { 0 } else { -1 }}
+    on.click={controls.pick_place(place)}
+    on.keydown.enter={controls.pick_place(place)}
+    on.keydown.space.prevent={controls.pick_place(place)}
   >
     <Symbol place={here}/>
     <Name place={here} side={name_side(network, place)} note={note(here, look)}/>

@@ -1,6 +1,6 @@
 // Changes to a network. A refused change leaves all as it was, and the burst keeps to its pipe.
 import ./naming { name_problem, place_named }
-import ./network { Kind, Network, Pipe, Place, Point, most_pipes, most_places }
+import ./network { Kind, Network, People, Pipe, Place, Point, most_pipes, most_places }
 import ./scenario { Scenario }
 
 pub data Refusal { message: Text }
@@ -48,9 +48,9 @@ pub fn insert_place(edit scenario: Scenario, pipe: Int, kind: Kind, near: Point)
 
   // A burst is drawn halfway along its pipe, so it stays with the longer part.
   (first, second) = (Pipe { ..whole, to: place }, Pipe { ..whole, from: place })
-  scenario.network.pipes[pipe] = if share >= 0.5 { first } else { second }
 
   // allow(slow-guard): this checks the pipes once for a click.
+  scenario.network.pipes[pipe] = if share >= 0.5 { first } else { second }
   scenario.network.pipes.push(if share >= 0.5 { second } else { first })
   place
 }
@@ -128,7 +128,17 @@ pub fn rename_place(edit scenario: Scenario, place: Int, typed: Str) {
   scenario.network.places[place].name = name
 }
 
-pub fn checked_name(typed: Str) -> Text {
+pub fn rename_street(edit scenario: Scenario, pipe: Int, typed: Str) {
+  scenario.network.pipes[pipe].street = checked_name(typed)
+}
+
+pub fn set_people(edit scenario: Scenario, neighborhood: Int, typed: Str) {
+  count = typed.trim().replace(",", "").to_int() else -1
+  people = People.of(count) else refuse("Give a whole number from 0 to 10,000,000.")
+  scenario.network.places[neighborhood].kind = :neighborhood(people)
+}
+
+fn checked_name(typed: Str) -> Text {
   if name_problem(typed.trim()) is some(problem) { refuse(problem) }
   typed.trim()
 }

@@ -1,0 +1,75 @@
+// The fields of the place or the pipe that's selected.
+import icons { Icon }
+import ../desk
+import ../editor { Selection }
+import ../rules/editing { rename_place, rename_street, set_people }
+import ../rules/naming { kind_name }
+import ../rules/report { list_names }
+
+pub view Inspector(selection: Selection) {
+  <div class="inspector card stack">
+    match selection {
+      :place(place) => <PlaceFields place={place}/>
+      :pipe(pipe) => <PipeFields pipe={pipe}/>
+    }
+    <button class="danger" on.click={editor.remove_selection()}>
+      <Icon name={icons.trash_2}/>"Remove"
+    </button>
+  </div>
+}
+
+view PlaceFields(place: Int) {
+  here = desk.network.places.get(place) else return
+
+  <h3>"Selected {kind_name(here.kind)}"</h3>
+  <Field label="Name" saved={here.name} detail={:name(place)}/>
+  match here.kind {
+    :neighborhood(people) => <Field label="People" saved="{people}" detail={:people(place)}/>
+    :valve(is_stuck) => <label>
+      <input
+        type="checkbox"
+        role="switch"
+        checked={is_stuck}
+        on.change={desk.set_stuck(place, checked)}
+      />
+      "Stuck open"
+    </label>
+    else => {}
+  }
+}
+
+view PipeFields(pipe: Int) {
+  laid = desk.network.pipes.get(pipe) else return
+
+  <h3>"Pipe between {list_names(desk.network, [laid.from, laid.to])}"</h3>
+  <Field label="Street" saved={laid.street} detail={:street(pipe)}/>
+}
+
+type Detail = name(place: Int) | people(place: Int) | street(pipe: Int)
+
+// Returns the reason if it's refused.
+fn save(detail: Detail, typed: Str) -> Text? {
+  editor.attempt(scenario => match detail {
+    :name(place) => rename_place(edit scenario, place, typed)
+    :people(place) => set_people(edit scenario, place, typed)
+    :street(pipe) => rename_street(edit scenario, pipe, typed)
+  })
+}
+
+// Saves at Enter or when the focus leaves. Text that's refused stays there to be corrected.
+view Field(label: Str, saved: Str, detail: Detail) {
+  var typed: Text = saved
+  var problem: Text? = none
+
+  <div>
+    <label>
+      {label}
+      <input
+        value={edit @typed}
+        aria-invalid={@problem is not none}
+        on.change={@problem = save(detail, @typed)}
+      />
+    </label>
+    if @problem is some(message) { <small class="danger" role="alert">{message}</small> }
+  </div>
+}
