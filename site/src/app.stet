@@ -22,7 +22,7 @@ const selection_commands: List<shortcuts.Command<Command>> = [
   shortcuts.Command { id: Command.let_go, label: "Let go", keys: "escape" },
 ]
 
-live commands = if editor.selection is none {
+live commands = if editor.selection is none and editor.drag is none {
   history_commands
 } else {
   history_commands + selection_commands

@@ -2,13 +2,13 @@
 import widgets/toasts
 import ./desk
 import ./rules/editing { Refusal, add_place, insert_place, lay_pipe, remove_pipe, remove_place }
-import ./rules/network { Kind, Point }
+import ./rules/network { Kind, Network, Point, point_near }
 import ./rules/scenario { Scenario }
 
 // `adds` is the kind of place that a click puts on the ground or on a pipe.
 pub table Tool | label: Str     | adds: Kind?        | hint: Str {
-  select       | "Select"       | none               | "Click a place or a pipe to change it."
-  pipe         | "Pipe"         | :junction          | "Click one place and then the next. Click the last one again to stop."
+  select       | "Select"       | none               | "Click a place or a pipe to change it. Drag a place to move it."
+  pipe         | "Pipe"         | :junction          | "Drag from one place to another, or click each in turn. Click the last again to stop."
   valve        | "Valve"        | :valve(false)      | "Click a pipe to fit a valve there."
   junction     | "Junction"     | :junction          | "Click a pipe or the ground to add a junction."
   neighborhood | "Neighborhood" | :neighborhood(500) | "Click a pipe or the ground to add a neighborhood."
@@ -34,7 +34,10 @@ pub fn pick_tool(next: Tool) {
 }
 
 // A selection is a position in a list, so it has to go whenever the lists may have shifted.
-pub fn let_go() { @selection = none }
+pub fn let_go() {
+  @selection = none
+  @drag = none
+}
 
 pub fn select(next: Selection) { @selection = next }
 
@@ -90,4 +93,43 @@ pub fn remove_selection() {
 
   let_go()
   desk.commit(next)
+}
+
+// A drag starts where a place is gripped. It lays a pipe with that tool, and moves the place with
+// any other.
+pub data Drag { place: Int, grip: Point, to: Point }
+
+pub var drag: Drag? = none
+
+// The network as it would be if the place were dropped now. Nothing is saved until it is.
+pub live shown: Network = if @drag is some(drag) and @tool != :pipe {
+  moved(desk.network, drag)
+} else {
+  desk.network
+}
+
+fn moved(take network: Network, held: Drag) -> Network {
+  at = network.places[held.place].at
+  network.places[held.place].at =
+    point_near(F64(at.x + held.to.x - held.grip.x), F64(at.y + held.to.y - held.grip.y))
+  network
+}
+
+pub fn grab(place: Int, grip: Point) { @drag = Drag { place, grip, to: grip } }
+
+pub fn drag_to(to: Point) {
+  if edit @drag is some(held) { held.to = to }
+}
+
+pub fn cancel_drag() { @drag = none }
+
+// `target` is the place under the pointer, if there is one.
+pub fn drop(target: Int?) {
+  held = copy (@drag else return)
+  network = copy @shown
+  let_go()
+  select(:place(held.place))
+  if @tool != :pipe { return desk.commit(Scenario { ..desk.scenario, network }) }
+  if target is some(place) { click_place(place) } else { click_ground(held.to) }
+  let_go()
 }

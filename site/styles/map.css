@@ -101,11 +101,13 @@
 /* The editor */
 .ground { fill: transparent }
 [data-mode=draw] .ground { fill: #7fb7e008; stroke: #7fb7e050; stroke-dasharray: 4 6 }
-[data-mode=draw] .place { cursor: pointer }
 [data-mode=draw]:not([data-tool=select]) :is(.ground, .pipe) { cursor: crosshair }
 .overlay { fill: none; stroke: white; pointer-events: none }
 circle.selected { stroke-width: 2.5; stroke-dasharray: 6 4 }
 path.selected { stroke-width: 7 }
+.laying { stroke-width: 5; stroke-dasharray: 2 9 }
+[data-mode=draw] .place { cursor: grab }
+[data-mode=draw] .drawing { touch-action: none }
 
 /* The walk */
 .trail { fill: none; stroke: white; pointer-events: none }

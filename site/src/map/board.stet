@@ -32,7 +32,7 @@ pub view Board() {
   >
     <p class="hint">{@hint}</p>
     <Zoomable label="Water mains" fills={true} wheel_zooms={true} most={6.0}>
-      <Drawing network={desk.network} scene={@scene}><Overlay/></Drawing>
+      <Drawing network={editor.shown} scene={@scene}><Overlay/></Drawing>
     </Zoomable>
     <ul class="legend" aria-label="Key">
       <li class="supplied">"Supplied"</li>

@@ -2,22 +2,31 @@
 import page
 import ../desk
 import ../editor
-import ../rules/network { Place, Point, map_height, map_width }
+import ../rules/network { Place, Point, map_width, point_near }
+import ./labels { distance, radius }
 
-// New places snap to a grid, which makes straight pipes easy to draw.
-const grid = 10
+// A press that moves less than this many pixels is a click.
+const slack = 5.0
+
+// The press that may become a drag. It outlasts the drag, to tell the click that follows from a
+// real one.
+data Press { pointer: Int, x: F64, y: F64, has_moved: Bool = false }
+
+var press: Press? = none
 
 // The point of the map under the pointer, however the map is zoomed.
 fn point_under(event: PointerEvent) -> Point? {
   ground = try page.rect(".ground")
-  Point {
-    x: snap((event.client_x - ground.x) / ground.width, map_width),
-    y: snap((event.client_y - ground.y) / ground.height, map_height),
-  }
+  scale = F64(map_width) / ground.width
+  point_near((event.client_x - ground.x) * scale, (event.client_y - ground.y) * scale)
 }
 
-fn snap(share: F64, length: Size) -> Int {
-  (share * F64(length / grid)).round().to_int_clamped(0, length / grid) * grid
+fn place_under(event: PointerEvent) -> Int? {
+  point = try point_under(event)
+  places = desk.network.places
+  desk.network
+    .places_where(place => distance(place.at, point) <= radius(place) + 14.0)
+    .min_by(place => distance(places[place].at, point).to_int_clamped())
 }
 
 // Whether picking this place does anything.
@@ -40,3 +49,35 @@ pub fn click_pipe(pipe: Int, event: PointerEvent) {
 pub fn click_ground(event: PointerEvent) {
   if desk.mode == :draw { editor.click_ground(point_under(event) else return) }
 }
+
+pub fn click_place(place: Int) {
+  was_dragged = @press?.has_moved else false
+  @press = none
+  if not was_dragged { pick_place(place) }
+}
+
+pub fn press_place(place: Int, event: PointerEvent) {
+  @press = none
+  if desk.mode != :draw or event.button != 0 { return }
+
+  // Otherwise the frame would take the drag, and move the whole map.
+  event.stop_propagation()
+  @press = Press { pointer: event.id, x: event.client_x, y: event.client_y }
+  editor.grab(place, point_under(event) else return)
+}
+
+pub fn move_pointer(event: PointerEvent) {
+  if editor.drag is none { return }
+  if edit @press is some(start) and start.pointer == event.id {
+    if (event.client_x - start.x).hypot(event.client_y - start.y) > slack { start.has_moved = true }
+    if start.has_moved { editor.drag_to(point_under(event) else return) }
+  }
+}
+
+pub fn lift_pointer(event: PointerEvent) {
+  start = @press else return
+  if start.pointer != event.id { return }
+  if start.has_moved { editor.drop(place_under(event)) } else { editor.cancel_drag() }
+}
+
+pub fn cancel_pointer() { editor.cancel_drag() }

@@ -1,6 +1,6 @@
-import test_tabs { BrowserTab, css, open_tab, role }
+import test_tabs { BrowserTab, css, open_blank_tab, open_tab, role, wait }
 import ../helpers {
-  click_at, click_pipe, click_place, closing_list, dry_list, pipe_look, position, totals,
+  click_at, click_pipe, click_place, closing_list, dry_list, pipe_look, point_to, position, totals,
 }
 
 with test_tabs
@@ -94,4 +94,57 @@ test "a pipe can be renamed, and removing the burst pipe clears the burst" {
   tab.click("Remove")
   tab.click("Isolate")
   expect tab.is_visible("No burst is reported")
+}
+
+// Presses at one point of the map and moves to another, without letting go.
+fn pull(tab: BrowserTab, from: (Int, Int), to: (Int, Int)) {
+  point_to(tab, from.0, from.1)
+  tab.pointer_down()
+  point_to(tab, (from.0 + to.0) / 2, (from.1 + to.1) / 2)
+  point_to(tab, to.0, to.1)
+}
+
+test "a place follows a drag, which is one step of Undo, however the map is zoomed" {
+  tab = open_editor()
+  if each(false, true) { tab.click("Zoom in") }
+  wait(1s)
+  pull(tab, (600, 440), (690, 400))
+  expect position(tab, "Old Town") == "translate(680 390)" and tab.is_disabled("Undo")
+  tab.pointer_up()
+  expect position(tab, "Old Town") == "translate(680 390)" and tab.value("Name") == "Old Town"
+  tab.click("Undo")
+  expect position(tab, "Old Town") == "translate(590 430)" and tab.is_disabled("Undo")
+}
+
+test "Escape calls off a drag" {
+  tab = open_editor()
+  pull(tab, (590, 430), (700, 430))
+  tab.press("escape")
+  point_to(tab, 720, 430)
+  tab.pointer_up()
+  expect position(tab, "Old Town") == "translate(590 430)" and tab.is_disabled("Undo")
+}
+
+test "a drag with the pipe tool joins two places, and moves neither" {
+  tab = open_editor()
+  tab.click("Pipe")
+  pull(tab, (440, 590), (315, 545))
+  expect tab.attribute(css(".laying"), "d") is not none
+  tab.pointer_up()
+  expect pipe_look(tab, "New Main, Weavers Row to J5") == "flowing_back"
+  expect position(tab, "Weavers Row") == "translate(440 590)" and tab.count(css(".selected")) == 0
+}
+
+test "a finger can drag a place unless it's interrupted, and a tap after that still counts" {
+  tab = open_blank_tab()
+  tab.add_touch_screen()
+  tab.visit("/")
+  tab.click("Edit network")
+  tab.finger_down(css(".place[data-name='Old Town'] .target"), 20.0, 20.0)
+  tab.finger_move(css(".place[data-name='Tanners Green'] .target"), 0.0, -60.0)
+  is_interrupted = each(false, true)
+  if is_interrupted { tab.cancel_touch() } else { tab.finger_up() }
+  expect (position(tab, "Old Town") == "translate(590 430)") == is_interrupted
+  tab.tap(css(".place[data-name=V9] .target"))
+  expect tab.value("Name") == "V9"
 }

@@ -28,6 +28,14 @@ pub Place is Json
 pub Pipe is Json
 pub Network is Json
 
+// The nearest point of the map that's on a grid of tens, which makes straight pipes easy to draw.
+pub fn point_near(x: F64, y: F64) -> Point {
+  Point {
+    x: (x / 10.0).round().to_int_clamped(0, map_width / 10) * 10,
+    y: (y / 10.0).round().to_int_clamped(0, map_height / 10) * 10,
+  }
+}
+
 pub fn Place.is_source(self) -> Bool { @kind is :reservoir | :tank }
 pub fn Place.is_neighborhood(self) -> Bool { @kind is :neighborhood(_) }
 pub fn Place.is_valve(self) -> Bool { @kind is :valve(_) }
