@@ -1,4 +1,5 @@
 // A network as lines of text, for people to type and for files. alderwick.txt is an example.
+import ./layout { lay_out }
 import ./naming { kind_name, name_problem, place_named }
 import ./network {
   Kind, Network, People, Pipe, Place, Point, map_height, map_width, most_pipes, most_places,
@@ -14,6 +15,7 @@ fn Line.refuse(self, message: Str) -> never { fail Mistake { line: @number, mess
 pub fn read_network(text: Str) -> Network {
   lines = split_lines(text)
   var network = Network { title: "Untitled network" }
+  var loose = List<Int>()
 
   // The places are read first, so that a main can be written above the places that it joins.
   for line in lines {
@@ -21,8 +23,9 @@ pub fn read_network(text: Str) -> Network {
       if not line.details.is_empty() { line.refuse("A name can't have a comma in it.") }
       network.title = line.name
     } else if line.word != "main" {
-      place = read_place(line, network)
-      network.places.push(place)
+      (kind, at) = read_place(line, network)
+      if at is none { loose.push(network.places.size) }
+      network.places.push(Place { name: line.name, kind, at: at else Point { x: 0, y: 0 } })
     }
   }
 
@@ -30,6 +33,7 @@ pub fn read_network(text: Str) -> Network {
     if line.word == "main" { lay_main(line, edit network) }
   }
 
+  lay_out(edit network, loose)
   network
 }
 
@@ -67,7 +71,7 @@ table kind_called(word: Str) -> Kind? {
   else           => none
 }
 
-fn read_place(line: Line, network: Network) -> Place {
+fn read_place(line: Line, network: Network) -> (Kind, Point?) {
   var kind = kind_called(line.word) else line.refuse(
     "A line begins with title, reservoir, tank, valve, junction, neighborhood or main."
   )
@@ -93,7 +97,7 @@ fn read_place(line: Line, network: Network) -> Place {
     }
   }
 
-  Place { name: line.name, kind, at: at else line.refuse("Say where it is, as in “at 600 420”.") }
+  (kind, at)
 }
 
 fn point_at(across: Str, down: Str) -> Point? {
