@@ -8,6 +8,7 @@ import ./editor
 import ./map/board { Board }
 import ./panels/draw { DrawPanel }
 import ./panels/isolate { IsolatePanel }
+import ./panels/network_menu { NetworkMenu }
 
 type Command = undo | redo | remove | let_go
 
@@ -64,6 +65,7 @@ view Page() {
       >
         <Icon name={icons.redo_2}/>
       </button>
+      <NetworkMenu/>
     </header>
     <main>
       <Board/>

@@ -20,7 +20,7 @@ pub fn switch_to(next: Mode) {
 }
 
 // The page opens with a burst on High Street, so that there's an answer to look at.
-const opening = Scenario { network: alderwick, burst: 1 }
+pub const opening = Scenario { network: alderwick, burst: 1 }
 
 live saved = storage.slot("scenario", opening, on.outside_change: follow_other_tab())
 
@@ -62,6 +62,12 @@ pub fn commit(next: Scenario) {
   if next == @scenario { return }
   @history.record(@scenario)
   show_and_save(next)
+}
+
+pub fn replace_scenario(next: Scenario) {
+  editor.let_go()
+  leave_walk()
+  commit(next)
 }
 
 fn show_and_save(next: Scenario) {

@@ -23,6 +23,9 @@
 
 .room h1 svg { color: var(--primary-text) }
 
+.network-menu { min-width: 0; margin-left: 0.4rem }
+.network-menu span { overflow: hidden; text-overflow: ellipsis }
+
 .room > main {
   display: grid;
   grid-template: minmax(0, 1fr) / minmax(0, 1fr) 25rem;
@@ -33,5 +36,8 @@
 
 /* On a phone, the map stays at the top while the panel scrolls under it. */
 @media (width < 52rem) {
+  .room > header { gap: 0; padding: 0.35rem 0.6rem }
+  .room h1 { gap: 0.3rem; font-size: 0.95rem }
+  .network-menu span { display: none }
   .room > main { grid-template: min(82vw + 1rem, 45dvh) minmax(0, 1fr) / minmax(0, 1fr) }
 }

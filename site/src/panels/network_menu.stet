@@ -1,0 +1,35 @@
+// Chooses which network is on the desk.
+import icons { Icon }
+import widgets/menus
+import widgets/toasts
+import ../desk
+import ../rules/invent { invent }
+import ../rules/network { Network }
+import ../rules/scenario { Scenario }
+
+fn open(scenario: Scenario) {
+  desk.replace_scenario(scenario)
+  toasts.show("{scenario.network.title} is open. Undo brings back the last network.")
+}
+
+fn start_blank() {
+  open(Scenario { network: Network { title: "Untitled network" } })
+  desk.switch_to(:draw)
+}
+
+pub view NetworkMenu() {
+  <menus.Menu class="network-menu" aria-label="Network: {desk.network.title}">
+    view label() {
+      <Icon name={icons.map}/><span>{desk.network.title}</span><Icon name={icons.chevron_down}/>
+    }
+    <menus.MenuItem on.click={open(invent(Random.below(1 << 32)))}>
+      <Icon name={icons.dices}/>"Invent a town"
+    </menus.MenuItem>
+    <menus.MenuItem on.click={open(desk.opening)}>
+      <Icon name={icons.map_pin}/>"Open the sample town"
+    </menus.MenuItem>
+    <menus.MenuItem on.click={start_blank()}>
+      <Icon name={icons.pencil}/>"Draw on a blank map"
+    </menus.MenuItem>
+  </menus.Menu>
+}

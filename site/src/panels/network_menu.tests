@@ -1,0 +1,40 @@
+import test_tabs { BrowserTab, css, open_tab }
+import ../helpers { click_at, click_pipe, click_place, closing_list, drawn_as, dry_list }
+
+with test_tabs
+
+fn choose(tab: BrowserTab, item: Str) {
+  tab.click(css(".network-menu"))
+  tab.click(item)
+}
+
+test "an invented town comes with a burst, and Undo brings back the town before it" {
+  tab = open_tab("/")
+  tab.click("Mark stuck: V6")
+  tab.click("Walk out from the burst")
+  choose(tab, "Invent a town")
+  expect tab.has_text(css(".network-menu"), "minster") and tab.is_visible("Walk out from the burst")
+  expect closing_list(tab) != [] and closing_list(tab) == drawn_as(tab, "shut")
+  tab.click("Undo")
+  expect closing_list(tab) == ["V2", "V3", "V9", "V10"]
+  choose(tab, "Open the sample town")
+  expect closing_list(tab) == ["V6", "V9", "V10"]
+}
+
+test "a network can be drawn from nothing" {
+  tab = open_tab("/")
+  choose(tab, "Draw on a blank map")
+  expect tab.is_visible("There's no water yet. Add a reservoir or a tank.")
+  tab.click("Reservoir")
+  click_at(tab, 200, 300)
+  tab.click("Neighborhood")
+  click_at(tab, 800, 300)
+  tab.click("Pipe")
+  click_place(tab, "Reservoir 1")
+  click_place(tab, "Neighborhood 1")
+  tab.click("Valve")
+  click_at(tab, 400, 300)
+  tab.click("Isolate")
+  click_pipe(tab, "New Main, V1 to Neighborhood 1")
+  expect closing_list(tab) == ["V1"] and dry_list(tab) == ["Neighborhood 1"]
+}
