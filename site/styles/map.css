@@ -133,6 +133,9 @@ path.selected { stroke-width: 7 }
   .legend li::before { width: 0.8rem }
 }
 
+/* Redrawing the map behind a dialog would only slow the typing in it. */
+:root:has(:modal) .drawing * { animation-play-state: paused !important }
+
 @media (prefers-reduced-motion: reduce) {
   .drawing * { animation: none !important }
 }

@@ -21,6 +21,7 @@
   text-transform: uppercase;
 }
 
+.finder input { width: 100% }
 .burst-heading { display: flex; align-items: start; justify-content: space-between; gap: 0.5rem }
 .panel button { flex: none }
 
@@ -98,3 +99,7 @@
 .tools button:first-child { grid-column: span 6; flex-direction: row; gap: 0.5rem }
 .tools [aria-pressed=true] { color: var(--primary-foreground); background: var(--primary) }
 .tools .sideways { rotate: 90deg }
+
+.text-dialog { --code-min-height: 30dvh; --code-max-height: 46dvh; width: 46rem; max-width: calc(100vw - 1.5rem) }
+.text-dialog footer { display: flex; flex-wrap: wrap; gap: 0.5rem }
+.text-dialog footer .end { margin-left: auto }

@@ -6,6 +6,7 @@ import ../desk
 import ../rules/invent { invent }
 import ../rules/network { Network }
 import ../rules/scenario { Scenario }
+import ./text_dialog { TextDialog }
 
 fn open(scenario: Scenario) {
   desk.replace_scenario(scenario)
@@ -18,6 +19,8 @@ fn start_blank() {
 }
 
 pub view NetworkMenu() {
+  var is_typing = false
+
   <menus.Menu class="network-menu" aria-label="Network: {desk.network.title}">
     view label() {
       <Icon name={icons.map}/><span>{desk.network.title}</span><Icon name={icons.chevron_down}/>
@@ -31,5 +34,9 @@ pub view NetworkMenu() {
     <menus.MenuItem on.click={start_blank()}>
       <Icon name={icons.pencil}/>"Draw on a blank map"
     </menus.MenuItem>
+    <menus.MenuItem on.click={@is_typing = true}>
+      <Icon name={icons.file_text}/>"Type, open or download…"
+    </menus.MenuItem>
   </menus.Menu>
+  if @is_typing { <TextDialog on.close={@is_typing = false}/> }
 }

@@ -10,21 +10,23 @@ pub view PipeFinder(label: Str, on.pick: Int) {
   live matches =
     List.filled_by(@names.size, pipe => pipe).filter(pipe => has_words(@names[pipe], @query))
 
-  <combobox.Combobox
-    aria-label={label}
-    placeholder="{label}: type a street or a place"
-    mode={:auto_highlight}
-    no_options="No pipe matches that."
-    text={@query}
-    options={@matches}
-    on.input={@query = value}
-    on.pick={
-      @query = ""
-      on.pick(value)
-    }
-  >
-    view row(pipe) { {@names.get(pipe) else ""} }
-  </combobox.Combobox>
+  <div class="finder">
+    <combobox.Combobox
+      aria-label={label}
+      placeholder="{label}: type a street or a place"
+      mode={:auto_highlight}
+      no_options="No pipe matches that."
+      text={@query}
+      options={@matches}
+      on.input={@query = value}
+      on.pick={
+        @query = ""
+        on.pick(value)
+      }
+    >
+      view row(pipe) { {@names.get(pipe) else ""} }
+    </combobox.Combobox>
+  </div>
 }
 
 fn has_words(name: Str, query: Str) -> Bool {

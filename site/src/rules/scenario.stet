@@ -1,5 +1,6 @@
 // All that the control room knows: the network, with its stuck valves, and which pipe has burst.
 import json { Json }
+import ./naming { place_named }
 import ./network { Network, Pipe }
 import ./plan { Plan, plan_for }
 
@@ -15,4 +16,13 @@ pub fn Scenario.set_stuck(edit self, valve: Int, is_stuck: Bool) {
   require @network.has_place(valve) and @network.places[valve].is_valve()
 
   @network.places[valve].kind = :valve(is_stuck)
+}
+
+// The same burst in another version of the network, if that has a pipe between the same two names.
+pub fn Scenario.moved_to(self, take network: Network) -> Scenario {
+  pipe = @burst_pipe() else return Scenario { network }
+  from = place_named(network, @network.places[pipe.from].name) else return Scenario { network }
+  to = place_named(network, @network.places[pipe.to].name) else return Scenario { network }
+  burst = network.pipes.find_where(other => other.joins(from, to))
+  Scenario { network, burst }
 }

@@ -1,0 +1,90 @@
+// The network as text, to type, paste, open from a file or download.
+import browser
+import icons { Icon }
+import uploads { FileButton }
+import extra/code_view { CodeField }
+import widgets/dialog
+import ../desk
+import ../rules/notation { read_network, write_network }
+
+const example = """
+  title: Elm Village
+  reservoir: Elm Lake
+  valve: V1
+  valve: V2, stuck
+  junction: J1
+  valve: V3
+  neighborhood: The Green, 400 people
+  neighborhood: Hilltop, 150 people
+
+  main: Elm Road, Elm Lake, V1, J1, V2, The Green
+  main: Hill Lane, J1, V3, Hilltop
+  """
+
+pub view TextDialog(on.close) {
+  var draft = write_network(desk.network)
+  var problem = ""
+
+  fn apply() {
+    network = read_network(@draft) catch mistake {
+      @problem = "Line {mistake.line}: {mistake.message}"
+      return
+    }
+
+    desk.replace_scenario(desk.scenario.moved_to(network))
+    on.close()
+  }
+
+  action open_file(file: File) {
+    queue if running
+
+    text = await Files.read_text(file)
+    @problem = if text is none { "That file isn't plain text." } else { "" }
+    if text is some(read) { @draft = read.strip_prefix("\u{feff}") else read }
+  }
+
+  action cancel() {
+    skip if running
+
+    is_changed = @draft != write_network(desk.network)
+    if is_changed
+        and not await dialog.confirm(
+          "Discard this text?",
+          accept: "Discard",
+          decline: "Keep editing",
+          is_destructive: true,
+        ) {
+      return
+    }
+
+    await on.close()
+  }
+
+  <dialog.AlertDialog class="text-dialog" aria-label="Network as text" on.close={cancel()}>
+    <h2>"Network as text"</h2>
+    <p class="muted">
+      "Give each place a line, as a reservoir, tank, valve, junction or neighborhood. A "
+      <code>"main"</code>
+      " names a street and then the places along it. Leave out "
+      <code>"at X Y"</code>
+      " and the map finds a spot. "
+      <button class="link" on.click={@draft = example}>"Replace with a short example"</button>
+    </p>
+    <CodeField aria-label="Network text" value={edit @draft} on.input={@problem = ""}/>
+    if not @problem.is_empty() { <p class="alert danger" role="alert">{@problem}</p> }
+    <footer>
+      <FileButton
+        accept=".txt,text/plain"
+        multiple={false}
+        on.files={for file in value { open_file(file) }}
+      >
+        <Icon name={icons.folder_open}/>"Open a file"
+      </FileButton>
+      <button on.click={Files.download(File([@draft], "network.txt"))}>
+        <Icon name={icons.download}/>"Download"
+      </button>
+      <button class="ghost end" on.click={cancel()}>"Cancel"</button>
+      <button class="primary" on.click={apply()}>"Use this network"</button>
+    </footer>
+  </dialog.AlertDialog>
+}
