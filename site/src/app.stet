@@ -10,6 +10,7 @@ import ./map/board { Board }
 import ./panels/draw { DrawPanel }
 import ./panels/isolate { IsolatePanel }
 import ./panels/network_menu { NetworkMenu }
+import ./panels/weak_spots { WeakSpotsPanel }
 
 type Command = undo | redo | remove | let_go
 
@@ -92,6 +93,7 @@ view SidePanel() {
     <tabs.Panel id="modes" class="panel" key={desk.mode}>
       match desk.mode {
         :isolate => <IsolatePanel/>
+        :survey => <WeakSpotsPanel/>
         :draw => <DrawPanel/>
       }
     </tabs.Panel>

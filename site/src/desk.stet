@@ -5,10 +5,12 @@ import ./editor
 import ./rules/revision { Revision, revision }
 import ./rules/sample { alderwick }
 import ./rules/scenario { Scenario }
+import ./rules/survey { Exposure, survey }
 import ./rules/walk { Step, Stop, walk }
 
 pub table Mode | label: Str {
   isolate      | "Isolate"
+  survey       | "Weak spots"
   draw         | "Edit network"
 }
 
@@ -33,6 +35,9 @@ pub live can_redo = @history.can_redo()
 
 pub live network = @scenario.network
 pub live plan = @scenario.plan()
+
+// This takes a plan for every section, so it's only worked out while it's on show.
+pub live exposures: List<Exposure> = if @mode == :survey { survey(@network) } else { [] }
 
 // The walk is kept by its stop and not by a number, so it holds its place when a valve sticks.
 var stop: Stop? = none
@@ -95,6 +100,11 @@ fn follow_other_tab() {
 }
 
 pub fn report_burst(pipe: Int?) { commit(Scenario { ..@scenario, burst: pipe }) }
+
+pub fn try_burst(pipe: Int) {
+  report_burst(pipe)
+  switch_to(:isolate)
+}
 
 pub fn set_stuck(valve: Int, is_stuck: Bool) {
   var next = copy @scenario

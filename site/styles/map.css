@@ -98,6 +98,19 @@
 .place[data-kind=valve] { cursor: pointer }
 .place[data-kind=valve]:hover .disc { stroke: white }
 
+/* Weak spots */
+[data-look=nobody] { --risk: #4d6c85 }
+[data-look=low] { --risk: #5fd0b5 }
+[data-look=medium] { --risk: var(--shut) }
+[data-look=high] { --risk: #ff5d3b }
+[data-look=unstoppable] { --risk: white }
+[data-mode=survey] .pipe .main { stroke: var(--risk); stroke-width: 7 }
+[data-mode=survey] .pipe[data-look=nobody] .main { stroke-width: 4 }
+[data-mode=survey] .pipe[data-look=high] .main { stroke-width: 12 }
+[data-mode=survey] .pipe[data-look=unstoppable] .main { stroke-dasharray: 5 4; stroke-linecap: butt; stroke-width: 12 }
+[data-mode=survey] .place[data-look=supplied] { --ink: #9db8ce }
+.legend [data-look]::before { border-color: var(--risk) }
+
 /* The editor */
 .ground { fill: transparent }
 [data-mode=draw] .ground { fill: #7fb7e008; stroke: #7fb7e050; stroke-dasharray: 4 6 }

@@ -103,3 +103,7 @@
 .text-dialog { --code-min-height: 30dvh; --code-max-height: 46dvh; width: 46rem; max-width: calc(100vw - 1.5rem) }
 .text-dialog footer { display: flex; flex-wrap: wrap; gap: 0.5rem }
 .text-dialog footer .end { margin-left: auto }
+
+/* Weak spots */
+.panel td small { display: block; white-space: normal; color: var(--muted-foreground) }
+.panel button.link { max-width: 100%; text-align: start; white-space: normal }

@@ -2,17 +2,20 @@
 import extra/zoomable { Zoomable }
 import ../desk
 import ../editor
+import ../rules/survey { Risk }
 import ./drawing { Drawing }
 import ./overlay { Overlay }
-import ./scene { Scene, plan_scene, walk_scene, water_scene }
+import ./scene { Scene, plan_scene, survey_scene, walk_scene, water_scene }
 
 live scene = match desk.mode {
   :isolate => incident_scene()
+  :survey => survey_scene(desk.network, desk.exposures)
   :draw => Scene { ..water_scene(desk.network, []), burst: desk.scenario.burst }
 }
 
 live hint: Text = match desk.mode {
   :isolate => "Click a pipe to burst it. Click a valve to mark it stuck or freed."
+  :survey => "Each pipe shows the share of people that a burst there would cut off."
   :draw => editor.tool.hint
 }
 
@@ -34,12 +37,20 @@ pub view Board() {
     <Zoomable label="Water mains" fills={true} wheel_zooms={true} most={6.0}>
       <Drawing network={editor.shown} scene={@scene}><Overlay/></Drawing>
     </Zoomable>
-    <ul class="legend" aria-label="Key">
-      <li class="supplied">"Supplied"</li>
+    <Legend/>
+  </section>
+}
+
+view Legend() {
+  <ul class="legend" aria-label="Key">
+    if desk.mode == :survey {
+      for risk in Risk.all { <li data-look={risk.name}>{risk.label}</li> }
+    } else {
+      <li>"Supplied"</li>
       <li class="isolated">"Open to the burst"</li>
       <li class="dry">"Dry"</li>
       <li class="shut">"Close"</li>
       <li class="stuck">"Stuck"</li>
-    </ul>
-  </section>
+    }
+  </ul>
 }

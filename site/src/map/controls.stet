@@ -38,7 +38,7 @@ pub fn pick_place(place: Int) {
 }
 
 pub fn pick_pipe(pipe: Int) {
-  if desk.mode == :draw { editor.select(:pipe(pipe)) } else { desk.report_burst(pipe) }
+  if desk.mode == :draw { editor.select(:pipe(pipe)) } else { desk.try_burst(pipe) }
 }
 
 pub fn click_pipe(pipe: Int, event: PointerEvent) {

@@ -3,7 +3,7 @@ import ../rules/naming { kind_name, pipe_name }
 import ../rules/network { Network, Place, map_height, map_width }
 import ./controls
 import ./labels { bearing, distance, middle, name_side, radius, street_labels }
-import ./scene { PipeLook, PlaceLook, Scene }
+import ./scene { PipeLook, PlaceLook, Scene, look_name }
 import ./symbols { Burst, Hill, Name, Symbol }
 
 pub view Drawing(network: Network, scene: Scene, children: view()) {
@@ -53,7 +53,7 @@ view PipeLine(network: Network, pipe: Int, look: PipeLook) {
 
   <g
     class="pipe"
-    data-look={look.name}
+    data-look={look_name(look)}
     aria-label={pipe_name(network, laid)}
     role="button"
     tabindex="-1"

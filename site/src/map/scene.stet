@@ -4,10 +4,32 @@ import ../rules/plan { Plan }
 import ../rules/report { unstoppable_route }
 import ../rules/routes { Reach }
 import ../rules/supply { supply }
+import ../rules/survey { Exposure, Risk }
 import ../rules/walk { Step, trail_to }
 
-pub type PipeLook = flowing | flowing_back | still | dry | isolated | leaking | adjoining
+pub type PipeLook =
+  | flowing
+  | flowing_back
+  | still
+  | dry
+  | isolated
+  | leaking
+  | adjoining
+  | at_risk(Risk)
+
 pub type PlaceLook = supplied | dry | isolated | walked | shut | stuck
+
+// The word that the style sheet knows a look by.
+pub table look_name(look: PipeLook) -> Str {
+  :flowing       => "flowing"
+  :flowing_back  => "flowing_back"
+  :still         => "still"
+  :dry           => "dry"
+  :isolated      => "isolated"
+  :leaking       => "leaking"
+  :adjoining     => "adjoining"
+  :at_risk(risk) => risk.name
+}
 
 pub data Scene {
   pipes: List<PipeLook>,
@@ -67,6 +89,15 @@ pub fn walk_scene(network: Network, burst: Int, plan: Plan, steps: [Step]) -> Sc
     for place in section.places {
       scene.places[place] = if scene.places[place] == :dry { :isolated } else { :walked }
     }
+  }
+
+  scene
+}
+
+pub fn survey_scene(network: Network, exposures: [Exposure]) -> Scene {
+  var scene = water_scene(network, [])
+  for exposure in exposures {
+    for pipe in exposure.section.pipes { scene.pipes[pipe] = :at_risk(exposure.risk) }
   }
 
   scene

@@ -39,7 +39,19 @@ pub fn sections_of(network: Network, pipes: [Int]) -> List<Section> {
 
 // Words to follow "the section", such as "with Old Town" or "along Mill Lane".
 pub fn Section.whereabouts(self, network: Network) -> Text {
-  landmarks = @places.filter(place => network.places[place].kind != :junction)
-  if landmarks.is_empty() { return "along {network.pipes[@pipes[0]].street}" }
-  "with {list_names(network, landmarks)}"
+  "{if @landmarks(network).is_empty() { "along" } else { "with" }} {@title(network)}"
+}
+
+// A section is named for its neighborhoods and sources, or else for its street.
+pub fn Section.title(self, network: Network) -> Text {
+  landmarks = @landmarks(network)
+  if landmarks.is_empty() {
+    network.pipes[@pipes[0]].street
+  } else {
+    list_names(network, landmarks)
+  }
+}
+
+fn Section.landmarks(self, network: Network) -> List<Int> {
+  @places.filter(place => network.places[place].kind != :junction)
 }
