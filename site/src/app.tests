@@ -81,3 +81,15 @@ test "dragging the map about doesn't move the burst or mark a valve" {
   expect tab.bounding_box(css(".drawing")).width > 1440.0
   expect closing_list(tab) == ["V6", "V9", "V10"] and tab.is_visible("Between V9 and J3")
 }
+
+test "every mode fits a phone" {
+  tab = open_tab("/")
+  tab.resize(360, 740)
+  for mode in ["Weak spots", "Edit network", "Isolate"] {
+    tab.click(mode)
+    expect not tab.overflows_horizontally(css("html"))
+      and not tab.overflows_horizontally(css(".panel"))
+  }
+}
+
+test "the page stands up to random use" { open_tab("/").run_random_steps(60) }

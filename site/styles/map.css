@@ -11,6 +11,8 @@
 
 .map .zoomable-frame { background: none; border: 0; border-radius: 0 }
 
+.map .zoomable-buttons { inset: auto auto 0.5rem 0.5rem }
+
 .hint, .legend { background: #081521 }
 .hint { margin: 0; padding: 0.5rem 1rem; color: #a9c9e0; font-size: 0.9rem; text-align: center }
 
@@ -144,6 +146,11 @@ path.selected { stroke-width: 7 }
   .legend { gap: 0 0.6rem; padding: 0.25rem; font-size: 0.68rem }
   .legend li { gap: 0.25rem }
   .legend li::before { width: 0.8rem }
+  .map .zoomable-buttons { scale: 0.75; transform-origin: bottom left }
+
+  /* Until the map is zoomed in, it has fewer and larger words. */
+  .far :is(.street, .note, [data-kind=junction] .name) { display: none }
+  .far .place[data-kind] .name { font-size: 20.5px; translate: 0 5px }
 }
 
 /* Redrawing the map behind a dialog would only slow the typing in it. */

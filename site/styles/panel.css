@@ -26,7 +26,7 @@
 .panel button { flex: none }
 
 .totals { display: grid; grid-template-columns: 1fr 1.3fr; gap: 0.6rem; margin: 0 }
-.totals > div { padding: 0.6rem 0.85rem; border-radius: var(--radius); background: var(--night) }
+.totals > div { border: 1px solid #7fb7e030; padding: 0.6rem 0.85rem; border-radius: var(--radius); background: var(--night) }
 .totals dt { color: #b9d0e2; font-size: 0.8rem; font-weight: 400 }
 .totals dd { margin: 0; font-size: 2rem; font-weight: 700; line-height: 1.15; font-variant-numeric: tabular-nums }
 .totals .to-close dd { color: var(--shut) }

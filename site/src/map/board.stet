@@ -1,5 +1,5 @@
 // The map in its frame, with a hint above it and a key below.
-import extra/zoomable { Zoomable }
+import extra/zoomable { Zoom, Zoomable }
 import ../desk
 import ../editor
 import ../rules/survey { Risk }
@@ -27,14 +27,23 @@ fn incident_scene() -> Scene {
 }
 
 pub view Board() {
+  var zoom = Zoom.new()
+
+  task show_all_of_a_new_town {
+    restart on desk.network.title
+
+    @zoom = Zoom.new()
+  }
+
   <section
     class="map dark"
+    class.far={@zoom.scale < 1.6}
     aria-label="Map"
     data-mode={desk.mode.name}
     data-tool={editor.tool.name}
   >
     <p class="hint">{@hint}</p>
-    <Zoomable label="Water mains" fills={true} wheel_zooms={true} most={6.0}>
+    <Zoomable label="Water mains" zoom={edit @zoom} fills={true} wheel_zooms={true} most={6.0}>
       <Drawing network={editor.shown} scene={@scene}><Overlay/></Drawing>
     </Zoomable>
     <Legend/>

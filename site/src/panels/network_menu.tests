@@ -12,7 +12,9 @@ test "an invented town comes with a burst, and Undo brings back the town before 
   tab = open_tab("/")
   tab.click("Mark stuck: V6")
   tab.click("Walk out from the burst")
+  tab.click("Zoom in")
   choose(tab, "Invent a town")
+  expect tab.is_disabled("Zoom out")
   expect tab.has_text(css(".network-menu"), "minster") and tab.is_visible("Walk out from the burst")
   expect closing_list(tab) != [] and closing_list(tab) == drawn_as(tab, "shut")
   tab.click("Undo")
