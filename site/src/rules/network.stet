@@ -62,11 +62,20 @@ pub fn Network.joins(self, one: Int, other: Int) -> Bool {
   @pipes.any(pipe => pipe.joins(one, other))
 }
 
+// In order, and so with none twice.
+pub spec fn is_rising(places: [Int]) -> Bool {
+  every later in 0..places.size {
+    every earlier in 0..later { places[earlier] < places[later] }
+  }
+}
+
 // The positions of the places that pass a test, in order.
 pub fn Network.places_where(self, passes: pure fn(Place) -> Bool) -> List<Int> {
   claim every place: Int {
     result.has(place) == (@has_place(place) and passes(@places[place]))
   }
+
+  claim is_rising(result)
 
   var found = List<Int>()
   for position, place in @places {

@@ -1,5 +1,5 @@
 // Which valves to close for a burst pipe, and who then goes dry.
-import ./network { Network, Pipe }
+import ./network { Network, Pipe, is_rising }
 import ./routes { all_or_none, is_finished, is_open_route }
 import ./supply {
   Route, dry_neighborhoods, end_of, flows_along, flows_on, is_dry_neighborhood, is_from_source,
@@ -37,6 +37,9 @@ pub fn plan_for(network: Network, burst: Pipe) -> Plan {
   claim every place: Int {
     result.dry.has(place) == is_dry_neighborhood(network, result.closing, place)
   }
+
+  // Nothing is on either list twice, where it would be counted twice.
+  claim is_rising(result.closing) and is_rising(result.dry)
 
   // No crew is sent to a valve for nothing: leave out any one, and water gets to the burst.
   claim every fewer: List<Int> {
@@ -87,6 +90,7 @@ fn valves_with_water_behind(network: Network, burst: Pipe, zone: Zone) -> List<I
   proved require is_zone(network, burst, zone)
   proved require every source in network.sources() { not zone.inside.has(source) }
   claim every valve in result { zone.boundary.has(valve) }
+  claim if is_rising(zone.boundary) { is_rising(result) }
   claim not leaks(network, result, burst)
   claim every fewer: List<Int> {
     if is_less_than(fewer, result) { leaks(network, fewer, burst) }

@@ -14,6 +14,11 @@ pub fn Scenario.plan(self) -> Plan? { plan_for(@network, try @burst_pipe()) }
 
 pub fn Scenario.set_stuck(edit self, valve: Int, is_stuck: Bool) {
   require @network.has_place(valve) and @network.places[valve].is_valve()
+  claim @network.places[valve].kind == :valve(is_stuck)
+  claim @burst == old @burst and @network.pipes == old @network.pipes
+  claim every other, place in old @network.places {
+    other == valve or @network.places[other] == place
+  }
 
   @network.places[valve].kind = :valve(is_stuck)
 }

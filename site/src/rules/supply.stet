@@ -1,5 +1,5 @@
 // Where water gets to while some valves are shut, and who goes without.
-import ./network { Network }
+import ./network { Network, is_rising }
 import ./routes { Reach, all_or_none, is_finished, is_open_route, is_sound, search }
 
 // A claim about every Route covers routes of any length, which one about every List wouldn't.
@@ -49,6 +49,7 @@ pub fn supply(network: Network, shut: [Int]) -> Reach {
 }
 
 pub fn dry_neighborhoods(network: Network, shut: [Int]) -> List<Int> {
+  claim is_rising(result)
   claim every place: Int {
     result.has(place) == is_dry_neighborhood(network, shut, place)
   }

@@ -1,5 +1,5 @@
 // The zone is all that's open to a burst even when every working valve is shut.
-import ./network { Network, Pipe }
+import ./network { Network, Pipe, is_rising }
 import ./routes { Reach, all_or_none, is_finished, is_open_route, is_sound, search }
 import ./supply { Route, end_of, flows_along, flows_on, is_from_source, is_supplied }
 
@@ -29,7 +29,7 @@ pub spec fn is_zone(network: Network, burst: Pipe, zone: Zone) -> Bool {
 
 pub fn zone_of(network: Network, burst: Pipe) -> Zone {
   require network.has_place(burst.from) and network.has_place(burst.to)
-  claim is_zone(network, burst, result)
+  claim is_zone(network, burst, result) and is_rising(result.boundary)
 
   working = network.working_valves()
   inside = search(network, working, [burst.from, burst.to])
