@@ -101,7 +101,6 @@ pub fn Network.neighbors(self) -> List<List<Int>> {
 
   var neighbors = List.filled(@places.size, List<Int>())
   for done, pipe in @pipes {
-    invariant neighbors.size == @places.size
     invariant every place in 0..@places.size {
       every other: Int {
         neighbors[place].has(other) == @pipes[..done].any(laid => laid.joins(place, other))

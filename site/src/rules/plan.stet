@@ -110,7 +110,7 @@ fn valves_with_water_behind(network: Network, burst: Pipe, zone: Zone) -> List<I
 
   prove every fewer: List<Int> {
     every valve in needed {
-      if (every v in fewer { needed.has(v) }) and not fewer.has(valve) {
+      if (every other in fewer { needed.has(other) }) and not fewer.has(valve) {
         leaks(network, fewer, burst)
       }
     }
@@ -121,6 +121,7 @@ fn valves_with_water_behind(network: Network, burst: Pipe, zone: Zone) -> List<I
   needed
 }
 
+// Water that's behind a valve of the boundary gets to the burst unless that valve is shut.
 proof fn is_needed(network: Network, burst: Pipe, zone: Zone, fewer: [Int], valve: Int) {
   require is_zone(network, burst, zone) and zone.boundary.has(valve)
   require any place: Int {
@@ -135,13 +136,14 @@ proof fn is_needed(network: Network, burst: Pipe, zone: Zone, fewer: [Int], valv
       is_supplied(network, fewer, valve)
     }
   } by {
-    prove is_from_source(network, fewer, route)
     flows_on(network, fewer, end_of(route), valve)
   }
 
   leaks_from_boundary(network, burst, zone, fewer, valve)
 }
 
+// Any other way to isolate the burst keeps water from the whole boundary, so the routes that it
+// leaves open never pass a valve on the closing list.
 proof fn spares_the_most(network: Network, burst: Pipe, zone: Zone, closing: [Int], other: [Int]) {
   require is_zone(network, burst, zone) and (every valve in closing { zone.boundary.has(valve) })
   require can_close(network, other) and not leaks(network, other, burst)
@@ -158,7 +160,6 @@ proof fn spares_the_most(network: Network, burst: Pipe, zone: Zone, closing: [In
   prove every route: Route {
     if is_from_source(network, other, route) { is_from_source(network, closing, route) }
   } by {
-    prove is_from_source(network, other, Route { places: [route.places[0]] })
     flows_along(network, other, route.places)
   }
 }

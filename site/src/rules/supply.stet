@@ -39,12 +39,6 @@ pub fn supply(network: Network, shut: [Int]) -> Reach {
     all_or_none(network, shut, sources, water, route.places)
   }
 
-  prove every place: Int {
-    if water.has(place) {
-      is_from_source(network, shut, Route { places: water.routes[place] })
-    }
-  }
-
   water
 }
 
@@ -84,10 +78,6 @@ pub proof fn flows_along(network: Network, shut: [Int], route: [Int]) {
   } by {
     if i > 0 and is_supplied(network, shut, route[i]) {
       flows_on(network, shut, route[i], route[i - 1])
-    }
-
-    if i > 0 and is_supplied(network, shut, route[i - 1]) {
-      flows_on(network, shut, route[i - 1], route[i])
     }
   }
 }

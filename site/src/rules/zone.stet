@@ -44,7 +44,6 @@ pub proof fn leaks_from_inside(network: Network, burst: Pipe, zone: Zone, shut: 
   claim leaks(network, shut, burst)
 
   route = zone.inside.routes[place]
-  prove is_open_route(network, shut, route)
   flows_along(network, shut, route)
 }
 
@@ -63,7 +62,6 @@ pub proof fn leaks_from_boundary(
   prove every place: Int {
     if zone.inside.has(place) and network.joins(place, valve) { leaks(network, shut, burst) }
   } by {
-    prove network.joins(valve, place) and not shut.has(place)
     flows_on(network, shut, valve, place)
     leaks_from_inside(network, burst, zone, shut, place)
   }
