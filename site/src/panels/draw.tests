@@ -1,4 +1,4 @@
-import test_tabs { BrowserTab, css, open_blank_tab, open_tab, role, wait }
+import test_tabs { BrowserTab, becomes_true, css, open_blank_tab, open_tab, role, wait }
 import ../helpers {
   click_at, click_pipe, click_place, closing_list, dry_list, pipe_look, point_to, position, totals,
 }
@@ -147,4 +147,34 @@ test "a finger can drag a place unless it's interrupted, and a tap after that st
   expect (position(tab, "Old Town") == "translate(590 430)") == is_interrupted
   tab.tap(css(".place[data-name=V9] .target"))
   expect tab.value("Name") == "V9"
+}
+
+test "a burst between two valves is drawn as isolated, until one of them is switched to stuck" {
+  tab = open_editor()
+  tab.click("Valve")
+  click_at(tab, 560, 320)
+  tab.click("Isolate")
+  expect pipe_look(tab, "High Street, V9 to V24") == "isolated"
+  tab.click("Edit network")
+  click_place(tab, "V24")
+  tab.click("Stuck open")
+  tab.click("Isolate")
+  expect closing_list(tab) == ["V6", "V9", "V10"]
+}
+
+test "the pipe tool can cut into a pipe that it starts from" {
+  tab = open_editor()
+  tab.click("Pipe")
+  click_place(tab, "J3")
+  click_at(tab, 700, 320)
+  expect position(tab, "J8") == "translate(700 320)" and tab.value("Name") == "J8"
+}
+
+test "a change in another tab drops the selection, which might now be some other place" {
+  (one, other) = (open_editor(), open_editor())
+  click_place(one, "V10")
+  expect one.count(css(".inspector")) == 1
+  click_place(other, "V9")
+  other.click("Remove")
+  expect becomes_true(2s, () => one.count(css(".inspector")) == 0)
 }

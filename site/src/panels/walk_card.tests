@@ -23,6 +23,7 @@ test "the walk closes one valve at a time, and ends farther along" {
   for _ in 0..3 { tab.click("Next") }
   expect heading(tab) == ["Step 5 of 6", "Leave V16 open"]
   expect drawn_as(tab, "shut") == ["V6", "V9", "V10"]
+  expect drawn_as(tab, "isolated") == ["Old Town", "J3"]
   tab.click("Back")
   expect heading(tab) == ["Step 4 of 6", "Close V10"]
 
