@@ -138,11 +138,10 @@ view MarkButton(valve: Int) {
   place = desk.network.places.get(valve) else return
   words = if place.is_stuck() { "Mark freed" } else { "Mark stuck" }
 
-  // The list shifts after a click, so the second half of a double click would hit another valve.
   <button
     class="small"
     aria-label="{words}: {place.name}"
-    on.click={if event.click_count < 2 { desk.set_stuck(valve, not place.is_stuck()) }}
+    on.click={desk.set_stuck(valve, not place.is_stuck())}
   >
     {words}
   </button>
