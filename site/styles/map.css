@@ -50,12 +50,12 @@
 .pipe .road { stroke: #ffffff08; stroke-width: 22 }
 .pipe .main { stroke: #1f86c2; stroke-width: 6 }
 .pipe .water { stroke: none; stroke-width: 2.5; stroke-dasharray: 2 16 }
-.pipe[data-look^=flowing] .water { stroke: var(--foam); animation: flow 1.1s linear infinite }
+.pipe[data-look^=flowing] .water { stroke: var(--foam); animation: flow 1.1s steps(24) infinite }
 .pipe[data-look=flowing_back] .water { animation-direction: reverse }
 .pipe[data-look=dry] .main { stroke: var(--dry); stroke-width: 3.5; stroke-dasharray: 5 8 }
 .pipe[data-look=isolated] .road { stroke: #ff744826 }
 .pipe[data-look=isolated] .main { stroke: var(--burst) }
-.pipe[data-look=leaking] .road { stroke: #ff744840; animation: throb 1s ease-in-out infinite alternate }
+.pipe[data-look=leaking] .road { stroke: #ff744860; animation: throb 1s ease-in-out infinite alternate }
 .pipe[data-look=leaking] .main { stroke: var(--burst); stroke-width: 8 }
 .pipe[data-look=adjoining] .road { stroke: #ffffff24 }
 .pipe[data-look=adjoining] .main { stroke: #bfe9ff }
@@ -63,7 +63,9 @@
 .pipe { cursor: pointer; outline: none }
 .pipe:hover .road { stroke: #ffffff30 }
 
-@keyframes throb { to { stroke-width: 30 } }
+@keyframes throb { to { opacity: 0.3 } }
+
+/* This moves in steps of under a pixel, so that the map needn't be repainted for every frame. */
 @keyframes flow { to { stroke-dashoffset: -18 } }
 
 /* Places */
@@ -154,7 +156,7 @@ path.selected { stroke-width: 7 }
 }
 
 /* Redrawing the map behind a dialog would only slow the typing in it. */
-:root:has(:modal) .drawing * { animation-play-state: paused !important }
+header:has(:modal) ~ main .drawing * { animation-play-state: paused !important }
 
 @media (prefers-reduced-motion: reduce) {
   .drawing * { animation: none !important }
