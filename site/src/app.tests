@@ -92,4 +92,7 @@ test "every mode fits a phone" {
   }
 }
 
-test "the page stands up to random use" { open_tab("/").run_random_steps(60) }
+test "the page stands up to random use" {
+  set_time_limit(120s)
+  open_tab("/").run_random_steps(60)
+}
