@@ -1,4 +1,5 @@
 import ./helpers { Tangle, names, pipe_between, sketch, wet_places }
+import ./model { answer_in, burst_in, odd_town }
 
 // The plan for a burst between two places of a sketch, in words.
 fn outcome(chains: Str, one: Str, other: Str) -> Text {
@@ -66,4 +67,11 @@ test "the plan is the best of all the ways to close valves" (tangle: Tangle) {
     wet = wet_places(network, choice)
     expect plan.dry.all(place => not wet[place])
   }
+}
+
+test "the plan is the slow model's, in a larger town too" (seed: Int) {
+  town = odd_town(seed)
+  (plan, answer) = (plan_for(town.network, burst_in(town)), answer_in(town))
+  expect (plan.unstoppable is none) == answer.is_possible
+  expect plan.closing == answer.closing and plan.dry == answer.dry
 }

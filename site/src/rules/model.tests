@@ -1,0 +1,138 @@
+// Towns of every awkward shape, and a slow answer for each that shares no code with the rules.
+import random { Rng }
+import ./helpers { wet_places }
+import ./network { Kind, Network, People, Pipe, Place, Point }
+import ./scenario { Scenario }
+
+const crowds: List<People> = [0, 0, 1, 37, 410, 410, 2900, 10_000_000]
+
+// A town of up to 48 places, with a burst. Many pipes meet at its first place, which makes for long
+// lists, and some of its parts have no pipe to the rest.
+pub fn odd_town(seed: Int) -> Scenario {
+  var rng = random.new(seed)
+  var network = Network { title: "Town {seed}" }
+
+  // The names are shuffled, so that their order says nothing about the places'.
+  var numbers = List.filled_by(rng.between(3, 48), number => number)
+  rng.shuffle(edit numbers)
+  for place, number in numbers {
+    from = if place < 2 or rng.chance(0.4) { 0 } else { rng.between(max(place - 2, 1), place - 1) }
+    kind = if place == 0 {
+      Kind.neighborhood(crowds[rng.below(crowds.size)])
+    } else if from == 0 and rng.chance(0.95) {
+      Kind.valve(false)
+    } else {
+      odd_kind(edit rng)
+    }
+
+    at = Point { x: 80 + place % 8 * 150, y: 80 + place / 8 * 135 }
+    network.places.push(Place { name: "P{number}", kind, at })
+    if rng.chance(0.85) { join(edit rng, edit network, from, place) }
+  }
+
+  for _ in 0..rng.below(numbers.size) {
+    join(edit rng, edit network, rng.between(1, numbers.size - 1), rng.between(1, numbers.size - 1))
+  }
+
+  join(edit rng, edit network, 0, 1)
+  rng.shuffle(edit network.pipes)
+  at_hub = network.pipes.find_where(pipe => pipe.from == 0 or pipe.to == 0)
+  Scenario { network, burst: if rng.chance(0.6) { at_hub } else { rng.below(network.pipes.size) } }
+}
+
+fn odd_kind(edit rng: Rng) -> Kind {
+  match rng.below(20) {
+    0 => :reservoir
+    1 | 2 => :tank
+    3 => :junction
+    4 | 5 => :valve(true)
+    6..=10 => :valve(false)
+    else => :neighborhood(crowds[rng.below(crowds.size)])
+  }
+}
+
+fn join(edit rng: Rng, edit network: Network, one: Int, other: Int) {
+  if one == other or network.joins(one, other) { return }
+  (from, to) = if rng.chance(0.5) { (one, other) } else { (other, one) }
+  network.pipes.push(Pipe { street: "Street {rng.below(4)}", from, to })
+}
+
+pub data Answer { is_possible: Bool, closing: List<Int>, dry: List<Int>, people: Int }
+
+// Works in from the sources, where the rules work out from the burst. It shuts every working valve,
+// and then opens each one that has water behind it, unless that would feed the burst.
+pub fn answer_for(network: Network, burst: Pipe) -> Answer {
+  var shut = places_of_kind(network, :valve(false)), closing = List<Int>()
+  var wet = wet_places(network, shut)
+  if wet[burst.from] or wet[burst.to] { return answer_with(network, false, []) }
+
+  loop {
+    valve = shut.first_where(
+      other => not closing.has(other) and next_to(network, other).any(place => wet[place])
+    ) else return answer_with(network, true, closing.sorted())
+
+    fewer = shut.filter(other => other != valve)
+    wetter = wet_places(network, fewer)
+    if wetter[burst.from] or wetter[burst.to] {
+      closing.push(valve)
+    } else {
+      (shut, wet) = (fewer, wetter)
+    }
+  }
+}
+
+fn answer_with(network: Network, is_possible: Bool, closing: [Int]) -> Answer {
+  wet = wet_places(network, closing)
+  var answer = Answer { is_possible, closing, dry: [], people: 0 }
+  for position, place in network.places {
+    if place.kind is :neighborhood(people) and not wet[position] {
+      answer.dry.push(position)
+      answer.people += people
+    }
+  }
+
+  answer
+}
+
+// For each place, whether it's open to the burst even with every working valve shut.
+pub fn open_to_burst(take network: Network, burst: Pipe) -> List<Bool> {
+  working = places_of_kind(network, :valve(false))
+  for place in 0..network.places.size {
+    is_end = (place == burst.from or place == burst.to) and not working.has(place)
+    network.places[place].kind = if is_end { :tank } else { :junction }
+  }
+
+  wet_places(network, working)
+}
+
+pub fn places_of_kind(network: Network, kind: Kind) -> List<Int> {
+  List
+    .filled_by(network.places.size, place => place)
+    .filter(place => network.places[place].kind == kind)
+}
+
+pub fn next_to(network: Network, place: Int) -> List<Int> {
+  network.pipes.filter(pipe => pipe.from == place).map(pipe => pipe.to)
+    + network.pipes.filter(pipe => pipe.to == place).map(pipe => pipe.from)
+}
+
+pub fn burst_in(town: Scenario) -> Pipe {
+  town.network.pipes[town.burst else panic("the town has a burst")]
+}
+
+pub fn answer_in(town: Scenario) -> Answer { answer_for(town.network, burst_in(town)) }
+
+test "the towns have long lists, empty ones, and neighborhoods that are easy to overlook" {
+  towns = List.filled_by(100, odd_town)
+  answers = towns.map(answer_in)
+  expect answers.count(answer => answer.closing.size > 6) >= 5
+  expect answers.count(answer => answer.dry.size > 6) >= 5
+  expect answers.count(answer => answer.is_possible and answer.closing.is_empty()) >= 5
+  expect answers.count(answer => not answer.is_possible and not answer.dry.is_empty()) >= 5
+  expect towns.count(town => {
+    (answer, usual) = (answer_in(town), wet_places(town.network, []))
+    answer.closing.size > 0
+      and answer.dry.any(place => not usual[place])
+      and answer.dry.any(place => town.network.places[place].kind == :neighborhood(0))
+  }) >= 5
+}
