@@ -1,0 +1,201 @@
+// Reads back all that an operator or a crew acts on, and compares it with the slow model's answer.
+import json
+import test_tabs { BrowserTab, css, open_blank_tab }
+import ./helpers { closing_list, drawn_as, dry_list, totals }
+import ./rules/helpers as sketches { position_of, wet_places }
+import ./rules/model {
+  Answer, answer_for, answer_in, burst_in, next_to, odd_town, open_to_burst, places_of_kind,
+}
+import ./rules/network { Network, Pipe }
+import ./rules/scenario { Scenario }
+
+with test_tabs
+
+pub fn open_on(town: Scenario) -> BrowserTab {
+  tab = open_blank_tab()
+  tab.store(:local, "scenario", json.encode(town))
+  tab.visit("/")
+  tab
+}
+
+pub fn expect_page_shows(tab: BrowserTab, town: Scenario) {
+  expect tab.texts(css(".rows.stuck .tag")) == named(town.network, stuck_in(town.network))
+  expect drawn_as(tab, "stuck") == named(town.network, stuck_in(town.network))
+  if town.burst is none {
+    expect tab.texts(css("h2")) == ["No burst is reported"] and drawn_as(tab, "shut") == []
+    return
+  }
+
+  (network, burst, answer) = (town.network, burst_in(town), answer_in(town))
+  expect tab.texts(css(".burst-heading :is(h2, p)"))
+    == ["Burst on {burst.street}", "Between {spoken(network, [burst.from, burst.to])}"]
+  expect_closing_list(tab, network, burst, answer)
+  source = if answer.is_possible { "" } else { expect_open_route(tab, network, burst) }
+  expect_dry_list(tab, network, burst, answer)
+  expect_map(tab, network, answer)
+
+  tab.click("Copy the work order")
+  expect tab.copied() == order_for(network, burst, answer, source)
+}
+
+fn expect_closing_list(tab: BrowserTab, network: Network, burst: Pipe, answer: Answer) {
+  expect closing_list(tab) == named(network, answer.closing)
+  expect tab.texts(css(".closing .where")) == answer.closing.map(valve => streets(network, valve))
+  expect tab.texts(css(".closing small"))
+    == answer.closing.map(valve => cost_of_sticking(network, burst, answer, valve))
+  expect totals(tab)
+    == if answer.is_possible { ["{answer.closing.size}", answer.people.with_commas()] } else { [] }
+  expect tab.is_visible("Isolation is impossible") == not answer.is_possible
+  expect tab.is_visible("No source feeds this pipe, so there is nothing to close.")
+    == (answer.is_possible and answer.closing.is_empty())
+
+  zone = open_to_burst(network, burst)
+  spare = places_of_kind(network, :valve(false)).filter(valve => {
+    is_beside =
+      valve == burst.from or valve == burst.to or next_to(network, valve).any(place => zone[place])
+    answer.is_possible and is_beside and not answer.closing.has(valve)
+  })
+
+  note = "{spoken(network, spare)} can stay open, as no water will come that way."
+  expect tab.texts(css(".spare")) == if spare.is_empty() { [] } else { [note] }
+}
+
+fn cost_of_sticking(take network: Network, burst: Pipe, today: Answer, valve: Int) -> Text {
+  network.places[valve].kind = :valve(true)
+  fallback = answer_for(network, burst)
+  if not fallback.is_possible { return "If it sticks: can't isolate" }
+  if fallback.people == today.people { return "If it sticks: nobody else goes dry" }
+  "If it sticks: {(fallback.people - today.people).with_commas()} more go dry"
+}
+
+// Any route will do that runs from a source to the burst past no working valve. Returns its source.
+fn expect_open_route(tab: BrowserTab, network: Network, burst: Pipe) -> Text {
+  stops = tab.texts(css(".impossible .route")).join("").split_text(" → ").list()
+  expect stops.last() == "burst"
+  route = stops[..stops.size - 1].map(name => position_of(network, name))
+  expect network.places[route[0]].kind is :reservoir | :tank
+  expect route.last() == burst.from or route.last() == burst.to
+  expect route.all(place => network.places[place].kind != :valve(false))
+  for i in 1..route.size { expect next_to(network, route[i - 1]).has(route[i]) }
+
+  stuck = route.filter(place => network.places[place].kind == :valve(true))
+  expect tab.has_text(
+    css(".impossible"),
+    if stuck.is_empty() {
+      "There is no valve between {stops[0]} and the burst."
+    } else {
+      "Water from {stops[0]} gets to the burst through {spoken(network, stuck)}, which"
+    },
+  )
+
+  stops[0]
+}
+
+data DryRow { rank: Int, name: Text, people: Int }
+
+const causes: List<Text> = ["Beside the burst", "Farther along", "Had no supply before"]
+
+fn dry_rows(network: Network, burst: Pipe, answer: Answer) -> List<DryRow> {
+  (usual, zone) = (wet_places(network, []), open_to_burst(network, burst))
+  answer.dry
+    .map(place => DryRow {
+      rank: if not usual[place] { 2 } else if zone[place] { 0 } else { 1 },
+      name: network.places[place].name,
+      people: if network.places[place].kind is :neighborhood(people) { people } else { -1 },
+    })
+    .sorted_by(row => (row.rank, -row.people))
+}
+
+fn expect_dry_list(tab: BrowserTab, network: Network, burst: Pipe, answer: Answer) {
+  rows = dry_rows(network, burst, answer)
+  expect dry_list(tab) == rows.map(row => row.name)
+  expect tab.texts(css(".rows.dry small")) == rows.map(row => causes[row.rank])
+  expect tab.texts(css(".rows.dry .number")) == rows.map(row => row.people.with_commas())
+  expect tab.is_visible("None. An open route still supplies every one.") == rows.is_empty()
+}
+
+fn expect_map(tab: BrowserTab, network: Network, answer: Answer) {
+  expect drawn_as(tab, "shut") == named(network, answer.closing)
+  expect tab.texts(css("[data-kind=neighborhood]:is([data-look=dry], [data-look=isolated]) .name"))
+    == named(network, answer.dry)
+  expect tab.count(css("[data-kind=neighborhood] .note", showing: "dry")) == answer.dry.size
+  expect tab.count(css("[data-kind=valve] .note", text: "close")) == answer.closing.size
+}
+
+fn order_for(network: Network, burst: Pipe, answer: Answer, source: Str) -> Text {
+  ends = named(network, [burst.from, burst.to])
+  var order = "{network.title}: burst on {burst.street}, {ends[0]} to {ends[1]}\n\n"
+  order.add(
+    if answer.is_possible {
+      "Valves to close: {answer.closing.size}"
+    } else {
+      "ISOLATION IS IMPOSSIBLE. No working valve cuts off {source}."
+    }
+  )
+
+  for valve in answer.closing {
+    order.add("\n[ ] {network.places[valve].name}, {streets(network, valve)}")
+  }
+
+  if stuck_in(network) != [] {
+    order.add("\nStuck open: {spoken(network, stuck_in(network))}")
+  }
+
+  order.add("\n\nWithout water: {headcount(answer.people)}")
+  for row in dry_rows(network, burst, answer) {
+    order.add("\n- {row.name}, {headcount(row.people)}")
+  }
+
+  order
+}
+
+fn headcount(people: Int) -> Text {
+  if people == 1 { "1 person" } else { "{people.with_commas()} people" }
+}
+
+fn stuck_in(network: Network) -> List<Int> { places_of_kind(network, :valve(true)) }
+
+fn named(network: Network, places: [Int]) -> List<Text> {
+  places.map(place => network.places[place].name)
+}
+
+fn spoken(network: Network, places: [Int]) -> Text {
+  var text = ""
+  for i, name in named(network, places) {
+    if i > 0 {
+      text.add(if i == places.size - 1 { " and " } else { ", " })
+    }
+
+    text.add(name)
+  }
+
+  text
+}
+
+fn streets(network: Network, valve: Int) -> Text {
+  var found = Set<Text>()
+  for pipe in network.pipes {
+    if pipe.from == valve or pipe.to == valve { found.add(pipe.street) }
+  }
+
+  var text = ""
+  for street in found {
+    text.add(if text.is_empty() { street } else { " / {street}" })
+  }
+
+  text
+}
+
+// These are the towns that rules/model.tests shows to have every kind of awkward case.
+test "the panel, the map and the work order have the whole plan, in a hundred towns" {
+  set_time_limit(120s)
+  tab = open_on(odd_town(0))
+  for seed in 0..100 {
+    tab.store(:local, "scenario", json.encode(odd_town(seed)))
+    expect_page_shows(tab, odd_town(seed))
+  }
+}
+
+test "the panel, the map and the work order have the whole plan, in any town" (seed: Int) {
+  expect_page_shows(open_on(odd_town(seed)), odd_town(seed))
+}
