@@ -2,7 +2,7 @@
 import json
 import test_tabs { BrowserTab, css, open_blank_tab }
 import ./helpers { closing_list, drawn_as, dry_list, totals }
-import ./rules/helpers as sketches { position_of, wet_places }
+import ./rules/helpers as sketches { position_of, sketch, wet_places }
 import ./rules/model {
   Answer, answer_for, answer_in, burst_in, next_to, odd_town, open_to_burst, places_of_kind,
 }
@@ -198,4 +198,34 @@ test "the panel, the map and the work order have the whole plan, in a hundred to
 
 test "the panel, the map and the work order have the whole plan, in any town" (seed: Int) {
   expect_page_shows(open_on(odd_town(seed)), odd_town(seed))
+}
+
+fn order_lines(tab: BrowserTab) -> List<Text> {
+  tab.click("Copy the work order")
+  (tab.copied() else "").lines().map(line => Text(line))
+}
+
+// The model is too slow for a full map, so these two have their answers by hand.
+test "the longest closing list is shown and copied in full" {
+  set_time_limit(120s)
+  valves = List.filled_by(498, i => "V{i}")
+  network = sketch(valves.map(valve => "N-{valve}-R").join(" "))
+  tab = open_on(Scenario { network, burst: 0 })
+  expect closing_list(tab) == valves and drawn_as(tab, "shut") == valves
+  expect totals(tab) == ["498", "100"]
+  expect order_lines(tab)[2..]
+    == ["Valves to close: 498"]
+      + valves.map(valve => "[ ] {valve}, Main Street")
+      + ["", "Without water: 100 people", "- N, 100 people"]
+}
+
+test "the longest dry list is shown and copied in full" {
+  set_time_limit(120s)
+  homes = List.filled_by(498, i => "N{i}")
+  var network = sketch("R-V-{homes.join("-")}")
+  for home in 2..500 { network.places[home].kind = :neighborhood(10_000_000) }
+  tab = open_on(Scenario { network, burst: 1 })
+  expect dry_list(tab) == homes and totals(tab) == ["1", "4,980,000,000"]
+  expect order_lines(tab)[5..]
+    == ["Without water: 4,980,000,000 people"] + homes.map(home => "- {home}, 10,000,000 people")
 }
