@@ -30,6 +30,12 @@ pub fn plan_for(network: Network, burst: Pipe) -> Plan {
       })
   }
 
+  // The zone is this burst's, and the source that gets the blame is a real one inside it.
+  claim is_zone(network, burst, result.zone)
+  claim if result.unstoppable is some(source) {
+    network.sources().has(source) and result.zone.inside.has(source)
+  }
+
   // It never relies on a stuck valve.
   claim can_close(network, result.closing)
 

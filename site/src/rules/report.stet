@@ -1,7 +1,8 @@
 // A plan in figures and words.
-import ./network { Network }
-import ./plan { Plan }
-import ./supply { supply }
+import ./network { Network, Pipe }
+import ./plan { Plan, plan_for }
+import ./supply { Route, end_of, is_from_source, is_supplied, supply }
+import ./zone { leaks_from_boundary }
 
 pub table Cause  | label: Str {
   in_zone        | "Beside the burst"
@@ -11,10 +12,33 @@ pub table Cause  | label: Str {
 
 pub data Outage { key place: Int, name: Text, people: Int, cause: Cause }
 
+pub spec fn residents(network: Network, place: Int) -> Int {
+  if network.places.get(place)?.kind is some(:neighborhood(people)) { people } else { 0 }
+}
+
+pub spec fn population(network: Network, places: [Int]) -> Int {
+  places.sum(place => residents(network, place))
+}
+
+// A row has its own neighborhood's name and people, and only blames the burst if it had water.
+spec fn is_true_of(network: Network, plan: Plan, outage: Outage) -> Bool {
+  network.has_place(outage.place)
+    and outage.name == network.places[outage.place].name
+    and outage.people == residents(network, outage.place)
+    and match outage.cause {
+      :in_zone => is_supplied(network, [], outage.place) and plan.zone.inside.has(outage.place)
+      :farther_along =>
+        is_supplied(network, [], outage.place) and not plan.zone.inside.has(outage.place)
+      :never_supplied => not is_supplied(network, [], outage.place)
+    }
+}
+
 // The plan's dry neighborhoods, with the nearest kind first and then the largest.
 pub fn outages(network: Network, plan: Plan) -> List<Outage> {
   require plan.dry.all(place => network.has_place(place))
   claim is_permutation(result.map(outage => outage.place), plan.dry)
+  claim every outage in result { is_true_of(network, plan, outage) }
+  claim result.sum(outage => outage.people) == population(network, plan.dry)
 
   usual = supply(network, [])
   var found = plan.dry.map(place => Outage {
@@ -35,6 +59,8 @@ table cause_of(had_water: Bool, is_in_zone: Bool) -> Cause {
 }
 
 pub fn people_in(network: Network, places: [Int]) -> Int {
+  claim result == population(network, places)
+
   places.sum(place => network.places[place].people())
 }
 
@@ -65,9 +91,42 @@ pub fn left_open(plan: Plan) -> List<Int> {
   plan.zone.boundary.filter(valve => not plan.closing.has(valve))
 }
 
+// No water gets to a valve that the panel says can stay open, and none round the zone is forgotten.
+pub proof fn left_open_is_dry(network: Network, burst: Pipe) {
+  require network.has_place(burst.from) and network.has_place(burst.to)
+
+  spec plan = plan_for(network, burst)
+  claim every valve in left_open(plan) {
+    not plan.closing.has(valve) and not is_supplied(network, plan.closing, valve)
+  }
+
+  claim if plan.unstoppable is none {
+    every valve in plan.zone.boundary { plan.closing.has(valve) or left_open(plan).has(valve) }
+  }
+
+  prove every valve in left_open(plan) { not is_supplied(network, plan.closing, valve) } by {
+    if is_supplied(network, plan.closing, valve) {
+      leaks_from_boundary(network, burst, plan.zone, plan.closing, valve)
+    }
+  }
+}
+
 // The places on a route that no valve can cut, from its source to the burst. It's empty if there's
 // none.
 pub fn unstoppable_route(plan: Plan) -> List<Int> {
   source = plan.unstoppable else return []
   plan.zone.inside.routes[source].reversed()
+}
+
+// The route that's shown runs along pipes from a source to the burst, past no working valve.
+pub proof fn unstoppable_route_is_open(network: Network, burst: Pipe) {
+  require network.has_place(burst.from) and network.has_place(burst.to)
+  claim if plan_for(network, burst) returns plan {
+    route = Route { places: unstoppable_route(plan) }
+    if plan.unstoppable is some(source) {
+      is_from_source(network, network.working_valves(), route)
+        and route.places[0] == source
+        and (end_of(route) == burst.from or end_of(route) == burst.to)
+    }
+  }
 }

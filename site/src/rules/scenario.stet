@@ -10,7 +10,13 @@ pub data Scenario { network: Network, burst: Int? = none }
 pub Scenario is Json
 
 pub fn Scenario.burst_pipe(self) -> Pipe? { @network.pipes[try @burst] }
-pub fn Scenario.plan(self) -> Plan? { plan_for(@network, try @burst_pipe()) }
+
+pub fn Scenario.plan(self) -> Plan? {
+  claim (result is none) == (@burst is none)
+  claim if @burst is some(pipe) { result == plan_for(@network, @network.pipes[pipe]) }
+
+  plan_for(@network, try @burst_pipe())
+}
 
 pub fn Scenario.set_stuck(edit self, valve: Int, is_stuck: Bool) {
   require @network.has_place(valve) and @network.places[valve].is_valve()
