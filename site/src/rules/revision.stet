@@ -1,11 +1,17 @@
 // How a plan changes when a valve sticks or is freed.
-import ./network { Network, Pipe }
+import ./network { Network, Pipe, is_rising }
 import ./plan { Plan, plan_for }
-import ./report { count_people, list_names, people_in }
+import ./report { count_people, list_names, people_in, population }
+import ./supply { is_dry_neighborhood, is_supplied }
+import ./zone { can_close, leaks }
 
 pub data Revision { added: List<Int>, text: Text }
 
 pub fn revision(network: Network, valve: Int, before: Plan, after: Plan) -> Revision {
+  claim every other: Int {
+    result.added.has(other) == (after.closing.has(other) and not before.closing.has(other))
+  }
+
   added = after.closing.filter(other => not before.closing.has(other))
   dropped = before.closing.filter(other => other != valve and not after.closing.has(other))
   extra = people_in(network, after.dry) - people_in(network, before.dry)
@@ -31,14 +37,58 @@ pub fn revision(network: Network, valve: Int, before: Plan, after: Plan) -> Revi
   }
 }
 
-// What it would cost if a valve on the closing list turned out to be stuck.
-pub fn if_it_sticks(network: Network, burst: Pipe, plan: Plan, valve: Int) -> Text {
+// Closing these working valves keeps water from the burst, and has no need of this one.
+spec fn isolates_without(network: Network, burst: Pipe, valve: Int, shut: [Int]) -> Bool {
+  can_close(network, shut) and not shut.has(valve) and not leaks(network, shut, burst)
+}
+
+spec fn is_lost_without(network: Network, burst: Pipe, valve: Int, place: Int) -> Bool {
+  every shut: List<Int> {
+    if isolates_without(network, burst, valve, shut) { is_dry_neighborhood(network, shut, place) }
+  }
+}
+
+// The neighborhoods that would go dry as well if a valve stuck. It's none if the burst couldn't
+// then be isolated.
+fn lost_if_stuck(network: Network, burst: Pipe, plan: Plan, valve: Int) -> List<Int>? {
+  require network.has_place(burst.from) and network.has_place(burst.to)
+  require network.has_place(valve) and network.places[valve].is_valve()
+  claim (result is none)
+    == every shut: List<Int> { not isolates_without(network, burst, valve, shut) }
+
+  claim if result is some(lost) {
+    is_rising(lost)
+      and (every place: Int {
+        lost.has(place)
+          == (is_lost_without(network, burst, valve, place) and not plan.dry.has(place))
+      })
+  }
+
   var worse = network
   worse.places[valve].kind = :valve(true)
   fallback = plan_for(worse, burst)
-  if fallback.unstoppable is not none { return "If it sticks: can't isolate" }
+  if fallback.unstoppable is not none { return none }
 
-  extra = people_in(network, fallback.dry) - people_in(network, plan.dry)
+  // Marking the valve stuck doesn't change where water can go, so the fallback is one such list.
+  prove isolates_without(network, burst, valve, fallback.closing)
+  prove every place: Int {
+    is_supplied(worse, fallback.closing, place) == is_supplied(network, fallback.closing, place)
+  }
+
+  fallback.dry.filter(place => not plan.dry.has(place))
+}
+
+// What it would cost if a valve on the closing list turned out to be stuck.
+pub fn if_it_sticks(network: Network, burst: Pipe, plan: Plan, valve: Int) -> Text {
+  claim result.bytes == match lost_if_stuck(network, burst, plan, valve) {
+    none => "If it sticks: can't isolate".bytes
+    some(lost) if population(network, lost) == 0 => "If it sticks: nobody else goes dry".bytes
+    some(lost) =>
+      "If it sticks: ".bytes + decimal_with_commas(population(network, lost)) + " more go dry".bytes
+  }
+
+  lost = lost_if_stuck(network, burst, plan, valve) else return "If it sticks: can't isolate"
+  extra = people_in(network, lost)
   if extra == 0 {
     "If it sticks: nobody else goes dry"
   } else {
