@@ -65,6 +65,9 @@ pub fn people_in(network: Network, places: [Int]) -> Int {
 }
 
 pub fn count_people(people: Int) -> Text {
+  claim result.bytes
+    == decimal_with_commas(people) + if people == 1 { " person".bytes } else { " people".bytes }
+
   "{people.with_commas()} {if people == 1 { "person" } else { "people" }}"
 }
 

@@ -5,23 +5,61 @@ import ./plan { Plan }
 import ./report { count_people, list_names, outages, people_in, streets_at }
 
 pub fn work_order(network: Network, burst: Pipe, plan: Plan) -> Text {
+  claim result
+    == (["{network.title}: burst on {pipe_name(network, burst)}", ""]
+      + closing_lines(network, plan)
+      + stuck_lines(network)
+      + [""]
+      + dry_lines(network, plan)).join("\n")
+
   var lines: List<Text> = ["{network.title}: burst on {pipe_name(network, burst)}", ""]
-  if plan.unstoppable is some(source) {
-    lines.push("ISOLATION IS IMPOSSIBLE. No working valve cuts off {network.places[source].name}.")
-  } else {
-    lines.push("Valves to close: {plan.closing.size}")
-    for valve in plan.closing {
-      lines.push("[ ] {network.places[valve].name}, {streets_at(network, valve)}")
-    }
-  }
-
-  stuck = network.places_where(place => place.is_stuck())
-  if not stuck.is_empty() { lines.push("Stuck open: {list_names(network, stuck)}") }
-
-  lines.append(["", "Without water: {count_people(people_in(network, plan.dry))}"])
-  for outage in outages(network, plan) {
-    lines.push("- {outage.name}, {count_people(outage.people)}")
-  }
-
+  lines.append(closing_lines(network, plan))
+  lines.append(stuck_lines(network))
+  lines.push("")
+  lines.append(dry_lines(network, plan))
   lines.join("\n")
+}
+
+fn closing_lines(network: Network, plan: Plan) -> List<Text> {
+  // Each valve of the closing list has a box to tick, and nothing else has one.
+  claim if plan.unstoppable is none {
+    result.size == 1 + plan.closing.size
+      and result[0] == "Valves to close: {plan.closing.size}"
+      and (every i, valve in plan.closing {
+        result[1 + i] == "[ ] {network.places[valve].name}, {streets_at(network, valve)}"
+      })
+  }
+
+  claim if plan.unstoppable is not none {
+    result.size == 1 and result[0].starts_with("ISOLATION IS IMPOSSIBLE.")
+  }
+
+  if plan.unstoppable is some(source) {
+    return ["ISOLATION IS IMPOSSIBLE. No working valve cuts off {network.places[source].name}."]
+  }
+
+  ["Valves to close: {plan.closing.size}"]
+    + plan.closing.map(valve => "[ ] {network.places[valve].name}, {streets_at(network, valve)}")
+}
+
+fn stuck_lines(network: Network) -> List<Text> {
+  stuck = network.places_where(place => place.is_stuck())
+  if stuck.is_empty() { [] } else { ["Stuck open: {list_names(network, stuck)}"] }
+}
+
+spec fn line_for(network: Network, place: Int) -> Text {
+  "- {network.places[place].name}, {count_people(network.places[place].people())}"
+}
+
+fn dry_lines(network: Network, plan: Plan) -> List<Text> {
+  // After the total, each dry neighborhood has one line, and nothing else has any.
+  claim result.size == 1 + plan.dry.size
+  claim result[0] == "Without water: {count_people(people_in(network, plan.dry))}"
+  claim is_permutation(result[1..], plan.dry.map(place => line_for(network, place)))
+
+  found = outages(network, plan)
+  rows = found.map(outage => "- {outage.name}, {count_people(outage.people)}")
+  prove rows == found.map(outage => outage.place).map(place => line_for(network, place))
+  proof permutation_map(found.map(outage => outage.place), plan.dry, place => line_for(network, place))
+  ["Without water: {count_people(people_in(network, plan.dry))}"] + rows
 }
