@@ -54,3 +54,13 @@ test "a file can be opened and downloaded" {
   tab.click("Download")
   expect tab.downloads().map(file => file.text()) == ["title: Tiny\ntank: T"]
 }
+
+test "the burst is kept when its main is written the other way round" {
+  tab = open_dialog()
+  town =
+    tab.value("Network text").replace("Millbrook, V9, J3, V10, J4", "J4, V10, J3, V9, Millbrook")
+  tab.type("Network text", "# V6 has stuck.\n")
+  tab.paste("Network text", town.replace("valve: V6,", "valve: V6, stuck,"))
+  tab.click("Use this network")
+  expect tab.is_visible("Between J3 and V9") and closing_list(tab) == ["V2", "V3", "V9", "V10"]
+}

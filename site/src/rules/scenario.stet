@@ -1,7 +1,7 @@
 // All that the control room knows: the network, with its stuck valves, and which pipe has burst.
 import json { Json }
 import ./naming { place_named }
-import ./network { Network, Pipe }
+import ./network { Network, Pipe, Place }
 import ./plan { Plan, plan_for }
 
 pub data Scenario { network: Network, burst: Int? = none }
@@ -20,8 +20,9 @@ pub fn Scenario.plan(self) -> Plan? {
 
 pub fn Scenario.set_stuck(edit self, valve: Int, is_stuck: Bool) {
   require @network.has_place(valve) and @network.places[valve].is_valve()
-  claim @network.places[valve].kind == :valve(is_stuck)
   claim @burst == old @burst and @network.pipes == old @network.pipes
+  claim @network.places.size == old @network.places.size
+  claim @network.places[valve] == Place { ..old @network.places[valve], kind: :valve(is_stuck) }
   claim every other, place in old @network.places {
     other == valve or @network.places[other] == place
   }
@@ -29,8 +30,33 @@ pub fn Scenario.set_stuck(edit self, valve: Int, is_stuck: Bool) {
   @network.places[valve].kind = :valve(is_stuck)
 }
 
+spec fn has_name(network: Network, place: Int, name: Str) -> Bool {
+  network.places[place].name.lower_ascii() == name.lower_ascii()
+}
+
+spec fn has_distinct_names(network: Network) -> Bool {
+  every place in 0..network.places.size {
+    every other in 0..place { not has_name(network, other, network.places[place].name) }
+  }
+}
+
+// A pipe of another network is between the same two names as the burst, either way round.
+spec fn is_burst_in(scenario: Scenario, network: Network, pipe: Pipe) -> Bool {
+  position = scenario.burst else return false
+  burst = scenario.network.pipes[position]
+  (one, other) = (scenario.network.places[burst.from].name, scenario.network.places[burst.to].name)
+  (has_name(network, pipe.from, one) and has_name(network, pipe.to, other))
+    or (has_name(network, pipe.from, other) and has_name(network, pipe.to, one))
+}
+
 // The same burst in another version of the network, if that has a pipe between the same two names.
 pub fn Scenario.moved_to(self, take network: Network) -> Scenario {
+  claim result.network == network
+  claim if result.burst is some(pipe) { is_burst_in(self, network, network.pipes[pipe]) }
+  claim if has_distinct_names(network) and result.burst is none {
+    every pipe in network.pipes { not is_burst_in(self, network, pipe) }
+  }
+
   pipe = @burst_pipe() else return Scenario { network }
   from = place_named(network, @network.places[pipe.from].name) else return Scenario { network }
   to = place_named(network, @network.places[pipe.to].name) else return Scenario { network }
