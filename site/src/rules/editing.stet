@@ -21,8 +21,27 @@ fn unused_name(network: Network, kind: Kind) -> Text {
   "{name_stem(kind)}{number}"
 }
 
+spec fn keeps_pipes(before: Scenario, after: Scenario) -> Bool {
+  after.network.pipes == before.network.pipes and after.burst == before.burst
+}
+
+// Every place is as it was, stuck or not, and there's one more of this kind.
+spec fn adds_one(before: Network, after: Network, kind: Kind) -> Bool {
+  after.places.size == before.places.size + 1
+    and after.places[..before.places.size] == before.places
+    and after.places[before.places.size].kind == kind
+}
+
 // Returns the new place.
 pub fn add_place(edit scenario: Scenario, kind: Kind, at: Point) -> Int {
+  claim fails == (old scenario.network.places.size >= most_places)
+  claim if fails { scenario == old scenario }
+  claim if succeeds {
+    result == old scenario.network.places.size
+      and adds_one(old scenario.network, scenario.network, kind)
+      and keeps_pipes(old scenario, scenario)
+  }
+
   if scenario.network.places.size >= most_places {
     refuse("The map has room for {most_places} places.")
   }
@@ -37,6 +56,23 @@ fn check_room_for_pipe(network: Network) {
 
 // Cuts a pipe in two with a new place, at its nearest point to `near`, and returns that place.
 pub fn insert_place(edit scenario: Scenario, pipe: Int, kind: Kind, near: Point) -> Int {
+  spec before = old scenario.network
+  claim fails == (before.places.size >= most_places or before.pipes.size >= most_pipes)
+  claim if fails { scenario == old scenario }
+  claim if succeeds {
+    result == before.places.size and adds_one(before, scenario.network, kind)
+  }
+
+  // The two parts lead from the new place to the old pipe's ends, and no other pipe changes.
+  claim if succeeds {
+    (cut, pipes) = (before.pipes[pipe], scenario.network.pipes)
+    (kept, added) = (pipes[pipe], pipes[before.pipes.size])
+    pipes == before.pipes.with_item_at(pipe, kept) + [added]
+      and scenario.burst == old scenario.burst
+      and ((kept.joins(cut.from, result) and added.joins(result, cut.to))
+        or (added.joins(cut.from, result) and kept.joins(result, cut.to)))
+  }
+
   check_room_for_pipe(scenario.network)
   whole = copy scenario.network.pipes[pipe]
   (from, to) = (scenario.network.places[whole.from].at, scenario.network.places[whole.to].at)
@@ -67,6 +103,14 @@ fn mix(from: Int, to: Int, share: F64) -> Int {
 
 pub fn lay_pipe(edit scenario: Scenario, from: Int, to: Int) {
   require scenario.network.has_place(from) and scenario.network.has_place(to)
+  spec before = old scenario.network
+  claim fails == (from == to or before.joins(from, to) or before.pipes.size >= most_pipes)
+  claim if fails { scenario == old scenario }
+  claim if succeeds {
+    scenario.network.pipes == before.pipes + [Pipe { street: "New Main", from, to }]
+  }
+
+  claim scenario.network.places == before.places and scenario.burst == old scenario.burst
 
   if from == to { refuse("A pipe can't join a place to itself.") }
   if scenario.network.joins(from, to) { refuse("A pipe already joins those two.") }
@@ -78,6 +122,8 @@ pub fn remove_pipe(edit scenario: Scenario, pipe: Int) {
   require 0 <= pipe < scenario.network.pipes.size
   claim scenario.burst_pipe()
     == if old scenario.burst == pipe { none } else { old scenario.burst_pipe() }
+  claim scenario.network.pipes == (old scenario.network.pipes).without(pipe)
+  claim scenario.network.places == old scenario.network.places
 
   burst = if scenario.burst is some(other) and other != pipe {
     renumbered(other, pipe)
@@ -97,8 +143,30 @@ fn renumbered(position: Int, removed: Int) -> Int {
 
 // A place's pipes go with it, unless it's a valve or a junction in a run of pipe, which is mended.
 pub fn remove_place(edit scenario: Scenario, place: Int) {
+  spec before = old scenario.network
+  claim scenario.network.places == before.places.without(place)
+
+  // A burst elsewhere stays between the same two places.
+  claim if old scenario.burst_pipe() is some(was) and not was.touches(place) {
+    scenario.burst_pipe() is some(now)
+      and scenario.network.places[now.from] == before.places[was.from]
+      and scenario.network.places[now.to] == before.places[was.to]
+  }
+
   if scenario.network.places[place].kind is :valve(_) | :junction { bypass(edit scenario, place) }
-  for pipe in scenario.network.pipes_at(place).reversed() { remove_pipe(edit scenario, pipe) }
+  attached = scenario.network.pipes_at(place)
+  for left, pipe in reverse attached {
+    invariant every i in 0..left {
+      attached[i] < scenario.network.pipes.size
+        and scenario.network.pipes[attached[i]].touches(place)
+    }
+
+    invariant if old scenario.burst_pipe() is some(was) and not was.touches(place) {
+      scenario.burst_pipe() == was
+    }
+
+    remove_pipe(edit scenario, pipe)
+  }
 
   scenario.network.pipes = scenario.network.pipes.map(pipe => Pipe {
     ..pipe,
@@ -120,6 +188,14 @@ fn bypass(edit scenario: Scenario, place: Int) {
 }
 
 pub fn rename_place(edit scenario: Scenario, place: Int, typed: Str) {
+  spec before = old scenario.network.places
+  claim keeps_pipes(old scenario, scenario)
+  claim if fails { scenario == old scenario }
+  claim if succeeds {
+    scenario.network.places
+      == before.with_item_at(place, Place { ..before[place], name: typed.trim() })
+  }
+
   name = checked_name(typed)
   if place_named(scenario.network, name) is some(other) and other != place {
     refuse("There's already a place called “{name}”.")
@@ -129,10 +205,29 @@ pub fn rename_place(edit scenario: Scenario, place: Int, typed: Str) {
 }
 
 pub fn rename_street(edit scenario: Scenario, pipe: Int, typed: Str) {
+  spec before = old scenario.network
+  claim scenario.network.places == before.places and scenario.burst == old scenario.burst
+  claim if fails { scenario == old scenario }
+  claim if succeeds {
+    scenario.network.pipes
+      == before.pipes.with_item_at(pipe, Pipe { ..before.pipes[pipe], street: typed.trim() })
+  }
+
   scenario.network.pipes[pipe].street = checked_name(typed)
 }
 
 pub fn set_people(edit scenario: Scenario, neighborhood: Int, typed: Str) {
+  require scenario.network.has_place(neighborhood)
+  require scenario.network.places[neighborhood].is_neighborhood()
+  spec before = old scenario.network.places
+  claim keeps_pipes(old scenario, scenario)
+  claim if fails { scenario == old scenario }
+  claim scenario.network.places[neighborhood].is_neighborhood()
+  claim scenario.network.places == before.with_item_at(neighborhood, Place {
+    ..before[neighborhood],
+    kind: scenario.network.places[neighborhood].kind,
+  })
+
   count = typed.trim().replace(",", "").to_int() else -1
   people = People.of(count) else refuse("Give a whole number from 0 to 10,000,000.")
   scenario.network.places[neighborhood].kind = :neighborhood(people)

@@ -1,4 +1,5 @@
 import ./helpers { pipe_between, position_of, sketch }
+import ./model { next_to, odd_town }
 import ./naming { pipe_name }
 import ./notation { read_network, write_network }
 import ./sample { alderwick }
@@ -87,3 +88,37 @@ test "whatever is drawn can be written as text and read back" (changes: List<Edi
 }
 
 expect checked_name("Old\nTown") fails Refusal { .. }
+
+test "removing a place keeps every other pipe, and adds none but the one that mends a run" (
+  seed: Int,
+) {
+  before = odd_town(seed).network
+  for place, removed in before.places {
+    var town = odd_town(seed)
+    remove_place(edit town, place)
+    others =
+      before.pipes.filter(pipe => not pipe.touches(place)).map(pipe => pipe_name(before, pipe))
+    remaining = town.network.pipes.map(pipe => pipe_name(town.network, pipe))
+    expect remaining.filter(name => others.has(name)) == others
+
+    ends = next_to(before, place)
+    is_mended = removed.kind is :valve(_) | :junction
+      and ends.size == 2
+      and not next_to(before, ends[0]).has(ends[1])
+    expect remaining.size == others.size + if is_mended { 1 } else { 0 }
+    if is_mended {
+      names = ends.map(end => before.places[end].name)
+      _ = pipe_between(town.network, names[0], names[1])
+    }
+  }
+}
+
+test "a count of people is saved as it's typed, from none to ten million" {
+  var scenario = burst_between("R-N1", "R", "N1")
+  for (typed, people) in [("0", 0), (" 1,005 ", 1005), ("10,000,000", 10_000_000)] {
+    set_people(edit scenario, 1, typed)
+    expect scenario.network.places[1].people() == people
+  }
+
+  expect set_people(edit scenario, 1, each("", "-1", "2.5", "10000001")) fails Refusal { .. }
+}

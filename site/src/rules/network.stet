@@ -89,6 +89,11 @@ pub fn Network.sources(self) -> List<Int> { @places_where(place => place.is_sour
 pub fn Network.working_valves(self) -> List<Int> { @places_where(place => place.can_close()) }
 
 pub fn Network.pipes_at(self, place: Int) -> List<Int> {
+  claim is_rising(result)
+  claim every pipe: Int {
+    result.has(pipe) == (0 <= pipe < @pipes.size and @pipes[pipe].touches(place))
+  }
+
   List.filled_by(@pipes.size, pipe => pipe).filter(pipe => @pipes[pipe].touches(place))
 }
 
