@@ -1,7 +1,7 @@
 // Reads back all that an operator or a crew acts on, and compares it with the slow model's answer.
 import json
 import test_tabs { BrowserTab, css, open_blank_tab }
-import ./helpers { closing_list, drawn_as, dry_list, totals }
+import ./helpers { closing_list, drawn_as, dry_list, pipe_look, totals }
 import ./rules/helpers as sketches { position_of, sketch, wet_places }
 import ./rules/model {
   Answer, answer_for, answer_in, burst_in, next_to, odd_town, open_to_burst, places_of_kind,
@@ -101,7 +101,7 @@ fn dry_rows(network: Network, burst: Pipe, answer: Answer) -> List<DryRow> {
     .map(place => DryRow {
       rank: if not usual[place] { 2 } else if zone[place] { 0 } else { 1 },
       name: network.places[place].name,
-      people: if network.places[place].kind is :neighborhood(people) { people } else { -1 },
+      people: people_at(network, place),
     })
     .sorted_by(row => (row.rank, -row.people))
 }
@@ -147,6 +147,11 @@ fn order_for(network: Network, burst: Pipe, answer: Answer, source: Str) -> Text
   }
 
   order
+}
+
+fn people_at(network: Network, place: Int) -> Int {
+  :neighborhood(people) = network.places[place].kind else panic("only a neighborhood is dry")
+  people
 }
 
 fn headcount(people: Int) -> Text {
@@ -198,6 +203,109 @@ test "the panel, the map and the work order have the whole plan, in a hundred to
 
 test "the panel, the map and the work order have the whole plan, in any town" (seed: Int) {
   expect_page_shows(open_on(odd_town(seed)), odd_town(seed))
+}
+
+// Runs a check on each of the first thirty towns, which take turns in one tab.
+fn in_thirty_towns(check: fn(BrowserTab, Scenario)) {
+  tab = open_on(odd_town(0))
+  for seed in 0..30 {
+    tab.store(:local, "scenario", json.encode(odd_town(seed)))
+    check(tab, odd_town(seed))
+  }
+}
+
+fn label_of(network: Network, pipe: Pipe) -> Text {
+  "{pipe.street}, {named(network, [pipe.from, pipe.to]).join(" to ")}"
+}
+
+test "a pipe is drawn as isolated, dry or leaking just when it is" {
+  set_time_limit(120s)
+  in_thirty_towns((tab, town) => {
+    (network, burst, answer) = (town.network, burst_in(town), answer_in(town))
+    (wet, zone) = (wet_places(network, answer.closing), open_to_burst(network, burst))
+    route = " {tab.texts(css(".impossible .route")).join("")} "
+    for pipe in network.pipes {
+      look = pipe_look(tab, label_of(network, pipe))
+      is_in_zone = pipe == burst or zone[pipe.from] or zone[pipe.to]
+      expect (look == "isolated") == (answer.is_possible and is_in_zone)
+      expect (look == "dry") == (not wet[pipe.from] and not wet[pipe.to] and look != "isolated")
+
+      ends = named(network, [pipe.from, pipe.to])
+      is_on_route = [ends, ends.reversed()].any(way => route.contains(" {way.join(" → ")} "))
+      expect (look == "leaking") == (is_on_route or (pipe == burst and not answer.is_possible))
+    }
+  })
+}
+
+test "the walk closes the valves of the closing list, each at its own step, and no others" {
+  set_time_limit(120s)
+  in_thirty_towns((tab, town) => {
+    tab.click("Walk out from the burst")
+    var closed = List<Text>()
+    loop {
+      title = tab.texts(css(".walk h3")).join("")
+      if title.strip_prefix("Close ") is some(valve) { closed.push(valve) }
+      expect drawn_as(tab, "shut").sorted() == closed.sorted()
+      if tab.is_visible("Finish") { break }
+      tab.click("Next")
+    }
+
+    answer = answer_in(town)
+    expect closed.sorted() == named(town.network, answer.closing).sorted()
+    expect tab.is_visible("The walk has met a source") == not answer.is_possible
+    farther = dry_rows(town.network, burst_in(town), answer).filter(row => row.rank == 1)
+    expect tab.has_text(css(".walk"), "nobody farther along")
+      == (answer.is_possible and farther.is_empty())
+    expect tab.has_text(css(".walk"), ", with {headcount(farther.sum(row => row.people))}.")
+      == not farther.is_empty()
+    tab.click("Finish")
+  })
+}
+
+// One pipe from each run of pipes that has no valve within it.
+fn one_pipe_a_section(take network: Network) -> List<Pipe> {
+  for edit place in network.places {
+    if place.kind == :valve(true) { place.kind = :valve(false) }
+  }
+
+  var found = List<Pipe>(), seen = List.filled(network.places.size, false)
+  for pipe in network.pipes {
+    if seen[pipe.from] or seen[pipe.to] { continue }
+    found.push(pipe)
+    for place, is_open in open_to_burst(network, pipe) {
+      if is_open { seen[place] = true }
+    }
+  }
+
+  found
+}
+
+test "the weak spots have every section, with its valves and the people that it would cut off" {
+  set_time_limit(120s)
+  in_thirty_towns((tab, town) => {
+    tab.click("Weak spots")
+    network = town.network
+    usual = wet_places(network, [])
+    answers = one_pipe_a_section(network).map(pipe => answer_for(network, pipe))
+    expect tab.count(css(".unstoppable button")) == answers.count(answer => not answer.is_possible)
+
+    rows = answers.filter(answer => answer.is_possible).map(answer => {
+      people = answer.dry.filter(place => usual[place]).sum(place => people_at(network, place))
+      (-people, "{answer.closing.size}", spoken(network, answer.closing))
+    })
+
+    people = tab.texts(css("tbody td:nth-child(3)"))
+    expect people == rows.sorted().map(row => (-row.0).with_commas())
+    valves = tab.texts(css("tbody td:nth-child(2)"))
+    sections = tab.texts(css("tbody td:nth-child(1)"))
+    for (minus_people, count, closing) in rows {
+      expect any i in 0..people.size {
+        people[i] == (-minus_people).with_commas()
+          and valves[i] == count
+          and sections[i].ends_with(closing)
+      }
+    }
+  })
 }
 
 fn order_lines(tab: BrowserTab) -> List<Text> {

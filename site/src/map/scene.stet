@@ -3,7 +3,7 @@ import ../rules/network { Network, Pipe, Place }
 import ../rules/plan { Plan }
 import ../rules/report { unstoppable_route }
 import ../rules/routes { Reach }
-import ../rules/supply { supply }
+import ../rules/supply { is_supplied, supply }
 import ../rules/survey { Exposure, Risk }
 import ../rules/walk { Step, trail_to }
 
@@ -39,8 +39,25 @@ pub data Scene {
   trail: List<Int> = [],
 }
 
+// Each place looks stuck, shut, supplied or dry just when it is, with these valves shut.
+spec fn shows_water(network: Network, shut: [Int], looks: [PlaceLook]) -> Bool {
+  looks.size == network.places.size
+    and (every place, look in looks {
+      is_stuck = network.places[place].kind == :valve(true)
+      match look {
+        :stuck => is_stuck
+        :shut => not is_stuck and shut.has(place)
+        :supplied | :walked => not is_stuck and is_supplied(network, shut, place)
+        :dry | :isolated =>
+          not is_stuck and not shut.has(place) and not is_supplied(network, shut, place)
+      }
+    })
+}
+
 // Where the water is while these valves are shut.
 pub fn water_scene(network: Network, shut: [Int]) -> Scene {
+  claim shows_water(network, shut, result.places)
+
   water = supply(network, shut)
   Scene {
     pipes: network.pipes.map(pipe => pipe_look(water, pipe)),
@@ -52,6 +69,8 @@ pub fn water_scene(network: Network, shut: [Int]) -> Scene {
 
 // How things stand once the plan is carried out.
 pub fn plan_scene(network: Network, burst: Int, plan: Plan) -> Scene {
+  claim shows_water(network, plan.closing, result.places) and result.burst == burst
+
   var scene = Scene { ..water_scene(network, plan.closing), burst }
   if plan.unstoppable is not none {
     scene.paint_route(network, unstoppable_route(plan), :leaking)
