@@ -160,11 +160,11 @@ fn headcount(people: Int) -> Text {
 
 fn stuck_in(network: Network) -> List<Int> { places_of_kind(network, :valve(true)) }
 
-fn named(network: Network, places: [Int]) -> List<Text> {
+pub fn named(network: Network, places: [Int]) -> List<Text> {
   places.map(place => network.places[place].name)
 }
 
-fn spoken(network: Network, places: [Int]) -> Text {
+pub fn spoken(network: Network, places: [Int]) -> Text {
   var text = ""
   for i, name in named(network, places) {
     if i > 0 {
@@ -214,7 +214,7 @@ fn in_thirty_towns(check: fn(BrowserTab, Scenario)) {
   }
 }
 
-fn label_of(network: Network, pipe: Pipe) -> Text {
+pub fn label_of(network: Network, pipe: Pipe) -> Text {
   "{pipe.street}, {named(network, [pipe.from, pipe.to]).join(" to ")}"
 }
 

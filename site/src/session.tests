@@ -1,0 +1,113 @@
+// A shift in the control room, with two tabs open, against a plain model of the desk.
+import random
+import test_tabs { BrowserTab, css, open_tab, wait }
+import ./readback { expect_page_shows, label_of, named, open_on, spoken }
+import ./rules/model { Answer, answer_in, odd_town, places_of_kind }
+import ./rules/network { Network }
+import ./rules/scenario { Scenario }
+
+with test_tabs
+
+type Move = mark_on_list | mark_on_map | burst | repair | undo | redo | reload | change_tabs
+
+// Only the tab that made the latest change has any history.
+data Desk { town: Scenario, owner: Int = 0, past: List<Scenario> = [], future: List<Scenario> = [] }
+
+fn Desk.change(edit self, tab: Int, next: Scenario) {
+  if next == @town { return }
+  if tab != @owner { @past.clear() }
+  @past.push(@town)
+  (@town, @owner, @future) = (next, tab, [])
+}
+
+fn Desk.step(edit self, tab: Int, is_back: Bool) {
+  if tab != @owner { return }
+  earlier = (if is_back { @past.pop() } else { @future.pop() }) else return
+  if is_back { @future.push(@town) } else { @past.push(@town) }
+  @town = earlier
+}
+
+fn toggled(take town: Scenario, valve: Int) -> Scenario {
+  town.network.places[valve].kind = :valve(town.network.places[valve].kind == :valve(false))
+  town
+}
+
+// The note and the badges say just how the closing list and the head count have changed.
+fn expect_revision(tab: BrowserTab, network: Network, valve: Int, before: Answer, after: Answer) {
+  if not after.is_possible { return }
+  added = after.closing.filter(other => not before.closing.has(other))
+  dropped = before.closing.filter(other => other != valve and not after.closing.has(other))
+  expect tab.texts(css(".closing li:has(.badge) .tag")) == named(network, added)
+
+  note = tab.texts(css(".revision")).join("")
+  extra = after.people - before.people
+  expect note.contains("stays the same") == (before.closing == after.closing)
+  expect note.contains("Now close {spoken(network, added)}.") == (added != [])
+  expect note.contains("a need to close {spoken(network, dropped)}.") == (dropped != [])
+  expect note.contains("cuts off another {extra.with_commas()} p") == (extra > 0)
+  expect note.contains("spares {(-extra).with_commas()} p") == (extra < 0)
+}
+
+fn mark(tab: BrowserTab, town: Scenario, valve: Int, is_on_list: Bool) {
+  place = town.network.places[valve]
+  if is_on_list {
+    tab.click("Mark {if place.kind == :valve(true) { "freed" } else { "stuck" }}: {place.name}")
+  } else {
+    tab.press_in(css(".place[data-name={place.name}]"), "enter")
+  }
+
+  if town.burst is none { return }
+  expect_revision(tab, town.network, valve, answer_in(town), answer_in(toggled(town, valve)))
+}
+
+fn work_a_shift(seed: Int) {
+  var rng = random.new(seed), desk = Desk { town: odd_town(seed) }, current = 0
+  tabs = [open_on(desk.town), open_tab("/")]
+  for _ in 0..20 {
+    (tab, town) = (tabs[current], copy desk.town)
+    stuck = places_of_kind(town.network, :valve(true))
+    move = Move.all[rng.weighted([5.0, 3.0, 2.0, 0.5, 3.0, 2.0, 1.0, 2.0]) else 0]
+    match move {
+      :mark_on_list | :mark_on_map => {
+        others = match move {
+          :mark_on_map => places_of_kind(town.network, :valve(false))
+          else => if town.burst is none { [] } else { answer_in(town).closing }
+        }
+
+        valve = rng.choice(stuck + others) else continue
+        mark(tab, town, valve, move == :mark_on_list)
+        desk.change(current, toggled(town, valve))
+      }
+      :burst => {
+        pipe = rng.below(town.network.pipes.size)
+        label = label_of(town.network, town.network.pipes[pipe])
+        tab.press_in(css(".pipe[aria-label=\"{label}\"]"), "enter")
+        desk.change(current, Scenario { ..town, burst: pipe })
+      }
+      :repair => {
+        if town.burst is not none { tab.click("Mark repaired") }
+        desk.change(current, Scenario { ..town, burst: none })
+      }
+      :undo | :redo => {
+        button = if move == :undo { "Undo" } else { "Redo" }
+        desk.step(current, move == :undo)
+        expect tab.is_disabled(button) == (desk.town == town)
+        if desk.town != town { tab.click(button) }
+      }
+      :reload => {
+        tab.reload()
+        if desk.owner == current { desk = Desk { town } }
+      }
+      :change_tabs => current = 1 - current
+    }
+
+    // Any sooner, and the next press could count as half of a double one.
+    wait(1s)
+    for each_tab in tabs { expect_page_shows(each_tab, desk.town) }
+  }
+}
+
+test "both tabs show the right plan after every step of a shift" {
+  set_time_limit(120s)
+  work_a_shift(each(0..12))
+}
