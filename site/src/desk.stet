@@ -1,5 +1,6 @@
 // The scenario that's on the operator's desk. Every change to it goes through `commit`.
 import storage
+import tab
 import extra/undo
 import ./editor
 import ./rules/revision { Revision, revision }
@@ -97,6 +98,13 @@ fn follow_other_tab() {
   editor.let_go()
   @history.clear()
   show(@saved.value)
+}
+
+// A tab that the browser has frozen misses the others' changes, and its next one would erase them.
+task catch_up {
+  run while tab.visible
+
+  @saved.read_again()
 }
 
 pub fn report_burst(pipe: Int?) { commit(Scenario { ..@scenario, burst: pipe }) }

@@ -1,5 +1,7 @@
+import json
 import test_tabs { css, open_tab }
 import ./helpers { closing_list, drawn_as }
+import ./rules/helpers as sketches { position_of }
 
 with test_tabs
 
@@ -51,4 +53,25 @@ test "a saved scenario that makes no sense gives way to the sample" {
   tab.store(:local, "scenario", broken)
   tab.reload()
   expect tab.texts(css("h2")) == ["Burst on High Street"]
+}
+
+test "a tab that slept through another's stuck valve doesn't free it" {
+  tab = open_tab("/")
+  var marked = opening
+  marked.set_stuck(position_of(marked.network, "V6"), true)
+  tab.hide()
+  tab.store(:local, "scenario", json.encode(marked), is_heard: false)
+  tab.show()
+  tab.click("Mark stuck: V9")
+  expect drawn_as(tab, "stuck") == ["V6", "V9"]
+}
+
+test "a stuck valve that couldn't be saved still counts after a look at another tab" {
+  tab = open_tab("/")
+  if each(false, true) { tab.click("Mark stuck: V10") }
+  tab.set_storage_full(true)
+  tab.click("Mark stuck: V6")
+  tab.hide()
+  tab.show()
+  expect drawn_as(tab, "stuck").has("V6") and not tab.is_disabled("Undo")
 }

@@ -178,3 +178,14 @@ test "a change in another tab drops the selection, which might now be some other
   other.click("Remove")
   expect becomes_true(2s, () => one.count(css(".inspector")) == 0)
 }
+
+test "a half-typed name never goes to the place that another tab's change has moved up" {
+  (one, other) = (open_editor(), open_editor())
+  click_place(one, "V10")
+  one.type("Name", "East gate")
+  click_place(other, "V9")
+  other.click("Remove")
+  expect becomes_true(2s, () => one.count(css(".inspector")) == 0)
+  one.click("Isolate")
+  expect position(one, "V11") == "translate(940 320)"
+}
