@@ -22,17 +22,31 @@ const example = """
   """
 
 pub view TextDialog(on.close) {
+  var opened_on = desk.network
   var draft = write_network(desk.network)
   var problem = ""
 
-  fn apply() {
+  action apply() {
+    skip if running
+
     network = read_network(@draft) catch mistake {
       @problem = "Line {mistake.line}: {mistake.message}"
       return
     }
 
+    // The text wouldn't have a valve that has since been marked stuck, and so would free it.
+    if desk.network != @opened_on
+        and not await dialog.confirm(
+          "Another tab has changed the network or its stuck valves. Replace that with this text?",
+          accept: "Replace",
+          decline: "Keep editing",
+          is_destructive: true,
+        ) {
+      return
+    }
+
     desk.replace_scenario(desk.scenario.moved_to(network))
-    on.close()
+    await on.close()
   }
 
   action open_file(file: File) {

@@ -1,5 +1,5 @@
-import test_tabs { BrowserTab, css, open_tab }
-import ../helpers { closing_list, dry_list, totals }
+import test_tabs { BrowserTab, becomes_true, css, open_tab }
+import ../helpers { closing_list, drawn_as, dry_list, totals }
 
 with test_tabs
 
@@ -63,4 +63,16 @@ test "the burst is kept when its main is written the other way round" {
   tab.paste("Network text", town.replace("valve: V6,", "valve: V6, stuck,"))
   tab.click("Use this network")
   expect tab.is_visible("Between J3 and V9") and closing_list(tab) == ["V2", "V3", "V9", "V10"]
+}
+
+test "a valve that another tab marks stuck while the text is open isn't freed without asking" {
+  (tab, other) = (open_dialog(), open_tab("/"))
+  other.click("Mark stuck: V6")
+  expect becomes_true(2s, () => drawn_as(tab, "stuck") == ["V6"])
+  tab.click("Use this network")
+  tab.click("Keep editing")
+  expect drawn_as(tab, "stuck") == ["V6"] and drawn_as(other, "stuck") == ["V6"]
+  tab.click("Use this network")
+  tab.click("Replace")
+  expect drawn_as(tab, "stuck") == [] and tab.count(css("dialog")) == 0
 }
