@@ -337,3 +337,29 @@ test "the longest dry list is shown and copied in full" {
   expect order_lines(tab)[5..]
     == ["Without water: 4,980,000,000 people"] + homes.map(home => "- {home}, 10,000,000 people")
 }
+
+test "the longest list of stuck valves is shown and copied in full, and so is the route" {
+  set_time_limit(120s)
+  valves = List.filled_by(498, i => "S{i}")
+  tab = open_on(Scenario { network: sketch("R-{valves.join("-")}-N"), burst: 498 })
+  expect tab.texts(css(".rows.stuck .tag")) == valves
+  expect tab.texts(css(".route")) == ["R → {valves.join(" → ")} → burst"]
+  expect order_lines(tab)[3] == "Stuck open: {valves[..497].join(", ")} and S497"
+}
+
+test "no long list is cut off by the box that it's in" {
+  set_time_limit(120s)
+  network = sketch(List.filled_by(30, i => "R-V{i}-J-S{i}-N{i}").join(" "))
+  tab = open_on(Scenario { network, burst: 1 })
+  tab.resize(each(360, 1440), 740)
+  for list in [".closing", ".rows.stuck", ".rows.dry"] {
+    rows = tab.bounding_boxes(css("{list} li"))
+    expect rows.size == 30
+    for holder in [list, "section:has(> {list})"] {
+      frame = tab.bounding_box(css(holder))
+      expect rows.all(
+        row => frame.y <= row.y and row.y + row.height <= frame.y + frame.height + 1.0
+      )
+    }
+  }
+}

@@ -189,3 +189,14 @@ test "a half-typed name never goes to the place that another tab's change has mo
   one.click("Isolate")
   expect position(one, "V11") == "translate(940 320)"
 }
+
+test "moving a place keeps the burst and the stuck valves" {
+  tab = open_editor()
+  click_place(tab, "V6")
+  tab.click("Stuck open")
+  pull(tab, (590, 220), (640, 220))
+  tab.pointer_up()
+  expect position(tab, "V6") == "translate(640 220)"
+  tab.click("Isolate")
+  expect tab.is_visible("Between V9 and J3") and closing_list(tab) == ["V2", "V3", "V9", "V10"]
+}

@@ -90,3 +90,18 @@ test "a burst can be reported from the keyboard" {
   tab.press_in("V15, valve close", "enter")
   expect closing_list(tab) == ["V11"] and totals(tab) == ["1", "3,310"]
 }
+
+test "every pipe of a street is offered, and the one that's picked is the one that bursts" {
+  tab = open_tab("/")
+  tab.type("Report a burst", "mill lane")
+  expect tab.texts(css("[role=option]")) == [
+    "Mill Lane, J1 to V5",
+    "Mill Lane, V5 to Millbrook",
+    "Mill Lane, Millbrook to V13",
+    "Mill Lane, V13 to J5",
+    "Mill Lane, J5 to V19",
+    "Mill Lane, V19 to Riverside",
+  ]
+  tab.click(css("[role=option]", text: "Mill Lane, V19 to Riverside"))
+  expect tab.is_visible("Between V19 and Riverside") and closing_list(tab) == ["V19", "V21"]
+}

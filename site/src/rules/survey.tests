@@ -37,3 +37,9 @@ test "a network that fills the map is surveyed" {
   expect found.size == 169 and found[0].risk == :unstoppable and found[1].people == 16_800
   expect found[2..].all(exposure => exposure.people == 100)
 }
+
+test "a burst's share is of the people who have water" {
+  var network = sketch("R-V1-N1 N2")
+  network.places[3].kind = :neighborhood(1_000_000)
+  expect survey(network).map(exposure => exposure.risk) == [:unstoppable, :high]
+}

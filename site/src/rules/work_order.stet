@@ -6,11 +6,13 @@ import ./report { count_people, list_names, outages, people_in, streets_at }
 
 pub fn work_order(network: Network, burst: Pipe, plan: Plan) -> Text {
   claim result
-    == (["{network.title}: burst on {pipe_name(network, burst)}", ""]
-      + closing_lines(network, plan)
-      + stuck_lines(network)
-      + [""]
-      + dry_lines(network, plan)).join("\n")
+    == (
+      ["{network.title}: burst on {pipe_name(network, burst)}", ""]
+        + closing_lines(network, plan)
+        + stuck_lines(network)
+        + [""]
+        + dry_lines(network, plan)
+    ).join("\n")
 
   var lines: List<Text> = ["{network.title}: burst on {pipe_name(network, burst)}", ""]
   lines.append(closing_lines(network, plan))
@@ -60,6 +62,10 @@ fn dry_lines(network: Network, plan: Plan) -> List<Text> {
   found = outages(network, plan)
   rows = found.map(outage => "- {outage.name}, {count_people(outage.people)}")
   prove rows == found.map(outage => outage.place).map(place => line_for(network, place))
-  proof permutation_map(found.map(outage => outage.place), plan.dry, place => line_for(network, place))
+  proof permutation_map(
+    found.map(outage => outage.place),
+    plan.dry,
+    place => line_for(network, place),
+  )
   ["Without water: {count_people(people_in(network, plan.dry))}"] + rows
 }
