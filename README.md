@@ -21,7 +21,8 @@ whose pages are experimental, and has only been tried in Chromium.
 
 The browser keeps one network, with its burst and stuck valves, and its tabs share that. Every
 change can be undone (Ctrl+Z) until the page is reloaded or another tab makes one, so download a
-network that you want to keep before you open another.
+network that you want to keep before you open another. A tab catches up when you come back to it,
+and asks before text that you'd opened replaces another tab's change to the network.
 
 ## What it takes for granted
 
@@ -35,7 +36,11 @@ The brief leaves these open, and this is what was decided.
 - A valve beside the burst is left off the list if no water would come through it. The page names
   those valves separately, as a crew may still want to close one to keep a branch from draining.
 - If isolation is impossible, nothing is closed, and the burst pipe still counts as an open route.
-- A neighborhood that has no route to a source even without a burst is listed as dry, and says so.
+- A neighborhood that has no route to a source even without a burst is listed as dry. The panel
+  gives that reason, and the work order doesn't.
+- Two places can't have the same name, whatever its capitals, but only A to Z count as capitals.
+- Text keeps the burst by the names of its two ends, so renaming one there, or putting a place between
+  them, clears it.
 - There's one burst at a time, and a network has at most 500 places and 1,000 pipes. At that size the
   map is crowded, and some steps take a second or two.
 
@@ -52,15 +57,45 @@ burst and routes of any length. The first three are the brief's.
 5. Nobody goes dry who could have been spared by isolating the burst with other valves.
 6. Nothing is on either list twice, and the search always ends.
 
-It's also proved that marking a valve stuck or freed changes no other place, pipe or burst, and that
-sorting the dry list for display neither drops nor adds a neighborhood.
+These are proved of the functions between that plan and the people who act on it, for every call
+that returns.
 
-**All the rest is only tested.** That's the walk and its words, the counts of people, the reason
-given for each dry neighborhood, the route shown when isolation is impossible, the "if it sticks"
-figures, the work order, the weak spots, editing, reading and writing text, layout, invented towns,
-saving and undo. So is the wiring: that a click reaches the right pipe or valve, and that the map
-and the lists show the plan. Page tests read those back and compare them with answers worked out by
-hand. The plan is also checked against trying every set of valves, on generated networks.
+7. The work order has a line for each valve of the closing list and each dry neighborhood, with its
+   people, and the right totals. If isolation is impossible it says so, and lists no valve to close.
+   The streets that it gives, its heading and its line of stuck valves are only tested.
+8. The dry rows are the plan's neighborhoods, each once, with its own name and people and the right
+   reason. The head count is their sum. Their order is only tested.
+9. "If it sticks" counts just the people who aren't dry in the plan, and who'd go dry however the
+   burst was isolated without that valve. It says "can't isolate" just when there's no such way.
+10. No water gets to a valve that "can stay open". The route that's given when isolation is
+    impossible runs along pipes from a source to the burst, past no working valve.
+11. In the map's scene of a plan, each place is stuck, shut, supplied or dry just when it is. The
+    pipes' looks are only tested.
+12. A network that's edited as text keeps its burst just when it has a pipe between the same two
+    names, either way round. That takes its names to be distinct, and it's only tested that reading
+    the text makes sure of that.
+13. Marking a valve changes only that valve. Adding, renaming or removing a place or a pipe, or
+    setting its people, changes no other place, and so never frees a stuck valve. It keeps a burst
+    that's elsewhere, and a refused edit changes nothing. It's only tested which names and numbers
+    are accepted, what removing a place does to the other pipes, and what dragging one does.
+
+**The proofs stop at those functions.** No claim says what a view passes to them, draws or copies,
+so that's tested by reading the page back:
+
+- [readback.tests](site/src/readback.tests) compares the panel, the map and the copied work order
+  with a slow model that has a method of its own, in hundreds of generated towns. Those have long
+  lists, empty ones, and neighborhoods with no people or no supply. It does the same for the walk and
+  the weak spots in thirty towns, and reads the longest lists that a map can have.
+- [session.tests](site/src/session.tests) does that for the panel, the map and the work order after
+  each step of twelve shifts, in which two tabs mark valves, move the burst, undo and reload.
+- The other page tests compare with answers that were worked out by hand.
+
+**All the rest is only tested** too. That's the walk and its words, the note on a revised list, the
+weak spots, reading and writing text, layout, invented towns, saving and undo.
+
+**Checked as it runs,** wherever it isn't proved: every pipe joins two places that exist, the burst
+is on a pipe that exists, and people and positions are in range. A saved scenario that breaks one of
+those gives way to the sample town.
 
 ## The code
 
