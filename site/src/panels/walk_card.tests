@@ -62,3 +62,11 @@ test "the walk ends if its stop is no longer on the way, or the burst moves" {
   click_pipe(tab, "Dock Road, V23 to The Docks")
   expect heading(tab) == []
 }
+
+test "a double click on “It's stuck” leaves the valve stuck" {
+  tab = open_tab("/")
+  tab.click("Walk out from the burst")
+  tab.click("Next")
+  tab.double_click("It's stuck")
+  expect closing_list(tab) == ["V2", "V3", "V9", "V10"]
+}
