@@ -1,0 +1,64 @@
+// Every control that marks a valve is a toggle, so a press that counted twice would undo itself.
+import test_tabs { BrowserTab, css, open_tab, wait }
+import ./helpers { click_place, drawn_as }
+
+with test_tabs
+
+type Control = on_list | on_map | on_survey_map | in_walk | in_editor
+type Press = click | double_click | key | held_key
+
+// Brings up a control that marks V6, and returns it.
+fn reach(tab: BrowserTab, control: Control, is_stuck: Bool) -> Text {
+  match control {
+    :on_list => if is_stuck { "Mark freed: V6" } else { "Mark stuck: V6" }
+    :on_map => css(".place[data-name=V6]")
+    :on_survey_map => {
+      tab.click("Weak spots")
+      css(".place[data-name=V6]")
+    }
+    :in_walk => {
+      tab.click("Walk out from the burst")
+      tab.click("Next")
+      if is_stuck { "It's freed" } else { "It's stuck" }
+    }
+    :in_editor => {
+      tab.click("Edit network")
+      click_place(tab, "V6")
+      "Stuck open"
+    }
+  }
+}
+
+test "however a valve is marked, that valve alone changes, and it's one step of Undo" {
+  set_time_limit(120s)
+  (control, press, was_stuck) = (each(Control.all), each(Press.all), each(false, true))
+  tab = open_tab("/")
+  if was_stuck { tab.click("Mark stuck: V6") }
+  tab.reload()
+  target = reach(tab, control, was_stuck)
+  wait(1s)
+
+  // The middle of a valve and its name is off the valve.
+  spot = if control is :on_map | :on_survey_map {
+    css(".place[data-name=V6] .target")
+  } else {
+    target
+  }
+
+  match press {
+    :click => tab.click(spot)
+    :double_click => tab.double_click(spot)
+    :key => tab.press_in(target, "space")
+    :held_key => {
+      key = if control == :in_editor { "space" } else { each("space", "enter") }
+      tab.focus(target)
+      tab.key_down(key)
+      tab.key_repeat(key)
+      tab.key_up(key)
+    }
+  }
+
+  expect drawn_as(tab, "stuck") == if was_stuck { [] } else { ["V6"] }
+  tab.click("Undo")
+  expect tab.is_disabled("Undo")
+}
