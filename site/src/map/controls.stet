@@ -32,9 +32,13 @@ fn place_under(event: PointerEvent) -> Int? {
 // Whether picking this place does anything.
 pub fn is_control(place: Place) -> Bool { desk.mode == :draw or place.is_valve() }
 
-pub fn pick_place(place: Int) {
+fn pick_place(place: Int) {
   if desk.mode == :draw { return editor.click_place(place) }
   if desk.network.places[place].kind is :valve(is_stuck) { desk.set_stuck(place, not is_stuck) }
+}
+
+pub fn key_on_place(place: Int, event: KeyEvent) {
+  if not event.repeat { pick_place(place) }
 }
 
 pub fn pick_pipe(pipe: Int) {
@@ -50,10 +54,13 @@ pub fn click_ground(event: PointerEvent) {
   if desk.mode == :draw { editor.click_ground(point_under(event) else return) }
 }
 
-pub fn click_place(place: Int) {
+pub fn click_place(place: Int, event: PointerEvent) {
   was_dragged = @press?.has_moved else false
   @press = none
-  if not was_dragged { pick_place(place) }
+
+  // The second half of a double click would free the valve that the first half marked stuck.
+  is_echo = desk.mode != :draw and event.click_count > 1
+  if not was_dragged and not is_echo { pick_place(place) }
 }
 
 pub fn press_place(place: Int, event: PointerEvent) {

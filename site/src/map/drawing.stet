@@ -85,13 +85,13 @@ view Marker(network: Network, place: Int, look: PlaceLook) {
     role="button"
     aria-label={spoken_name(here, look)}
     tabindex={if controls.is_control(here) { 0 } else { -1 }}
-    on.click={controls.click_place(place)}
+    on.click={controls.click_place(place, event)}
     on.pointerdown={controls.press_place(place, event)}
     on.pointermove={controls.move_pointer(event)}
     on.pointerup={controls.lift_pointer(event)}
     on.pointercancel={controls.cancel_pointer()}
-    on.keydown.enter={controls.pick_place(place)}
-    on.keydown.space.prevent={controls.pick_place(place)}
+    on.keydown.enter={controls.key_on_place(place, event)}
+    on.keydown.space.prevent={controls.key_on_place(place, event)}
   >
     <Symbol place={here}/>
     <Name place={here} side={name_side(network, place)} note={note(here, look)}/>

@@ -25,11 +25,13 @@ view PlaceFields(place: Int) {
   <Field label="Name" saved={here.name} detail={:name(place)}/>
   match here.kind {
     :neighborhood(people) => <Field label="People" saved="{people}" detail={:people(place)}/>
+    // The second half of a double click would undo the first.
     :valve(is_stuck) => <label>
       <input
         type="checkbox"
         role="switch"
         checked={is_stuck}
+        on.click={if event.click_count > 1 { event.prevent_default() }}
         on.change={desk.set_stuck(place, checked)}
       />
       "Stuck open"

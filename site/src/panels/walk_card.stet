@@ -41,7 +41,8 @@ view Stepper(plan: Plan, number: Int) {
     <footer>
       <button disabled={number == 0} on.click={desk.go_to_step(number - 1)}>"Back"</button>
       if step.stop is :valve(valve) {
-        <button on.click={desk.set_stuck(valve, not step.enters)}>
+        // The second half of a double click would undo the first.
+        <button on.click={if event.click_count <= 1 { desk.set_stuck(valve, not step.enters) }}>
           if step.enters { "It's freed" } else { "It's stuck" }
         </button>
       }
