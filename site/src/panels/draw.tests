@@ -135,6 +135,15 @@ test "a drag with the pipe tool joins two places, and moves neither" {
   expect position(tab, "Weavers Row") == "translate(440 590)" and tab.count(css(".selected")) == 0
 }
 
+test "a pipe that's dragged onto another is joined to it, so the closing list cuts that route too" {
+  tab = open_editor()
+  tab.click("Pipe")
+  pull(tab, (600, 740), (720, 320))
+  tab.pointer_up()
+  tab.click("Isolate")
+  expect closing_list(tab) == ["V6", "V9", "V10", "V21", "V22"]
+}
+
 test "a finger can drag a place unless it's interrupted, and a tap after that still counts" {
   tab = open_blank_tab()
   tab.add_touch_screen()
