@@ -1,7 +1,13 @@
+import json
 import test_tabs { BrowserTab, becomes_true, css, open_blank_tab, open_tab, role, wait }
 import ../helpers {
   click_at, click_pipe, click_place, closing_list, dry_list, pipe_look, point_to, position, totals,
 }
+import ../readback { open_on }
+import ../rules/invent { invent }
+import ../rules/model { next_to }
+import ../rules/network { Network }
+import ../rules/scenario { Scenario }
 
 with test_tabs
 
@@ -142,6 +148,44 @@ test "a pipe that's dragged onto another is joined to it, so the closing list cu
   tab.pointer_up()
   tab.click("Isolate")
   expect closing_list(tab) == ["V6", "V9", "V10", "V21", "V22"]
+}
+
+// Lays a pipe from a new tank to a point on one of the town's pipes, and returns what's then saved.
+fn tapped(tab: BrowserTab, at: (Int, Int), is_dragged: Bool) -> Network {
+  if is_dragged {
+    pull(tab, (1000, 810), at)
+    tab.pointer_up()
+  } else {
+    click_at(tab, 1000, 810)
+    click_at(tab, at.0, at.1)
+  }
+
+  json.decode<Scenario>(tab.stored(:local, "scenario") else "").network
+}
+
+test "a new pipe that ends on any other takes water to it, whether it's dragged or clicked" {
+  set_time_limit(120s)
+  is_dragged = each(false, true)
+
+  // Its streets are crooked, so the pipes lie at many angles.
+  town = invent(1)
+  tab = open_on(town)
+  tab.resize(1440, 900)
+  tab.click("Edit network")
+  tab.click("Tank")
+  click_at(tab, 1000, 810)
+  tab.click("Pipe")
+  tank = town.network.places.size
+  for pipe in town.network.pipes[..12] {
+    (from, to) = (town.network.places[pipe.from].at, town.network.places[pipe.to].at)
+    network = tapped(tab, ((from.x + to.x) / 2, (from.y + to.y) / 2), is_dragged)
+
+    // On a short pipe, the point may count as one of its ends.
+    [end] = next_to(network, tank) else panic("the tank has one pipe")
+    expect pipe.touches(end)
+      or next_to(network, end).sorted() == [pipe.from, pipe.to, tank].sorted()
+    tab.click("Undo")
+  }
 }
 
 test "a finger can drag a place unless it's interrupted, and a tap after that still counts" {
