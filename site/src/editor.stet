@@ -8,7 +8,7 @@ import ./rules/scenario { Scenario }
 // `adds` is the kind of place that a click puts on the ground or on a pipe.
 pub table Tool | label: Str     | adds: Kind?        | hint: Str {
   select       | "Select"       | none               | "Click a place or a pipe to change it. Drag a place to move it."
-  pipe         | "Pipe"         | :junction          | "Drag from one place to another, or click each in turn. Click the last again to stop."
+  pipe         | "Pipe"         | :junction          | "Drag from a place to another or to a pipe, or click each in turn. Click the last again to stop."
   valve        | "Valve"        | :valve(false)      | "Click a pipe to fit a valve there."
   junction     | "Junction"     | :junction          | "Click a pipe or the ground to add a junction."
   neighborhood | "Neighborhood" | :neighborhood(500) | "Click a pipe or the ground to add a neighborhood."
@@ -123,13 +123,18 @@ pub fn drag_to(to: Point) {
 
 pub fn cancel_drag() { @drag = none }
 
-// `target` is the place under the pointer, if there is one.
-pub fn drop(target: Int?) {
+// `target` is what's under the pointer, unless that's just the ground.
+pub fn drop(target: Selection?) {
   held = copy (@drag else return)
   network = copy @shown
   let_go()
   select(:place(held.place))
   if @tool != :pipe { return desk.commit(Scenario { ..desk.scenario, network }) }
-  if target is some(place) { click_place(place) } else { click_ground(held.to) }
+  match target {
+    some(:place(place)) => click_place(place)
+    some(:pipe(pipe)) => click_pipe(pipe, held.to)
+    none => click_ground(held.to)
+  }
+
   let_go()
 }

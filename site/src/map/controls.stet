@@ -1,12 +1,16 @@
 // What the pointer and the keys do on the map, which depends on the mode.
 import page
 import ../desk
-import ../editor
+import ../editor { Selection }
+import ../rules/editing { nearest_point }
 import ../rules/network { Place, Point, map_width, point_near }
 import ./labels { distance, radius }
 
 // A press that moves less than this many pixels is a click.
 const slack = 5.0
+
+// A pointer this near a place or a pipe is on it, in the map's units.
+pub const reach = 14.0
 
 // The press that may become a drag. It outlasts the drag, to tell the click that follows from a
 // real one.
@@ -21,12 +25,25 @@ fn point_under(event: PointerEvent) -> Point? {
   point_near((event.client_x - ground.x) * scale, (event.client_y - ground.y) * scale)
 }
 
-fn place_under(event: PointerEvent) -> Int? {
+// The place that's being dragged gets all of the pointer's events, so they don't say what it's over.
+fn target_under(event: PointerEvent) -> Selection? {
   point = try point_under(event)
+  if place_at(point) is some(place) { :place(place) } else { :pipe(try pipe_at(point)) }
+}
+
+fn place_at(point: Point) -> Int? {
   places = desk.network.places
   desk.network
-    .places_where(place => distance(place.at, point) <= radius(place) + 14.0)
+    .places_where(place => distance(place.at, point) <= radius(place) + reach)
     .min_by(place => distance(places[place].at, point).to_int_clamped())
+}
+
+fn pipe_at(point: Point) -> Int? {
+  gaps = desk.network.pipes.map(pipe => distance(nearest_point(desk.network, pipe, point), point))
+  List
+    .filled_by(gaps.size, pipe => pipe)
+    .filter(pipe => gaps[pipe] <= reach)
+    .min_by(pipe => gaps[pipe].to_int_clamped())
 }
 
 // Whether picking this place does anything.
@@ -84,7 +101,7 @@ pub fn move_pointer(event: PointerEvent) {
 pub fn lift_pointer(event: PointerEvent) {
   start = @press else return
   if start.pointer != event.id { return }
-  if start.has_moved { editor.drop(place_under(event)) } else { editor.cancel_drag() }
+  if start.has_moved { editor.drop(target_under(event)) } else { editor.cancel_drag() }
 }
 
 pub fn cancel_pointer() { editor.cancel_drag() }

@@ -65,9 +65,9 @@ view PipeLine(network: Network, pipe: Int, look: PipeLook) {
     <path class="water" d={line}/>
     <rect
       class="target"
-      y="-14"
+      y={-controls.reach}
       width={distance(from, to)}
-      height="28"
+      height={2.0 * controls.reach}
       transform="translate({from.x} {from.y}) rotate({bearing(from, to)})"
     />
   </g>

@@ -75,12 +75,9 @@ pub fn insert_place(edit scenario: Scenario, pipe: Int, kind: Kind, near: Point)
 
   check_room_for_pipe(scenario.network)
   whole = copy scenario.network.pipes[pipe]
-  (from, to) = (scenario.network.places[whole.from].at, scenario.network.places[whole.to].at)
-  share = share_along(from, to, near)
-  place = add_place(edit scenario, kind, Point {
-    x: mix(from.x, to.x, share),
-    y: mix(from.y, to.y, share),
-  })
+  share = share_along(scenario.network, whole, near)
+  at = nearest_point(scenario.network, whole, near)
+  place = add_place(edit scenario, kind, at)
 
   // A burst is drawn halfway along its pipe, so it stays with the longer part.
   (first, second) = (Pipe { ..whole, to: place }, Pipe { ..whole, from: place })
@@ -91,7 +88,14 @@ pub fn insert_place(edit scenario: Scenario, pipe: Int, kind: Kind, near: Point)
   place
 }
 
-fn share_along(from: Point, to: Point, near: Point) -> F64 {
+pub fn nearest_point(network: Network, pipe: Pipe, near: Point) -> Point {
+  (from, to) = (network.places[pipe.from].at, network.places[pipe.to].at)
+  share = share_along(network, pipe, near)
+  Point { x: mix(from.x, to.x, share), y: mix(from.y, to.y, share) }
+}
+
+fn share_along(network: Network, pipe: Pipe, near: Point) -> F64 {
+  (from, to) = (network.places[pipe.from].at, network.places[pipe.to].at)
   (dx, dy) = (to.x - from.x, to.y - from.y)
   along = (near.x - from.x) * dx + (near.y - from.y) * dy
   (F64(along) / F64(max(dx * dx + dy * dy, 1))).clamp(0.0, 1.0)
