@@ -25,7 +25,8 @@ fn point_under(event: PointerEvent) -> Point? {
   point_near((event.client_x - ground.x) * scale, (event.client_y - ground.y) * scale)
 }
 
-// The place that's being dragged gets all of the pointer's events, so they don't say what it's over.
+// The place that's being dragged gets all of the pointer's events, so they don't say what it's
+// over.
 fn target_under(event: PointerEvent) -> Selection? {
   point = try point_under(event)
   if place_at(point) is some(place) { :place(place) } else { :pipe(try pipe_at(point)) }

@@ -1,5 +1,8 @@
 import test_tabs { BrowserTab, css, open_tab }
 import ../helpers { click_pipe, click_place, closing_list, drawn_as, totals }
+import ../readback { open_on }
+import ../rules/helpers as sketches { sketch }
+import ../rules/scenario { Scenario }
 
 with test_tabs
 
@@ -75,6 +78,14 @@ test "the work order says so if isolation is impossible" {
 
     Without water: 0 people
     """
+}
+
+test "every source that can't be cut off is named, since stopping one wouldn't be enough" {
+  tab = open_on(Scenario { network: sketch("N-J-S-R J-T"), burst: 0 })
+  tab.click("Copy the work order")
+  expect (tab.copied() else "").lines()[2]
+    == "ISOLATION IS IMPOSSIBLE. No working valve cuts off R and T."
+  expect tab.is_visible("That isn't enough, as no working valve cuts off T either.")
 }
 
 test "a burst can be reported from the keyboard" {
