@@ -30,12 +30,12 @@ pub fn expect_page_shows(tab: BrowserTab, town: Scenario) {
   expect tab.texts(css(".burst-heading :is(h2, p)"))
     == ["Burst on {burst.street}", "Between {spoken(network, [burst.from, burst.to])}"]
   expect_closing_list(tab, network, burst, answer)
-  source = if answer.is_possible { "" } else { expect_open_route(tab, network, burst) }
+  if not answer.is_possible { expect_open_route(tab, network, burst) }
   expect_dry_list(tab, network, burst, answer)
   expect_map(tab, network, answer)
 
   tab.click("Copy the work order")
-  expect tab.copied() == order_for(network, burst, answer, source)
+  expect tab.copied() == order_for(network, burst, answer)
 }
 
 fn expect_closing_list(tab: BrowserTab, network: Network, burst: Pipe, answer: Answer) {
@@ -68,8 +68,16 @@ fn cost_of_sticking(take network: Network, burst: Pipe, today: Answer, valve: In
   "If it sticks: {(fallback.people - today.people).with_commas()} more go dry"
 }
 
-// Any route will do that runs from a source to the burst past no working valve. Returns its source.
-fn expect_open_route(tab: BrowserTab, network: Network, burst: Pipe) -> Text {
+// The sources that feed the burst even with every working valve shut.
+fn feeding(network: Network, burst: Pipe) -> List<Int> {
+  zone = open_to_burst(network, burst)
+  (places_of_kind(network, :reservoir) + places_of_kind(network, :tank))
+    .filter(source => zone[source])
+    .sorted()
+}
+
+// Any route will do that runs from a source to the burst past no working valve.
+fn expect_open_route(tab: BrowserTab, network: Network, burst: Pipe) {
   stops = tab.texts(css(".impossible .route")).join("").split_text(" → ").list()
   expect stops.last() == "burst"
   route = stops[..stops.size - 1].map(name => position_of(network, name))
@@ -88,7 +96,9 @@ fn expect_open_route(tab: BrowserTab, network: Network, burst: Pipe) -> Text {
     },
   )
 
-  stops[0]
+  others = feeding(network, burst).filter(source => source != route[0])
+  note = "That isn't enough, as no working valve cuts off {spoken(network, others)} either."
+  expect tab.texts(css(".impossible .others")) == if others.is_empty() { [] } else { [note] }
 }
 
 data DryRow { rank: Int, name: Text, people: Int }
@@ -122,14 +132,14 @@ fn expect_map(tab: BrowserTab, network: Network, answer: Answer) {
   expect tab.count(css("[data-kind=valve] .note", text: "close")) == answer.closing.size
 }
 
-fn order_for(network: Network, burst: Pipe, answer: Answer, source: Str) -> Text {
+fn order_for(network: Network, burst: Pipe, answer: Answer) -> Text {
   ends = named(network, [burst.from, burst.to])
   var order = "{network.title}: burst on {burst.street}, {ends[0]} to {ends[1]}\n\n"
   order.add(
     if answer.is_possible {
       "Valves to close: {answer.closing.size}"
     } else {
-      "ISOLATION IS IMPOSSIBLE. No working valve cuts off {source}."
+      "ISOLATION IS IMPOSSIBLE. No working valve cuts off {spoken(network, feeding(network, burst))}."
     }
   )
 
