@@ -4,7 +4,9 @@ import widgets/toasts
 import ../desk
 import ../rules/network { Pipe }
 import ../rules/plan { Plan }
-import ../rules/report { left_open, list_names, outages, people_in, streets_at, unstoppable_route }
+import ../rules/report {
+  left_open, list_names, outages, people_in, streets_at, unstoppable_route, unstoppable_sources,
+}
 import ../rules/revision { if_it_sticks }
 import ../rules/work_order { work_order }
 import ./pipe_finder { PipeFinder }
@@ -67,6 +69,7 @@ view Impossible(plan: Plan) {
   route = unstoppable_route(plan)
   stuck = route.filter(place => desk.network.places[place].is_stuck())
   source = list_names(desk.network, route[..1])
+  others = unstoppable_sources(desk.network, plan).filter(other => other != route[0])
 
   <div class="impossible" role="alert">
     <h3><Icon name={icons.octagon_alert}/>"Isolation is impossible"</h3>
@@ -75,6 +78,11 @@ view Impossible(plan: Plan) {
     } else {
       <p>
         "Water from {source} gets to the burst through {list_names(desk.network, stuck)}, which won't close. Free a valve on that route, or stop it at the source."
+      </p>
+    }
+    if not others.is_empty() {
+      <p class="others">
+        "That isn't enough, as no working valve cuts off {list_names(desk.network, others)} either."
       </p>
     }
     <p class="route">

@@ -2,7 +2,7 @@
 import ./naming { pipe_name }
 import ./network { Network, Pipe }
 import ./plan { Plan }
-import ./report { count_people, list_names, outages, people_in, streets_at }
+import ./report { count_people, list_names, outages, people_in, streets_at, unstoppable_sources }
 
 pub fn work_order(network: Network, burst: Pipe, plan: Plan) -> Text {
   claim result
@@ -33,11 +33,14 @@ fn closing_lines(network: Network, plan: Plan) -> List<Text> {
   }
 
   claim if plan.unstoppable is not none {
-    result.size == 1 and result[0].starts_with("ISOLATION IS IMPOSSIBLE.")
+    feeding = list_names(network, unstoppable_sources(network, plan))
+    result.size == 1
+      and result[0] == "ISOLATION IS IMPOSSIBLE. No working valve cuts off {feeding}."
   }
 
-  if plan.unstoppable is some(source) {
-    return ["ISOLATION IS IMPOSSIBLE. No working valve cuts off {network.places[source].name}."]
+  if plan.unstoppable is not none {
+    sources = list_names(network, unstoppable_sources(network, plan))
+    return ["ISOLATION IS IMPOSSIBLE. No working valve cuts off {sources}."]
   }
 
   ["Valves to close: {plan.closing.size}"]
