@@ -76,3 +76,10 @@ test "a valve that another tab marks stuck while the text is open isn't freed wi
   tab.click("Replace")
   expect drawn_as(tab, "stuck") == [] and tab.count(css("dialog")) == 0
 }
+
+test "a look at the example doesn't wipe what's been typed" {
+  tab = open_dialog()
+  tab.type("Network text", "tank: Mine")
+  tab.click("Replace with a short example")
+  expect tab.value("Network text") == "tank: Mine"
+}
