@@ -1,6 +1,7 @@
 // The network as text, to type, paste, open from a file or download.
 import browser
 import icons { Icon }
+import router
 import uploads { FileButton }
 import extra/code_view { CodeField }
 import widgets/dialog
@@ -21,10 +22,35 @@ const example = """
   main: Hill Lane, J1, V3, Hilltop
   """
 
+const discard_question = "Discard this text?"
+
 pub view TextDialog(on.close) {
   var opened_on = desk.network
   var draft = write_network(desk.network)
   var problem = ""
+
+  live on_desk = write_network(desk.network)
+  live is_changed = @draft != @on_desk
+
+  task guard_draft {
+    run while @is_changed
+
+    await router.ask_before_leaving(discard_question)
+  }
+
+  fn may_discard() -> Bool {
+    not @is_changed
+      or await dialog.confirm(
+        discard_question,
+        accept: "Discard",
+        decline: "Keep editing",
+        is_destructive: true,
+      )
+  }
+
+  fn replace_draft(text: Text) {
+    if await may_discard() { (@draft, @problem) = (text, "") }
+  }
 
   action apply() {
     skip if running
@@ -52,26 +78,17 @@ pub view TextDialog(on.close) {
   action open_file(file: File) {
     queue if running
 
-    text = await Files.read_text(file)
-    @problem = if text is none { "That file isn't plain text." } else { "" }
-    if text is some(read) { @draft = read.strip_prefix("\u{feff}") else read }
+    if await Files.read_text(file) is some(text) {
+      await replace_draft(text.strip_prefix("\u{feff}") else text)
+    } else {
+      @problem = "That file isn't plain text."
+    }
   }
 
   action cancel() {
     skip if running
 
-    is_changed = @draft != write_network(desk.network)
-    if is_changed
-        and not await dialog.confirm(
-          "Discard this text?",
-          accept: "Discard",
-          decline: "Keep editing",
-          is_destructive: true,
-        ) {
-      return
-    }
-
-    await on.close()
+    if await may_discard() { await on.close() }
   }
 
   <dialog.AlertDialog class="text-dialog" aria-label="Network as text" on.close={cancel()}>
@@ -82,7 +99,9 @@ pub view TextDialog(on.close) {
       " names a street and then the places along it. Leave out "
       <code>"at X Y"</code>
       " and the map finds a spot. "
-      <button class="link" on.click={@draft = example}>"Replace with a short example"</button>
+      <button class="link" on.click={await replace_draft(example)}>
+        "Replace with a short example"
+      </button>
     </p>
     <CodeField aria-label="Network text" value={edit @draft} on.input={@problem = ""}/>
     if not @problem.is_empty() { <p class="alert danger" role="alert">{@problem}</p> }
