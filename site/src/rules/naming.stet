@@ -1,4 +1,5 @@
 // What places, streets and pipes are called.
+import unicode
 import ./network { Kind, Network, Pipe }
 
 const longest_name = 32
@@ -15,9 +16,16 @@ pub fn name_problem(name: Str) -> Text? {
   none
 }
 
-// Capitals don't count, so that a crew is never sent to choose between V1 and v1.
+// Names that read the same have the same key, so that a crew is never sent to choose between V1 and
+// v1. Capitals, the width of a gap and marks that can't be seen don't count.
+pub fn name_key(name: Str) -> Text {
+  seen = unicode.split_where(name, unicode.is_default_ignorable).join("")
+  unicode.name_key(unicode.words(seen).join(" "))
+}
+
 pub fn place_named(network: Network, name: Str) -> Int? {
-  network.places.find_where(place => place.name.equals_no_case_ascii(name))
+  key = name_key(name)
+  network.places.find_where(place => name_key(place.name) == key)
 }
 
 pub table kind_name(kind: Kind) -> Str {

@@ -1,6 +1,6 @@
 // All that the control room knows: the network, with its stuck valves, and which pipe has burst.
 import json { Json }
-import ./naming { place_named }
+import ./naming { name_key, place_named }
 import ./network { Network, Pipe, Place }
 import ./plan { Plan, plan_for }
 
@@ -31,7 +31,7 @@ pub fn Scenario.set_stuck(edit self, valve: Int, is_stuck: Bool) {
 }
 
 spec fn has_name(network: Network, place: Int, name: Str) -> Bool {
-  network.places[place].name.lower_ascii() == name.lower_ascii()
+  name_key(network.places[place].name) == name_key(name)
 }
 
 spec fn has_distinct_names(network: Network) -> Bool {
