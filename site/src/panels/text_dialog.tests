@@ -118,3 +118,14 @@ test "every way to lose the text asks first, just when something has been typed"
     else => expect tab.count(css("dialog")) == 0
   }
 }
+
+test "a file from before a valve stuck doesn't free it without asking" {
+  tab = open_tab("/")
+  tab.add_file("town.txt", "text/plain", write_network(desk.opening.network).bytes)
+  tab.click("Mark stuck: V6")
+  tab.click(css(".network-menu"))
+  tab.click("Type, open or download…")
+  tab.type(css("input[type=file]"), "town.txt")
+  tab.click("Use this network")
+  expect closing_list(tab) == ["V2", "V3", "V9", "V10"]
+}
