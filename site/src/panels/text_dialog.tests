@@ -129,3 +129,27 @@ test "a file from before a valve stuck doesn't free it without asking" {
   tab.click("Use this network")
   expect closing_list(tab) == ["V2", "V3", "V9", "V10"]
 }
+
+test "text asks first just when it would let the plan rely on a valve that's stuck" {
+  (written, freed) = each(
+    ("valve: V6, stuck\nvalve: V9, stuck\nvalve: V10", ""),
+    ("valve: V10, stuck\njunction: V6", ""),
+    ("valve: V9, stuck\nvalve: V6", "V6"),
+    ("tank: T\nvalve: v9\nvalve: V10\nvalve: V6", "v9 and V6"),
+  )
+  tab = open_tab("/")
+  for valve in ["V6", "V9"] { tab.press_in(css(".place[data-name={valve}]"), "enter") }
+  tab.click(css(".network-menu"))
+  tab.click("Type, open or download…")
+  tab.type("Network text", written)
+  tab.click("Use this network")
+  if not freed.is_empty() {
+    expect tab.is_visible("This text doesn't have {freed} as stuck. Use it anyway?")
+    tab.click("Keep editing")
+    expect drawn_as(tab, "stuck") == ["V6", "V9"] and tab.value("Network text") == written
+    tab.click("Use this network")
+    tab.click("Replace")
+  }
+
+  expect tab.count(css("dialog")) == 0 and tab.count(css(".place")) == written.lines().size
+}
