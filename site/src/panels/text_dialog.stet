@@ -6,7 +6,9 @@ import uploads { FileButton }
 import extra/code_view { CodeField }
 import widgets/dialog
 import ../desk
+import ../rules/network { Network }
 import ../rules/notation { read_network, write_network }
+import ../rules/report { list_names }
 
 const example = """
   title: Elm Village
@@ -52,6 +54,17 @@ pub view TextDialog(on.close) {
     if await may_discard() { (@draft, @problem) = (text, "") }
   }
 
+  // Text that's older than a mark or an edit would undo it without a word.
+  fn warning_for(network: Network) -> Text? {
+    if desk.network != @opened_on {
+      return "Another tab has changed the network or its stuck valves. Replace that with this text?"
+    }
+
+    freed = desk.scenario.freed_in(network)
+    if freed.is_empty() { return none }
+    "This text doesn't have {list_names(network, freed)} as stuck. Use it anyway?"
+  }
+
   action apply() {
     skip if running
 
@@ -60,10 +73,9 @@ pub view TextDialog(on.close) {
       return
     }
 
-    // The text wouldn't have a valve that has since been marked stuck, and so would free it.
-    if desk.network != @opened_on
+    if warning_for(network) is some(question)
         and not await dialog.confirm(
-          "Another tab has changed the network or its stuck valves. Replace that with this text?",
+          question,
           accept: "Replace",
           decline: "Keep editing",
           is_destructive: true,

@@ -63,3 +63,18 @@ pub fn Scenario.moved_to(self, take network: Network) -> Scenario {
   burst = network.pipes.find_where(other => other.joins(from, to))
   Scenario { network, burst }
 }
+
+// The working valves of another version of the network that have the name of a stuck one here.
+pub fn Scenario.freed_in(self, network: Network) -> List<Int> {
+  claim every valve: Int {
+    result.has(valve)
+      == (network.has_place(valve)
+        and network.places[valve].kind == :valve(false)
+        and (any place in @network.places {
+          place.kind == :valve(true) and has_name(network, valve, place.name)
+        }))
+  }
+
+  stuck = @network.places.filter(place => place.is_stuck()).map(place => name_key(place.name))
+  network.working_valves().filter(valve => stuck.has(name_key(network.places[valve].name)))
+}
