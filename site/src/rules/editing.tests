@@ -30,6 +30,15 @@ test "removing a valve mends the pipe, and the burst stays on it" {
   expect without(burst_between("R-V1-N1-N2", "N1", "N2"), "V1") == "R-N1 N1*N2"
 }
 
+test "a burst keeps its street when the junction at the corner is removed" {
+  network = read_network(
+    "tank: T\njunction: J\nneighborhood: N\nmain: Elm Road, T, J\nmain: Oak Lane, J, N"
+  )
+  var scenario = Scenario { network, burst: 1 }
+  remove_place(edit scenario, 1)
+  expect scenario.burst_pipe()?.street == "Oak Lane"
+}
+
 test "removing any other place takes its pipes, and a burst on one of them" {
   expect without(burst_between("R-N1-N2-N3", "N2", "N3"), "N1") == "N2*N3"
   expect without(burst_between("R-N1-N2-N3", "N1", "N2"), "N1") == "N2-N3"
