@@ -157,6 +157,11 @@ pub fn remove_place(edit scenario: Scenario, place: Int) {
       and scenario.network.places[now.to] == before.places[was.to]
   }
 
+  // No burst ever moves to another street.
+  claim if scenario.burst_pipe() is some(now) {
+    old scenario.burst_pipe() is some(was) and now.street == was.street
+  }
+
   if scenario.network.places[place].kind is :valve(_) | :junction { bypass(edit scenario, place) }
   attached = scenario.network.pipes_at(place)
   for left, pipe in reverse attached {
@@ -167,6 +172,10 @@ pub fn remove_place(edit scenario: Scenario, place: Int) {
 
     invariant if old scenario.burst_pipe() is some(was) and not was.touches(place) {
       scenario.burst_pipe() == was
+    }
+
+    invariant if scenario.burst_pipe() is some(now) {
+      old scenario.burst_pipe() is some(was) and now.street == was.street
     }
 
     remove_pipe(edit scenario, pipe)
