@@ -196,7 +196,9 @@ fn bypass(edit scenario: Scenario, place: Int) {
     (scenario.network.pipes[kept].other_end(place), scenario.network.pipes[spare].other_end(place))
   if from == to or scenario.network.joins(from, to) { return }
 
-  scenario.network.pipes[kept] = Pipe { ..scenario.network.pipes[kept], from, to }
+  // At a corner the two pipes are on different streets, and a burst has to stay on its own.
+  street = copy scenario.network.pipes[if scenario.burst == spare { spare } else { kept }].street
+  scenario.network.pipes[kept] = Pipe { street, from, to }
   if scenario.burst == spare { scenario.burst = kept }
 }
 
