@@ -67,6 +67,15 @@ test "a neighborhood with no pipe is dry, with the name and people that it was g
   expect totals(tab) == ["3", "5,635"]
 }
 
+test "a refused head count isn't dropped without a word on the way back to the plan" {
+  tab = open_editor()
+  click_place(tab, "Old Town")
+  tab.type("People", "9 000")
+  tab.click("Isolate")
+  expect totals(tab) == ["3", "4,630"]
+  expect tab.is_visible("“9 000” wasn't saved. Give a whole number from 0 to 10,000,000.")
+}
+
 test "a name that's left half typed goes to its own place" {
   tab = open_editor()
   click_place(tab, "V9")
