@@ -76,6 +76,39 @@ test "a refused head count isn't dropped without a word on the way back to the p
   expect tab.is_visible("“9 000” wasn't saved. Give a whole number from 0 to 10,000,000.")
 }
 
+type Exit = other_place | ground | other_tool | other_mode
+
+test "whichever click leaves a field, its text is saved or the page says that it wasn't" {
+  set_time_limit(120s)
+  exit = each(Exit.all)
+  tab = open_editor()
+  for (field, typed, is_valid) in [
+    ("Name", "V1", false),
+    ("People", "many", false),
+    ("Street", "Elm, North", false),
+    ("People", "9000", true),
+  ] {
+    tab.click("Edit network")
+    tab.click("Select")
+    if field == "Street" {
+      click_pipe(tab, "High Street, V9 to J3")
+    } else {
+      click_place(tab, "Old Town")
+    }
+
+    tab.type(field, typed)
+    match exit {
+      :other_place => click_place(tab, "V10")
+      :ground => click_at(tab, 700, 430)
+      :other_tool => tab.click("Valve")
+      :other_mode => tab.click("Isolate")
+    }
+
+    expect tab.has_text(css("body"), "“{typed}” wasn't saved.") == not is_valid
+    expect tab.is_disabled("Undo") == not is_valid
+  }
+}
+
 test "a name that's left half typed goes to its own place" {
   tab = open_editor()
   click_place(tab, "V9")
