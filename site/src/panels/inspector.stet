@@ -1,5 +1,6 @@
 // The fields of the place or the pipe that's selected.
 import icons { Icon }
+import widgets/toasts
 import ../desk
 import ../editor { Selection }
 import ../rules/editing { rename_place, rename_street, set_people }
@@ -63,6 +64,13 @@ view Field(label: Str, saved: Str, detail: Detail) {
   var typed: Text = saved
   var problem: Text? = none
 
+  // The click that takes the focus often takes the field away too, with its message.
+  fn warn_if_refused() {
+    if @problem is some(message) {
+      toasts.show("“{@typed}” wasn't saved. {message}", kind: :warning)
+    }
+  }
+
   <div>
     <label>
       {label}
@@ -70,6 +78,7 @@ view Field(label: Str, saved: Str, detail: Detail) {
         value={edit @typed}
         aria-invalid={@problem is not none}
         on.change={@problem = save(detail, @typed)}
+        on.blur={warn_if_refused()}
       />
     </label>
     if @problem is some(message) { <small class="danger" role="alert">{message}</small> }
