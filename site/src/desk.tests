@@ -44,7 +44,10 @@ test "a stuck valve counts even if it can't be saved" {
   expect closing_list(tab) == ["V2", "V3", "V9", "V10"]
 }
 
-test "a saved scenario that makes no sense gives way to the sample" {
+const damage_notice =
+  "The saved network couldn't be read, so this is the sample town, with none of your stuck valves."
+
+test "a saved scenario that makes no sense gives way to the sample, and the page says so" {
   tab = open_tab("/")
   broken = each(
     `{"network":{"title":"X"},"burst":0}`,
@@ -52,7 +55,7 @@ test "a saved scenario that makes no sense gives way to the sample" {
   )
   tab.store(:local, "scenario", broken)
   tab.reload()
-  expect tab.texts(css("h2")) == ["Burst on High Street"]
+  expect tab.texts(css("h2")) == ["Burst on High Street"] and tab.is_visible(damage_notice)
 }
 
 test "a tab that slept through another's stuck valve doesn't free it" {
