@@ -58,6 +58,19 @@ test "a saved scenario that makes no sense gives way to the sample, and the page
   expect tab.texts(css("h2")) == ["Burst on High Street"] and tab.is_visible(damage_notice)
 }
 
+test "a save that's cut short anywhere is reported, until the next change replaces it" {
+  tab = open_tab("/")
+  tab.click("Mark stuck: V6")
+  whole = tab.stored(:local, "scenario") else panic("the mark is saved")
+  tenths = each(1..=10)
+  tab.store(:local, "scenario", whole.first_bytes(whole.size * tenths / 10))
+  if each(false, true) { tab.reload() }
+  expect tab.is_visible(damage_notice) == (tenths < 10)
+  expect drawn_as(tab, "stuck") == if tenths < 10 { [] } else { ["V6"] }
+  tab.click("Mark repaired")
+  expect not tab.is_visible(damage_notice)
+}
+
 test "a tab that slept through another's stuck valve doesn't free it" {
   tab = open_tab("/")
   var marked = opening
