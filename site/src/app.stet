@@ -91,6 +91,11 @@ view SidePanel() {
       view label(mode) { {mode.label} }
     </tabs.Tabs>
     <tabs.Panel id="modes" class="panel" key={desk.mode}>
+      if desk.has_lost_save {
+        <p class="alert danger" role="alert">
+          "The saved network couldn't be read, so this is the sample town, with none of your stuck valves."
+        </p>
+      }
       match desk.mode {
         :isolate => <IsolatePanel/>
         :survey => <WeakSpotsPanel/>

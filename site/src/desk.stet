@@ -31,6 +31,9 @@ live saved = storage.slot("scenario", opening, on.outside_change: follow_other_t
 pub var scenario = @saved.value
 var history = undo.History<Scenario>.new(max_steps: 200)
 
+// A tab that was already open keeps its scenario, and so has lost nothing.
+pub live has_lost_save = @saved.is_unreadable and @scenario == opening
+
 pub live can_undo = @history.can_undo()
 pub live can_redo = @history.can_redo()
 

@@ -64,7 +64,8 @@ test "a save that's cut short anywhere is reported, until the next change replac
   whole = tab.stored(:local, "scenario") else panic("the mark is saved")
   tenths = each(1..=10)
   tab.store(:local, "scenario", whole.first_bytes(whole.size * tenths / 10))
-  if each(false, true) { tab.reload() }
+  expect drawn_as(tab, "stuck") == ["V6"] and not tab.is_visible(damage_notice)
+  tab.reload()
   expect tab.is_visible(damage_notice) == (tenths < 10)
   expect drawn_as(tab, "stuck") == if tenths < 10 { [] } else { ["V6"] }
   tab.click("Mark repaired")
