@@ -97,7 +97,7 @@ fn expect_open_route(tab: BrowserTab, network: Network, burst: Pipe) {
   )
 
   others = feeding(network, burst).filter(source => source != route[0])
-  note = "That isn't enough, as no working valve cuts off {spoken(network, others)} either."
+  note = "No working valve cuts off {spoken(network, others)} either, so stopping one source isn't enough."
   expect tab.texts(css(".impossible .others")) == if others.is_empty() { [] } else { [note] }
 }
 

@@ -82,7 +82,7 @@ view Impossible(plan: Plan) {
     }
     if not others.is_empty() {
       <p class="others">
-        "That isn't enough, as no working valve cuts off {list_names(desk.network, others)} either."
+        "No working valve cuts off {list_names(desk.network, others)} either, so stopping one source isn't enough."
       </p>
     }
     <p class="route">

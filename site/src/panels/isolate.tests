@@ -85,7 +85,7 @@ test "every source that can't be cut off is named, since stopping one wouldn't b
   tab.click("Copy the work order")
   expect (tab.copied() else "").lines()[2]
     == "ISOLATION IS IMPOSSIBLE. No working valve cuts off R and T."
-  expect tab.is_visible("That isn't enough, as no working valve cuts off T either.")
+  expect tab.is_visible("No working valve cuts off T either, so stopping one source isn't enough.")
 }
 
 test "a burst can be reported from the keyboard" {
