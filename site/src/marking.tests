@@ -1,11 +1,11 @@
 // Every control that marks a valve is a toggle, so a press that counted twice would undo itself.
-import test_tabs { BrowserTab, css, open_tab, wait }
+import test_tabs { BrowserTab, css, open_blank_tab, wait }
 import ./helpers { click_place, drawn_as }
 
 with test_tabs
 
 type Control = on_list | on_map | on_survey_map | in_walk | in_editor
-type Press = click | double_click | key | held_key
+type Press = click | double_click | double_tap | key | held_key
 
 // Brings up a control that marks V6, and returns it.
 fn reach(tab: BrowserTab, control: Control, is_stuck: Bool) -> Text {
@@ -29,10 +29,22 @@ fn reach(tab: BrowserTab, control: Control, is_stuck: Bool) -> Text {
   }
 }
 
+// Both taps land on the same point of the screen, whatever the first has put there.
+fn double_tap(tab: BrowserTab, target: Str) {
+  tab.resize(1440, 1000)
+  box = tab.bounding_box(target)
+  for _ in 0..2 {
+    tab.finger_down(css(".room"), box.x + box.width / 2.0, box.y + box.height / 2.0)
+    tab.finger_up()
+  }
+}
+
 test "however a valve is marked, that valve alone changes, and it's one step of Undo" {
   set_time_limit(120s)
   (control, press, was_stuck) = (each(Control.all), each(Press.all), each(false, true))
-  tab = open_tab("/")
+  tab = open_blank_tab()
+  if press == :double_tap { tab.add_touch_screen() }
+  tab.visit("/")
   if was_stuck { tab.click("Mark stuck: V6") }
   tab.reload()
   target = reach(tab, control, was_stuck)
@@ -48,6 +60,7 @@ test "however a valve is marked, that valve alone changes, and it's one step of 
   match press {
     :click => tab.click(spot)
     :double_click => tab.double_click(spot)
+    :double_tap => double_tap(tab, spot)
     :key => tab.press_in(target, "space")
     :held_key => {
       key = if control == :in_editor { "space" } else { each("space", "enter") }
@@ -61,4 +74,14 @@ test "however a valve is marked, that valve alone changes, and it's one step of 
   expect drawn_as(tab, "stuck") == if was_stuck { [] } else { ["V6"] }
   tab.click("Undo")
   expect tab.is_disabled("Undo")
+}
+
+test "a later tap frees the valve again, and a quick one on another valve counts" {
+  tab = open_blank_tab()
+  tab.add_touch_screen()
+  tab.visit("/")
+  for valve in ["V6", "V9"] { tab.tap(css(".place[data-name={valve}] .target")) }
+  wait(1s)
+  tab.tap(css(".place[data-name=V9] .target"))
+  expect drawn_as(tab, "stuck") == ["V6"]
 }
