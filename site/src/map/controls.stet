@@ -2,6 +2,7 @@
 import page
 import ../desk
 import ../editor { Selection }
+import ../presses { is_echo }
 import ../rules/editing { nearest_point }
 import ../rules/network { Place, Point, map_width, point_near }
 import ./labels { distance, radius }
@@ -75,10 +76,8 @@ pub fn click_ground(event: PointerEvent) {
 pub fn click_place(place: Int, event: PointerEvent) {
   was_dragged = @press?.has_moved else false
   @press = none
-
-  // The second half of a double click would free the valve that the first half marked stuck.
-  is_echo = desk.mode != :draw and event.click_count > 1
-  if not was_dragged and not is_echo { pick_place(place) }
+  if was_dragged or (desk.mode != :draw and is_echo(place, event)) { return }
+  pick_place(place)
 }
 
 pub fn press_place(place: Int, event: PointerEvent) {

@@ -3,6 +3,7 @@ import icons { Icon }
 import widgets/toasts
 import ../desk
 import ../editor { Selection }
+import ../presses { is_echo }
 import ../rules/editing { rename_place, rename_street, set_people }
 import ../rules/naming { kind_name }
 import ../rules/report { list_names }
@@ -26,13 +27,12 @@ view PlaceFields(place: Int) {
   <Field label="Name" saved={here.name} detail={:name(place)}/>
   match here.kind {
     :neighborhood(people) => <Field label="People" saved="{people}" detail={:people(place)}/>
-    // The second half of a double click would undo the first.
     :valve(is_stuck) => <label>
       <input
         type="checkbox"
         role="switch"
         checked={is_stuck}
-        on.click={if event.click_count > 1 { event.prevent_default() }}
+        on.click={if is_echo(place, event) { event.prevent_default() }}
         on.change={desk.set_stuck(place, checked)}
       />
       "Stuck open"

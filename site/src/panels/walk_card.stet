@@ -1,6 +1,7 @@
 // Steps through the walk, a stop at a time.
 import icons { Icon }
 import ../desk
+import ../presses { is_echo }
 import ../rules/plan { Plan }
 import ../rules/walk { caption }
 
@@ -41,8 +42,7 @@ view Stepper(plan: Plan, number: Int) {
     <footer>
       <button disabled={number == 0} on.click={desk.go_to_step(number - 1)}>"Back"</button>
       if step.stop is :valve(valve) {
-        // The second half of a double click would undo the first.
-        <button on.click={if event.click_count <= 1 { desk.set_stuck(valve, not step.enters) }}>
+        <button on.click={if not is_echo(valve, event) { desk.set_stuck(valve, not step.enters) }}>
           if step.enters { "It's freed" } else { "It's stuck" }
         </button>
       }
