@@ -9,6 +9,30 @@ whose pages are experimental, and has only been tried in Chromium.
     stet test           # runs the tests, some of them in Chromium
     stet release        # writes the site to site/dist
 
+## Open questions for the owner
+
+The brief doesn't settle these, and each could mislead an operator or lose their work.
+
+1. **Should an impossible plan list the valves that would still help?** It lists none. For a burst
+   beside Beacon Tank it says to stop the tank, and not that V4 has to close as well.
+2. **Should the browser keep the network before this one?** Opening another replaces it without
+   asking, and after a reload it's gone.
+3. **Should text ask about a main whose street has a place's name?** `main: Lake, V1, J1`, with the
+   street forgotten, is read as a street called Lake. The lake's pipe is then missing, and the plan
+   may say that there's nothing to close. It isn't refused, since real streets have such names.
+4. **Should a neighborhood have to give its people?** In text it has none unless it says, so it's
+   listed as dry but adds nothing to the head count or to "If it sticks".
+5. **Should dragging a place onto a pipe join it?** It only moves it, so a tank that's left there
+   looks connected, and the plan ignores it.
+6. **Should another town's text keep the burst?** It does if it has a pipe between the same two
+   names, such as V9 and J3. Renaming either end, or putting a place between them, clears it.
+7. **Should the work order say which neighborhoods had no supply before?** The panel does. The order
+   lists and counts them with the rest.
+8. **Should the pipe finder put whole names first?** "V1" offers V10's pipes first, and Enter takes
+   the first. Picking a weak spot also replaces the reported burst, until it's undone.
+9. **Is the browser's plain storage enough?** Two tabs that save within a few milliseconds can lose
+   one change, and a browser that's killed can lose its last minute. Either could be a stuck valve.
+
 ## Using it
 
 - **Isolate.** Click a pipe, or type its street, to report a burst. You get the closing list and the
@@ -19,10 +43,11 @@ whose pages are experimental, and has only been tried in Chromium.
 - **The menu at the top right** invents a town, starts a blank map, or takes a network as text or a
   file. [alderwick.txt](site/src/rules/alderwick.txt) is an example, and positions can be left out.
 
-The browser keeps one network, with its burst and stuck valves, and its tabs share that. Every
-change can be undone (Ctrl+Z) until the page is reloaded or another tab makes one, so download a
-network that you want to keep before you open another. A tab catches up when you come back to it,
-and asks before text that you'd opened replaces another tab's change to the network.
+The browser keeps one network, with its burst and stuck valves, and its tabs share that. The last
+200 changes can be undone (Ctrl+Z) until the page is reloaded or another tab makes one, so download
+a network that you want to keep before you open another. A tab catches up when you come back to it.
+The page asks before text frees a stuck valve or replaces another tab's change to the network, and
+before text that you've typed is thrown away.
 
 ## What it takes for granted
 
@@ -36,13 +61,12 @@ The brief leaves these open, and this is what was decided.
 - A valve beside the burst is left off the list if no water would come through it. The page names
   those valves separately, as a crew may still want to close one to keep a branch from draining.
 - If isolation is impossible, nothing is closed, and the burst pipe still counts as an open route.
-- A neighborhood that has no route to a source even without a burst is listed as dry. The panel
-  gives that reason, and the work order doesn't.
-- Two places can't have the same name, whatever its capitals, but only A to Z count as capitals.
-- Text keeps the burst by the names of its two ends, so renaming one there, or putting a place between
-  them, clears it.
+- A neighborhood that has no route to a source even without a burst is listed as dry.
+- Two places can't have names that differ only in capitals, in the width of a gap or in marks that
+  can't be seen. Accents count, and so does the alphabet: a Latin A isn't a Greek one.
+- A double click or tap on a valve, or a held key, marks it once.
 - There's one burst at a time, and a network has at most 500 places and 1,000 pipes. At that size the
-  map is crowded, and some steps take a second or two.
+  map is crowded, and some steps take a few seconds.
 
 ## The rules, and what's proved
 
@@ -62,22 +86,26 @@ that returns.
 
 7. The work order has a line for each valve of the closing list and each dry neighborhood, with its
    people, and the right totals. If isolation is impossible it says so, and lists no valve to close.
-   The streets that it gives, its heading and its line of stuck valves are only tested.
+   The streets that it gives, its heading, its line of stuck valves and how it strings names
+   together are only tested.
 8. The dry rows are the plan's neighborhoods, each once, with its own name and people and the right
    reason. The head count is their sum. Their order is only tested.
 9. "If it sticks" counts just the people who aren't dry in the plan, and who'd go dry however the
    burst was isolated without that valve. It says "can't isolate" just when there's no such way.
 10. No water gets to a valve that "can stay open". The route that's given when isolation is
-    impossible runs along pipes from a source to the burst, past no working valve.
+    impossible runs along pipes from a source to the burst, past no working valve. The sources
+    that are named then are just those that have such a route.
 11. In the map's scene of a plan, each place is stuck, shut, supplied or dry just when it is. The
-    pipes' looks are only tested.
+    pipes' looks, and which dry places are shown as open to the burst, are only tested.
 12. A network that's edited as text keeps its burst just when it has a pipe between the same two
-    names, either way round. That takes its names to be distinct, and it's only tested that reading
-    the text makes sure of that.
+    names, either way round. The valves that it's said to free are just those that work in the text
+    and have a stuck one's name. It's only tested which names count as the same, and that reading
+    the text refuses two of them.
 13. Marking a valve changes only that valve. Adding, renaming or removing a place or a pipe, or
     setting its people, changes no other place, and so never frees a stuck valve. It keeps a burst
-    that's elsewhere, and a refused edit changes nothing. It's only tested which names and numbers
-    are accepted, what removing a place does to the other pipes, and what dragging one does.
+    that's elsewhere, and a refused edit changes nothing. Removing a place never moves the burst to
+    another street. It's only tested which names and numbers are accepted, what removing a place
+    does to the other pipes, which part of a cut pipe keeps its burst, and what dragging does.
 
 **The proofs stop at those functions.** No claim says what a view passes to them, draws or copies,
 so that's tested by reading the page back:
@@ -95,7 +123,7 @@ weak spots, reading and writing text, layout, invented towns, saving and undo.
 
 **Checked as it runs,** wherever it isn't proved: every pipe joins two places that exist, the burst
 is on a pipe that exists, and people and positions are in range. A saved scenario that breaks one of
-those gives way to the sample town.
+those gives way to the sample town, and the page says so.
 
 ## The code
 
@@ -103,6 +131,7 @@ those gives way to the sample town.
 |-|-|
 | rules/ | Plain functions with no page in them. Read network, routes, supply, zone and plan, in that order |
 | desk.stet, editor.stet | The state: the scenario and its history, and the drawing tools |
+| presses.stet | Tells the second half of a double click or tap from a new press |
 | map/ | The picture. scene.stet decides how each thing looks, and controls.stet what a click does |
 | panels/ | The side panel, the menu and the text dialog |
 
