@@ -8,7 +8,9 @@ var latest: Click? = none
 
 // Notes a click on one of a valve's controls, and returns whether it only repeats the one before.
 pub fn is_echo(valve: Int, event: PointerEvent) -> Bool {
-  is_quick = @latest is some(click) and click.valve == valve and event.time_stamp - click.at_ms < double_tap_ms
+  is_quick = @latest is some(click)
+    and click.valve == valve
+    and event.time_stamp - click.at_ms < double_tap_ms
   @latest = Click { valve, at_ms: event.time_stamp }
 
   // A browser counts a mouse's clicks, but may not count a finger's.
