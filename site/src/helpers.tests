@@ -9,8 +9,24 @@ pub fn click_pipe(tab: BrowserTab, name: Str) {
   tab.click(css(".pipe[aria-label=\"{name}\"] .target"))
 }
 
+pub fn choose(tab: BrowserTab, item: Str) {
+  tab.click(css(".network-menu"))
+  tab.click(item)
+}
+
+pub fn use_text(tab: BrowserTab, text: Str) {
+  choose(tab, "Type, open or download…")
+  tab.type("Network text", text)
+  tab.click("Use this network")
+}
+
+pub fn order_lines(tab: BrowserTab) -> List<Text> {
+  tab.click("Copy the work order")
+  (tab.copied() else "").lines().map(line => Text(line))
+}
+
 pub fn closing_list(tab: BrowserTab) -> List<Text> { tab.texts(css(".closing .tag")) }
-pub fn dry_list(tab: BrowserTab) -> List<Text> { tab.texts(css(".rows.dry b")) }
+pub fn dry_list(tab: BrowserTab) -> List<Text> { tab.texts(css("[aria-label='Dry neighborhoods'] b")) }
 pub fn totals(tab: BrowserTab) -> List<Text> { tab.texts(css(".totals dd")) }
 
 // The names of the places that the map draws in a certain way.

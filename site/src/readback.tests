@@ -1,7 +1,7 @@
 // Reads back all that an operator or a crew acts on, and compares it with the slow model's answer.
 import json
 import test_tabs { BrowserTab, css, open_blank_tab }
-import ./helpers { closing_list, drawn_as, dry_list, pipe_look, totals }
+import ./helpers { closing_list, drawn_as, dry_list, order_lines, pipe_look, totals }
 import ./rules/helpers as sketches { position_of, sketch, wet_places }
 import ./rules/model {
   Answer, answer_for, answer_in, burst_in, next_to, odd_town, open_to_burst, places_of_kind,
@@ -119,8 +119,8 @@ fn dry_rows(network: Network, burst: Pipe, answer: Answer) -> List<DryRow> {
 fn expect_dry_list(tab: BrowserTab, network: Network, burst: Pipe, answer: Answer) {
   rows = dry_rows(network, burst, answer)
   expect dry_list(tab) == rows.map(row => row.name)
-  expect tab.texts(css(".rows.dry small")) == rows.map(row => causes[row.rank])
-  expect tab.texts(css(".rows.dry .number")) == rows.map(row => row.people.with_commas())
+  expect tab.texts(css("[aria-label='Dry neighborhoods'] small")) == rows.map(row => causes[row.rank])
+  expect tab.texts(css("[aria-label='Dry neighborhoods'] .number")) == rows.map(row => row.people.with_commas())
   expect tab.is_visible("None. An open route still supplies every one.") == rows.is_empty()
 }
 
@@ -316,11 +316,6 @@ test "the weak spots have every section, with its valves and the people that it 
       }
     }
   })
-}
-
-fn order_lines(tab: BrowserTab) -> List<Text> {
-  tab.click("Copy the work order")
-  (tab.copied() else "").lines().map(line => Text(line))
 }
 
 // The model is too slow for a full map, so these two have their answers by hand.

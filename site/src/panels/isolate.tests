@@ -1,5 +1,7 @@
 import test_tabs { BrowserTab, css, open_tab }
-import ../helpers { click_pipe, click_place, closing_list, drawn_as, totals }
+import ../helpers {
+  click_pipe, click_place, closing_list, drawn_as, dry_list, order_lines, totals, use_text,
+}
 import ../readback { open_on }
 import ../rules/helpers as sketches { sketch }
 import ../rules/scenario { Scenario }
@@ -67,9 +69,14 @@ test "the work order has the revised plan" {
     """
 }
 
-test "the work order says so if isolation is impossible" {
+// The heading, the valves and the dry neighborhoods of the part for once the sources are stopped.
+fn once_stopped(tab: BrowserTab) -> List<Text> { tab.texts(css(".shutdown :is(h3, li b)")) }
+
+test "an impossible plan says so, and what to close once the source is stopped" {
   tab = open_tab("/")
   click_pipe(tab, "Beacon Lane, V4 to Beacon Tank")
+  expect tab.is_visible("Isolation is impossible")
+  expect once_stopped(tab) == ["Once Beacon Tank is stopped", "V4"]
   tab.click("Copy the work order")
   expect tab.copied() == """
     Alderwick: burst on Beacon Lane, V4 to Beacon Tank
@@ -77,7 +84,49 @@ test "the work order says so if isolation is impossible" {
     ISOLATION IS IMPOSSIBLE. No working valve cuts off Beacon Tank.
 
     Without water: 0 people
+
+    Once Beacon Tank is stopped, valves to close: 1
+    [ ] V4, Beacon Lane
+    Without water then: 0 people
     """
+}
+
+test "a valve that's to close once the source is stopped can stick too" {
+  tab = open_tab("/")
+  click_place(tab, "V1")
+  click_pipe(tab, "Reservoir Road, V1 to J1")
+  expect once_stopped(tab) == ["Once Highmoor Reservoir is stopped", "V2", "V5"]
+  tab.click("Mark stuck: V5")
+  expect once_stopped(tab)[1..] == ["V2", "V8", "V9", "V13", "Millbrook"]
+  expect order_lines(tab)
+    .join("\n")
+    .ends_with("\nWithout water then: 1,750 people\n- Millbrook, 1,750 people")
+  expect dry_list(tab) == []
+  tab.click("Mark freed: V1")
+  expect once_stopped(tab) == []
+}
+
+test "with every source stopped, there's no valve to close and everyone is dry" {
+  tab = open_tab("/")
+  for valve in ["V1", "V2", "V3", "V4"] { click_place(tab, valve) }
+  click_pipe(tab, "North Road, V2 to Northgate")
+  expect tab.is_visible("Once Highmoor Reservoir and Beacon Tank are stopped")
+  expect tab.is_visible("There is no valve to close then.")
+  expect tab.count(css(".shutdown .dry li")) == 13
+  expect tab.is_visible("Without water then: 19,180 people")
+}
+
+test "water still passes through a tank that's stopped" {
+  tab = open_tab("/")
+  use_text(tab, """
+    reservoir: Lake
+    tank: Tower
+    valve: V1
+    neighborhood: Elms, 300 people
+    main: Elm Road, Lake, V1, Tower, Elms
+    """)
+  click_pipe(tab, "Elm Road, Tower to Elms")
+  expect once_stopped(tab) == ["Once Tower is stopped", "V1", "Elms"]
 }
 
 test "every source that can't be cut off is named, since stopping one wouldn't be enough" {

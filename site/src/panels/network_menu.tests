@@ -1,12 +1,7 @@
 import test_tabs { BrowserTab, css, open_tab }
-import ../helpers { click_at, click_pipe, click_place, closing_list, drawn_as, dry_list }
+import ../helpers { choose, click_at, click_pipe, click_place, closing_list, drawn_as, dry_list }
 
 with test_tabs
-
-fn choose(tab: BrowserTab, item: Str) {
-  tab.click(css(".network-menu"))
-  tab.click(item)
-}
 
 test "an invented town comes with a burst, and Undo brings back the town before it" {
   tab = open_tab("/")
