@@ -4,7 +4,8 @@ import test_tabs { BrowserTab, css, open_blank_tab }
 import ./helpers { closing_list, drawn_as, dry_list, order_lines, pipe_look, totals }
 import ./rules/helpers as sketches { position_of, sketch, wet_places }
 import ./rules/model {
-  Answer, answer_for, answer_in, burst_in, next_to, odd_town, open_to_burst, places_of_kind,
+  Answer, answer_for, answer_in, burst_in, feeding, next_to, odd_town, open_to_burst,
+  places_of_kind,
 }
 import ./rules/network { Network, Pipe }
 import ./rules/scenario { Scenario }
@@ -32,6 +33,7 @@ pub fn expect_page_shows(tab: BrowserTab, town: Scenario) {
   expect_closing_list(tab, network, burst, answer)
   if not answer.is_possible { expect_open_route(tab, network, burst) }
   expect_dry_list(tab, network, burst, answer)
+  expect_shutdown(tab, network, burst)
   expect_map(tab, network, answer)
 
   tab.click("Copy the work order")
@@ -48,7 +50,10 @@ fn expect_closing_list(tab: BrowserTab, network: Network, burst: Pipe, answer: A
   expect tab.is_visible("Isolation is impossible") == not answer.is_possible
   expect tab.is_visible("No source feeds this pipe, so there is nothing to close.")
     == (answer.is_possible and answer.closing.is_empty())
+  expect tab.texts(css("[aria-label='Closing list'] .spare")) == spare_note(network, burst, answer)
+}
 
+fn spare_note(network: Network, burst: Pipe, answer: Answer) -> List<Text> {
   zone = open_to_burst(network, burst)
   spare = places_of_kind(network, :valve(false)).filter(valve => {
     is_beside =
@@ -57,7 +62,7 @@ fn expect_closing_list(tab: BrowserTab, network: Network, burst: Pipe, answer: A
   })
 
   note = "{spoken(network, spare)} can stay open, as no water will come that way."
-  expect tab.texts(css(".spare")) == if spare.is_empty() { [] } else { [note] }
+  if spare.is_empty() { [] } else { [note] }
 }
 
 fn cost_of_sticking(take network: Network, burst: Pipe, today: Answer, valve: Int) -> Text {
@@ -66,14 +71,6 @@ fn cost_of_sticking(take network: Network, burst: Pipe, today: Answer, valve: In
   if not fallback.is_possible { return "If it sticks: can't isolate" }
   if fallback.people == today.people { return "If it sticks: nobody else goes dry" }
   "If it sticks: {(fallback.people - today.people).with_commas()} more go dry"
-}
-
-// The sources that feed the burst even with every working valve shut.
-fn feeding(network: Network, burst: Pipe) -> List<Int> {
-  zone = open_to_burst(network, burst)
-  (places_of_kind(network, :reservoir) + places_of_kind(network, :tank))
-    .filter(source => zone[source])
-    .sorted()
 }
 
 // Any route will do that runs from a source to the burst past no working valve.
@@ -119,9 +116,33 @@ fn dry_rows(network: Network, burst: Pipe, answer: Answer) -> List<DryRow> {
 fn expect_dry_list(tab: BrowserTab, network: Network, burst: Pipe, answer: Answer) {
   rows = dry_rows(network, burst, answer)
   expect dry_list(tab) == rows.map(row => row.name)
-  expect tab.texts(css("[aria-label='Dry neighborhoods'] small")) == rows.map(row => causes[row.rank])
-  expect tab.texts(css("[aria-label='Dry neighborhoods'] .number")) == rows.map(row => row.people.with_commas())
+  expect tab.texts(css("[aria-label='Dry neighborhoods'] small"))
+    == rows.map(row => causes[row.rank])
+  expect tab.texts(css("[aria-label='Dry neighborhoods'] .number"))
+    == rows.map(row => row.people.with_commas())
   expect tab.is_visible("None. An open route still supplies every one.") == rows.is_empty()
+}
+
+fn expect_shutdown(tab: BrowserTab, network: Network, burst: Pipe) {
+  stopped = feeding(network, burst)
+  expect tab.texts(css(".shutdown h3")) == if stopped == [] { [] } else { [once(network, stopped)] }
+  if stopped == [] { return }
+
+  answer = answer_for(network, burst, stopped)
+  expect tab.texts(css(".shutdown .tag")) == named(network, answer.closing)
+  expect tab.texts(css(".shutdown .where")) == answer.closing.map(valve => streets(network, valve))
+  expect tab.texts(css(".shutdown button")) == answer.closing.map(_ => Text("Mark stuck"))
+  expect tab.is_visible("There is no valve to close then.") == answer.closing.is_empty()
+  expect tab.texts(css(".shutdown .spare")) == spare_note(network, burst, answer)
+
+  rows = dry_rows(network, burst, answer)
+  expect tab.is_visible("Without water then: {headcount(answer.people)}")
+  expect tab.texts(css(".shutdown .dry :is(b, small, .number)"))
+    == rows.flat_map(row => [row.name, causes[row.rank], row.people.with_commas()])
+}
+
+fn once(network: Network, stopped: [Int]) -> Text {
+  "Once {spoken(network, stopped)} {if stopped.size > 1 { "are" } else { "is" }} stopped"
 }
 
 fn expect_map(tab: BrowserTab, network: Network, answer: Answer) {
@@ -143,20 +164,33 @@ fn order_for(network: Network, burst: Pipe, answer: Answer) -> Text {
     }
   )
 
-  for valve in answer.closing {
-    order.add("\n[ ] {network.places[valve].name}, {streets(network, valve)}")
-  }
-
+  order.add(boxes_for(network, answer))
   if stuck_in(network) != [] {
     order.add("\nStuck open: {spoken(network, stuck_in(network))}")
   }
 
-  order.add("\n\nWithout water: {headcount(answer.people)}")
+  order.add("\n\nWithout water: {dry_text(network, burst, answer)}")
+  if answer.is_possible { return order }
+
+  stopped = feeding(network, burst)
+  later = answer_for(network, burst, stopped)
+  order.add("\n\n{once(network, stopped)}, valves to close: {later.closing.size}")
+  order + "{boxes_for(network, later)}\nWithout water then: {dry_text(network, burst, later)}"
+}
+
+fn boxes_for(network: Network, answer: Answer) -> Text {
+  answer.closing
+    .map(valve => "\n[ ] {network.places[valve].name}, {streets(network, valve)}")
+    .join("")
+}
+
+fn dry_text(network: Network, burst: Pipe, answer: Answer) -> Text {
+  var text = headcount(answer.people)
   for row in dry_rows(network, burst, answer) {
-    order.add("\n- {row.name}, {headcount(row.people)}")
+    text.add("\n- {row.name}, {headcount(row.people)}")
   }
 
-  order
+  text
 }
 
 fn people_at(network: Network, place: Int) -> Int {

@@ -68,9 +68,10 @@ pub fn Tangle.network(self) -> Network {
   }
 }
 
-// Spreads water along every pipe, again and again.
-pub fn wet_places(network: Network, shut: [Int]) -> List<Bool> {
+// Spreads water along every pipe, again and again, from each source that isn't stopped.
+pub fn wet_places(network: Network, shut: [Int], stopped: [Int] = []) -> List<Bool> {
   var wet = network.places.map(place => place.kind == :reservoir or place.kind == :tank)
+  for source in stopped { wet[source] = false }
   for _ in network.places {
     for pipe in network.pipes {
       if wet[pipe.from] and not shut.has(pipe.to) { wet[pipe.to] = true }

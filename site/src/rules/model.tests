@@ -61,18 +61,18 @@ pub data Answer { is_possible: Bool, closing: List<Int>, dry: List<Int>, people:
 
 // Works in from the sources, where the rules work out from the burst. It shuts every working valve,
 // and then opens each one that has water behind it, unless that would feed the burst.
-pub fn answer_for(network: Network, burst: Pipe) -> Answer {
+pub fn answer_for(network: Network, burst: Pipe, stopped: [Int] = []) -> Answer {
   var shut = places_of_kind(network, :valve(false)), closing = List<Int>()
-  var wet = wet_places(network, shut)
-  if wet[burst.from] or wet[burst.to] { return answer_with(network, false, []) }
+  var wet = wet_places(network, shut, stopped)
+  if wet[burst.from] or wet[burst.to] { return answer_with(network, false, [], stopped) }
 
   loop {
     valve = shut.first_where(
       other => not closing.has(other) and next_to(network, other).any(place => wet[place])
-    ) else return answer_with(network, true, closing.sorted())
+    ) else return answer_with(network, true, closing.sorted(), stopped)
 
     fewer = shut.filter(other => other != valve)
-    wetter = wet_places(network, fewer)
+    wetter = wet_places(network, fewer, stopped)
     if wetter[burst.from] or wetter[burst.to] {
       closing.push(valve)
     } else {
@@ -81,8 +81,8 @@ pub fn answer_for(network: Network, burst: Pipe) -> Answer {
   }
 }
 
-fn answer_with(network: Network, is_possible: Bool, closing: [Int]) -> Answer {
-  wet = wet_places(network, closing)
+fn answer_with(network: Network, is_possible: Bool, closing: [Int], stopped: [Int]) -> Answer {
+  wet = wet_places(network, closing, stopped)
   var answer = Answer { is_possible, closing, dry: [], people: 0 }
   for position, place in network.places {
     if place.kind is :neighborhood(people) and not wet[position] {
@@ -103,6 +103,14 @@ pub fn open_to_burst(take network: Network, burst: Pipe) -> List<Bool> {
   }
 
   wet_places(network, working)
+}
+
+// The sources that feed the burst even with every working valve shut.
+pub fn feeding(network: Network, burst: Pipe) -> List<Int> {
+  zone = open_to_burst(network, burst)
+  (places_of_kind(network, :reservoir) + places_of_kind(network, :tank))
+    .filter(source => zone[source])
+    .sorted()
 }
 
 pub fn places_of_kind(network: Network, kind: Kind) -> List<Int> {
@@ -135,4 +143,14 @@ test "the towns have long lists, empty ones, and neighborhoods that are easy to 
       and answer.dry.any(place => not usual[place])
       and answer.dry.any(place => town.network.places[place].kind == :neighborhood(0))
   }) >= 5
+}
+
+test "the towns have sources to stop, with and without valves to close and people who go dry" {
+  towns = List.filled_by(100, odd_town).filter(town => not answer_in(town).is_possible)
+  answers = towns.map(
+    town => answer_for(town.network, burst_in(town), feeding(town.network, burst_in(town)))
+  )
+  expect towns.count(town => feeding(town.network, burst_in(town)).size > 1) >= 5
+  expect answers.count(answer => answer.closing.is_empty()) >= 5
+  expect answers.count(answer => answer.closing.size > 0 and answer.people > 0) >= 5
 }

@@ -1,0 +1,25 @@
+// Reads a work order as a crew would, and tries what it says on the slow model.
+import ./helpers { position_of, wet_places }
+import ./model { burst_in, odd_town }
+import ./plan { plan_for }
+
+fn lines_for(network: Network, burst: Pipe) -> List<Text> {
+  work_order(network, burst, plan_for(network, burst)).lines().map(line => Text(line))
+}
+
+test "a crew that does all that the order says keeps water from the burst" (seed: Int) {
+  town = odd_town(seed)
+  (network, burst) = (town.network, burst_in(town))
+  var stopped = List<Int>(), shut = List<Int>()
+  for line in lines_for(network, burst) {
+    if line.strip_prefix("[ ] ") is some(rest) { shut.push(position_of(network, rest.cut(',').0)) }
+    if line.cut_text("cuts off ").1 is some(rest) {
+      sources = rest.replace(" and ", ", ").replace(".", "")
+      stopped = sources.split_text(", ").list().map(name => position_of(network, name))
+    }
+  }
+
+  wet = wet_places(network, shut, stopped)
+  expect not wet[burst.from] and not wet[burst.to]
+  expect shut.all(valve => network.places[valve].kind == :valve(false))
+}
