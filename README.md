@@ -38,6 +38,8 @@ The brief doesn't settle these, and each could mislead an operator or lose their
 - **Isolate.** Click a pipe, or type its street, to report a burst. You get the closing list and the
   dry neighborhoods. *Walk out from the burst* goes to each valve and adjoining section in turn.
   Click a valve to mark it stuck, and the boundary widens. The plan can be copied as a work order.
+  If isolation is impossible, both also give the sources to stop, the valves to close once they're
+  stopped, and who would then be dry.
 - **Weak spots** colors and ranks each section by the people that a burst there would cut off.
 - **Edit network** adds, moves, renames and removes pipes, valves, tanks and neighborhoods.
 - **The menu at the top right** invents a town, starts a blank map, or takes a network as text or a
@@ -60,7 +62,9 @@ The brief leaves these open, and this is what was decided.
 - Every valve starts open, and a stuck one is stuck open. A closed valve blocks every pipe at it.
 - A valve beside the burst is left off the list if no water would come through it. The page names
   those valves separately, as a crew may still want to close one to keep a branch from draining.
-- If isolation is impossible, nothing is closed, and the burst pipe still counts as an open route.
+- If isolation is impossible, nothing is closed until the sources are stopped, and the burst pipe
+  still counts as an open route. The map and the walk show the time before they're stopped.
+- A stopped source gives no water, but water can still pass through it.
 - A neighborhood that has no route to a source even without a burst is listed as dry.
 - Two places can't have names that differ only in capitals, in the width of a gap or in marks that
   can't be seen. Accents count, and so does the alphabet: a Latin A isn't a Greek one.
@@ -85,16 +89,17 @@ These are proved of the functions between that plan and the people who act on it
 that returns.
 
 7. The work order has a line for each valve of the closing list and each dry neighborhood, with its
-   people, and the right totals. If isolation is impossible it says so, and lists no valve to close.
-   The streets that it gives, its heading, its line of stuck valves and how it strings names
-   together are only tested.
+   people, and the right totals. If isolation is impossible it says so, and lists valves only in a
+   last part, which has the lists of rule 14. The streets that it gives, its headings, its line of
+   stuck valves and how it strings names together are only tested.
 8. The dry rows are the plan's neighborhoods, each once, with its own name and people and the right
    reason. The head count is their sum. Their order is only tested.
 9. "If it sticks" counts just the people who aren't dry in the plan, and who'd go dry however the
    burst was isolated without that valve. It says "can't isolate" just when there's no such way.
 10. No water gets to a valve that "can stay open". The route that's given when isolation is
     impossible runs along pipes from a source to the burst, past no working valve. The sources
-    that are named then are just those that have such a route.
+    that are named then are just those that have such a route. Which valves can stay open once
+    those are stopped is only tested.
 11. In the map's scene of a plan, each place is stuck, shut, supplied or dry just when it is. The
     pipes' looks, and which dry places are shown as open to the burst, are only tested.
 12. A network that's edited as text keeps its burst just when it has a pipe between the same two
@@ -106,6 +111,10 @@ that returns.
     that's elsewhere, and a refused edit changes nothing. Removing a place never moves the burst to
     another street. It's only tested which names and numbers are accepted, what removing a place
     does to the other pipes, which part of a cut pipe keeps its burst, and what dragging does.
+14. Every impossible plan, and no other, has a part for once those sources are stopped
+    ([shutdown.stet](site/src/rules/shutdown.stet)). With them stopped and its valves closed, no
+    water reaches the burst. None of those valves is stuck or needless. A neighborhood is listed as
+    dry for then exactly when no open route supplies it from a source that's still running.
 
 **The proofs stop at those functions.** No claim says what a view passes to them, draws or copies,
 so that's tested by reading the page back:

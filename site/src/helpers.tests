@@ -26,7 +26,11 @@ pub fn order_lines(tab: BrowserTab) -> List<Text> {
 }
 
 pub fn closing_list(tab: BrowserTab) -> List<Text> { tab.texts(css(".closing .tag")) }
-pub fn dry_list(tab: BrowserTab) -> List<Text> { tab.texts(css("[aria-label='Dry neighborhoods'] b")) }
+
+pub fn dry_list(tab: BrowserTab) -> List<Text> {
+  tab.texts(css("[aria-label='Dry neighborhoods'] b"))
+}
+
 pub fn totals(tab: BrowserTab) -> List<Text> { tab.texts(css(".totals dd")) }
 
 // The names of the places that the map draws in a certain way.

@@ -133,6 +133,7 @@ fn expect_shutdown(tab: BrowserTab, network: Network, burst: Pipe) {
   expect tab.texts(css(".shutdown .where")) == answer.closing.map(valve => streets(network, valve))
   expect tab.texts(css(".shutdown button")) == answer.closing.map(_ => Text("Mark stuck"))
   expect tab.is_visible("There is no valve to close then.") == answer.closing.is_empty()
+  expect tab.is_visible("Valves to close then: {answer.closing.size}") == (answer.closing != [])
   expect tab.texts(css(".shutdown .spare")) == spare_note(network, burst, answer)
 
   rows = dry_rows(network, burst, answer)
@@ -384,6 +385,19 @@ test "the longest list of stuck valves is shown and copied in full, and so is th
   expect tab.texts(css(".rows.stuck .tag")) == valves
   expect tab.texts(css(".route")) == ["R → {valves.join(" → ")} → burst"]
   expect order_lines(tab)[3] == "Stuck open: {valves[..497].join(", ")} and S497"
+}
+
+test "the longest lists for once a source is stopped are shown and copied in full" {
+  set_time_limit(120s)
+  (valves, homes) = (List.filled_by(249, i => "V{i}"), List.filled_by(249, i => "N{i}"))
+  network = sketch("T-{homes.join("-")} {valves.map(valve => "T-{valve}-R").join(" ")}")
+  tab = open_on(Scenario { network, burst: 0 })
+  expect tab.texts(css(".shutdown li b")) == valves + homes
+  expect order_lines(tab)[6..]
+    == ["Once T is stopped, valves to close: 249"]
+      + valves.map(valve => "[ ] {valve}, Main Street")
+      + ["Without water then: 24,900 people"]
+      + homes.map(home => "- {home}, 100 people")
 }
 
 test "no long list is cut off by the box that it's in" {

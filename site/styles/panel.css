@@ -44,6 +44,11 @@
 .impossible h3 { display: flex; align-items: center; gap: 0.5rem; font-size: 1.15rem }
 .impossible .route { color: #ffd9cc; font-size: 0.85rem }
 
+/* This has a frame, so that who'd be dry then isn't taken for who is dry now. */
+.shutdown { padding: 0.8rem 1rem 0.5rem; border: 2px solid light-dark(#a52a12, var(--burst)); border-radius: var(--radius) }
+.panel .shutdown > h3 { color: inherit; font-size: 1.05rem; letter-spacing: normal; text-transform: none }
+.shutdown > [role=status] { font-weight: 600 }
+
 /* Lists of valves and neighborhoods */
 .rows { margin: 0; padding: 0; list-style: none }
 .rows li { display: flex; align-items: center; gap: 0.7rem; margin: 0; padding: 0.45rem 0 }

@@ -5,9 +5,11 @@ import ../desk
 import ../rules/network { Pipe }
 import ../rules/plan { Plan }
 import ../rules/report {
-  left_open, list_names, outages, people_in, streets_at, unstoppable_route, unstoppable_sources,
+  count_people, left_open, list_names, once_stopped, outages, people_in, streets_at,
+  unstoppable_route, unstoppable_sources,
 }
 import ../rules/revision { if_it_sticks }
+import ../rules/shutdown { shutdown_for }
 import ../rules/work_order { work_order }
 import ./pipe_finder { PipeFinder }
 import ./walk_card { WalkCard }
@@ -28,7 +30,11 @@ pub view IsolatePanel() {
     <BurstHeading burst={burst}/>
     if plan.unstoppable is none { <Totals plan={plan}/> } else { <Impossible plan={plan}/> }
     <WalkCard plan={plan}/>
-    if plan.unstoppable is none { <ClosingList burst={burst} plan={plan}/> }
+    if plan.unstoppable is none {
+      <ClosingList burst={burst} plan={plan}/>
+    } else {
+      <OnceStopped burst={burst}/>
+    }
     <StuckList/>
     <DryList plan={plan}/>
     <button on.click={copy_order(work_order(desk.network, burst, plan))}>
@@ -92,8 +98,6 @@ view Impossible(plan: Plan) {
 }
 
 view ClosingList(burst: Pipe, plan: Plan) {
-  spare = left_open(plan)
-
   <section aria-label="Closing list" tabindex="-1">
     <h3>"Closing list"</h3>
     <p class="revision" role="status">{desk.revised?.text else ""}</p>
@@ -115,11 +119,47 @@ view ClosingList(burst: Pipe, plan: Plan) {
         </li>
       }
     </ul>
-    if not spare.is_empty() {
-      <p class="muted spare">
-        "{list_names(desk.network, spare)} can stay open, as no water will come that way."
-      </p>
-    }
+    <LeftOpen plan={plan}/>
+  </section>
+}
+
+view LeftOpen(plan: Plan) {
+  spare = left_open(plan)
+
+  if not spare.is_empty() {
+    <p class="muted spare">
+      "{list_names(desk.network, spare)} can stay open, as no water will come that way."
+    </p>
+  }
+}
+
+view OnceStopped(burst: Pipe) {
+  then = shutdown_for(desk.network, burst) else return
+  heading = once_stopped(desk.network, then.stopped)
+
+  <section class="shutdown" aria-label={heading} tabindex="-1">
+    <h3>{heading}</h3>
+    <p role="status">
+      if then.plan.closing.is_empty() {
+        "There is no valve to close then."
+      } else {
+        "Valves to close then: {then.plan.closing.size}"
+      }
+    </p>
+    <ul class="rows">
+      for valve in then.plan.closing {
+        <li>
+          <b class="tag">{desk.network.places[valve].name}</b>
+          <div class="where">{streets_at(desk.network, valve)}</div>
+          <MarkButton valve={valve}/>
+        </li>
+      }
+    </ul>
+    <LeftOpen plan={then.plan}/>
+    <p role="status">
+      "Without water then: {count_people(people_in(desk.network, then.plan.dry))}"
+    </p>
+    <DryRows plan={then.plan}/>
   </section>
 }
 
@@ -161,14 +201,18 @@ view DryList(plan: Plan) {
     if plan.dry.is_empty() {
       <p class="muted">"None. An open route still supplies every one."</p>
     }
-    <ul class="rows dry">
-      for outage in outages(desk.network, plan) {
-        <li data-cause={outage.cause.name}>
-          <Icon name={icons.droplet_off}/>
-          <div><b>{outage.name}</b><small>{outage.cause.label}</small></div>
-          <span class="number">{outage.people.with_commas()}</span>
-        </li>
-      }
-    </ul>
+    <DryRows plan={plan}/>
   </section>
+}
+
+view DryRows(plan: Plan) {
+  <ul class="rows dry">
+    for outage in outages(desk.network, plan) {
+      <li data-cause={outage.cause.name}>
+        <Icon name={icons.droplet_off}/>
+        <div><b>{outage.name}</b><small>{outage.cause.label}</small></div>
+        <span class="number">{outage.people.with_commas()}</span>
+      </li>
+    }
+  </ul>
 }

@@ -70,13 +70,13 @@ test "the work order has the revised plan" {
 }
 
 // The heading, the valves and the dry neighborhoods of the part for once the sources are stopped.
-fn once_stopped(tab: BrowserTab) -> List<Text> { tab.texts(css(".shutdown :is(h3, li b)")) }
+fn shutdown_part(tab: BrowserTab) -> List<Text> { tab.texts(css(".shutdown :is(h3, li b)")) }
 
 test "an impossible plan says so, and what to close once the source is stopped" {
   tab = open_tab("/")
   click_pipe(tab, "Beacon Lane, V4 to Beacon Tank")
   expect tab.is_visible("Isolation is impossible")
-  expect once_stopped(tab) == ["Once Beacon Tank is stopped", "V4"]
+  expect shutdown_part(tab) == ["Once Beacon Tank is stopped", "V4"]
   tab.click("Copy the work order")
   expect tab.copied() == """
     Alderwick: burst on Beacon Lane, V4 to Beacon Tank
@@ -95,15 +95,15 @@ test "a valve that's to close once the source is stopped can stick too" {
   tab = open_tab("/")
   click_place(tab, "V1")
   click_pipe(tab, "Reservoir Road, V1 to J1")
-  expect once_stopped(tab) == ["Once Highmoor Reservoir is stopped", "V2", "V5"]
+  expect shutdown_part(tab) == ["Once Highmoor Reservoir is stopped", "V2", "V5"]
   tab.click("Mark stuck: V5")
-  expect once_stopped(tab)[1..] == ["V2", "V8", "V9", "V13", "Millbrook"]
+  expect shutdown_part(tab)[1..] == ["V2", "V8", "V9", "V13", "Millbrook"]
   expect order_lines(tab)
     .join("\n")
     .ends_with("\nWithout water then: 1,750 people\n- Millbrook, 1,750 people")
   expect dry_list(tab) == []
   tab.click("Mark freed: V1")
-  expect once_stopped(tab) == []
+  expect shutdown_part(tab) == []
 }
 
 test "with every source stopped, there's no valve to close and everyone is dry" {
@@ -126,7 +126,7 @@ test "water still passes through a tank that's stopped" {
     main: Elm Road, Lake, V1, Tower, Elms
     """)
   click_pipe(tab, "Elm Road, Tower to Elms")
-  expect once_stopped(tab) == ["Once Tower is stopped", "V1", "Elms"]
+  expect shutdown_part(tab) == ["Once Tower is stopped", "V1", "Elms"]
 }
 
 test "every source that can't be cut off is named, since stopping one wouldn't be enough" {

@@ -86,7 +86,7 @@ pub fn plan_for(network: Network, burst: Pipe) -> Plan {
   Plan { zone, closing, dry: dry_neighborhoods(network, closing), unstoppable: none }
 }
 
-spec fn is_less_than(some_valves: [Int], all_valves: [Int]) -> Bool {
+pub spec fn is_less_than(some_valves: [Int], all_valves: [Int]) -> Bool {
   (every valve in some_valves { all_valves.has(valve) })
     and (any valve in all_valves { not some_valves.has(valve) })
 }

@@ -79,6 +79,10 @@ pub fn list_names(network: Network, places: [Int]) -> Text {
   "{names[..names.size - 1].join(", ")} and {names[names.size - 1]}"
 }
 
+pub fn once_stopped(network: Network, sources: [Int]) -> Text {
+  "Once {list_names(network, sources)} {if sources.size == 1 { "is" } else { "are" }} stopped"
+}
+
 // Where a crew will find a valve.
 pub fn streets_at(network: Network, place: Int) -> Text {
   var streets = List<Text>()

@@ -2,7 +2,10 @@
 import ./naming { pipe_name }
 import ./network { Network, Pipe }
 import ./plan { Plan }
-import ./report { count_people, list_names, outages, people_in, streets_at, unstoppable_sources }
+import ./report {
+  count_people, list_names, once_stopped, outages, people_in, streets_at, unstoppable_sources,
+}
+import ./shutdown { shutdown_for }
 
 pub fn work_order(network: Network, burst: Pipe, plan: Plan) -> Text {
   claim result
@@ -11,14 +14,16 @@ pub fn work_order(network: Network, burst: Pipe, plan: Plan) -> Text {
         + closing_lines(network, plan)
         + stuck_lines(network)
         + [""]
-        + dry_lines(network, plan)
+        + dry_lines("Without water", network, plan)
+        + shutdown_lines(network, burst)
     ).join("\n")
 
   var lines: List<Text> = ["{network.title}: burst on {pipe_name(network, burst)}", ""]
   lines.append(closing_lines(network, plan))
   lines.append(stuck_lines(network))
   lines.push("")
-  lines.append(dry_lines(network, plan))
+  lines.append(dry_lines("Without water", network, plan))
+  lines.append(shutdown_lines(network, burst))
   lines.join("\n")
 }
 
@@ -43,8 +48,31 @@ fn closing_lines(network: Network, plan: Plan) -> List<Text> {
     return ["ISOLATION IS IMPOSSIBLE. No working valve cuts off {sources}."]
   }
 
-  ["Valves to close: {plan.closing.size}"]
-    + plan.closing.map(valve => "[ ] {network.places[valve].name}, {streets_at(network, valve)}")
+  ["Valves to close: {plan.closing.size}"] + boxes(network, plan.closing)
+}
+
+fn boxes(network: Network, valves: [Int]) -> List<Text> {
+  claim result.size == valves.size
+  claim every i, valve in valves {
+    result[i] == "[ ] {network.places[valve].name}, {streets_at(network, valve)}"
+  }
+
+  valves.map(valve => "[ ] {network.places[valve].name}, {streets_at(network, valve)}")
+}
+
+fn shutdown_lines(network: Network, burst: Pipe) -> List<Text> {
+  claim match shutdown_for(network, burst) {
+    none => result.is_empty()
+    some(then) => result
+      == ["", "{once_stopped(network, then.stopped)}, valves to close: {then.plan.closing.size}"]
+        + boxes(network, then.plan.closing)
+        + dry_lines("Without water then", network, then.plan)
+  }
+
+  then = shutdown_for(network, burst) else return []
+  ["", "{once_stopped(network, then.stopped)}, valves to close: {then.plan.closing.size}"]
+    + boxes(network, then.plan.closing)
+    + dry_lines("Without water then", network, then.plan)
 }
 
 fn stuck_lines(network: Network) -> List<Text> {
@@ -56,10 +84,10 @@ spec fn line_for(network: Network, place: Int) -> Text {
   "- {network.places[place].name}, {count_people(network.places[place].people())}"
 }
 
-fn dry_lines(network: Network, plan: Plan) -> List<Text> {
+fn dry_lines(heading: Str, network: Network, plan: Plan) -> List<Text> {
   // After the total, each dry neighborhood has one line, and nothing else has any.
   claim result.size == 1 + plan.dry.size
-  claim result[0] == "Without water: {count_people(people_in(network, plan.dry))}"
+  claim result[0] == "{heading}: {count_people(people_in(network, plan.dry))}"
   claim is_permutation(result[1..], plan.dry.map(place => line_for(network, place)))
 
   found = outages(network, plan)
@@ -70,5 +98,5 @@ fn dry_lines(network: Network, plan: Plan) -> List<Text> {
     plan.dry,
     place => line_for(network, place),
   )
-  ["Without water: {count_people(people_in(network, plan.dry))}"] + rows
+  ["{heading}: {count_people(people_in(network, plan.dry))}"] + rows
 }
