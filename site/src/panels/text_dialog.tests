@@ -1,5 +1,5 @@
 import test_tabs { BrowserTab, becomes_true, css, open_tab, wait }
-import ../helpers { closing_list, drawn_as, dry_list, totals }
+import ../helpers { choose, click_pipe, closing_list, drawn_as, dry_list, totals, use_text }
 
 with test_tabs
 
@@ -152,4 +152,40 @@ test "text asks first just when it would let the plan rely on a valve that's stu
   }
 
   expect tab.count(css("dialog")) == 0 and tab.count(css(".place")) == written.lines().size
+}
+
+const forgotten_street = """
+  reservoir: Lake
+  valve: V1
+  junction: J1
+  neighborhood: Elms, 300 people
+  main: Lake, V1, J1
+  main: Spur, J1, Elms
+  """
+
+test "a main whose street was forgotten is asked about, until the network has that street" {
+  tab = open_tab("/")
+  use_text(tab, forgotten_street)
+  expect tab.is_visible(
+    "Line 5 has “Lake” as its street, but that's a place. Is the street missing?"
+  )
+  tab.click("Keep editing")
+  expect tab.has_text(css(".network-menu"), "Alderwick")
+    and tab.value("Network text") == forgotten_street
+  tab.click("Use this network")
+  tab.click("Replace")
+  expect tab.count(css(".pipe[aria-label='Lake, V1 to J1']")) == 1
+
+  choose(tab, "Type, open or download…")
+  tab.click("Use this network")
+  expect tab.count(css("dialog")) == 0
+  use_text(tab, forgotten_street)
+  expect tab.count(css("dialog")) == 0
+}
+
+test "a street can be named after a place that's on it" {
+  tab = open_tab("/")
+  use_text(tab, forgotten_street.replace("main: Lake,", "main: Lake, Lake,"))
+  click_pipe(tab, "Spur, J1 to Elms")
+  expect closing_list(tab) == ["V1"]
 }
