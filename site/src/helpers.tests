@@ -20,6 +20,9 @@ pub fn use_text(tab: BrowserTab, text: Str) {
   tab.click("Use this network")
 }
 
+// All that the page is asking, if anything.
+pub fn question(tab: BrowserTab) -> Text { tab.texts(css(".room > dialog")).join("") }
+
 pub fn order_lines(tab: BrowserTab) -> List<Text> {
   tab.click("Copy the work order")
   (tab.copied() else "").lines().map(line => Text(line))

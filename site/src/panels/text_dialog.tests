@@ -1,5 +1,8 @@
+import random
 import test_tabs { BrowserTab, becomes_true, css, open_tab, wait }
-import ../helpers { choose, click_pipe, closing_list, drawn_as, dry_list, totals, use_text }
+import ../helpers {
+  choose, click_pipe, closing_list, drawn_as, dry_list, question, totals, use_text,
+}
 
 with test_tabs
 
@@ -188,4 +191,38 @@ test "a street can be named after a place that's on it" {
   use_text(tab, forgotten_street.replace("main: Lake,", "main: Lake, Lake,"))
   click_pipe(tab, "Spur, J1 to Elms")
   expect closing_list(tab) == ["V1"]
+}
+
+test "whichever streets are forgotten, just those lines are asked about" {
+  set_time_limit(120s)
+  var rng = random.new(each(0..12)), text = "# Typed again\n", expected = List<Text>()
+  for index, line in write_network(desk.opening.network).lines() {
+    if line.starts_with("main:") and rng.chance(0.3) and line.cut_text(", ").1 is some(places) {
+      typed = if rng.chance(0.5) { places.upper_ascii() } else { places.replace(" ", "  ") }
+      text.add("main: {typed}\n")
+      expected.push("Line {index + 2} has “{typed.cut(',').0.words().list().join(" ")}”")
+    } else {
+      text.add("{line}\n")
+    }
+  }
+
+  tab = open_tab("/")
+  use_text(tab, text)
+  asked = question(tab)
+  expect expected.all(words => asked.contains(words))
+  expect asked.split_text("Line ").list().size == expected.size + 1
+}
+
+test "one question has every reason to ask" {
+  (tab, other) = (open_dialog(), open_tab("/"))
+  other.press_in(css(".place[data-name=V1]"), "enter")
+  expect becomes_true(2s, () => drawn_as(tab, "stuck") == ["V1"])
+  tab.type("Network text", forgotten_street)
+  tab.click("Use this network")
+  for reason in ["Another tab has changed", "Line 5 has “Lake”", "doesn't have V1 as stuck"] {
+    expect question(tab).contains(reason)
+  }
+
+  tab.click("Replace")
+  expect tab.count(css("dialog")) == 0 and tab.count(css(".place")) == 4
 }
