@@ -48,8 +48,13 @@ The brief doesn't settle these, and each could mislead an operator or lose their
 The browser keeps one network, with its burst and stuck valves, and its tabs share that. The last
 200 changes can be undone (Ctrl+Z) until the page is reloaded or another tab makes one, so download
 a network that you want to keep before you open another. A tab catches up when you come back to it.
-The page asks before text frees a stuck valve or replaces another tab's change to the network, and
-before text that you've typed is thrown away.
+
+The page asks before text that you've typed is thrown away. It asks once, with all its reasons,
+before it uses text that:
+
+- frees a stuck valve, or replaces another tab's change to the network;
+- has a main whose street has the name of a place that isn't on that main, as when the street is
+  forgotten, unless the open network already has that street.
 
 ## What it takes for granted
 

@@ -14,9 +14,11 @@ pub fn choose(tab: BrowserTab, item: Str) {
   tab.click(item)
 }
 
+// The text is pasted, since typing a whole town takes most of a minute.
 pub fn use_text(tab: BrowserTab, text: Str) {
   choose(tab, "Type, open or download…")
-  tab.type("Network text", text)
+  tab.type("Network text", "")
+  tab.paste("Network text", text)
   tab.click("Use this network")
 }
 

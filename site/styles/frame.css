@@ -23,6 +23,9 @@
 
 .room h1 svg { color: var(--primary-text) }
 
+/* A question can have several paragraphs. */
+.room > dialog p { white-space: pre-line }
+
 .network-menu { min-width: 0; margin-left: 0.4rem }
 .network-menu span { overflow: hidden; text-overflow: ellipsis }
 

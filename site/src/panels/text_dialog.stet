@@ -7,7 +7,7 @@ import extra/code_view { CodeField }
 import widgets/dialog
 import ../desk
 import ../rules/network { Network }
-import ../rules/notation { read_network, write_network }
+import ../rules/notation { DoubtfulMain, doubtful_mains, read_network, write_network }
 import ../rules/report { list_names }
 
 const example = """
@@ -54,28 +54,46 @@ pub view TextDialog(on.close) {
     if await may_discard() { (@draft, @problem) = (text, "") }
   }
 
-  // Text that's older than a mark or an edit would undo it without a word.
-  fn warning_for(network: Network) -> Text? {
+  fn questions_for(network: Network, doubtful: [DoubtfulMain]) -> List<Text> {
+    var questions = List<Text>()
+
+    // Text that's older than a mark or an edit would undo it without a word.
     if desk.network != @opened_on {
-      return "Another tab has changed the network or its stuck valves. Replace that with this text?"
+      questions.push(
+        "Another tab has changed the network or its stuck valves. Replace that with this text?"
+      )
     }
 
     freed = desk.scenario.freed_in(network)
-    if freed.is_empty() { return none }
-    "This text doesn't have {list_names(network, freed)} as stuck. Use it anyway?"
+    if not freed.is_empty() {
+      questions.push("This text doesn't have {list_names(network, freed)} as stuck. Use it anyway?")
+    }
+
+    for main in doubtful {
+      questions.push(
+        "Line {main.line} has “{main.street}” as its street, but that's a place. Is the street missing?"
+      )
+    }
+
+    questions
   }
 
   action apply() {
     skip if running
 
-    network = read_network(@draft) catch mistake {
+    (network, doubtful) = (
+      read_network(@draft),
+      doubtful_mains(@draft, desk.network),
+    ) catch mistake {
       @problem = "Line {mistake.line}: {mistake.message}"
       return
     }
 
-    if warning_for(network) is some(question)
+    questions = questions_for(network, doubtful)
+    if not questions.is_empty()
         and not await dialog.confirm(
-          question,
+          "Before you use this text",
+          detail: questions.join("\n\n"),
           accept: "Replace",
           decline: "Keep editing",
           is_destructive: true,

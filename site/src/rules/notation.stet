@@ -1,6 +1,6 @@
 // A network as lines of text, for people to type and for files. alderwick.txt is an example.
 import ./layout { lay_out }
-import ./naming { kind_name, name_problem, place_named }
+import ./naming { kind_name, name_key, name_problem, place_named }
 import ./network {
   Kind, Network, People, Pipe, Place, Point, map_height, map_width, most_pipes, most_places,
 }
@@ -127,6 +127,27 @@ fn lay_main(line: Line, edit network: Network) {
     if network.pipes.size >= most_pipes { line.refuse("The map has room for {most_pipes} pipes.") }
     network.pipes.push(Pipe { street: line.name, from, to })
   }
+}
+
+pub data DoubtfulMain { line: Int, street: Text }
+
+// A main that's typed without its street takes its first place for one, and loses that place's
+// pipe. Real streets have such names too, so one that the open network already has is trusted.
+pub fn doubtful_mains(text: Str, open: Network) -> List<DoubtfulMain> {
+  lines = split_lines(text)
+  places = Set.of(
+    lines.filter(line => kind_called(line.word) is not none).map(line => name_key(line.name))
+  )
+  trusted = Set.of(open.pipes.map(pipe => name_key(pipe.street)))
+  lines
+    .filter(line => {
+      street = name_key(line.name)
+      line.word == "main"
+        and places.has(street)
+        and not trusted.has(street)
+        and not line.details.any(stop => name_key(stop) == street)
+    })
+    .map(line => DoubtfulMain { line: line.number, street: line.name })
 }
 
 pub fn write_network(network: Network) -> Text {

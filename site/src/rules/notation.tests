@@ -55,4 +55,20 @@ test "a network that would cover the map is refused" {
   expect complaint((places[..500] + mains).join("\n")) == "1501: The map has room for 1000 pipes."
 }
 
+// The streets that are doubted in a text with these lines, while Alderwick is open.
+fn doubts(lines: Str) -> Text {
+  text = "title: Elm\ntank: Lake\nvalve: V1\njunction: J1\n{lines}"
+  doubtful_mains(text, alderwick).map(main => "{main.line}: {main.street}").join(", ")
+}
+
+test doubts {
+  "main: lake, V1, J1"                                   => "5: lake"
+  "main: Lake, V1, J1, LAKE"                             => ""
+  "main: Lake, Lake, V1\nmain: Lake, V1, J1"             => "6: Lake"
+  "main: Lake Road, V1, J1"                              => ""
+  "main: Elm, V1, J1"                                    => ""
+  "main: J2, V1, J1\n\nmain: J2, Lake, V1\njunction: J2" => "5: J2, 7: J2"
+  "main: mill lane, V1, J1\njunction: Mill Lane"         => ""
+}
+
 test "any text is read or refused" (text: Text) { _ = complaint(text) }
