@@ -1,7 +1,7 @@
 import random
 import test_tabs { BrowserTab, becomes_true, css, open_tab, wait }
 import ../helpers {
-  choose, click_pipe, closing_list, drawn_as, dry_list, question, totals, use_text,
+  choose, click_pipe, closing_list, drawn_as, dry_list, order_lines, question, totals, use_text,
 }
 
 with test_tabs
@@ -184,6 +184,15 @@ test "a main whose street was forgotten is asked about, until the network has th
   expect tab.count(css("dialog")) == 0
   use_text(tab, forgotten_street)
   expect tab.count(css("dialog")) == 0
+}
+
+test "the plan says that it leaves out a lake whose pipe was forgotten" {
+  tab = open_tab("/")
+  use_text(tab, forgotten_street)
+  tab.click("Replace")
+  click_pipe(tab, "Spur, J1 to Elms")
+  warning = "Lake has no pipe, so the plan leaves it out."
+  expect tab.is_visible(warning) and order_lines(tab).has(warning)
 }
 
 test "a street can be named after a place that's on it" {
