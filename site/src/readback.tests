@@ -22,6 +22,7 @@ pub fn open_on(town: Scenario) -> BrowserTab {
 pub fn expect_page_shows(tab: BrowserTab, town: Scenario) {
   expect tab.texts(css(".rows.stuck .tag")) == named(town.network, stuck_in(town.network))
   expect drawn_as(tab, "stuck") == named(town.network, stuck_in(town.network))
+  expect tab.texts(css(".unpiped")) == unpiped_notes(town.network)
   if town.burst is none {
     expect tab.texts(css("h2")) == ["No burst is reported"] and drawn_as(tab, "shut") == []
     return
@@ -170,6 +171,7 @@ fn order_for(network: Network, burst: Pipe, answer: Answer) -> Text {
     order.add("\nStuck open: {spoken(network, stuck_in(network))}")
   }
 
+  for note in unpiped_notes(network) { order.add("\n{note}") }
   order.add("\n\nWithout water: {dry_text(network, burst, answer)}")
   if answer.is_possible { return order }
 
@@ -201,6 +203,12 @@ fn people_at(network: Network, place: Int) -> Int {
 
 fn headcount(people: Int) -> Text {
   if people == 1 { "1 person" } else { "{people.with_commas()} people" }
+}
+
+fn unpiped_notes(network: Network) -> List<Text> {
+  (places_of_kind(network, :reservoir) + places_of_kind(network, :tank)).sorted()
+    .filter(source => next_to(network, source).is_empty())
+    .map(source => "{network.places[source].name} has no pipe, so the plan leaves it out.")
 }
 
 fn stuck_in(network: Network) -> List<Int> { places_of_kind(network, :valve(true)) }
@@ -257,6 +265,24 @@ fn in_thirty_towns(check: fn(BrowserTab, Scenario)) {
     tab.store(:local, "scenario", json.encode(odd_town(seed)))
     check(tab, odd_town(seed))
   }
+}
+
+test "each source with no pipe is pointed out in the editor, and with no burst too" {
+  set_time_limit(120s)
+  tab = open_on(odd_town(0))
+  var most = 0
+  for seed in 0..15 {
+    var network = odd_town(seed).network
+    network.pipes.truncate(network.pipes.size / 2)
+    most = max(most, unpiped_notes(network).size)
+    tab.store(:local, "scenario", json.encode(Scenario { network }))
+    for mode in ["Edit network", "Isolate"] {
+      tab.click(mode)
+      expect tab.texts(css(".unpiped")) == unpiped_notes(network)
+    }
+  }
+
+  expect most > 1
 }
 
 pub fn label_of(network: Network, pipe: Pipe) -> Text {

@@ -295,3 +295,20 @@ test "moving a place keeps the burst and the stuck valves" {
   tab.click("Isolate")
   expect tab.is_visible("Between V9 and J3") and closing_list(tab) == ["V2", "V3", "V9", "V10"]
 }
+
+test "a tank that's dragged onto a pipe is said to have none, until one is laid" {
+  tab = open_editor()
+  tab.click("Tank")
+  click_at(tab, 700, 220)
+  tab.click("Select")
+  point_to(tab, 700, 220)
+  tab.pointer_down()
+  point_to(tab, 700, 320)
+  tab.pointer_up()
+  expect position(tab, "Tank 1") == "translate(700 320)"
+  expect tab.texts(css(".unpiped")) == ["Tank 1 has no pipe, so the plan leaves it out."]
+  tab.click("Pipe")
+  click_place(tab, "Tank 1")
+  click_place(tab, "Old Town")
+  expect tab.count(css(".unpiped")) == 0
+}
