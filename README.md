@@ -64,6 +64,8 @@ The brief leaves these open, and this is what was decided.
   any pipe. The moving dots just point away from the nearest source.
 - Reservoirs and tanks are both sources, and never run out. A burst with no working valve between
   it and a source can't be isolated.
+- Dragging a place onto a pipe only moves it. Isolate, Edit network and the work order name each
+  reservoir or tank that has no pipe, since the plan leaves it out.
 - Every valve starts open, and a stuck one is stuck open. A closed valve blocks every pipe at it.
 - A valve beside the burst is left off the list if no water would come through it. The page names
   those valves separately, as a crew may still want to close one to keep a branch from draining.
@@ -120,6 +122,8 @@ that returns.
     ([shutdown.stet](site/src/rules/shutdown.stet)). With them stopped and its valves closed, no
     water reaches the burst. None of those valves is stuck or needless. A neighborhood is listed as
     dry for then exactly when no open route supplies it from a source that's still running.
+15. The sources that are found to have no pipe are just those that have none. The sentence about
+    each is only tested.
 
 **The proofs stop at those functions.** No claim says what a view passes to them, draws or copies,
 so that's tested by reading the page back:

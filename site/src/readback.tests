@@ -273,7 +273,7 @@ test "each source with no pipe is pointed out in the editor, and with no burst t
   var most = 0
   for seed in 0..15 {
     var network = odd_town(seed).network
-    network.pipes.truncate(network.pipes.size / 2)
+    network.pipes.truncate(network.pipes.size / 4)
     most = max(most, unpiped_notes(network).size)
     tab.store(:local, "scenario", json.encode(Scenario { network }))
     for mode in ["Edit network", "Isolate"] {

@@ -6,6 +6,7 @@ import ../rules/report { list_names }
 import ../rules/supply { dry_neighborhoods }
 import ./inspector { Inspector }
 import ./pipe_finder { PipeFinder }
+import ./unpiped { UnpipedSources }
 
 pub view DrawPanel() {
   live unsupplied = dry_neighborhoods(desk.network, [])
@@ -23,6 +24,7 @@ pub view DrawPanel() {
   } else {
     <PipeFinder label="Select a pipe" on.pick={editor.select(:pipe(value))}/>
   }
+  <UnpipedSources/>
   if desk.network.sources().is_empty() {
     <p class="alert warning">"There's no water yet. Add a reservoir or a tank."</p>
   } else if not @unsupplied.is_empty() {

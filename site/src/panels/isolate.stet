@@ -12,6 +12,7 @@ import ../rules/revision { if_it_sticks }
 import ../rules/shutdown { shutdown_for }
 import ../rules/work_order { work_order }
 import ./pipe_finder { PipeFinder }
+import ./unpiped { UnpipedSources }
 import ./walk_card { WalkCard }
 
 action copy_order(text: Text) {
@@ -26,6 +27,7 @@ action copy_order(text: Text) {
 
 pub view IsolatePanel() {
   <PipeFinder label="Report a burst" on.pick={desk.report_burst(value)}/>
+  <UnpipedSources/>
   if desk.scenario.burst_pipe() is some(burst) and desk.plan is some(plan) {
     <BurstHeading burst={burst}/>
     if plan.unstoppable is none { <Totals plan={plan}/> } else { <Impossible plan={plan}/> }

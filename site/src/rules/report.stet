@@ -1,5 +1,5 @@
 // A plan in figures and words.
-import ./network { Network, Pipe }
+import ./network { Network, Pipe, is_rising }
 import ./plan { Plan, plan_for }
 import ./routes { all_or_none, is_open_route }
 import ./supply { Route, end_of, is_from_source, is_supplied, supply }
@@ -91,6 +91,22 @@ pub fn streets_at(network: Network, place: Int) -> Text {
   }
 
   streets.join(" / ")
+}
+
+fn unpiped_sources(network: Network) -> List<Int> {
+  claim is_rising(result)
+  claim every place: Int {
+    result.has(place)
+      == (network.has_place(place)
+        and network.places[place].kind is :reservoir | :tank
+        and (every pipe in network.pipes { pipe.from != place and pipe.to != place }))
+  }
+
+  network.sources().filter(source => not network.pipes.any(pipe => pipe.touches(source)))
+}
+
+pub fn unpiped_notes(network: Network) -> List<Text> {
+  unpiped_sources(network).map(source => "{network.places[source].name} has no pipe, so the plan leaves it out.")
 }
 
 // The valves round the zone that there's no need to close.

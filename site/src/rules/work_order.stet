@@ -3,7 +3,7 @@ import ./naming { pipe_name }
 import ./network { Network, Pipe }
 import ./plan { Plan }
 import ./report {
-  count_people, list_names, once_stopped, outages, people_in, streets_at, unstoppable_sources,
+  count_people, list_names, once_stopped, outages, people_in, streets_at, unpiped_notes, unstoppable_sources,
 }
 import ./shutdown { shutdown_for }
 
@@ -13,6 +13,7 @@ pub fn work_order(network: Network, burst: Pipe, plan: Plan) -> Text {
       ["{network.title}: burst on {pipe_name(network, burst)}", ""]
         + closing_lines(network, plan)
         + stuck_lines(network)
+        + unpiped_notes(network)
         + [""]
         + dry_lines("Without water", network, plan)
         + shutdown_lines(network, burst)
@@ -21,6 +22,7 @@ pub fn work_order(network: Network, burst: Pipe, plan: Plan) -> Text {
   var lines: List<Text> = ["{network.title}: burst on {pipe_name(network, burst)}", ""]
   lines.append(closing_lines(network, plan))
   lines.append(stuck_lines(network))
+  lines.append(unpiped_notes(network))
   lines.push("")
   lines.append(dry_lines("Without water", network, plan))
   lines.append(shutdown_lines(network, burst))
