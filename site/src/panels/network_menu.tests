@@ -1,5 +1,7 @@
 import test_tabs { BrowserTab, css, open_tab }
-import ../helpers { choose, click_at, click_pipe, click_place, closing_list, drawn_as, dry_list }
+import ../helpers {
+  choose, click_at, click_pipe, click_place, closing_list, drawn_as, dry_list, question,
+}
 
 with test_tabs
 
@@ -34,4 +36,29 @@ test "a network can be drawn from nothing" {
   tab.click("Isolate")
   click_pipe(tab, "New Main, V1 to Neighborhood 1")
   expect closing_list(tab) == ["V1"] and dry_list(tab) == ["Neighborhood 1"]
+}
+
+fn title(tab: BrowserTab) -> Text { tab.texts(css(".network-menu span")).join("") }
+
+test "an invented town goes without asking, until a valve is marked in it" {
+  tab = open_tab("/")
+  click_pipe(tab, "Dock Road, V23 to The Docks")
+  for _ in 0..2 {
+    choose(tab, "Invent a town")
+    expect question(tab) == ""
+  }
+
+  (town, valve) = (title(tab), closing_list(tab)[0])
+  tab.click("Mark stuck: {valve}")
+  choose(tab, "Open the sample town")
+  expect town.ends_with("minster") and question(tab).contains(town)
+  tab.click("Keep it")
+  expect title(tab) == town and drawn_as(tab, "stuck") == [valve]
+
+  tab.reload()
+  choose(tab, "Open the sample town")
+  tab.click("Replace")
+  expect title(tab) == "Alderwick"
+  tab.click("Undo")
+  expect title(tab) == town and drawn_as(tab, "stuck") == [valve]
 }
