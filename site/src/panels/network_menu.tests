@@ -1,6 +1,6 @@
-import test_tabs { BrowserTab, css, open_tab }
+import test_tabs { BrowserTab, becomes_true, css, open_tab }
 import ../helpers {
-  choose, click_at, click_pipe, click_place, closing_list, drawn_as, dry_list, question,
+  choose, click_at, click_pipe, click_place, closing_list, drawn_as, dry_list, question, use_text,
 }
 
 with test_tabs
@@ -61,4 +61,83 @@ test "an invented town goes without asking, until a valve is marked in it" {
   expect title(tab) == "Alderwick"
   tab.click("Undo")
   expect title(tab) == town and drawn_as(tab, "stuck") == [valve]
+}
+
+table History          | is_own_work: Bool {
+  sample               | false
+  sample_repaired      | false
+  sample_marked        | true
+  sample_edited        | true
+  blank                | false
+  typed                | true
+  invented             | false
+  invented_repaired    | false
+  invented_before_last | false
+  invented_marked      | true
+  invented_reloaded    | true
+}
+
+fn go_through(tab: BrowserTab, history: History) {
+  if history.name.starts_with("invented") { choose(tab, "Invent a town") }
+  match history {
+    :sample | :invented => {}
+    :sample_repaired | :invented_repaired => tab.click("Mark repaired")
+    :sample_marked | :invented_marked => tab.press_in(css(".place[data-name=V1]"), "enter")
+    :sample_edited => {
+      tab.click("Edit network")
+      tab.press_in(css(".place[data-name=V23]"), "enter")
+      tab.click("Remove")
+    }
+    :blank => choose(tab, "Draw on a blank map")
+    :typed => use_text(tab, "title: Mine\njunction: J")
+    :invented_before_last => {
+      choose(tab, "Invent a town")
+      tab.click("Undo")
+    }
+    :invented_reloaded => tab.reload()
+  }
+}
+
+type Way = invent | sample | blank | other_title | same_title
+
+fn replace_by(tab: BrowserTab, way: Way) {
+  match way {
+    :invent => choose(tab, "Invent a town")
+    :sample => choose(tab, "Open the sample town")
+    :blank => choose(tab, "Draw on a blank map")
+    :other_title => use_text(tab, "title: Elsewhere\ntank: T")
+    :same_title => use_text(tab, "title: {title(tab)}\ntank: T")
+  }
+}
+
+// What's saved, and which mode is on show.
+fn state(tab: BrowserTab) -> (Text?, List<Text>) {
+  (tab.stored(:local, "scenario"), tab.texts(css("[role=tab][aria-selected=true]")))
+}
+
+test "every way to open another network asks first, just when it would lose someone's work" {
+  set_time_limit(120s)
+  (history, way) = (each(History.all), each(Way.all))
+  tab = open_tab("/")
+  go_through(tab, history)
+  (name, before) = (title(tab), state(tab))
+  replace_by(tab, way)
+  asked = question(tab)
+  expect (asked != "") == (history.is_own_work and way != :same_title)
+  if asked == "" { return }
+
+  expect asked.contains(name) and asked.contains("can be downloaded first")
+  tab.click(if way == :other_title { "Keep editing" } else { "Keep it" })
+  expect title(tab) == name and state(tab) == before
+}
+
+test "a yes doesn't cover what another tab did while the question was open" {
+  (tab, other) = (open_tab("/"), open_tab("/"))
+  tab.click("Mark stuck: V6")
+  replace_by(tab, each(Way.blank, Way.other_title))
+  other.click("Mark stuck: V9")
+  expect becomes_true(2s, () => drawn_as(tab, "stuck") == ["V6", "V9"])
+  tab.click("Replace")
+  expect drawn_as(tab, "stuck") == ["V6", "V9"] and drawn_as(other, "stuck") == ["V6", "V9"]
+  expect tab.is_visible("Another tab has just changed the network, so it wasn't replaced.")
 }

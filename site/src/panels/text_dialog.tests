@@ -228,7 +228,7 @@ test "one question has every reason to ask" {
   expect becomes_true(2s, () => drawn_as(tab, "stuck") == ["V1"])
   tab.type("Network text", forgotten_street)
   tab.click("Use this network")
-  for reason in ["Another tab has changed", "Line 5 has “Lake”", "doesn't have V1 as stuck"] {
+  for reason in ["Another tab has changed", "Alderwick would go", "Line 5 has “Lake”", "doesn't have V1 as stuck"] {
     expect question(tab).contains(reason)
   }
 
