@@ -49,12 +49,19 @@ The browser keeps one network, with its burst and stuck valves, and its tabs sha
 200 changes can be undone (Ctrl+Z) until the page is reloaded or another tab makes one, so download
 a network that you want to keep before you open another. A tab catches up when you come back to it.
 
-The page asks before text that you've typed is thrown away. It asks once, with all its reasons,
-before it uses text that:
+The page asks before text that you've typed is thrown away, and before an invented town, the sample
+or a blank map replaces your work. A network is your work unless it has no places, is the sample as
+it comes, or is a town just as this tab invented it since it loaded. A stuck valve counts as a change,
+and a burst doesn't. It also asks, once and with all its reasons, before it uses text that:
 
+- would replace your work, and has another title, even if only its capitals differ. Text with no
+  title is called "Untitled network", as a blank map is;
 - frees a stuck valve, or replaces another tab's change to the network;
 - has a main whose street has the name of a place that isn't on that main, as when the street is
   forgotten, unless the open network already has that street.
+
+If another tab changes the network while one of those questions is open, a yes replaces nothing, and
+the page says so. Undo and Redo never ask.
 
 ## What it takes for granted
 
@@ -149,6 +156,7 @@ those gives way to the sample town, and the page says so.
 |-|-|
 | rules/ | Plain functions with no page in them. Read network, routes, supply, zone and plan, in that order |
 | desk.stet, editor.stet | The state: the scenario and its history, and the drawing tools |
+| replacing.stet | Asks before another network replaces the open one |
 | presses.stet | Tells the second half of a double click or tap from a new press |
 | map/ | The picture. scene.stet decides how each thing looks, and controls.stet what a click does |
 | panels/ | The side panel, the menu and the text dialog |

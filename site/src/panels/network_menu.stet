@@ -3,19 +3,27 @@ import icons { Icon }
 import widgets/menus
 import widgets/toasts
 import ../desk
-import ../rules/invent { invent }
+import ../replacing { invent_town, loss_warning, may_replace }
 import ../rules/network { Network }
 import ../rules/scenario { Scenario }
 import ./text_dialog { TextDialog }
 
-fn open(scenario: Scenario) {
+type Choice = invented | sample | blank
+
+action open(choice: Choice) {
+  skip if running
+
+  if not await may_replace("Replace {desk.network.title}?", loss_warning(), "Keep it") { return }
+
+  scenario = match choice {
+    :invented => invent_town()
+    :sample => desk.opening
+    :blank => Scenario { network: Network { title: "Untitled network" } }
+  }
+
   desk.replace_scenario(scenario)
   toasts.show("{scenario.network.title} is open. Undo brings back the last network.")
-}
-
-fn start_blank() {
-  open(Scenario { network: Network { title: "Untitled network" } })
-  desk.switch_to(:draw)
+  if choice == :blank { desk.switch_to(:draw) }
 }
 
 pub view NetworkMenu() {
@@ -25,13 +33,13 @@ pub view NetworkMenu() {
     view label() {
       <Icon name={icons.map}/><span>{desk.network.title}</span><Icon name={icons.chevron_down}/>
     }
-    <menus.MenuItem on.click={open(invent(Random.below(1 << 32)))}>
+    <menus.MenuItem on.click={open(:invented)}>
       <Icon name={icons.dices}/>"Invent a town"
     </menus.MenuItem>
-    <menus.MenuItem on.click={open(desk.opening)}>
+    <menus.MenuItem on.click={open(:sample)}>
       <Icon name={icons.map_pin}/>"Open the sample town"
     </menus.MenuItem>
-    <menus.MenuItem on.click={start_blank()}>
+    <menus.MenuItem on.click={open(:blank)}>
       <Icon name={icons.pencil}/>"Draw on a blank map"
     </menus.MenuItem>
     <menus.MenuItem on.click={@is_typing = true}>

@@ -11,12 +11,14 @@ test "an invented town comes with a burst, and Undo brings back the town before 
   tab.click("Walk out from the burst")
   tab.click("Zoom in")
   choose(tab, "Invent a town")
+  tab.click("Replace")
   expect tab.is_disabled("Zoom out")
   expect tab.has_text(css(".network-menu"), "minster") and tab.is_visible("Walk out from the burst")
   expect closing_list(tab) != [] and closing_list(tab) == drawn_as(tab, "shut")
   tab.click("Undo")
   expect closing_list(tab) == ["V2", "V3", "V9", "V10"]
   choose(tab, "Open the sample town")
+  tab.click("Replace")
   expect closing_list(tab) == ["V6", "V9", "V10"]
 }
 

@@ -6,6 +6,7 @@ import uploads { FileButton }
 import extra/code_view { CodeField }
 import widgets/dialog
 import ../desk
+import ../replacing { loss_warning, may_replace }
 import ../rules/network { Network }
 import ../rules/notation { DoubtfulMain, doubtful_mains, read_network, write_network }
 import ../rules/report { list_names }
@@ -56,6 +57,7 @@ pub view TextDialog(on.close) {
 
   fn questions_for(network: Network, doubtful: [DoubtfulMain]) -> List<Text> {
     var questions = List<Text>()
+    if network.title != desk.network.title { questions.append(loss_warning()) }
 
     // Text that's older than a mark or an edit would undo it without a word.
     if desk.network != @opened_on {
@@ -90,16 +92,7 @@ pub view TextDialog(on.close) {
     }
 
     questions = questions_for(network, doubtful)
-    if not questions.is_empty()
-        and not await dialog.confirm(
-          "Before you use this text",
-          detail: questions.join("\n\n"),
-          accept: "Replace",
-          decline: "Keep editing",
-          is_destructive: true,
-        ) {
-      return
-    }
+    if not await may_replace("Before you use this text", questions, "Keep editing") { return }
 
     desk.replace_scenario(desk.scenario.moved_to(network))
     await on.close()

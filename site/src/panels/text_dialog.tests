@@ -142,14 +142,12 @@ test "text asks first just when it would let the plan rely on a valve that's stu
   )
   tab = open_tab("/")
   for valve in ["V6", "V9"] { tab.press_in(css(".place[data-name={valve}]"), "enter") }
-  tab.click(css(".network-menu"))
-  tab.click("Type, open or download…")
-  tab.type("Network text", written)
-  tab.click("Use this network")
+  text = "title: Alderwick\n{written}"
+  use_text(tab, text)
   if not freed.is_empty() {
     expect tab.is_visible("This text doesn't have {freed} as stuck. Use it anyway?")
     tab.click("Keep editing")
-    expect drawn_as(tab, "stuck") == ["V6", "V9"] and tab.value("Network text") == written
+    expect drawn_as(tab, "stuck") == ["V6", "V9"] and tab.value("Network text") == text
     tab.click("Use this network")
     tab.click("Replace")
   }
@@ -228,7 +226,12 @@ test "one question has every reason to ask" {
   expect becomes_true(2s, () => drawn_as(tab, "stuck") == ["V1"])
   tab.type("Network text", forgotten_street)
   tab.click("Use this network")
-  for reason in ["Another tab has changed", "Alderwick would go", "Line 5 has “Lake”", "doesn't have V1 as stuck"] {
+  for reason in [
+    "Another tab has changed",
+    "Alderwick would go",
+    "Line 5 has “Lake”",
+    "doesn't have V1 as stuck",
+  ] {
     expect question(tab).contains(reason)
   }
 
