@@ -165,3 +165,15 @@ test "every pipe of a street is offered, and the one that's picked is the one th
   tab.click(css("[role=option]", text: "Mill Lane, V19 to Riverside"))
   expect tab.is_visible("Between V19 and Riverside") and closing_list(tab) == ["V19", "V21"]
 }
+
+test "typing a valve's name offers its own pipes before those of longer names" {
+  tab = open_tab("/")
+  tab.type("Report a burst", "v1")
+  expect tab.texts(css("[role=option]"))[..3] == [
+    "Reservoir Road, Highmoor Reservoir to V1",
+    "Reservoir Road, V1 to J1",
+    "High Street, J3 to V10",
+  ]
+  tab.press("enter")
+  expect tab.is_visible("Between Highmoor Reservoir and V1")
+}
