@@ -40,6 +40,8 @@ The brief doesn't settle these, and each could mislead an operator or lose their
   Click a valve to mark it stuck, and the boundary widens. The plan can be copied as a work order.
   If isolation is impossible, both also give the sources to stop, the valves to close once they're
   stopped, and who would then be dry.
+- **The pipe finders** offer first the pipes whose names have each typed word as a whole word,
+  ignoring capitals and commas.
 - **Weak spots** colors and ranks each section by the people that a burst there would cut off.
 - **Edit network** adds, moves, renames and removes pipes, valves, tanks and neighborhoods.
 - **The menu at the top right** invents a town, starts a blank map, or takes a network as text or a

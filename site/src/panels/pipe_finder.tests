@@ -35,3 +35,5 @@ test "both finders put whole words first, and keep the pipes' order within each 
     expect tab.texts(css("[role=option]")) == offers_for(query)
   }
 }
+
+expect offers(["Elan Gate, A to B", "Élan Gate, B to C"], "élan") == [1, 0]
