@@ -184,13 +184,14 @@ test "a main whose street was forgotten is asked about, until the network has th
   expect tab.count(css("dialog")) == 0
 }
 
-test "the plan says that it leaves out a lake whose pipe was forgotten" {
+test "the plan says that it leaves out a lake with no pipe, and that Elms never had supply" {
   tab = open_tab("/")
   use_text(tab, forgotten_street)
   tab.click("Replace")
   click_pipe(tab, "Spur, J1 to Elms")
   warning = "Lake has no pipe, so the plan leaves it out."
   expect tab.is_visible(warning) and order_lines(tab).has(warning)
+  expect order_lines(tab).has("- Elms, 300 people (had no supply before)")
 }
 
 test "a street can be named after a place that's on it" {
