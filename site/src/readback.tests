@@ -191,6 +191,7 @@ fn dry_text(network: Network, burst: Pipe, answer: Answer) -> Text {
   var text = headcount(answer.people)
   for row in dry_rows(network, burst, answer) {
     text.add("\n- {row.name}, {headcount(row.people)}")
+    if row.rank == 2 { text.add(" (had no supply before)") }
   }
 
   text

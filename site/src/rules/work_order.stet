@@ -6,6 +6,7 @@ import ./report {
   count_people, list_names, once_stopped, outages, people_in, streets_at, unpiped_notes, unstoppable_sources,
 }
 import ./shutdown { shutdown_for }
+import ./supply { is_supplied }
 
 pub fn work_order(network: Network, burst: Pipe, plan: Plan) -> Text {
   claim result
@@ -82,8 +83,10 @@ fn stuck_lines(network: Network) -> List<Text> {
   if stuck.is_empty() { [] } else { ["Stuck open: {list_names(network, stuck)}"] }
 }
 
+// The burst only gets the blame if the place has water with every source running and no valve shut.
 spec fn line_for(network: Network, place: Int) -> Text {
-  "- {network.places[place].name}, {count_people(network.places[place].people())}"
+  note = if is_supplied(network, [], place) { "" } else { " (had no supply before)" }
+  "- {network.places[place].name}, {count_people(network.places[place].people())}{note}"
 }
 
 fn dry_lines(heading: Str, network: Network, plan: Plan) -> List<Text> {

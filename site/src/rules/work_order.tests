@@ -1,5 +1,5 @@
 // Reads a work order as a crew would, and tries what it says on the slow model.
-import ./helpers { position_of, wet_places }
+import ./helpers { position_of, sketch, wet_places }
 import ./model { burst_in, odd_town }
 import ./plan { plan_for }
 
@@ -22,4 +22,17 @@ test "a crew that does all that the order says keeps water from the burst" (seed
   wet = wet_places(network, shut, stopped)
   expect not wet[burst.from] and not wet[burst.to]
   expect shut.all(valve => network.places[valve].kind == :valve(false))
+}
+
+test "both dry lists mark who never had supply, but not who loses it when a source is stopped" {
+  network = sketch("T-N1 N2")
+  expect lines_for(network, network.pipes[0])[4..] == [
+    "Without water: 100 people",
+    "- N2, 100 people (had no supply before)",
+    "",
+    "Once T is stopped, valves to close: 0",
+    "Without water then: 200 people",
+    "- N1, 100 people",
+    "- N2, 100 people (had no supply before)",
+  ]
 }
