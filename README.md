@@ -81,7 +81,8 @@ The brief leaves these open, and this is what was decided.
 - If isolation is impossible, nothing is closed until the sources are stopped, and the burst pipe
   still counts as an open route. The map and the walk show the time before they're stopped.
 - A stopped source gives no water, but water can still pass through it.
-- A neighborhood that has no route to a source even without a burst is listed as dry.
+- A neighborhood that has no route to a source even without a burst is listed and counted as dry.
+  The panel and the work order say that it had no supply before.
 - Two places can't have names that differ only in capitals, in the width of a gap or in marks that
   can't be seen. Accents count, and so does the alphabet: a Latin A isn't a Greek one.
 - A double click or tap on a valve, or a held key, marks it once.
@@ -107,7 +108,8 @@ that returns.
 7. The work order has a line for each valve of the closing list and each dry neighborhood, with its
    people, and the right totals. If isolation is impossible it says so, and lists valves only in a
    last part, which has the lists of rule 14. The streets that it gives, its headings, its line of
-   stuck valves and how it strings names together are only tested.
+   stuck valves and how it strings names together are only tested. A line ends with "(had no supply
+   before)" just when no route would supply it with every valve open and every source running.
 8. The dry rows are the plan's neighborhoods, each once, with its own name and people and the right
    reason. The head count is their sum. Their order is only tested.
 9. "If it sticks" counts just the people who aren't dry in the plan, and who'd go dry however the

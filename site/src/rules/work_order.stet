@@ -3,7 +3,8 @@ import ./naming { pipe_name }
 import ./network { Network, Pipe }
 import ./plan { Plan }
 import ./report {
-  count_people, list_names, once_stopped, outages, people_in, streets_at, unpiped_notes, unstoppable_sources,
+  count_people, list_names, once_stopped, outages, people_in, streets_at, unpiped_notes,
+  unstoppable_sources,
 }
 import ./shutdown { shutdown_for }
 import ./supply { is_supplied }
@@ -96,7 +97,11 @@ fn dry_lines(heading: Str, network: Network, plan: Plan) -> List<Text> {
   claim is_permutation(result[1..], plan.dry.map(place => line_for(network, place)))
 
   found = outages(network, plan)
-  rows = found.map(outage => "- {outage.name}, {count_people(outage.people)}")
+  rows = found.map(outage => {
+    note = if outage.cause == :never_supplied { " (had no supply before)" } else { "" }
+    "- {outage.name}, {count_people(outage.people)}{note}"
+  })
+
   prove rows == found.map(outage => outage.place).map(place => line_for(network, place))
   proof permutation_map(
     found.map(outage => outage.place),
