@@ -23,8 +23,8 @@
 
 .room h1 svg { color: var(--primary-text) }
 
-/* A question can have several paragraphs. */
-.room > dialog p { white-space: pre-line }
+/* A question can have many paragraphs. They scroll by themselves, so that it opens on the first. */
+.room > dialog p { max-height: 55dvh; overflow-y: auto; white-space: pre-line }
 
 .network-menu { min-width: 0; margin-left: 0.4rem }
 .network-menu span { overflow: hidden; text-overflow: ellipsis }

@@ -239,3 +239,14 @@ test "one question has every reason to ask" {
   tab.click("Replace")
   expect tab.count(css("dialog")) == 0 and tab.count(css(".place")) == 4
 }
+
+test "the longest question has every line, and opens at its top" {
+  set_time_limit(120s)
+  places = List.filled_by(500, i => "valve: V{i}, at 0 0")
+  mains = List.filled_by(1000, i => "main: V499, V{i % 400}, V{i % 400 + 1 + i / 400}")
+  tab = open_tab("/")
+  tab.resize(360, 740)
+  use_text(tab, (places + mains).join("\n"))
+  expect question(tab).split_text("Line ").list().size == 1001
+  expect tab.bounding_box(css(".room > dialog p")).y > 0.0
+}
