@@ -9,30 +9,6 @@ whose pages are experimental, and has only been tried in Chromium.
     stet test           # runs the tests, some of them in Chromium
     stet release        # writes the site to site/dist
 
-## Open questions for the owner
-
-The brief doesn't settle these, and each could mislead an operator or lose their work.
-
-1. **Should an impossible plan list the valves that would still help?** It lists none. For a burst
-   beside Beacon Tank it says to stop the tank, and not that V4 has to close as well.
-2. **Should the browser keep the network before this one?** Opening another replaces it without
-   asking, and after a reload it's gone.
-3. **Should text ask about a main whose street has a place's name?** `main: Lake, V1, J1`, with the
-   street forgotten, is read as a street called Lake. The lake's pipe is then missing, and the plan
-   may say that there's nothing to close. It isn't refused, since real streets have such names.
-4. **Should a neighborhood have to give its people?** In text it has none unless it says, so it's
-   listed as dry but adds nothing to the head count or to "If it sticks".
-5. **Should dragging a place onto a pipe join it?** It only moves it, so a tank that's left there
-   looks connected, and the plan ignores it.
-6. **Should another town's text keep the burst?** It does if it has a pipe between the same two
-   names, such as V9 and J3. Renaming either end, or putting a place between them, clears it.
-7. **Should the work order say which neighborhoods had no supply before?** The panel does. The order
-   lists and counts them with the rest.
-8. **Should the pipe finder put whole names first?** "V1" offers V10's pipes first, and Enter takes
-   the first. Picking a weak spot also replaces the reported burst, until it's undone.
-9. **Is the browser's plain storage enough?** Two tabs that save within a few milliseconds can lose
-   one change, and a browser that's killed can lose its last minute. Either could be a stuck valve.
-
 ## Using it
 
 - **Isolate.** Click a pipe, or type its street, to report a burst. You get the closing list and the
@@ -86,6 +62,12 @@ The brief leaves these open, and this is what was decided.
 - Two places can't have names that differ only in capitals, in the width of a gap or in marks that
   can't be seen. Accents count, and so does the alphabet: a Latin A isn't a Greek one.
 - A double click or tap on a valve, or a held key, marks it once.
+- A neighborhood whose text gives no people has none. It's listed as dry, but adds nothing to the
+  head count or to "If it sticks".
+- Text keeps the burst if it has a pipe between the same two names, even if it's another town's.
+- Picking a weak spot replaces the reported burst, until that's undone.
+- Storage is the browser's plain kind. Two tabs that save within a few milliseconds can lose one
+  change, and a browser that's killed can lose its last minute. Either could be a stuck valve.
 - There's one burst at a time, and a network has at most 500 places and 1,000 pipes. At that size the
   map is crowded, and some steps take a few seconds.
 
@@ -148,7 +130,8 @@ so that's tested by reading the page back:
 - The other page tests compare with answers that were worked out by hand.
 
 **All the rest is only tested** too. That's the walk and its words, the note on a revised list, the
-weak spots, reading and writing text, layout, invented towns, saving and undo.
+weak spots, reading and writing text, layout, invented towns, the pipe finders, when the page asks
+and what it says, saving and undo.
 
 **Checked as it runs,** wherever it isn't proved: every pipe joins two places that exist, the burst
 is on a pipe that exists, and people and positions are in range. A saved scenario that breaks one of
@@ -158,7 +141,7 @@ those gives way to the sample town, and the page says so.
 
 | In site/src | |
 |-|-|
-| rules/ | Plain functions with no page in them. Read network, routes, supply, zone and plan, in that order |
+| rules/ | Plain functions with no page in them. Read network, routes, supply, zone, plan and shutdown, in that order |
 | desk.stet, editor.stet | The state: the scenario and its history, and the drawing tools |
 | replacing.stet | Asks before another network replaces the open one |
 | presses.stet | Tells the second half of a double click or tap from a new press |
