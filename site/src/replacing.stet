@@ -20,7 +20,9 @@ pub fn invent_town() -> Scenario {
 pub fn loss_warning() -> List<Text> {
   open = desk.network
   if open.places.is_empty() or open == alderwick or @invented.has(open) { return [] }
-  ["{open.title} would go, and Undo can't bring it back after a reload. It can be downloaded first: open “Type, open or download…” afresh, and press Download before you change the text."]
+  [
+    "{open.title} would go, and Undo can't bring it back after a reload. It can be downloaded first: open “Type, open or download…” afresh, and press Download before you change the text.",
+  ]
 }
 
 // Asks once, with all the reasons, if there are any.
@@ -29,7 +31,13 @@ pub fn may_replace(title: Str, reasons: [Text], decline: Str) -> Bool {
 
   asked_about = copy desk.network
   detail = reasons.join("\n\n")
-  if not await dialog.confirm(title, detail, accept: "Replace", decline: decline, is_destructive: true) {
+  if not await dialog.confirm(
+    title,
+    detail,
+    accept: "Replace",
+    decline: decline,
+    is_destructive: true,
+  ) {
     return false
   }
 

@@ -106,7 +106,8 @@ fn unpiped_sources(network: Network) -> List<Int> {
 }
 
 pub fn unpiped_notes(network: Network) -> List<Text> {
-  unpiped_sources(network).map(source => "{network.places[source].name} has no pipe, so the plan leaves it out.")
+  unpiped_sources(network)
+    .map(source => "{network.places[source].name} has no pipe, so the plan leaves it out.")
 }
 
 // The valves round the zone that there's no need to close.
