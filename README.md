@@ -15,26 +15,42 @@ whose pages are experimental, and has only been tried in Chromium.
   dry neighborhoods. *Walk out from the burst* goes to each valve and adjoining section in turn.
   Click a valve to mark it stuck, and the boundary widens. The plan can be copied as a work order.
   If isolation is impossible, both also give the sources to stop, the valves to close once they're
-  stopped, and who would then be dry.
+  stopped, and who would then be dry. *Show the burst* frames it with the plan's valves.
+- **Following the job.** A valve is open or shut, and is normally open or normally shut. Tick off a
+  crew's work with *Mark shut* and *Mark open*. A shut valve blocks water everywhere, and leaves the
+  closing list. It's "Already shut" if it's normally open or beside the burst, also past stuck
+  valves. The panel says "The burst is isolated." exactly when no water reaches it now.
+- **Restoring supply.** If opening shut valves could safely bring back a dry neighborhood that had
+  supply before, a possible plan ends with the further valves to close, those to open, and who comes
+  back. For ties, it goes through the shut valves from last to first, the normally shut ones first,
+  and leaves shut any that can be spared. The dry list and totals don't count on those steps.
+- **Back to normal.** *Mark repaired* moves no valve. With no burst, while a working valve is out of
+  its normal position, the panel and its order list the valves to open, then those to close, then
+  who is dry now. While one is, the page asks before another burst replaces the reported one.
 - **The pipe finders** offer first the pipes whose names have each typed word as a whole word,
   ignoring capitals and commas.
 - **Weak spots** colors and ranks each section by the people that a burst there would cut off.
-- **Edit network** adds, moves, renames and removes pipes, valves, tanks and neighborhoods.
+- **Edit network** adds, moves, renames and removes pipes, valves, tanks and neighborhoods. It
+  sets a valve's two positions separately.
 - **The menu at the top right** invents a town, starts a blank map, or takes a network as text or a
-  file. [alderwick.txt](site/src/rules/alderwick.txt) is an example, and positions can be left out.
+  file. [alderwick.txt](site/src/rules/alderwick.txt) is an example, and `at X Y` can be left out.
+  A valve takes `stuck`, `shut` or `normally shut`. The last is shut now, unless `open` or `stuck`
+  goes with it. `shut` with either of those is refused.
 
-The browser keeps one network, with its burst and stuck valves, and its tabs share that. The last
-200 changes can be undone (Ctrl+Z) until the page is reloaded or another tab makes one, so download
-a network that you want to keep before you open another. A tab catches up when you come back to it.
+The browser keeps one network, with its burst, its stuck valves and both positions of each, and its
+tabs share that. The last 200 changes can be undone (Ctrl+Z) until the page is reloaded or another
+tab makes one, so download a network that you want to keep before you open another. A tab catches up
+when you come back to it. Older texts and saves load with every valve open, now and normally.
 
 The page asks before text that you've typed is thrown away, and before an invented town, the sample
 or a blank map replaces your work. A network is your work unless it has no places, is the sample as
-it comes, or is a town just as this tab invented it since it loaded. A stuck valve counts as a change,
-and a burst doesn't. It also asks, once and with all its reasons, before it uses text that:
+it comes, or is a town just as this tab invented it since it loaded. A stuck valve or either position
+counts as a change, and a burst doesn't. It also asks, once and with all its reasons, before it uses
+text that:
 
 - would replace your work, and has another title, even if only its capitals differ. Text with no
-  title is called "Untitled network", as a blank map is;
-- frees a stuck valve, or replaces another tab's change to the network;
+  title line always counts as having another, though it's called "Untitled network";
+- frees a stuck valve, opens or shuts a valve, or replaces another tab's change to the network;
 - has a main whose street has the name of a place that isn't on that main, as when the street is
   forgotten, unless the open network already has that street.
 
@@ -51,14 +67,20 @@ The brief leaves these open, and this is what was decided.
   it and a source can't be isolated.
 - Dragging a place onto a pipe only moves it. Isolate, Edit network and the work order name each
   reservoir or tank that has no pipe, since the plan leaves it out.
-- Every valve starts open, and a stuck one is stuck open. A closed valve blocks every pipe at it.
+- A stuck valve is stuck open, so a shut one can't be marked stuck, nor a stuck one shut. A shut
+  valve blocks every pipe at it.
 - A valve beside the burst is left off the list if no water would come through it. The page names
   those valves separately, as a crew may still want to close one to keep a branch from draining.
 - If isolation is impossible, nothing is closed until the sources are stopped, and the burst pipe
   still counts as an open route. The map and the walk show the time before they're stopped.
 - A stopped source gives no water, but water can still pass through it.
 - A neighborhood that has no route to a source even without a burst is listed and counted as dry.
-  The panel and the work order say that it had no supply before.
+  It "had no supply before" if it has none with every working valve in its normal position. No valve
+  is opened for its sake, but if the restoring steps happen to supply it, it's listed as back in
+  supply, with that note.
+- Weak spots counts the people who have water now and would lose it, and the valves still to close.
+- Text moves a valve if one of that name is open here and shut there, or the reverse, even if it's
+  another town's. Changing only its normal position moves nothing, and isn't asked about.
 - Two places can't have names that differ only in capitals, in the width of a gap or in marks that
   can't be seen. Accents count, and so does the alphabet: a Latin A isn't a Greek one.
 - A double click or tap on a valve, or a held key, marks it once.
