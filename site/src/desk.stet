@@ -2,10 +2,11 @@
 import storage
 import tab
 import extra/undo
+import widgets/toasts
 import ./editor
 import ./rules/revision { Revision, revision }
 import ./rules/sample { alderwick }
-import ./rules/scenario { Scenario }
+import ./rules/scenario { Mark, Scenario }
 import ./rules/survey { Exposure, survey }
 import ./rules/walk { Step, Stop, walk }
 
@@ -117,12 +118,16 @@ pub fn try_burst(pipe: Int) {
   switch_to(:isolate)
 }
 
-pub fn set_stuck(valve: Int, is_stuck: Bool) {
+pub fn set_mark(valve: Int, mark: Mark, is_on: Bool) {
   var next = copy @scenario
-  next.set_stuck(valve, is_stuck)
+  next.set_mark(valve, mark, is_on) catch refusal {
+    toasts.show(refusal.message, kind: :warning)
+    return
+  }
+
   earlier_plan = copy @plan
   commit(next)
-  if earlier_plan is some(before) and @plan is some(after) {
+  if mark == :stuck and earlier_plan is some(before) and @plan is some(after) {
     @revised = revision(@network, valve, before, after)
   }
 }

@@ -75,7 +75,7 @@ test "a save that's cut short anywhere is reported, until the next change replac
 test "a tab that slept through another's stuck valve doesn't free it" {
   tab = open_tab("/")
   var marked = opening
-  marked.set_stuck(position_of(marked.network, "V6"), true)
+  marked.set_mark(position_of(marked.network, "V6"), :stuck, true)
   tab.hide()
   tab.store(:local, "scenario", json.encode(marked), is_heard: false)
   tab.show()

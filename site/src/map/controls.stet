@@ -53,7 +53,9 @@ pub fn is_control(place: Place) -> Bool { desk.mode == :draw or place.is_valve()
 
 fn pick_place(place: Int) {
   if desk.mode == :draw { return editor.click_place(place) }
-  if desk.network.places[place].kind is :valve(is_stuck) { desk.set_stuck(place, not is_stuck) }
+  if desk.network.places[place].kind is :valve(is_stuck) {
+    desk.set_mark(place, :stuck, not is_stuck)
+  }
 }
 
 pub fn key_on_place(place: Int, event: KeyEvent) {

@@ -7,6 +7,7 @@ import ../presses { is_echo }
 import ../rules/editing { rename_place, rename_street, set_people }
 import ../rules/naming { kind_name }
 import ../rules/report { list_names }
+import ../rules/scenario { Mark }
 
 pub view Inspector(selection: Selection) {
   <div class="inspector card stack">
@@ -27,18 +28,39 @@ view PlaceFields(place: Int) {
   <Field label="Name" saved={here.name} detail={:name(place)}/>
   match here.kind {
     :neighborhood(people) => <Field label="People" saved="{people}" detail={:people(place)}/>
-    :valve(is_stuck) => <label>
-      <input
-        type="checkbox"
-        role="switch"
-        checked={is_stuck}
-        on.click={if is_echo(place, event) { event.prevent_default() }}
-        on.change={desk.set_stuck(place, checked)}
+    :valve(is_stuck) => {
+      <Switch label="Shut now" valve={place} mark={:shut} is_on={here.is_shut} disabled={is_stuck}/>
+      <Switch
+        label="Normally shut"
+        valve={place}
+        mark={:normally_shut}
+        is_on={here.is_normally_shut}
       />
-      "Stuck open"
-    </label>
+      <Switch
+        label="Stuck open"
+        valve={place}
+        mark={:stuck}
+        is_on={is_stuck}
+        disabled={here.is_shut}
+      />
+      <small class="muted">"A valve can't be both shut now and stuck open."</small>
+    }
     else => {}
   }
+}
+
+view Switch(label: Str, valve: Int, mark: Mark, is_on: Bool, disabled: Bool = false) {
+  <label>
+    <input
+      type="checkbox"
+      role="switch"
+      checked={is_on}
+      disabled={disabled}
+      on.click={if is_echo(valve, event, mark: mark) { event.prevent_default() }}
+      on.change={desk.set_mark(valve, mark, checked)}
+    />
+    {label}
+  </label>
 }
 
 view PipeFields(pipe: Int) {

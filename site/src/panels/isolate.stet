@@ -191,7 +191,7 @@ view MarkButton(valve: Int) {
   <button
     class="small"
     aria-label="{words}: {place.name}"
-    on.click={desk.set_stuck(valve, not place.is_stuck())}
+    on.click={desk.set_mark(valve, :stuck, not place.is_stuck())}
   >
     {words}
   </button>

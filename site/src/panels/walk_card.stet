@@ -42,7 +42,9 @@ view Stepper(plan: Plan, number: Int) {
     <footer>
       <button disabled={number == 0} on.click={desk.go_to_step(number - 1)}>"Back"</button>
       if step.stop is :valve(valve) {
-        <button on.click={if not is_echo(valve, event) { desk.set_stuck(valve, not step.enters) }}>
+        <button
+          on.click={if not is_echo(valve, event) { desk.set_mark(valve, :stuck, not step.enters) }}
+        >
           if step.enters { "It's freed" } else { "It's stuck" }
         </button>
       }

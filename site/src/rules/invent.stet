@@ -95,7 +95,8 @@ fn mains(edit rng: Rng) -> List<Pipe> {
 fn add_source(edit network: Network, name: Str, kind: Kind, x: Int, corner: Int) {
   require network.has_place(corner)
 
-  network.places.push(Place { name, kind, at: Point { x, y: network.places[corner].at.y } })
+  at = Point { x, y: network.places[corner].at.y }
+  network.places.push(Place { name, kind, at })
   network.pipes.push(Pipe { street: "Works Road", from: network.places.size - 1, to: corner })
 }
 

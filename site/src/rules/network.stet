@@ -14,7 +14,15 @@ pub type People = Int where 0 <= it <= 10_000_000, "must be from 0 to 10,000,000
 pub type Kind = junction | valve(is_stuck: Bool) | reservoir | tank | neighborhood(people: People)
 
 pub data Point { x: Int, y: Int } where 0 <= x <= map_width and 0 <= y <= map_height
-pub data Place { name: Text, kind: Kind, at: Point }
+
+// Only a valve has positions, and only a working one can be shut now.
+pub data Place {
+  name: Text,
+  kind: Kind,
+  at: Point,
+  is_shut: Bool = false,
+  is_normally_shut: Bool = false,
+} where (not is_shut or kind == :valve(false)) and (not is_normally_shut or kind is :valve(_))
 
 // Water can run either way along a pipe.
 pub data Pipe { street: Text, from: Int, to: Int }

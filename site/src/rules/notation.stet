@@ -23,9 +23,9 @@ pub fn read_network(text: Str) -> Network {
       if not line.details.is_empty() { line.refuse("A name can't have a comma in it.") }
       network.title = line.name
     } else if line.word != "main" {
-      (kind, at) = read_place(line, network)
-      if at is none { loose.push(network.places.size) }
-      network.places.push(Place { name: line.name, kind, at: at else Point { x: 0, y: 0 } })
+      (place, is_loose) = read_place(line, network)
+      if is_loose { loose.push(network.places.size) }
+      network.places.push(place)
     }
   }
 
@@ -71,7 +71,8 @@ table kind_called(word: Str) -> Kind? {
   else           => none
 }
 
-fn read_place(line: Line, network: Network) -> (Kind, Point?) {
+// Also returns whether the line leaves the place's spot to the map.
+fn read_place(line: Line, network: Network) -> (Place, Bool) {
   var kind = kind_called(line.word) else line.refuse(
     "A line begins with title, reservoir, tank, valve, junction, neighborhood or main."
   )
@@ -83,12 +84,15 @@ fn read_place(line: Line, network: Network) -> (Kind, Point?) {
     line.refuse("The map has room for {most_places} places.")
   }
 
-  var at: Point? = none
+  var at: Point? = none, says_shut = false, says_open = false, is_normally_shut = false
   for detail in line.details {
     match detail.lower_ascii().words().list() {
       ["at", x, y] => at = point_at(x, y)
         else line.refuse("A position is from “at 0 0” to “at {map_width} {map_height}”.")
       ["stuck"] if kind is :valve(_) => kind = :valve(true)
+      ["shut"] if kind is :valve(_) => says_shut = true
+      ["open"] if kind is :valve(_) => says_open = true
+      ["normally", "shut"] if kind is :valve(_) => is_normally_shut = true
       [count, "people"] if kind is :neighborhood(_) => kind = :neighborhood(
         People.of(count.to_int() else -1)
           else line.refuse("Give from 0 to 10000000 people, in digits.")
@@ -97,7 +101,22 @@ fn read_place(line: Line, network: Network) -> (Kind, Point?) {
     }
   }
 
-  (kind, at)
+  is_stuck = kind == :valve(true)
+  if says_shut and is_stuck {
+    line.refuse("A stuck valve is stuck open, so it can't be shut.")
+  }
+
+  if says_shut and says_open { line.refuse("A valve can't be both shut and open.") }
+
+  place = Place {
+    name: line.name,
+    kind,
+    at: at else Point { x: 0, y: 0 },
+    is_shut: says_shut or (is_normally_shut and not says_open and not is_stuck),
+    is_normally_shut,
+  }
+
+  (place, at is none)
 }
 
 fn point_at(across: Str, down: Str) -> Point? {
@@ -171,10 +190,19 @@ pub fn write_network(network: Network) -> Text {
 
 fn place_line(place: Place) -> Text {
   detail = match place.kind {
-    :valve(true) => ", stuck"
+    :valve(is_stuck) => valve_details(place.is_normally_shut, place.is_shut, is_stuck)
     :neighborhood(people) => ", {people} people"
     else => ""
   }
 
   "{kind_name(place.kind)}: {place.name}{detail}, at {place.at.x} {place.at.y}"
+}
+
+table valve_details(is_normally_shut: Bool, is_shut: Bool, is_stuck: Bool) -> Str {
+  false | _     | true  => ", stuck"
+  false | true  | false => ", shut"
+  false | false | false => ""
+  true  | _     | true  => ", normally shut, stuck"
+  true  | true  | false => ", normally shut"
+  true  | false | false => ", normally shut, open"
 }

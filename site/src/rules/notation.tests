@@ -29,6 +29,34 @@ test "every kind of line is read, in any order and whatever its capitals" {
 
 test "the sample is written just as it was typed" { expect write_network(alderwick) == typed }
 
+// Whether a valve with these details is shut, normally shut and stuck, and how it's then written.
+fn valve_with(details: Str) -> (Bool, Bool, Bool, Text) {
+  valve = read_network("valve: V{details}, at 1 2").places[0]
+  (valve.is_shut, valve.is_normally_shut, valve.is_stuck(), place_line(valve))
+}
+
+test valve_with {
+  ""                       => (false, false, false, "valve: V, at 1 2")
+  ", open"                 => (false, false, false, "valve: V, at 1 2")
+  ", stuck"                => (false, false, true, "valve: V, stuck, at 1 2")
+  ", shut"                 => (true, false, false, "valve: V, shut, at 1 2")
+  ", normally shut"        => (true, true, false, "valve: V, normally shut, at 1 2")
+  ", Normally  Shut, shut" => (true, true, false, "valve: V, normally shut, at 1 2")
+  ", normally shut, open"  => (false, true, false, "valve: V, normally shut, open, at 1 2")
+  ", open, normally shut"  => (false, true, false, "valve: V, normally shut, open, at 1 2")
+  ", normally shut, stuck" => (false, true, true, "valve: V, normally shut, stuck, at 1 2")
+  ", stuck, normally shut" => (false, true, true, "valve: V, normally shut, stuck, at 1 2")
+}
+
+test "a valve can't be shut as well as stuck or open, and nothing else can be shut" {
+  expect complaint("valve: V, {each("shut, stuck", "stuck, shut", "normally shut, shut, stuck")}")
+    == "1: A stuck valve is stuck open, so it can't be shut."
+  expect complaint("valve: V, open, shut") == "1: A valve can't be both shut and open."
+  for detail in ["shut", "open", "normally shut"] {
+    expect complaint("tank: T, {detail}") == "1: “{detail}” isn't something that a tank can have."
+  }
+}
+
 test "a mistake is reported with its line" {
   two = "tank: T, at 0 0\nvalve: V, at 9 9\n"
   expect complaint("\nvalve V1") == "2: Begin with a word and a colon, as in “valve: V1”."

@@ -1,5 +1,5 @@
 // How a plan changes when a valve sticks or is freed.
-import ./network { Network, Pipe, is_rising }
+import ./network { Network, Pipe, Place, is_rising }
 import ./plan { Plan, plan_for }
 import ./report { count_people, list_names, people_in, population }
 import ./supply { is_dry_neighborhood, is_supplied }
@@ -65,7 +65,7 @@ fn lost_if_stuck(network: Network, burst: Pipe, plan: Plan, valve: Int) -> List<
   }
 
   var worse = network
-  worse.places[valve].kind = :valve(true)
+  worse.places[valve] = Place { ..network.places[valve], kind: :valve(true), is_shut: false }
   fallback = plan_for(worse, burst)
   if fallback.unstoppable is not none { return none }
 

@@ -1,5 +1,6 @@
 // All that the control room knows: the network, with its stuck valves, and which pipe has burst.
 import json { Json }
+import ./editing { Refusal }
 import ./naming { name_key, place_named }
 import ./network { Network, Pipe, Place }
 import ./plan { Plan, plan_for }
@@ -18,16 +19,41 @@ pub fn Scenario.plan(self) -> Plan? {
   plan_for(@network, try @burst_pipe())
 }
 
-pub fn Scenario.set_stuck(edit self, valve: Int, is_stuck: Bool) {
+// The three things that can be said of a valve, each of which is set by itself.
+pub type Mark = stuck | shut | normally_shut
+
+pub fn Scenario.set_mark(edit self, valve: Int, mark: Mark, is_on: Bool) {
   require @network.has_place(valve) and @network.places[valve].is_valve()
+  spec was = old @network.places[valve]
+  claim fails
+    == (is_on and ((mark == :stuck and was.is_shut) or (mark == :shut and was.is_stuck())))
+  claim if fails { self == old self }
   claim @burst == old @burst and @network.pipes == old @network.pipes
   claim @network.places.size == old @network.places.size
-  claim @network.places[valve] == Place { ..old @network.places[valve], kind: :valve(is_stuck) }
+  claim if succeeds {
+    @network.places[valve] == match mark {
+      :stuck => Place { ..was, kind: :valve(is_on) }
+      :shut => Place { ..was, is_shut: is_on }
+      :normally_shut => Place { ..was, is_normally_shut: is_on }
+    }
+  }
+
   claim every other, place in old @network.places {
     other == valve or @network.places[other] == place
   }
 
-  @network.places[valve].kind = :valve(is_stuck)
+  edit place = @network.places[valve]
+  match mark {
+    :stuck if is_on and place.is_shut => fail Refusal {
+      message: "{place.name} is shut, and a stuck valve is stuck open. Mark it open first.",
+    }
+    :shut if is_on and place.is_stuck() => fail Refusal {
+      message: "{place.name} is stuck open, so it can't be shut. Mark it freed first.",
+    }
+    :stuck => place.kind = :valve(is_on)
+    :shut => place.is_shut = is_on
+    :normally_shut => place.is_normally_shut = is_on
+  }
 }
 
 spec fn has_name(network: Network, place: Int, name: Str) -> Bool {

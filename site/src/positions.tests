@@ -1,0 +1,58 @@
+// A valve's two positions are set, saved and guarded as its stuck mark is.
+import test_tabs { BrowserTab, css, open_tab }
+import ./helpers { choose, click_place, closing_list, drawn_as, question }
+
+with test_tabs
+
+fn select(tab: BrowserTab, valve: Str) {
+  tab.click("Edit network")
+  click_place(tab, valve)
+}
+
+// Whether the editor has a valve as shut now, and as normally shut.
+fn positions(tab: BrowserTab, valve: Str) -> (Bool, Bool) {
+  select(tab, valve)
+  (tab.is_checked("Shut now"), tab.is_checked("Normally shut"))
+}
+
+test "each position is set by itself, and is shared, undone, saved and counted as work" {
+  set_time_limit(120s)
+  (switch, set) = each(("Shut now", (true, false)), ("Normally shut", (false, true)))
+  (tab, other) = (open_tab("/"), open_tab("/"))
+  select(tab, "V22")
+  tab.click(switch)
+  expect positions(tab, "V22") == set and positions(other, "V22") == set
+  tab.click("Undo")
+  expect positions(tab, "V22") == (false, false) and tab.is_disabled("Undo")
+  tab.click("Redo")
+  tab.reload()
+  expect positions(tab, "V22") == set and positions(tab, "V21") == (false, false)
+  choose(tab, "Invent a town")
+  expect question(tab).contains("Alderwick would go")
+}
+
+test "a shut valve can't be marked stuck, nor a stuck one shut" {
+  tab = open_tab("/")
+  select(tab, "V22")
+  tab.click("Stuck open")
+  expect tab.is_disabled("Shut now") and not tab.is_disabled("Normally shut")
+  select(tab, "V6")
+  tab.click("Shut now")
+  expect tab.is_disabled("Stuck open")
+
+  tab.click(each("Isolate", "Weak spots"))
+  click_place(tab, "V6")
+  expect tab.is_visible("V6 is shut, and a stuck valve is stuck open. Mark it open first.")
+  expect drawn_as(tab, "stuck") == ["V22"]
+}
+
+// The page wrote this before valves had positions.
+const old_save = `{"network":{"title":"Untitled network","places":[{"name":"T","kind":"tank","at":{"x":100,"y":100}},{"name":"V1","kind":{"valve":false},"at":{"x":300,"y":100}},{"name":"V2","kind":{"valve":true},"at":{"x":500,"y":100}}],"pipes":[{"street":"Elm","from":0,"to":1},{"street":"Elm","from":1,"to":2}]},"burst":1}`
+
+test "a network that was saved before valves had positions has them all open" {
+  tab = open_tab("/")
+  tab.store(:local, "scenario", old_save)
+  tab.reload()
+  expect closing_list(tab) == ["V1"] and drawn_as(tab, "stuck") == ["V2"]
+  expect positions(tab, "V1") == (false, false) and positions(tab, "V2") == (false, false)
+}
