@@ -11,7 +11,7 @@
   --water: #3db9f2;
   --foam: #d5f3ff;
   --burst: #ff7448;
-  --shut: #ffd23f;
+  --close: #ffd23f;
   --stuck: #ff6fb1;
   --dry: #c7a77b;
 }

@@ -17,7 +17,7 @@ test "the page opens on a burst, with its closing list and everyone who goes dry
 
 test "the map agrees with the lists" {
   tab = open_tab("/")
-  expect drawn_as(tab, "shut") == ["V6", "V9", "V10"]
+  expect drawn_as(tab, "close") == ["V6", "V9", "V10"]
   expect drawn_as(tab, "isolated") == ["Old Town", "J3"]
   expect drawn_as(tab, "dry") == ["Weavers Row", "Tanners Green", "V16", "V18", "J6"]
   expect tab.texts(css(".place[data-name='Old Town'] text")) == ["Old Town", "3,200 dry"]
@@ -51,7 +51,7 @@ test "stuck valves all the way to the tank make isolation impossible" {
     "Water from Beacon Tank gets to the burst through V4, V7 and V10",
   )
   expect tab.is_visible("Beacon Tank → V4 → J2 → V7 → J4 → V10 → J3 → burst")
-  expect closing_list(tab) == [] and drawn_as(tab, "shut") == [] and dry_list(tab) == []
+  expect closing_list(tab) == [] and drawn_as(tab, "close") == [] and dry_list(tab) == []
   expect tab.count(css(".pipe[data-look=leaking]")) == 7
   click_place(tab, "V4")
   expect closing_list(tab) == ["V3", "V4", "V6", "V9", "V14"]

@@ -24,7 +24,7 @@ pub fn expect_page_shows(tab: BrowserTab, town: Scenario) {
   expect drawn_as(tab, "stuck") == named(town.network, stuck_in(town.network))
   expect tab.texts(css(".unpiped")) == unpiped_notes(town.network)
   if town.burst is none {
-    expect tab.texts(css("h2")) == ["No burst is reported"] and drawn_as(tab, "shut") == []
+    expect tab.texts(css("h2")) == ["No burst is reported"] and drawn_as(tab, "close") == []
     return
   }
 
@@ -148,7 +148,7 @@ fn once(network: Network, stopped: [Int]) -> Text {
 }
 
 fn expect_map(tab: BrowserTab, network: Network, answer: Answer) {
-  expect drawn_as(tab, "shut") == named(network, answer.closing)
+  expect drawn_as(tab, "close") == named(network, answer.closing)
   expect tab.texts(css("[data-kind=neighborhood]:is([data-look=dry], [data-look=isolated]) .name"))
     == named(network, answer.dry)
   expect tab.count(css("[data-kind=neighborhood] .note", showing: "dry")) == answer.dry.size
@@ -317,7 +317,7 @@ test "the walk closes the valves of the closing list, each at its own step, and 
     loop {
       title = tab.texts(css(".walk h3")).join("")
       if title.strip_prefix("Close ") is some(valve) { closed.push(valve) }
-      expect drawn_as(tab, "shut").sorted() == closed.sorted()
+      expect drawn_as(tab, "close").sorted() == closed.sorted()
       if tab.is_visible("Finish") { break }
       tab.click("Next")
     }
@@ -386,7 +386,7 @@ test "the longest closing list is shown and copied in full" {
   valves = List.filled_by(498, i => "V{i}")
   network = sketch(valves.map(valve => "N-{valve}-R").join(" "))
   tab = open_on(Scenario { network, burst: 0 })
-  expect closing_list(tab) == valves and drawn_as(tab, "shut") == valves
+  expect closing_list(tab) == valves and drawn_as(tab, "close") == valves
   expect totals(tab) == ["498", "100"]
   expect order_lines(tab)[2..]
     == ["Valves to close: 498"]

@@ -32,8 +32,8 @@
 .legend li::before { content: ""; width: 1.3rem; border-top: 4px solid var(--water); border-radius: 2px }
 .legend .isolated::before { border-color: var(--burst) }
 .legend .dry::before { border-top: 3px dashed var(--dry) }
-.legend :is(.shut, .stuck)::before { width: 0.85rem; height: 0.85rem; border-radius: 50% }
-.legend .shut::before { border: 0; background: var(--shut) }
+.legend :is(.close, .stuck)::before { width: 0.85rem; height: 0.85rem; border-radius: 50% }
+.legend .close::before { border: 0; background: var(--close) }
 .legend .stuck::before { border: 2px solid var(--stuck) }
 
 .drawing { display: block; width: 100%; height: 100%; overflow: visible; user-select: none }
@@ -73,7 +73,7 @@
 .place[data-look=dry] { --ink: var(--dry); --paper: #2e2a26 }
 .place[data-look=isolated] { --ink: var(--burst); --paper: #3d231e }
 .place[data-look=walked] { --ink: var(--burst) }
-.place[data-look=shut] { --ink: var(--night); --paper: var(--shut) }
+.place[data-look=close] { --ink: var(--night); --paper: var(--close) }
 .place[data-look=stuck] { --ink: var(--stuck); --paper: #3d1630 }
 
 .place :is(circle, path) { transition: fill 0.4s, stroke 0.4s }
@@ -84,7 +84,7 @@
 .place .lake { fill: #1877b3; stroke: #7fd4fa; stroke-width: 2 }
 .place .waves { fill: none; stroke: var(--foam); stroke-width: 2 }
 .place .tower { fill: var(--foam) }
-.place[data-look=shut] .disc { stroke: #ffd23f55; stroke-width: 12; paint-order: stroke }
+.place[data-look=close] .disc { stroke: #ffd23f55; stroke-width: 12; paint-order: stroke }
 
 .place .name { fill: #eaf4fc; font-size: 15.5px; font-weight: 600 }
 .place .note { fill: #8fb0c9; font-size: 13px }
@@ -92,7 +92,7 @@
 .place[data-kind=junction] .name { fill: #7492aa; font-size: 11.5px; font-weight: 400 }
 .place[data-kind=neighborhood][data-look=dry] text { fill: #ecd3ac }
 .place[data-kind=neighborhood][data-look=isolated] text { fill: #ffc3ae }
-.place[data-kind][data-look=shut] text { fill: var(--shut); font-weight: 700 }
+.place[data-kind][data-look=close] text { fill: var(--close); font-weight: 700 }
 .place[data-kind][data-look=stuck] text { fill: var(--stuck); font-weight: 700 }
 
 .place { outline: none }
@@ -105,7 +105,7 @@
 /* Weak spots */
 [data-look=nobody] { --risk: #4d6c85 }
 [data-look=low] { --risk: #5fd0b5 }
-[data-look=medium] { --risk: var(--shut) }
+[data-look=medium] { --risk: var(--close) }
 [data-look=high] { --risk: #ff5d3b }
 [data-look=unstoppable] { --risk: white }
 [data-mode=survey] .pipe .main { stroke: var(--risk); stroke-width: 7 }

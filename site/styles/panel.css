@@ -29,7 +29,7 @@
 .totals > div { border: 1px solid #7fb7e030; padding: 0.6rem 0.85rem; border-radius: var(--radius); background: var(--night) }
 .totals dt { color: #b9d0e2; font-size: 0.8rem; font-weight: 400 }
 .totals dd { margin: 0; font-size: 2rem; font-weight: 700; line-height: 1.15; font-variant-numeric: tabular-nums }
-.totals .to-close dd { color: var(--shut) }
+.totals .to-close dd { color: var(--close) }
 .totals .without dd { color: #ff9a78 }
 
 .impossible {
@@ -64,7 +64,7 @@
   padding: 0.25rem 0.5rem;
   border-radius: 1rem;
   color: var(--night);
-  background: var(--shut);
+  background: var(--close);
   font-size: 0.9rem;
   text-align: center;
 }
@@ -91,8 +91,8 @@
 
 .revision:not(:empty) {
   padding: 0.5rem 0.75rem;
-  border-left: 3px solid var(--shut);
-  background: color-mix(in oklab, var(--shut) 16%, var(--background));
+  border-left: 3px solid var(--close);
+  background: color-mix(in oklab, var(--close) 16%, var(--background));
   font-size: 0.9rem;
 }
 

@@ -58,7 +58,7 @@ view Legend() {
       <li>"Supplied"</li>
       <li class="isolated">"Open to the burst"</li>
       <li class="dry">"Dry"</li>
-      <li class="shut">"Close"</li>
+      <li class="close">"Close"</li>
       <li class="stuck">"Stuck"</li>
     }
   </ul>

@@ -127,7 +127,7 @@ fn note(place: Place, look: PlaceLook) -> Text {
   match (place.kind, look) {
     (:neighborhood(people), :dry | :isolated) => "{people.with_commas()} dry"
     (:neighborhood(people), _) => people.with_commas()
-    (_, :shut) => "close"
+    (_, :close) => "close"
     (_, :stuck) => "stuck"
     else => ""
   }

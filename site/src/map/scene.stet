@@ -17,7 +17,7 @@ pub type PipeLook =
   | adjoining
   | at_risk(Risk)
 
-pub type PlaceLook = supplied | dry | isolated | walked | shut | stuck
+pub type PlaceLook = supplied | dry | isolated | walked | close | stuck
 
 // The word that the style sheet knows a look by.
 pub table look_name(look: PipeLook) -> Str {
@@ -46,7 +46,7 @@ spec fn shows_water(network: Network, shut: [Int], looks: [PlaceLook]) -> Bool {
       is_stuck = network.places[place].kind == :valve(true)
       match look {
         :stuck => is_stuck
-        :shut => not is_stuck and shut.has(place)
+        :close => not is_stuck and shut.has(place)
         :supplied | :walked => not is_stuck and is_supplied(network, shut, place)
         :dry | :isolated =>
           not is_stuck and not shut.has(place) and not is_supplied(network, shut, place)
@@ -141,7 +141,7 @@ fn pipe_look(water: Reach, pipe: Pipe) -> PipeLook {
 
 table place_look(is_stuck: Bool, is_shut: Bool, has_water: Bool) -> PlaceLook {
   true | _    | _    => :stuck
-  _    | true | _    => :shut
+  _    | true | _    => :close
   _    | _    | true => :supplied
   _    | _    | _    => :dry
 }

@@ -14,7 +14,7 @@ test "an invented town comes with a burst, and Undo brings back the town before 
   tab.click("Replace")
   expect tab.is_disabled("Zoom out")
   expect tab.has_text(css(".network-menu"), "minster") and tab.is_visible("Walk out from the burst")
-  expect closing_list(tab) != [] and closing_list(tab) == drawn_as(tab, "shut")
+  expect closing_list(tab) != [] and closing_list(tab) == drawn_as(tab, "close")
   tab.click("Undo")
   expect closing_list(tab) == ["V2", "V3", "V9", "V10"]
   choose(tab, "Open the sample town")

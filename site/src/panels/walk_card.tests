@@ -12,17 +12,17 @@ test "the walk closes one valve at a time, and ends farther along" {
   expect tab.is_visible(
     "The burst is in the section with Old Town. It ends at V6, V9, V10 and V16."
   )
-  expect drawn_as(tab, "shut") == [] and drawn_as(tab, "walked") == ["Old Town", "J3"]
+  expect drawn_as(tab, "close") == [] and drawn_as(tab, "walked") == ["Old Town", "J3"]
 
   tab.click("Next")
-  expect heading(tab) == ["Step 2 of 6", "Close V6"] and drawn_as(tab, "shut") == ["V6"]
+  expect heading(tab) == ["Step 2 of 6", "Close V6"] and drawn_as(tab, "close") == ["V6"]
   expect tab.attribute(css(".trail path"), "d") == "M521.5 320L590 320L590 220"
   expect pipe_look(tab, "North Road, V2 to Northgate") == "adjoining"
   expect drawn_as(tab, "dry") == []
 
   for _ in 0..3 { tab.click("Next") }
   expect heading(tab) == ["Step 5 of 6", "Leave V16 open"]
-  expect drawn_as(tab, "shut") == ["V6", "V9", "V10"]
+  expect drawn_as(tab, "close") == ["V6", "V9", "V10"]
   expect drawn_as(tab, "isolated") == ["Old Town", "J3"]
   tab.click("Back")
   expect heading(tab) == ["Step 4 of 6", "Close V10"]
