@@ -12,6 +12,7 @@
   --foam: #d5f3ff;
   --burst: #ff7448;
   --close: #ffd23f;
+  --shut: #e6edf2;
   --stuck: #ff6fb1;
   --dry: #c7a77b;
 }

@@ -5,7 +5,7 @@ import ./helpers { closing_list, drawn_as, dry_list, order_lines, pipe_look, tot
 import ./rules/helpers as sketches { position_of, sketch, wet_places }
 import ./rules/model {
   Answer, answer_for, answer_in, burst_in, feeding, next_to, odd_town, open_to_burst,
-  places_of_kind,
+  places_of_kind, shut_now, usually_wet,
 }
 import ./rules/network { Network, Pipe }
 import ./rules/scenario { Scenario }
@@ -22,6 +22,8 @@ pub fn open_on(town: Scenario) -> BrowserTab {
 pub fn expect_page_shows(tab: BrowserTab, town: Scenario) {
   expect tab.texts(css(".rows.stuck .tag")) == named(town.network, stuck_in(town.network))
   expect drawn_as(tab, "stuck") == named(town.network, stuck_in(town.network))
+  expect drawn_as(tab, "shut") == named(town.network, shut_now(town.network))
+  expect tab.count(css("[data-kind=valve] .note", text: "shut")) == shut_now(town.network).size
   expect tab.texts(css(".unpiped")) == unpiped_notes(town.network)
   if town.burst is none {
     expect tab.texts(css("h2")) == ["No burst is reported"] and drawn_as(tab, "close") == []
@@ -49,8 +51,10 @@ fn expect_closing_list(tab: BrowserTab, network: Network, burst: Pipe, answer: A
   expect totals(tab)
     == if answer.is_possible { ["{answer.closing.size}", answer.people.with_commas()] } else { [] }
   expect tab.is_visible("Isolation is impossible") == not answer.is_possible
+  wet = wet_places(network, shut_now(network))
+  expect tab.is_visible("The burst is isolated.") == (not wet[burst.from] and not wet[burst.to])
   expect tab.is_visible("No source feeds this pipe, so there is nothing to close.")
-    == (answer.is_possible and answer.closing.is_empty())
+    == not wet_places(network, [])[burst.from]
   expect tab.texts(css("[aria-label='Closing list'] .spare")) == spare_note(network, burst, answer)
 }
 
@@ -59,7 +63,7 @@ fn spare_note(network: Network, burst: Pipe, answer: Answer) -> List<Text> {
   spare = places_of_kind(network, :valve(false)).filter(valve => {
     is_beside =
       valve == burst.from or valve == burst.to or next_to(network, valve).any(place => zone[place])
-    answer.is_possible and is_beside and not answer.closing.has(valve)
+    answer.is_possible and is_beside and not (answer.closing + shut_now(network)).has(valve)
   })
 
   note = "{spoken(network, spare)} can stay open, as no water will come that way."
@@ -104,7 +108,7 @@ data DryRow { rank: Int, name: Text, people: Int }
 const causes: List<Text> = ["Beside the burst", "Farther along", "Had no supply before"]
 
 fn dry_rows(network: Network, burst: Pipe, answer: Answer) -> List<DryRow> {
-  (usual, zone) = (wet_places(network, []), open_to_burst(network, burst))
+  (usual, zone) = (usually_wet(network), open_to_burst(network, burst))
   answer.dry
     .map(place => DryRow {
       rank: if not usual[place] { 2 } else if zone[place] { 0 } else { 1 },
@@ -248,23 +252,31 @@ fn streets(network: Network, valve: Int) -> Text {
 // These are the towns that rules/model.tests shows to have every kind of awkward case.
 test "the panel, the map and the work order have the whole plan, in a hundred towns" {
   set_time_limit(120s)
+  is_mid_job = each(false, true)
   tab = open_on(odd_town(0))
   for seed in 0..100 {
-    tab.store(:local, "scenario", json.encode(odd_town(seed)))
-    expect_page_shows(tab, odd_town(seed))
+    town = odd_town(seed, is_mid_job: is_mid_job)
+    tab.store(:local, "scenario", json.encode(town))
+    expect_page_shows(tab, town)
   }
 }
 
-test "the panel, the map and the work order have the whole plan, in any town" (seed: Int) {
-  expect_page_shows(open_on(odd_town(seed)), odd_town(seed))
+test "the panel, the map and the work order have the whole plan, in any town" (
+  seed: Int,
+  is_mid_job: Bool,
+) {
+  town = odd_town(seed, is_mid_job: is_mid_job)
+  expect_page_shows(open_on(town), town)
 }
 
-// Runs a check on each of the first thirty towns, which take turns in one tab.
+// Runs a check on each of the first thirty towns, which take turns in one tab, and again mid-job.
 fn in_thirty_towns(check: fn(BrowserTab, Scenario)) {
+  is_mid_job = each(false, true)
   tab = open_on(odd_town(0))
   for seed in 0..30 {
-    tab.store(:local, "scenario", json.encode(odd_town(seed)))
-    check(tab, odd_town(seed))
+    town = odd_town(seed, is_mid_job: is_mid_job)
+    tab.store(:local, "scenario", json.encode(town))
+    check(tab, town)
   }
 }
 
@@ -294,7 +306,8 @@ test "a pipe is drawn as isolated, dry or leaking just when it is" {
   set_time_limit(120s)
   in_thirty_towns((tab, town) => {
     (network, burst, answer) = (town.network, burst_in(town), answer_in(town))
-    (wet, zone) = (wet_places(network, answer.closing), open_to_burst(network, burst))
+    wet = wet_places(network, answer.closing + shut_now(network))
+    zone = open_to_burst(network, burst)
     route = " {tab.texts(css(".impossible .route")).join("")} "
     for pipe in network.pipes {
       look = pipe_look(tab, label_of(network, pipe))
@@ -313,11 +326,16 @@ test "the walk closes the valves of the closing list, each at its own step, and 
   set_time_limit(120s)
   in_thirty_towns((tab, town) => {
     tab.click("Walk out from the burst")
+    shut = named(town.network, shut_now(town.network))
     var closed = List<Text>()
     loop {
       title = tab.texts(css(".walk h3")).join("")
       if title.strip_prefix("Close ") is some(valve) { closed.push(valve) }
       expect drawn_as(tab, "close").sorted() == closed.sorted()
+      expect drawn_as(tab, "shut") == shut
+      is_at_shut = title.words().any(word => shut.has(word))
+      expect title.ends_with(" is already shut") == is_at_shut
+      expect not (is_at_shut and tab.is_visible("It's stuck"))
       if tab.is_visible("Finish") { break }
       tab.click("Next")
     }
@@ -329,7 +347,7 @@ test "the walk closes the valves of the closing list, each at its own step, and 
     expect tab.has_text(css(".walk"), "nobody farther along")
       == (answer.is_possible and farther.is_empty())
     expect tab.has_text(css(".walk"), ", with {headcount(farther.sum(row => row.people))}.")
-      == not farther.is_empty()
+      == (answer.is_possible and not farther.is_empty())
     tab.click("Finish")
   })
 }
@@ -357,12 +375,12 @@ test "the weak spots have every section, with its valves and the people that it 
   in_thirty_towns((tab, town) => {
     tab.click("Weak spots")
     network = town.network
-    usual = wet_places(network, [])
+    wet_now = wet_places(network, shut_now(network))
     answers = one_pipe_a_section(network).map(pipe => answer_for(network, pipe))
     expect tab.count(css(".unstoppable button")) == answers.count(answer => not answer.is_possible)
 
     rows = answers.filter(answer => answer.is_possible).map(answer => {
-      people = answer.dry.filter(place => usual[place]).sum(place => people_at(network, place))
+      people = answer.dry.filter(place => wet_now[place]).sum(place => people_at(network, place))
       (-people, "{answer.closing.size}", spoken(network, answer.closing))
     })
 

@@ -32,8 +32,9 @@
 .legend li::before { content: ""; width: 1.3rem; border-top: 4px solid var(--water); border-radius: 2px }
 .legend .isolated::before { border-color: var(--burst) }
 .legend .dry::before { border-top: 3px dashed var(--dry) }
-.legend :is(.close, .stuck)::before { width: 0.85rem; height: 0.85rem; border-radius: 50% }
+.legend :is(.close, .shut, .stuck)::before { width: 0.85rem; height: 0.85rem; border-radius: 50% }
 .legend .close::before { border: 0; background: var(--close) }
+.legend .shut::before { border: 0; background: linear-gradient(var(--night) 0 0) center / 60% 20% no-repeat var(--shut) }
 .legend .stuck::before { border: 2px solid var(--stuck) }
 
 .drawing { display: block; width: 100%; height: 100%; overflow: visible; user-select: none }
@@ -74,6 +75,7 @@
 .place[data-look=isolated] { --ink: var(--burst); --paper: #3d231e }
 .place[data-look=walked] { --ink: var(--burst) }
 .place[data-look=close] { --ink: var(--night); --paper: var(--close) }
+.place[data-look=shut] { --ink: var(--night); --paper: var(--shut) }
 .place[data-look=stuck] { --ink: var(--stuck); --paper: #3d1630 }
 
 .place :is(circle, path) { transition: fill 0.4s, stroke 0.4s }
@@ -93,6 +95,7 @@
 .place[data-kind=neighborhood][data-look=dry] text { fill: #ecd3ac }
 .place[data-kind=neighborhood][data-look=isolated] text { fill: #ffc3ae }
 .place[data-kind][data-look=close] text { fill: var(--close); font-weight: 700 }
+.place[data-kind][data-look=shut] text { fill: var(--shut); font-weight: 700 }
 .place[data-kind][data-look=stuck] text { fill: var(--stuck); font-weight: 700 }
 
 .place { outline: none }

@@ -96,6 +96,13 @@
   font-size: 0.9rem;
 }
 
+.panel .isolated:not(:empty) {
+  padding: 0.5rem 0.75rem;
+  border-left: 3px solid #2e9e5b;
+  background: color-mix(in oklab, #2e9e5b 16%, var(--background));
+  font-weight: 600;
+}
+
 .closing .badge { margin-left: 0.4rem }
 
 /* The editor */

@@ -59,6 +59,7 @@ view Legend() {
       <li class="isolated">"Open to the burst"</li>
       <li class="dry">"Dry"</li>
       <li class="close">"Close"</li>
+      <li class="shut">"Shut"</li>
       <li class="stuck">"Stuck"</li>
     }
   </ul>

@@ -128,6 +128,7 @@ fn note(place: Place, look: PlaceLook) -> Text {
     (:neighborhood(people), :dry | :isolated) => "{people.with_commas()} dry"
     (:neighborhood(people), _) => people.with_commas()
     (_, :close) => "close"
+    (_, :shut) => "shut"
     (_, :stuck) => "stuck"
     else => ""
   }

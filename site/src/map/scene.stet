@@ -17,7 +17,7 @@ pub type PipeLook =
   | adjoining
   | at_risk(Risk)
 
-pub type PlaceLook = supplied | dry | isolated | walked | close | stuck
+pub type PlaceLook = supplied | dry | isolated | walked | close | shut | stuck
 
 // The word that the style sheet knows a look by.
 pub table look_name(look: PipeLook) -> Str {
@@ -39,14 +39,16 @@ pub data Scene {
   trail: List<Int> = [],
 }
 
-// Each place looks stuck, shut, supplied or dry just when it is, with these valves shut.
-spec fn shows_water(network: Network, shut: [Int], looks: [PlaceLook]) -> Bool {
+// Each place looks stuck, shut, to close, supplied or dry just when it is, once these are closed.
+spec fn shows_water(network: Network, closing: [Int], looks: [PlaceLook]) -> Bool {
+  shut = network.shut_valves() + closing
   looks.size == network.places.size
     and (every place, look in looks {
       is_stuck = network.places[place].kind == :valve(true)
       match look {
         :stuck => is_stuck
-        :close => not is_stuck and shut.has(place)
+        :shut => network.places[place].is_shut
+        :close => not is_stuck and not network.places[place].is_shut and closing.has(place)
         :supplied | :walked => not is_stuck and is_supplied(network, shut, place)
         :dry | :isolated =>
           not is_stuck and not shut.has(place) and not is_supplied(network, shut, place)
@@ -54,15 +56,16 @@ spec fn shows_water(network: Network, shut: [Int], looks: [PlaceLook]) -> Bool {
     })
 }
 
-// Where the water is while these valves are shut.
-pub fn water_scene(network: Network, shut: [Int]) -> Scene {
-  claim shows_water(network, shut, result.places)
+// Where the water is once these valves are closed, as well as those that are shut now.
+pub fn water_scene(network: Network, closing: [Int]) -> Scene {
+  claim shows_water(network, closing, result.places)
 
-  water = supply(network, shut)
+  water = supply(network, network.shut_valves() + closing)
   Scene {
     pipes: network.pipes.map(pipe => pipe_look(water, pipe)),
     places: List.filled_by(network.places.size, place => {
-      place_look(network.places[place].is_stuck(), shut.has(place), water.has(place))
+      here = network.places[place]
+      place_look(here.is_stuck(), here.is_shut, closing.has(place), water.has(place))
     }),
   }
 }
@@ -98,8 +101,8 @@ pub fn walk_scene(network: Network, burst: Int, plan: Plan, steps: [Step]) -> Sc
   current = steps[steps.size - 1]
   if current.stop == :end { return plan_scene(network, burst, plan) }
 
-  shut = plan.closing.filter(valve => steps.any(step => step.stop == :valve(valve)))
-  var scene = Scene { ..water_scene(network, shut), burst }
+  passed = plan.closing.filter(valve => steps.any(step => step.stop == :valve(valve)))
+  var scene = Scene { ..water_scene(network, passed), burst }
   if current.stop is :valve(valve) { scene.trail = trail_to(network, burst, valve) }
   for pipe in current.beyond.flat_map(section => section.pipes) { scene.pipes[pipe] = :adjoining }
 
@@ -139,9 +142,10 @@ fn pipe_look(water: Reach, pipe: Pipe) -> PipeLook {
   }
 }
 
-table place_look(is_stuck: Bool, is_shut: Bool, has_water: Bool) -> PlaceLook {
-  true | _    | _    => :stuck
-  _    | true | _    => :close
-  _    | _    | true => :supplied
-  _    | _    | _    => :dry
+table place_look(is_stuck: Bool, is_shut: Bool, is_to_close: Bool, has_water: Bool) -> PlaceLook {
+  true | _    | _    | _    => :stuck
+  _    | true | _    | _    => :shut
+  _    | _    | true | _    => :close
+  _    | _    | _    | true => :supplied
+  _    | _    | _    | _    => :dry
 }

@@ -7,17 +7,19 @@ pub view Symbol(place: Place) {
 
   match place.kind {
     :junction => <circle class="joint" r={size}/>
-    :valve(is_stuck) => <Valve is_stuck={is_stuck}/>
+    :valve(is_stuck) => <Valve is_stuck={is_stuck} is_shut={place.is_shut}/>
     :reservoir => <Reservoir/>
     :tank => <Tank/>
     :neighborhood(_) => <Houses size={size}/>
   }
 }
 
-pub view Valve(is_stuck: Bool) {
+pub view Valve(is_stuck: Bool, is_shut: Bool) {
   <circle class="disc" r="13"/>
   if is_stuck {
     <path class="cross" d="M-5 -5L5 5M5 -5L-5 5"/>
+  } else if is_shut {
+    <path class="glyph" d="M-8 -2.5H8V2.5H-8Z"/>
   } else {
     <path class="glyph" d="M-7.5 -5.5L7.5 5.5V-5.5L-7.5 5.5Z"/>
   }

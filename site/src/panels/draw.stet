@@ -10,6 +10,8 @@ import ./unpiped { UnpipedSources }
 
 pub view DrawPanel() {
   live unsupplied = dry_neighborhoods(desk.network, [])
+  live shut_off = dry_neighborhoods(desk.network, desk.network.shut_valves())
+    .filter(place => not @unsupplied.has(place))
 
   <div class="tools" role="group" aria-label="Tools">
     for tool in Tool.all {
@@ -29,6 +31,11 @@ pub view DrawPanel() {
     <p class="alert warning">"There's no water yet. Add a reservoir or a tank."</p>
   } else if not @unsupplied.is_empty() {
     <p class="alert warning">"No pipe brings water to {list_names(desk.network, @unsupplied)}."</p>
+  }
+  if not @shut_off.is_empty() {
+    <p class="alert warning">
+      "Shut valves keep water from {list_names(desk.network, @shut_off)}."
+    </p>
   }
 }
 

@@ -5,7 +5,7 @@ import ../desk
 import ../rules/network { Pipe }
 import ../rules/plan { Plan }
 import ../rules/report {
-  count_people, left_open, list_names, once_stopped, outages, people_in, streets_at,
+  count_people, is_fed, left_open, list_names, once_stopped, outages, people_in, streets_at,
   unstoppable_route, unstoppable_sources,
 }
 import ../rules/revision { if_it_sticks }
@@ -103,7 +103,10 @@ view ClosingList(burst: Pipe, plan: Plan) {
   <section aria-label="Closing list" tabindex="-1">
     <h3>"Closing list"</h3>
     <p class="revision" role="status">{desk.revised?.text else ""}</p>
-    if plan.closing.is_empty() {
+    <p class="isolated" role="status">
+      if plan.is_isolated() { "The burst is isolated." }
+    </p>
+    if not is_fed(desk.network, burst) {
       <p class="muted">"No source feeds this pipe, so there is nothing to close."</p>
     }
     <ul class="rows closing">

@@ -41,7 +41,7 @@ view Stepper(plan: Plan, number: Int) {
     <div class="caption" aria-live="polite"><h3>{words.title}</h3><p>{words.text}</p></div>
     <footer>
       <button disabled={number == 0} on.click={desk.go_to_step(number - 1)}>"Back"</button>
-      if step.stop is :valve(valve) {
+      if step.stop is :valve(valve) and not desk.network.places[valve].is_shut {
         <button
           on.click={if not is_echo(valve, event) { desk.set_mark(valve, :stuck, not step.enters) }}
         >

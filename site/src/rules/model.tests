@@ -7,8 +7,8 @@ import ./scenario { Scenario }
 const crowds: List<People> = [0, 0, 1, 37, 410, 410, 2900, 10_000_000]
 
 // A town of up to 48 places, with a burst. Many pipes meet at its first place, which makes for long
-// lists, and some of its parts have no pipe to the rest.
-pub fn odd_town(seed: Int) -> Scenario {
+// lists, and some of its parts have no pipe to the rest. Mid-job, its valves are in any position.
+pub fn odd_town(seed: Int, is_mid_job: Bool = false) -> Scenario {
   var rng = random.new(seed)
   var network = Network { title: "Town {seed}" }
 
@@ -37,7 +37,19 @@ pub fn odd_town(seed: Int) -> Scenario {
   join(edit rng, edit network, 0, 1)
   rng.shuffle(edit network.pipes)
   at_hub = network.pipes.find_where(pipe => pipe.from == 0 or pipe.to == 0)
-  Scenario { network, burst: if rng.chance(0.6) { at_hub } else { rng.below(network.pipes.size) } }
+  burst = if rng.chance(0.6) { at_hub } else { rng.below(network.pipes.size) }
+  if is_mid_job { move_valves(edit rng, edit network) }
+  Scenario { network, burst }
+}
+
+fn move_valves(edit rng: Rng, edit network: Network) {
+  share = rng.float()
+  for edit place in network.places {
+    if place.kind is not :valve(_) { continue }
+    place.is_normally_shut = rng.chance(0.25)
+    place.is_shut =
+      place.kind == :valve(false) and rng.chance(if place.is_normally_shut { 0.8 } else { share })
+  }
 }
 
 fn odd_kind(edit rng: Rng) -> Kind {
@@ -60,7 +72,8 @@ fn join(edit rng: Rng, edit network: Network, one: Int, other: Int) {
 pub data Answer { is_possible: Bool, closing: List<Int>, dry: List<Int>, people: Int }
 
 // Works in from the sources, where the rules work out from the burst. It shuts every working valve,
-// and then opens each one that has water behind it, unless that would feed the burst.
+// and then opens each one that's open now and has water behind it, unless that would feed the
+// burst.
 pub fn answer_for(network: Network, burst: Pipe, stopped: [Int] = []) -> Answer {
   var shut = places_of_kind(network, :valve(false)), closing = List<Int>()
   var wet = wet_places(network, shut, stopped)
@@ -68,7 +81,9 @@ pub fn answer_for(network: Network, burst: Pipe, stopped: [Int] = []) -> Answer 
 
   loop {
     valve = shut.first_where(
-      other => not closing.has(other) and next_to(network, other).any(place => wet[place])
+      other => not closing.has(other)
+        and not network.places[other].is_shut
+        and next_to(network, other).any(place => wet[place])
     ) else return answer_with(network, true, closing.sorted(), stopped)
 
     fewer = shut.filter(other => other != valve)
@@ -82,7 +97,7 @@ pub fn answer_for(network: Network, burst: Pipe, stopped: [Int] = []) -> Answer 
 }
 
 fn answer_with(network: Network, is_possible: Bool, closing: [Int], stopped: [Int]) -> Answer {
-  wet = wet_places(network, closing, stopped)
+  wet = wet_places(network, closing + shut_now(network), stopped)
   var answer = Answer { is_possible, closing, dry: [], people: 0 }
   for position, place in network.places {
     if place.kind is :neighborhood(people) and not wet[position] {
@@ -99,7 +114,8 @@ pub fn open_to_burst(take network: Network, burst: Pipe) -> List<Bool> {
   working = places_of_kind(network, :valve(false))
   for place in 0..network.places.size {
     is_end = (place == burst.from or place == burst.to) and not working.has(place)
-    network.places[place].kind = if is_end { :tank } else { :junction }
+    kind = if is_end { Kind.tank } else { Kind.junction }
+    network.places[place] = Place { name: "", kind, at: Point { x: 0, y: 0 } }
   }
 
   wet_places(network, working)
@@ -119,6 +135,16 @@ pub fn places_of_kind(network: Network, kind: Kind) -> List<Int> {
     .filter(place => network.places[place].kind == kind)
 }
 
+pub fn shut_now(network: Network) -> List<Int> {
+  places_of_kind(network, :valve(false)).filter(valve => network.places[valve].is_shut)
+}
+
+// For each place, whether it has water with every working valve in its normal position.
+pub fn usually_wet(network: Network) -> List<Bool> {
+  working = places_of_kind(network, :valve(false))
+  wet_places(network, working.filter(valve => network.places[valve].is_normally_shut))
+}
+
 pub fn next_to(network: Network, place: Int) -> List<Int> {
   network.pipes.filter(pipe => pipe.from == place).map(pipe => pipe.to)
     + network.pipes.filter(pipe => pipe.to == place).map(pipe => pipe.from)
@@ -131,7 +157,7 @@ pub fn burst_in(town: Scenario) -> Pipe {
 pub fn answer_in(town: Scenario) -> Answer { answer_for(town.network, burst_in(town)) }
 
 test "the towns have long lists, empty ones, and neighborhoods that are easy to overlook" {
-  towns = List.filled_by(100, odd_town)
+  towns = List.filled_by(100, seed => odd_town(seed))
   answers = towns.map(answer_in)
   expect answers.count(answer => answer.closing.size > 6) >= 5
   expect answers.count(answer => answer.dry.size > 6) >= 5
@@ -146,7 +172,8 @@ test "the towns have long lists, empty ones, and neighborhoods that are easy to 
 }
 
 test "the towns have sources to stop, with and without valves to close and people who go dry" {
-  towns = List.filled_by(100, odd_town).filter(town => not answer_in(town).is_possible)
+  towns =
+    List.filled_by(100, seed => odd_town(seed)).filter(town => not answer_in(town).is_possible)
   answers = towns.map(
     town => answer_for(town.network, burst_in(town), feeding(town.network, burst_in(town)))
   )

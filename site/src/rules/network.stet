@@ -96,6 +96,30 @@ pub fn Network.places_where(self, passes: pure fn(Place) -> Bool) -> List<Int> {
 pub fn Network.sources(self) -> List<Int> { @places_where(place => place.is_source()) }
 pub fn Network.working_valves(self) -> List<Int> { @places_where(place => place.can_close()) }
 
+pub fn Network.shut_valves(self) -> List<Int> {
+  claim every valve: Int {
+    result.has(valve) == (@has_place(valve) and @places[valve].is_shut)
+  }
+
+  claim is_rising(result)
+
+  @places_where(place => place.is_shut)
+}
+
+// The valves that are shut when every working one is in its normal position.
+pub fn Network.normally_shut_valves(self) -> List<Int> {
+  claim every valve: Int {
+    result.has(valve)
+      == (@has_place(valve)
+        and @places[valve].kind == :valve(false)
+        and @places[valve].is_normally_shut)
+  }
+
+  claim is_rising(result)
+
+  @places_where(place => place.can_close() and place.is_normally_shut)
+}
+
 pub fn Network.pipes_at(self, place: Int) -> List<Int> {
   claim is_rising(result)
   claim every pipe: Int {

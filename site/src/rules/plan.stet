@@ -6,23 +6,35 @@ import ./supply {
   is_supplied, supply,
 }
 import ./zone {
-  Zone, boundary_holds, can_close, is_zone, leaks, leaks_from_boundary, leaks_from_inside, zone_of,
+  Zone, boundary_holds, can_close, is_zone, keeps_shut, leaks, leaks_from_boundary,
+  leaks_from_inside, zone_of,
 }
 
 pub data Plan {
   zone: Zone,
   closing: List<Int>,
+  // All that's shut once the closing list is closed.
+  shut: List<Int>,
   dry: List<Int>,
   // If the burst can't be isolated, this is a source that no working valve can cut off from it.
   unstoppable: Int?,
 }
 
+pub fn Plan.is_isolated(self) -> Bool { @unstoppable is none and @closing.is_empty() }
+
 pub fn plan_for(network: Network, burst: Pipe) -> Plan {
   require network.has_place(burst.from) and network.has_place(burst.to)
   claim terminates
 
+  // Shut valves are left shut, and none of them is still to close.
+  claim result.shut == network.shut_valves() + result.closing
+  claim every valve in result.closing { not network.shut_valves().has(valve) }
+
+  // The burst is said to be isolated exactly when no water reaches it now.
+  claim result.is_isolated() == not leaks(network, network.shut_valves(), burst)
+
   // The closing list cuts every route from a source to the burst, or else no list could.
-  claim if result.unstoppable is none { not leaks(network, result.closing, burst) }
+  claim if result.unstoppable is none { not leaks(network, result.shut, burst) }
   claim if result.unstoppable is not none {
     result.closing.is_empty()
       and (every shut: List<Int> {
@@ -37,11 +49,11 @@ pub fn plan_for(network: Network, burst: Pipe) -> Plan {
   }
 
   // It never relies on a stuck valve.
-  claim can_close(network, result.closing)
+  claim can_close(network, result.closing) and can_close(network, result.shut)
 
   // A neighborhood is listed as dry exactly when no open route supplies it.
   claim every place: Int {
-    result.dry.has(place) == is_dry_neighborhood(network, result.closing, place)
+    result.dry.has(place) == is_dry_neighborhood(network, result.shut, place)
   }
 
   // Nothing is on either list twice, where it would be counted twice.
@@ -49,17 +61,20 @@ pub fn plan_for(network: Network, burst: Pipe) -> Plan {
 
   // No crew is sent to a valve for nothing: leave out any one, and water gets to the burst.
   claim every fewer: List<Int> {
-    if is_less_than(fewer, result.closing) { leaks(network, fewer, burst) }
+    if skips_one(fewer, result.shut, result.closing) { leaks(network, fewer, burst) }
   }
 
-  // Nobody goes dry who could have been spared by isolating the burst with other valves.
+  // Nobody goes dry who could have been spared by closing other valves to isolate the burst.
   claim every other: List<Int> {
-    if can_close(network, other) and not leaks(network, other, burst) {
+    if can_close(network, other)
+        and keeps_shut(network, other)
+        and not leaks(network, other, burst) {
       every place in result.dry { not is_supplied(network, other, place) }
     }
   }
 
   zone = zone_of(network, burst)
+  already = network.shut_valves()
   unstoppable = network.sources().first_where(source => zone.inside.has(source))
   if unstoppable is some(source) {
     prove every shut: List<Int> {
@@ -69,76 +84,95 @@ pub fn plan_for(network: Network, burst: Pipe) -> Plan {
       leaks_from_inside(network, burst, zone, shut, source)
     }
 
-    return Plan { zone, closing: [], dry: dry_neighborhoods(network, []), unstoppable }
+    dry = dry_neighborhoods(network, already)
+    return Plan { zone, closing: [], shut: already, dry, unstoppable }
   }
 
-  closing = valves_with_water_behind(network, burst, zone)
+  closing = valves_with_water_behind(network, burst, zone, already)
+  shut = already + closing
   prove every other: List<Int> {
-    if can_close(network, other) and not leaks(network, other, burst) {
+    if can_close(network, other)
+        and keeps_shut(network, other)
+        and not leaks(network, other, burst) {
       every place: Int {
-        if is_supplied(network, other, place) { is_supplied(network, closing, place) }
+        if is_supplied(network, other, place) { is_supplied(network, shut, place) }
       }
     }
   } by {
-    spares_the_most(network, burst, zone, closing, other)
+    spares_the_most(network, burst, zone, shut, other)
   }
 
-  Plan { zone, closing, dry: dry_neighborhoods(network, closing), unstoppable: none }
+  Plan { zone, closing, shut, dry: dry_neighborhoods(network, shut), unstoppable: none }
 }
 
-pub spec fn is_less_than(some_valves: [Int], all_valves: [Int]) -> Bool {
-  (every valve in some_valves { all_valves.has(valve) })
-    and (any valve in all_valves { not some_valves.has(valve) })
+// These are some of the valves that should end up shut, without one of those that were to close.
+pub spec fn skips_one(fewer: [Int], shut: [Int], closing: [Int]) -> Bool {
+  (every valve in fewer { shut.has(valve) }) and (any valve in closing { not fewer.has(valve) })
 }
 
-// A valve of the boundary can stay open if everything behind it goes dry anyway.
-fn valves_with_water_behind(network: Network, burst: Pipe, zone: Zone) -> List<Int> {
-  proved require is_zone(network, burst, zone)
+// What to close besides the shut valves. One of the boundary can stay open if everything behind it
+// goes dry anyway.
+pub fn valves_with_water_behind(
+  network: Network,
+  burst: Pipe,
+  zone: Zone,
+  shut: [Int],
+) -> List<Int> {
+  proved require is_zone(network, burst, zone) and can_close(network, shut)
   proved require every source in network.sources() { not zone.inside.has(source) }
-  claim every valve in result { zone.boundary.has(valve) }
+  claim every valve in result { zone.boundary.has(valve) and not shut.has(valve) }
   claim if is_rising(zone.boundary) { is_rising(result) }
-  claim not leaks(network, result, burst)
+  claim not leaks(network, shut + result, burst)
   claim every fewer: List<Int> {
-    if is_less_than(fewer, result) { leaks(network, fewer, burst) }
+    if skips_one(fewer, shut + result, result) { leaks(network, fewer, burst) }
   }
 
-  water = supply(network, zone.boundary)
-  needed = zone.boundary.filter(valve => water.borders(network, valve))
+  sealed = shut + zone.boundary
+  water = supply(network, sealed)
+  needed = zone.boundary.filter(valve => not shut.has(valve) and water.borders(network, valve))
 
   // Leaving the others open lets water into nowhere new.
   proof boundary_holds(network, burst, zone)
-  prove is_finished(network, needed, network.sources(), water)
+  prove is_finished(network, shut + needed, network.sources(), water)
   prove every route: Route {
-    if is_from_source(network, needed, route) { water.has(end_of(route)) }
+    if is_from_source(network, shut + needed, route) { water.has(end_of(route)) }
   } by {
-    all_or_none(network, needed, network.sources(), water, route.places)
+    all_or_none(network, shut + needed, network.sources(), water, route.places)
   }
 
   prove every fewer: List<Int> {
     every valve in needed {
-      if (every other in fewer { needed.has(other) }) and not fewer.has(valve) {
+      if (every other in fewer { sealed.has(other) }) and not fewer.has(valve) {
         leaks(network, fewer, burst)
       }
     }
   } by {
-    is_needed(network, burst, zone, fewer, valve)
+    is_needed(network, burst, zone, sealed, fewer, valve)
   }
 
   needed
 }
 
 // Water that's behind a valve of the boundary gets to the burst unless that valve is shut.
-proof fn is_needed(network: Network, burst: Pipe, zone: Zone, fewer: [Int], valve: Int) {
+proof fn is_needed(
+  network: Network,
+  burst: Pipe,
+  zone: Zone,
+  sealed: [Int],
+  fewer: [Int],
+  valve: Int,
+) {
   require is_zone(network, burst, zone) and zone.boundary.has(valve)
   require any place: Int {
-    is_supplied(network, zone.boundary, place) and network.joins(place, valve)
+    is_supplied(network, sealed, place) and network.joins(place, valve)
   }
 
-  require (every other in fewer { zone.boundary.has(other) }) and not fewer.has(valve)
+  require (every other in fewer { sealed.has(other) }) and not fewer.has(valve)
+  require can_close(network, fewer)
   claim leaks(network, fewer, burst)
 
   prove every route: Route {
-    if is_from_source(network, zone.boundary, route) and network.joins(end_of(route), valve) {
+    if is_from_source(network, sealed, route) and network.joins(end_of(route), valve) {
       is_supplied(network, fewer, valve)
     }
   } by {
@@ -149,22 +183,23 @@ proof fn is_needed(network: Network, burst: Pipe, zone: Zone, fewer: [Int], valv
 }
 
 // Any other way to isolate the burst keeps water from the whole boundary, so the routes that it
-// leaves open never pass a valve on the closing list.
-proof fn spares_the_most(network: Network, burst: Pipe, zone: Zone, closing: [Int], other: [Int]) {
-  require is_zone(network, burst, zone) and (every valve in closing { zone.boundary.has(valve) })
+// leaves open never pass a valve of it, and closing those as well cuts nobody off.
+pub proof fn spares_the_most(network: Network, burst: Pipe, zone: Zone, shut: [Int], other: [Int]) {
+  require is_zone(network, burst, zone)
+  require every valve in shut { zone.boundary.has(valve) or other.has(valve) }
   require can_close(network, other) and not leaks(network, other, burst)
   claim every place: Int {
-    if is_supplied(network, other, place) { is_supplied(network, closing, place) }
+    if is_supplied(network, other, place) { is_supplied(network, shut, place) }
   }
 
-  prove every valve in closing { not is_supplied(network, other, valve) } by {
+  prove every valve in zone.boundary { not is_supplied(network, other, valve) } by {
     if is_supplied(network, other, valve) {
       leaks_from_boundary(network, burst, zone, other, valve)
     }
   }
 
   prove every route: Route {
-    if is_from_source(network, other, route) { is_from_source(network, closing, route) }
+    if is_from_source(network, other, route) { is_from_source(network, shut, route) }
   } by {
     flows_along(network, other, route.places)
   }

@@ -69,8 +69,8 @@ test "the plan is the best of all the ways to close valves" (tangle: Tangle) {
   }
 }
 
-test "the plan is the slow model's, in a larger town too" (seed: Int) {
-  town = odd_town(seed)
+test "the plan is the slow model's, in a larger town too" (seed: Int, is_mid_job: Bool) {
+  town = odd_town(seed, is_mid_job: is_mid_job)
   (plan, answer) = (plan_for(town.network, burst_in(town)), answer_in(town))
   expect (plan.unstoppable is none) == answer.is_possible
   expect plan.closing == answer.closing and plan.dry == answer.dry

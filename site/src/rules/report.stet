@@ -21,16 +21,21 @@ pub spec fn population(network: Network, places: [Int]) -> Int {
   places.sum(place => residents(network, place))
 }
 
+// It has water with every source running and every working valve in its normal position.
+pub spec fn is_normally_supplied(network: Network, place: Int) -> Bool {
+  is_supplied(network, network.normally_shut_valves(), place)
+}
+
 // A row has its own neighborhood's name and people, and only blames the burst if it had water.
 spec fn is_true_of(network: Network, plan: Plan, outage: Outage) -> Bool {
   network.has_place(outage.place)
     and outage.name == network.places[outage.place].name
     and outage.people == residents(network, outage.place)
     and match outage.cause {
-      :in_zone => is_supplied(network, [], outage.place) and plan.zone.inside.has(outage.place)
+      :in_zone => is_normally_supplied(network, outage.place) and plan.zone.inside.has(outage.place)
       :farther_along =>
-        is_supplied(network, [], outage.place) and not plan.zone.inside.has(outage.place)
-      :never_supplied => not is_supplied(network, [], outage.place)
+        is_normally_supplied(network, outage.place) and not plan.zone.inside.has(outage.place)
+      :never_supplied => not is_normally_supplied(network, outage.place)
     }
 }
 
@@ -41,7 +46,7 @@ pub fn outages(network: Network, plan: Plan) -> List<Outage> {
   claim every outage in result { is_true_of(network, plan, outage) }
   claim result.sum(outage => outage.people) == population(network, plan.dry)
 
-  usual = supply(network, [])
+  usual = supply(network, network.normally_shut_valves())
   var found = plan.dry.map(place => Outage {
     place,
     name: network.places[place].name,
@@ -110,10 +115,13 @@ pub fn unpiped_notes(network: Network) -> List<Text> {
     .map(source => "{network.places[source].name} has no pipe, so the plan leaves it out.")
 }
 
-// The valves round the zone that there's no need to close.
+// Whether any source would feed the burst, if every valve were open.
+pub fn is_fed(network: Network, burst: Pipe) -> Bool { supply(network, []).has(burst.from) }
+
+// The open valves round the zone that there's no need to close.
 pub fn left_open(plan: Plan) -> List<Int> {
   if plan.unstoppable is not none { return [] }
-  plan.zone.boundary.filter(valve => not plan.closing.has(valve))
+  plan.zone.boundary.filter(valve => not plan.shut.has(valve))
 }
 
 // No water gets to a valve that the panel says can stay open, and none round the zone is forgotten.
@@ -122,16 +130,16 @@ pub proof fn left_open_is_dry(network: Network, burst: Pipe) {
 
   spec plan = plan_for(network, burst)
   claim every valve in left_open(plan) {
-    not plan.closing.has(valve) and not is_supplied(network, plan.closing, valve)
+    not plan.shut.has(valve) and not is_supplied(network, plan.shut, valve)
   }
 
   claim if plan.unstoppable is none {
-    every valve in plan.zone.boundary { plan.closing.has(valve) or left_open(plan).has(valve) }
+    every valve in plan.zone.boundary { plan.shut.has(valve) or left_open(plan).has(valve) }
   }
 
-  prove every valve in left_open(plan) { not is_supplied(network, plan.closing, valve) } by {
-    if is_supplied(network, plan.closing, valve) {
-      leaks_from_boundary(network, burst, plan.zone, plan.closing, valve)
+  prove every valve in left_open(plan) { not is_supplied(network, plan.shut, valve) } by {
+    if is_supplied(network, plan.shut, valve) {
+      leaks_from_boundary(network, burst, plan.zone, plan.shut, valve)
     }
   }
 }

@@ -1,9 +1,9 @@
 // How a plan changes when a valve sticks or is freed.
-import ./network { Network, Pipe, Place, is_rising }
+import ./network { Network, Pipe, is_rising }
 import ./plan { Plan, plan_for }
 import ./report { count_people, list_names, people_in, population }
 import ./supply { is_dry_neighborhood, is_supplied }
-import ./zone { can_close, leaks }
+import ./zone { can_close, keeps_shut, leaks }
 
 pub data Revision { added: List<Int>, text: Text }
 
@@ -37,9 +37,13 @@ pub fn revision(network: Network, valve: Int, before: Plan, after: Plan) -> Revi
   }
 }
 
-// Closing these working valves keeps water from the burst, and has no need of this one.
+// Shutting these working valves keeps water from the burst, opens none, and has no need of this
+// one.
 spec fn isolates_without(network: Network, burst: Pipe, valve: Int, shut: [Int]) -> Bool {
-  can_close(network, shut) and not shut.has(valve) and not leaks(network, shut, burst)
+  can_close(network, shut)
+    and keeps_shut(network, shut)
+    and not shut.has(valve)
+    and not leaks(network, shut, burst)
 }
 
 spec fn is_lost_without(network: Network, burst: Pipe, valve: Int, place: Int) -> Bool {
@@ -53,6 +57,7 @@ spec fn is_lost_without(network: Network, burst: Pipe, valve: Int, place: Int) -
 fn lost_if_stuck(network: Network, burst: Pipe, plan: Plan, valve: Int) -> List<Int>? {
   require network.has_place(burst.from) and network.has_place(burst.to)
   require network.has_place(valve) and network.places[valve].is_valve()
+  require not network.places[valve].is_shut
   claim (result is none)
     == every shut: List<Int> { not isolates_without(network, burst, valve, shut) }
 
@@ -65,14 +70,14 @@ fn lost_if_stuck(network: Network, burst: Pipe, plan: Plan, valve: Int) -> List<
   }
 
   var worse = network
-  worse.places[valve] = Place { ..network.places[valve], kind: :valve(true), is_shut: false }
+  worse.places[valve].kind = :valve(true)
   fallback = plan_for(worse, burst)
   if fallback.unstoppable is not none { return none }
 
   // Marking the valve stuck doesn't change where water can go, so the fallback is one such list.
-  prove isolates_without(network, burst, valve, fallback.closing)
+  prove isolates_without(network, burst, valve, fallback.shut)
   prove every place: Int {
-    is_supplied(worse, fallback.closing, place) == is_supplied(network, fallback.closing, place)
+    is_supplied(worse, fallback.shut, place) == is_supplied(network, fallback.shut, place)
   }
 
   fallback.dry.filter(place => not plan.dry.has(place))

@@ -1,7 +1,7 @@
 // What to do about a burst that can't be isolated: stop the sources that feed it, and then close
 // valves against the rest.
 import ./network { Network, Pipe, Place, is_rising }
-import ./plan { Plan, is_less_than, plan_for }
+import ./plan { Plan, plan_for, skips_one }
 import ./report { unstoppable_sources }
 import ./routes { all_or_none }
 import ./supply { Route, end_of, is_from_source, is_supplied }
@@ -33,16 +33,26 @@ pub fn shutdown_for(network: Network, burst: Pipe) -> Shutdown? {
     then.stopped == unstoppable_sources(network, plan_for(network, burst))
   }
 
+  // Shut valves are left shut, and none of them is still to close.
+  claim if result is some(then) {
+    (every valve: Int {
+      then.plan.shut.has(valve)
+        == (network.shut_valves().has(valve) or then.plan.closing.has(valve))
+    }) and (every valve in then.plan.closing { not network.shut_valves().has(valve) })
+  }
+
   // With those stopped and the valves closed, no water reaches the burst. No valve is stuck.
   claim if result is some(then) {
-    not still_leaks(network, then.stopped, then.plan.closing, burst)
+    not still_leaks(network, then.stopped, then.plan.shut, burst)
       and can_close(network, then.plan.closing)
   }
 
   // None is needless either: leave out any one, and water gets to the burst.
   claim if result is some(then) {
     every fewer: List<Int> {
-      if is_less_than(fewer, then.plan.closing) { still_leaks(network, then.stopped, fewer, burst) }
+      if skips_one(fewer, then.plan.shut, then.plan.closing) {
+        still_leaks(network, then.stopped, fewer, burst)
+      }
     }
   }
 
@@ -52,7 +62,7 @@ pub fn shutdown_for(network: Network, burst: Pipe) -> Shutdown? {
       then.plan.dry.has(place)
         == (network.has_place(place)
           and network.places[place].kind is :neighborhood(_)
-          and not is_still_supplied(network, then.stopped, then.plan.closing, place))
+          and not is_still_supplied(network, then.stopped, then.plan.shut, place))
     }
   }
 
@@ -91,6 +101,8 @@ fn with_stopped(network: Network, stopped: [Int]) -> Network {
   claim every position, place in result.places {
     place.kind == :junction or network.places[position].kind == place.kind
   }
+
+  claim every position, place in result.places { network.places[position].is_shut == place.is_shut }
 
   claim every shut: List<Int> {
     every place: Int {

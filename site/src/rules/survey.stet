@@ -13,19 +13,19 @@ pub table Risk | label: Str {
   unstoppable  | "Can't isolate"
 }
 
-// `people` leaves out those who have no supply even without a burst.
+// `people` leaves out those who are dry now, even without a burst.
 pub data Exposure { section: Section, closing: List<Int>, people: Int, risk: Risk }
 
 // Every section, with the worst first. A burst has the same plan anywhere in one section.
 pub fn survey(network: Network) -> List<Exposure> {
-  never_supplied = people_in(network, dry_neighborhoods(network, []))
-  supplied = network.places.sum(place => Int(place.people())) - never_supplied
+  dry_now = people_in(network, dry_neighborhoods(network, network.shut_valves()))
+  supplied = network.places.sum(place => Int(place.people())) - dry_now
 
   sections = sections_of(network, List.filled_by(network.pipes.size, pipe => pipe))
   sections
     .map(section => {
       plan = plan_for(network, network.pipes[section.pipes[0]])
-      people = people_in(network, plan.dry) - never_supplied
+      people = people_in(network, plan.dry) - dry_now
       risk = if plan.unstoppable is none { risk_of(people, supplied) } else { :unstoppable }
       Exposure { section, closing: plan.closing, people, risk }
     })

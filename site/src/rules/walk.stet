@@ -89,6 +89,8 @@ fn at_valve(network: Network, plan: Plan, step: Step, valve: Int) -> Caption {
 
   (title, verdict) = if step.enters {
     ("{name} is stuck", "It won't close, so the walk goes through.")
+  } else if network.places[valve].is_shut {
+    ("{name} is already shut", "No water gets through it.")
   } else if plan.unstoppable is not none {
     ("{name} would close", "That's no use while another route stays open.")
   } else if plan.closing.has(valve) {

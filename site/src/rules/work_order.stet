@@ -3,11 +3,10 @@ import ./naming { pipe_name }
 import ./network { Network, Pipe }
 import ./plan { Plan }
 import ./report {
-  count_people, list_names, once_stopped, outages, people_in, streets_at, unpiped_notes,
-  unstoppable_sources,
+  count_people, is_normally_supplied, list_names, once_stopped, outages, people_in, streets_at,
+  unpiped_notes, unstoppable_sources,
 }
 import ./shutdown { shutdown_for }
-import ./supply { is_supplied }
 
 pub fn work_order(network: Network, burst: Pipe, plan: Plan) -> Text {
   claim result
@@ -84,9 +83,9 @@ fn stuck_lines(network: Network) -> List<Text> {
   if stuck.is_empty() { [] } else { ["Stuck open: {list_names(network, stuck)}"] }
 }
 
-// The burst only gets the blame if the place has water with every source running and no valve shut.
+// The burst only gets the blame if the place normally has water.
 spec fn line_for(network: Network, place: Int) -> Text {
-  note = if is_supplied(network, [], place) { "" } else { " (had no supply before)" }
+  note = if is_normally_supplied(network, place) { "" } else { " (had no supply before)" }
   "- {network.places[place].name}, {count_people(network.places[place].people())}{note}"
 }
 

@@ -1,16 +1,19 @@
 // Reads a work order as a crew would, and tries what it says on the slow model.
 import ./helpers { position_of, sketch, wet_places }
-import ./model { burst_in, odd_town }
+import ./model { burst_in, odd_town, shut_now }
 import ./plan { plan_for }
 
 fn lines_for(network: Network, burst: Pipe) -> List<Text> {
   work_order(network, burst, plan_for(network, burst)).lines().map(line => Text(line))
 }
 
-test "a crew that does all that the order says keeps water from the burst" (seed: Int) {
-  town = odd_town(seed)
+test "a crew that does all that the order says keeps water from the burst" (
+  seed: Int,
+  is_mid_job: Bool,
+) {
+  town = odd_town(seed, is_mid_job: is_mid_job)
   (network, burst) = (town.network, burst_in(town))
-  var stopped = List<Int>(), shut = List<Int>()
+  var stopped = List<Int>(), shut = shut_now(network)
   for line in lines_for(network, burst) {
     if line.strip_prefix("[ ] ") is some(rest) { shut.push(position_of(network, rest.cut(',').0)) }
     if line.cut_text("cuts off ").1 is some(rest) {

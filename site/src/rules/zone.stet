@@ -15,7 +15,12 @@ pub spec fn can_close(network: Network, valves: [Int]) -> Bool {
   }
 }
 
-// The boundary is the working valves round the edge of the zone.
+// These include every valve that's shut now.
+pub spec fn keeps_shut(network: Network, valves: [Int]) -> Bool {
+  every valve in network.shut_valves() { valves.has(valve) }
+}
+
+// The boundary is the working valves round the edge of the zone, whether they're open or shut.
 pub data Zone { inside: Reach, boundary: List<Int> }
 
 pub spec fn is_zone(network: Network, burst: Pipe, zone: Zone) -> Bool {
