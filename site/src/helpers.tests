@@ -1,5 +1,5 @@
 // Steps and readings that the page tests share.
-import test_tabs { BrowserTab, css }
+import test_tabs { BrowserTab, css, wait }
 
 pub fn click_place(tab: BrowserTab, name: Str) {
   tab.click(css(".place[data-name=\"{name}\"] .target"))
@@ -22,6 +22,13 @@ pub fn use_text(tab: BrowserTab, text: Str) {
   tab.click("Use this network")
 }
 
+// Presses a button in a list, such as "shut: V6". It may be where the last one was, so this
+// first waits until it can't count as half of a double click.
+pub fn mark(tab: BrowserTab, label: Str, list: Str = ".rows") {
+  wait(1s)
+  tab.click(css("{list} button[aria-label='Mark {label}']"))
+}
+
 // All that the page is asking, if anything.
 pub fn question(tab: BrowserTab) -> Text { tab.texts(css(".room > dialog")).join("") }
 
@@ -31,6 +38,8 @@ pub fn order_lines(tab: BrowserTab) -> List<Text> {
 }
 
 pub fn closing_list(tab: BrowserTab) -> List<Text> { tab.texts(css(".closing .tag")) }
+
+pub fn shut_list(tab: BrowserTab) -> List<Text> { tab.texts(css(".rows.shut .tag")) }
 
 pub fn dry_list(tab: BrowserTab) -> List<Text> {
   tab.texts(css("[aria-label='Dry neighborhoods'] b"))

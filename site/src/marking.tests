@@ -1,6 +1,6 @@
 // Every control that marks a valve is a toggle, so a press that counted twice would undo itself.
 import test_tabs { BrowserTab, css, open_blank_tab, wait }
-import ./helpers { click_place, drawn_as }
+import ./helpers { click_place, drawn_as, mark }
 
 with test_tabs
 
@@ -39,6 +39,23 @@ fn double_tap(tab: BrowserTab, target: Str) {
   }
 }
 
+// A pointer goes to `spot`, and a key to `target`.
+fn make_press(tab: BrowserTab, press: Press, target: Str, spot: Str, takes_enter: Bool = true) {
+  match press {
+    :click => tab.click(spot)
+    :double_click => tab.double_click(spot)
+    :double_tap => double_tap(tab, spot)
+    :key => tab.press_in(target, "space")
+    :held_key => {
+      key = if takes_enter { each("space", "enter") } else { "space" }
+      tab.focus(target)
+      tab.key_down(key)
+      tab.key_repeat(key)
+      tab.key_up(key)
+    }
+  }
+}
+
 test "however a valve is marked, that valve alone changes, and it's one step of Undo" {
   set_time_limit(120s)
   (control, press, was_stuck) = (each(Control.all), each(Press.all), each(false, true))
@@ -57,21 +74,27 @@ test "however a valve is marked, that valve alone changes, and it's one step of 
     target
   }
 
-  match press {
-    :click => tab.click(spot)
-    :double_click => tab.double_click(spot)
-    :double_tap => double_tap(tab, spot)
-    :key => tab.press_in(target, "space")
-    :held_key => {
-      key = if control == :in_editor { "space" } else { each("space", "enter") }
-      tab.focus(target)
-      tab.key_down(key)
-      tab.key_repeat(key)
-      tab.key_up(key)
-    }
+  make_press(tab, press, target, spot, takes_enter: control != :in_editor)
+  expect drawn_as(tab, "stuck") == if was_stuck { [] } else { ["V6"] }
+  tab.click("Undo")
+  expect tab.is_disabled("Undo")
+}
+
+test "however a valve is marked shut or open, that valve alone moves, as one step of Undo" {
+  set_time_limit(120s)
+  (press, was_shut) = (each(Press.all), each(false, true))
+  tab = open_blank_tab()
+  if press == :double_tap { tab.add_touch_screen() }
+  tab.visit("/")
+  if was_shut {
+    for valve in ["V6", "V9", "V10"] { mark(tab, "shut: {valve}") }
   }
 
-  expect drawn_as(tab, "stuck") == if was_stuck { [] } else { ["V6"] }
+  tab.reload()
+  target = if was_shut { "Mark open: V6" } else { "Mark shut: V6" }
+  make_press(tab, press, target, target)
+  expect drawn_as(tab, "shut") == if was_shut { ["V9", "V10"] } else { ["V6"] }
+  expect drawn_as(tab, "stuck") == []
   tab.click("Undo")
   expect tab.is_disabled("Undo")
 }

@@ -5,7 +5,7 @@ import ./helpers { closing_list, drawn_as, dry_list, order_lines, pipe_look, tot
 import ./rules/helpers as sketches { position_of, sketch, wet_places }
 import ./rules/model {
   Answer, answer_for, answer_in, burst_in, feeding, next_to, odd_town, open_to_burst,
-  places_of_kind, shut_now, usually_wet,
+  places_of_kind, shut_now, usually_wet, valves_beside,
 }
 import ./rules/network { Network, Pipe }
 import ./rules/scenario { Scenario }
@@ -46,6 +46,9 @@ pub fn expect_page_shows(tab: BrowserTab, town: Scenario) {
 fn expect_closing_list(tab: BrowserTab, network: Network, burst: Pipe, answer: Answer) {
   expect closing_list(tab) == named(network, answer.closing)
   expect tab.texts(css(".closing .where")) == answer.closing.map(valve => streets(network, valve))
+  expect tab.texts(css(".closing button")) == buttons_for(network, answer.closing)
+  expect tab.texts(css(".rows.shut .tag")) == named(network, already_shut(network, burst))
+  expect tab.texts(css(".rows.shut button")) == buttons_for(network, already_shut(network, burst))
   expect tab.texts(css(".closing small"))
     == answer.closing.map(valve => cost_of_sticking(network, burst, answer, valve))
   expect totals(tab)
@@ -58,13 +61,27 @@ fn expect_closing_list(tab: BrowserTab, network: Network, burst: Pipe, answer: A
   expect tab.texts(css("[aria-label='Closing list'] .spare")) == spare_note(network, burst, answer)
 }
 
+fn buttons_for(network: Network, valves: [Int]) -> List<Text> {
+  var buttons = List<Text>()
+  for valve in valves {
+    if network.places[valve].is_shut {
+      buttons.push("Mark open")
+    } else {
+      buttons.extend(["Mark shut", "Mark stuck"])
+    }
+  }
+
+  buttons
+}
+
+fn already_shut(network: Network, burst: Pipe) -> List<Int> {
+  beside = valves_beside(network, burst)
+  shut_now(network).filter(valve => beside.has(valve) or not network.places[valve].is_normally_shut)
+}
+
 fn spare_note(network: Network, burst: Pipe, answer: Answer) -> List<Text> {
-  zone = open_to_burst(network, burst)
-  spare = places_of_kind(network, :valve(false)).filter(valve => {
-    is_beside =
-      valve == burst.from or valve == burst.to or next_to(network, valve).any(place => zone[place])
-    answer.is_possible and is_beside and not (answer.closing + shut_now(network)).has(valve)
-  })
+  spare = valves_beside(network, burst)
+    .filter(valve => answer.is_possible and not (answer.closing + shut_now(network)).has(valve))
 
   note = "{spoken(network, spare)} can stay open, as no water will come that way."
   if spare.is_empty() { [] } else { [note] }
@@ -136,7 +153,7 @@ fn expect_shutdown(tab: BrowserTab, network: Network, burst: Pipe) {
   answer = answer_for(network, burst, stopped)
   expect tab.texts(css(".shutdown .tag")) == named(network, answer.closing)
   expect tab.texts(css(".shutdown .where")) == answer.closing.map(valve => streets(network, valve))
-  expect tab.texts(css(".shutdown button")) == answer.closing.map(_ => Text("Mark stuck"))
+  expect tab.texts(css(".shutdown button")) == buttons_for(network, answer.closing)
   expect tab.is_visible("There is no valve to close then.") == answer.closing.is_empty()
   expect tab.is_visible("Valves to close then: {answer.closing.size}") == (answer.closing != [])
   expect tab.texts(css(".shutdown .spare")) == spare_note(network, burst, answer)
@@ -171,6 +188,10 @@ fn order_for(network: Network, burst: Pipe, answer: Answer) -> Text {
   )
 
   order.add(boxes_for(network, answer))
+  if already_shut(network, burst) != [] {
+    order.add("\nAlready shut: {spoken(network, already_shut(network, burst))}")
+  }
+
   if stuck_in(network) != [] {
     order.add("\nStuck open: {spoken(network, stuck_in(network))}")
   }

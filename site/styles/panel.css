@@ -69,6 +69,8 @@
   text-align: center;
 }
 
+.marks { display: grid; flex: none; gap: 0.25rem }
+.rows.shut .tag { background: var(--shut); box-shadow: inset 0 0 0 1px #7d93a5 }
 .rows.stuck .tag { background: var(--stuck) }
 
 /* The walk. Its caption has a least height, so that Next stays under the pointer. */

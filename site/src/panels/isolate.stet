@@ -5,8 +5,8 @@ import ../desk
 import ../rules/network { Pipe }
 import ../rules/plan { Plan }
 import ../rules/report {
-  count_people, is_fed, left_open, list_names, once_stopped, outages, people_in, streets_at,
-  unstoppable_route, unstoppable_sources,
+  already_shut, count_people, is_fed, left_open, list_names, once_stopped, outages, people_in,
+  streets_at, unstoppable_route, unstoppable_sources,
 }
 import ../rules/revision { if_it_sticks }
 import ../rules/shutdown { shutdown_for }
@@ -37,6 +37,7 @@ pub view IsolatePanel() {
     } else {
       <OnceStopped burst={burst}/>
     }
+    <ShutList plan={plan}/>
     <StuckList/>
     <DryList plan={plan}/>
     <button on.click={copy_order(work_order(desk.network, burst, plan))}>
@@ -120,7 +121,7 @@ view ClosingList(burst: Pipe, plan: Plan) {
             }
             <small>{if_it_sticks(desk.network, burst, plan, valve)}</small>
           </div>
-          <MarkButton valve={valve}/>
+          <MarkButtons valve={valve}/>
         </li>
       }
     </ul>
@@ -152,19 +153,26 @@ view OnceStopped(burst: Pipe) {
       }
     </p>
     <ul class="rows">
-      for valve in then.plan.closing {
-        <li>
-          <b class="tag">{desk.network.places[valve].name}</b>
-          <div class="where">{streets_at(desk.network, valve)}</div>
-          <MarkButton valve={valve}/>
-        </li>
-      }
+      for valve in then.plan.closing { <ValveRow valve={valve}/> }
     </ul>
     <LeftOpen plan={then.plan}/>
     <p role="status">
       "Without water then: {count_people(people_in(desk.network, then.plan.dry))}"
     </p>
     <DryRows plan={then.plan}/>
+  </section>
+}
+
+view ShutList(plan: Plan) {
+  shut = already_shut(desk.network, plan)
+
+  if shut.is_empty() { return }
+
+  <section aria-label="Already shut" tabindex="-1">
+    <h3>"Already shut"</h3>
+    <ul class="rows shut">
+      for valve in shut { <ValveRow valve={valve}/> }
+    </ul>
   </section>
 }
 
@@ -176,28 +184,50 @@ view StuckList() {
   <section aria-label="Stuck valves">
     <h3>"Stuck open"</h3>
     <ul class="rows stuck">
-      for valve in stuck {
-        <li>
-          <b class="tag">{desk.network.places[valve].name}</b>
-          <div>{streets_at(desk.network, valve)}</div>
-          <MarkButton valve={valve}/>
-        </li>
-      }
+      for valve in stuck { <ValveRow valve={valve}/> }
     </ul>
   </section>
 }
 
-view MarkButton(valve: Int) {
+view ValveRow(valve: Int) {
   place = desk.network.places.get(valve) else return
-  words = if place.is_stuck() { "Mark freed" } else { "Mark stuck" }
 
-  <button
-    class="small"
-    aria-label="{words}: {place.name}"
-    on.click={desk.set_mark(valve, :stuck, not place.is_stuck())}
-  >
-    {words}
-  </button>
+  <li>
+    <b class="tag">{place.name}</b>
+    <div class="where">{streets_at(desk.network, valve)}</div>
+    <MarkButtons valve={valve}/>
+  </li>
+}
+
+view MarkButtons(valve: Int) {
+  place = desk.network.places.get(valve) else return
+
+  <span class="marks">
+    if place.is_stuck() {
+      <MarkButton
+        words="Mark freed"
+        name={place.name}
+        on.click={desk.set_mark(valve, :stuck, false)}
+      />
+    } else if place.is_shut {
+      <MarkButton
+        words="Mark open"
+        name={place.name}
+        on.click={desk.set_mark(valve, :shut, false)}
+      />
+    } else {
+      <MarkButton words="Mark shut" name={place.name} on.click={desk.set_mark(valve, :shut, true)}/>
+      <MarkButton
+        words="Mark stuck"
+        name={place.name}
+        on.click={desk.set_mark(valve, :stuck, true)}
+      />
+    }
+  </span>
+}
+
+view MarkButton(words: Str, name: Str, ...button) {
+  <button class="small" aria-label="{words}: {name}" ...>{words}</button>
 }
 
 view DryList(plan: Plan) {

@@ -121,6 +121,14 @@ pub fn open_to_burst(take network: Network, burst: Pipe) -> List<Bool> {
   wet_places(network, working)
 }
 
+// The working valves next to the burst, also past stuck ones.
+pub fn valves_beside(network: Network, burst: Pipe) -> List<Int> {
+  zone = open_to_burst(network, burst)
+  places_of_kind(network, :valve(false)).filter(valve => {
+    valve == burst.from or valve == burst.to or next_to(network, valve).any(place => zone[place])
+  })
+}
+
 // The sources that feed the burst even with every working valve shut.
 pub fn feeding(network: Network, burst: Pipe) -> List<Int> {
   zone = open_to_burst(network, burst)

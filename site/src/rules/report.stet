@@ -115,6 +115,19 @@ pub fn unpiped_notes(network: Network) -> List<Text> {
     .map(source => "{network.places[source].name} has no pipe, so the plan leaves it out.")
 }
 
+// A shut valve is worth a mention if it's out of its normal position, or holds water off the burst.
+pub fn already_shut(network: Network, plan: Plan) -> List<Int> {
+  claim is_rising(result)
+  claim every valve: Int {
+    result.has(valve)
+      == (network.has_place(valve)
+        and network.places[valve].is_shut
+        and (not network.places[valve].is_normally_shut or plan.zone.boundary.has(valve)))
+  }
+
+  network.shut_valves().filter(valve => not network.places[valve].is_normally_shut or plan.zone.boundary.has(valve))
+}
+
 // Whether any source would feed the burst, if every valve were open.
 pub fn is_fed(network: Network, burst: Pipe) -> Bool { supply(network, []).has(burst.from) }
 

@@ -3,7 +3,7 @@ import ./naming { pipe_name }
 import ./network { Network, Pipe }
 import ./plan { Plan }
 import ./report {
-  count_people, is_normally_supplied, list_names, once_stopped, outages, people_in, streets_at,
+  already_shut, count_people, is_normally_supplied, list_names, once_stopped, outages, people_in, streets_at,
   unpiped_notes, unstoppable_sources,
 }
 import ./shutdown { shutdown_for }
@@ -13,6 +13,7 @@ pub fn work_order(network: Network, burst: Pipe, plan: Plan) -> Text {
     == (
       ["{network.title}: burst on {pipe_name(network, burst)}", ""]
         + closing_lines(network, plan)
+        + shut_lines(network, plan)
         + stuck_lines(network)
         + unpiped_notes(network)
         + [""]
@@ -22,6 +23,7 @@ pub fn work_order(network: Network, burst: Pipe, plan: Plan) -> Text {
 
   var lines: List<Text> = ["{network.title}: burst on {pipe_name(network, burst)}", ""]
   lines.append(closing_lines(network, plan))
+  lines.append(shut_lines(network, plan))
   lines.append(stuck_lines(network))
   lines.append(unpiped_notes(network))
   lines.push("")
@@ -76,6 +78,11 @@ fn shutdown_lines(network: Network, burst: Pipe) -> List<Text> {
   ["", "{once_stopped(network, then.stopped)}, valves to close: {then.plan.closing.size}"]
     + boxes(network, then.plan.closing)
     + dry_lines("Without water then", network, then.plan)
+}
+
+fn shut_lines(network: Network, plan: Plan) -> List<Text> {
+  shut = already_shut(network, plan)
+  if shut.is_empty() { [] } else { ["Already shut: {list_names(network, shut)}"] }
 }
 
 fn stuck_lines(network: Network) -> List<Text> {
