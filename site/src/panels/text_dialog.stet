@@ -71,6 +71,14 @@ pub view TextDialog(on.close) {
       questions.push("This text doesn't have {list_names(network, freed)} as stuck. Use it anyway?")
     }
 
+    moved = desk.scenario.moved_in(network)
+    for (verb, is_shut) in [("opens", false), ("shuts", true)] {
+      valves = moved.filter(valve => network.places[valve].is_shut == is_shut)
+      if not valves.is_empty() {
+        questions.push("This text {verb} {list_names(network, valves)}. Use it anyway?")
+      }
+    }
+
     for main in doubtful {
       questions.push(
         "Line {main.line} has “{main.street}” as its street, but that's a place. Is the street missing?"
@@ -121,7 +129,10 @@ pub view TextDialog(on.close) {
       <code>"main"</code>
       " names a street and then the places along it. Leave out "
       <code>"at X Y"</code>
-      " and the map finds a spot. "
+      " and the map finds a spot. A valve can be "
+      <code>"stuck"</code> ", " <code>"shut"</code> ", " <code>"normally shut"</code> " or "
+      <code>"normally shut, open"</code>
+      ". "
       <button class="link" on.click={await replace_draft(example)}>
         "Replace with a short example"
       </button>

@@ -1,7 +1,8 @@
 import random
 import test_tabs { BrowserTab, becomes_true, css, open_tab, wait }
 import ../helpers {
-  choose, click_pipe, closing_list, drawn_as, dry_list, order_lines, question, totals, use_text,
+  choose, click_pipe, closing_list, drawn_as, dry_list, mark, order_lines, question, totals,
+  use_text,
 }
 
 with test_tabs
@@ -148,6 +149,31 @@ test "text asks first just when it would let the plan rely on a valve that's stu
     expect tab.is_visible("This text doesn't have {freed} as stuck. Use it anyway?")
     tab.click("Keep editing")
     expect drawn_as(tab, "stuck") == ["V6", "V9"] and tab.value("Network text") == text
+    tab.click("Use this network")
+    tab.click("Replace")
+  }
+
+  expect tab.count(css("dialog")) == 0 and tab.count(css(".place")) == written.lines().size
+}
+
+test "text asks first just when it opens or shuts a valve, and names each" {
+  (written, opened, shut) = each(
+    ("valve: V6, shut\nvalve: V9, normally shut\nvalve: V10, normally shut, open", "", ""),
+    ("junction: V6\nvalve: V99, shut\nvalve: J1, shut", "", ""),
+    ("valve: v9\nvalve: V6, stuck\nvalve: V10", "v9 and V6", ""),
+    ("valve: V6, shut\nvalve: V22, normally shut", "", "V22"),
+    ("valve: V6, normally shut, open\nvalve: V1, shut", "V6", "V1"),
+  )
+  tab = open_tab("/")
+  for valve in ["V6", "V9"] { mark(tab, "shut: {valve}") }
+  use_text(tab, "title: Alderwick\n{written}")
+  for (verb, valves) in [("opens", opened), ("shuts", shut)] {
+    expect question(tab).contains("This text {verb} {valves}.") == (valves != "")
+  }
+
+  if opened != "" or shut != "" {
+    tab.click("Keep editing")
+    expect drawn_as(tab, "shut") == ["V6", "V9"]
     tab.click("Use this network")
     tab.click("Replace")
   }

@@ -104,3 +104,27 @@ pub fn Scenario.freed_in(self, network: Network) -> List<Int> {
   stuck = @network.places.filter(place => place.is_stuck()).map(place => name_key(place.name))
   network.working_valves().filter(valve => stuck.has(name_key(network.places[valve].name)))
 }
+
+// The valves of another version of the network that have the name of one in the other position here.
+pub fn Scenario.moved_in(self, network: Network) -> List<Int> {
+  claim every valve: Int {
+    result.has(valve)
+      == (network.has_place(valve)
+        and network.places[valve].is_valve()
+        and (any place in @network.places {
+          place.is_valve()
+            and place.is_shut != network.places[valve].is_shut
+            and has_name(network, valve, place.name)
+        }))
+  }
+
+  shut = valve_keys(@network, true)
+  open = valve_keys(@network, false)
+  network.places_where(place => {
+    place.is_valve() and (if place.is_shut { open } else { shut }).has(name_key(place.name))
+  })
+}
+
+fn valve_keys(network: Network, is_shut: Bool) -> List<Text> {
+  network.places.filter(place => place.is_valve() and place.is_shut == is_shut).map(place => name_key(place.name))
+}
