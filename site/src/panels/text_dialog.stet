@@ -8,7 +8,7 @@ import widgets/dialog
 import ../desk
 import ../replacing { loss_warning, may_replace }
 import ../rules/network { Network }
-import ../rules/notation { DoubtfulMain, doubtful_mains, read_network, write_network }
+import ../rules/notation { DoubtfulMain, doubtful_mains, has_title, read_network, write_network }
 import ../rules/report { list_names }
 
 const example = """
@@ -55,9 +55,9 @@ pub view TextDialog(on.close) {
     if await may_discard() { (@draft, @problem) = (text, "") }
   }
 
-  fn questions_for(network: Network, doubtful: [DoubtfulMain]) -> List<Text> {
+  fn questions_for(network: Network, is_titled: Bool, doubtful: [DoubtfulMain]) -> List<Text> {
     var questions = List<Text>()
-    if network.title != desk.network.title { questions.append(loss_warning()) }
+    if not is_titled or network.title != desk.network.title { questions.append(loss_warning()) }
 
     // Text that's older than a mark or an edit would undo it without a word.
     if desk.network != @opened_on {
@@ -91,15 +91,16 @@ pub view TextDialog(on.close) {
   action apply() {
     skip if running
 
-    (network, doubtful) = (
+    (network, is_titled, doubtful) = (
       read_network(@draft),
+      has_title(@draft),
       doubtful_mains(@draft, desk.network),
     ) catch mistake {
       @problem = "Line {mistake.line}: {mistake.message}"
       return
     }
 
-    questions = questions_for(network, doubtful)
+    questions = questions_for(network, is_titled, doubtful)
     if not await may_replace("Before you use this text", questions, "Keep editing") { return }
 
     desk.replace_scenario(desk.scenario.moved_to(network))

@@ -1,8 +1,8 @@
 import random
 import test_tabs { BrowserTab, becomes_true, css, open_tab, wait }
 import ../helpers {
-  choose, click_pipe, closing_list, drawn_as, dry_list, mark, order_lines, question, totals,
-  use_text,
+  choose, click_at, click_pipe, closing_list, drawn_as, dry_list, mark, order_lines, question,
+  totals, use_text,
 }
 
 with test_tabs
@@ -206,8 +206,21 @@ test "a main whose street was forgotten is asked about, until the network has th
   choose(tab, "Type, open or download…")
   tab.click("Use this network")
   expect tab.count(css("dialog")) == 0
-  use_text(tab, forgotten_street)
+  use_text(tab, "title: Untitled network\n{forgotten_street}")
   expect tab.count(css("dialog")) == 0
+}
+
+test "text with no title line counts as having another title, even on a blank map" {
+  tab = open_tab("/")
+  choose(tab, "Draw on a blank map")
+  tab.click("Reservoir")
+  click_at(tab, 200, 300)
+  choose(tab, "Type, open or download…")
+  text = tab.value("Network text")
+  tab.click("Use this network")
+  expect tab.count(css("dialog")) == 0
+  use_text(tab, text.replace("title: Untitled network", each("", "# title: Untitled network")))
+  expect question(tab).contains("Untitled network would go")
 }
 
 test "the plan says that it leaves out a lake with no pipe, and that Elms never had supply" {

@@ -148,6 +148,8 @@ fn lay_main(line: Line, edit network: Network) {
   }
 }
 
+pub fn has_title(text: Str) -> Bool { split_lines(text).any(line => line.word == "title") }
+
 pub data DoubtfulMain { line: Int, street: Text }
 
 // A main that's typed without its street takes its first place for one, and loses that place's
