@@ -3,7 +3,8 @@
 import ./network { Kind, Network, Pipe, Place, Point }
 
 // Builds a network from chains such as "R-V1-N1 N1-S1-T". A name's first letter gives its kind:
-// Reservoir, Tank, Valve, Stuck valve, Neighborhood or Junction.
+// Reservoir, Tank, Valve, Stuck valve, Neighborhood or Junction. X is a valve that has been shut,
+// and K one that's normally kept shut.
 pub fn sketch(chains: Str) -> Network {
   var places = List<Place>(), pipes = List<Pipe>()
   for chain in chains.words() {
@@ -11,7 +12,13 @@ pub fn sketch(chains: Str) -> Network {
     for name in chain.split('-') {
       position = places.find_where(place => place.name == name) else places.size
       if position == places.size {
-        places.push(Place { name, kind: kind_of(name[0]), at: Point { x: 0, y: 0 } })
+        places.push(Place {
+          name,
+          kind: kind_of(name[0]),
+          at: Point { x: 0, y: 0 },
+          is_shut: name[0] is 'X' | 'K',
+          is_normally_shut: name[0] == 'K',
+        })
       }
 
       if previous is some(from) {
@@ -28,7 +35,7 @@ pub fn sketch(chains: Str) -> Network {
 table kind_of(letter: u8) -> Kind {
   'R'  => :reservoir
   'T'  => :tank
-  'V'  => :valve(false)
+  'V' or 'X' or 'K' => :valve(false)
   'S'  => :valve(true)
   'N'  => :neighborhood(100)
   else => :junction

@@ -42,7 +42,7 @@ pub fn odd_town(seed: Int, is_mid_job: Bool = false) -> Scenario {
   Scenario { network, burst }
 }
 
-fn move_valves(edit rng: Rng, edit network: Network) {
+pub fn move_valves(edit rng: Rng, edit network: Network) {
   share = rng.float()
   for edit place in network.places {
     if place.kind is not :valve(_) { continue }
@@ -107,6 +107,37 @@ fn answer_with(network: Network, is_possible: Bool, closing: [Int], stopped: [In
   }
 
   answer
+}
+
+pub data Comeback { closing: List<Int>, opening: List<Int>, back: List<Int> }
+
+// The most places that can have water with the burst dry, if `kept` stay shut, and what else is
+// then to close. The model's own plan finds that, once every other valve is open.
+fn answer_keeping(take network: Network, burst: Pipe, kept: [Int]) -> Answer {
+  for valve in shut_now(network) { network.places[valve].is_shut = kept.has(valve) }
+  answer_for(network, burst)
+}
+
+pub fn comeback_for(network: Network, burst: Pipe) -> Comeback? {
+  (answer, usual) = (answer_for(network, burst), usually_wet(network))
+  if not answer.is_possible { return none }
+  hopeless = answer_keeping(network, burst, []).dry
+  wanted = answer.dry.filter(place => usual[place] and not hopeless.has(place))
+  if wanted.is_empty() { return none }
+
+  var kept = List<Int>()
+  for valve in shut_now(network)
+      .sorted_by(valve => (not network.places[valve].is_normally_shut, -valve)) {
+    dry = answer_keeping(network, burst, kept + [valve]).dry
+    if not wanted.any(place => dry.has(place)) { kept.push(valve) }
+  }
+
+  last = answer_keeping(network, burst, kept)
+  Comeback {
+    closing: last.closing.filter(valve => not answer.closing.has(valve)),
+    opening: shut_now(network).filter(valve => not kept.has(valve)),
+    back: answer.dry.filter(place => not last.dry.has(place)),
+  }
 }
 
 // For each place, whether it's open to the burst even with every working valve shut.
@@ -188,4 +219,12 @@ test "the towns have sources to stop, with and without valves to close and peopl
   expect towns.count(town => feeding(town.network, burst_in(town)).size > 1) >= 5
   expect answers.count(answer => answer.closing.is_empty()) >= 5
   expect answers.count(answer => answer.closing.size > 0 and answer.people > 0) >= 5
+}
+
+test "mid-job, the towns have supply to restore, with and without further valves to close" {
+  towns = List.filled_by(100, seed => odd_town(seed, is_mid_job: true))
+  found = towns.filter_map(town => comeback_for(town.network, burst_in(town)))
+  expect found.count(comeback => comeback.closing.is_empty()) >= 5
+  expect found.count(comeback => comeback.closing.size > 0) >= 3
+  expect found.count(comeback => comeback.opening.size > 1) >= 5
 }
