@@ -41,6 +41,12 @@ pub fn closing_list(tab: BrowserTab) -> List<Text> { tab.texts(css(".closing .ta
 
 pub fn shut_list(tab: BrowserTab) -> List<Text> { tab.texts(css(".rows.shut .tag")) }
 
+// The steps in a part of the panel, each as "Close V19, Mill Lane".
+pub fn steps_in(tab: BrowserTab, part: Str) -> List<Text> {
+  words = tab.texts(css("{part} .steps :is(.verb, .tag, .where)"))
+  List.filled_by(words.size / 3, i => "{words[3 * i]} {words[3 * i + 1]}, {words[3 * i + 2]}")
+}
+
 pub fn dry_list(tab: BrowserTab) -> List<Text> {
   tab.texts(css("[aria-label='Dry neighborhoods'] b"))
 }

@@ -1,8 +1,11 @@
 // Follows a job from shutting to reopening, with answers that were worked out by hand.
 import test_tabs { BrowserTab, css, open_tab }
 import ./helpers {
-  click_pipe, click_place, closing_list, drawn_as, mark, order_lines, shut_list, totals,
+  click_pipe, click_place, closing_list, drawn_as, dry_list, mark, order_lines, question, shut_list,
+  steps_in, totals, use_text,
 }
+import ./rules/notation { write_network }
+import ./rules/sample { alderwick }
 
 with test_tabs
 
@@ -37,7 +40,7 @@ test "a valve can be marked shut before the source is stopped" {
   expect tab.is_visible("Once Highmoor Reservoir is stopped")
   mark(tab, "shut: V5", list: ".shutdown")
   expect tab.is_visible("Isolation is impossible") and shut_list(tab) == ["V5"]
-  expect tab.texts(css(".shutdown .tag")) == ["V2"]
+  expect tab.texts(css(".shutdown .tag")) == ["V2"] and tab.count(css(".restoring")) == 0
   expect order_lines(tab)[2..] == [
     "ISOLATION IS IMPOSSIBLE. No working valve cuts off Highmoor Reservoir.",
     "Already shut: V5",
@@ -49,4 +52,108 @@ test "a valve can be marked shut before the source is stopped" {
     "[ ] V2, North Road",
     "Without water then: 0 people",
   ]
+}
+
+// V22 is kept shut between two districts, and Mill Lane has burst.
+fn open_divided_town() -> BrowserTab {
+  tab = open_tab("/")
+  use_text(tab, write_network(alderwick).replace("valve: V22,", "valve: V22, normally shut,"))
+  expect question(tab).contains("This text shuts V22.")
+  tab.click("Replace")
+  click_pipe(tab, mill_lane)
+  tab
+}
+
+fn restoring(tab: BrowserTab) -> List<Text> { steps_in(tab, ".restoring") }
+fn back_list(tab: BrowserTab) -> List<Text> { tab.texts(css(".back b")) }
+
+test "a valve that's kept shut is no supply, and the order says how to restore one through it" {
+  tab = open_divided_town()
+  expect closing_list(tab) == ["V13", "V17"] and totals(tab) == ["2", "3,750"]
+  tab.click("Weak spots")
+  row = tab.texts(css("tbody small")).find("V13 and V17") else panic("the section has a row")
+  expect tab.texts(css("tbody td:nth-child(2)"))[row] == "2"
+  expect tab.texts(css("tbody td:nth-child(3)"))[row] == "3,750"
+  tab.click("Isolate")
+  mark(tab, "shut: V13")
+  expect order_lines(tab).join("\n") == """
+    Alderwick: burst on Mill Lane, V13 to J5
+
+    Valves to close: 1
+    [ ] V17, Orchard Way
+    Already shut: V13
+
+    Without water: 3,750 people
+    - Southbank, 2,300 people
+    - Riverside, 1,450 people
+
+    To restore supply, once the burst is isolated:
+    [ ] Close V19, Mill Lane
+    [ ] Open V22, River Road
+    Back in supply: 3,750 people
+    - Southbank, 2,300 people
+    - Riverside, 1,450 people
+    """
+}
+
+test "a valve that's opened too early puts another on the closing list" {
+  tab = open_divided_town()
+  for valve in ["V13", "V17"] { mark(tab, "shut: {valve}") }
+  expect tab.is_visible(isolated)
+  mark(tab, "open: V22")
+  expect not tab.is_visible(isolated) and closing_list(tab) == ["V19"]
+  expect dry_list(tab) == [] and tab.count(css(".restoring")) == 0
+  mark(tab, "shut: V19")
+  expect tab.is_visible(isolated)
+}
+
+test "a stuck valve among the restoring steps brings back fewer, or nobody" {
+  tab = open_divided_town()
+  mark(tab, "shut: V13")
+  mark(tab, "stuck: V19")
+  expect closing_list(tab) == ["V17"]
+  expect order_lines(tab)[4..6] == ["Already shut: V13", "Stuck open: V19"]
+  expect restoring(tab) == ["Close V21, River Road", "Open V22, River Road"]
+  expect back_list(tab) == ["Southbank"] and tab.is_visible("Back in supply: 2,300 people")
+  mark(tab, "stuck: V21")
+  expect tab.count(css(".restoring")) == 0 and shut_list(tab) == ["V13", "V22"]
+}
+
+const elm_village = """
+  title: Elm Village
+  reservoir: Lake
+  valve: V1
+  valve: V2
+  valve: V3, normally shut
+  valve: V4, shut
+  valve: V5, normally shut
+  junction: J1
+  neighborhood: Elms, 300 people
+  neighborhood: New Estate, 50 people
+  main: Elm Road, Lake, V1, J1, V2, Elms
+  main: Back Lane, Lake, V3, Elms
+  main: Mill Lane, Lake, V4, Elms
+  main: New Road, Lake, V5, New Estate
+  """
+
+test "supply is restored by a normally open valve if it can be, and only to those who had it" {
+  (v4, opened, shut_lines) =
+    each(("shut", "V4, Mill Lane", 1), ("normally shut", "V3, Back Lane", 0))
+  tab = open_tab("/")
+  use_text(tab, elm_village.replace("V4, shut", "V4, {v4}"))
+  tab.click("Replace")
+  tab.press_in("Elm Road, V1 to J1", "enter")
+  expect closing_list(tab) == ["V1"] and shut_list(tab) == List.filled(shut_lines, Text("V4"))
+  expect dry_list(tab) == ["Elms", "New Estate"]
+  expect restoring(tab) == ["Close V2, Elm Road", "Open {opened}"] and back_list(tab) == ["Elms"]
+
+  order = order_lines(tab)
+  expect order.has("- New Estate, 50 people (had no supply before)")
+  expect order.count(line => line.starts_with("Already shut")) == shut_lines
+}
+
+test "a valve that's both shut and stuck is refused at its line" {
+  tab = open_tab("/")
+  use_text(tab, elm_village.replace("V4, shut", "V4, shut, stuck"))
+  expect tab.is_visible("Line 6: A stuck valve is stuck open, so it can't be shut.")
 }

@@ -1,10 +1,10 @@
 // Reads back all that an operator or a crew acts on, and compares it with the slow model's answer.
 import json
 import test_tabs { BrowserTab, css, open_blank_tab }
-import ./helpers { closing_list, drawn_as, dry_list, order_lines, pipe_look, totals }
+import ./helpers { closing_list, drawn_as, dry_list, order_lines, pipe_look, steps_in, totals }
 import ./rules/helpers as sketches { position_of, sketch, wet_places }
 import ./rules/model {
-  Answer, answer_for, answer_in, burst_in, feeding, next_to, odd_town, open_to_burst,
+  Answer, answer_for, answer_in, burst_in, comeback_for, feeding, next_to, odd_town, open_to_burst,
   places_of_kind, shut_now, usually_wet, valves_beside,
 }
 import ./rules/network { Network, Pipe }
@@ -37,6 +37,7 @@ pub fn expect_page_shows(tab: BrowserTab, town: Scenario) {
   if not answer.is_possible { expect_open_route(tab, network, burst) }
   expect_dry_list(tab, network, burst, answer)
   expect_shutdown(tab, network, burst)
+  expect_restoring(tab, network, burst)
   expect_map(tab, network, answer)
 
   tab.click("Copy the work order")
@@ -124,9 +125,9 @@ data DryRow { rank: Int, name: Text, people: Int }
 
 const causes: List<Text> = ["Beside the burst", "Farther along", "Had no supply before"]
 
-fn dry_rows(network: Network, burst: Pipe, answer: Answer) -> List<DryRow> {
+fn dry_rows(network: Network, burst: Pipe, dry: [Int]) -> List<DryRow> {
   (usual, zone) = (usually_wet(network), open_to_burst(network, burst))
-  answer.dry
+  dry
     .map(place => DryRow {
       rank: if not usual[place] { 2 } else if zone[place] { 0 } else { 1 },
       name: network.places[place].name,
@@ -136,7 +137,7 @@ fn dry_rows(network: Network, burst: Pipe, answer: Answer) -> List<DryRow> {
 }
 
 fn expect_dry_list(tab: BrowserTab, network: Network, burst: Pipe, answer: Answer) {
-  rows = dry_rows(network, burst, answer)
+  rows = dry_rows(network, burst, answer.dry)
   expect dry_list(tab) == rows.map(row => row.name)
   expect tab.texts(css("[aria-label='Dry neighborhoods'] small"))
     == rows.map(row => causes[row.rank])
@@ -158,10 +159,31 @@ fn expect_shutdown(tab: BrowserTab, network: Network, burst: Pipe) {
   expect tab.is_visible("Valves to close then: {answer.closing.size}") == (answer.closing != [])
   expect tab.texts(css(".shutdown .spare")) == spare_note(network, burst, answer)
 
-  rows = dry_rows(network, burst, answer)
+  rows = dry_rows(network, burst, answer.dry)
   expect tab.is_visible("Without water then: {headcount(answer.people)}")
   expect tab.texts(css(".shutdown .dry :is(b, small, .number)"))
     == rows.flat_map(row => [row.name, causes[row.rank], row.people.with_commas()])
+}
+
+fn expect_restoring(tab: BrowserTab, network: Network, burst: Pipe) {
+  found = comeback_for(network, burst)
+  expect tab.count(css(".restoring")) == if found is none { 0 } else { 1 }
+  comeback = found else return
+  expect steps_in(tab, ".restoring")
+    == steps_for(network, "Close", comeback.closing) + steps_for(network, "Open", comeback.opening)
+  expect tab.texts(css(".restoring button"))
+    == buttons_for(network, comeback.closing + comeback.opening)
+
+  rows = dry_rows(network, burst, comeback.back)
+  expect tab.is_visible("Back in supply: {headcount(rows.sum(row => row.people))}")
+  expect tab.texts(css(".back :is(b, .number)"))
+    == rows.flat_map(row => [row.name, row.people.with_commas()])
+  expect tab.texts(css(".back li:has(small) b"))
+    == rows.filter(row => row.rank == 2).map(row => row.name)
+}
+
+fn steps_for(network: Network, verb: Str, valves: [Int]) -> List<Text> {
+  valves.map(valve => "{verb} {network.places[valve].name}, {streets(network, valve)}")
 }
 
 fn once(network: Network, stopped: [Int]) -> Text {
@@ -197,13 +219,24 @@ fn order_for(network: Network, burst: Pipe, answer: Answer) -> Text {
   }
 
   for note in unpiped_notes(network) { order.add("\n{note}") }
-  order.add("\n\nWithout water: {dry_text(network, burst, answer)}")
+  order.add("\n\nWithout water: {dry_text(dry_rows(network, burst, answer.dry))}")
+  if comeback_for(network, burst) is some(comeback) {
+    order.add("\n\nTo restore supply, once the burst is isolated:")
+    for step in steps_for(network, "Close", comeback.closing)
+        + steps_for(network, "Open", comeback.opening) {
+      order.add("\n[ ] {step}")
+    }
+
+    order.add("\nBack in supply: {dry_text(dry_rows(network, burst, comeback.back))}")
+  }
+
   if answer.is_possible { return order }
 
   stopped = feeding(network, burst)
   later = answer_for(network, burst, stopped)
   order.add("\n\n{once(network, stopped)}, valves to close: {later.closing.size}")
-  order + "{boxes_for(network, later)}\nWithout water then: {dry_text(network, burst, later)}"
+  order
+    + "{boxes_for(network, later)}\nWithout water then: {dry_text(dry_rows(network, burst, later.dry))}"
 }
 
 fn boxes_for(network: Network, answer: Answer) -> Text {
@@ -212,9 +245,9 @@ fn boxes_for(network: Network, answer: Answer) -> Text {
     .join("")
 }
 
-fn dry_text(network: Network, burst: Pipe, answer: Answer) -> Text {
-  var text = headcount(answer.people)
-  for row in dry_rows(network, burst, answer) {
+fn dry_text(rows: [DryRow]) -> Text {
+  var text = headcount(rows.sum(row => row.people))
+  for row in rows {
     text.add("\n- {row.name}, {headcount(row.people)}")
     if row.rank == 2 { text.add(" (had no supply before)") }
   }
@@ -364,7 +397,7 @@ test "the walk closes the valves of the closing list, each at its own step, and 
     answer = answer_in(town)
     expect closed.sorted() == named(town.network, answer.closing).sorted()
     expect tab.is_visible("The walk has met a source") == not answer.is_possible
-    farther = dry_rows(town.network, burst_in(town), answer).filter(row => row.rank == 1)
+    farther = dry_rows(town.network, burst_in(town), answer.dry).filter(row => row.rank == 1)
     expect tab.has_text(css(".walk"), "nobody farther along")
       == (answer.is_possible and farther.is_empty())
     expect tab.has_text(css(".walk"), ", with {headcount(farther.sum(row => row.people))}.")

@@ -46,8 +46,11 @@
 
 /* This has a frame, so that who'd be dry then isn't taken for who is dry now. */
 .shutdown { padding: 0.8rem 1rem 0.5rem; border: 2px solid light-dark(#a52a12, var(--burst)); border-radius: var(--radius) }
-.panel .shutdown > h3 { color: inherit; font-size: 1.05rem; letter-spacing: normal; text-transform: none }
-.shutdown > [role=status] { font-weight: 600 }
+.panel :is(.shutdown, .restoring) > h3 { color: inherit; font-size: 1.05rem; letter-spacing: normal; text-transform: none }
+:is(.shutdown, .restoring) > [role=status] { font-weight: 600 }
+
+.restoring { padding: 0.8rem 1rem 0.5rem; border: 2px solid var(--primary); border-radius: var(--radius) }
+.rows.back svg { color: var(--primary-text) }
 
 /* Lists of valves and neighborhoods */
 .rows { margin: 0; padding: 0; list-style: none }
@@ -70,7 +73,8 @@
 }
 
 .marks { display: grid; flex: none; gap: 0.25rem }
-.rows.shut .tag { background: var(--shut); box-shadow: inset 0 0 0 1px #7d93a5 }
+.verb { min-width: 2.5rem; font-weight: 600 }
+.rows .is-shut .tag { background: var(--shut); box-shadow: inset 0 0 0 1px #7d93a5 }
 .rows.stuck .tag { background: var(--stuck) }
 
 /* The walk. Its caption has a least height, so that Next stays under the pointer. */

@@ -8,10 +8,12 @@ import ../rules/report {
   already_shut, count_people, is_fed, left_open, list_names, once_stopped, outages, people_in,
   streets_at, unstoppable_route, unstoppable_sources,
 }
+import ../rules/restoring { restoration_for }
 import ../rules/revision { if_it_sticks }
 import ../rules/shutdown { shutdown_for }
 import ../rules/work_order { work_order }
 import ./pipe_finder { PipeFinder }
+import ./rows { DryRows, MarkButtons, ValveRow }
 import ./unpiped { UnpipedSources }
 import ./walk_card { WalkCard }
 
@@ -40,6 +42,7 @@ pub view IsolatePanel() {
     <ShutList plan={plan}/>
     <StuckList/>
     <DryList plan={plan}/>
+    <Restoring burst={burst} plan={plan}/>
     <button on.click={copy_order(work_order(desk.network, burst, plan))}>
       <Icon name={icons.clipboard_copy}/>"Copy the work order"
     </button>
@@ -159,7 +162,7 @@ view OnceStopped(burst: Pipe) {
     <p role="status">
       "Without water then: {count_people(people_in(desk.network, then.plan.dry))}"
     </p>
-    <DryRows plan={then.plan}/>
+    <DryRows outages={outages(desk.network, then.plan.dry, then.plan.zone)}/>
   </section>
 }
 
@@ -189,65 +192,40 @@ view StuckList() {
   </section>
 }
 
-view ValveRow(valve: Int) {
-  place = desk.network.places.get(valve) else return
-
-  <li>
-    <b class="tag">{place.name}</b>
-    <div class="where">{streets_at(desk.network, valve)}</div>
-    <MarkButtons valve={valve}/>
-  </li>
-}
-
-view MarkButtons(valve: Int) {
-  place = desk.network.places.get(valve) else return
-
-  <span class="marks">
-    if place.is_stuck() {
-      <MarkButton
-        words="Mark freed"
-        name={place.name}
-        on.click={desk.set_mark(valve, :stuck, false)}
-      />
-    } else if place.is_shut {
-      <MarkButton
-        words="Mark open"
-        name={place.name}
-        on.click={desk.set_mark(valve, :shut, false)}
-      />
-    } else {
-      <MarkButton words="Mark shut" name={place.name} on.click={desk.set_mark(valve, :shut, true)}/>
-      <MarkButton
-        words="Mark stuck"
-        name={place.name}
-        on.click={desk.set_mark(valve, :stuck, true)}
-      />
-    }
-  </span>
-}
-
-view MarkButton(words: Str, name: Str, ...button) {
-  <button class="small" aria-label="{words}: {name}" ...>{words}</button>
-}
-
 view DryList(plan: Plan) {
   <section aria-label="Dry neighborhoods">
     <h3>"Dry neighborhoods"</h3>
     if plan.dry.is_empty() {
       <p class="muted">"None. An open route still supplies every one."</p>
     }
-    <DryRows plan={plan}/>
+    <DryRows outages={outages(desk.network, plan.dry, plan.zone)}/>
   </section>
 }
 
-view DryRows(plan: Plan) {
-  <ul class="rows dry">
-    for outage in outages(desk.network, plan) {
-      <li data-cause={outage.cause.name}>
-        <Icon name={icons.droplet_off}/>
-        <div><b>{outage.name}</b><small>{outage.cause.label}</small></div>
-        <span class="number">{outage.people.with_commas()}</span>
-      </li>
+view Restoring(burst: Pipe, plan: Plan) {
+  then = restoration_for(desk.network, burst) else return
+
+  <section class="restoring" aria-label="Restoring supply" tabindex="-1">
+    <h3>"To restore supply, once the burst is isolated"</h3>
+    if not then.closing.is_empty() {
+      <p class="muted">"Close before you open, or water will reach the burst."</p>
     }
-  </ul>
+    <ol class="rows steps">
+      for valve in then.closing { <ValveRow valve={valve} verb="Close"/> }
+      for valve in then.opening { <ValveRow valve={valve} verb="Open"/> }
+    </ol>
+    <p role="status">"Back in supply: {count_people(people_in(desk.network, then.back))}"</p>
+    <ul class="rows back">
+      for outage in outages(desk.network, then.back, plan.zone) {
+        <li>
+          <Icon name={icons.droplet}/>
+          <div>
+            <b>{outage.name}</b>
+            if outage.cause == :never_supplied { <small>{outage.cause.label}</small> }
+          </div>
+          <span class="number">{outage.people.with_commas()}</span>
+        </li>
+      }
+    </ul>
+  </section>
 }

@@ -27,31 +27,31 @@ pub spec fn is_normally_supplied(network: Network, place: Int) -> Bool {
 }
 
 // A row has its own neighborhood's name and people, and only blames the burst if it had water.
-spec fn is_true_of(network: Network, plan: Plan, outage: Outage) -> Bool {
+spec fn is_true_of(network: Network, zone: Zone, outage: Outage) -> Bool {
   network.has_place(outage.place)
     and outage.name == network.places[outage.place].name
     and outage.people == residents(network, outage.place)
     and match outage.cause {
-      :in_zone => is_normally_supplied(network, outage.place) and plan.zone.inside.has(outage.place)
+      :in_zone => is_normally_supplied(network, outage.place) and zone.inside.has(outage.place)
       :farther_along =>
-        is_normally_supplied(network, outage.place) and not plan.zone.inside.has(outage.place)
+        is_normally_supplied(network, outage.place) and not zone.inside.has(outage.place)
       :never_supplied => not is_normally_supplied(network, outage.place)
     }
 }
 
-// The plan's dry neighborhoods, with the nearest kind first and then the largest.
-pub fn outages(network: Network, plan: Plan) -> List<Outage> {
-  require plan.dry.all(place => network.has_place(place))
-  claim is_permutation(result.map(outage => outage.place), plan.dry)
-  claim every outage in result { is_true_of(network, plan, outage) }
-  claim result.sum(outage => outage.people) == population(network, plan.dry)
+// Dry neighborhoods, with the nearest kind first and then the largest.
+pub fn outages(network: Network, dry: [Int], zone: Zone) -> List<Outage> {
+  require dry.all(place => network.has_place(place))
+  claim is_permutation(result.map(outage => outage.place), dry)
+  claim every outage in result { is_true_of(network, zone, outage) }
+  claim result.sum(outage => outage.people) == population(network, dry)
 
   usual = supply(network, network.normally_shut_valves())
-  var found = plan.dry.map(place => Outage {
+  var found = dry.map(place => Outage {
     place,
     name: network.places[place].name,
     people: network.places[place].people(),
-    cause: cause_of(usual.has(place), plan.zone.inside.has(place)),
+    cause: cause_of(usual.has(place), zone.inside.has(place)),
   })
 
   found.sort_by(outage => (Int(outage.cause), -outage.people))
@@ -125,7 +125,8 @@ pub fn already_shut(network: Network, plan: Plan) -> List<Int> {
         and (not network.places[valve].is_normally_shut or plan.zone.boundary.has(valve)))
   }
 
-  network.shut_valves().filter(valve => not network.places[valve].is_normally_shut or plan.zone.boundary.has(valve))
+  network.shut_valves()
+    .filter(valve => not network.places[valve].is_normally_shut or plan.zone.boundary.has(valve))
 }
 
 // Whether any source would feed the burst, if every valve were open.

@@ -8,7 +8,7 @@ fn planned(network: Network, one: Str, other: Str) -> Plan {
 test "each dry neighborhood has its cause" {
   network = sketch("N0 N2-V2-N1-V1-R")
   plan = planned(network, "N1", "V1")
-  expect outages(network, plan).map(outage => "{outage.name} {outage.cause.name}")
+  expect outages(network, plan.dry, plan.zone).map(outage => "{outage.name} {outage.cause.name}")
     == ["N1 in_zone", "N2 farther_along", "N0 never_supplied"]
   expect people_in(network, plan.dry) == 300
   expect names(network, left_open(plan)) == "V2"

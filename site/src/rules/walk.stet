@@ -110,7 +110,7 @@ fn ending(network: Network, plan: Plan) -> Caption {
     }
   }
 
-  farther = outages(network, plan).filter(outage => outage.cause == :farther_along)
+  farther = outages(network, plan.dry, plan.zone).filter(outage => outage.cause == :farther_along)
   if farther.is_empty() {
     return Caption {
       title: "Look farther along",

@@ -3,10 +3,12 @@ import ./naming { pipe_name }
 import ./network { Network, Pipe }
 import ./plan { Plan }
 import ./report {
-  already_shut, count_people, is_normally_supplied, list_names, once_stopped, outages, people_in, streets_at,
-  unpiped_notes, unstoppable_sources,
+  already_shut, count_people, is_normally_supplied, list_names, once_stopped, outages, people_in,
+  streets_at, unpiped_notes, unstoppable_sources,
 }
+import ./restoring { restoration_for }
 import ./shutdown { shutdown_for }
+import ./zone { Zone }
 
 pub fn work_order(network: Network, burst: Pipe, plan: Plan) -> Text {
   claim result
@@ -17,8 +19,9 @@ pub fn work_order(network: Network, burst: Pipe, plan: Plan) -> Text {
         + stuck_lines(network)
         + unpiped_notes(network)
         + [""]
-        + dry_lines("Without water", network, plan)
+        + people_lines("Without water", network, plan.dry, plan.zone)
         + shutdown_lines(network, burst)
+        + restoring_lines(network, burst, plan)
     ).join("\n")
 
   var lines: List<Text> = ["{network.title}: burst on {pipe_name(network, burst)}", ""]
@@ -27,8 +30,9 @@ pub fn work_order(network: Network, burst: Pipe, plan: Plan) -> Text {
   lines.append(stuck_lines(network))
   lines.append(unpiped_notes(network))
   lines.push("")
-  lines.append(dry_lines("Without water", network, plan))
+  lines.append(people_lines("Without water", network, plan.dry, plan.zone))
   lines.append(shutdown_lines(network, burst))
+  lines.append(restoring_lines(network, burst, plan))
   lines.join("\n")
 }
 
@@ -53,16 +57,16 @@ fn closing_lines(network: Network, plan: Plan) -> List<Text> {
     return ["ISOLATION IS IMPOSSIBLE. No working valve cuts off {sources}."]
   }
 
-  ["Valves to close: {plan.closing.size}"] + boxes(network, plan.closing)
+  ["Valves to close: {plan.closing.size}"] + boxes("", network, plan.closing)
 }
 
-fn boxes(network: Network, valves: [Int]) -> List<Text> {
+fn boxes(verb: Str, network: Network, valves: [Int]) -> List<Text> {
   claim result.size == valves.size
   claim every i, valve in valves {
-    result[i] == "[ ] {network.places[valve].name}, {streets_at(network, valve)}"
+    result[i] == "[ ] {verb}{network.places[valve].name}, {streets_at(network, valve)}"
   }
 
-  valves.map(valve => "[ ] {network.places[valve].name}, {streets_at(network, valve)}")
+  valves.map(valve => "[ ] {verb}{network.places[valve].name}, {streets_at(network, valve)}")
 }
 
 fn shutdown_lines(network: Network, burst: Pipe) -> List<Text> {
@@ -70,14 +74,31 @@ fn shutdown_lines(network: Network, burst: Pipe) -> List<Text> {
     none => result.is_empty()
     some(then) => result
       == ["", "{once_stopped(network, then.stopped)}, valves to close: {then.plan.closing.size}"]
-        + boxes(network, then.plan.closing)
-        + dry_lines("Without water then", network, then.plan)
+        + boxes("", network, then.plan.closing)
+        + people_lines("Without water then", network, then.plan.dry, then.plan.zone)
   }
 
   then = shutdown_for(network, burst) else return []
   ["", "{once_stopped(network, then.stopped)}, valves to close: {then.plan.closing.size}"]
-    + boxes(network, then.plan.closing)
-    + dry_lines("Without water then", network, then.plan)
+    + boxes("", network, then.plan.closing)
+    + people_lines("Without water then", network, then.plan.dry, then.plan.zone)
+}
+
+fn restoring_lines(network: Network, burst: Pipe, plan: Plan) -> List<Text> {
+  claim match restoration_for(network, burst) {
+    none => result.is_empty()
+    some(then) => result
+      == ["", "To restore supply, once the burst is isolated:"]
+        + boxes("Close ", network, then.closing)
+        + boxes("Open ", network, then.opening)
+        + people_lines("Back in supply", network, then.back, plan.zone)
+  }
+
+  then = restoration_for(network, burst) else return []
+  ["", "To restore supply, once the burst is isolated:"]
+    + boxes("Close ", network, then.closing)
+    + boxes("Open ", network, then.opening)
+    + people_lines("Back in supply", network, then.back, plan.zone)
 }
 
 fn shut_lines(network: Network, plan: Plan) -> List<Text> {
@@ -96,13 +117,13 @@ spec fn line_for(network: Network, place: Int) -> Text {
   "- {network.places[place].name}, {count_people(network.places[place].people())}{note}"
 }
 
-fn dry_lines(heading: Str, network: Network, plan: Plan) -> List<Text> {
-  // After the total, each dry neighborhood has one line, and nothing else has any.
-  claim result.size == 1 + plan.dry.size
-  claim result[0] == "{heading}: {count_people(people_in(network, plan.dry))}"
-  claim is_permutation(result[1..], plan.dry.map(place => line_for(network, place)))
+fn people_lines(heading: Str, network: Network, places: [Int], zone: Zone) -> List<Text> {
+  // After the total, each neighborhood has one line, and nothing else has any.
+  claim result.size == 1 + places.size
+  claim result[0] == "{heading}: {count_people(people_in(network, places))}"
+  claim is_permutation(result[1..], places.map(place => line_for(network, place)))
 
-  found = outages(network, plan)
+  found = outages(network, places, zone)
   rows = found.map(outage => {
     note = if outage.cause == :never_supplied { " (had no supply before)" } else { "" }
     "- {outage.name}, {count_people(outage.people)}{note}"
@@ -111,8 +132,8 @@ fn dry_lines(heading: Str, network: Network, plan: Plan) -> List<Text> {
   prove rows == found.map(outage => outage.place).map(place => line_for(network, place))
   proof permutation_map(
     found.map(outage => outage.place),
-    plan.dry,
+    places,
     place => line_for(network, place),
   )
-  ["{heading}: {count_people(people_in(network, plan.dry))}"] + rows
+  ["{heading}: {count_people(people_in(network, places))}"] + rows
 }

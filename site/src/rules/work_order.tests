@@ -15,7 +15,12 @@ test "a crew that does all that the order says keeps water from the burst" (
   (network, burst) = (town.network, burst_in(town))
   var stopped = List<Int>(), shut = shut_now(network)
   for line in lines_for(network, burst) {
-    if line.strip_prefix("[ ] ") is some(rest) { shut.push(position_of(network, rest.cut(',').0)) }
+    if line.strip_prefix("[ ] ") is some(rest) {
+      words = rest.cut(',').0.words().list()
+      valve = position_of(network, words[words.size - 1])
+      if words[0] == "Open" { shut.retain(other => other != valve) } else { shut.push(valve) }
+    }
+
     if line.cut_text("cuts off ").1 is some(rest) {
       sources = rest.replace(" and ", ", ").replace(".", "")
       stopped = sources.split_text(", ").list().map(name => position_of(network, name))
