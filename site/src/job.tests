@@ -33,6 +33,22 @@ test "a valve that's marked shut leaves the closing list, until the burst is iso
   expect closing_list(tab) == ["V9"] and not tab.is_visible(isolated)
 }
 
+test "going back to normal leaves a stuck valve alone, and says who is still dry" {
+  tab = open_tab("/")
+  click_pipe(tab, mill_lane)
+  for label in ["shut: V17", "stuck: V13", "shut: V5", "shut: V9", "shut: V19"] { mark(tab, label) }
+  tab.click("Mark repaired")
+  expect steps_in(tab, ".normal") == [
+    "Open V5, Mill Lane",
+    "Open V9, High Street",
+    "Open V17, Orchard Way",
+    "Open V19, Mill Lane",
+  ]
+  expect tab.texts(css(".normal .dry b")) == ["Millbrook", "Westfield", "Orchard End"]
+  mark(tab, "open: V5")
+  expect tab.texts(css(".normal .dry b")) == [] and tab.is_visible("Without water: 0 people")
+}
+
 test "a valve can be marked shut before the source is stopped" {
   tab = open_tab("/")
   click_place(tab, "V1")
@@ -96,7 +112,7 @@ test "a valve that's kept shut is no supply, and the order says how to restore o
     """
 }
 
-test "a valve that's opened too early puts another on the closing list" {
+test "a valve that's opened too early puts another on the closing list, and all go back after" {
   tab = open_divided_town()
   for valve in ["V13", "V17"] { mark(tab, "shut: {valve}") }
   expect tab.is_visible(isolated)
@@ -105,6 +121,21 @@ test "a valve that's opened too early puts another on the closing list" {
   expect dry_list(tab) == [] and tab.count(css(".restoring")) == 0
   mark(tab, "shut: V19")
   expect tab.is_visible(isolated)
+
+  tab.reload()
+  tab.click("Mark repaired")
+  expect order_lines(tab).join("\n") == """
+    Alderwick: back to normal
+
+    [ ] Open V13, Mill Lane
+    [ ] Open V17, Orchard Way
+    [ ] Open V19, Mill Lane
+    [ ] Close V22, River Road
+
+    Without water: 0 people
+    """
+  for label in ["open: V13", "open: V17", "open: V19", "shut: V22"] { mark(tab, label) }
+  expect tab.count(css(".normal")) == 0 and drawn_as(tab, "shut") == ["V22"]
 }
 
 test "a stuck valve among the restoring steps brings back fewer, or nobody" {

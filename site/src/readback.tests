@@ -27,8 +27,10 @@ pub fn expect_page_shows(tab: BrowserTab, town: Scenario) {
   expect tab.texts(css(".unpiped")) == unpiped_notes(town.network)
   if town.burst is none {
     expect tab.texts(css("h2")) == ["No burst is reported"] and drawn_as(tab, "close") == []
-    return
+    return expect_way_back(tab, town.network)
   }
+
+  expect tab.count(css(".normal")) == 0
 
   (network, burst, answer) = (town.network, burst_in(town), answer_in(town))
   expect tab.texts(css(".burst-heading :is(h2, p)"))
@@ -182,6 +184,44 @@ fn expect_restoring(tab: BrowserTab, network: Network, burst: Pipe) {
     == rows.filter(row => row.rank == 2).map(row => row.name)
 }
 
+fn expect_way_back(tab: BrowserTab, network: Network) {
+  moved = places_of_kind(network, :valve(false))
+    .filter(valve => network.places[valve].is_shut != network.places[valve].is_normally_shut)
+  expect tab.is_visible("Back to normal") == (moved != [])
+  expect tab.is_visible("Copy the work order") == (moved != [])
+  if moved == [] { return }
+
+  opening = moved.filter(valve => network.places[valve].is_shut)
+  closing = moved.filter(valve => not network.places[valve].is_shut)
+  steps = steps_for(network, "Open", opening) + steps_for(network, "Close", closing)
+  expect steps_in(tab, ".normal") == steps
+  expect tab.texts(css(".normal button")) == buttons_for(network, opening + closing)
+
+  (wet, usual) = (wet_places(network, shut_now(network)), usually_wet(network))
+  rows = List
+    .filled_by(network.places.size, place => place)
+    .filter(place => network.places[place].kind is :neighborhood(_) and not wet[place])
+    .map(place => DryRow {
+      rank: if usual[place] { 1 } else { 2 },
+      name: network.places[place].name,
+      people: people_at(network, place),
+    })
+    .sorted_by(row => (row.rank, -row.people))
+  expect tab.is_visible("Without water: {headcount(rows.sum(row => row.people))}")
+  expect tab.texts(css(".normal .dry :is(b, small, .number)")) == rows.flat_map(row => {
+    [
+      row.name,
+      if row.rank == 2 { causes[2] } else { "Behind a shut valve" },
+      row.people.with_commas(),
+    ]
+  })
+
+  tab.click("Copy the work order")
+  boxes = steps.map(step => "[ ] {step}\n").join("")
+  expect tab.copied()
+    == "{network.title}: back to normal\n\n{boxes}\nWithout water: {dry_text(rows)}"
+}
+
 fn steps_for(network: Network, verb: Str, valves: [Int]) -> List<Text> {
   valves.map(valve => "{verb} {network.places[valve].name}, {streets(network, valve)}")
 }
@@ -332,6 +372,14 @@ fn in_thirty_towns(check: fn(BrowserTab, Scenario)) {
     tab.store(:local, "scenario", json.encode(town))
     check(tab, town)
   }
+}
+
+test "with no burst, the panel and the order have the whole way back to normal" {
+  set_time_limit(120s)
+  in_thirty_towns((tab, town) => {
+    tab.click("Mark repaired")
+    expect_page_shows(tab, Scenario { ..town, burst: none })
+  })
 }
 
 test "each source with no pipe is pointed out in the editor, and with no burst too" {

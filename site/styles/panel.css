@@ -46,10 +46,10 @@
 
 /* This has a frame, so that who'd be dry then isn't taken for who is dry now. */
 .shutdown { padding: 0.8rem 1rem 0.5rem; border: 2px solid light-dark(#a52a12, var(--burst)); border-radius: var(--radius) }
-.panel :is(.shutdown, .restoring) > h3 { color: inherit; font-size: 1.05rem; letter-spacing: normal; text-transform: none }
-:is(.shutdown, .restoring) > [role=status] { font-weight: 600 }
+.panel :is(.shutdown, .restoring, .normal) > h3 { color: inherit; font-size: 1.05rem; letter-spacing: normal; text-transform: none }
+:is(.shutdown, .restoring, .normal) > [role=status] { font-weight: 600 }
 
-.restoring { padding: 0.8rem 1rem 0.5rem; border: 2px solid var(--primary); border-radius: var(--radius) }
+.restoring, .normal { padding: 0.8rem 1rem 0.5rem; border: 2px solid var(--primary); border-radius: var(--radius) }
 .rows.back svg { color: var(--primary-text) }
 
 /* Lists of valves and neighborhoods */

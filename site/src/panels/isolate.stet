@@ -3,6 +3,7 @@ import icons { Icon }
 import widgets/toasts
 import ../desk
 import ../rules/network { Pipe }
+import ../rules/normal { WayBack, way_back }
 import ../rules/plan { Plan }
 import ../rules/report {
   already_shut, count_people, is_fed, left_open, list_names, once_stopped, outages, people_in,
@@ -11,7 +12,7 @@ import ../rules/report {
 import ../rules/restoring { restoration_for }
 import ../rules/revision { if_it_sticks }
 import ../rules/shutdown { shutdown_for }
-import ../rules/work_order { work_order }
+import ../rules/work_order { normal_order, work_order }
 import ./pipe_finder { PipeFinder }
 import ./rows { DryRows, MarkButtons, ValveRow }
 import ./unpiped { UnpipedSources }
@@ -43,9 +44,12 @@ pub view IsolatePanel() {
     <StuckList/>
     <DryList plan={plan}/>
     <Restoring burst={burst} plan={plan}/>
-    <button on.click={copy_order(work_order(desk.network, burst, plan))}>
-      <Icon name={icons.clipboard_copy}/>"Copy the work order"
-    </button>
+    <CopyButton on.click={copy_order(work_order(desk.network, burst, plan))}/>
+  } else if way_back(desk.network) is some(way) {
+    <h2>"No burst is reported"</h2>
+    <BackToNormal way={way}/>
+    <StuckList/>
+    <CopyButton on.click={copy_order(normal_order(desk.network, way))}/>
   } else {
     <div class="empty">
       <Icon name={icons.mouse_pointer_click}/>
@@ -54,6 +58,10 @@ pub view IsolatePanel() {
     </div>
     <StuckList/>
   }
+}
+
+view CopyButton(...button) {
+  <button ...><Icon name={icons.clipboard_copy}/>"Copy the work order"</button>
 }
 
 view BurstHeading(burst: Pipe) {
@@ -227,5 +235,20 @@ view Restoring(burst: Pipe, plan: Plan) {
         </li>
       }
     </ul>
+  </section>
+}
+
+view BackToNormal(way: WayBack) {
+  <section class="normal" aria-label="Back to normal" tabindex="-1">
+    <h3>"Back to normal"</h3>
+    if not way.opening.is_empty() and not way.closing.is_empty() {
+      <p class="muted">"Open before you close, so that nobody is cut off on the way."</p>
+    }
+    <ol class="rows steps">
+      for valve in way.opening { <ValveRow valve={valve} verb="Open"/> }
+      for valve in way.closing { <ValveRow valve={valve} verb="Close"/> }
+    </ol>
+    <p role="status">"Without water: {count_people(people_in(desk.network, way.dry))}"</p>
+    <DryRows outages={outages(desk.network, way.dry, none)}/>
   </section>
 }

@@ -8,6 +8,7 @@ import ./zone { Zone, is_zone, leaks_from_boundary }
 pub table Cause  | label: Str {
   in_zone        | "Beside the burst"
   farther_along  | "Farther along"
+  shut_off       | "Behind a shut valve"
   never_supplied | "Had no supply before"
 }
 
@@ -27,20 +28,25 @@ pub spec fn is_normally_supplied(network: Network, place: Int) -> Bool {
 }
 
 // A row has its own neighborhood's name and people, and only blames the burst if it had water.
-spec fn is_true_of(network: Network, zone: Zone, outage: Outage) -> Bool {
+spec fn is_true_of(network: Network, zone: read Zone?, outage: Outage) -> Bool {
   network.has_place(outage.place)
     and outage.name == network.places[outage.place].name
     and outage.people == residents(network, outage.place)
     and match outage.cause {
-      :in_zone => is_normally_supplied(network, outage.place) and zone.inside.has(outage.place)
-      :farther_along =>
-        is_normally_supplied(network, outage.place) and not zone.inside.has(outage.place)
+      :in_zone => is_normally_supplied(network, outage.place)
+        and zone is some(around)
+        and around.inside.has(outage.place)
+      :farther_along => is_normally_supplied(network, outage.place)
+        and zone is some(around)
+        and not around.inside.has(outage.place)
+      :shut_off => is_normally_supplied(network, outage.place) and zone is none
       :never_supplied => not is_normally_supplied(network, outage.place)
     }
 }
 
-// Dry neighborhoods, with the nearest kind first and then the largest.
-pub fn outages(network: Network, dry: [Int], zone: Zone) -> List<Outage> {
+// Dry neighborhoods, with the nearest kind first and then the largest. With no burst, there's no
+// zone.
+pub fn outages(network: Network, dry: [Int], zone: read Zone?) -> List<Outage> {
   require dry.all(place => network.has_place(place))
   claim is_permutation(result.map(outage => outage.place), dry)
   claim every outage in result { is_true_of(network, zone, outage) }
@@ -51,17 +57,22 @@ pub fn outages(network: Network, dry: [Int], zone: Zone) -> List<Outage> {
     place,
     name: network.places[place].name,
     people: network.places[place].people(),
-    cause: cause_of(usual.has(place), zone.inside.has(place)),
+    cause: cause_of(
+      usual.has(place),
+      zone is not none,
+      zone is some(around) and around.inside.has(place),
+    ),
   })
 
   found.sort_by(outage => (Int(outage.cause), -outage.people))
   found
 }
 
-table cause_of(had_water: Bool, is_in_zone: Bool) -> Cause {
-  false | _     => :never_supplied
-  true  | true  => :in_zone
-  true  | false => :farther_along
+table cause_of(had_water: Bool, has_burst: Bool, is_in_zone: Bool) -> Cause {
+  false | _     | _     => :never_supplied
+  true  | false | _     => :shut_off
+  true  | true  | true  => :in_zone
+  true  | true  | false => :farther_along
 }
 
 pub fn people_in(network: Network, places: [Int]) -> Int {

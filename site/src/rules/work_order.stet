@@ -1,6 +1,7 @@
 // A plan as plain text, to send to a crew.
 import ./naming { pipe_name }
 import ./network { Network, Pipe }
+import ./normal { WayBack }
 import ./plan { Plan }
 import ./report {
   already_shut, count_people, is_normally_supplied, list_names, once_stopped, outages, people_in,
@@ -33,6 +34,24 @@ pub fn work_order(network: Network, burst: Pipe, plan: Plan) -> Text {
   lines.append(people_lines("Without water", network, plan.dry, plan.zone))
   lines.append(shutdown_lines(network, burst))
   lines.append(restoring_lines(network, burst, plan))
+  lines.join("\n")
+}
+
+pub fn normal_order(network: Network, way: WayBack) -> Text {
+  claim result
+    == (
+      ["{network.title}: back to normal", ""]
+        + boxes("Open ", network, way.opening)
+        + boxes("Close ", network, way.closing)
+        + [""]
+        + people_lines("Without water", network, way.dry, none)
+    ).join("\n")
+
+  var lines: List<Text> = ["{network.title}: back to normal", ""]
+  lines.append(boxes("Open ", network, way.opening))
+  lines.append(boxes("Close ", network, way.closing))
+  lines.push("")
+  lines.append(people_lines("Without water", network, way.dry, none))
   lines.join("\n")
 }
 
@@ -117,7 +136,7 @@ spec fn line_for(network: Network, place: Int) -> Text {
   "- {network.places[place].name}, {count_people(network.places[place].people())}{note}"
 }
 
-fn people_lines(heading: Str, network: Network, places: [Int], zone: Zone) -> List<Text> {
+fn people_lines(heading: Str, network: Network, places: [Int], zone: read Zone?) -> List<Text> {
   // After the total, each neighborhood has one line, and nothing else has any.
   claim result.size == 1 + places.size
   claim result[0] == "{heading}: {count_people(people_in(network, places))}"

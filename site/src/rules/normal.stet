@@ -1,0 +1,74 @@
+// Putting every working valve back in its normal position, once there's no burst.
+import ./network { Network, is_rising }
+import ./report { is_normally_supplied }
+import ./supply { dry_neighborhoods, is_dry_neighborhood, is_supplied }
+import ./zone { can_close }
+
+// The valves of `opening` are opened first, and then those of `closing` are closed.
+pub data WayBack { opening: List<Int>, closing: List<Int>, dry: List<Int> }
+
+// What's shut after this many of the steps.
+spec fn shut_after(network: Network, way: WayBack, steps: Int) -> [Int] {
+  opened = way.opening[..min(steps, way.opening.size)]
+  closed = way.closing[..max(steps - way.opening.size, 0)]
+  network.shut_valves().filter(valve => not opened.has(valve)) + closed
+}
+
+spec fn step_count(way: WayBack) -> Int { way.opening.size + way.closing.size }
+
+pub fn is_all_normal(network: Network) -> Bool {
+  claim result == every place in network.places {
+    if place.kind == :valve(false) { place.is_shut == place.is_normally_shut }
+  }
+
+  network.places.all(place => place.is_stuck() or place.is_shut == place.is_normally_shut)
+}
+
+pub fn way_back(network: Network) -> WayBack? {
+  claim (result is none) == is_all_normal(network)
+
+  // It never moves a stuck valve, nor one that's in its normal position, nor any twice.
+  claim if result is some(way) {
+    can_close(network, way.opening)
+      and can_close(network, way.closing)
+      and (every valve in way.opening { network.places[valve].is_shut and not network.places[valve].is_normally_shut })
+      and (every valve in way.closing { not network.places[valve].is_shut and network.places[valve].is_normally_shut })
+      and is_rising(way.opening)
+      and is_rising(way.closing)
+  }
+
+  // After the last step, every working valve is in its normal position.
+  claim if result is some(way) {
+    every valve: Int {
+      shut_after(network, way, step_count(way)).has(valve) == network.normally_shut_valves().has(valve)
+    }
+  }
+
+  // No step, taken in order, cuts off anyone who normally has supply.
+  claim if result is some(way) {
+    every step in 0..step_count(way) {
+      every place: Int {
+        if is_normally_supplied(network, place) and is_supplied(network, shut_after(network, way, step), place) {
+          is_supplied(network, shut_after(network, way, step + 1), place)
+        }
+      }
+    }
+  }
+
+  // A neighborhood is listed as dry exactly when no open route supplies it now.
+  claim if result is some(way) {
+    is_rising(way.dry)
+      and (every place: Int {
+        way.dry.has(place) == is_dry_neighborhood(network, network.shut_valves(), place)
+      })
+  }
+
+  if is_all_normal(network) { return none }
+
+  (now, normally) = (network.shut_valves(), network.normally_shut_valves())
+  WayBack {
+    opening: now.filter(valve => not normally.has(valve)),
+    closing: normally.filter(valve => not now.has(valve)),
+    dry: dry_neighborhoods(network, now),
+  }
+}
