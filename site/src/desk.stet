@@ -111,12 +111,7 @@ task catch_up {
   @saved.read_again()
 }
 
-pub fn report_burst(pipe: Int?) { commit(Scenario { ..@scenario, burst: pipe }) }
-
-pub fn try_burst(pipe: Int) {
-  report_burst(pipe)
-  switch_to(:isolate)
-}
+pub fn set_burst(pipe: Int?) { commit(Scenario { ..@scenario, burst: pipe }) }
 
 pub fn set_mark(valve: Int, mark: Mark, is_on: Bool) {
   var next = copy @scenario

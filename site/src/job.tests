@@ -1,11 +1,13 @@
 // Follows a job from shutting to reopening, with answers that were worked out by hand.
-import test_tabs { BrowserTab, css, open_tab }
+import test_tabs { BrowserTab, becomes_true, css, open_tab }
 import ./helpers {
-  click_pipe, click_place, closing_list, drawn_as, dry_list, mark, order_lines, question, shut_list,
-  steps_in, totals, use_text,
+  choose, click_pipe, click_place, closing_list, drawn_as, dry_list, mark, order_lines, question,
+  shut_list, steps_in, totals, use_text,
 }
-import ./rules/notation { write_network }
+import ./readback { open_on }
+import ./rules/notation { read_network, write_network }
 import ./rules/sample { alderwick }
+import ./rules/scenario { Scenario }
 
 with test_tabs
 
@@ -187,4 +189,82 @@ test "a valve that's both shut and stuck is refused at its line" {
   tab = open_tab("/")
   use_text(tab, elm_village.replace("V4, shut", "V4, shut, stuck"))
   expect tab.is_visible("Line 6: A stuck valve is stuck open, so it can't be shut.")
+}
+
+const dock_road = "Dock Road, V23 to The Docks"
+
+test "a valve that's shut is guarded from a click, another burst and another town, until it's undone" {
+  tab = open_tab("/")
+  mark(tab, "shut: V6")
+  click_place(tab, "V6")
+  expect drawn_as(tab, "stuck") == [] and tab.has_text(css(".toast"), "V6 is shut")
+  click_pipe(tab, dock_road)
+  expect question(tab).contains("Replace the burst on High Street?")
+  tab.click("Keep it")
+  expect tab.is_visible("Burst on High Street") and closing_list(tab) == ["V9", "V10"]
+
+  saved = tab.stored(:local, "scenario")
+  choose(tab, "Invent a town")
+  tab.click("Keep it")
+  expect tab.stored(:local, "scenario") == saved
+  tab.click("Undo")
+  expect closing_list(tab) == ["V6", "V9", "V10"]
+  click_pipe(tab, dock_road)
+  expect question(tab) == "" and tab.is_visible("Burst on Dock Road")
+}
+
+type Report = on_map | in_finder | in_weak_spots
+
+table Standing | details: Str           | is_asked: Bool {
+  shut         | "shut"                 | true
+  opened       | "normally shut, open"  | true
+  kept_shut    | "normally shut"        | false
+  stuck        | "normally shut, stuck" | false
+  repaired     | "shut"                 | false
+}
+
+test "every way to report another burst asks first, just while a working valve is out of position" {
+  set_time_limit(120s)
+  (way, standing) = (each(Report.all), each(Standing.all))
+  network =
+    read_network(write_network(alderwick).replace("valve: V6,", "valve: V6, {standing.details},"))
+  tab = open_on(Scenario { network, burst: if standing == :repaired { none } else { 1 } })
+  if standing != :repaired { tab.press_in("High Street, V9 to J3", "enter") }
+  expect question(tab) == ""
+
+  match way {
+    :on_map => tab.press_in(dock_road, "enter")
+    :in_finder => {
+      tab.type("Report a burst", "the docks")
+      tab.press("enter")
+    }
+    :in_weak_spots => {
+      tab.click("Weak spots")
+      tab.click("The Docks")
+    }
+  }
+
+  expect (question(tab) != "") == standing.is_asked
+  if standing.is_asked { tab.click("Replace") }
+  expect tab.is_visible("Burst on Dock Road")
+}
+
+test "a double click on a pipe doesn't answer the question that it brings up" {
+  tab = open_tab("/")
+  tab.resize(1440, 900)
+  mark(tab, "shut: V6")
+  tab.double_click(css(".pipe[aria-label='{dock_road}'] .target"))
+  expect question(tab).contains("Replace the burst on High Street?")
+}
+
+test "a yes doesn't replace a burst that another tab reported while the question was open" {
+  (tab, other) = (open_tab("/"), open_tab("/"))
+  mark(tab, "shut: V6")
+  tab.press_in(dock_road, "enter")
+  other.press_in(mill_lane, "enter")
+  other.click("Replace")
+  expect becomes_true(2s, () => drawn_as(tab, "close") == ["V13", "V17", "V19"])
+  tab.click("Replace")
+  expect tab.is_visible("Burst on Mill Lane") and other.is_visible("Burst on Mill Lane")
+  expect tab.is_visible("Another tab has just changed the burst, so it wasn't replaced.")
 }

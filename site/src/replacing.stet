@@ -1,9 +1,10 @@
-// The browser keeps one network, so opening another can lose someone's work for good.
+// The browser keeps one network and one burst, so another of either can lose someone's work.
 import widgets/dialog
 import widgets/toasts
 import ./desk
 import ./rules/invent { invent }
 import ./rules/network { Network }
+import ./rules/normal { is_all_normal }
 import ./rules/sample { alderwick }
 import ./rules/scenario { Scenario }
 
@@ -47,4 +48,23 @@ pub fn may_replace(title: Str, reasons: [Text], decline: Str) -> Bool {
   }
 
   true
+}
+
+const burst_warning =
+  "Some valves are out of their normal positions. The page follows one burst at a time, so it could then offer to open the valves that keep water from this one."
+
+pub action report_burst(pipe: Int) {
+  skip if running
+
+  reported = desk.scenario.burst
+  if desk.scenario.burst_pipe() is some(burst) and reported != pipe and not is_all_normal(desk.network) {
+    if not await may_replace("Replace the burst on {burst.street}?", [burst_warning], "Keep it") { return }
+    if desk.scenario.burst != reported {
+      toasts.show("Another tab has just changed the burst, so it wasn't replaced.", kind: :warning)
+      return
+    }
+  }
+
+  desk.set_burst(pipe)
+  desk.switch_to(:isolate)
 }

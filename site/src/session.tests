@@ -1,14 +1,16 @@
 // A shift in the control room, with two tabs open, against a plain model of the desk.
 import random
 import test_tabs { BrowserTab, css, open_tab, wait }
+import ./helpers
 import ./readback { expect_page_shows, label_of, named, open_on, spoken }
+import ./rules/helpers as sketches { position_of }
 import ./rules/model { Answer, answer_in, odd_town, places_of_kind }
 import ./rules/network { Network }
 import ./rules/scenario { Scenario }
 
 with test_tabs
 
-type Move = mark_on_list | mark_on_map | burst | repair | undo | redo | reload | change_tabs
+type Move = mark_on_list | mark_on_map | turn | burst | repair | undo | redo | reload | change_tabs
 
 // Only the tab that made the latest change has any history.
 data Desk { town: Scenario, owner: Int = 0, past: List<Scenario> = [], future: List<Scenario> = [] }
@@ -60,13 +62,18 @@ fn mark(tab: BrowserTab, town: Scenario, valve: Int, is_on_list: Bool) {
   expect_revision(tab, town.network, valve, answer_in(town), answer_in(toggled(town, valve)))
 }
 
-fn work_a_shift(seed: Int) {
-  var rng = random.new(seed), desk = Desk { town: odd_town(seed) }, current = 0
+fn work_a_shift(seed: Int, is_mid_job: Bool) {
+  var rng = random.new(seed)
+  var desk = Desk { town: odd_town(seed, is_mid_job: is_mid_job) }
+  var current = 0
   tabs = [open_on(desk.town), open_tab("/")]
   for _ in 0..20 {
     (tab, town) = (tabs[current], copy desk.town)
     stuck = places_of_kind(town.network, :valve(true))
-    move = Move.all[rng.weighted([5.0, 3.0, 2.0, 0.5, 3.0, 2.0, 1.0, 2.0]) else 0]
+    move = Move.all[
+      rng.weighted([5.0, 3.0, if is_mid_job { 8.0 } else { 0.0 }, 2.0, 0.5, 3.0, 2.0, 1.0, 2.0])
+        else 0
+    ]
     match move {
       :mark_on_list | :mark_on_map => {
         others = match move {
@@ -74,14 +81,35 @@ fn work_a_shift(seed: Int) {
           else => if town.burst is none { [] } else { answer_in(town).closing }
         }
 
-        valve = rng.choice(stuck + others) else continue
+        valve = rng.choice(stuck + others.filter(other => not town.network.places[other].is_shut))
+          else continue
         mark(tab, town, valve, move == :mark_on_list)
         desk.change(current, toggled(town, valve))
+      }
+      :turn => {
+        name = rng.choice(tab.texts(css(".rows:not(.stuck) .tag"))) else continue
+        valve = position_of(town.network, name)
+        var next = copy town
+        next.network.places[valve].is_shut = not town.network.places[valve].is_shut
+
+        // A shut valve can be both in the restoring steps and in a list of its own.
+        list = if tab.texts(css(".steps .tag")).has(name) { ".steps" } else { ".rows" }
+        helpers.mark(
+          tab,
+          "{if town.network.places[valve].is_shut { "open" } else { "shut" }}: {name}",
+          list: list,
+        )
+        desk.change(current, next)
       }
       :burst => {
         pipe = rng.below(town.network.pipes.size)
         label = label_of(town.network, town.network.pipes[pipe])
         tab.press_in(css(".pipe[aria-label=\"{label}\"]"), "enter")
+        is_mid_way = places_of_kind(town.network, :valve(false)).any(valve => {
+          town.network.places[valve].is_shut != town.network.places[valve].is_normally_shut
+        })
+
+        if is_mid_way and town.burst is some(reported) and reported != pipe { tab.click("Replace") }
         desk.change(current, Scenario { ..town, burst: pipe })
       }
       :repair => {
@@ -109,5 +137,5 @@ fn work_a_shift(seed: Int) {
 
 test "both tabs show the right plan after every step of a shift" {
   set_time_limit(120s)
-  work_a_shift(each(0..12))
+  work_a_shift(each(0..12), each(false, true))
 }

@@ -3,6 +3,7 @@ import page
 import ../desk
 import ../editor { Selection }
 import ../presses { is_echo }
+import ../replacing
 import ../rules/editing { nearest_point }
 import ../rules/network { Place, Point, map_width, point_near }
 import ./labels { distance, radius }
@@ -63,7 +64,7 @@ pub fn key_on_place(place: Int, event: KeyEvent) {
 }
 
 pub fn pick_pipe(pipe: Int) {
-  if desk.mode == :draw { editor.select(:pipe(pipe)) } else { desk.try_burst(pipe) }
+  if desk.mode == :draw { editor.select(:pipe(pipe)) } else { replacing.report_burst(pipe) }
 }
 
 pub fn click_pipe(pipe: Int, event: PointerEvent) {

@@ -58,7 +58,7 @@ view PipeLine(network: Network, pipe: Int, look: PipeLook) {
     role="button"
     tabindex="-1"
     on.click={controls.click_pipe(pipe, event)}
-    on.keydown.enter={controls.pick_pipe(pipe)}
+    on.keydown.enter.prevent={controls.pick_pipe(pipe)}
   >
     <path class="road" d={line}/>
     <path class="main" d={line}/>

@@ -2,6 +2,7 @@
 import icons { Icon }
 import widgets/toasts
 import ../desk
+import ../replacing
 import ../rules/network { Pipe }
 import ../rules/normal { WayBack, way_back }
 import ../rules/plan { Plan }
@@ -29,7 +30,7 @@ action copy_order(text: Text) {
 }
 
 pub view IsolatePanel() {
-  <PipeFinder label="Report a burst" on.pick={desk.report_burst(value)}/>
+  <PipeFinder label="Report a burst" on.pick={replacing.report_burst(value)}/>
   <UnpipedSources/>
   if desk.scenario.burst_pipe() is some(burst) and desk.plan is some(plan) {
     <BurstHeading burst={burst}/>
@@ -70,7 +71,7 @@ view BurstHeading(burst: Pipe) {
       <h2>"Burst on {burst.street}"</h2>
       <p>"Between {list_names(desk.network, [burst.from, burst.to])}"</p>
     </hgroup>
-    <button class="ghost small" on.click={desk.report_burst(none)}>
+    <button class="ghost small" on.click={desk.set_burst(none)}>
       <Icon name={icons.check}/>"Mark repaired"
     </button>
   </header>
