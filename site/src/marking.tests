@@ -1,5 +1,5 @@
 // Every control that marks a valve is a toggle, so a press that counted twice would undo itself.
-import test_tabs { BrowserTab, css, open_blank_tab, wait }
+import test_tabs { BrowserTab, css, open_blank_tab, open_tab, wait }
 import ./helpers { click_place, drawn_as, mark }
 
 with test_tabs
@@ -107,4 +107,30 @@ test "a later tap frees the valve again, and a quick one on another valve counts
   wait(1s)
   tab.tap(css(".place[data-name=V9] .target"))
   expect drawn_as(tab, "stuck") == ["V6"]
+}
+
+test "a double click or tap zooms the map on a neighborhood, but not on a valve" {
+  set_time_limit(120s)
+  (mode, is_touch) = (each("Isolate", "Weak spots", "Edit network"), each(false, true))
+  tab = open_blank_tab()
+  if is_touch { tab.add_touch_screen() }
+  tab.visit("/")
+  tab.click(mode)
+  for (name, zooms) in [("V6", false), ("Northgate", mode != "Edit network")] {
+    wait(1s)
+    target = css(".place[data-name={name}] .target")
+    if is_touch { double_tap(tab, target) } else { tab.double_click(target) }
+    wait(1s)
+    expect tab.is_disabled("Zoom out") == not zooms
+  }
+}
+
+test "the map can still be dragged by a valve" {
+  tab = open_tab("/")
+  tab.resize(1440, 900)
+  tab.click("Zoom in")
+  wait(1s)
+  before = tab.bounding_box(css(".ground")).y
+  tab.drag(css(".place[data-name=V16] .target"), css(".place[data-name='Old Town'] .target"))
+  expect tab.bounding_box(css(".ground")).y < before - 50.0
 }

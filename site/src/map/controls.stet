@@ -2,7 +2,7 @@
 import page
 import ../desk
 import ../editor { Selection }
-import ../presses { is_echo }
+import ../presses { follows_click, is_echo }
 import ../replacing
 import ../rules/editing { nearest_point }
 import ../rules/network { Place, Point, map_width, point_near }
@@ -85,6 +85,9 @@ pub fn click_place(place: Int, event: PointerEvent) {
 
 pub fn press_place(place: Int, event: PointerEvent) {
   @press = none
+
+  // The frame zooms at a double click, so it only hears the first half of one on a valve.
+  if desk.network.places[place].is_valve() and follows_click(place, event) { event.stop_propagation() }
   if desk.mode != :draw or event.button != 0 { return }
 
   // Otherwise the frame would take the drag, and move the whole map.
