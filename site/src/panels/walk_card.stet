@@ -28,7 +28,7 @@ pub view WalkCard(plan: Plan) {
 
 view Stepper(plan: Plan, number: Int) {
   step = desk.steps.get(number) else return
-  words = caption(desk.network, plan, step)
+  words = caption(desk.network, desk.scenario.burst else return, plan, step)
 
   <div class="walk" role="group" aria-label="Walk" tabindex="-1">
     <header>

@@ -26,6 +26,10 @@ test "the walk closes one valve at a time, and ends farther along" {
   expect drawn_as(tab, "isolated") == ["Old Town", "J3"]
   tab.click("Back")
   expect heading(tab) == ["Step 4 of 6", "Close V10"]
+  expect tab.has_text(
+    css(".walk"),
+    "It leads to another section along High Street, as far as V7, V11 and V14.",
+  )
 
   for _ in 0..2 { tab.click("Next") }
   expect tab.has_text(

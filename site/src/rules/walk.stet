@@ -57,10 +57,10 @@ pub fn trail_to(network: Network, burst: Int, valve: Int) -> List<Int> {
 
 pub data Caption { title: Text, text: Text }
 
-pub fn caption(network: Network, plan: Plan, step: Step) -> Caption {
+pub fn caption(network: Network, burst: Int, plan: Plan, step: Step) -> Caption {
   match step.stop {
     :burst => opening(network, step.beyond[0])
-    :valve(valve) => at_valve(network, plan, step, valve)
+    :valve(valve) => at_valve(network, burst, plan, step, valve)
     :end => ending(network, plan)
   }
 }
@@ -78,9 +78,9 @@ fn opening(network: Network, section: Section) -> Caption {
   }
 }
 
-fn at_valve(network: Network, plan: Plan, step: Step, valve: Int) -> Caption {
+fn at_valve(network: Network, burst: Int, plan: Plan, step: Step, valve: Int) -> Caption {
   name = network.places[valve].name
-  sections = step.beyond.map(section => "the section {section.whereabouts(network)}").join(" and ")
+  sections = step.beyond.map(section => adjoining(network, burst, section, valve)).join(" and ")
   beyond = if step.beyond.is_empty() {
     "There's nothing new beyond it."
   } else {
@@ -100,6 +100,20 @@ fn at_valve(network: Network, plan: Plan, step: Step, valve: Int) -> Caption {
   }
 
   Caption { title, text: "{beyond} {verdict}" }
+}
+
+// A section that's named for its street could be taken for the burst's, so its far valves are
+// given.
+fn adjoining(network: Network, burst: Int, section: Section, valve: Int) -> Text {
+  whereabouts = section.whereabouts(network)
+  if whereabouts != "along {network.pipes[burst].street}"
+      and whereabouts != section_of(network, burst).whereabouts(network) {
+    return "the section {whereabouts}"
+  }
+
+  far = section.valves.filter(other => other != valve)
+  reach = if far.is_empty() { "" } else { ", as far as {list_names(network, far)}" }
+  "another section {whereabouts}{reach}"
 }
 
 fn ending(network: Network, plan: Plan) -> Caption {

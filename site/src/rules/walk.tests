@@ -7,7 +7,7 @@ fn told(chains: Str, one: Str, other: Str) -> List<Text> {
   burst = pipe_between(network, one, other)
   plan = plan_for(network, network.pipes[burst])
   walk(network, burst)
-    .map(step => caption(network, plan, step))
+    .map(step => caption(network, burst, plan, step))
     .map(words => "{words.title}: {words.text}")
 }
 
@@ -26,6 +26,13 @@ test "the walk ends when it meets a source" {
     "V1 would close: It leads to the section with N1. That's no use while another route stays open.",
     "S1 is stuck: It leads to the section with T. It won't close, so the walk goes through.",
     "The walk has met a source: No working valve stands between T and the burst.",
+  ]
+}
+
+test "a section on the burst's own street is told apart from the burst's" {
+  expect told("R-V1-J1-V2-N1-X1-J2", "V2", "N1")[1..3] == [
+    "Close V2: It leads to another section along Main Street, as far as V1. Water would come in from that side.",
+    "X1 is already shut: It leads to another section along Main Street. No water gets through it.",
   ]
 }
 
@@ -49,7 +56,7 @@ test "the walk covers just the plan's zone, and stops once at each valve round i
   steps = walk(network, 0)
   entered = steps.filter(step => step.enters).flat_map(step => step.beyond)
   expect has_source(network, entered) == (plan.unstoppable is not none)
-  for step in steps { _ = caption(network, plan, step) }
+  for step in steps { _ = caption(network, 0, plan, step) }
   if plan.unstoppable is not none { return }
 
   stops = steps.filter_map(step => if step.stop is :valve(valve) and not step.enters {
