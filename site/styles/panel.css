@@ -21,6 +21,23 @@
   text-transform: uppercase;
 }
 
+.panel > footer { display: flex; flex-wrap: wrap; gap: 0.5rem }
+.panel > footer button { flex: auto }
+
+/* The order's button stays in sight, except on a phone, where the lists need the room. */
+@media (width >= 52rem) {
+  .panel { scroll-padding-bottom: 4rem }
+
+  .panel > footer {
+    position: sticky;
+    bottom: -1.5rem;
+    margin: auto -1.25rem -1.5rem;
+    padding: 0.7rem 1.25rem;
+    border-top: 1px solid var(--border);
+    background: var(--background);
+  }
+}
+
 .finder input { width: 100% }
 .burst-heading { display: flex; align-items: start; justify-content: space-between; gap: 0.5rem }
 .panel button { flex: none }

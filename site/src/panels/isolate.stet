@@ -45,12 +45,12 @@ pub view IsolatePanel() {
     <StuckList/>
     <DryList plan={plan}/>
     <Restoring burst={burst} plan={plan}/>
-    <CopyButton on.click={copy_order(work_order(desk.network, burst, plan))}/>
+    <footer><CopyButton on.click={copy_order(work_order(desk.network, burst, plan))}/></footer>
   } else if way_back(desk.network) is some(way) {
     <h2>"No burst is reported"</h2>
     <BackToNormal way={way}/>
     <StuckList/>
-    <CopyButton on.click={copy_order(normal_order(desk.network, way))}/>
+    <footer><CopyButton on.click={copy_order(normal_order(desk.network, way))}/></footer>
   } else {
     <div class="empty">
       <Icon name={icons.mouse_pointer_click}/>

@@ -74,3 +74,15 @@ test "a double click on “It's stuck” leaves the valve stuck" {
   tab.double_click("It's stuck")
   expect closing_list(tab) == ["V2", "V3", "V9", "V10"]
 }
+
+test "at 1440 by 900 the work order's button is in sight at every step" {
+  tab = open_tab("/")
+  tab.resize(1440, 900)
+  if each(false, true) { tab.click("Mark stuck: V10") }
+  tab.click("Walk out from the burst")
+  while tab.is_visible("Next") {
+    tab.click("Next")
+    button = tab.bounding_box("Copy the work order")
+    expect button.y > 0.0 and button.y + button.height <= 900.0
+  }
+}
