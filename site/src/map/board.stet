@@ -2,8 +2,11 @@
 import extra/zoomable { Zoom, Zoomable }
 import ../desk
 import ../editor
+import ../rules/network { Pipe }
+import ../rules/plan { Plan }
 import ../rules/survey { Risk }
 import ./drawing { Drawing }
+import ./framing { most_zoom, zoom_for }
 import ./overlay { Overlay }
 import ./scene { Scene, plan_scene, survey_scene, walk_scene, water_scene }
 
@@ -26,9 +29,11 @@ fn incident_scene() -> Scene {
   walk_scene(desk.network, burst, plan, desk.steps[..number + 1])
 }
 
-pub view Board() {
-  var zoom = Zoom.new()
+var zoom = Zoom.new()
 
+pub fn show_burst(burst: Pipe, plan: Plan) { @zoom = zoom_for(desk.network, burst, plan) else return }
+
+pub view Board() {
   task show_all_of_a_new_town {
     restart on desk.network.title
 
@@ -43,7 +48,7 @@ pub view Board() {
     data-tool={editor.tool.name}
   >
     <p class="hint">{@hint}</p>
-    <Zoomable label="Water mains" zoom={edit @zoom} fills={true} wheel_zooms={true} most={6.0}>
+    <Zoomable label="Water mains" zoom={edit @zoom} fills={true} wheel_zooms={true} most={most_zoom}>
       <Drawing network={editor.shown} scene={@scene}><Overlay/></Drawing>
     </Zoomable>
     <Legend/>

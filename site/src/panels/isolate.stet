@@ -2,6 +2,7 @@
 import icons { Icon }
 import widgets/toasts
 import ../desk
+import ../map/board { show_burst }
 import ../replacing
 import ../rules/network { Pipe }
 import ../rules/normal { WayBack, way_back }
@@ -45,7 +46,10 @@ pub view IsolatePanel() {
     <StuckList/>
     <DryList plan={plan}/>
     <Restoring burst={burst} plan={plan}/>
-    <footer><CopyButton on.click={copy_order(work_order(desk.network, burst, plan))}/></footer>
+    <footer>
+      <button on.click={show_burst(burst, plan)}><Icon name={icons.locate_fixed}/>"Show the burst"</button>
+      <CopyButton on.click={copy_order(work_order(desk.network, burst, plan))}/>
+    </footer>
   } else if way_back(desk.network) is some(way) {
     <h2>"No burst is reported"</h2>
     <BackToNormal way={way}/>
