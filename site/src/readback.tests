@@ -1,7 +1,9 @@
 // Reads back all that an operator or a crew acts on, and compares it with the slow model's answer.
 import json
 import test_tabs { BrowserTab, css, open_blank_tab }
-import ./helpers { closing_list, drawn_as, dry_list, order_lines, pipe_look, steps_in, totals }
+import ./helpers {
+  closing_list, drawn_as, dry_list, order_lines, pipe_look, shut_list, steps_in, totals,
+}
 import ./rules/helpers as sketches { position_of, sketch, wet_places }
 import ./rules/model {
   Answer, answer_for, answer_in, burst_in, comeback_for, feeding, next_to, odd_town, open_to_burst,
@@ -545,6 +547,19 @@ test "the longest lists for once a source is stopped are shown and copied in ful
       + valves.map(valve => "[ ] {valve}, Main Street")
       + ["Without water then: 24,900 people"]
       + homes.map(home => "- {home}, 100 people")
+}
+
+test "the longest restoring part and way back to normal are shown and copied in full" {
+  set_time_limit(120s)
+  valves = List.filled_by(496, i => "X{i}")
+  tab = open_on(Scenario { network: sketch("J-V-R-{valves.join("-")}-N"), burst: 0 })
+  steps = valves.map(valve => "Open {valve}, Main Street")
+  boxes = steps.map(step => "[ ] {step}")
+  expect shut_list(tab) == valves and steps_in(tab, ".restoring") == steps
+  expect order_lines(tab)[10..] == boxes + ["Back in supply: 100 people", "- N, 100 people"]
+  tab.click("Mark repaired")
+  expect steps_in(tab, ".normal") == steps
+  expect order_lines(tab)[2..] == boxes + ["", "Without water: 100 people", "- N, 100 people"]
 }
 
 test "no long list is cut off by the box that it's in" {
