@@ -146,11 +146,20 @@ path.selected { stroke-width: 7 }
 
 @keyframes ripple { from { scale: 0.4; opacity: 0.9 } to { scale: 1.3; opacity: 0 } }
 
+/* Close up, the names and the burst are smaller, so that on a crowded map they hide no valve. */
+.near .burst path { scale: 0.55 }
+
+@media (width >= 52rem) {
+  .near .place[data-kind] text { font-size: 7px; stroke-width: 2px; translate: 0 -4px }
+  .near .place[data-kind] .note { translate: 0 -13px }
+}
+
 @media (width < 52rem) {
   .hint { padding: 0.25rem; font-size: 0.72rem }
-  .legend { gap: 0 0.6rem; padding: 0.25rem; font-size: 0.68rem }
-  .legend li { gap: 0.25rem }
-  .legend li::before { width: 0.8rem }
+  .legend { gap: 0 0.4rem; padding: 0.25rem; font-size: 0.64rem }
+  .legend li { gap: 0.15rem }
+  .legend li::before { width: 0.6rem }
+  .legend :is(.close, .shut, .stuck)::before { width: 0.65rem; height: 0.65rem }
   .map .zoomable-buttons { scale: 0.75; transform-origin: bottom left }
 
   /* Until the map is zoomed in, it has fewer and larger words. */

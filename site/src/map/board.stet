@@ -43,6 +43,7 @@ pub view Board() {
   <section
     class="map dark"
     class.far={@zoom.scale < 1.6}
+    class.near={@zoom.scale >= 3.0}
     aria-label="Map"
     data-mode={desk.mode.name}
     data-tool={editor.tool.name}
