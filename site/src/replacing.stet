@@ -50,15 +50,19 @@ pub fn may_replace(title: Str, reasons: [Text], decline: Str) -> Bool {
   true
 }
 
-const burst_warning =
-  "Some valves are out of their normal positions. The page follows one burst at a time, so it could then offer to open the valves that keep water from this one."
+const burst_warning = "Some valves are out of their normal positions. The page follows one burst at a time, so it could then offer to open the valves that keep water from this one."
 
 pub action report_burst(pipe: Int) {
   skip if running
 
   reported = desk.scenario.burst
-  if desk.scenario.burst_pipe() is some(burst) and reported != pipe and not is_all_normal(desk.network) {
-    if not await may_replace("Replace the burst on {burst.street}?", [burst_warning], "Keep it") { return }
+  if desk.scenario.burst_pipe() is some(burst)
+      and reported != pipe
+      and not is_all_normal(desk.network) {
+    if not await may_replace("Replace the burst on {burst.street}?", [burst_warning], "Keep it") {
+      return
+    }
+
     if desk.scenario.burst != reported {
       toasts.show("Another tab has just changed the burst, so it wasn't replaced.", kind: :warning)
       return

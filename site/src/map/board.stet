@@ -31,7 +31,9 @@ fn incident_scene() -> Scene {
 
 var zoom = Zoom.new()
 
-pub fn show_burst(burst: Pipe, plan: Plan) { @zoom = zoom_for(desk.network, burst, plan) else return }
+pub fn show_burst(burst: Pipe, plan: Plan) {
+  @zoom = zoom_for(desk.network, burst, plan) else return
+}
 
 pub view Board() {
   task show_all_of_a_new_town {
@@ -49,7 +51,13 @@ pub view Board() {
     data-tool={editor.tool.name}
   >
     <p class="hint">{@hint}</p>
-    <Zoomable label="Water mains" zoom={edit @zoom} fills={true} wheel_zooms={true} most={most_zoom}>
+    <Zoomable
+      label="Water mains"
+      zoom={edit @zoom}
+      fills={true}
+      wheel_zooms={true}
+      most={most_zoom}
+    >
       <Drawing network={editor.shown} scene={@scene}><Overlay/></Drawing>
     </Zoomable>
     <Legend/>

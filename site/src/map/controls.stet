@@ -87,7 +87,10 @@ pub fn press_place(place: Int, event: PointerEvent) {
   @press = none
 
   // The frame zooms at a double click, so it only hears the first half of one on a valve.
-  if desk.network.places[place].is_valve() and follows_click(place, event) { event.stop_propagation() }
+  if desk.network.places[place].is_valve() and follows_click(place, event) {
+    event.stop_propagation()
+  }
+
   if desk.mode != :draw or event.button != 0 { return }
 
   // Otherwise the frame would take the drag, and move the whole map.

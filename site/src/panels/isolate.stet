@@ -47,7 +47,9 @@ pub view IsolatePanel() {
     <DryList plan={plan}/>
     <Restoring burst={burst} plan={plan}/>
     <footer>
-      <button on.click={show_burst(burst, plan)}><Icon name={icons.locate_fixed}/>"Show the burst"</button>
+      <button on.click={show_burst(burst, plan)}>
+        <Icon name={icons.locate_fixed}/>"Show the burst"
+      </button>
       <CopyButton on.click={copy_order(work_order(desk.network, burst, plan))}/>
     </footer>
   } else if way_back(desk.network) is some(way) {

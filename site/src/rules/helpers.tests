@@ -33,12 +33,12 @@ pub fn sketch(chains: Str) -> Network {
 }
 
 table kind_of(letter: u8) -> Kind {
-  'R'  => :reservoir
-  'T'  => :tank
+  'R'               => :reservoir
+  'T'               => :tank
   'V' or 'X' or 'K' => :valve(false)
-  'S'  => :valve(true)
-  'N'  => :neighborhood(100)
-  else => :junction
+  'S'               => :valve(true)
+  'N'               => :neighborhood(100)
+  else              => :junction
 }
 
 pub fn position_of(network: Network, name: Str) -> Int {

@@ -77,6 +77,16 @@ pub spec fn is_rising(places: [Int]) -> Bool {
   }
 }
 
+pub fn all_but(places: [Int], left_out: [Int]) -> List<Int> {
+  claim every place: Int {
+    result.has(place) == (places.has(place) and not left_out.has(place))
+  }
+
+  claim if is_rising(places) { is_rising(result) }
+
+  places.filter(place => not left_out.has(place))
+}
+
 // The positions of the places that pass a test, in order.
 pub fn Network.places_where(self, passes: pure fn(Place) -> Bool) -> List<Int> {
   claim every place: Int {

@@ -1,7 +1,7 @@
 // Putting every working valve back in its normal position, once there's no burst.
-import ./network { Network, is_rising }
+import ./network { Network, all_but, is_rising }
 import ./report { is_normally_supplied }
-import ./supply { dry_neighborhoods, is_dry_neighborhood, is_supplied }
+import ./supply { dry_neighborhoods, is_dry_neighborhood, is_supplied, opening_is_harmless }
 import ./zone { can_close }
 
 // The valves of `opening` are opened first, and then those of `closing` are closed.
@@ -15,6 +15,14 @@ spec fn shut_after(network: Network, way: WayBack, steps: Int) -> [Int] {
 }
 
 spec fn step_count(way: WayBack) -> Int { way.opening.size + way.closing.size }
+
+spec fn keeps_supply(network: Network, before: [Int], after: [Int]) -> Bool {
+  every place: Int {
+    if is_normally_supplied(network, place) and is_supplied(network, before, place) {
+      is_supplied(network, after, place)
+    }
+  }
+}
 
 pub fn is_all_normal(network: Network) -> Bool {
   claim result == every place in network.places {
@@ -31,8 +39,12 @@ pub fn way_back(network: Network) -> WayBack? {
   claim if result is some(way) {
     can_close(network, way.opening)
       and can_close(network, way.closing)
-      and (every valve in way.opening { network.places[valve].is_shut and not network.places[valve].is_normally_shut })
-      and (every valve in way.closing { not network.places[valve].is_shut and network.places[valve].is_normally_shut })
+      and (every valve in way.opening {
+        network.places[valve].is_shut and not network.places[valve].is_normally_shut
+      })
+      and (every valve in way.closing {
+        not network.places[valve].is_shut and network.places[valve].is_normally_shut
+      })
       and is_rising(way.opening)
       and is_rising(way.closing)
   }
@@ -40,18 +52,15 @@ pub fn way_back(network: Network) -> WayBack? {
   // After the last step, every working valve is in its normal position.
   claim if result is some(way) {
     every valve: Int {
-      shut_after(network, way, step_count(way)).has(valve) == network.normally_shut_valves().has(valve)
+      shut_after(network, way, step_count(way)).has(valve)
+        == network.normally_shut_valves().has(valve)
     }
   }
 
   // No step, taken in order, cuts off anyone who normally has supply.
   claim if result is some(way) {
     every step in 0..step_count(way) {
-      every place: Int {
-        if is_normally_supplied(network, place) and is_supplied(network, shut_after(network, way, step), place) {
-          is_supplied(network, shut_after(network, way, step + 1), place)
-        }
-      }
+      keeps_supply(network, shut_after(network, way, step), shut_after(network, way, step + 1))
     }
   }
 
@@ -66,9 +75,36 @@ pub fn way_back(network: Network) -> WayBack? {
   if is_all_normal(network) { return none }
 
   (now, normally) = (network.shut_valves(), network.normally_shut_valves())
-  WayBack {
-    opening: now.filter(valve => not normally.has(valve)),
-    closing: normally.filter(valve => not now.has(valve)),
+  way = WayBack {
+    opening: all_but(now, normally),
+    closing: all_but(normally, now),
     dry: dry_neighborhoods(network, now),
   }
+
+  prove every step in 0..step_count(way) {
+    keeps_supply(network, shut_after(network, way, step), shut_after(network, way, step + 1))
+  } by {
+    step_is_harmless(network, way, step)
+  }
+
+  way
+}
+
+// An opening cuts nobody off. By the first closing, only normally shut valves are still shut.
+proof fn step_is_harmless(network: Network, way: WayBack, step: Int) {
+  require 0 <= step < step_count(way)
+  require every valve in network.shut_valves() {
+    way.opening.has(valve) or network.normally_shut_valves().has(valve)
+  }
+
+  require every valve in way.closing { network.normally_shut_valves().has(valve) }
+  claim keeps_supply(network, shut_after(network, way, step), shut_after(network, way, step + 1))
+
+  before = if step < way.opening.size {
+    shut_after(network, way, step)
+  } else {
+    network.normally_shut_valves()
+  }
+
+  opening_is_harmless(network, before, shut_after(network, way, step + 1))
 }

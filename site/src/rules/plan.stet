@@ -3,7 +3,7 @@ import ./network { Network, Pipe, is_rising }
 import ./routes { all_or_none, is_finished, is_open_route }
 import ./supply {
   Route, dry_neighborhoods, end_of, flows_along, flows_on, is_dry_neighborhood, is_from_source,
-  is_supplied, supply,
+  is_supplied, opening_is_harmless, supply,
 }
 import ./zone {
   Zone, boundary_holds, can_close, is_zone, keeps_shut, leaks, leaks_from_boundary,
@@ -47,6 +47,13 @@ pub fn plan_for(network: Network, burst: Pipe) -> Plan {
   claim if result.unstoppable is some(source) {
     network.sources().has(source) and result.zone.inside.has(source)
   }
+
+  claim if result.unstoppable is none {
+    every source in network.sources() { not result.zone.inside.has(source) }
+  }
+
+  claim is_rising(result.zone.boundary)
+    and (every valve in result.closing { result.zone.boundary.has(valve) })
 
   // It never relies on a stuck valve.
   claim can_close(network, result.closing) and can_close(network, result.shut)
@@ -133,6 +140,8 @@ pub fn valves_with_water_behind(
 
   // Leaving the others open lets water into nowhere new.
   proof boundary_holds(network, burst, zone)
+  proof opening_is_harmless(network, sealed, zone.boundary)
+  prove not water.has(burst.from) and not water.has(burst.to)
   prove is_finished(network, shut + needed, network.sources(), water)
   prove every route: Route {
     if is_from_source(network, shut + needed, route) { water.has(end_of(route)) }

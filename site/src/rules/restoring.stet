@@ -1,9 +1,9 @@
 // How to bring water back to dry neighborhoods while the burst stays isolated.
-import ./network { Network, Pipe, is_rising }
-import ./plan { Plan, plan_for, skips_one, valves_with_water_behind }
+import ./network { Network, Pipe, all_but, is_rising }
+import ./plan { Plan, plan_for, skips_one, spares_the_most, valves_with_water_behind }
 import ./report { is_normally_supplied }
-import ./supply { is_supplied, supply }
-import ./zone { can_close, leaks }
+import ./supply { is_supplied, opening_is_harmless, supply }
+import ./zone { Zone, boundary_holds, can_close, is_zone, leaks }
 
 // The valves of `closing` are closed first, and then those of `opening` are opened.
 pub data Restoration { closing: List<Int>, opening: List<Int>, back: List<Int> }
@@ -19,6 +19,11 @@ spec fn shut_after(plan: Plan, then: Restoration, steps: Int) -> [Int] {
 spec fn step_count(then: Restoration) -> Int { then.closing.size + then.opening.size }
 
 spec fn shut_at_last(plan: Plan, then: Restoration) -> [Int] {
+  claim every valve: Int {
+    result.has(valve)
+      == ((plan.shut.has(valve) or then.closing.has(valve)) and not then.opening.has(valve))
+  }
+
   (plan.shut + then.closing).filter(valve => not then.opening.has(valve))
 }
 
@@ -31,6 +36,24 @@ spec fn can_come_back(network: Network, burst: Pipe, plan: Plan, place: Int) -> 
         and not leaks(network, shut, burst)
         and is_supplied(network, shut, place)
     })
+}
+
+spec fn is_safe(network: Network, burst: Pipe, before: [Int], after: [Int]) -> Bool {
+  not leaks(network, after, burst)
+    and (every place: Int {
+      if is_supplied(network, before, place) { is_supplied(network, after, place) }
+    })
+}
+
+spec fn is_all_supplied(network: Network, shut: [Int], places: [Int]) -> Bool {
+  every place in places { is_supplied(network, shut, place) }
+}
+
+// With these valves shut, one of these places that had supply before has none.
+spec fn leaves_one_dry(network: Network, places: [Int], shut: [Int]) -> Bool {
+  any place in places {
+    is_normally_supplied(network, place) and not is_supplied(network, shut, place)
+  }
 }
 
 pub fn restoration_for(network: Network, burst: Pipe) -> Restoration? {
@@ -83,41 +106,133 @@ pub fn restoration_for(network: Network, burst: Pipe) -> Restoration? {
 
   claim if result is some(then) {
     every valve in then.opening {
-      any place in then.back {
-        is_normally_supplied(network, place)
-          and not is_supplied(network, shut_at_last(planned, then) + [valve], place)
-      }
+      leaves_one_dry(network, then.back, shut_at_last(planned, then) + [valve])
     }
   }
 
   plan = plan_for(network, burst)
   if plan.unstoppable is not none { return none }
 
-  // The most that can safely have water is what has it with only the boundary shut.
-  most = supply(network, plan.zone.boundary)
-  usual = supply(network, network.normally_shut_valves())
-  wanted = plan.dry.filter(place => most.has(place) and usual.has(place))
+  wanted = wanted_back(network, burst, plan)
   if wanted.is_empty() { return none }
 
+  prove plan.dry.has(wanted[0]) and can_come_back(network, burst, plan, wanted[0])
   sealed = with_spare_valves(network, plan.zone.boundary, wanted)
-  opening = network.shut_valves().filter(valve => not sealed.has(valve))
-  staying = plan.shut.filter(valve => sealed.has(valve))
-  closing = valves_with_water_behind(network, burst, plan.zone, staying)
-  water = supply(network, staying + closing)
-  Restoration { closing, opening, back: plan.dry.filter(place => water.has(place)) }
+  then = steps_to(network, burst, plan, sealed)
+
+  spec last = shut_at_last(plan, then)
+  proof opening_is_harmless(network, sealed, last)
+  prove every place in wanted {
+    then.back.has(place) and is_normally_supplied(network, place)
+  }
+
+  prove every step in 0..step_count(then) {
+    is_safe(network, burst, shut_after(plan, then, step), shut_after(plan, then, step + 1))
+  } by {
+    step_is_safe(network, burst, plan, then, step)
+  }
+
+  prove every valve in then.opening { leaves_one_dry(network, then.back, last + [valve]) } by {
+    opening_is_needed(network, burst, plan.zone, sealed, last, wanted, then.back, valve)
+  }
+
+  then
 }
 
-spec fn is_safe(network: Network, burst: Pipe, before: [Int], after: [Int]) -> Bool {
-  not leaks(network, after, burst)
-    and (every place: Int {
-      if is_supplied(network, before, place) { is_supplied(network, after, place) }
-    })
+// Opens the shut valves that aren't in `sealed`, and first closes those that water would then
+// reach.
+fn steps_to(network: Network, burst: Pipe, plan: Plan, sealed: [Int]) -> Restoration {
+  proved require is_zone(network, burst, plan.zone) and can_close(network, plan.shut)
+  proved require every source in network.sources() { not plan.zone.inside.has(source) }
+  proved require is_rising(plan.zone.boundary) and is_rising(plan.dry)
+  proved require every valve in plan.zone.boundary { sealed.has(valve) }
+  proved require every valve in plan.shut { sealed.has(valve) or network.shut_valves().has(valve) }
+  spec last = shut_at_last(plan, result)
+  claim every valve: Int {
+    result.opening.has(valve) == (network.shut_valves().has(valve) and not sealed.has(valve))
+  }
+
+  claim every valve in result.closing { plan.zone.boundary.has(valve) and not plan.shut.has(valve) }
+  claim every valve in last { sealed.has(valve) }
+  claim can_close(network, last) and not leaks(network, last, burst)
+  claim every fewer: List<Int> {
+    if skips_one(fewer, last, result.closing) { leaks(network, fewer, burst) }
+  }
+
+  claim every place: Int {
+    result.back.has(place) == (plan.dry.has(place) and is_supplied(network, last, place))
+  }
+
+  claim is_rising(result.closing) and is_rising(result.opening) and is_rising(result.back)
+
+  opening = all_but(network.shut_valves(), sealed)
+  staying = all_but(plan.shut, opening)
+  closing = valves_with_water_behind(network, burst, plan.zone, staying)
+  shut = staying + closing
+  water = supply(network, shut)
+  then = Restoration { closing, opening, back: plan.dry.filter(place => water.has(place)) }
+
+  prove every valve: Int { shut_at_last(plan, then).has(valve) == shut.has(valve) }
+  proof opening_is_harmless(network, shut_at_last(plan, then), shut)
+  proof opening_is_harmless(network, shut, shut_at_last(plan, then))
+  then
+}
+
+// The most that can safely have water is what has it with only the boundary shut.
+fn wanted_back(network: Network, burst: Pipe, plan: Plan) -> List<Int> {
+  proved require is_zone(network, burst, plan.zone)
+  proved require every source in network.sources() { not plan.zone.inside.has(source) }
+  claim every place: Int {
+    result.has(place) == can_come_back(network, burst, plan, place)
+  }
+
+  claim is_all_supplied(network, plan.zone.boundary, result)
+
+  most = supply(network, plan.zone.boundary)
+  usual = supply(network, network.normally_shut_valves())
+  proof boundary_holds(network, burst, plan.zone)
+  prove every shut: List<Int> {
+    if can_close(network, shut) and not leaks(network, shut, burst) {
+      every place: Int {
+        if is_supplied(network, shut, place) { most.has(place) }
+      }
+    }
+  } by {
+    spares_the_most(network, burst, plan.zone, plan.zone.boundary, shut)
+  }
+
+  plan.dry.filter(place => most.has(place) and usual.has(place))
 }
 
 // The boundary, and each shut valve that the wanted places can do without.
 fn with_spare_valves(network: Network, boundary: [Int], wanted: [Int]) -> List<Int> {
+  proved require is_all_supplied(network, boundary, wanted)
+  claim is_all_supplied(network, result, wanted)
+  claim every valve in boundary { result.has(valve) }
+  claim every valve in result { boundary.has(valve) or network.shut_valves().has(valve) }
+  claim every valve in network.shut_valves() {
+    result.has(valve) or not is_all_supplied(network, result + [valve], wanted)
+  }
+
+  order = sparing_order(network)
   var sealed: List<Int> = boundary
-  for valve in sparing_order(network) {
+  for done, valve in order {
+    invariant is_all_supplied(network, sealed, wanted)
+    invariant every other in boundary { sealed.has(other) }
+    invariant every other in sealed { boundary.has(other) or order.has(other) }
+    invariant every other in order[..done] {
+      sealed.has(other) or not is_all_supplied(network, sealed + [other], wanted)
+    }
+
+    // A valve that was needed is still needed once another is left shut.
+    prove every other in order[..done] {
+      if is_all_supplied(network, sealed + [valve] + [other], wanted) {
+        is_all_supplied(network, sealed + [other], wanted)
+      }
+    } by {
+      opening_is_harmless(network, sealed + [valve] + [other], sealed + [other])
+    }
+
     if supplies_all(network, copy sealed + [valve], wanted) { sealed.push(valve) }
   }
 
@@ -126,12 +241,57 @@ fn with_spare_valves(network: Network, boundary: [Int], wanted: [Int]) -> List<I
 
 // Ties are settled from last to first, the normally shut valves first.
 fn sparing_order(network: Network) -> List<Int> {
+  claim every valve: Int { result.has(valve) == network.shut_valves().has(valve) }
+
   shut = network.shut_valves().reversed()
   shut.filter(valve => network.places[valve].is_normally_shut)
     + shut.filter(valve => not network.places[valve].is_normally_shut)
 }
 
 fn supplies_all(network: Network, shut: [Int], places: [Int]) -> Bool {
+  claim result == is_all_supplied(network, shut, places)
+
   water = supply(network, shut)
   places.all(place => water.has(place))
+}
+
+// The closings are of valves that have no water, and the openings only add to where it goes.
+proof fn step_is_safe(network: Network, burst: Pipe, plan: Plan, then: Restoration, step: Int) {
+  require is_zone(network, burst, plan.zone) and 0 <= step < step_count(then)
+  require can_close(network, plan.shut) and not leaks(network, plan.shut, burst)
+  require every valve in then.closing { plan.zone.boundary.has(valve) }
+  require not leaks(network, shut_at_last(plan, then), burst)
+  claim is_safe(network, burst, shut_after(plan, then, step), shut_after(plan, then, step + 1))
+
+  (before, after) = (shut_after(plan, then, step), shut_after(plan, then, step + 1))
+  if step < then.closing.size {
+    opening_is_harmless(network, before, plan.shut)
+    opening_is_harmless(network, after, plan.shut)
+    spares_the_most(network, burst, plan.zone, after, plan.shut)
+  } else {
+    opening_is_harmless(network, before, after)
+    opening_is_harmless(network, after, shut_at_last(plan, then))
+  }
+}
+
+// The valves of the boundary that are left open are no way round a valve that was needed.
+proof fn opening_is_needed(
+  network: Network,
+  burst: Pipe,
+  zone: Zone,
+  sealed: [Int],
+  last: [Int],
+  wanted: [Int],
+  back: [Int],
+  valve: Int,
+) {
+  require is_zone(network, burst, zone) and network.shut_valves().has(valve)
+  require can_close(network, last) and not leaks(network, last, burst)
+  require every other in sealed { zone.boundary.has(other) or last.has(other) }
+  require not is_all_supplied(network, sealed + [valve], wanted)
+  require every place in wanted { back.has(place) and is_normally_supplied(network, place) }
+  claim leaves_one_dry(network, back, last + [valve])
+
+  opening_is_harmless(network, last + [valve], last)
+  spares_the_most(network, burst, zone, sealed + [valve], last + [valve])
 }

@@ -105,7 +105,8 @@ pub fn Scenario.freed_in(self, network: Network) -> List<Int> {
   network.working_valves().filter(valve => stuck.has(name_key(network.places[valve].name)))
 }
 
-// The valves of another version of the network that have the name of one in the other position here.
+// The valves of another version of the network that have the name of one in the other position
+// here.
 pub fn Scenario.moved_in(self, network: Network) -> List<Int> {
   claim every valve: Int {
     result.has(valve)
@@ -126,5 +127,7 @@ pub fn Scenario.moved_in(self, network: Network) -> List<Int> {
 }
 
 fn valve_keys(network: Network, is_shut: Bool) -> List<Text> {
-  network.places.filter(place => place.is_valve() and place.is_shut == is_shut).map(place => name_key(place.name))
+  network.places
+    .filter(place => place.is_valve() and place.is_shut == is_shut)
+    .map(place => name_key(place.name))
 }

@@ -52,6 +52,18 @@ pub fn dry_neighborhoods(network: Network, shut: [Int]) -> List<Int> {
   network.places_where(place => place.is_neighborhood()).filter(place => not water.has(place))
 }
 
+// Opening valves cuts nobody off.
+pub proof fn opening_is_harmless(network: Network, before: [Int], after: [Int]) {
+  require every valve in after { before.has(valve) }
+  claim every place: Int {
+    if is_supplied(network, before, place) { is_supplied(network, after, place) }
+  }
+
+  prove every route: Route {
+    if is_from_source(network, before, route) { is_from_source(network, after, route) }
+  }
+}
+
 // Water that gets to a place gets to the next one too, unless that's shut.
 pub proof fn flows_on(network: Network, shut: [Int], place: Int, next: Int) {
   require is_supplied(network, shut, place) and network.joins(place, next) and not shut.has(next)
