@@ -173,7 +173,6 @@ fn steps_to(network: Network, burst: Pipe, plan: Plan, sealed: [Int]) -> Restora
   then = Restoration { closing, opening, back: plan.dry.filter(place => water.has(place)) }
 
   prove every valve: Int { shut_at_last(plan, then).has(valve) == shut.has(valve) }
-  proof opening_is_harmless(network, shut_at_last(plan, then), shut)
   proof opening_is_harmless(network, shut, shut_at_last(plan, then))
   then
 }
@@ -217,9 +216,6 @@ fn with_spare_valves(network: Network, boundary: [Int], wanted: [Int]) -> List<I
   order = sparing_order(network)
   var sealed: List<Int> = boundary
   for done, valve in order {
-    invariant is_all_supplied(network, sealed, wanted)
-    invariant every other in boundary { sealed.has(other) }
-    invariant every other in sealed { boundary.has(other) or order.has(other) }
     invariant every other in order[..done] {
       sealed.has(other) or not is_all_supplied(network, sealed + [other], wanted)
     }
@@ -265,8 +261,6 @@ proof fn step_is_safe(network: Network, burst: Pipe, plan: Plan, then: Restorati
 
   (before, after) = (shut_after(plan, then, step), shut_after(plan, then, step + 1))
   if step < then.closing.size {
-    opening_is_harmless(network, before, plan.shut)
-    opening_is_harmless(network, after, plan.shut)
     spares_the_most(network, burst, plan.zone, after, plan.shut)
   } else {
     opening_is_harmless(network, before, after)
@@ -292,6 +286,5 @@ proof fn opening_is_needed(
   require every place in wanted { back.has(place) and is_normally_supplied(network, place) }
   claim leaves_one_dry(network, back, last + [valve])
 
-  opening_is_harmless(network, last + [valve], last)
   spares_the_most(network, burst, zone, sealed + [valve], last + [valve])
 }

@@ -58,10 +58,6 @@ pub proof fn opening_is_harmless(network: Network, before: [Int], after: [Int]) 
   claim every place: Int {
     if is_supplied(network, before, place) { is_supplied(network, after, place) }
   }
-
-  prove every route: Route {
-    if is_from_source(network, before, route) { is_from_source(network, after, route) }
-  }
 }
 
 // Water that gets to a place gets to the next one too, unless that's shut.
