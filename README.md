@@ -55,7 +55,8 @@ text that:
   forgotten, unless the open network already has that street.
 
 If another tab changes the network while one of those questions is open, a yes replaces nothing, and
-the page says so. Undo and Redo never ask.
+the page says so. The same goes for the question about a burst, if another tab changes the burst.
+Undo and Redo never ask.
 
 ## What it takes for granted
 
@@ -87,87 +88,110 @@ The brief leaves these open, and this is what was decided.
 - A neighborhood whose text gives no people has none. It's listed as dry, but adds nothing to the
   head count or to "If it sticks".
 - Text keeps the burst if it has a pipe between the same two names, even if it's another town's.
+  Text that hasn't, or removing that pipe, clears the burst as *Mark repaired* does, without asking.
+- "Show the burst" takes in every valve that the plan lists, so one that's shut far off widens it.
 - Picking a weak spot replaces the reported burst, until that's undone.
 - Storage is the browser's plain kind. Two tabs that save within a few milliseconds can lose one
-  change, and a browser that's killed can lose its last minute. Either could be a stuck valve.
+  change, and a browser that's killed can lose its last minute. Either could be a valve's mark.
 - There's one burst at a time, and a network has at most 500 places and 1,000 pipes. At that size the
   map is crowded, and some steps take a few seconds.
 
 ## The rules, and what's proved
 
 These are proved of `plan_for` in [plan.stet](site/src/rules/plan.stet), for every network, every
-burst and routes of any length. The first three are the brief's.
+burst and routes of any length. The first three are the brief's. In each, shut valves are left shut.
 
 1. The closing list cuts every route from a source to the burst. Otherwise the plan says that
-   isolation is impossible, and it only says so when no choice of working valves would do it.
-2. The list has only working valves, so it never relies on a stuck one.
+   isolation is impossible, and it only says so when no choice of working valves would do it. It
+   says that the burst is isolated exactly when no water reaches it now.
+2. The list has only working valves that are open, so it never relies on a stuck one.
 3. A neighborhood is listed as dry exactly when no open route supplies it, with those valves closed.
 4. No crew is sent to a valve for nothing: leave any one open, and water gets to the burst.
-5. Nobody goes dry who could have been spared by isolating the burst with other valves.
+5. Nobody goes dry who could have been spared by closing other valves to isolate the burst.
 6. Nothing is on either list twice, and the search always ends.
 
 These are proved of the functions between that plan and the people who act on it, for every call
 that returns.
 
 7. The work order has a line for each valve of the closing list and each dry neighborhood, with its
-   people, and the right totals. If isolation is impossible it says so, and lists valves only in a
-   last part, which has the lists of rule 14. The streets that it gives, its headings, its line of
-   stuck valves and how it strings names together are only tested. A line ends with "(had no supply
-   before)" just when no route would supply it with every valve open and every source running.
+   people, and the right totals. If isolation is impossible it says so, and lists valves to close
+   only in a last part, which has the lists of rule 14. It and the order for going back to normal
+   have the steps of rules 16 and 17, in their order. The streets that it gives, its headings, its
+   lines of shut and stuck valves and how it strings names together are only tested. A line ends
+   with "(had no supply before)" just when no route would supply it with every working valve in its
+   normal position and every source running.
 8. The dry rows are the plan's neighborhoods, each once, with its own name and people and the right
    reason. The head count is their sum. Their order is only tested.
 9. "If it sticks" counts just the people who aren't dry in the plan, and who'd go dry however the
-   burst was isolated without that valve. It says "can't isolate" just when there's no such way.
+   burst was isolated without that valve, and without opening a shut one. It says "can't isolate"
+   just when there's no such way.
 10. No water gets to a valve that "can stay open". The route that's given when isolation is
     impossible runs along pipes from a source to the burst, past no working valve. The sources
     that are named then are just those that have such a route. Which valves can stay open once
-    those are stopped is only tested.
-11. In the map's scene of a plan, each place is stuck, shut, supplied or dry just when it is. The
-    pipes' looks, and which dry places are shown as open to the burst, are only tested.
+    those are stopped is only tested. The valves that are "Already shut" are just the shut ones that
+    are normally open or at the edge of the burst's zone.
+11. In the map's scene of a plan, each place is stuck, shut, to close, supplied or dry just when it
+    is. The pipes' looks, and which dry places are shown as open to the burst, are only tested.
 12. A network that's edited as text keeps its burst just when it has a pipe between the same two
     names, either way round. The valves that it's said to free are just those that work in the text
-    and have a stuck one's name. It's only tested which names count as the same, and that reading
+    and have a stuck one's name. Those that it's said to move are just those that have the name of
+    a valve in the other position. It's only tested which names count as the same, and that reading
     the text refuses two of them.
-13. Marking a valve changes only that valve. Adding, renaming or removing a place or a pipe, or
-    setting its people, changes no other place, and so never frees a stuck valve. It keeps a burst
-    that's elsewhere, and a refused edit changes nothing. Removing a place never moves the burst to
-    another street. It's only tested which names and numbers are accepted, what removing a place
-    does to the other pipes, which part of a cut pipe keeps its burst, and what dragging does.
+13. Marking a valve changes only that mark of that valve, and is refused just when it would be both
+    shut and stuck. Adding, renaming or removing a place or a pipe, or setting its people, changes no
+    other place, and so never frees or moves a valve. It keeps a burst that's elsewhere, and a
+    refused edit changes nothing. Removing a place never moves the burst to another street. It's only
+    tested which names and numbers are accepted, what removing a place does to the other pipes,
+    which part of a cut pipe keeps its burst, and what dragging does.
 14. Every impossible plan, and no other, has a part for once those sources are stopped
-    ([shutdown.stet](site/src/rules/shutdown.stet)). With them stopped and its valves closed, no
-    water reaches the burst. None of those valves is stuck or needless. A neighborhood is listed as
-    dry for then exactly when no open route supplies it from a source that's still running.
+    ([shutdown.stet](site/src/rules/shutdown.stet)). With them stopped, its valves closed and shut
+    ones left shut, no water reaches the burst. None of its valves is stuck, shut or needless. A
+    neighborhood is listed as dry for then exactly when no open route supplies it from a source
+    that's still running.
 15. The sources that are found to have no pipe are just those that have none. The sentence about
     each is only tested.
+16. There are restoring steps ([restoring.stet](site/src/rules/restoring.stet)) just when some
+    setting of the working valves would supply a dry neighborhood that had supply before, and keep
+    water from the burst. They bring back every such one, and list just the dry ones that they
+    supply. Once the closing list is closed, no step, taken in order, lets water reach the burst or
+    cuts anyone off. None moves a stuck valve. Skip a closing and the burst gets water, or an opening
+    and someone who had supply stays dry. How ties are settled is only tested, and so is that the
+    rest of the steps stay the same as each is marked.
+17. There's a way back to normal ([normal.stet](site/src/rules/normal.stet)) just when a working
+    valve is out of its normal position. It moves just those valves, each once, and so never a stuck
+    one. No step, taken in order, cuts off anyone who normally has supply. It lists as dry exactly
+    those whom no open route supplies now.
 
 **The proofs stop at those functions.** No claim says what a view passes to them, draws or copies,
 so that's tested by reading the page back:
 
 - [readback.tests](site/src/readback.tests) compares the panel, the map and the copied work order
   with a slow model that has a method of its own, in hundreds of generated towns. Those have long
-  lists, empty ones, and neighborhoods with no people or no supply. It does the same for the walk and
-  the weak spots in thirty towns, and reads the longest lists that a map can have.
+  lists, empty ones, and neighborhoods with no people or no supply. It does the same for the walk,
+  the weak spots and the way back to normal in thirty towns. Each town is tried with every valve
+  open, and again mid-job. It also reads the longest lists that a map can have.
 - [session.tests](site/src/session.tests) does that for the panel, the map and the work order after
-  each step of twelve shifts, in which two tabs mark valves, move the burst, undo and reload.
-- The other page tests compare with answers that were worked out by hand.
+  each step of 24 shifts, in which two tabs mark valves, move the burst, undo and reload.
+- [job.tests](site/src/job.tests) follows jobs from shutting to reopening. It and the other page
+  tests compare with answers that were worked out by hand.
 
 **All the rest is only tested** too. That's the walk and its words, the note on a revised list, the
-weak spots, reading and writing text, layout, invented towns, the pipe finders, when the page asks
-and what it says, saving and undo.
+weak spots, reading and writing text, layout, invented towns, the pipe finders, what "Show the burst"
+frames, when the page asks and what it says, saving and undo.
 
 **Checked as it runs,** wherever it isn't proved: every pipe joins two places that exist, the burst
-is on a pipe that exists, and people and positions are in range. A saved scenario that breaks one of
-those gives way to the sample town, and the page says so.
+is on a pipe that exists, people and points of the map are in range, and only a working valve is
+shut. A saved scenario that breaks one of those gives way to the sample town, and the page says so.
 
 ## The code
 
 | In site/src | |
 |-|-|
-| rules/ | Plain functions with no page in them. Read network, routes, supply, zone, plan and shutdown, in that order |
+| rules/ | Plain functions with no page in them. Read network, routes, supply, zone, plan, shutdown, restoring and normal, in that order |
 | desk.stet, editor.stet | The state: the scenario and its history, and the drawing tools |
-| replacing.stet | Asks before another network replaces the open one |
+| replacing.stet | Asks before another network or burst replaces the open one |
 | presses.stet | Tells the second half of a double click or tap from a new press |
-| map/ | The picture. scene.stet decides how each thing looks, and controls.stet what a click does |
+| map/ | The picture. scene.stet decides how each thing looks, controls.stet what a click does, and framing.stet what "Show the burst" takes in |
 | panels/ | The side panel, the menu and the text dialog |
 
 The page uses Stet's look, zoomable, data_table, code_view, undo, the file button from uploads, icons,
