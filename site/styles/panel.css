@@ -22,11 +22,11 @@
 }
 
 .panel > footer { display: flex; flex-wrap: wrap; gap: 0.5rem }
-.panel > footer button { flex: auto }
+.panel > footer button { flex: auto; padding-inline: 0.4rem }
 
 /* The order's button stays in sight, except on a phone, where the lists need the room. */
 @media (width >= 52rem) {
-  .panel { scroll-padding-bottom: 4rem }
+  .panel { scroll-padding-bottom: 4.5rem }
 
   .panel > footer {
     position: sticky;
