@@ -20,13 +20,20 @@ whose pages are experimental, and has only been tried in Chromium.
   crew's work with *Mark shut* and *Mark open*. A shut valve blocks water everywhere, and leaves the
   closing list. It's "Already shut" if it's normally open or beside the burst, also past stuck
   valves. The panel says "The burst is isolated." exactly when no water reaches it now.
+- **Stuck shut.** A shut valve is marked stuck, and freed, wherever an open one is. It still blocks
+  water, can't be marked open until it's freed, and is still shut then. No list asks a crew to move
+  it, and marking or freeing it changes neither the closing list, nor who is dry, nor who had supply
+  before. The panel and both orders list it as "Stuck shut", and never as "Already shut".
 - **Restoring supply.** If opening shut valves could safely bring back a dry neighborhood that had
   supply before, a possible plan ends with the further valves to close, those to open, and who comes
   back. For ties, it goes through the shut valves from last to first, the normally shut ones first,
-  and leaves shut any that can be spared. The dry list and totals don't count on those steps.
+  and leaves shut any that can be spared. The dry list and totals don't count on those steps. If they
+  close a valve that "can stay open", the panel and the walk say that's only until supply is restored.
 - **Back to normal.** *Mark repaired* moves no valve. With no burst, while a working valve is out of
   its normal position, the panel and its order list the valves to open, then those to close, then
-  who is dry now. While one is, the page asks before another burst replaces the reported one.
+  who is dry now. While one is, the page asks before another burst replaces the reported one, and
+  before text or an edit clears it. No step cuts off anyone who normally has supply. So if a valve
+  that's stuck shut leaves them relying on a normally shut one, that one is listed to be left open.
 - **The pipe finders** offer first the pipes whose names have each typed word as a whole word,
   ignoring capitals and commas.
 - **Weak spots** colors and ranks each section by the people that a burst there would cut off.
@@ -35,7 +42,8 @@ whose pages are experimental, and has only been tried in Chromium.
 - **The menu at the top right** invents a town, starts a blank map, or takes a network as text or a
   file. [alderwick.txt](site/src/rules/alderwick.txt) is an example, and `at X Y` can be left out.
   A valve takes `stuck`, `shut` or `normally shut`. The last is shut now, unless `open` or `stuck`
-  goes with it. `shut` with either of those is refused.
+  goes with it. `shut` with either of those is refused. `stuck shut` may go with `normally shut`,
+  and is refused with `open`, `shut` or `stuck`.
 
 The browser keeps one network, with its burst, its stuck valves and both positions of each, and its
 tabs share that. The last 200 changes can be undone (Ctrl+Z) until the page is reloaded or another
@@ -51,12 +59,13 @@ text that:
 - would replace your work, and has another title, even if only its capitals differ. Text with no
   title line always counts as having another, though it's called "Untitled network";
 - frees a stuck valve, opens or shuts a valve, or replaces another tab's change to the network;
+- clears the burst while a working valve is out of its normal position;
 - has a main whose street has the name of a place that isn't on that main, as when the street is
   forgotten, unless the open network already has that street.
 
 If another tab changes the network while one of those questions is open, a yes replaces nothing, and
-the page says so. The same goes for the question about a burst, if another tab changes the burst.
-Undo and Redo never ask.
+the page says so. The same goes for text, a removal or another burst, if another tab changes the
+burst while a working valve is out of its normal position. *Mark repaired*, Undo and Redo never ask.
 
 ## What it takes for granted
 
@@ -68,17 +77,20 @@ The brief leaves these open, and this is what was decided.
   it and a source can't be isolated.
 - Dragging a place onto a pipe only moves it. Isolate, Edit network and the work order name each
   reservoir or tank that has no pipe, since the plan leaves it out.
-- A stuck valve is stuck open, so a shut one can't be marked stuck, nor a stuck one shut. A shut
-  valve blocks every pipe at it.
+- A valve sticks in the position that it's in. A shut valve blocks every pipe at it.
+- Going back to normal takes the valves to close in the network's order, and leaves open each one
+  that would cut off a neighborhood that normally has supply. With no step left, the panel and the
+  order stay for as long as a valve that's stuck shut keeps such a neighborhood dry.
+- The order for going back to normal has a "Stuck shut" line, and still no "Stuck open" one.
 - A valve beside the burst is left off the list if no water would come through it. The page names
   those valves separately, as a crew may still want to close one to keep a branch from draining.
 - If isolation is impossible, nothing is closed until the sources are stopped, and the burst pipe
   still counts as an open route. The map and the walk show the time before they're stopped.
 - A stopped source gives no water, but water can still pass through it.
 - A neighborhood that has no route to a source even without a burst is listed and counted as dry.
-  It "had no supply before" if it has none with every working valve in its normal position. No valve
-  is opened for its sake, but if the restoring steps happen to supply it, it's listed as back in
-  supply, with that note.
+  It "had no supply before" if it has none with every valve in its normal position, other than those
+  that are stuck open. No valve is opened for its sake, but if the restoring steps happen to supply
+  it, it's listed as back in supply, with that note.
 - Weak spots counts the people who have water now and would lose it, and the valves still to close.
 - Text moves a valve if one of that name is open here and shut there, or the reverse, even if it's
   another town's. Changing only its normal position moves nothing, and isn't asked about.
@@ -88,8 +100,10 @@ The brief leaves these open, and this is what was decided.
 - A neighborhood whose text gives no people has none. It's listed as dry, but adds nothing to the
   head count or to "If it sticks".
 - Text keeps the burst if it has a pipe between the same two names, even if it's another town's.
-  Text that hasn't, or removing that pipe, clears the burst as *Mark repaired* does, without asking.
-- "Show the burst" takes in every valve that the plan lists, so one that's shut far off widens it.
+  Text that hasn't, or removing that pipe, clears the burst as *Mark repaired* does. Whether that's
+  asked about goes by the valves as they are before the change.
+- "Show the burst" takes in every valve that the plan lists, so one that's shut or stuck shut far
+  off widens it.
 - Picking a weak spot replaces the reported burst, until that's undone.
 - Storage is the browser's plain kind. Two tabs that save within a few milliseconds can lose one
   change, and a browser that's killed can lose its last minute. Either could be a valve's mark.
