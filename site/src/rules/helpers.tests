@@ -4,7 +4,7 @@ import ./network { Kind, Network, Pipe, Place, Point }
 
 // Builds a network from chains such as "R-V1-N1 N1-S1-T". A name's first letter gives its kind:
 // Reservoir, Tank, Valve, Stuck valve, Neighborhood or Junction. X is a valve that has been shut,
-// and K one that's normally kept shut.
+// and K one that's normally kept shut. Y is an X that has stuck shut, and L a K that has.
 pub fn sketch(chains: Str) -> Network {
   var places = List<Place>(), pipes = List<Pipe>()
   for chain in chains.words() {
@@ -16,8 +16,8 @@ pub fn sketch(chains: Str) -> Network {
           name,
           kind: kind_of(name[0]),
           at: Point { x: 0, y: 0 },
-          is_shut: name[0] is 'X' | 'K',
-          is_normally_shut: name[0] == 'K',
+          is_shut: name[0] is 'X' | 'K' | 'Y' | 'L',
+          is_normally_shut: name[0] is 'K' | 'L',
         })
       }
 
@@ -36,7 +36,7 @@ table kind_of(letter: u8) -> Kind {
   'R'               => :reservoir
   'T'               => :tank
   'V' or 'X' or 'K' => :valve(false)
-  'S'               => :valve(true)
+  'S' or 'Y' or 'L' => :valve(true)
   'N'               => :neighborhood(100)
   else              => :junction
 }

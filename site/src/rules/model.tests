@@ -52,6 +52,13 @@ pub fn move_valves(edit rng: Rng, edit network: Network) {
   }
 }
 
+// Some of the shut valves won't open.
+pub fn stick_shut_valves(edit rng: Rng, edit network: Network) {
+  for edit place in network.places {
+    if place.is_shut and rng.chance(0.15) { place.kind = :valve(true) }
+  }
+}
+
 fn odd_kind(edit rng: Rng) -> Kind {
   match rng.below(20) {
     0 => :reservoir
@@ -75,7 +82,7 @@ pub data Answer { is_possible: Bool, closing: List<Int>, dry: List<Int>, people:
 // and then opens each one that's open now and has water behind it, unless that would feed the
 // burst.
 pub fn answer_for(network: Network, burst: Pipe, stopped: [Int] = []) -> Answer {
-  var shut = places_of_kind(network, :valve(false)), closing = List<Int>()
+  var shut = not_stuck_open(network), closing = List<Int>()
   var wet = wet_places(network, shut, stopped)
   if wet[burst.from] or wet[burst.to] { return answer_with(network, false, [], stopped) }
 
@@ -112,9 +119,9 @@ fn answer_with(network: Network, is_possible: Bool, closing: [Int], stopped: [In
 pub data Comeback { closing: List<Int>, opening: List<Int>, back: List<Int> }
 
 // The most places that can have water with the burst dry, if `kept` stay shut, and what else is
-// then to close. The model's own plan finds that, once every other valve is open.
+// then to close. The model's own plan finds that, once every other working valve is open.
 fn answer_keeping(take network: Network, burst: Pipe, kept: [Int]) -> Answer {
-  for valve in shut_now(network) { network.places[valve].is_shut = kept.has(valve) }
+  for valve in openable(network) { network.places[valve].is_shut = kept.has(valve) }
   answer_for(network, burst)
 }
 
@@ -126,7 +133,7 @@ pub fn comeback_for(network: Network, burst: Pipe) -> Comeback? {
   if wanted.is_empty() { return none }
 
   var kept = List<Int>()
-  for valve in shut_now(network)
+  for valve in openable(network)
       .sorted_by(valve => (not network.places[valve].is_normally_shut, -valve)) {
     dry = answer_keeping(network, burst, kept + [valve]).dry
     if not wanted.any(place => dry.has(place)) { kept.push(valve) }
@@ -135,24 +142,24 @@ pub fn comeback_for(network: Network, burst: Pipe) -> Comeback? {
   last = answer_keeping(network, burst, kept)
   Comeback {
     closing: last.closing.filter(valve => not answer.closing.has(valve)),
-    opening: shut_now(network).filter(valve => not kept.has(valve)),
+    opening: openable(network).filter(valve => not kept.has(valve)),
     back: answer.dry.filter(place => not last.dry.has(place)),
   }
 }
 
 // For each place, whether it's open to the burst even with every working valve shut.
 pub fn open_to_burst(take network: Network, burst: Pipe) -> List<Bool> {
-  working = places_of_kind(network, :valve(false))
+  shut = not_stuck_open(network)
   for place in 0..network.places.size {
-    is_end = (place == burst.from or place == burst.to) and not working.has(place)
+    is_end = (place == burst.from or place == burst.to) and not shut.has(place)
     kind = if is_end { Kind.tank } else { Kind.junction }
     network.places[place] = Place { name: "", kind, at: Point { x: 0, y: 0 } }
   }
 
-  wet_places(network, working)
+  wet_places(network, shut)
 }
 
-// The working valves next to the burst, also past stuck ones.
+// The working valves next to the burst, also past ones that are stuck open.
 pub fn valves_beside(network: Network, burst: Pipe) -> List<Int> {
   zone = open_to_burst(network, burst)
   places_of_kind(network, :valve(false)).filter(valve => {
@@ -175,13 +182,27 @@ pub fn places_of_kind(network: Network, kind: Kind) -> List<Int> {
 }
 
 pub fn shut_now(network: Network) -> List<Int> {
+  (openable(network) + stuck_shut(network)).sorted()
+}
+
+pub fn openable(network: Network) -> List<Int> {
   places_of_kind(network, :valve(false)).filter(valve => network.places[valve].is_shut)
 }
 
-// For each place, whether it has water with every working valve in its normal position.
+pub fn stuck_shut(network: Network) -> List<Int> {
+  places_of_kind(network, :valve(true)).filter(valve => network.places[valve].is_shut)
+}
+
+fn not_stuck_open(network: Network) -> List<Int> {
+  places_of_kind(network, :valve(false)) + stuck_shut(network)
+}
+
+// For each place, whether it has water with each valve as it normally is, unless it's stuck open.
 pub fn usually_wet(network: Network) -> List<Bool> {
-  working = places_of_kind(network, :valve(false))
-  wet_places(network, working.filter(valve => network.places[valve].is_normally_shut))
+  wet_places(
+    network,
+    not_stuck_open(network).filter(valve => network.places[valve].is_normally_shut),
+  )
 }
 
 pub fn next_to(network: Network, place: Int) -> List<Int> {

@@ -10,19 +10,19 @@ pub const most_pipes = 1000
 
 pub type People = Int where 0 <= it <= 10_000_000, "must be from 0 to 10,000,000"
 
-// A stuck valve is stuck open. A reservoir and a tank are both sources of water.
+// A stuck valve stays as it is, open or shut. A reservoir and a tank are both sources of water.
 pub type Kind = junction | valve(is_stuck: Bool) | reservoir | tank | neighborhood(people: People)
 
 pub data Point { x: Int, y: Int } where 0 <= x <= map_width and 0 <= y <= map_height
 
-// Only a valve has positions, and only a working one can be shut now.
+// Only a valve has positions.
 pub data Place {
   name: Text,
   kind: Kind,
   at: Point,
   is_shut: Bool = false,
   is_normally_shut: Bool = false,
-} where (not is_shut or kind == :valve(false)) and (not is_normally_shut or kind is :valve(_))
+} where kind is :valve(_) or not (is_shut or is_normally_shut)
 
 // Water can run either way along a pipe.
 pub data Pipe { street: Text, from: Int, to: Int }
@@ -48,7 +48,12 @@ pub fn Place.is_source(self) -> Bool { @kind is :reservoir | :tank }
 pub fn Place.is_neighborhood(self) -> Bool { @kind is :neighborhood(_) }
 pub fn Place.is_valve(self) -> Bool { @kind is :valve(_) }
 pub fn Place.is_stuck(self) -> Bool { @kind is :valve(true) }
+pub fn Place.is_stuck_open(self) -> Bool { @is_stuck() and not @is_shut }
+pub fn Place.is_stuck_shut(self) -> Bool { @is_stuck() and @is_shut }
 pub fn Place.can_close(self) -> Bool { @kind is :valve(false) }
+
+// Any valve will hold water back, unless it's stuck open.
+pub fn Place.can_block(self) -> Bool { @can_close() or @is_shut }
 
 pub fn Place.people(self) -> People {
   if @kind is :neighborhood(people) { people } else { 0 }
@@ -106,6 +111,19 @@ pub fn Network.places_where(self, passes: pure fn(Place) -> Bool) -> List<Int> {
 pub fn Network.sources(self) -> List<Int> { @places_where(place => place.is_source()) }
 pub fn Network.working_valves(self) -> List<Int> { @places_where(place => place.can_close()) }
 
+pub fn Network.blocking_valves(self) -> List<Int> { @places_where(place => place.can_block()) }
+
+pub fn Network.stuck_shut_valves(self) -> List<Int> {
+  claim every valve: Int {
+    result.has(valve)
+      == (@has_place(valve) and @places[valve].kind == :valve(true) and @places[valve].is_shut)
+  }
+
+  claim is_rising(result)
+
+  @places_where(place => place.is_stuck_shut())
+}
+
 pub fn Network.shut_valves(self) -> List<Int> {
   claim every valve: Int {
     result.has(valve) == (@has_place(valve) and @places[valve].is_shut)
@@ -116,18 +134,18 @@ pub fn Network.shut_valves(self) -> List<Int> {
   @places_where(place => place.is_shut)
 }
 
-// The valves that are shut when every working one is in its normal position.
+// The valves that are shut when each is in its normal position, unless it's stuck open.
 pub fn Network.normally_shut_valves(self) -> List<Int> {
   claim every valve: Int {
     result.has(valve)
       == (@has_place(valve)
-        and @places[valve].kind == :valve(false)
+        and (@places[valve].kind == :valve(false) or @places[valve].is_shut)
         and @places[valve].is_normally_shut)
   }
 
   claim is_rising(result)
 
-  @places_where(place => place.can_close() and place.is_normally_shut)
+  @places_where(place => place.can_block() and place.is_normally_shut)
 }
 
 pub fn Network.pipes_at(self, place: Int) -> List<Int> {

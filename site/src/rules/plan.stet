@@ -6,7 +6,7 @@ import ./supply {
   is_supplied, opening_is_harmless, supply,
 }
 import ./zone {
-  Zone, boundary_holds, can_close, is_zone, keeps_shut, leaks, leaks_from_boundary,
+  Zone, boundary_holds, can_block, can_close, is_zone, keeps_shut, leaks, leaks_from_boundary,
   leaks_from_inside, zone_of,
 }
 
@@ -38,7 +38,7 @@ pub fn plan_for(network: Network, burst: Pipe) -> Plan {
   claim if result.unstoppable is not none {
     result.closing.is_empty()
       and (every shut: List<Int> {
-        if can_close(network, shut) { leaks(network, shut, burst) }
+        if can_block(network, shut) { leaks(network, shut, burst) }
       })
   }
 
@@ -55,8 +55,8 @@ pub fn plan_for(network: Network, burst: Pipe) -> Plan {
   claim is_rising(result.zone.boundary)
     and (every valve in result.closing { result.zone.boundary.has(valve) })
 
-  // It never relies on a stuck valve.
-  claim can_close(network, result.closing) and can_close(network, result.shut)
+  // It never relies on closing a stuck valve.
+  claim can_close(network, result.closing) and can_block(network, result.shut)
 
   // A neighborhood is listed as dry exactly when no open route supplies it.
   claim every place: Int {
@@ -73,7 +73,7 @@ pub fn plan_for(network: Network, burst: Pipe) -> Plan {
 
   // Nobody goes dry who could have been spared by closing other valves to isolate the burst.
   claim every other: List<Int> {
-    if can_close(network, other)
+    if can_block(network, other)
         and keeps_shut(network, other)
         and not leaks(network, other, burst) {
       every place in result.dry { not is_supplied(network, other, place) }
@@ -85,7 +85,7 @@ pub fn plan_for(network: Network, burst: Pipe) -> Plan {
   unstoppable = network.sources().first_where(source => zone.inside.has(source))
   if unstoppable is some(source) {
     prove every shut: List<Int> {
-      if can_close(network, shut) { leaks(network, shut, burst) }
+      if can_block(network, shut) { leaks(network, shut, burst) }
     } by {
       prove is_from_source(network, shut, Route { places: [source] })
       leaks_from_inside(network, burst, zone, shut, source)
@@ -98,7 +98,7 @@ pub fn plan_for(network: Network, burst: Pipe) -> Plan {
   closing = valves_with_water_behind(network, burst, zone, already)
   shut = already + closing
   prove every other: List<Int> {
-    if can_close(network, other)
+    if can_block(network, other)
         and keeps_shut(network, other)
         and not leaks(network, other, burst) {
       every place: Int {
@@ -125,7 +125,7 @@ pub fn valves_with_water_behind(
   zone: Zone,
   shut: [Int],
 ) -> List<Int> {
-  proved require is_zone(network, burst, zone) and can_close(network, shut)
+  proved require is_zone(network, burst, zone) and can_block(network, shut)
   proved require every source in network.sources() { not zone.inside.has(source) }
   claim every valve in result { zone.boundary.has(valve) and not shut.has(valve) }
   claim if is_rising(zone.boundary) { is_rising(result) }
@@ -177,7 +177,7 @@ proof fn is_needed(
   }
 
   require (every other in fewer { sealed.has(other) }) and not fewer.has(valve)
-  require can_close(network, fewer)
+  require can_block(network, fewer)
   claim leaks(network, fewer, burst)
 
   prove every route: Route {
@@ -196,7 +196,7 @@ proof fn is_needed(
 pub proof fn spares_the_most(network: Network, burst: Pipe, zone: Zone, shut: [Int], other: [Int]) {
   require is_zone(network, burst, zone)
   require every valve in shut { zone.boundary.has(valve) or other.has(valve) }
-  require can_close(network, other) and not leaks(network, other, burst)
+  require can_block(network, other) and not leaks(network, other, burst)
   claim every place: Int {
     if is_supplied(network, other, place) { is_supplied(network, shut, place) }
   }

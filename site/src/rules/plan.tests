@@ -1,5 +1,7 @@
 import ./helpers { Tangle, names, pipe_between, sketch, wet_places }
-import ./model { answer_in, burst_in, odd_town }
+import ./model { answer_in, burst_in, odd_town, shut_now }
+import ./report { outages }
+import ./shutdown { shutdown_for }
 
 // The plan for a burst between two places of a sketch, in words.
 fn outcome(chains: Str, one: Str, other: Str) -> Text {
@@ -24,6 +26,11 @@ test "a tank farther along keeps its side supplied, and has to be shut off from 
 
 test "a stuck valve moves the boundary out to the next one" {
   expect outcome("R-V1-N1-S1-N2-V2-N3-V3-R", "V1", "N1") == "close [V1 V2], dry [N1 N2]"
+}
+
+test "a valve that's stuck shut holds water off the burst, and keeps the boundary where it was" {
+  expect outcome("R-V1-N1-Y1-N2-V2-R", "V1", "N1") == "close [V1], dry [N1]"
+  expect outcome("R-L1-N1-V1-N2", "L1", "N1") == "close [], dry [N1 N2]"
 }
 
 test "a burst between two valves leaves everyone supplied" {
@@ -74,4 +81,23 @@ test "the plan is the slow model's, in a larger town too" (seed: Int, is_mid_job
   (plan, answer) = (plan_for(town.network, burst_in(town)), answer_in(town))
   expect (plan.unstoppable is none) == answer.is_possible
   expect plan.closing == answer.closing and plan.dry == answer.dry
+}
+
+test "whichever shut valves are stuck, the same are to close and the same people are dry" (
+  seed: Int,
+  stuck: List<u8>,
+) {
+  town = odd_town(seed, is_mid_job: true)
+  (burst, shut) = (burst_in(town), shut_now(town.network))
+  if shut.is_empty() { return }
+
+  var marked = copy town.network
+  for pick in stuck {
+    marked.places[shut[Int(pick) % shut.size]].kind = :valve(true)
+  }
+
+  plan = plan_for(town.network, burst)
+  expect plan_for(marked, burst) == plan
+  expect shutdown_for(marked, burst) == shutdown_for(town.network, burst)
+  expect outages(marked, plan.dry, plan.zone) == outages(town.network, plan.dry, plan.zone)
 }

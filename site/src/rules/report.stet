@@ -22,7 +22,7 @@ pub spec fn population(network: Network, places: [Int]) -> Int {
   places.sum(place => residents(network, place))
 }
 
-// It has water with every source running and every working valve in its normal position.
+// It has water with every source running, and each valve as it normally is unless it's stuck open.
 pub spec fn is_normally_supplied(network: Network, place: Int) -> Bool {
   is_supplied(network, network.normally_shut_valves(), place)
 }
@@ -127,16 +127,19 @@ pub fn unpiped_notes(network: Network) -> List<Text> {
 }
 
 // A shut valve is worth a mention if it's out of its normal position, or holds water off the burst.
+// Stuck ones have a list of their own.
 pub fn already_shut(network: Network, plan: Plan) -> List<Int> {
   claim is_rising(result)
   claim every valve: Int {
     result.has(valve)
       == (network.has_place(valve)
+        and network.places[valve].kind == :valve(false)
         and network.places[valve].is_shut
         and (not network.places[valve].is_normally_shut or plan.zone.boundary.has(valve)))
   }
 
-  network.shut_valves()
+  network
+    .places_where(place => place.can_close() and place.is_shut)
     .filter(valve => not network.places[valve].is_normally_shut or plan.zone.boundary.has(valve))
 }
 
@@ -175,7 +178,7 @@ pub fn unstoppable_sources(network: Network, plan: Plan) -> List<Int> {
 }
 
 spec fn feeds_burst(network: Network, burst: Pipe, route: Route) -> Bool {
-  is_from_source(network, network.working_valves(), route)
+  is_from_source(network, network.blocking_valves(), route)
     and (end_of(route) == burst.from or end_of(route) == burst.to)
 }
 
@@ -188,7 +191,7 @@ proof fn feeds_from_inside(network: Network, burst: Pipe, zone: Zone, source: In
   }
 
   back = Route { places: zone.inside.routes[source].reversed() }
-  prove is_open_route(network, network.working_valves(), back.places)
+  prove is_open_route(network, network.blocking_valves(), back.places)
   prove feeds_burst(network, burst, back) and back.places[0] == source
 }
 
@@ -237,7 +240,7 @@ pub proof fn unstoppable_route_is_open(network: Network, burst: Pipe) {
   claim if plan_for(network, burst) returns plan {
     route = Route { places: unstoppable_route(plan) }
     if plan.unstoppable is some(source) {
-      is_from_source(network, network.working_valves(), route)
+      is_from_source(network, network.blocking_valves(), route)
         and route.places[0] == source
         and (end_of(route) == burst.from or end_of(route) == burst.to)
     }

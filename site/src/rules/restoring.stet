@@ -3,7 +3,7 @@ import ./network { Network, Pipe, all_but, is_rising }
 import ./plan { Plan, plan_for, skips_one, spares_the_most, valves_with_water_behind }
 import ./report { is_normally_supplied }
 import ./supply { is_supplied, opening_is_harmless, supply }
-import ./zone { Zone, boundary_holds, can_close, is_zone, leaks }
+import ./zone { Zone, boundary_holds, can_block, can_close, is_zone, leaks }
 
 // The valves of `closing` are closed first, and then those of `opening` are opened.
 pub data Restoration { closing: List<Int>, opening: List<Int>, back: List<Int> }
@@ -27,12 +27,17 @@ spec fn shut_at_last(plan: Plan, then: Restoration) -> [Int] {
   (plan.shut + then.closing).filter(valve => not then.opening.has(valve))
 }
 
+// These can be just the valves that are shut, with no stuck one moved.
+spec fn is_setting(network: Network, shut: [Int]) -> Bool {
+  can_block(network, shut) and (every valve in network.stuck_shut_valves() { shut.has(valve) })
+}
+
 // It's dry and had supply before, and some setting of the working valves supplies it safely.
 spec fn can_come_back(network: Network, burst: Pipe, plan: Plan, place: Int) -> Bool {
   plan.dry.has(place)
     and is_normally_supplied(network, place)
     and (any shut: List<Int> {
-      can_close(network, shut)
+      is_setting(network, shut)
         and not leaks(network, shut, burst)
         and is_supplied(network, shut, place)
     })
@@ -77,9 +82,10 @@ pub fn restoration_for(network: Network, burst: Pipe) -> Restoration? {
     }
   }
 
-  // It closes only working valves that are open, and opens only those that are shut now.
+  // It closes only working valves that are open, and opens only working ones that are shut now.
   claim if result is some(then) {
     can_close(network, then.closing)
+      and can_close(network, then.opening)
       and (every valve in then.closing { not planned.shut.has(valve) })
       and (every valve in then.opening { network.shut_valves().has(valve) })
       and is_rising(then.closing)
@@ -117,7 +123,7 @@ pub fn restoration_for(network: Network, burst: Pipe) -> Restoration? {
   if wanted.is_empty() { return none }
 
   prove plan.dry.has(wanted[0]) and can_come_back(network, burst, plan, wanted[0])
-  sealed = with_spare_valves(network, plan.zone.boundary, wanted)
+  sealed = with_spare_valves(network, never_opened(network, plan.zone), wanted)
   then = steps_to(network, burst, plan, sealed)
 
   spec last = shut_at_last(plan, then)
@@ -142,7 +148,7 @@ pub fn restoration_for(network: Network, burst: Pipe) -> Restoration? {
 // Opens the shut valves that aren't in `sealed`, and first closes those that water would then
 // reach.
 fn steps_to(network: Network, burst: Pipe, plan: Plan, sealed: [Int]) -> Restoration {
-  proved require is_zone(network, burst, plan.zone) and can_close(network, plan.shut)
+  proved require is_zone(network, burst, plan.zone) and can_block(network, plan.shut)
   proved require every source in network.sources() { not plan.zone.inside.has(source) }
   proved require is_rising(plan.zone.boundary) and is_rising(plan.dry)
   proved require every valve in plan.zone.boundary { sealed.has(valve) }
@@ -154,7 +160,7 @@ fn steps_to(network: Network, burst: Pipe, plan: Plan, sealed: [Int]) -> Restora
 
   claim every valve in result.closing { plan.zone.boundary.has(valve) and not plan.shut.has(valve) }
   claim every valve in last { sealed.has(valve) }
-  claim can_close(network, last) and not leaks(network, last, burst)
+  claim can_block(network, last) and not leaks(network, last, burst)
   claim every fewer: List<Int> {
     if skips_one(fewer, last, result.closing) { leaks(network, fewer, burst) }
   }
@@ -177,7 +183,11 @@ fn steps_to(network: Network, burst: Pipe, plan: Plan, sealed: [Int]) -> Restora
   then
 }
 
-// The most that can safely have water is what has it with only the boundary shut.
+fn never_opened(network: Network, zone: Zone) -> List<Int> {
+  zone.boundary + network.stuck_shut_valves()
+}
+
+// The most that can safely have water is what has it with every other valve open.
 fn wanted_back(network: Network, burst: Pipe, plan: Plan) -> List<Int> {
   proved require is_zone(network, burst, plan.zone)
   proved require every source in network.sources() { not plan.zone.inside.has(source) }
@@ -185,36 +195,37 @@ fn wanted_back(network: Network, burst: Pipe, plan: Plan) -> List<Int> {
     result.has(place) == can_come_back(network, burst, plan, place)
   }
 
-  claim is_all_supplied(network, plan.zone.boundary, result)
+  claim is_all_supplied(network, never_opened(network, plan.zone), result)
 
-  most = supply(network, plan.zone.boundary)
+  fewest = never_opened(network, plan.zone)
+  most = supply(network, fewest)
   usual = supply(network, network.normally_shut_valves())
   proof boundary_holds(network, burst, plan.zone)
   prove every shut: List<Int> {
-    if can_close(network, shut) and not leaks(network, shut, burst) {
+    if is_setting(network, shut) and not leaks(network, shut, burst) {
       every place: Int {
         if is_supplied(network, shut, place) { most.has(place) }
       }
     }
   } by {
-    spares_the_most(network, burst, plan.zone, plan.zone.boundary, shut)
+    spares_the_most(network, burst, plan.zone, fewest, shut)
   }
 
   plan.dry.filter(place => most.has(place) and usual.has(place))
 }
 
-// The boundary, and each shut valve that the wanted places can do without.
-fn with_spare_valves(network: Network, boundary: [Int], wanted: [Int]) -> List<Int> {
-  proved require is_all_supplied(network, boundary, wanted)
+// The valves that are kept shut anyway, and each shut one that the wanted places can do without.
+fn with_spare_valves(network: Network, kept: [Int], wanted: [Int]) -> List<Int> {
+  proved require is_all_supplied(network, kept, wanted)
   claim is_all_supplied(network, result, wanted)
-  claim every valve in boundary { result.has(valve) }
-  claim every valve in result { boundary.has(valve) or network.shut_valves().has(valve) }
+  claim every valve in kept { result.has(valve) }
+  claim every valve in result { kept.has(valve) or network.shut_valves().has(valve) }
   claim every valve in network.shut_valves() {
     result.has(valve) or not is_all_supplied(network, result + [valve], wanted)
   }
 
   order = sparing_order(network)
-  var sealed: List<Int> = boundary
+  var sealed: List<Int> = kept
   for done, valve in order {
     invariant every other in order[..done] {
       sealed.has(other) or not is_all_supplied(network, sealed + [other], wanted)
@@ -254,7 +265,7 @@ fn supplies_all(network: Network, shut: [Int], places: [Int]) -> Bool {
 // The closings are of valves that have no water, and the openings only add to where it goes.
 proof fn step_is_safe(network: Network, burst: Pipe, plan: Plan, then: Restoration, step: Int) {
   require is_zone(network, burst, plan.zone) and 0 <= step < step_count(then)
-  require can_close(network, plan.shut) and not leaks(network, plan.shut, burst)
+  require can_block(network, plan.shut) and not leaks(network, plan.shut, burst)
   require every valve in then.closing { plan.zone.boundary.has(valve) }
   require not leaks(network, shut_at_last(plan, then), burst)
   claim is_safe(network, burst, shut_after(plan, then, step), shut_after(plan, then, step + 1))
@@ -280,7 +291,7 @@ proof fn opening_is_needed(
   valve: Int,
 ) {
   require is_zone(network, burst, zone) and network.shut_valves().has(valve)
-  require can_close(network, last) and not leaks(network, last, burst)
+  require can_block(network, last) and not leaks(network, last, burst)
   require every other in sealed { zone.boundary.has(other) or last.has(other) }
   require not is_all_supplied(network, sealed + [valve], wanted)
   require every place in wanted { back.has(place) and is_normally_supplied(network, place) }

@@ -1,7 +1,7 @@
 import random
 import ./helpers { names, pipe_between, sketch, wet_places }
 import ./invent { invent }
-import ./model { burst_in, comeback_for, move_valves, odd_town }
+import ./model { burst_in, comeback_for, move_valves, odd_town, stick_shut_valves }
 import ./scenario { Scenario }
 
 // The steps for a burst between V1 and J1, in words.
@@ -27,15 +27,24 @@ test "for a tie, a normally shut valve stays shut, and then a later one" {
   expect steps("R-V1-J1-V2-N1 R-K1-N1 R-X1-N1 R-X2-N1") == "close [V2], open [X1], back [N1]"
 }
 
+test "a valve that's stuck shut is done without, by another shut one if there is one" {
+  expect steps("R-V1-J1-V2-N1-L1-R") == "none"
+  expect steps("R-V1-J1 R-Y1-N1") == "none"
+  expect steps("R-V1-J1 R-Y1-N1 R-K1-N1") == "close [], open [K1], back [N1]"
+  expect steps("R-V1-J1-V2-N1 R-L1-N1 R-K1-N1 R-K2-N1") == "close [V2], open [K1], back [N1]"
+  expect steps("R-V1-J1-V2-N1-Y1-N2-K1-R") == "close [], open [K1], back [N2]"
+}
+
 test "a neighborhood that never had supply comes back if it's on the way" {
   expect steps("R-V1-J1-V2-N1-K1-N2-K2-R") == "close [V2], open [K1 K2], back [N1 N2]"
 }
 
 // An invented town has more loops, and so more ways round.
 fn town_for(seed: Int, is_invented: Bool) -> Scenario {
-  if not is_invented { return odd_town(seed, is_mid_job: true) }
-  var town = invent(seed), rng = random.new(seed)
-  move_valves(edit rng, edit town.network)
+  var town = if is_invented { invent(seed) } else { odd_town(seed, is_mid_job: true) }
+  var rng = random.new(seed)
+  if is_invented { move_valves(edit rng, edit town.network) }
+  stick_shut_valves(edit rng, edit town.network)
   town
 }
 

@@ -3,7 +3,7 @@ import ./network { Network, Pipe, is_rising }
 import ./plan { Plan, plan_for }
 import ./report { count_people, list_names, people_in, population }
 import ./supply { is_dry_neighborhood, is_supplied }
-import ./zone { can_close, keeps_shut, leaks }
+import ./zone { can_block, keeps_shut, leaks }
 
 pub data Revision { added: List<Int>, text: Text }
 
@@ -37,10 +37,10 @@ pub fn revision(network: Network, valve: Int, before: Plan, after: Plan) -> Revi
   }
 }
 
-// Shutting these working valves keeps water from the burst, opens none, and has no need of this
+// Having these valves shut keeps water from the burst, opens none, and has no need of this
 // one.
 spec fn isolates_without(network: Network, burst: Pipe, valve: Int, shut: [Int]) -> Bool {
-  can_close(network, shut)
+  can_block(network, shut)
     and keeps_shut(network, shut)
     and not shut.has(valve)
     and not leaks(network, shut, burst)

@@ -5,7 +5,7 @@ import ./plan { Plan, plan_for, skips_one }
 import ./report { unstoppable_sources }
 import ./routes { all_or_none }
 import ./supply { Route, end_of, is_from_source, is_supplied }
-import ./zone { can_close, leaks }
+import ./zone { can_block, can_close, leaks }
 
 // The plan is for once those sources are stopped.
 pub data Shutdown { stopped: List<Int>, plan: Plan }
@@ -83,7 +83,7 @@ pub fn shutdown_for(network: Network, burst: Pipe) -> Shutdown? {
     all_or_none(network, plan.zone.boundary, [burst.from, burst.to], plan.zone.inside, route.places)
   }
 
-  prove can_close(rest, plan.zone.boundary) and not leaks(rest, plan.zone.boundary, burst)
+  prove can_block(rest, plan.zone.boundary) and not leaks(rest, plan.zone.boundary, burst)
   Shutdown { stopped, plan: plan_for(rest, burst) }
 }
 

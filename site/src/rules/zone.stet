@@ -15,18 +15,26 @@ pub spec fn can_close(network: Network, valves: [Int]) -> Bool {
   }
 }
 
+// All of these are valves, and none is stuck open.
+pub spec fn can_block(network: Network, valves: [Int]) -> Bool {
+  every valve in valves {
+    network.has_place(valve)
+      and (network.places[valve].kind == :valve(false) or network.places[valve].is_shut)
+  }
+}
+
 // These include every valve that's shut now.
 pub spec fn keeps_shut(network: Network, valves: [Int]) -> Bool {
   every valve in network.shut_valves() { valves.has(valve) }
 }
 
-// The boundary is the working valves round the edge of the zone, whether they're open or shut.
+// The boundary is the valves round the edge of the zone, which may be open, shut or stuck shut.
 pub data Zone { inside: Reach, boundary: List<Int> }
 
 pub spec fn is_zone(network: Network, burst: Pipe, zone: Zone) -> Bool {
-  is_sound(network, network.working_valves(), [burst.from, burst.to], zone.inside)
+  is_sound(network, network.blocking_valves(), [burst.from, burst.to], zone.inside)
     and is_finished(network, zone.boundary, [burst.from, burst.to], zone.inside)
-    and can_close(network, zone.boundary)
+    and can_block(network, zone.boundary)
     and (every valve in zone.boundary {
       burst.touches(valve) or zone.inside.borders(network, valve)
     })
@@ -36,15 +44,15 @@ pub fn zone_of(network: Network, burst: Pipe) -> Zone {
   require network.has_place(burst.from) and network.has_place(burst.to)
   claim is_zone(network, burst, result) and is_rising(result.boundary)
 
-  working = network.working_valves()
-  inside = search(network, working, [burst.from, burst.to])
-  boundary = working.filter(valve => burst.touches(valve) or inside.borders(network, valve))
+  blocking = network.blocking_valves()
+  inside = search(network, blocking, [burst.from, burst.to])
+  boundary = blocking.filter(valve => burst.touches(valve) or inside.borders(network, valve))
   Zone { inside, boundary }
 }
 
 // Water that gets into the zone gets to the burst, whichever working valves are shut.
 pub proof fn leaks_from_inside(network: Network, burst: Pipe, zone: Zone, shut: [Int], place: Int) {
-  require is_zone(network, burst, zone) and can_close(network, shut)
+  require is_zone(network, burst, zone) and can_block(network, shut)
   require zone.inside.has(place) and is_supplied(network, shut, place)
   claim leaks(network, shut, burst)
 
@@ -60,7 +68,7 @@ pub proof fn leaks_from_boundary(
   shut: [Int],
   valve: Int,
 ) {
-  require is_zone(network, burst, zone) and can_close(network, shut)
+  require is_zone(network, burst, zone) and can_block(network, shut)
   require zone.boundary.has(valve) and is_supplied(network, shut, valve)
   claim leaks(network, shut, burst)
 
