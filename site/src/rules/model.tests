@@ -147,6 +147,42 @@ pub fn comeback_for(network: Network, burst: Pipe) -> Comeback? {
   }
 }
 
+pub data Reopening { opening: List<Int>, closing: List<Int>, held: List<Int>, relying: List<Int> }
+
+// The neighborhoods that normally have supply, and would lose it if more valves were closed.
+pub fn losers(network: Network, shut: [Int], more: [Int]) -> List<Int> {
+  (usual, before) = (usually_wet(network), wet_places(network, shut))
+  after = wet_places(network, shut + more)
+  List.filled_by(network.places.size, place => place).filter(place => {
+    network.places[place].kind is :neighborhood(_)
+      and usual[place]
+      and before[place]
+      and not after[place]
+  })
+}
+
+// Opens what it can, and then tries each closing on the town as it then is.
+pub fn reopening_for(network: Network) -> Reopening? {
+  moved = places_of_kind(network, :valve(false))
+    .filter(valve => network.places[valve].is_shut != network.places[valve].is_normally_shut)
+  normally = not_stuck_open(network).filter(valve => network.places[valve].is_normally_shut)
+  if moved == [] and losers(network, normally, stuck_shut(network)) == [] { return none }
+
+  opening = moved.filter(valve => network.places[valve].is_shut)
+  var shut = shut_now(network).filter(valve => not opening.has(valve))
+  var closing = List<Int>(), held = List<Int>()
+  for valve in moved.filter(other => not opening.has(other)) {
+    if losers(network, shut, [valve]) == [] {
+      closing.push(valve)
+      shut.push(valve)
+    } else {
+      held.push(valve)
+    }
+  }
+
+  Reopening { opening, closing, held, relying: losers(network, shut, held) }
+}
+
 // For each place, whether it's open to the burst even with every working valve shut.
 pub fn open_to_burst(take network: Network, burst: Pipe) -> List<Bool> {
   shut = not_stuck_open(network)

@@ -1,11 +1,20 @@
 // Putting every working valve back in its normal position, once there's no burst.
 import ./network { Network, all_but, is_rising }
 import ./report { is_normally_supplied }
-import ./supply { dry_neighborhoods, is_dry_neighborhood, is_supplied, opening_is_harmless }
+import ./sparing { with_spare_valves }
+import ./supply { dry_neighborhoods, is_dry_neighborhood, is_supplied, opening_is_harmless, supply }
 import ./zone { can_close }
 
 // The valves of `opening` are opened first, and then those of `closing` are closed.
-pub data WayBack { opening: List<Int>, closing: List<Int>, dry: List<Int> }
+pub data WayBack {
+  opening: List<Int>,
+  closing: List<Int>,
+  // Normally shut valves that have to stay open, since they're the way round one that's stuck shut.
+  held_open: List<Int>,
+  // The neighborhoods that closing those would cut off.
+  relying: List<Int>,
+  dry: List<Int>,
+}
 
 // What's shut after this many of the steps.
 spec fn shut_after(network: Network, way: WayBack, steps: Int) -> [Int] {
@@ -16,10 +25,21 @@ spec fn shut_after(network: Network, way: WayBack, steps: Int) -> [Int] {
 
 spec fn step_count(way: WayBack) -> Int { way.opening.size + way.closing.size }
 
+spec fn shut_at_last(network: Network, way: WayBack) -> [Int] {
+  shut_after(network, way, step_count(way))
+}
+
+spec fn is_cut_off(network: Network, before: [Int], after: [Int], place: Int) -> Bool {
+  is_normally_supplied(network, place)
+    and is_supplied(network, before, place)
+    and not is_supplied(network, after, place)
+}
+
+// Behind a valve that's stuck shut, a place where nobody lives may be left dry.
 spec fn keeps_supply(network: Network, before: [Int], after: [Int]) -> Bool {
   every place: Int {
-    if is_normally_supplied(network, place) and is_supplied(network, before, place) {
-      is_supplied(network, after, place)
+    if is_cut_off(network, before, after, place) {
+      not network.places[place].is_neighborhood() and not network.stuck_shut_valves().is_empty()
     }
   }
 }
@@ -33,7 +53,13 @@ pub fn is_all_normal(network: Network) -> Bool {
 }
 
 pub fn way_back(network: Network) -> WayBack? {
-  claim (result is none) == is_all_normal(network)
+  claim (result is none)
+    == (is_all_normal(network)
+      and (every place: Int {
+        if is_dry_neighborhood(network, network.shut_valves(), place) {
+          not is_normally_supplied(network, place)
+        }
+      }))
 
   // It never moves a stuck valve, nor one that's in its normal position, nor any twice.
   claim if result is some(way) {
@@ -49,11 +75,35 @@ pub fn way_back(network: Network) -> WayBack? {
       and is_rising(way.closing)
   }
 
-  // After the last step, every working valve is in its normal position.
+  // After the last step, every working valve is in its normal position, unless it's held open.
   claim if result is some(way) {
     every valve: Int {
-      shut_after(network, way, step_count(way)).has(valve)
-        == network.normally_shut_valves().has(valve)
+      shut_at_last(network, way).has(valve)
+        == (network.stuck_shut_valves().has(valve)
+          or (network.normally_shut_valves().has(valve) and not way.held_open.has(valve)))
+    }
+  }
+
+  // A valve is only held open if another is stuck shut, and closing it would cut someone off.
+  claim if result is some(way) {
+    every valve in way.held_open {
+      network.normally_shut_valves().has(valve)
+        and not network.shut_valves().has(valve)
+        and not network.stuck_shut_valves().is_empty()
+        and (any place in way.relying {
+          not is_supplied(network, shut_at_last(network, way) + [valve], place)
+        })
+    }
+  }
+
+  // Those who are said to rely on the held valves are just those whom closing them would cut off.
+  claim if result is some(way) {
+    last = shut_at_last(network, way)
+    every place: Int {
+      way.relying.has(place)
+        == (network.has_place(place)
+          and network.places[place].is_neighborhood()
+          and is_cut_off(network, last, last + way.held_open, place))
     }
   }
 
@@ -72,13 +122,25 @@ pub fn way_back(network: Network) -> WayBack? {
       })
   }
 
-  if is_all_normal(network) { return none }
-
   (now, normally) = (network.shut_valves(), network.normally_shut_valves())
+  usual = supply(network, normally)
+  dry = dry_neighborhoods(network, now)
+  if is_all_normal(network) and not dry.any(place => usual.has(place)) { return none }
+
+  opening = all_but(now, normally + network.stuck_shut_valves())
+  (staying, due) = (all_but(now, opening), all_but(normally, now))
+  water = supply(network, staying)
+  wanted = network
+    .places_where(place => place.is_neighborhood())
+    .filter(place => usual.has(place) and water.has(place))
+  held_open = all_but(due, with_spare_valves(network, staying, due, wanted))
+  without_them = supply(network, staying + due)
   way = WayBack {
-    opening: all_but(now, normally),
-    closing: all_but(normally, now),
-    dry: dry_neighborhoods(network, now),
+    opening,
+    closing: all_but(due, held_open),
+    held_open,
+    relying: wanted.filter(place => not without_them.has(place)),
+    dry,
   }
 
   prove every step in 0..step_count(way) {

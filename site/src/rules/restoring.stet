@@ -2,6 +2,7 @@
 import ./network { Network, Pipe, all_but, is_rising }
 import ./plan { Plan, plan_for, skips_one, spares_the_most, valves_with_water_behind }
 import ./report { is_normally_supplied }
+import ./sparing { is_all_supplied, with_spare_valves }
 import ./supply { is_supplied, opening_is_harmless, supply }
 import ./zone { Zone, boundary_holds, can_block, can_close, is_zone, leaks }
 
@@ -48,10 +49,6 @@ spec fn is_safe(network: Network, burst: Pipe, before: [Int], after: [Int]) -> B
     and (every place: Int {
       if is_supplied(network, before, place) { is_supplied(network, after, place) }
     })
-}
-
-spec fn is_all_supplied(network: Network, shut: [Int], places: [Int]) -> Bool {
-  every place in places { is_supplied(network, shut, place) }
 }
 
 // With these valves shut, one of these places that had supply before has none.
@@ -123,7 +120,8 @@ pub fn restoration_for(network: Network, burst: Pipe) -> Restoration? {
   if wanted.is_empty() { return none }
 
   prove plan.dry.has(wanted[0]) and can_come_back(network, burst, plan, wanted[0])
-  sealed = with_spare_valves(network, never_opened(network, plan.zone), wanted)
+  kept = never_opened(network, plan.zone)
+  sealed = with_spare_valves(network, kept, sparing_order(network), wanted)
   then = steps_to(network, burst, plan, sealed)
 
   spec last = shut_at_last(plan, then)
@@ -214,38 +212,6 @@ fn wanted_back(network: Network, burst: Pipe, plan: Plan) -> List<Int> {
   plan.dry.filter(place => most.has(place) and usual.has(place))
 }
 
-// The valves that are kept shut anyway, and each shut one that the wanted places can do without.
-fn with_spare_valves(network: Network, kept: [Int], wanted: [Int]) -> List<Int> {
-  proved require is_all_supplied(network, kept, wanted)
-  claim is_all_supplied(network, result, wanted)
-  claim every valve in kept { result.has(valve) }
-  claim every valve in result { kept.has(valve) or network.shut_valves().has(valve) }
-  claim every valve in network.shut_valves() {
-    result.has(valve) or not is_all_supplied(network, result + [valve], wanted)
-  }
-
-  order = sparing_order(network)
-  var sealed: List<Int> = kept
-  for done, valve in order {
-    invariant every other in order[..done] {
-      sealed.has(other) or not is_all_supplied(network, sealed + [other], wanted)
-    }
-
-    // A valve that was needed is still needed once another is left shut.
-    prove every other in order[..done] {
-      if is_all_supplied(network, sealed + [valve] + [other], wanted) {
-        is_all_supplied(network, sealed + [other], wanted)
-      }
-    } by {
-      opening_is_harmless(network, sealed + [valve] + [other], sealed + [other])
-    }
-
-    if supplies_all(network, copy sealed + [valve], wanted) { sealed.push(valve) }
-  }
-
-  sealed
-}
-
 // Ties are settled from last to first, the normally shut valves first.
 fn sparing_order(network: Network) -> List<Int> {
   claim every valve: Int { result.has(valve) == network.shut_valves().has(valve) }
@@ -253,13 +219,6 @@ fn sparing_order(network: Network) -> List<Int> {
   shut = network.shut_valves().reversed()
   shut.filter(valve => network.places[valve].is_normally_shut)
     + shut.filter(valve => not network.places[valve].is_normally_shut)
-}
-
-fn supplies_all(network: Network, shut: [Int], places: [Int]) -> Bool {
-  claim result == is_all_supplied(network, shut, places)
-
-  water = supply(network, shut)
-  places.all(place => water.has(place))
 }
 
 // The closings are of valves that have no water, and the openings only add to where it goes.

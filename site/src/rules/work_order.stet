@@ -43,6 +43,7 @@ pub fn normal_order(network: Network, way: WayBack) -> Text {
       ["{network.title}: back to normal", ""]
         + boxes("Open ", network, way.opening)
         + boxes("Close ", network, way.closing)
+        + held_open_lines(network, way)
         + [""]
         + people_lines("Without water", network, way.dry, none)
     ).join("\n")
@@ -50,9 +51,16 @@ pub fn normal_order(network: Network, way: WayBack) -> Text {
   var lines: List<Text> = ["{network.title}: back to normal", ""]
   lines.append(boxes("Open ", network, way.opening))
   lines.append(boxes("Close ", network, way.closing))
+  lines.append(held_open_lines(network, way))
   lines.push("")
   lines.append(people_lines("Without water", network, way.dry, none))
   lines.join("\n")
+}
+
+pub fn held_open_lines(network: Network, way: WayBack) -> List<Text> {
+  if way.held_open.is_empty() { return [] }
+  (valves, relying) = (list_names(network, way.held_open), list_names(network, way.relying))
+  ["Leave {valves} open for now, or {relying} would be cut off behind a valve that's stuck shut."]
 }
 
 fn closing_lines(network: Network, plan: Plan) -> List<Text> {
