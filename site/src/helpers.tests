@@ -41,6 +41,8 @@ pub fn closing_list(tab: BrowserTab) -> List<Text> { tab.texts(css(".closing .ta
 
 pub fn shut_list(tab: BrowserTab) -> List<Text> { tab.texts(css(".rows.shut .tag")) }
 
+pub fn stuck_shut_list(tab: BrowserTab) -> List<Text> { tab.texts(css(".rows.stuck-shut .tag")) }
+
 // The steps in a part of the panel, each as "Close V19, Mill Lane".
 pub fn steps_in(tab: BrowserTab, part: Str) -> List<Text> {
   words = tab.texts(css("{part} .steps :is(.verb, .tag, .where)"))

@@ -57,12 +57,12 @@ test "a network that was saved before valves had positions has them all open" {
   expect positions(tab, "V1") == (false, false) and positions(tab, "V2") == (false, false)
 }
 
-test "the editor says who a shut valve keeps water from, and the key has both shut and close" {
+test "the editor says who a shut valve keeps water from, and the key has each state of a valve" {
   tab = open_tab("/")
   select(tab, "V11")
   tab.click("Shut now")
   expect tab.texts(css(".panel .alert"))
     == ["Shut valves keep water from College Hill and The Heights."]
   expect drawn_as(tab, "dry") == ["College Hill", "The Heights", "V15"]
-  expect tab.texts(css(".legend :is(.close, .shut)")) == ["Close", "Shut"]
+  expect tab.texts(css(".legend li"))[3..] == ["Close", "Shut", "Stuck open", "Stuck shut"]
 }

@@ -2,12 +2,13 @@
 import json
 import test_tabs { BrowserTab, css, open_blank_tab }
 import ./helpers {
-  closing_list, drawn_as, dry_list, order_lines, pipe_look, shut_list, steps_in, totals,
+  closing_list, drawn_as, dry_list, order_lines, pipe_look, shut_list, steps_in, stuck_shut_list,
+  totals,
 }
 import ./rules/helpers as sketches { position_of, sketch, wet_places }
 import ./rules/model {
   Answer, answer_for, answer_in, burst_in, comeback_for, feeding, next_to, odd_town, open_to_burst,
-  places_of_kind, shut_now, usually_wet, valves_beside,
+  openable, places_of_kind, reopening_for, shut_now, stuck_shut, usually_wet, valves_beside,
 }
 import ./rules/network { Network, Pipe }
 import ./rules/scenario { Scenario }
@@ -24,8 +25,17 @@ pub fn open_on(town: Scenario) -> BrowserTab {
 pub fn expect_page_shows(tab: BrowserTab, town: Scenario) {
   expect tab.texts(css(".rows.stuck .tag")) == named(town.network, stuck_in(town.network))
   expect drawn_as(tab, "stuck") == named(town.network, stuck_in(town.network))
-  expect drawn_as(tab, "shut") == named(town.network, shut_now(town.network))
-  expect tab.count(css("[data-kind=valve] .note", text: "shut")) == shut_now(town.network).size
+  for (look, note, valves) in [
+    ("shut", "shut", openable(town.network)),
+    ("stuck_shut", "stuck shut", stuck_shut(town.network)),
+  ] {
+    expect drawn_as(tab, look) == named(town.network, valves)
+    expect tab.count(css("[data-kind=valve] .note", text: note)) == valves.size
+  }
+
+  expect stuck_shut_list(tab) == named(town.network, stuck_shut(town.network))
+  expect tab.texts(css(".rows:is(.stuck, .stuck-shut) button"))
+    == places_of_kind(town.network, :valve(true)).map(_ => Text("Mark freed"))
   expect tab.texts(css(".unpiped")) == unpiped_notes(town.network)
   if town.burst is none {
     expect tab.texts(css("h2")) == ["No burst is reported"] and drawn_as(tab, "close") == []
@@ -81,7 +91,7 @@ fn buttons_for(network: Network, valves: [Int]) -> List<Text> {
 
 fn already_shut(network: Network, burst: Pipe) -> List<Int> {
   beside = valves_beside(network, burst)
-  shut_now(network).filter(valve => beside.has(valve) or not network.places[valve].is_normally_shut)
+  openable(network).filter(valve => beside.has(valve) or not network.places[valve].is_normally_shut)
 }
 
 fn spare_note(network: Network, burst: Pipe, answer: Answer) -> List<Text> {
@@ -108,6 +118,7 @@ fn expect_open_route(tab: BrowserTab, network: Network, burst: Pipe) {
   expect network.places[route[0]].kind is :reservoir | :tank
   expect route.last() == burst.from or route.last() == burst.to
   expect route.all(place => network.places[place].kind != :valve(false))
+  expect not route.any(place => network.places[place].is_shut)
   for i in 1..route.size { expect next_to(network, route[i - 1]).has(route[i]) }
 
   stuck = route.filter(place => network.places[place].kind == :valve(true))
@@ -187,14 +198,15 @@ fn expect_restoring(tab: BrowserTab, network: Network, burst: Pipe) {
 }
 
 fn expect_way_back(tab: BrowserTab, network: Network) {
-  moved = places_of_kind(network, :valve(false))
-    .filter(valve => network.places[valve].is_shut != network.places[valve].is_normally_shut)
-  expect tab.is_visible("Back to normal") == (moved != [])
-  expect tab.is_visible("Copy the work order") == (moved != [])
-  if moved == [] { return }
+  found = reopening_for(network)
+  expect tab.is_visible("Back to normal") == (found is not none)
+  expect tab.is_visible("Copy the work order") == (found is not none)
+  way = found else return
 
-  opening = moved.filter(valve => network.places[valve].is_shut)
-  closing = moved.filter(valve => not network.places[valve].is_shut)
+  (opening, closing) = (way.opening, way.closing)
+  note = "Leave {spoken(network, way.held)} open for now, or {spoken(network, way.relying)} would be cut off behind a valve that's stuck shut."
+  notes: List<Text> = if way.held == [] { [] } else { [note] }
+  expect tab.texts(css(".held-open")) == notes
   steps = steps_for(network, "Open", opening) + steps_for(network, "Close", closing)
   expect steps_in(tab, ".normal") == steps
   expect tab.texts(css(".normal button")) == buttons_for(network, opening + closing)
@@ -219,7 +231,12 @@ fn expect_way_back(tab: BrowserTab, network: Network) {
   })
 
   tab.click("Copy the work order")
-  boxes = steps.map(step => "[ ] {step}\n").join("")
+  var lines = steps.map(step => "[ ] {step}") + notes
+  if stuck_shut(network) != [] {
+    lines.push("Stuck shut: {spoken(network, stuck_shut(network))}")
+  }
+
+  boxes = lines.map(line => "{line}\n").join("")
   expect tab.copied()
     == "{network.title}: back to normal\n\n{boxes}\nWithout water: {dry_text(rows)}"
 }
@@ -258,6 +275,10 @@ fn order_for(network: Network, burst: Pipe, answer: Answer) -> Text {
 
   if stuck_in(network) != [] {
     order.add("\nStuck open: {spoken(network, stuck_in(network))}")
+  }
+
+  if stuck_shut(network) != [] {
+    order.add("\nStuck shut: {spoken(network, stuck_shut(network))}")
   }
 
   for note in unpiped_notes(network) { order.add("\n{note}") }
@@ -312,7 +333,9 @@ fn unpiped_notes(network: Network) -> List<Text> {
     .map(source => "{network.places[source].name} has no pipe, so the plan leaves it out.")
 }
 
-fn stuck_in(network: Network) -> List<Int> { places_of_kind(network, :valve(true)) }
+fn stuck_in(network: Network) -> List<Int> {
+  places_of_kind(network, :valve(true)).filter(valve => not network.places[valve].is_shut)
+}
 
 pub fn named(network: Network, places: [Int]) -> List<Text> {
   places.map(place => network.places[place].name)
@@ -430,7 +453,8 @@ test "the walk closes the valves of the closing list, each at its own step, and 
   set_time_limit(120s)
   in_thirty_towns((tab, town) => {
     tab.click("Walk out from the burst")
-    shut = named(town.network, shut_now(town.network))
+    shut = named(town.network, openable(town.network))
+    seized = named(town.network, stuck_shut(town.network))
     var closed = List<Text>()
     loop {
       title = tab.texts(css(".walk h3")).join("")
@@ -439,6 +463,7 @@ test "the walk closes the valves of the closing list, each at its own step, and 
       expect drawn_as(tab, "shut") == shut
       is_at_shut = title.words().any(word => shut.has(word))
       expect title.ends_with(" is already shut") == is_at_shut
+      expect title.ends_with(" is stuck shut") == title.words().any(word => seized.has(word))
       expect not (is_at_shut and tab.is_visible("It's stuck"))
       if tab.is_visible("Finish") { break }
       tab.click("Next")

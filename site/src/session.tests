@@ -87,7 +87,7 @@ fn work_a_shift(seed: Int, is_mid_job: Bool) {
         desk.change(current, toggled(town, valve))
       }
       :turn => {
-        name = rng.choice(tab.texts(css(".rows:not(.stuck) .tag"))) else continue
+        name = rng.choice(tab.texts(css(".rows:not(.stuck, .stuck-shut) .tag"))) else continue
         valve = position_of(town.network, name)
         var next = copy town
         next.network.places[valve].is_shut = not town.network.places[valve].is_shut

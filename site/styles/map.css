@@ -32,10 +32,11 @@
 .legend li::before { content: ""; width: 1.3rem; border-top: 4px solid var(--water); border-radius: 2px }
 .legend .isolated::before { border-color: var(--burst) }
 .legend .dry::before { border-top: 3px dashed var(--dry) }
-.legend :is(.close, .shut, .stuck)::before { width: 0.85rem; height: 0.85rem; border-radius: 50% }
+.legend :is(.close, .shut, .stuck, .stuck-shut)::before { width: 0.85rem; height: 0.85rem; border-radius: 50% }
 .legend .close::before { border: 0; background: var(--close) }
-.legend .shut::before { border: 0; background: linear-gradient(var(--night) 0 0) center / 60% 20% no-repeat var(--shut) }
+.legend :is(.shut, .stuck-shut)::before { border: 0; background: linear-gradient(var(--night) 0 0) center / 60% 20% no-repeat var(--shut) }
 .legend .stuck::before { border: 2px solid var(--stuck) }
+.legend .stuck-shut::before { background-color: var(--stuck); outline: 1px solid var(--stuck); outline-offset: 1px }
 
 .drawing { display: block; width: 100%; height: 100%; overflow: visible; user-select: none }
 .drawing path { stroke-linecap: round; stroke-linejoin: round }
@@ -77,12 +78,14 @@
 .place[data-look=close] { --ink: var(--night); --paper: var(--close) }
 .place[data-look=shut] { --ink: var(--night); --paper: var(--shut) }
 .place[data-look=stuck] { --ink: var(--stuck); --paper: #3d1630 }
+.place[data-look=stuck_shut] { --ink: var(--night); --paper: var(--stuck) }
 
 .place :is(circle, path) { transition: fill 0.4s, stroke 0.4s }
 .place .disc { fill: var(--paper); stroke: var(--ink); stroke-width: 2 }
 .place :is(.glyph, .joint) { fill: var(--ink) }
 .place .windows { fill: var(--paper) }
 .place .cross { stroke: var(--ink); stroke-width: 3 }
+.place .seized { fill: none; stroke: var(--stuck); stroke-width: 2 }
 .place .lake { fill: #1877b3; stroke: #7fd4fa; stroke-width: 2 }
 .place .waves { fill: none; stroke: var(--foam); stroke-width: 2 }
 .place .tower { fill: var(--foam) }
@@ -96,7 +99,7 @@
 .place[data-kind=neighborhood][data-look=isolated] text { fill: #ffc3ae }
 .place[data-kind][data-look=close] text { fill: var(--close); font-weight: 700 }
 .place[data-kind][data-look=shut] text { fill: var(--shut); font-weight: 700 }
-.place[data-kind][data-look=stuck] text { fill: var(--stuck); font-weight: 700 }
+.place[data-kind][data-look^=stuck] text { fill: var(--stuck); font-weight: 700 }
 
 .place { outline: none }
 .place text { pointer-events: none }
@@ -159,7 +162,7 @@ path.selected { stroke-width: 7 }
   .legend { gap: 0 0.4rem; padding: 0.25rem; font-size: 0.64rem }
   .legend li { gap: 0.15rem }
   .legend li::before { width: 0.6rem }
-  .legend :is(.close, .shut, .stuck)::before { width: 0.65rem; height: 0.65rem }
+  .legend :is(.close, .shut, .stuck, .stuck-shut)::before { width: 0.65rem; height: 0.65rem }
   .map .zoomable-buttons { scale: 0.75; transform-origin: bottom left }
 
   /* Until the map is zoomed in, it has fewer and larger words. */

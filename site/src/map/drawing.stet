@@ -130,6 +130,7 @@ fn note(place: Place, look: PlaceLook) -> Text {
     (_, :close) => "close"
     (_, :shut) => "shut"
     (_, :stuck) => "stuck"
+    (_, :stuck_shut) => "stuck shut"
     else => ""
   }
 }

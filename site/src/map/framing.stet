@@ -12,12 +12,11 @@ pub const most_zoom = 6.0
 // Room for a place and its name, in the map's units.
 const margin = 60.0
 
-// The burst's ends, every valve that its plan lists, and the stuck ones that lead to it.
+// The burst's ends, every valve that its plan lists, and those stuck open that lead to it.
 fn places_of_plan(network: Network, burst: Pipe, plan: Plan) -> List<Int> {
   var places = [burst.from, burst.to] + plan.closing + already_shut(network, plan)
-  places.append(
-    network.places_where(place => place.is_stuck()).filter(valve => plan.zone.inside.has(valve))
-  )
+  places.append(network.stuck_open_valves().filter(valve => plan.zone.inside.has(valve)))
+  places.append(network.stuck_shut_valves())
   if shutdown_for(network, burst) is some(then) { places.extend(then.plan.closing) }
   if restoration_for(network, burst) is some(then) { places.extend(then.closing + then.opening) }
   places

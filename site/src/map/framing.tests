@@ -68,3 +68,7 @@ test "the valves for restoring supply and for once a source is stopped are frame
   expect framed("R-V1-J1-S1-V2-N1-K1-R R-S2-K2").sorted() == ["J1", "K1", "S1", "V1", "V1", "V2"]
   expect framed("N1-V1-J1-T-V2-R") == ["V1", "J1", "V2"]
 }
+
+test "a valve that's stuck shut is framed, beside the burst or far off" {
+  expect framed("R-V1-J1-L1-N1 R-Y1-N2") == ["V1", "J1", "V1", "L1", "Y1"]
+}

@@ -17,7 +17,7 @@ pub type PipeLook =
   | adjoining
   | at_risk(Risk)
 
-pub type PlaceLook = supplied | dry | isolated | walked | close | shut | stuck
+pub type PlaceLook = supplied | dry | isolated | walked | close | shut | stuck | stuck_shut
 
 // The word that the style sheet knows a look by.
 pub table look_name(look: PipeLook) -> Str {
@@ -39,15 +39,17 @@ pub data Scene {
   trail: List<Int> = [],
 }
 
-// Each place looks stuck, shut, to close, supplied or dry just when it is, once these are closed.
+// Each place looks stuck open, stuck shut, shut, to close, supplied or dry just when it is, once
+// these are closed.
 spec fn shows_water(network: Network, closing: [Int], looks: [PlaceLook]) -> Bool {
   shut = network.shut_valves() + closing
   looks.size == network.places.size
     and (every place, look in looks {
       is_stuck = network.places[place].kind == :valve(true)
       match look {
-        :stuck => is_stuck
-        :shut => network.places[place].is_shut
+        :stuck => is_stuck and not network.places[place].is_shut
+        :stuck_shut => is_stuck and network.places[place].is_shut
+        :shut => not is_stuck and network.places[place].is_shut
         :close => not is_stuck and not network.places[place].is_shut and closing.has(place)
         :supplied | :walked => not is_stuck and is_supplied(network, shut, place)
         :dry | :isolated =>
@@ -143,6 +145,7 @@ fn pipe_look(water: Reach, pipe: Pipe) -> PipeLook {
 }
 
 table place_look(is_stuck: Bool, is_shut: Bool, is_to_close: Bool, has_water: Bool) -> PlaceLook {
+  true | true | _    | _    => :stuck_shut
   true | _    | _    | _    => :stuck
   _    | true | _    | _    => :shut
   _    | _    | true | _    => :close

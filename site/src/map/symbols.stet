@@ -16,10 +16,11 @@ pub view Symbol(place: Place) {
 
 pub view Valve(is_stuck: Bool, is_shut: Bool) {
   <circle class="disc" r="13"/>
-  if is_stuck {
-    <path class="cross" d="M-5 -5L5 5M5 -5L-5 5"/>
-  } else if is_shut {
+  if is_shut {
     <path class="glyph" d="M-8 -2.5H8V2.5H-8Z"/>
+    if is_stuck { <circle class="seized" r="17"/> }
+  } else if is_stuck {
+    <path class="cross" d="M-5 -5L5 5M5 -5L-5 5"/>
   } else {
     <path class="glyph" d="M-7.5 -5.5L7.5 5.5V-5.5L-7.5 5.5Z"/>
   }

@@ -43,7 +43,7 @@ pub view IsolatePanel() {
       <OnceStopped burst={burst}/>
     }
     <ShutList plan={plan}/>
-    <StuckList/>
+    <StuckLists/>
     <DryList plan={plan}/>
     <Restoring burst={burst} plan={plan}/>
     <footer>
@@ -55,7 +55,7 @@ pub view IsolatePanel() {
   } else if way_back(desk.network) is some(way) {
     <h2>"No burst is reported"</h2>
     <BackToNormal way={way}/>
-    <StuckList/>
+    <StuckLists/>
     <footer><CopyButton on.click={copy_order(normal_order(desk.network, way))}/></footer>
   } else {
     <div class="empty">
@@ -63,7 +63,7 @@ pub view IsolatePanel() {
       <h2>"No burst is reported"</h2>
       <p>"Click the pipe that has burst, or find it by its street."</p>
     </div>
-    <StuckList/>
+    <StuckLists/>
   }
 }
 
@@ -194,17 +194,25 @@ view ShutList(plan: Plan) {
   </section>
 }
 
-view StuckList() {
-  stuck = desk.network.places_where(place => place.is_stuck())
+view StuckLists() {
+  (open, shut) = (desk.network.stuck_open_valves(), desk.network.stuck_shut_valves())
 
-  if stuck.is_empty() { return }
-
-  <section aria-label="Stuck valves">
-    <h3>"Stuck open"</h3>
-    <ul class="rows stuck">
-      for valve in stuck { <ValveRow valve={valve}/> }
-    </ul>
-  </section>
+  if not open.is_empty() {
+    <section aria-label="Valves stuck open">
+      <h3>"Stuck open"</h3>
+      <ul class="rows stuck">
+        for valve in open { <ValveRow valve={valve}/> }
+      </ul>
+    </section>
+  }
+  if not shut.is_empty() {
+    <section aria-label="Valves stuck shut">
+      <h3>"Stuck shut"</h3>
+      <ul class="rows stuck-shut">
+        for valve in shut { <ValveRow valve={valve}/> }
+      </ul>
+    </section>
+  }
 }
 
 view DryList(plan: Plan) {

@@ -7,7 +7,8 @@ import ./scenario { Scenario }
 const crowds: List<People> = [0, 0, 1, 37, 410, 410, 2900, 10_000_000]
 
 // A town of up to 48 places, with a burst. Many pipes meet at its first place, which makes for long
-// lists, and some of its parts have no pipe to the rest. Mid-job, its valves are in any position.
+// lists, and some of its parts have no pipe to the rest. Mid-job, its valves are in any position,
+// and in half of the towns some are stuck shut.
 pub fn odd_town(seed: Int, is_mid_job: Bool = false) -> Scenario {
   var rng = random.new(seed)
   var network = Network { title: "Town {seed}" }
@@ -38,7 +39,11 @@ pub fn odd_town(seed: Int, is_mid_job: Bool = false) -> Scenario {
   rng.shuffle(edit network.pipes)
   at_hub = network.pipes.find_where(pipe => pipe.from == 0 or pipe.to == 0)
   burst = if rng.chance(0.6) { at_hub } else { rng.below(network.pipes.size) }
-  if is_mid_job { move_valves(edit rng, edit network) }
+  if is_mid_job {
+    move_valves(edit rng, edit network)
+    if rng.chance(0.5) { stick_shut_valves(edit rng, edit network) }
+  }
+
   Scenario { network, burst }
 }
 
@@ -55,7 +60,7 @@ pub fn move_valves(edit rng: Rng, edit network: Network) {
 // Some of the shut valves won't open.
 pub fn stick_shut_valves(edit rng: Rng, edit network: Network) {
   for edit place in network.places {
-    if place.is_shut and rng.chance(0.15) { place.kind = :valve(true) }
+    if place.is_shut and rng.chance(0.3) { place.kind = :valve(true) }
   }
 }
 
@@ -284,4 +289,18 @@ test "mid-job, the towns have supply to restore, with and without further valves
   expect found.count(comeback => comeback.closing.is_empty()) >= 5
   expect found.count(comeback => comeback.closing.size > 0) >= 3
   expect found.count(comeback => comeback.opening.size > 1) >= 5
+}
+
+test "mid-job, the towns have valves stuck shut beside the burst, and in the way of restoring" {
+  towns = List.filled_by(100, seed => odd_town(seed, is_mid_job: true))
+  expect towns.count(town => {
+    zone = open_to_burst(town.network, burst_in(town))
+    stuck_shut(town.network).any(valve => next_to(town.network, valve).any(place => zone[place]))
+  }) >= 5
+
+  expect towns.count(town => {
+    var freed = copy town.network
+    for valve in stuck_shut(town.network) { freed.places[valve].kind = :valve(false) }
+    comeback_for(freed, burst_in(town)) != comeback_for(town.network, burst_in(town))
+  }) >= 3
 }

@@ -113,6 +113,10 @@ pub fn Network.working_valves(self) -> List<Int> { @places_where(place => place.
 
 pub fn Network.blocking_valves(self) -> List<Int> { @places_where(place => place.can_block()) }
 
+pub fn Network.stuck_open_valves(self) -> List<Int> {
+  @places_where(place => place.is_stuck_open())
+}
+
 pub fn Network.stuck_shut_valves(self) -> List<Int> {
   claim every valve: Int {
     result.has(valve)

@@ -85,15 +85,16 @@ test "the plan is the slow model's, in a larger town too" (seed: Int, is_mid_job
 
 test "whichever shut valves are stuck, the same are to close and the same people are dry" (
   seed: Int,
-  stuck: List<u8>,
+  picks: List<u8>,
 ) {
   town = odd_town(seed, is_mid_job: true)
   (burst, shut) = (burst_in(town), shut_now(town.network))
   if shut.is_empty() { return }
 
   var marked = copy town.network
-  for pick in stuck {
-    marked.places[shut[Int(pick) % shut.size]].kind = :valve(true)
+  for pick in picks {
+    edit valve = marked.places[shut[Int(pick) % shut.size]]
+    valve.kind = :valve(not valve.is_stuck())
   }
 
   plan = plan_for(town.network, burst)

@@ -41,10 +41,10 @@ test "a neighborhood that never had supply comes back if it's on the way" {
 
 // An invented town has more loops, and so more ways round.
 fn town_for(seed: Int, is_invented: Bool) -> Scenario {
-  var town = if is_invented { invent(seed) } else { odd_town(seed, is_mid_job: true) }
-  var rng = random.new(seed)
-  if is_invented { move_valves(edit rng, edit town.network) }
-  stick_shut_valves(edit rng, edit town.network)
+  if not is_invented { return odd_town(seed, is_mid_job: true) }
+  var town = invent(seed), rng = random.new(seed)
+  move_valves(edit rng, edit town.network)
+  if rng.chance(0.5) { stick_shut_valves(edit rng, edit town.network) }
   town
 }
 

@@ -11,7 +11,7 @@ pub data Step {
   stop: Stop,
   // The sections that adjoin at this stop, apart from those that the walk had already entered.
   beyond: List<Section> = [],
-  // The walk only goes on into them through a stuck valve, or from the burst itself.
+  // The walk only goes on into them through a valve that's stuck open, or from the burst itself.
   enters: Bool = false,
 }
 
@@ -28,7 +28,7 @@ pub fn walk(network: Network, burst: Int) -> List<Step> {
     step = Step {
       stop: :valve(valve),
       beyond: sections_of(network, unwalked),
-      enters: network.places[valve].is_stuck(),
+      enters: network.places[valve].is_stuck_open(),
     }
 
     if step.enters {
@@ -51,7 +51,7 @@ fn has_source(network: Network, sections: [Section]) -> Bool {
 
 // The places on the way from the burst to a valve that the walk comes to.
 pub fn trail_to(network: Network, burst: Int, valve: Int) -> List<Int> {
-  others = network.working_valves().filter(other => other != valve)
+  others = network.blocking_valves().filter(other => other != valve)
   search(network, others, [network.pipes[burst].from, network.pipes[burst].to]).routes[valve]
 }
 
@@ -89,6 +89,8 @@ fn at_valve(network: Network, burst: Int, plan: Plan, step: Step, valve: Int) ->
 
   (title, verdict) = if step.enters {
     ("{name} is stuck", "It won't close, so the walk goes through.")
+  } else if network.places[valve].is_stuck_shut() {
+    ("{name} is stuck shut", "It won't open, and no water gets through it.")
   } else if network.places[valve].is_shut {
     ("{name} is already shut", "No water gets through it.")
   } else if plan.unstoppable is not none {

@@ -21,6 +21,15 @@ test "the walk goes through a stuck valve, and stops at the others" {
   ]
 }
 
+test "the walk stops at a valve that's stuck shut, and its trail goes round one" {
+  expect told("R-V1-J1-Y1-N1-R", "V1", "J1")[2..] == [
+    "Y1 is stuck shut: It leads to the section with R and N1. It won't open, and no water gets through it.",
+    "Look farther along: The burst is cut off, and nobody farther along loses supply.",
+  ]
+  network = sketch("J0-J1-Y1-J2-V2 J1-J3-S1-J4-J2")
+  expect names(network, trail_to(network, 0, position_of(network, "V2"))) == "J1 J3 S1 J4 J2 V2"
+}
+
 test "the walk ends when it meets a source" {
   expect told("N1-V1-J1-S1-T-V2-N2", "V1", "J1")[1..] == [
     "V1 would close: It leads to the section with N1. That's no use while another route stays open.",

@@ -16,8 +16,9 @@ pub fn work_order(network: Network, burst: Pipe, plan: Plan) -> Text {
     == (
       ["{network.title}: burst on {pipe_name(network, burst)}", ""]
         + closing_lines(network, plan)
-        + shut_lines(network, plan)
-        + stuck_lines(network)
+        + valve_lines("Already shut", network, already_shut(network, plan))
+        + valve_lines("Stuck open", network, network.stuck_open_valves())
+        + valve_lines("Stuck shut", network, network.stuck_shut_valves())
         + unpiped_notes(network)
         + [""]
         + people_lines("Without water", network, plan.dry, plan.zone)
@@ -27,8 +28,9 @@ pub fn work_order(network: Network, burst: Pipe, plan: Plan) -> Text {
 
   var lines: List<Text> = ["{network.title}: burst on {pipe_name(network, burst)}", ""]
   lines.append(closing_lines(network, plan))
-  lines.append(shut_lines(network, plan))
-  lines.append(stuck_lines(network))
+  lines.append(valve_lines("Already shut", network, already_shut(network, plan)))
+  lines.append(valve_lines("Stuck open", network, network.stuck_open_valves()))
+  lines.append(valve_lines("Stuck shut", network, network.stuck_shut_valves()))
   lines.append(unpiped_notes(network))
   lines.push("")
   lines.append(people_lines("Without water", network, plan.dry, plan.zone))
@@ -44,6 +46,7 @@ pub fn normal_order(network: Network, way: WayBack) -> Text {
         + boxes("Open ", network, way.opening)
         + boxes("Close ", network, way.closing)
         + held_open_lines(network, way)
+        + valve_lines("Stuck shut", network, network.stuck_shut_valves())
         + [""]
         + people_lines("Without water", network, way.dry, none)
     ).join("\n")
@@ -52,6 +55,7 @@ pub fn normal_order(network: Network, way: WayBack) -> Text {
   lines.append(boxes("Open ", network, way.opening))
   lines.append(boxes("Close ", network, way.closing))
   lines.append(held_open_lines(network, way))
+  lines.append(valve_lines("Stuck shut", network, network.stuck_shut_valves()))
   lines.push("")
   lines.append(people_lines("Without water", network, way.dry, none))
   lines.join("\n")
@@ -128,14 +132,8 @@ fn restoring_lines(network: Network, burst: Pipe, plan: Plan) -> List<Text> {
     + people_lines("Back in supply", network, then.back, plan.zone)
 }
 
-fn shut_lines(network: Network, plan: Plan) -> List<Text> {
-  shut = already_shut(network, plan)
-  if shut.is_empty() { [] } else { ["Already shut: {list_names(network, shut)}"] }
-}
-
-fn stuck_lines(network: Network) -> List<Text> {
-  stuck = network.places_where(place => place.is_stuck())
-  if stuck.is_empty() { [] } else { ["Stuck open: {list_names(network, stuck)}"] }
+fn valve_lines(heading: Str, network: Network, valves: [Int]) -> List<Text> {
+  if valves.is_empty() { [] } else { ["{heading}: {list_names(network, valves)}"] }
 }
 
 // The burst only gets the blame if the place normally has water.

@@ -18,6 +18,7 @@ test "a crew that does all that the order says keeps water from the burst" (
     if line.strip_prefix("[ ] ") is some(rest) {
       words = rest.cut(',').0.words().list()
       valve = position_of(network, words[words.size - 1])
+      expect network.places[valve].kind == :valve(false)
       if words[0] == "Open" { shut.retain(other => other != valve) } else { shut.push(valve) }
     }
 
@@ -29,7 +30,6 @@ test "a crew that does all that the order says keeps water from the burst" (
 
   wet = wet_places(network, shut, stopped)
   expect not wet[burst.from] and not wet[burst.to]
-  expect shut.all(valve => network.places[valve].kind == :valve(false))
 }
 
 test "both dry lists mark who never had supply, but not who loses it when a source is stopped" {
