@@ -73,7 +73,7 @@ test "a valve can be marked shut before the source is stopped" {
 }
 
 // V22 is kept shut between two districts, and Mill Lane has burst.
-fn open_divided_town() -> BrowserTab {
+pub fn open_divided_town() -> BrowserTab {
   tab = open_tab("/")
   use_text(tab, write_network(alderwick).replace("valve: V22,", "valve: V22, normally shut,"))
   expect question(tab).contains("This text shuts V22.")
@@ -193,11 +193,9 @@ test "a valve that's both shut and stuck is refused at its line" {
 
 const dock_road = "Dock Road, V23 to The Docks"
 
-test "a valve that's shut is guarded from a click, another burst and another town, until it's undone" {
+test "a valve that's shut is guarded from another burst and another town, until it's undone" {
   tab = open_tab("/")
   mark(tab, "shut: V6")
-  click_place(tab, "V6")
-  expect drawn_as(tab, "stuck") == [] and tab.has_text(css(".toast"), "V6 is shut")
   click_pipe(tab, dock_road)
   expect question(tab).contains("Replace the burst on High Street?")
   tab.click("Keep it")

@@ -8,7 +8,7 @@ type Control = on_list | on_map | on_survey_map | in_walk | in_editor
 type Press = click | double_click | double_tap | key | held_key
 
 // Brings up a control that marks V6, and returns it.
-fn reach(tab: BrowserTab, control: Control, is_stuck: Bool) -> Text {
+fn reach(tab: BrowserTab, control: Control, is_stuck: Bool, is_shut: Bool = false) -> Text {
   match control {
     :on_list => if is_stuck { "Mark freed: V6" } else { "Mark stuck: V6" }
     :on_map => css(".place[data-name=V6]")
@@ -24,7 +24,7 @@ fn reach(tab: BrowserTab, control: Control, is_stuck: Bool) -> Text {
     :in_editor => {
       tab.click("Edit network")
       click_place(tab, "V6")
-      "Stuck open"
+      if is_shut { "Stuck shut" } else { "Stuck open" }
     }
   }
 }
@@ -78,6 +78,20 @@ test "however a valve is marked, that valve alone changes, and it's one step of 
   expect drawn_as(tab, "stuck") == if was_stuck { [] } else { ["V6"] }
   tab.click("Undo")
   expect tab.is_disabled("Undo")
+}
+
+test "a shut valve is marked stuck and freed by every control, once for a double click" {
+  set_time_limit(120s)
+  (control, was_stuck) = (each(Control.all), each(false, true))
+  tab = open_tab("/")
+  mark(tab, "shut: V6")
+  if was_stuck { mark(tab, "stuck: V6") }
+  target = reach(tab, control, was_stuck, is_shut: true)
+  wait(1s)
+  tab.double_click(
+    if control is :on_map | :on_survey_map { css(".place[data-name=V6] .target") } else { target }
+  )
+  expect drawn_as(tab, if was_stuck { "shut" } else { "stuck_shut" }) == ["V6"]
 }
 
 test "however a valve is marked shut or open, that valve alone moves, as one step of Undo" {

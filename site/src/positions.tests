@@ -1,6 +1,8 @@
 // A valve's two positions are set, saved and guarded as its stuck mark is.
-import test_tabs { BrowserTab, css, open_tab }
-import ./helpers { choose, click_place, closing_list, drawn_as, question }
+import test_tabs { BrowserTab, css, open_tab, wait }
+import ./helpers {
+  choose, click_place, closing_list, drawn_as, mark, question, shut_list, stuck_shut_list,
+}
 
 with test_tabs
 
@@ -31,19 +33,29 @@ test "each position is set by itself, and is shared, undone, saved and counted a
   expect question(tab).contains("Alderwick would go")
 }
 
-test "a shut valve can't be marked stuck, nor a stuck one shut" {
+test "a stuck valve can't be opened or shut until it's freed, which leaves it as it was" {
+  is_shut = each(false, true)
   tab = open_tab("/")
   select(tab, "V22")
-  tab.click("Stuck open")
+  if is_shut { tab.click("Shut now") }
+  switch = if is_shut { "Stuck shut" } else { "Stuck open" }
+  tab.click(switch)
   expect tab.is_disabled("Shut now") and not tab.is_disabled("Normally shut")
-  select(tab, "V6")
-  tab.click("Shut now")
-  expect tab.is_disabled("Stuck open")
+  expect drawn_as(tab, if is_shut { "stuck_shut" } else { "stuck" }) == ["V22"]
+  wait(1s)
+  tab.click(switch)
+  expect not tab.is_disabled("Shut now") and tab.is_checked("Shut now") == is_shut
+}
 
-  tab.click(each("Isolate", "Weak spots"))
-  click_place(tab, "V6")
-  expect tab.is_visible("V6 is shut, and a stuck valve is stuck open. Mark it open first.")
-  expect drawn_as(tab, "stuck") == ["V22"]
+test "a shut valve's stuck mark is shared, undone and saved" {
+  (tab, other) = (open_tab("/"), open_tab("/"))
+  for label in ["shut: V6", "stuck: V6"] { mark(tab, label) }
+  expect stuck_shut_list(other) == ["V6"]
+  tab.click("Undo")
+  expect stuck_shut_list(tab) == [] and shut_list(tab) == ["V6"]
+  tab.click("Redo")
+  tab.reload()
+  expect stuck_shut_list(tab) == ["V6"] and shut_list(tab) == []
 }
 
 // The page wrote this before valves had positions.

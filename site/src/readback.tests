@@ -80,7 +80,7 @@ fn buttons_for(network: Network, valves: [Int]) -> List<Text> {
   var buttons = List<Text>()
   for valve in valves {
     if network.places[valve].is_shut {
-      buttons.push("Mark open")
+      buttons.extend(["Mark open", "Mark stuck"])
     } else {
       buttons.extend(["Mark shut", "Mark stuck"])
     }
@@ -464,7 +464,7 @@ test "the walk closes the valves of the closing list, each at its own step, and 
       is_at_shut = title.words().any(word => shut.has(word))
       expect title.ends_with(" is already shut") == is_at_shut
       expect title.ends_with(" is stuck shut") == title.words().any(word => seized.has(word))
-      expect not (is_at_shut and tab.is_visible("It's stuck"))
+      expect not is_at_shut or tab.is_visible("It's stuck")
       if tab.is_visible("Finish") { break }
       tab.click("Next")
     }

@@ -50,10 +50,16 @@ fn expect_revision(tab: BrowserTab, network: Network, valve: Int, before: Answer
   expect note.contains("spares {(-extra).with_commas()} p") == (extra < 0)
 }
 
+// A shut valve can be both in the restoring steps and in a list of its own.
+fn list_with(tab: BrowserTab, valve: Str) -> Str {
+  if tab.texts(css(".steps .tag")).has(valve) { ".steps" } else { ".rows" }
+}
+
 fn mark(tab: BrowserTab, town: Scenario, valve: Int, is_on_list: Bool) {
   place = town.network.places[valve]
   if is_on_list {
-    tab.click("Mark {if place.kind == :valve(true) { "freed" } else { "stuck" }}: {place.name}")
+    label = "{if place.kind == :valve(true) { "freed" } else { "stuck" }}: {place.name}"
+    helpers.mark(tab, label, list: list_with(tab, place.name))
   } else {
     tab.press_in(css(".place[data-name={place.name}]"), "enter")
   }
@@ -78,11 +84,11 @@ fn work_a_shift(seed: Int, is_mid_job: Bool) {
       :mark_on_list | :mark_on_map => {
         others = match move {
           :mark_on_map => places_of_kind(town.network, :valve(false))
-          else => if town.burst is none { [] } else { answer_in(town).closing }
+          else => tab.texts(css(".rows:not(.stuck, .stuck-shut) .tag"))
+            .map(name => position_of(town.network, name))
         }
 
-        valve = rng.choice(stuck + others.filter(other => not town.network.places[other].is_shut))
-          else continue
+        valve = rng.choice(stuck + others) else continue
         mark(tab, town, valve, move == :mark_on_list)
         desk.change(current, toggled(town, valve))
       }
@@ -91,13 +97,10 @@ fn work_a_shift(seed: Int, is_mid_job: Bool) {
         valve = position_of(town.network, name)
         var next = copy town
         next.network.places[valve].is_shut = not town.network.places[valve].is_shut
-
-        // A shut valve can be both in the restoring steps and in a list of its own.
-        list = if tab.texts(css(".steps .tag")).has(name) { ".steps" } else { ".rows" }
         helpers.mark(
           tab,
           "{if town.network.places[valve].is_shut { "open" } else { "shut" }}: {name}",
-          list: list,
+          list: list_with(tab, name),
         )
         desk.change(current, next)
       }

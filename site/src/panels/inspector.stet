@@ -37,13 +37,12 @@ view PlaceFields(place: Int) {
         is_on={here.is_normally_shut}
       />
       <Switch
-        label="Stuck open"
+        label={if here.is_shut { "Stuck shut" } else { "Stuck open" }}
         valve={place}
         mark={:stuck}
         is_on={is_stuck}
-        disabled={here.is_shut}
       />
-      <small class="muted">"A valve can't be both shut now and stuck open."</small>
+      <small class="muted">"A stuck valve can't be opened or shut until it's freed."</small>
     }
     else => {}
   }

@@ -25,14 +25,20 @@ pub view MarkButtons(valve: Int) {
         name={place.name}
         on.click={desk.set_mark(valve, :stuck, false)}
       />
-    } else if place.is_shut {
-      <MarkButton
-        words="Mark open"
-        name={place.name}
-        on.click={desk.set_mark(valve, :shut, false)}
-      />
     } else {
-      <MarkButton words="Mark shut" name={place.name} on.click={desk.set_mark(valve, :shut, true)}/>
+      if place.is_shut {
+        <MarkButton
+          words="Mark open"
+          name={place.name}
+          on.click={desk.set_mark(valve, :shut, false)}
+        />
+      } else {
+        <MarkButton
+          words="Mark shut"
+          name={place.name}
+          on.click={desk.set_mark(valve, :shut, true)}
+        />
+      }
       <MarkButton
         words="Mark stuck"
         name={place.name}

@@ -41,11 +41,12 @@ view Stepper(plan: Plan, number: Int) {
     <div class="caption" aria-live="polite"><h3>{words.title}</h3><p>{words.text}</p></div>
     <footer>
       <button disabled={number == 0} on.click={desk.go_to_step(number - 1)}>"Back"</button>
-      if step.stop is :valve(valve) and not desk.network.places[valve].is_shut {
+      if step.stop is :valve(valve) {
+        is_stuck = desk.network.places[valve].is_stuck()
         <button
-          on.click={if not is_echo(valve, event) { desk.set_mark(valve, :stuck, not step.enters) }}
+          on.click={if not is_echo(valve, event) { desk.set_mark(valve, :stuck, not is_stuck) }}
         >
-          if step.enters { "It's freed" } else { "It's stuck" }
+          if is_stuck { "It's freed" } else { "It's stuck" }
         </button>
       }
       <button

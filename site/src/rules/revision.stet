@@ -31,10 +31,15 @@ pub fn revision(network: Network, valve: Int, before: Plan, after: Plan) -> Revi
 
   place = network.places[valve]
   effect = if changes.is_empty() { "The closing list stays the same." } else { changes.join(" ") }
-  Revision {
-    added,
-    text: "{place.name} is {if place.is_stuck() { "stuck" } else { "freed" }}. {effect}",
+  state = if place.is_stuck_shut() {
+    "stuck shut"
+  } else if place.is_stuck() {
+    "stuck"
+  } else {
+    "freed"
   }
+
+  Revision { added, text: "{place.name} is {state}. {effect}" }
 }
 
 // Having these valves shut keeps water from the burst, opens none, and has no need of this

@@ -25,8 +25,7 @@ pub type Mark = stuck | shut | normally_shut
 pub fn Scenario.set_mark(edit self, valve: Int, mark: Mark, is_on: Bool) {
   require @network.has_place(valve) and @network.places[valve].is_valve()
   spec was = old @network.places[valve]
-  claim fails
-    == (is_on and ((mark == :stuck and was.is_shut) or (mark == :shut and was.is_stuck())))
+  claim fails == (mark == :shut and was.is_stuck() and is_on != was.is_shut)
   claim if fails { self == old self }
   claim @burst == old @burst and @network.pipes == old @network.pipes
   claim @network.places.size == old @network.places.size
@@ -44,10 +43,10 @@ pub fn Scenario.set_mark(edit self, valve: Int, mark: Mark, is_on: Bool) {
 
   edit place = @network.places[valve]
   match mark {
-    :stuck if is_on and place.is_shut => fail Refusal {
-      message: "{place.name} is shut, and a stuck valve is stuck open. Mark it open first.",
+    :shut if not is_on and place.is_stuck_shut() => fail Refusal {
+      message: "{place.name} is stuck shut, so it can't be opened. Mark it freed first.",
     }
-    :shut if is_on and place.is_stuck() => fail Refusal {
+    :shut if is_on and place.is_stuck_open() => fail Refusal {
       message: "{place.name} is stuck open, so it can't be shut. Mark it freed first.",
     }
     :stuck => place.kind = :valve(is_on)

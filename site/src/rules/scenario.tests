@@ -22,3 +22,14 @@ test "the burst follows its ends through a change of capitals, but not of name" 
   expect before.moved_to(read_network("valve: V2\ntank: T\nmain: Elm, T, V2")).burst is none
   expect Scenario { ..before, burst: none }.moved_to(before.network).burst is none
 }
+
+test "a stuck valve can't be moved, and the refusal says which way it's stuck" {
+  (is_shut, words) =
+    each((false, "stuck open, so it can't be shut"), (true, "stuck shut, so it can't be opened"))
+  var scenario = Scenario { network: read_network("valve: V1") }
+  scenario.set_mark(0, :shut, is_shut)
+  scenario.set_mark(0, :stuck, true)
+  expect scenario.set_mark(0, :shut, not is_shut) fails Refusal {
+    message: "V1 is {words}. Mark it freed first.",
+  }
+}

@@ -1,0 +1,104 @@
+// Jobs in which a shut valve won't open, with answers that were worked out by hand.
+import test_tabs { BrowserTab, css, open_tab }
+import ./helpers {
+  click_place, closing_list, drawn_as, mark, order_lines, shut_list, steps_in, stuck_shut_list,
+  totals,
+}
+import ./job { open_divided_town }
+
+with test_tabs
+
+test "restoring supply goes without a valve that's stuck shut, and comes back once it's freed" {
+  tab = open_divided_town()
+  mark(tab, "stuck: V22", list: ".restoring")
+  for _ in 0..2 {
+    expect tab.count(css(".restoring")) == 0
+    expect order_lines(tab).join("\n") == """
+      Alderwick: burst on Mill Lane, V13 to J5
+
+      Valves to close: 2
+      [ ] V13, Mill Lane
+      [ ] V17, Orchard Way
+      Stuck shut: V22
+
+      Without water: 3,750 people
+      - Southbank, 2,300 people
+      - Riverside, 1,450 people
+      """
+    tab.reload()
+  }
+
+  mark(tab, "freed: V22")
+  expect drawn_as(tab, "shut") == ["V22"]
+  expect steps_in(tab, ".restoring") == ["Close V19, Mill Lane", "Open V22, River Road"]
+}
+
+test "a valve that's stuck shut changes no plan, and is listed after one that's stuck open" {
+  tab = open_tab("/")
+  mark(tab, "shut: V6")
+  click_place(tab, "V6")
+  expect tab.is_visible("V6 is stuck shut. The closing list stays the same.")
+  expect stuck_shut_list(tab) == ["V6"] and shut_list(tab) == []
+  expect closing_list(tab) == ["V9", "V10"] and totals(tab) == ["2", "4,630"]
+  mark(tab, "stuck: V9")
+  expect closing_list(tab) == ["V5", "V8", "V10", "V13"] and totals(tab) == ["4", "6,380"]
+  expect order_lines(tab)[7..10] == ["Stuck open: V9", "Stuck shut: V6", ""]
+  expect tab.texts(css(".panel section > h3"))[1..3] == ["Stuck open", "Stuck shut"]
+}
+
+// Mill Lane has been repaired, with Riverside and Southbank supplied through V22 meanwhile.
+fn open_repaired_town() -> BrowserTab {
+  tab = open_divided_town()
+  for label in ["shut: V13", "shut: V17", "shut: V19", "open: V22"] { mark(tab, label) }
+  tab.click("Mark repaired")
+  tab
+}
+
+test "going back to normal leaves out a valve that's stuck shut, until it's freed" {
+  tab = open_repaired_town()
+  mark(tab, "stuck: V17")
+  expect order_lines(tab).join("\n") == """
+    Alderwick: back to normal
+
+    [ ] Open V13, Mill Lane
+    [ ] Open V19, Mill Lane
+    [ ] Close V22, River Road
+    Stuck shut: V17
+
+    Without water: 0 people
+    """
+  for label in ["open: V13", "open: V19", "shut: V22"] { mark(tab, label) }
+  expect tab.count(css(".normal")) == 0 and stuck_shut_list(tab) == ["V17"]
+  mark(tab, "freed: V17")
+  expect steps_in(tab, ".normal") == ["Open V17, Orchard Way"]
+}
+
+test "going back to normal doesn't close the only way round a valve that's stuck shut" {
+  tab = open_repaired_town()
+  mark(tab, "stuck: V19")
+  warning = "Leave V22 open for now, or Riverside and Southbank would be cut off behind a valve that's stuck shut."
+  expect order_lines(tab)[2..] == [
+    "[ ] Open V13, Mill Lane",
+    "[ ] Open V17, Orchard Way",
+    warning,
+    "Stuck shut: V19",
+    "",
+    "Without water: 0 people",
+  ]
+  for label in ["open: V13", "open: V17"] { mark(tab, label) }
+  expect steps_in(tab, ".normal") == [] and tab.is_visible(warning)
+  mark(tab, "freed: V19")
+  expect steps_in(tab, ".normal") == ["Open V19, Mill Lane", "Close V22, River Road"]
+  expect not tab.is_visible(warning)
+}
+
+test "people who are dry behind the last shut valve are still listed once it's stuck" {
+  tab = open_tab("/")
+  tab.press_in("Dock Road, V23 to The Docks", "enter")
+  mark(tab, "shut: V23")
+  tab.click("Mark repaired")
+  mark(tab, "stuck: V23")
+  expect steps_in(tab, ".normal") == [] and tab.texts(css(".normal .dry b")) == ["The Docks"]
+  expect order_lines(tab)[2..]
+    == ["Stuck shut: V23", "", "Without water: 720 people", "- The Docks, 720 people"]
+}
