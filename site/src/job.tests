@@ -188,7 +188,9 @@ test "supply is restored by a normally open valve if it can be, and only to thos
 test "a valve that's both shut and stuck is refused at its line" {
   tab = open_tab("/")
   use_text(tab, elm_village.replace("V4, shut", "V4, shut, stuck"))
-  expect tab.is_visible("Line 6: A stuck valve is stuck open, so it can't be shut.")
+  expect tab.is_visible(
+    "Line 6: “stuck” means stuck open. For a valve that won't open, write “stuck shut”."
+  )
 }
 
 const dock_road = "Dock Road, V23 to The Docks"

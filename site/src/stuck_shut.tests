@@ -1,8 +1,8 @@
 // Jobs in which a shut valve won't open, with answers that were worked out by hand.
 import test_tabs { BrowserTab, css, open_tab }
 import ./helpers {
-  click_place, closing_list, drawn_as, mark, order_lines, shut_list, steps_in, stuck_shut_list,
-  totals,
+  choose, question, use_text, dry_list, click_place, closing_list, drawn_as, mark, order_lines,
+  shut_list, steps_in, stuck_shut_list, totals,
 }
 import ./job { open_divided_town }
 
@@ -101,4 +101,68 @@ test "people who are dry behind the last shut valve are still listed once it's s
   expect steps_in(tab, ".normal") == [] and tab.texts(css(".normal .dry b")) == ["The Docks"]
   expect order_lines(tab)[2..]
     == ["Stuck shut: V23", "", "Without water: 720 people", "- The Docks, 720 people"]
+}
+
+const elm_village = """
+  title: Elm Village
+  reservoir: Lake
+  valve: V1
+  valve: V2
+  valve: V3, normally shut
+  valve: V4, stuck shut
+  junction: J1
+  neighborhood: Elms, 300 people
+  main: Elm Road, Lake, V1, J1, V2, Elms
+  main: Back Lane, Lake, V3, Elms
+  main: Mill Lane, Lake, V4, Elms
+  """
+
+fn open_village(text: Str) -> BrowserTab {
+  tab = open_tab("/")
+  use_text(tab, text)
+  tab.click("Replace")
+  tab.press_in("Elm Road, V1 to J1", "enter")
+  tab
+}
+
+test "supply is restored by another shut valve, unless that's stuck too" {
+  is_stuck_too = each(false, true)
+  tab = open_village(
+    if is_stuck_too {
+      elm_village.replace("normally shut", "normally shut, stuck shut")
+    } else {
+      elm_village
+    }
+  )
+  expect closing_list(tab) == ["V1"] and dry_list(tab) == ["Elms"]
+  if is_stuck_too {
+    expect tab.count(css(".restoring")) == 0 and order_lines(tab).has("Stuck shut: V3 and V4")
+  } else {
+    expect steps_in(tab, ".restoring") == ["Close V2, Elm Road", "Open V3, Back Lane"]
+  }
+}
+
+test "text keeps a valve stuck shut, and asks before it frees or opens one" {
+  tab = open_village(elm_village)
+  choose(tab, "Type, open or download…")
+  text = tab.value("Network text")
+  expect text.lines()[6].starts_with("valve: V4, stuck shut, at ")
+  for (details, words) in [
+    ("stuck shut, open", "Line 7: “stuck shut” can't go with"),
+    ("shut, stuck", "Line 7: “stuck” means stuck open."),
+    ("stuck", "This text opens V4."),
+    ("shut", "This text doesn't have V4 as stuck."),
+  ] {
+    tab.type("Network text", "")
+    tab.paste("Network text", text.replace("stuck shut", details))
+    tab.click("Use this network")
+    if words.starts_with("Line") {
+      expect tab.has_text(css(".text-dialog [role=alert]"), words) and question(tab) == ""
+    } else {
+      expect question(tab).contains(words)
+      tab.click(if details == "shut" { "Replace" } else { "Keep editing" })
+    }
+  }
+
+  expect steps_in(tab, ".restoring") == ["Close V2, Elm Road", "Open V4, Mill Lane"]
 }

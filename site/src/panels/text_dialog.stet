@@ -131,7 +131,8 @@ pub view TextDialog(on.close) {
       " names a street and then the places along it. Leave out "
       <code>"at X Y"</code>
       " and the map finds a spot. A valve can be "
-      <code>"stuck"</code> ", " <code>"shut"</code> ", " <code>"normally shut"</code> " or "
+      <code>"stuck"</code> ", " <code>"shut"</code> ", " <code>"stuck shut"</code> ", "
+      <code>"normally shut"</code> " or "
       <code>"normally shut, open"</code>
       ". "
       <button class="link" on.click={await replace_draft(example)}>

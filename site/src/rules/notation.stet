@@ -85,11 +85,13 @@ fn read_place(line: Line, network: Network) -> (Place, Bool) {
   }
 
   var at: Point? = none, says_shut = false, says_open = false, is_normally_shut = false
+  var says_stuck_shut = false
   for detail in line.details {
     match detail.lower_ascii().words().list() {
       ["at", x, y] => at = point_at(x, y)
         else line.refuse("A position is from “at 0 0” to “at {map_width} {map_height}”.")
       ["stuck"] if kind is :valve(_) => kind = :valve(true)
+      ["stuck", "shut"] if kind is :valve(_) => says_stuck_shut = true
       ["shut"] if kind is :valve(_) => says_shut = true
       ["open"] if kind is :valve(_) => says_open = true
       ["normally", "shut"] if kind is :valve(_) => is_normally_shut = true
@@ -102,17 +104,21 @@ fn read_place(line: Line, network: Network) -> (Place, Bool) {
   }
 
   is_stuck = kind == :valve(true)
+  if says_stuck_shut and (says_open or says_shut or is_stuck) {
+    line.refuse("“stuck shut” can't go with “open”, “shut” or “stuck”.")
+  }
+
   if says_shut and is_stuck {
-    line.refuse("A stuck valve is stuck open, so it can't be shut.")
+    line.refuse("“stuck” means stuck open. For a valve that won't open, write “stuck shut”.")
   }
 
   if says_shut and says_open { line.refuse("A valve can't be both shut and open.") }
 
   place = Place {
     name: line.name,
-    kind,
+    kind: if says_stuck_shut { :valve(true) } else { kind },
     at: at else Point { x: 0, y: 0 },
-    is_shut: says_shut or (is_normally_shut and not says_open and not is_stuck),
+    is_shut: says_shut or says_stuck_shut or (is_normally_shut and not says_open and not is_stuck),
     is_normally_shut,
   }
 
@@ -201,10 +207,12 @@ fn place_line(place: Place) -> Text {
 }
 
 table valve_details(is_normally_shut: Bool, is_shut: Bool, is_stuck: Bool) -> Str {
-  false | _     | true  => ", stuck"
+  false | true  | true  => ", stuck shut"
+  false | false | true  => ", stuck"
   false | true  | false => ", shut"
   false | false | false => ""
-  true  | _     | true  => ", normally shut, stuck"
+  true  | true  | true  => ", normally shut, stuck shut"
+  true  | false | true  => ", normally shut, stuck"
   true  | true  | false => ", normally shut"
   true  | false | false => ", normally shut, open"
 }

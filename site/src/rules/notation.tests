@@ -1,3 +1,4 @@
+import ./model { odd_town }
 import ./sample { alderwick }
 
 const typed: Str = embed "alderwick.txt"
@@ -36,25 +37,39 @@ fn valve_with(details: Str) -> (Bool, Bool, Bool, Text) {
 }
 
 test valve_with {
-  ""                       => (false, false, false, "valve: V, at 1 2")
-  ", open"                 => (false, false, false, "valve: V, at 1 2")
-  ", stuck"                => (false, false, true, "valve: V, stuck, at 1 2")
-  ", shut"                 => (true, false, false, "valve: V, shut, at 1 2")
-  ", normally shut"        => (true, true, false, "valve: V, normally shut, at 1 2")
-  ", Normally  Shut, shut" => (true, true, false, "valve: V, normally shut, at 1 2")
-  ", normally shut, open"  => (false, true, false, "valve: V, normally shut, open, at 1 2")
-  ", open, normally shut"  => (false, true, false, "valve: V, normally shut, open, at 1 2")
-  ", normally shut, stuck" => (false, true, true, "valve: V, normally shut, stuck, at 1 2")
-  ", stuck, normally shut" => (false, true, true, "valve: V, normally shut, stuck, at 1 2")
+  ""                             => (false, false, false, "valve: V, at 1 2")
+  ", open"                       => (false, false, false, "valve: V, at 1 2")
+  ", stuck"                      => (false, false, true, "valve: V, stuck, at 1 2")
+  ", shut"                       => (true, false, false, "valve: V, shut, at 1 2")
+  ", normally shut"              => (true, true, false, "valve: V, normally shut, at 1 2")
+  ", Normally  Shut, shut"       => (true, true, false, "valve: V, normally shut, at 1 2")
+  ", normally shut, open"        => (false, true, false, "valve: V, normally shut, open, at 1 2")
+  ", open, normally shut"        => (false, true, false, "valve: V, normally shut, open, at 1 2")
+  ", normally shut, stuck"       => (false, true, true, "valve: V, normally shut, stuck, at 1 2")
+  ", stuck shut"                 => (true, false, true, "valve: V, stuck shut, at 1 2")
+  ", normally shut, stuck shut"  => (true, true, true, "valve: V, normally shut, stuck shut, at 1 2")
+  ", Stuck  Shut, normally shut" => (true, true, true, "valve: V, normally shut, stuck shut, at 1 2")
+  ", stuck, normally shut"       => (false, true, true, "valve: V, normally shut, stuck, at 1 2")
 }
 
 test "a valve can't be shut as well as stuck or open, and nothing else can be shut" {
   expect complaint("valve: V, {each("shut, stuck", "stuck, shut", "normally shut, shut, stuck")}")
-    == "1: A stuck valve is stuck open, so it can't be shut."
+    == "1: “stuck” means stuck open. For a valve that won't open, write “stuck shut”."
   expect complaint("valve: V, open, shut") == "1: A valve can't be both shut and open."
-  for detail in ["shut", "open", "normally shut"] {
+  for detail in ["shut", "open", "normally shut", "stuck shut"] {
     expect complaint("tank: T, {detail}") == "1: “{detail}” isn't something that a tank can have."
   }
+}
+
+test "“stuck shut” is refused with “open”, “shut” or “stuck”, on either side of it" {
+  other = each("open", "shut", "stuck", "normally shut, open")
+  expect complaint("valve: V, {each("stuck shut, {other}", "{other}, stuck shut")}")
+    == "1: “stuck shut” can't go with “open”, “shut” or “stuck”."
+}
+
+test "a town's text has each valve as it is" (seed: Int) {
+  network = odd_town(seed, is_mid_job: true).network
+  expect read_network(write_network(network)) == network
 }
 
 test "a mistake is reported with its line" {
