@@ -1,6 +1,7 @@
 // Drawing a network: the tool in hand, what's selected, and what each click does.
 import widgets/toasts
 import ./desk
+import ./replacing { clearing_warning, may_risk_burst }
 import ./rules/editing { Refusal, add_place, insert_place, lay_pipe, remove_pipe, remove_place }
 import ./rules/network { Kind, Network, Point, point_near }
 import ./rules/scenario { Scenario }
@@ -84,12 +85,17 @@ pub fn click_place(place: Int) {
   if @loose_end == place { let_go() } else { build(_ => place) }
 }
 
-pub fn remove_selection() {
+pub action remove_selection() {
+  skip if running
+
   var next = copy desk.scenario
   match @selection else return {
     :place(place) => remove_place(edit next, place)
     :pipe(pipe) => remove_pipe(edit next, pipe)
   }
+
+  title = "Remove this, and clear the burst?"
+  if not await may_risk_burst(title, clearing_warning(next), "Keep it", act: :remove) { return }
 
   let_go()
   desk.commit(next)

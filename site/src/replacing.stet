@@ -26,8 +26,23 @@ pub fn loss_warning() -> List<Text> {
   ]
 }
 
+// This is empty unless a change would clear the burst in the middle of a job.
+pub fn clearing_warning(next: Scenario) -> List<Text> {
+  burst = desk.scenario.burst_pipe() else return []
+  if next.burst is not none or is_all_normal(desk.network) { return [] }
+  [
+    "This clears the burst on {burst.street}, as if it were repaired. Some valves are out of their normal positions, so the page could then offer to open those that keep water from it.",
+  ]
+}
+
+// `outcome` is what the page says if another tab gets there first.
+pub table Act | button: Str | outcome: Str {
+  replace     | "Replace"   | "it wasn't replaced"
+  remove      | "Remove"    | "nothing was removed"
+}
+
 // Asks once, with all the reasons, if there are any.
-pub fn may_replace(title: Str, reasons: [Text], decline: Str) -> Bool {
+pub fn may_replace(title: Str, reasons: [Text], decline: Str, act: Act = :replace) -> Bool {
   if reasons.is_empty() { return true }
 
   asked_about = copy desk.network
@@ -35,7 +50,7 @@ pub fn may_replace(title: Str, reasons: [Text], decline: Str) -> Bool {
   if not await dialog.confirm(
     title,
     detail,
-    accept: "Replace",
+    accept: act.button,
     decline: decline,
     is_destructive: true,
   ) {
@@ -43,7 +58,19 @@ pub fn may_replace(title: Str, reasons: [Text], decline: Str) -> Bool {
   }
 
   if desk.network != asked_about {
-    toasts.show("Another tab has just changed the network, so it wasn't replaced.", kind: :warning)
+    toasts.show("Another tab has just changed the network, so {act.outcome}.", kind: :warning)
+    return false
+  }
+
+  true
+}
+
+// As `may_replace`, but mid-job a yes doesn't cover a burst that another tab has changed meanwhile.
+pub fn may_risk_burst(title: Str, reasons: [Text], decline: Str, act: Act = :replace) -> Bool {
+  asked_about = desk.scenario.burst
+  if not await may_replace(title, reasons, decline, act: act) { return false }
+  if desk.scenario.burst != asked_about and not is_all_normal(desk.network) {
+    toasts.show("Another tab has just changed the burst, so {act.outcome}.", kind: :warning)
     return false
   }
 
@@ -55,18 +82,11 @@ const burst_warning = "Some valves are out of their normal positions. The page f
 pub action report_burst(pipe: Int) {
   skip if running
 
-  reported = desk.scenario.burst
   if desk.scenario.burst_pipe() is some(burst)
-      and reported != pipe
+      and desk.scenario.burst != pipe
       and not is_all_normal(desk.network) {
-    if not await may_replace("Replace the burst on {burst.street}?", [burst_warning], "Keep it") {
-      return
-    }
-
-    if desk.scenario.burst != reported {
-      toasts.show("Another tab has just changed the burst, so it wasn't replaced.", kind: :warning)
-      return
-    }
+    title = "Replace the burst on {burst.street}?"
+    if not await may_risk_burst(title, [burst_warning], "Keep it") { return }
   }
 
   desk.set_burst(pipe)

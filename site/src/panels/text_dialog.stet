@@ -6,7 +6,7 @@ import uploads { FileButton }
 import extra/code_view { CodeField }
 import widgets/dialog
 import ../desk
-import ../replacing { loss_warning, may_replace }
+import ../replacing { clearing_warning, loss_warning, may_risk_burst }
 import ../rules/network { Network }
 import ../rules/notation { DoubtfulMain, doubtful_mains, has_title, read_network, write_network }
 import ../rules/report { list_names }
@@ -66,6 +66,8 @@ pub view TextDialog(on.close) {
       )
     }
 
+    questions.append(clearing_warning(desk.scenario.moved_to(network)))
+
     freed = desk.scenario.freed_in(network)
     if not freed.is_empty() {
       questions.push("This text doesn't have {list_names(network, freed)} as stuck. Use it anyway?")
@@ -101,7 +103,7 @@ pub view TextDialog(on.close) {
     }
 
     questions = questions_for(network, is_titled, doubtful)
-    if not await may_replace("Before you use this text", questions, "Keep editing") { return }
+    if not await may_risk_burst("Before you use this text", questions, "Keep editing") { return }
 
     desk.replace_scenario(desk.scenario.moved_to(network))
     await on.close()

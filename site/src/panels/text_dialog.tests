@@ -166,6 +166,9 @@ test "text asks first just when it opens or shuts a valve, and names each" {
   )
   tab = open_tab("/")
   for valve in ["V6", "V9"] { mark(tab, "shut: {valve}") }
+
+  // These texts have no pipes, and clearing the burst would be another reason to ask.
+  tab.click("Mark repaired")
   use_text(tab, "title: Alderwick\n{written}")
   for (verb, valves) in [("opens", opened), ("shuts", shut)] {
     expect question(tab).contains("This text {verb} {valves}.") == (valves != "")

@@ -1,0 +1,126 @@
+// Text or an edit that takes away the burst's pipe would have the page offer to reopen its valves.
+import test_tabs { BrowserTab, becomes_true, css, open_tab }
+import ./helpers { choose, click_pipe, click_place, drawn_as, mark, question, use_text }
+import ./readback { open_on }
+import ./rules/helpers as sketches { pipe_between }
+import ./rules/notation { read_network, write_network }
+
+with test_tabs
+
+const mill_lane = "Mill Lane, V13 to J5"
+
+fn with_new_valve(text: Str) -> Text {
+  text.replace("V13, J5", "V13, V24, J5") + "valve: V24, at 310 500\n"
+}
+
+fn text_on(tab: BrowserTab) -> Text {
+  choose(tab, "Type, open or download…")
+  text = tab.value("Network text")
+  tab.click("Cancel")
+  text
+}
+
+fn open_isolated_town() -> BrowserTab {
+  tab = open_tab("/")
+  tab.press_in(mill_lane, "enter")
+  for valve in ["V13", "V17", "V19"] { mark(tab, "shut: {valve}") }
+  tab
+}
+
+type Way = new_valve | pipe_by_button | pipe_by_key | junction
+
+fn clear_by(tab: BrowserTab, way: Way) {
+  if way == :new_valve { return use_text(tab, with_new_valve(text_on(tab))) }
+
+  tab.click("Edit network")
+  if way == :junction { click_place(tab, "J5") } else { click_pipe(tab, mill_lane) }
+  if way == :pipe_by_key { tab.press("delete") } else { tab.click("Remove") }
+}
+
+fn accept(tab: BrowserTab) { tab.click(css(".confirm-buttons .danger")) }
+
+test "text or an edit that would clear the burst mid-job names its street, and can be declined" {
+  set_time_limit(120s)
+  way = each(Way.all)
+  tab = open_isolated_town()
+  clear_by(tab, way)
+  expect question(tab).contains("This clears the burst on Mill Lane")
+  if way == :new_valve {
+    for button in ["Keep editing", "Cancel", "Discard"] { tab.click(button) }
+  } else {
+    tab.click("Keep it")
+  }
+
+  tab.click("Isolate")
+  expect tab.is_visible("Between V13 and J5") and tab.is_visible("The burst is isolated.")
+
+  clear_by(tab, way)
+  accept(tab)
+  tab.click("Isolate")
+  expect tab.is_visible("No burst is reported")
+  for (button, bursts) in [("Undo", 1), ("Redo", 0)] {
+    tab.click(button)
+    expect question(tab) == "" and tab.count(css(".burst")) == bursts
+  }
+}
+
+table Standing | details: Str           | is_asked: Bool {
+  unmarked     | "open"                 | false
+  opened       | "normally shut, open"  | true
+  kept_shut    | "normally shut"        | false
+  stuck_open   | "normally shut, stuck" | false
+  stuck_shut   | "stuck shut"           | false
+}
+
+test "it's asked about just while a working valve is out of its normal position" {
+  set_time_limit(120s)
+  (way, standing) = (each(Way.new_valve, Way.pipe_by_button), each(Standing.all))
+  network =
+    read_network(write_network(alderwick).replace("valve: V22,", "valve: V22, {standing.details},"))
+  tab = open_on(Scenario { network, burst: pipe_between(network, "V13", "J5") })
+  clear_by(tab, way)
+  expect (question(tab) != "") == standing.is_asked
+  expect (tab.count(css(".burst")) == 1) == standing.is_asked
+}
+
+test "text and edits that keep the burst aren't asked about, nor is “Mark repaired”" {
+  tab = open_isolated_town()
+  use_text(tab, text_on(tab) + "junction: J8\n")
+  tab.click("Edit network")
+
+  // The pipe is mended where V13 was.
+  for place in ["V23", "V13"] {
+    click_place(tab, place)
+    tab.click("Remove")
+  }
+
+  tab.click("Isolate")
+  expect tab.is_visible("Between Millbrook and J5")
+  tab.click("Mark repaired")
+  expect question(tab) == "" and tab.is_visible("Back to normal")
+}
+
+test "a yes changes nothing if another tab has reported another burst meanwhile" {
+  (way, outcome) =
+    each((Way.new_valve, "it wasn't replaced"), (Way.pipe_by_button, "nothing was removed"))
+  (tab, other) = (open_isolated_town(), open_tab("/"))
+  clear_by(tab, way)
+  at_first = tab.attribute(css(".burst"), "transform")
+  other.press_in("Dock Road, V23 to The Docks", "enter")
+  accept(other)
+  expect becomes_true(2s, () => tab.attribute(css(".burst"), "transform") != at_first)
+  accept(tab)
+  expect tab.is_visible("Another tab has just changed the burst, so {outcome}.")
+  expect other.is_visible("Burst on Dock Road")
+    and other.count(css("[aria-label='{mill_lane}']")) == 1
+}
+
+test "a yes removes nothing if another tab has marked a valve meanwhile" {
+  (tab, other) = (open_isolated_town(), open_tab("/"))
+  clear_by(tab, :pipe_by_button)
+  mark(other, "stuck: V17")
+  expect becomes_true(2s, () => drawn_as(tab, "stuck_shut") == ["V17"])
+  accept(tab)
+  expect tab.is_visible("Another tab has just changed the network, so nothing was removed.")
+  expect other.is_visible("Burst on Mill Lane") and drawn_as(other, "stuck_shut") == ["V17"]
+}
