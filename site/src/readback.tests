@@ -98,8 +98,19 @@ fn spare_note(network: Network, burst: Pipe, answer: Answer) -> List<Text> {
   spare = valves_beside(network, burst)
     .filter(valve => answer.is_possible and not (answer.closing + shut_now(network)).has(valve))
 
-  note = "{spoken(network, spare)} can stay open, as no water will come that way."
-  if spare.is_empty() { [] } else { [note] }
+  closed_later: List<Int> = comeback_for(network, burst)?.closing else []
+  var notes = List<Text>()
+  for (is_closed, ending) in [
+    (false, ", as no water will come that way."),
+    (true, " only until supply is restored."),
+  ] {
+    valves = spare.filter(valve => closed_later.has(valve) == is_closed)
+    if valves != [] {
+      notes.push("{spoken(network, valves)} can stay open{ending}")
+    }
+  }
+
+  notes
 }
 
 fn cost_of_sticking(take network: Network, burst: Pipe, today: Answer, valve: Int) -> Text {

@@ -10,8 +10,10 @@ with test_tabs
 
 test "restoring supply goes without a valve that's stuck shut, and comes back once it's freed" {
   tab = open_divided_town()
+  expect tab.texts(css(".spare")) == ["V19 can stay open only until supply is restored."]
   mark(tab, "stuck: V22", list: ".restoring")
   for _ in 0..2 {
+    expect tab.texts(css(".spare")) == ["V19 can stay open, as no water will come that way."]
     expect tab.count(css(".restoring")) == 0
     expect order_lines(tab).join("\n") == """
       Alderwick: burst on Mill Lane, V13 to J5

@@ -4,14 +4,14 @@ import widgets/toasts
 import ../desk
 import ../map/board { show_burst }
 import ../replacing
-import ../rules/network { Pipe }
+import ../rules/network { Pipe, all_but }
 import ../rules/normal { WayBack, way_back }
 import ../rules/plan { Plan }
 import ../rules/report {
   already_shut, count_people, is_fed, left_open, list_names, once_stopped, outages, people_in,
   streets_at, unstoppable_route, unstoppable_sources,
 }
-import ../rules/restoring { restoration_for }
+import ../rules/restoring { Restoration, restoration_for }
 import ../rules/revision { if_it_sticks }
 import ../rules/shutdown { shutdown_for }
 import ../rules/work_order { held_open_lines, normal_order, work_order }
@@ -34,18 +34,21 @@ pub view IsolatePanel() {
   <PipeFinder label="Report a burst" on.pick={replacing.report_burst(value)}/>
   <UnpipedSources/>
   if desk.scenario.burst_pipe() is some(burst) and desk.plan is some(plan) {
+    restoration = restoration_for(desk.network, burst)
+    closed_later: List<Int> = restoration?.closing else []
+
     <BurstHeading burst={burst}/>
     if plan.unstoppable is none { <Totals plan={plan}/> } else { <Impossible plan={plan}/> }
-    <WalkCard plan={plan}/>
+    <WalkCard plan={plan} closed_later={closed_later}/>
     if plan.unstoppable is none {
-      <ClosingList burst={burst} plan={plan}/>
+      <ClosingList burst={burst} plan={plan} closed_later={closed_later}/>
     } else {
       <OnceStopped burst={burst}/>
     }
     <ShutList plan={plan}/>
     <StuckLists/>
     <DryList plan={plan}/>
-    <Restoring burst={burst} plan={plan}/>
+    if restoration is some(then) { <Restoring plan={plan} then={then}/> }
     <footer>
       <button on.click={show_burst(burst, plan)}>
         <Icon name={icons.locate_fixed}/>"Show the burst"
@@ -118,7 +121,7 @@ view Impossible(plan: Plan) {
   </div>
 }
 
-view ClosingList(burst: Pipe, plan: Plan) {
+view ClosingList(burst: Pipe, plan: Plan, closed_later: [Int]) {
   <section aria-label="Closing list" tabindex="-1">
     <h3>"Closing list"</h3>
     <p class="revision" role="status">{desk.revised?.text else ""}</p>
@@ -143,16 +146,23 @@ view ClosingList(burst: Pipe, plan: Plan) {
         </li>
       }
     </ul>
-    <LeftOpen plan={plan}/>
+    <LeftOpen plan={plan} closed_later={closed_later}/>
   </section>
 }
 
-view LeftOpen(plan: Plan) {
-  spare = left_open(plan)
+// `closed_later` has the valves that the restoring steps close.
+view LeftOpen(plan: Plan, closed_later: [Int]) {
+  spare = all_but(left_open(plan), closed_later)
+  for_now = all_but(left_open(plan), spare)
 
   if not spare.is_empty() {
     <p class="muted spare">
       "{list_names(desk.network, spare)} can stay open, as no water will come that way."
+    </p>
+  }
+  if not for_now.is_empty() {
+    <p class="muted spare">
+      "{list_names(desk.network, for_now)} can stay open only until supply is restored."
     </p>
   }
 }
@@ -173,7 +183,7 @@ view OnceStopped(burst: Pipe) {
     <ul class="rows">
       for valve in then.plan.closing { <ValveRow valve={valve}/> }
     </ul>
-    <LeftOpen plan={then.plan}/>
+    <LeftOpen plan={then.plan} closed_later={[]}/>
     <p role="status">
       "Without water then: {count_people(people_in(desk.network, then.plan.dry))}"
     </p>
@@ -225,9 +235,7 @@ view DryList(plan: Plan) {
   </section>
 }
 
-view Restoring(burst: Pipe, plan: Plan) {
-  then = restoration_for(desk.network, burst) else return
-
+view Restoring(plan: Plan, then: Restoration) {
   <section class="restoring" aria-label="Restoring supply" tabindex="-1">
     <h3>"To restore supply, once the burst is isolated"</h3>
     if not then.closing.is_empty() {

@@ -15,9 +15,9 @@ fn finish() {
   Window.focus("walk-start")
 }
 
-pub view WalkCard(plan: Plan) {
+pub view WalkCard(plan: Plan, closed_later: [Int]) {
   if desk.step_number is some(number) {
-    <Stepper plan={plan} number={number}/>
+    <Stepper plan={plan} closed_later={closed_later} number={number}/>
   } else {
     <button id="walk-start" class="primary" on.click={start()}>
       <Icon name={icons.footprints}/>
@@ -26,9 +26,10 @@ pub view WalkCard(plan: Plan) {
   }
 }
 
-view Stepper(plan: Plan, number: Int) {
+view Stepper(plan: Plan, closed_later: [Int], number: Int) {
   step = desk.steps.get(number) else return
-  words = caption(desk.network, desk.scenario.burst else return, plan, step)
+  words =
+    caption(desk.network, desk.scenario.burst else return, plan, step, closed_later: closed_later)
 
   <div class="walk" role="group" aria-label="Walk" tabindex="-1">
     <header>

@@ -1,5 +1,8 @@
 import test_tabs { BrowserTab, css, open_tab }
 import ../helpers { click_pipe, closing_list, drawn_as, pipe_look }
+import ../readback { open_on }
+import ../rules/helpers as sketches { sketch }
+import ../rules/scenario { Scenario }
 
 with test_tabs
 
@@ -85,4 +88,18 @@ test "at 1440 by 900 the work order's button is in sight at every step" {
     button = tab.bounding_box("Copy the work order")
     expect button.y > 0.0 and button.y + button.height <= 900.0
   }
+}
+
+test "the walk and the list say which valve can stay open only until supply is restored" {
+  tab = open_on(Scenario { network: sketch("R-V1-J1-V2-N1-K1-R J1-V3-N2"), burst: 1 })
+  expect tab.texts(css(".spare")) == [
+    "V3 can stay open, as no water will come that way.",
+    "V2 can stay open only until supply is restored.",
+  ]
+  tab.click("Walk out from the burst")
+  for _ in 0..2 { tab.click("Next") }
+  expect heading(tab) == ["Step 3 of 5", "Leave V2 open for now"]
+  expect tab.has_text(css(".walk"), "It can stay open only until supply is restored.")
+  tab.click("Next")
+  expect heading(tab) == ["Step 4 of 5", "Leave V3 open"]
 }

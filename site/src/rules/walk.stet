@@ -57,10 +57,17 @@ pub fn trail_to(network: Network, burst: Int, valve: Int) -> List<Int> {
 
 pub data Caption { title: Text, text: Text }
 
-pub fn caption(network: Network, burst: Int, plan: Plan, step: Step) -> Caption {
+// `closed_later` has the valves that the restoring steps close.
+pub fn caption(
+  network: Network,
+  burst: Int,
+  plan: Plan,
+  step: Step,
+  closed_later: [Int] = [],
+) -> Caption {
   match step.stop {
     :burst => opening(network, step.beyond[0])
-    :valve(valve) => at_valve(network, burst, plan, step, valve)
+    :valve(valve) => at_valve(network, burst, plan, step, valve, closed_later.has(valve))
     :end => ending(network, plan)
   }
 }
@@ -78,7 +85,14 @@ fn opening(network: Network, section: Section) -> Caption {
   }
 }
 
-fn at_valve(network: Network, burst: Int, plan: Plan, step: Step, valve: Int) -> Caption {
+fn at_valve(
+  network: Network,
+  burst: Int,
+  plan: Plan,
+  step: Step,
+  valve: Int,
+  is_closed_later: Bool,
+) -> Caption {
   name = network.places[valve].name
   sections = step.beyond.map(section => adjoining(network, burst, section, valve)).join(" and ")
   beyond = if step.beyond.is_empty() {
@@ -97,6 +111,8 @@ fn at_valve(network: Network, burst: Int, plan: Plan, step: Step, valve: Int) ->
     ("{name} would close", "That's no use while another route stays open.")
   } else if plan.closing.has(valve) {
     ("Close {name}", "Water would come in from that side.")
+  } else if is_closed_later {
+    ("Leave {name} open for now", "It can stay open only until supply is restored.")
   } else {
     ("Leave {name} open", "No water can come that way once the listed valves are closed.")
   }
