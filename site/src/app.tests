@@ -1,5 +1,7 @@
 import test_tabs { css, open_tab, wait }
-import ./helpers { click_pipe, click_place, closing_list, drawn_as, dry_list, pipe_look, totals }
+import ./helpers {
+  choose, click_pipe, click_place, closing_list, drawn_as, dry_list, pipe_look, totals,
+}
 
 with test_tabs
 
@@ -95,4 +97,17 @@ test "every mode fits a phone" {
 test "the page stands up to random use" {
   set_time_limit(120s)
   open_tab("/").run_random_steps(60)
+}
+
+test "at 1440 by 900, messages keep off the panel and the map's key" {
+  tab = open_tab("/")
+  tab.resize(1440, 900)
+  tab.click("Copy the work order")
+  choose(tab, "Invent a town")
+  wait(1s)
+  expect tab.is_visible("The work order is copied.") and tab.count(css(".toast")) == 2
+  (panel, key) = (tab.bounding_box(css("aside")), tab.bounding_box(css(".legend")))
+  for toast in tab.bounding_boxes(css(".toast")) {
+    expect 0.0 <= toast.x and toast.x + toast.width <= panel.x and toast.y + toast.height <= key.y
+  }
 }

@@ -2,6 +2,7 @@
   display: grid;
   grid-template: auto minmax(0, 1fr) / minmax(0, 1fr);
   height: 100dvh;
+  --panel-width: 25rem;
 }
 
 .room > header {
@@ -31,11 +32,16 @@
 
 .room > main {
   display: grid;
-  grid-template: minmax(0, 1fr) / minmax(0, 1fr) 25rem;
+  grid-template: minmax(0, 1fr) / minmax(0, 1fr) var(--panel-width);
 }
 
 .room aside { display: grid; grid-template: auto minmax(0, 1fr) / minmax(0, 1fr) }
 .room aside > [role=tablist] { margin: 0; padding-inline: 1.25rem }
+
+/* Messages go over the map, above its key, where they hide none of the panel's buttons. */
+@media (width >= 52rem) {
+  .toasts { --toasts-inset: auto calc(var(--panel-width) + 1rem) 3rem auto }
+}
 
 /* On a phone, the map stays at the top while the panel scrolls under it. */
 @media (width < 52rem) {
