@@ -48,5 +48,5 @@
   .room > header { gap: 0; padding: 0.35rem 0.6rem }
   .room h1 { gap: 0.3rem; font-size: 0.95rem }
   .network-menu span { display: none }
-  .room > main { grid-template: min(82vw + 1rem, 45dvh) minmax(0, 1fr) / minmax(0, 1fr) }
+  .room > main { grid-template: min(82vw + 2rem, 45dvh) minmax(0, 1fr) / minmax(0, 1fr) }
 }

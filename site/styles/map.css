@@ -36,7 +36,7 @@
 .legend .close::before { border: 0; background: var(--close) }
 .legend :is(.shut, .stuck-shut)::before { border: 0; background: linear-gradient(var(--night) 0 0) center / 60% 20% no-repeat var(--shut) }
 .legend .stuck::before { border: 2px solid var(--stuck) }
-.legend .stuck-shut::before { background-color: var(--stuck); outline: 1px solid var(--stuck); outline-offset: 1px }
+.legend .stuck-shut::before { margin-inline: 2px; background-color: var(--stuck); outline: 1px solid var(--stuck); outline-offset: 1px }
 
 .drawing { display: block; width: 100%; height: 100%; overflow: visible; user-select: none }
 .drawing path { stroke-linecap: round; stroke-linejoin: round }
@@ -100,6 +100,7 @@
 .place[data-kind][data-look=close] text { fill: var(--close); font-weight: 700 }
 .place[data-kind][data-look=shut] text { fill: var(--shut); font-weight: 700 }
 .place[data-kind][data-look^=stuck] text { fill: var(--stuck); font-weight: 700 }
+.place[data-look=stuck_shut] .note { font-size: 11px }
 
 .place { outline: none }
 .place text { pointer-events: none }
