@@ -129,44 +129,122 @@ pub fn way_back(network: Network) -> WayBack? {
 
   opening = all_but(now, normally + network.stuck_shut_valves())
   (staying, due) = (all_but(now, opening), all_but(normally, now))
-  water = supply(network, staying)
-  wanted = network
-    .places_where(place => place.is_neighborhood())
-    .filter(place => usual.has(place) and water.has(place))
-  held_open = all_but(due, with_spare_valves(network, staying, due, wanted))
-  without_them = supply(network, staying + due)
-  way = WayBack {
-    opening,
-    closing: all_but(due, held_open),
-    held_open,
-    relying: wanted.filter(place => not without_them.has(place)),
-    dry,
+  prove can_close(network, opening) and can_close(network, due)
+  (held_open, relying) = needed_open(network, staying, due)
+  way = WayBack { opening, closing: all_but(due, held_open), held_open, relying, dry }
+
+  spec last = shut_at_last(network, way)
+  prove last == shut_but_for(staying, due, way.held_open)
+  prove is_exact(network, staying, way.held_open, way.relying, last)
+
+  // With none stuck shut, the steps end with every valve as it normally is.
+  if network.stuck_shut_valves().is_empty() {
+    prove every valve in staying { normally.has(valve) }
+    prove every valve in last + way.held_open { normally.has(valve) }
+    proof opening_is_harmless(network, normally, last + way.held_open)
+    proof opening_is_harmless(network, normally, last)
+    prove way.relying.is_empty()
   }
 
+  prove keeps_supply(network, staying, last)
   prove every step in 0..step_count(way) {
     keeps_supply(network, shut_after(network, way, step), shut_after(network, way, step + 1))
   } by {
-    step_is_harmless(network, way, step)
+    step_is_harmless(network, way, staying, step)
   }
 
   way
 }
 
-// An opening cuts nobody off. By the first closing, only normally shut valves are still shut.
-proof fn step_is_harmless(network: Network, way: WayBack, step: Int) {
-  require 0 <= step < step_count(way)
-  require every valve in network.shut_valves() {
-    way.opening.has(valve) or network.normally_shut_valves().has(valve)
+spec fn shut_but_for(staying: [Int], due: [Int], held: [Int]) -> [Int] {
+  claim every valve: Int {
+    result.has(valve) == (staying.has(valve) or (due.has(valve) and not held.has(valve)))
   }
 
-  require every valve in way.closing { network.normally_shut_valves().has(valve) }
+  staying + due.filter(valve => not held.has(valve))
+}
+
+// Going from `staying` to `last` cuts off no neighborhood, and closing any held valve then would.
+spec fn is_exact(
+  network: Network,
+  staying: [Int],
+  held: [Int],
+  relying: [Int],
+  last: [Int],
+) -> Bool {
+  (every place: Int {
+    if is_cut_off(network, staying, last, place) { not network.places[place].is_neighborhood() }
+  })
+    and (every valve in held {
+      any place in relying { not is_supplied(network, last + [valve], place) }
+    })
+    and (every place: Int {
+      relying.has(place)
+        == (network.has_place(place)
+          and network.places[place].is_neighborhood()
+          and is_cut_off(network, last, last + held, place))
+    })
+}
+
+// Which of the valves that are due to be closed have to stay open, and for whom.
+fn needed_open(network: Network, staying: [Int], due: [Int]) -> (List<Int>, List<Int>) {
+  proved require every valve in due { not staying.has(valve) }
+  claim every valve in result.0 { due.has(valve) }
+  claim is_exact(network, staying, result.0, result.1, shut_but_for(staying, due, result.0))
+
+  wanted = normally_supplied_with(network, staying)
+  sealed = with_spare_valves(network, staying, due, wanted)
+  held = all_but(due, sealed)
+  all_closed = copy staying + due
+  water = supply(network, all_closed)
+  relying = wanted.filter(place => not water.has(place))
+
+  spec last = shut_but_for(staying, due, held)
+  proof opening_is_harmless(network, sealed, last)
+  proof opening_is_harmless(network, last, staying)
+  proof opening_is_harmless(network, last + held, all_closed)
+  proof opening_is_harmless(network, all_closed, last + held)
+  prove every valve in held {
+    any place in relying { not is_supplied(network, last + [valve], place) }
+  } by {
+    opening_is_harmless(network, last + [valve], sealed + [valve])
+    opening_is_harmless(network, all_closed, last + [valve])
+  }
+
+  (held, relying)
+}
+
+// The neighborhoods that normally have supply, and have it with these valves shut.
+fn normally_supplied_with(network: Network, shut: [Int]) -> List<Int> {
+  claim every place: Int {
+    result.has(place)
+      == (network.has_place(place)
+        and network.places[place].is_neighborhood()
+        and is_normally_supplied(network, place)
+        and is_supplied(network, shut, place))
+  }
+
+  (usual, water) = (supply(network, network.normally_shut_valves()), supply(network, shut))
+  network
+    .places_where(place => place.is_neighborhood())
+    .filter(place => usual.has(place) and water.has(place))
+}
+
+// An opening cuts nobody off. A closing can only cut off those whom all the closings together do.
+proof fn step_is_harmless(network: Network, way: WayBack, staying: [Int], step: Int) {
+  require 0 <= step < step_count(way)
+  require every valve in staying {
+    network.shut_valves().has(valve) and not way.opening.has(valve)
+  }
+
+  require keeps_supply(network, staying, shut_at_last(network, way))
   claim keeps_supply(network, shut_after(network, way, step), shut_after(network, way, step + 1))
 
-  before = if step < way.opening.size {
-    shut_after(network, way, step)
+  (before, after) = (shut_after(network, way, step), shut_after(network, way, step + 1))
+  if step < way.opening.size {
+    opening_is_harmless(network, before, after)
   } else {
-    network.normally_shut_valves()
+    opening_is_harmless(network, before, staying)
+    opening_is_harmless(network, shut_at_last(network, way), after)
   }
-
-  opening_is_harmless(network, before, shut_after(network, way, step + 1))
 }

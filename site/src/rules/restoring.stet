@@ -125,6 +125,8 @@ pub fn restoration_for(network: Network, burst: Pipe) -> Restoration? {
   then = steps_to(network, burst, plan, sealed)
 
   spec last = shut_at_last(plan, then)
+  prove can_close(network, then.opening)
+  prove every valve in sealed { plan.zone.boundary.has(valve) or last.has(valve) }
   proof opening_is_harmless(network, sealed, last)
   prove every place in wanted {
     then.back.has(place) and is_normally_supplied(network, place)
@@ -182,6 +184,10 @@ fn steps_to(network: Network, burst: Pipe, plan: Plan, sealed: [Int]) -> Restora
 }
 
 fn never_opened(network: Network, zone: Zone) -> List<Int> {
+  claim every valve: Int {
+    result.has(valve) == (zone.boundary.has(valve) or network.stuck_shut_valves().has(valve))
+  }
+
   zone.boundary + network.stuck_shut_valves()
 }
 
@@ -199,6 +205,8 @@ fn wanted_back(network: Network, burst: Pipe, plan: Plan) -> List<Int> {
   most = supply(network, fewest)
   usual = supply(network, network.normally_shut_valves())
   proof boundary_holds(network, burst, plan.zone)
+  proof opening_is_harmless(network, fewest, plan.zone.boundary)
+  prove is_setting(network, fewest) and not leaks(network, fewest, burst)
   prove every shut: List<Int> {
     if is_setting(network, shut) and not leaks(network, shut, burst) {
       every place: Int {
