@@ -71,6 +71,8 @@ pub fn plan_for(network: Network, burst: Pipe) -> Plan {
     if skips_one(fewer, result.shut, result.closing) { leaks(network, fewer, burst) }
   }
 
+  claim every valve in result.closing { has_water_behind(network, result.shut, valve) }
+
   // Nobody goes dry who could have been spared by closing other valves to isolate the burst.
   claim every other: List<Int> {
     if can_block(network, other)
@@ -112,6 +114,12 @@ pub fn plan_for(network: Network, burst: Pipe) -> Plan {
   Plan { zone, closing, shut, dry: dry_neighborhoods(network, shut), unstoppable: none }
 }
 
+pub spec fn has_water_behind(network: Network, shut: [Int], valve: Int) -> Bool {
+  any place: Int {
+    is_supplied(network, shut, place) and network.joins(place, valve)
+  }
+}
+
 // These are some of the valves that should end up shut, without one of those that were to close.
 pub spec fn skips_one(fewer: [Int], shut: [Int], closing: [Int]) -> Bool {
   (every valve in fewer { shut.has(valve) }) and (any valve in closing { not fewer.has(valve) })
@@ -130,6 +138,7 @@ pub fn valves_with_water_behind(
   claim every valve in result { zone.boundary.has(valve) and not shut.has(valve) }
   claim if is_rising(zone.boundary) { is_rising(result) }
   claim not leaks(network, shut + result, burst)
+  claim every valve in result { has_water_behind(network, shut + result, valve) }
   claim every fewer: List<Int> {
     if skips_one(fewer, shut + result, result) { leaks(network, fewer, burst) }
   }
@@ -141,6 +150,7 @@ pub fn valves_with_water_behind(
   // Leaving the others open lets water into nowhere new.
   proof boundary_holds(network, burst, zone)
   proof opening_is_harmless(network, sealed, zone.boundary)
+  proof opening_is_harmless(network, sealed, shut + needed)
   prove not water.has(burst.from) and not water.has(burst.to)
   prove is_finished(network, shut + needed, network.sources(), water)
   prove every route: Route {

@@ -4,6 +4,7 @@ import ./editing { Refusal }
 import ./naming { name_key, place_named }
 import ./network { Network, Pipe, Place }
 import ./plan { Plan, plan_for }
+import ./sticking { is_alike }
 
 pub data Scenario { network: Network, burst: Int? = none }
   where burst is not some(pipe) or 0 <= pipe < network.pipes.size
@@ -40,6 +41,8 @@ pub fn Scenario.set_mark(edit self, valve: Int, mark: Mark, is_on: Bool) {
   claim every other, place in old @network.places {
     other == valve or @network.places[other] == place
   }
+
+  claim if mark == :stuck and was.is_shut { is_alike(old @network, @network) }
 
   edit place = @network.places[valve]
   match mark {
