@@ -99,6 +99,9 @@ pub fn plan_for(network: Network, burst: Pipe) -> Plan {
 
   closing = valves_with_water_behind(network, burst, zone, already)
   shut = already + closing
+
+  // While any valve is still to close, water gets to the burst.
+  prove closing.is_empty() or skips_one(network.shut_valves(), shut, closing)
   prove every other: List<Int> {
     if can_block(network, other)
         and keeps_shut(network, other)

@@ -179,7 +179,6 @@ fn steps_to(network: Network, burst: Pipe, plan: Plan, sealed: [Int]) -> Restora
   then = Restoration { closing, opening, back: plan.dry.filter(place => water.has(place)) }
 
   prove every valve: Int { shut_at_last(plan, then).has(valve) == shut.has(valve) }
-  proof opening_is_harmless(network, shut, shut_at_last(plan, then))
   then
 }
 

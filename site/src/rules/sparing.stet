@@ -22,6 +22,7 @@ pub fn with_spare_valves(network: Network, kept: [Int], order: [Int], wanted: [I
 
   var sealed: List<Int> = kept
   for done, valve in order {
+    // Each valve so far is either shut or needed.
     invariant every other in order[..done] {
       sealed.has(other) or not is_all_supplied(network, sealed + [other], wanted)
     }

@@ -27,13 +27,6 @@ pub proof fn sticking_changes_no_supply(one: Network, other: Network) {
     is_dry_neighborhood(one, one.shut_valves(), place)
       == is_dry_neighborhood(other, other.shut_valves(), place)
   }
-
-  same_routes(one, other, one.normally_shut_valves())
-  opening_is_harmless(other, one.normally_shut_valves(), other.normally_shut_valves())
-  opening_is_harmless(other, other.normally_shut_valves(), one.normally_shut_valves())
-  same_routes(one, other, one.shut_valves())
-  opening_is_harmless(other, one.shut_valves(), other.shut_valves())
-  opening_is_harmless(other, other.shut_valves(), one.shut_valves())
 }
 
 pub proof fn sticking_changes_no_plan(one: Network, other: Network, burst: Pipe) {
@@ -74,7 +67,8 @@ proof fn closes_as_much(one: Network, other: Network, burst: Pipe) {
   same_routes(one, other, mine.shut)
   same_routes(one, other, theirs.shut)
   prove can_block(other, mine.shut) and keeps_shut(other, mine.shut)
-  prove theirs.unstoppable is none
+
+  // Their plan isolates this burst, and leaves water wherever mine does.
   prove can_block(one, theirs.shut) and not leaks(one, theirs.shut, burst)
   spares_the_most(other, burst, theirs.zone, theirs.shut, mine.shut)
   prove every valve in mine.closing {
