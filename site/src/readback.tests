@@ -598,6 +598,17 @@ test "the longest restoring part and way back to normal are shown and copied in 
   expect order_lines(tab)[2..] == boxes + ["", "Without water: 100 people", "- N, 100 people"]
 }
 
+test "the longest lists of valves stuck shut and held open are shown and copied in full" {
+  set_time_limit(120s)
+  (stuck, held) = (List.filled_by(249, i => "Y{i}"), List.filled_by(249, i => "K{i}"))
+  var network = sketch("N-{held.join("-")}-R {stuck.map(valve => "R-{valve}-N").join(" ")}")
+  for valve in 1..=249 { network.places[valve].is_shut = false }
+  tab = open_on(Scenario { network })
+  note = "Leave {held[..248].join(", ")} and K248 open for now, or N would be cut off behind a valve that's stuck shut."
+  expect stuck_shut_list(tab) == stuck and tab.texts(css(".held-open")) == [note]
+  expect order_lines(tab)[2..4] == [note, "Stuck shut: {stuck[..248].join(", ")} and Y248"]
+}
+
 test "no long list is cut off by the box that it's in" {
   set_time_limit(120s)
   network = sketch(List.filled_by(30, i => "R-V{i}-J-S{i}-N{i}").join(" "))
