@@ -23,7 +23,8 @@ whose pages are experimental, and has only been tried in Chromium.
 - **Stuck shut.** A shut valve is marked stuck, and freed, wherever an open one is. It still blocks
   water, can't be marked open until it's freed, and is still shut then. No list asks a crew to move
   it, and marking or freeing it changes neither the closing list, nor who is dry, nor who had supply
-  before. The panel and both orders list it as "Stuck shut", and never as "Already shut".
+  before. Restoring supply and going back to normal do without it. The panel and both orders list
+  it as "Stuck shut", and never as "Already shut".
 - **Restoring supply.** If opening shut valves could safely bring back a dry neighborhood that had
   supply before, a possible plan ends with the further valves to close, those to open, and who comes
   back. For ties, it goes through the shut valves from last to first, the normally shut ones first,
@@ -48,7 +49,8 @@ whose pages are experimental, and has only been tried in Chromium.
 The browser keeps one network, with its burst, its stuck valves and both positions of each, and its
 tabs share that. The last 200 changes can be undone (Ctrl+Z) until the page is reloaded or another
 tab makes one, so download a network that you want to keep before you open another. A tab catches up
-when you come back to it. Older texts and saves load with every valve open, now and normally.
+when you come back to it. Texts and saves from before valves had positions load with every valve open,
+now and normally. An older version of the page can't read a save that has a valve stuck shut.
 
 The page asks before text that you've typed is thrown away, and before an invented town, the sample
 or a blank map replaces your work. A network is your work unless it has no places, is the sample as
@@ -118,7 +120,7 @@ burst and routes of any length. The first three are the brief's. In each, shut v
 1. The closing list cuts every route from a source to the burst. Otherwise the plan says that
    isolation is impossible, and it only says so when no choice of working valves would do it. It
    says that the burst is isolated exactly when no water reaches it now.
-2. The list has only working valves that are open, so it never relies on a stuck one.
+2. The list has only working valves that are open, so it never relies on closing a stuck one.
 3. A neighborhood is listed as dry exactly when no open route supplies it, with those valves closed.
 4. No crew is sent to a valve for nothing: leave any one open, and water gets to the burst.
 5. Nobody goes dry who could have been spared by closing other valves to isolate the burst.
@@ -131,28 +133,30 @@ that returns.
    people, and the right totals. If isolation is impossible it says so, and lists valves to close
    only in a last part, which has the lists of rule 14. It and the order for going back to normal
    have the steps of rules 16 and 17, in their order. The streets that it gives, its headings, its
-   lines of shut and stuck valves and how it strings names together are only tested. A line ends
-   with "(had no supply before)" just when no route would supply it with every working valve in its
-   normal position and every source running.
+   lines of shut, stuck and held-open valves and how it strings names together are only tested. A
+   line ends with "(had no supply before)" just when no route would supply it with every source
+   running, and every valve in its normal position unless it's stuck open.
 8. The dry rows are the plan's neighborhoods, each once, with its own name and people and the right
    reason. The head count is their sum. Their order is only tested.
 9. "If it sticks" counts just the people who aren't dry in the plan, and who'd go dry however the
    burst was isolated without that valve, and without opening a shut one. It says "can't isolate"
    just when there's no such way.
 10. No water gets to a valve that "can stay open". The route that's given when isolation is
-    impossible runs along pipes from a source to the burst, past no working valve. The sources
-    that are named then are just those that have such a route. Which valves can stay open once
-    those are stopped is only tested. The valves that are "Already shut" are just the shut ones that
-    are normally open or at the edge of the burst's zone.
-11. In the map's scene of a plan, each place is stuck, shut, to close, supplied or dry just when it
-    is. The pipes' looks, and which dry places are shown as open to the burst, are only tested.
+    impossible runs along pipes from a source to the burst, past no valve but those stuck open. The
+    sources that are named then are just those that have such a route. Which valves can stay open
+    once those are stopped, or only until supply is restored, is only tested. The valves that are
+    "Already shut" are just the shut, working ones that are normally open or at the edge of the
+    burst's zone.
+11. In the map's scene of a plan, each place is stuck open, stuck shut, shut, to close, supplied or
+    dry just when it is. The pipes' looks, and which dry places are shown as open to the burst, are
+    only tested.
 12. A network that's edited as text keeps its burst just when it has a pipe between the same two
     names, either way round. The valves that it's said to free are just those that work in the text
     and have a stuck one's name. Those that it's said to move are just those that have the name of
     a valve in the other position. It's only tested which names count as the same, and that reading
     the text refuses two of them.
-13. Marking a valve changes only that mark of that valve, and is refused just when it would be both
-    shut and stuck. Adding, renaming or removing a place or a pipe, or setting its people, changes no
+13. Marking a valve changes only that mark of that valve, and is refused just when it would move a
+    stuck one. Adding, renaming or removing a place or a pipe, or setting its people, changes no
     other place, and so never frees or moves a valve. It keeps a burst that's elsewhere, and a
     refused edit changes nothing. Removing a place never moves the burst to another street. It's only
     tested which names and numbers are accepted, what removing a place does to the other pipes,
@@ -168,13 +172,21 @@ that returns.
     setting of the working valves would supply a dry neighborhood that had supply before, and keep
     water from the burst. They bring back every such one, and list just the dry ones that they
     supply. Once the closing list is closed, no step, taken in order, lets water reach the burst or
-    cuts anyone off. None moves a stuck valve. Skip a closing and the burst gets water, or an opening
-    and someone who had supply stays dry. How ties are settled is only tested, and so is that the
-    rest of the steps stay the same as each is marked.
+    cuts anyone off. None moves a stuck valve, open or shut. Skip a closing and the burst gets
+    water, or an opening and someone who had supply stays dry. How ties are settled is only tested,
+    and so is that the rest of the steps stay the same as each is marked.
 17. There's a way back to normal ([normal.stet](site/src/rules/normal.stet)) just when a working
-    valve is out of its normal position. It moves just those valves, each once, and so never a stuck
-    one. No step, taken in order, cuts off anyone who normally has supply. It lists as dry exactly
-    those whom no open route supplies now.
+    valve is out of its normal position, or someone who normally has supply is dry. It moves each
+    such valve once, but for any that it holds open, and no other, so never a stuck one. No step, taken
+    in order, cuts off anyone who normally has supply. A valve is held open only while another is
+    stuck shut, and only if closing it after the steps would cut off such a neighborhood. Those that
+    are named for it are just the ones that closing all the held valves would cut off. Which valve is
+    held, where either of two would do, is only tested. It lists as dry exactly those whom no open
+    route supplies now.
+18. Marking a shut valve stuck, or freeing it, changes neither whether the burst can be isolated,
+    nor the closing list, nor who is dry, nor who had supply before
+    ([sticking.stet](site/src/rules/sticking.stet)). That the part for once the sources are stopped
+    stays the same too is only tested.
 
 **The proofs stop at those functions.** No claim says what a view passes to them, draws or copies,
 so that's tested by reading the page back:
@@ -186,24 +198,25 @@ so that's tested by reading the page back:
   open, and again mid-job. It also reads the longest lists that a map can have.
 - [session.tests](site/src/session.tests) does that for the panel, the map and the work order after
   each step of 24 shifts, in which two tabs mark valves, move the burst, undo and reload.
-- [job.tests](site/src/job.tests) follows jobs from shutting to reopening. It and the other page
-  tests compare with answers that were worked out by hand.
+- [job.tests](site/src/job.tests) follows jobs from shutting to reopening, and
+  [stuck_shut.tests](site/src/stuck_shut.tests) those in which a valve won't open. They and the other
+  page tests compare with answers that were worked out by hand.
 
 **All the rest is only tested** too. That's the walk and its words, the note on a revised list, the
 weak spots, reading and writing text, layout, invented towns, the pipe finders, what "Show the burst"
 frames, when the page asks and what it says, saving and undo.
 
 **Checked as it runs,** wherever it isn't proved: every pipe joins two places that exist, the burst
-is on a pipe that exists, people and points of the map are in range, and only a working valve is
+is on a pipe that exists, people and points of the map are in range, and only a valve is
 shut. A saved scenario that breaks one of those gives way to the sample town, and the page says so.
 
 ## The code
 
 | In site/src | |
 |-|-|
-| rules/ | Plain functions with no page in them. Read network, routes, supply, zone, plan, shutdown, restoring and normal, in that order |
+| rules/ | Plain functions with no page in them. Read network, routes, supply, zone, plan, shutdown, sparing, restoring and normal, in that order |
 | desk.stet, editor.stet | The state: the scenario and its history, and the drawing tools |
-| replacing.stet | Asks before another network or burst replaces the open one |
+| replacing.stet | Asks before another network or burst replaces the open one, or a change clears the burst |
 | presses.stet | Tells the second half of a double click or tap from a new press |
 | map/ | The picture. scene.stet decides how each thing looks, controls.stet what a click does, and framing.stet what "Show the burst" takes in |
 | panels/ | The side panel, the menu and the text dialog |
