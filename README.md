@@ -126,67 +126,76 @@ burst and routes of any length. The first three are the brief's. In each, shut v
 5. Nobody goes dry who could have been spared by closing other valves to isolate the burst.
 6. Nothing is on either list twice, and the search always ends.
 
-These are proved of the functions between that plan and the people who act on it, for every call
-that returns.
+The rest are proved of the functions that build on that plan, for every call that returns. A place
+"had supply before" if water would reach it with every source running, and every valve in its normal
+position unless it's stuck open.
 
-7. The work order has a line for each valve of the closing list and each dry neighborhood, with its
-   people, and the right totals. If isolation is impossible it says so, and lists valves to close
-   only in a last part, which has the lists of rule 14. It and the order for going back to normal
-   have the steps of rules 16 and 17, in their order. The streets that it gives, its headings, its
-   lines of shut, stuck and held-open valves and how it strings names together are only tested. A
-   line ends with "(had no supply before)" just when no route would supply it with every source
-   running, and every valve in its normal position unless it's stuck open.
-8. The dry rows are the plan's neighborhoods, each once, with its own name and people and the right
-   reason. The head count is their sum. Their order is only tested.
-9. "If it sticks" counts just the people who aren't dry in the plan, and who'd go dry however the
-   burst was isolated without that valve, and without opening a shut one. It says "can't isolate"
-   just when there's no such way.
-10. No water gets to a valve that "can stay open". The route that's given when isolation is
-    impossible runs along pipes from a source to the burst, past no valve but those stuck open. The
-    sources that are named then are just those that have such a route. Which valves can stay open
-    once those are stopped, or only until supply is restored, is only tested. The valves that are
-    "Already shut" are just the shut, working ones that are normally open or at the edge of the
-    burst's zone.
-11. In the map's scene of a plan, each place is stuck open, stuck shut, shut, to close, supplied or
-    dry just when it is. The pipes' looks, and which dry places are shown as open to the burst, are
-    only tested.
-12. A network that's edited as text keeps its burst just when it has a pipe between the same two
-    names, either way round. The valves that it's said to free are just those that work in the text
-    and have a stuck one's name. Those that it's said to move are just those that have the name of
-    a valve in the other position. It's only tested which names count as the same, and that reading
-    the text refuses two of them.
-13. Marking a valve changes only that mark of that valve, and is refused just when it would move a
-    stuck one. Adding, renaming or removing a place or a pipe, or setting its people, changes no
-    other place, and so never frees or moves a valve. It keeps a burst that's elsewhere, and a
-    refused edit changes nothing. Removing a place never moves the burst to another street. It's only
-    tested which names and numbers are accepted, what removing a place does to the other pipes,
-    which part of a cut pipe keeps its burst, and what dragging does.
-14. Every impossible plan, and no other, has a part for once those sources are stopped
-    ([shutdown.stet](site/src/rules/shutdown.stet)). With them stopped, its valves closed and shut
-    ones left shut, no water reaches the burst. None of its valves is stuck, shut or needless. A
-    neighborhood is listed as dry for then exactly when no open route supplies it from a source
-    that's still running.
-15. The sources that are found to have no pipe are just those that have none. The sentence about
-    each is only tested.
-16. There are restoring steps ([restoring.stet](site/src/rules/restoring.stet)) just when some
-    setting of the working valves would supply a dry neighborhood that had supply before, and keep
-    water from the burst. They bring back every such one, and list just the dry ones that they
-    supply. Once the closing list is closed, no step, taken in order, lets water reach the burst or
-    cuts anyone off. None moves a stuck valve, open or shut. Skip a closing and the burst gets
-    water, or an opening and someone who had supply stays dry. How ties are settled is only tested,
-    and so is that the rest of the steps stay the same as each is marked.
-17. There's a way back to normal ([normal.stet](site/src/rules/normal.stet)) just when a working
-    valve is out of its normal position, or someone who normally has supply is dry. It moves each
-    such valve once, but for any that it holds open, and no other, so never a stuck one. No step, taken
-    in order, cuts off anyone who normally has supply. A valve is held open only while another is
-    stuck shut, and only if closing it after the steps would cut off such a neighborhood. Those that
-    are named for it are just the ones that closing all the held valves would cut off. Which valve is
-    held, where either of two would do, is only tested. It lists as dry exactly those whom no open
-    route supplies now.
+**What the operator and the crew are told**
+
+7. The work order has a line for each valve to close and each dry neighborhood, with its people and
+   the right totals. It marks just those that had no supply before. If isolation is impossible it
+   says so, and has only rule 14's valves to close. The orders give the steps of rules 16 and 17 in
+   sequence. Their streets, and their lines of shut, stuck and held-open valves, are only tested.
+8. The panel's dry rows are the plan's neighborhoods, each once, with its own name and people. The
+   head count is their sum. "Had no supply before" and "Beside the burst" are true of the rows that
+   say so. With a burst, every other row says "Farther along", which doesn't prove that the burst
+   is the cause: it may be a valve that's shut elsewhere ([REVIEWS.md](REVIEWS.md) has a case).
+9. "If it sticks" counts just the further people who'd go dry, however the burst was isolated
+   without that valve and without opening a shut one. It says "can't isolate" just when there's no
+   such way.
+10. Once the closing list is closed, no water gets to a valve that "can stay open". Which of those
+    can stay open only until supply is restored is only tested. "Already shut" has just the shut,
+    working valves that are normally open or beside the burst, also past valves that are stuck open.
+11. The map of a plan has each place as stuck open, stuck shut, shut, to close, supplied or dry just
+    when it is, with the closing list closed. How the pipes look, and which dry places are shown as
+    open to the burst, are only tested.
+
+**Changing the network**
+
+12. Text keeps the burst just when it has a pipe between the same two names, either way round. It's
+    found to free, open or shut a valve just when it does that to a valve of the same name. So a
+    valve that the text renames or leaves out isn't noticed, even if it was stuck or shut. Which
+    names count as the same, and that no two places share one, are only tested.
+13. Marking a valve changes only that mark, and is refused just when it would move a stuck valve.
+    Adding, renaming or removing a place or a pipe, or setting its people, changes no other place,
+    and keeps a burst that's elsewhere. A refused edit changes nothing. Removing a place never moves
+    the burst to another street. Only tested: which names and numbers are accepted, dragging, what
+    removing a place does to the other pipes, and where the burst goes when its own pipe is cut in
+    two or loses an end.
+
+**Sources, restoring supply and going back to normal**
+
+14. Every impossible plan, and no other, has a part for once its sources are stopped
+    ([shutdown.stet](site/src/rules/shutdown.stet)).
+    - It stops just the sources with a route to the burst that passes no valve, or only ones that
+      are stuck open. The route that the panel shows is one of those.
+    - With them stopped and its valves closed, no water reaches the burst. None of those valves is
+      stuck, shut already or needless. Which others can stay open is only tested.
+    - It lists as dry exactly those whom no running source then supplies.
+15. The sources that are said to have no pipe are just those that have none.
+16. Restoring steps ([restoring.stet](site/src/rules/restoring.stet)) are given just when the working
+    valves can supply a dry neighborhood that had supply before, and still keep water from the burst.
+    - They bring back every such neighborhood, and list just the dry ones that they supply.
+    - Once the closing list is closed, no step, taken in order, lets water reach the burst or cuts
+      anyone off. None moves a stuck valve.
+    - Skip a closing and the burst gets water. Skip an opening and someone who had supply stays dry.
+    - It's only tested that the remaining steps stay the same as each is marked.
+17. A way back to normal ([normal.stet](site/src/rules/normal.stet)) is given just when a working
+    valve is out of its normal position, or someone who had supply before is dry.
+    - It moves each such valve once, unless it holds that one open. It moves no other, and so never
+      a stuck one.
+    - No step, taken in order, cuts off anyone who had supply before.
+    - It holds a valve open only while another is stuck shut, and only if closing it would cut off
+      such a neighborhood. It names just those that closing all the held valves would cut off.
+    - It lists as dry exactly those whom no open route supplies now. It doesn't promise to bring
+      them back: behind a valve that's stuck shut, they may still be dry after the last step.
 18. Marking a shut valve stuck, or freeing it, changes neither whether the burst can be isolated,
     nor the closing list, nor who is dry, nor who had supply before
-    ([sticking.stet](site/src/rules/sticking.stet)). That the part for once the sources are stopped
-    stays the same too is only tested.
+    ([sticking.stet](site/src/rules/sticking.stet)). That rule 14's part stays the same too is only
+    tested.
+
+Throughout, the wording round the names and figures is only tested. So are the order of the dry rows,
+and which valve is chosen where either of two would do.
 
 **The proofs stop at those functions.** No claim says what a view passes to them, draws or copies,
 so that's tested by reading the page back:
