@@ -55,3 +55,94 @@ Each of these was seen, and each follows README.md or a ticket. The worst is fir
 6. **The order for going back to normal leaves out two things that a crew may need.** After a job
    that could only be isolated by stopping a source, it doesn't say to start that source again. And
    it doesn't mention a normally shut valve that's stuck open.
+
+## 2027-01-09, a second look: the map, the editor and the finder
+
+### What was tried
+
+All of it on the built page, in Chromium, with mouse, touch and key events.
+
+- What a click lands on, in the sample, 25 invented towns, and typed towns of 5 to 471 places, with
+  and without `at X Y`.
+- About 75 sessions of 50 random actions in Edit network. Each was then read back from its own text,
+  undone, redone and reloaded, and nothing was lost. The 53 that kept a burst agreed with a separate
+  model.
+- Leaving a half-typed field, panning from a valve or a pipe, the finder key by key, sorting and
+  scrolling Weak spots, 205 changes and their undoing, blocked storage, and screens from 320 wide.
+- Long French, Russian and Korean names on 471 places. Reading the text took 2.1 seconds at most.
+
+Every plan was right for the burst and the marks that the page held. But a click can give it the
+wrong ones.
+
+### Bug: a click squarely on one pipe or valve acts on its neighbor
+
+README.md says that clicking a pipe reports a burst there, and that clicking a valve marks it. The
+clicks in 1 to 3 did the same at the closest zoom. The panel does name what was taken, so an operator
+who reads it can notice, and undo it.
+
+1. **The burst goes on another main.** Use this text, and click the middle of Elm Road, at 600 400.
+
+       title: Twin Mains
+       reservoir: Lake, at 100 400
+       valve: V1, at 300 400
+       valve: V2, at 400 410
+       neighborhood: Elms, 300 people, at 800 400
+       neighborhood: Oaks, 5000 people, at 1000 410
+       main: Elm Road, Lake, V1, Elms
+       main: Oak Road, Lake, V2, Oaks
+
+   **Right answer.** A burst on Elm Road, with V1 to close and 300 people dry, as the finder gives.
+   The two mains are drawn with a clear gap between them.
+
+   **What it did.** It reported a burst on Oak Road, with V2 to close. That cuts off 5,000 people, and
+   leaves Elm Road leaking. The same click with the Valve tool fits the valve on Oak Road.
+
+2. **Another valve is marked or freed.** In the sample town, fit a valve on Church Street just below
+   V6, so that V24 is at 590 240. In Isolate, click the very center of V6.
+
+   **Right answer.** V6 is stuck, and V24 is still to close.
+
+   **What it did.** "V24 is stuck. Now close V6." So the list relies on the valve that was reported
+   stuck. If V24 is marked stuck first, the click on V6 frees it: "V24 is freed. Now close V24."
+
+3. **A click on a pipe marks a valve stuck.** In the sample's text, add `valve: V24`, and put it in
+   Mill Lane between V13 and J5, as in the last ticket's case 6. The page puts it at 170 510. Click
+   the middle of the pipe from V24 to J5, at 240 525.
+
+   **Right answer.** A burst on Mill Lane, between V24 and J5.
+
+   **What it did.** The burst stayed on High Street, and V17, on Orchard Way, was marked stuck.
+
+### Small bug: right-to-left names turn the impossible route round
+
+**Input.** Use this text, and burst the pipe between the valve and the junction.
+
+    title: עיר
+    reservoir: אגם
+    valve: שער 1, stuck
+    junction: צומת
+    valve: שער 2
+    neighborhood: שכונה 7, 300 people
+    main: הרצל, אגם, שער 1, צומת, שער 2, שכונה 7
+
+**Right answer.** The arrows under "Isolation is impossible" lead from the reservoir, through the
+valve, to the burst.
+
+**What it did.** On the screen they lead from the valve, through the reservoir, to the burst. The
+sentence above them is right.
+
+### For the owner to decide
+
+Each of these was seen, and README.md allows it or doesn't say. The worst is first.
+
+1. **Text that renames a valve drops its marks without a question.** This is the gap in rule 12. Mark
+   V10 stuck, and use the sample's text with V10 called V10A. Nothing is asked, and V10A is to close.
+2. **A shut valve can be removed mid-job without a question.** Mark V6, V9 and V10 shut. In Edit
+   network, select V10 and press Backspace. After "Mark repaired", the order opens only V6 and V9.
+3. **Text without `at X Y` gives a tangled map from about 200 places,** well short of the 500 at which
+   README.md calls it crowded. A plain grid of 10 by 8 corners, with a valve on each pipe, has 224,
+   and its pipes can't be followed. At 12 by 9, four valves lie exactly under others, so that a
+   click on one marks the other.
+4. **Enter in the empty finder replaces the burst.** Click "Report a burst", type nothing, and press
+   Enter. The burst moves to the network's first pipe. Ctrl+Z doesn't undo a pick while the cursor is
+   still in the finder.
