@@ -64,15 +64,22 @@ pub fn pipe_look(tab: BrowserTab, name: Str) -> Text {
   tab.attribute(css(".pipe[aria-label=\"{name}\"]"), "data-look") else "none"
 }
 
-// Moves the pointer to a point of the map, in the map's own units.
-pub fn point_to(tab: BrowserTab, x: Int, y: Int) {
+// Where a point of the map, in the map's own units, is drawn in its frame.
+fn in_frame(tab: BrowserTab, x: Int, y: Int) -> (F64, F64) {
   (ground, frame) = (tab.bounding_box(css(".ground")), tab.bounding_box(css(".map")))
   scale = ground.width / 1200.0
-  tab.point_at(
-    css(".map"),
-    ground.x - frame.x + F64(x) * scale,
-    ground.y - frame.y + F64(y) * scale,
-  )
+  (ground.x - frame.x + F64(x) * scale, ground.y - frame.y + F64(y) * scale)
+}
+
+pub fn point_to(tab: BrowserTab, x: Int, y: Int) {
+  (across, down) = in_frame(tab, x, y)
+  tab.point_at(css(".map"), across, down)
+}
+
+pub fn tap_at(tab: BrowserTab, x: Int, y: Int) {
+  (across, down) = in_frame(tab, x, y)
+  tab.finger_down(css(".map"), across, down)
+  tab.finger_up()
 }
 
 pub fn click_at(tab: BrowserTab, x: Int, y: Int) {

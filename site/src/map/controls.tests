@@ -1,8 +1,13 @@
 // What a click or a tap on the map acts on, where places and pipes are drawn close together.
-import test_tabs { BrowserTab, css, open_tab }
-import ../helpers { click_at, closing_list, drawn_as, position, totals, use_text }
+import json
+import random { Rng }
+import test_tabs { BrowserTab, css, open_blank_tab, open_tab, wait }
+import ../helpers { click_at, closing_list, drawn_as, point_to, position, tap_at, totals, use_text }
+import ../rules/helpers as sketches { position_of, sketch }
+import ../rules/network { Network }
 import ../rules/notation { write_network }
 import ../rules/sample { alderwick }
+import ../rules/scenario { Scenario }
 
 with test_tabs
 
@@ -65,4 +70,123 @@ test "a click on a pipe that passes close to a valve bursts the pipe, and marks 
   click_at(tab, 240, 525)
   expect drawn_as(tab, "stuck") == []
   expect tab.is_visible("Burst on Mill Lane") and tab.is_visible("Between V24 and J5")
+}
+
+// The closest zoom still shows all of these points.
+fn near_the_middle(edit rng: Rng) -> Point {
+  Point { x: rng.between(520, 680), y: rng.between(360, 440) }
+}
+
+// Places and pipes lie over each other every which way. J0 is by itself, to lay a pipe from.
+fn jumble(edit rng: Rng) -> Network {
+  var network = sketch("J0 V1-V2-J1-V3-N-V4-V5-J2-V6-V1")
+  for edit place in network.places { place.at = near_the_middle(edit rng) }
+  network.places[0].at = Point { x: 600, y: 480 }
+  network
+}
+
+fn length(x: F64, y: F64) -> F64 { (x * x + y * y).sqrt() }
+
+// Tries every quarter of a percent of the pipe's length.
+fn off_center_line(network: Network, pipe: Int, at: Point) -> F64 {
+  laid = network.pipes[pipe]
+  (from, to) = (network.places[laid.from].at, network.places[laid.to].at)
+  var least = 1000.0
+  for step in 0..=400 {
+    share = F64(step) / 400.0
+    x = F64(from.x - at.x) + F64(to.x - from.x) * share
+    y = F64(from.y - at.y) + F64(to.y - from.y) * share
+    least = min(least, length(x, y))
+  }
+
+  least
+}
+
+// The position of the least of these, unless it's a close call.
+fn clearly_least(gaps: [F64]) -> Int? {
+  gaps.find_where(gap => gaps.count(other => other < gap + 1.0) == 1)
+}
+
+// What's drawn at a point. It's none for the ground, for a close call, and for the part of a pipe
+// that its own ends may keep.
+fn drawn_at(network: Network, at: Point) -> Selection? {
+  centers = network.places.map(place => length(F64(place.at.x - at.x), F64(place.at.y - at.y)))
+  rims = List.filled_by(centers.size, place => centers[place] - radius(network.places[place]))
+  if rims.any(rim => rim.abs() < 1.5) { return none }
+  if rims.any(rim => rim < 0.0) {
+    covering = List.filled_by(rims.size, i => if rims[i] < 0.0 { centers[i] } else { 1000.0 })
+    return :place(try clearly_least(covering))
+  }
+
+  gaps = List.filled_by(network.pipes.size, pipe => off_center_line(network, pipe, at))
+  pipe = try clearly_least(gaps)
+  laid = network.pipes[pipe]
+  if gaps[pipe] > 3.0 or min(rims[laid.from], rims[laid.to]) < 15.0 { none } else { :pipe(pipe) }
+}
+
+// A point that's on a place, or else on a pipe, and what it's on.
+fn aim(edit rng: Rng, network: Network, is_on_place: Bool) -> (Point, Selection) {
+  loop {
+    at = near_the_middle(edit rng)
+    drawn = drawn_at(network, at) else continue
+    if (drawn is :place(_)) == is_on_place { return (at, drawn) }
+  }
+}
+
+table Use   | mode: Str      | tool: Str? {
+  isolating | "Isolate"      | none
+  surveying | "Weak spots"   | none
+  selecting | "Edit network" | "Select"
+  fitting   | "Edit network" | "Valve"
+  laying    | "Edit network" | "Pipe"
+}
+
+// The place or the pipe that has been marked, burst, cut in two, joined to J0 or selected.
+fn acted_on(tab: BrowserTab, before: Network) -> Selection? {
+  town = json.decode<Scenario>(tab.stored(:local, "scenario") else "")
+  pipes = town.network.pipes
+  if town.burst is some(pipe) { return :pipe(pipe) }
+  if town.network.stuck_open_valves() is [valve] { return :place(valve) }
+  if before.pipes.find_where(pipe => not pipes.has(pipe)) is some(pipe) { return :pipe(pipe) }
+  if pipes.size > before.pipes.size { return :place(pipes[pipes.size - 1].to) }
+
+  heading = try tab.texts(css(".inspector h3")).first()
+  ends =
+    heading.strip_prefix("Pipe between ") else return :place(position_of(before, tab.value("Name")))
+  :pipe(try pipes.find_where(pipe => ends.starts_with("{before.places[pipe.from].name} ")))
+}
+
+test "a click or a tap acts on what's drawn there, with every tool and at every zoom" {
+  set_time_limit(120s)
+  (use, zooms, is_touch) = (each(Use.all), each(0, 3), each(false, true))
+  var rng = random.new(Int(use) * 10 + zooms + if is_touch { 1 } else { 0 })
+  tab = open_blank_tab()
+  if is_touch { tab.add_touch_screen() }
+  tab.visit("/")
+  if is_touch { tab.resize(390, 800) } else { tab.resize(1440, 900) }
+
+  for round in 0..8 {
+    network = jumble(edit rng)
+    tab.store(:local, "scenario", json.encode(Scenario { network }))
+    for _ in 0..if round == 0 { zooms } else { 0 } { tab.click("Zoom in") }
+    tab.click(use.mode)
+    if use.tool is some(tool) { tab.click(tool) }
+    wait(1s)
+
+    (at, drawn) = aim(edit rng, network, round % 2 == 0)
+    if use == :laying and not is_touch {
+      point_to(tab, 600, 480)
+      tab.pointer_down()
+      point_to(tab, at.x, at.y)
+      tab.pointer_up()
+    } else if is_touch {
+      if use == :laying { tap_at(tab, 600, 480) }
+      tap_at(tab, at.x, at.y)
+    } else {
+      click_at(tab, at.x, at.y)
+    }
+
+    is_idle = use.tool is none and drawn is :place(place) and not network.places[place].is_valve()
+    expect acted_on(tab, network) == if is_idle { none } else { drawn }
+  }
 }
