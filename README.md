@@ -35,6 +35,13 @@ whose pages are experimental, and has only been tried in Chromium.
   who is dry now. While one is, the page asks before another burst replaces the reported one, and
   before text or an edit clears it. No step cuts off anyone who normally has supply. So if a valve
   that's stuck shut leaves them relying on a normally shut one, that one is listed to be left open.
+- **Clicks and taps** act on the place or the pipe that's drawn there, with every tool and at every
+  zoom, and so does the end of a dragged pipe. A place wins over a pipe beneath it, and along its own
+  pipes it keeps a margin of 8 map units, or 14 from a dragged pipe. Where two places or two pipes
+  overlap, the nearer center or center line wins. A near miss goes to the nearest thing, up to that
+  margin from a place or 14 units from a pipe's center line. Names and glows don't count.
+  Of things drawn exactly on each other, a click only reaches the one on top, which is the later in
+  the network's text. Move that one, or use Tab for a valve and the finder for a pipe.
 - **The pipe finders** offer first the pipes whose names have each typed word as a whole word,
   ignoring capitals and commas.
 - **Weak spots** colors and ranks each section by the people that a burst there would cut off.
@@ -207,13 +214,14 @@ so that's tested by reading the page back:
   open, and again mid-job. It also reads the longest lists that a map can have.
 - [session.tests](site/src/session.tests) does that for the panel, the map and the work order after
   each step of 24 shifts, in which two tabs mark valves, move the burst, undo and reload.
+- [controls.tests](site/src/map/controls.tests) clicks and taps in jumbled towns, in Chromium.
 - [job.tests](site/src/job.tests) follows jobs from shutting to reopening, and
   [stuck_shut.tests](site/src/stuck_shut.tests) those in which a valve won't open. They and the other
   page tests compare with answers that were worked out by hand.
 
 **All the rest is only tested** too. That's the walk and its words, the note on a revised list, the
 weak spots, reading and writing text, layout, invented towns, the pipe finders, what "Show the burst"
-frames, when the page asks and what it says, saving and undo.
+frames, what a click lands on, when the page asks and what it says, saving and undo.
 
 **Checked as it runs,** wherever it isn't proved: every pipe joins two places that exist, the burst
 is on a pipe that exists, people and points of the map are in range, and only a valve is
@@ -227,7 +235,7 @@ shut. A saved scenario that breaks one of those gives way to the sample town, an
 | desk.stet, editor.stet | The state: the scenario and its history, and the drawing tools |
 | replacing.stet | Asks before another network or burst replaces the open one, or a change clears the burst |
 | presses.stet | Tells the second half of a double click or tap from a new press |
-| map/ | The picture. scene.stet decides how each thing looks, controls.stet what a click does, and framing.stet what "Show the burst" takes in |
+| map/ | The picture. scene.stet decides how each thing looks, aim.stet what a click is on, controls.stet what it does, and framing.stet what "Show the burst" takes in |
 | panels/ | The side panel, the menu and the text dialog |
 
 The page uses Stet's look, zoomable, data_table, code_view, undo, the file button from uploads, icons,

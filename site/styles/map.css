@@ -63,7 +63,7 @@
 .pipe[data-look=adjoining] .main { stroke: #bfe9ff }
 .pipe .target { fill: transparent }
 .pipe { cursor: pointer; outline: none }
-.pipe:hover .road { stroke: #ffffff30 }
+.pipe.hovered .road { stroke: #ffffff30 }
 
 @keyframes throb { to { opacity: 0.3 } }
 
@@ -107,7 +107,7 @@
 .place .target { fill: transparent }
 .place:focus-visible .target { stroke: white; stroke-width: 2.5 }
 .place[data-kind=valve] { cursor: pointer }
-.place[data-kind=valve]:hover .disc { stroke: white }
+.place[data-kind=valve].hovered .disc { stroke: white }
 
 /* Weak spots */
 [data-look=nobody] { --risk: #4d6c85 }

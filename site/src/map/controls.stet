@@ -4,49 +4,45 @@ import ../desk
 import ../editor { Selection }
 import ../presses { follows_click, is_echo }
 import ../replacing
-import ../rules/editing { nearest_point }
 import ../rules/network { Place, Point, map_width, point_near }
-import ./labels { distance, radius }
+import ./aim { Spot, target_at }
 
 // A press that moves less than this many pixels is a click.
 const slack = 5.0
 
-// A pointer this near a place or a pipe is on it, in the map's units.
-pub const reach = 14.0
+// A pipe that's dragged this near a place's rim ends there, in the map's units.
+const drop_margin = 14.0
 
 // The press that may become a drag. It outlasts the drag, to tell the click that follows from a
-// real one.
-data Press { pointer: Int, x: F64, y: F64, has_moved: Bool = false }
+// real one, and to say where that click is: a browser rounds a click's position, and shifts a
+// tap's.
+data Press { pointer: Int, x: F64, y: F64, spot: Spot, has_moved: Bool = false }
 
 var press: Press? = none
 
-// The point of the map under the pointer, however the map is zoomed.
-fn point_under(event: PointerEvent) -> Point? {
+// What a click would act on, where the mouse is now.
+pub var hovered: Selection? = none
+
+// The spot of the map under the pointer, however the map is zoomed.
+fn spot_under(event: PointerEvent) -> Spot? {
   ground = try page.rect(".ground")
   scale = F64(map_width) / ground.width
-  point_near((event.client_x - ground.x) * scale, (event.client_y - ground.y) * scale)
+  Spot { x: (event.client_x - ground.x) * scale, y: (event.client_y - ground.y) * scale }
 }
 
-// The place that's being dragged gets all of the pointer's events, so they don't say what it's
-// over.
-fn target_under(event: PointerEvent) -> Selection? {
-  point = try point_under(event)
-  if place_at(point) is some(place) { :place(place) } else { :pipe(try pipe_at(point)) }
+fn snapped(spot: Spot) -> Point { point_near(spot.x, spot.y) }
+
+// The browser gives an event to whatever is on top, which is `hearer`. That only counts when
+// nothing is near, as when the browser has helped a finger or a screen reader to it.
+fn target_of(spot: Spot, hearer: Selection?) -> Selection? {
+  target_at(desk.network, spot) else try hearer
 }
 
-fn place_at(point: Point) -> Int? {
-  places = desk.network.places
-  desk.network
-    .places_where(place => distance(place.at, point) <= radius(place) + reach)
-    .min_by(place => distance(places[place].at, point).to_int_clamped())
-}
-
-fn pipe_at(point: Point) -> Int? {
-  gaps = desk.network.pipes.map(pipe => distance(nearest_point(desk.network, pipe, point), point))
-  List
-    .filled_by(gaps.size, pipe => pipe)
-    .filter(pipe => gaps[pipe] <= reach)
-    .min_by(pipe => gaps[pipe].to_int_clamped())
+pub fn element_id(target: Selection) -> HtmlName {
+  match target {
+    :place(place) => "place-{place}"
+    :pipe(pipe) => "pipe-{pipe}"
+  }
 }
 
 // Whether picking this place does anything.
@@ -67,24 +63,35 @@ pub fn pick_pipe(pipe: Int) {
   if desk.mode == :draw { editor.select(:pipe(pipe)) } else { replacing.report_burst(pipe) }
 }
 
-pub fn click_pipe(pipe: Int, event: PointerEvent) {
-  if desk.mode != :draw { return pick_pipe(pipe) }
-  editor.click_pipe(pipe, point_under(event) else return)
+pub fn click(hearer: Selection?, event: PointerEvent) {
+  start = @press.take()
+  if start?.has_moved else false { return }
+
+  // A click that a script or a key makes has no press, and is meant for what hears it.
+  pressed = if event.click_count > 0 { start?.spot } else { none }
+  target = if pressed is some(spot) { target_of(spot, hearer) } else { hearer }
+  at = snapped(pressed else (spot_under(event) else return))
+
+  // The browser has given the focus to the hearer, where Enter would act on that.
+  if target != hearer and target is some(other) { Window.focus(element_id(other)) }
+
+  match (target, desk.mode == :draw) {
+    (some(:place(place)), true) => pick_place(place)
+    (some(:place(place)), false) => if not is_echo(place, event) { pick_place(place) }
+    (some(:pipe(pipe)), true) => editor.click_pipe(pipe, at)
+    (some(:pipe(pipe)), false) => pick_pipe(pipe)
+    (none, true) => editor.click_ground(at)
+    (none, false) => {}
+  }
 }
 
-pub fn click_ground(event: PointerEvent) {
-  if desk.mode == :draw { editor.click_ground(point_under(event) else return) }
-}
+pub fn press_pointer(hearer: Selection?, event: PointerEvent) {
+  // A second finger doesn't take over a drag.
+  if editor.drag is not none and @press?.pointer != event.id { return }
 
-pub fn click_place(place: Int, event: PointerEvent) {
-  was_dragged = @press?.has_moved else false
-  @press = none
-  if was_dragged or (desk.mode != :draw and is_echo(place, event)) { return }
-  pick_place(place)
-}
-
-pub fn press_place(place: Int, event: PointerEvent) {
-  @press = none
+  spot = spot_under(event) else return
+  @press = Press { pointer: event.id, x: event.client_x, y: event.client_y, spot }
+  some(:place(place)) = target_of(spot, hearer) else return
 
   // The frame zooms at a double click, so it only hears the first half of one on a valve.
   if desk.network.places[place].is_valve() and follows_click(place, event) {
@@ -95,22 +102,27 @@ pub fn press_place(place: Int, event: PointerEvent) {
 
   // Otherwise the frame would take the drag, and move the whole map.
   event.stop_propagation()
-  @press = Press { pointer: event.id, x: event.client_x, y: event.client_y }
-  editor.grab(place, point_under(event) else return)
+  editor.grab(place, snapped(spot))
 }
 
 pub fn move_pointer(event: PointerEvent) {
-  if editor.drag is none { return }
-  if edit @press is some(start) and start.pointer == event.id {
+  spot = spot_under(event) else return
+  if editor.drag is none {
+    @hovered = target_at(desk.network, spot)
+  } else if edit @press is some(start) and start.pointer == event.id {
     if (event.client_x - start.x).hypot(event.client_y - start.y) > slack { start.has_moved = true }
-    if start.has_moved { editor.drag_to(point_under(event) else return) }
+    if start.has_moved { editor.drag_to(snapped(spot)) }
   }
 }
 
 pub fn lift_pointer(event: PointerEvent) {
   start = @press else return
   if start.pointer != event.id { return }
-  if start.has_moved { editor.drop(target_under(event)) } else { editor.cancel_drag() }
+  if not start.has_moved { return editor.cancel_drag() }
+
+  spot = spot_under(event) else return editor.cancel_drag()
+  editor.drop(target_at(desk.network, spot, margin: drop_margin))
 }
 
 pub fn cancel_pointer() { editor.cancel_drag() }
+pub fn leave_pointer() { @hovered = none }

@@ -8,6 +8,7 @@ import ../rules/network { Network }
 import ../rules/notation { write_network }
 import ../rules/sample { alderwick }
 import ../rules/scenario { Scenario }
+import ./labels { radius }
 
 with test_tabs
 
@@ -70,6 +71,68 @@ test "a click on a pipe that passes close to a valve bursts the pipe, and marks 
   click_at(tab, 240, 525)
   expect drawn_as(tab, "stuck") == []
   expect tab.is_visible("Burst on Mill Lane") and tab.is_visible("Between V24 and J5")
+}
+
+test "the pipe that lights up is the one that a click bursts, and Enter then keeps to it" {
+  tab = open_twin_mains()
+  point_to(tab, 600, 400)
+  expect tab.attribute(css(".hovered"), "aria-label") == "Elm Road, V1 to Elms"
+  click_at(tab, 600, 400)
+  tab.press("enter")
+  expect tab.is_visible("Burst on Elm Road")
+  tab.hover("Weak spots")
+  expect tab.count(css(".hovered")) == 0
+}
+
+test "of two valves side by side, the one that's pressed is marked once, or dragged" {
+  tab = open_sample()
+  use_text(tab, write_network(alderwick) + "valve: V24, at 590 240\n")
+  point_to(tab, 590, 220)
+  tab.double_click(css(".map"))
+  wait(1s)
+  expect drawn_as(tab, "stuck") == ["V6"] and tab.is_disabled("Zoom out")
+
+  tab.click("Edit network")
+  point_to(tab, 590, 220)
+  tab.pointer_down()
+  point_to(tab, 650, 220)
+  tab.pointer_up()
+  expect position(tab, "V6") == "translate(650 220)"
+  expect position(tab, "V24") == "translate(590 240)"
+}
+
+test "a drag from a pipe or the ground moves the map if it can, and is never a click" {
+  set_time_limit(120s)
+  (is_zoomed, is_drawing) = (each(false, true), each(false, true))
+  tab = open_sample()
+  if is_zoomed { tab.click("Zoom in") }
+  if is_drawing {
+    tab.click("Edit network")
+    tab.click("Junction")
+  }
+
+  for y in [320, 400] {
+    wait(1s)
+    before = tab.bounding_box(css(".ground")).x
+    point_to(tab, 700, y)
+    tab.pointer_down()
+    for x in [690, 660] { point_to(tab, x, y) }
+    tab.pointer_up()
+    expect (tab.bounding_box(css(".ground")).x < before) == is_zoomed and tab.is_disabled("Undo")
+  }
+}
+
+test "a second finger on the ground leaves a drag to the first" {
+  tab = open_blank_tab()
+  tab.add_touch_screen()
+  tab.visit("/")
+  tab.click("Edit network")
+  tab.finger_down(css(".drawing"), 590.0, 430.0)
+  tab.finger_down(css(".drawing"), 1000.0, 640.0, finger: 2)
+  tab.finger_move(css(".drawing"), 700.0, 430.0)
+  tab.finger_up()
+  tab.finger_up(finger: 2)
+  expect position(tab, "Old Town") == "translate(700 430)"
 }
 
 // The closest zoom still shows all of these points.

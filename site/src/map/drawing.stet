@@ -1,6 +1,8 @@
 // The network as a picture.
+import ../editor { Selection }
 import ../rules/naming { kind_name, pipe_name }
 import ../rules/network { Network, Place, map_height, map_width }
+import ./aim { pipe_reach, place_margin }
 import ./controls
 import ./labels { bearing, distance, middle, name_side, radius, street_labels }
 import ./scene { PipeLook, PlaceLook, Scene, look_name }
@@ -14,15 +16,12 @@ pub view Drawing(network: Network, scene: Scene, children: view()) {
     viewBox="0 0 {map_width} {map_height}"
     role="group"
     aria-label="Map of {network.title}"
+    on.pointerleave={controls.leave_pointer()}
   >
     for place in network.sources() { <Hill place={network.places[place]}/> }
-    <rect
-      class="ground"
-      width={map_width}
-      height={map_height}
-      role="presentation"
-      on.click={controls.click_ground(event)}
-    />
+    <Pressable hearer={none} role="presentation" on.click={controls.click(none, event)}>
+      <rect class="ground" width={map_width} height={map_height}/>
+    </Pressable>
     for pipe, look in scene.pipes key pipe {
       <PipeLine network={network} pipe={pipe} look={look}/>
     }
@@ -46,18 +45,34 @@ pub view Drawing(network: Network, scene: Scene, children: view()) {
   </svg>
 }
 
+// Targets overlap, so each of them only passes on the pointer, and the controls find what it's on.
+view Pressable(hearer: Selection?, children: view(), ...g) {
+  <g
+    id={hearer.map(controls.element_id)}
+    class.hovered={hearer is not none and hearer == controls.hovered}
+    on.pointerdown={controls.press_pointer(hearer, event)}
+    on.pointermove={controls.move_pointer(event)}
+    on.pointerup={controls.lift_pointer(event)}
+    on.pointercancel={controls.cancel_pointer()}
+    ...
+  >
+    children()
+  </g>
+}
+
 view PipeLine(network: Network, pipe: Int, look: PipeLook) {
   laid = network.pipes.get(pipe) else return
   (from, to) = (network.places[laid.from].at, network.places[laid.to].at)
   line = "M{from.x} {from.y}L{to.x} {to.y}"
 
-  <g
+  <Pressable
+    hearer={:pipe(pipe)}
     class="pipe"
     data-look={look_name(look)}
     aria-label={pipe_name(network, laid)}
     role="button"
     tabindex="-1"
-    on.click={controls.click_pipe(pipe, event)}
+    on.click={controls.click(:pipe(pipe), event)}
     on.keydown.enter.prevent={controls.pick_pipe(pipe)}
   >
     <path class="road" d={line}/>
@@ -65,18 +80,19 @@ view PipeLine(network: Network, pipe: Int, look: PipeLook) {
     <path class="water" d={line}/>
     <rect
       class="target"
-      y={-controls.reach}
+      y={-pipe_reach}
       width={distance(from, to)}
-      height={2.0 * controls.reach}
+      height={2.0 * pipe_reach}
       transform="translate({from.x} {from.y}) rotate({bearing(from, to)})"
     />
-  </g>
+  </Pressable>
 }
 
 view Marker(network: Network, place: Int, look: PlaceLook) {
   here = network.places.get(place) else return
 
-  <g
+  <Pressable
+    hearer={:place(place)}
     class="place"
     data-kind={kind_name(here.kind)}
     data-look={look.name}
@@ -85,18 +101,14 @@ view Marker(network: Network, place: Int, look: PlaceLook) {
     role="button"
     aria-label={spoken_name(here, look)}
     tabindex={if controls.is_control(here) { 0 } else { -1 }}
-    on.click={controls.click_place(place, event)}
-    on.pointerdown={controls.press_place(place, event)}
-    on.pointermove={controls.move_pointer(event)}
-    on.pointerup={controls.lift_pointer(event)}
-    on.pointercancel={controls.cancel_pointer()}
+    on.click={controls.click(:place(place), event)}
     on.keydown.enter={controls.key_on_place(place, event)}
     on.keydown.space.prevent={controls.key_on_place(place, event)}
   >
     <Symbol place={here}/>
     <Name place={here} side={name_side(network, place)} note={note(here, look)}/>
-    <circle class="target" r={radius(here) + 8.0}/>
-  </g>
+    <circle class="target" r={radius(here) + place_margin}/>
+  </Pressable>
 }
 
 view Trail(network: Network, burst: Int, places: [Int]) {
