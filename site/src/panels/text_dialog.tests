@@ -184,6 +184,26 @@ test "text asks first just when it opens or shuts a valve, and names each" {
   expect tab.count(css("dialog")) == 0 and tab.count(css(".place")) == written.lines().size
 }
 
+test "text that renames a marked valve asks first, and names it" {
+  label = each("stuck: V10", "shut: V10", "")
+  tab = open_tab("/")
+  if label != "" { mark(tab, label) }
+  use_text(tab, write_network(desk.opening.network).replace("V10", "V10A"))
+  if label == "" {
+    expect question(tab) == "" and closing_list(tab) == ["V6", "V9", "V10A"]
+    return
+  }
+
+  expect question(tab).contains("This text has no valve called V10,")
+  for button in ["Keep editing", "Cancel", "Discard"] { tab.click(button) }
+  expect (closing_list(tab), totals(tab)[1])
+    == if label == "stuck: V10" {
+      (["V6", "V7", "V9", "V14"], "7,940")
+    } else {
+      (["V6", "V9"], "4,630")
+    }
+}
+
 const forgotten_street = """
   reservoir: Lake
   valve: V1
