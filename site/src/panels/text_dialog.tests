@@ -4,6 +4,8 @@ import ../helpers {
   choose, click_at, click_pipe, closing_list, drawn_as, dry_list, mark, order_lines, question,
   totals, use_text,
 }
+import ../readback { open_on }
+import ../rules/scenario { Scenario }
 
 with test_tabs
 
@@ -202,6 +204,37 @@ test "text that renames a marked valve asks first, and names it" {
     } else {
       (["V6", "V9"], "4,630")
     }
+}
+
+table Standing     | details: Str                | is_marked: Bool {
+  open             | "open"                      | false
+  kept_shut        | "normally shut"             | false
+  shut             | "shut"                      | true
+  opened           | "normally shut, open"       | true
+  stuck_open       | "stuck"                     | true
+  stuck_shut       | "stuck shut"                | true
+  opened_and_stuck | "normally shut, stuck"      | true
+  kept_and_stuck   | "normally shut, stuck shut" | true
+}
+
+test "whatever text does with a valve's line, it asks just when a mark would go, and names it" {
+  set_time_limit(120s)
+  standing = each(Standing.all)
+  town = "title: Elms\nvalve: Sluice, stuck\n"
+  tab = open_on(Scenario { network: read_network("{town}valve: Gate, {standing.details}") })
+  for (line, is_kept) in [
+    ("valve: Gate B, {standing.details}", false),
+    ("junction: Gate", false),
+    ("", false),
+    ("valve: gate, {standing.details}", true),
+  ] {
+    use_text(tab, town + line)
+    (asked, is_lost) = (question(tab), standing.is_marked and not is_kept)
+    expect (asked != "") == is_lost and asked.contains("Gate") == is_lost
+    expect not asked.contains("Sluice") and not asked.contains("Gate B")
+    if is_lost { tab.click("Replace") }
+    tab.click("Undo")
+  }
 }
 
 const forgotten_street = """
