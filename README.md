@@ -68,6 +68,8 @@ text that:
 - would replace your work, and has another title, even if only its capitals differ. Text with no
   title line always counts as having another, though it's called "Untitled network";
 - frees a stuck valve, opens or shuts a valve, or replaces another tab's change to the network;
+- has no valve with the name of one that's stuck or out of its normal position. The page names that
+  valve, and doesn't guess what it's now called;
 - clears the burst while a working valve is out of its normal position;
 - has a main whose street has the name of a place that isn't on that main, as when the street is
   forgotten, unless the open network already has that street.
@@ -160,9 +162,10 @@ position unless it's stuck open.
 **Changing the network**
 
 12. Text keeps the burst just when it has a pipe between the same two names, either way round. It's
-    found to free, open or shut a valve just when it does that to a valve of the same name. So a
-    valve that the text renames or leaves out isn't noticed, even if it was stuck or shut. Which
-    names count as the same, and that no two places share one, are only tested.
+    found to free, open or shut a valve just when it does that to a valve of the same name. A
+    valve is found to be missing just when it's stuck or out of its normal position, and the text has
+    no valve of that name. Which names count as the same, and that no two places share one, are only
+    tested.
 13. Marking a valve changes only that mark, and is refused just when it would move a stuck valve.
     Adding, renaming or removing a place or a pipe, or setting its people, changes no other place,
     and keeps a burst that's elsewhere. A refused edit changes nothing. Removing a place never moves

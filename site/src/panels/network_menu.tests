@@ -125,11 +125,15 @@ test "every way to open another network asks first, just when it would lose some
   (name, before) = (title(tab), state(tab))
   replace_by(tab, way)
   asked = question(tab)
-  expect (asked != "") == (history.is_own_work and way != :same_title)
+  is_text = way is :other_title | :same_title
+  loses_town = history.is_own_work and way != :same_title
+  loses_mark = is_text and history is :sample_marked | :invented_marked
+  expect (asked != "") == (loses_town or loses_mark)
   if asked == "" { return }
 
-  expect asked.contains(name) and asked.contains("can be downloaded first")
-  tab.click(if way == :other_title { "Keep editing" } else { "Keep it" })
+  expect (asked.contains(name) and asked.contains("can be downloaded first")) == loses_town
+  expect asked.contains("no valve called V1,") == loses_mark
+  tab.click(if is_text { "Keep editing" } else { "Keep it" })
   expect title(tab) == name and state(tab) == before
 }
 

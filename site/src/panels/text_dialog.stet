@@ -27,6 +27,15 @@ const example = """
 
 const discard_question = "Discard this text?"
 
+fn missing_question(valves: [Int]) -> Text {
+  names = list_names(desk.network, valves)
+  if valves.size == 1 {
+    "This text has no valve called {names}, which is stuck or out of its normal position. That mark would be lost. Use it anyway?"
+  } else {
+    "This text has no valves called {names}, which are stuck or out of their normal positions. Those marks would be lost. Use it anyway?"
+  }
+}
+
 pub view TextDialog(on.close) {
   var opened_on = desk.network
   var draft = write_network(desk.network)
@@ -72,6 +81,9 @@ pub view TextDialog(on.close) {
     if not freed.is_empty() {
       questions.push("This text doesn't have {list_names(network, freed)} as stuck. Use it anyway?")
     }
+
+    missing = desk.scenario.missing_from(network)
+    if not missing.is_empty() { questions.push(missing_question(missing)) }
 
     moved = desk.scenario.moved_in(network)
     for (verb, is_shut) in [("opens", false), ("shuts", true)] {

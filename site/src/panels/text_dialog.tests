@@ -137,18 +137,19 @@ test "a file from before a valve stuck doesn't free it without asking" {
 }
 
 test "text asks first just when it would let the plan rely on a valve that's stuck" {
-  (written, freed) = each(
-    ("valve: V6, stuck\nvalve: V9, stuck\nvalve: V10", ""),
-    ("valve: V10, stuck\njunction: V6", ""),
-    ("valve: V9, stuck\nvalve: V6", "V6"),
-    ("tank: T\nvalve: v9\nvalve: V10\nvalve: V6", "v9 and V6"),
+  (written, freed, missing) = each(
+    ("valve: V6, stuck\nvalve: V9, stuck\nvalve: V10", "", ""),
+    ("valve: V10, stuck\njunction: V6", "", "V6 and V9"),
+    ("valve: V9, stuck\nvalve: V6", "V6", ""),
+    ("tank: T\nvalve: v9\nvalve: V10\nvalve: V6", "v9 and V6", ""),
   )
   tab = open_tab("/")
   for valve in ["V6", "V9"] { tab.press_in(css(".place[data-name={valve}]"), "enter") }
   text = "title: Alderwick\n{written}"
   use_text(tab, text)
-  if not freed.is_empty() {
-    expect tab.is_visible("This text doesn't have {freed} as stuck. Use it anyway?")
+  expect tab.is_visible("This text doesn't have {freed} as stuck. Use it anyway?") == (freed != "")
+  expect question(tab).contains("This text has no valves called {missing},") == (missing != "")
+  if freed != "" or missing != "" {
     tab.click("Keep editing")
     expect drawn_as(tab, "stuck") == ["V6", "V9"] and tab.value("Network text") == text
     tab.click("Use this network")
@@ -159,12 +160,12 @@ test "text asks first just when it would let the plan rely on a valve that's stu
 }
 
 test "text asks first just when it opens or shuts a valve, and names each" {
-  (written, opened, shut) = each(
-    ("valve: V6, shut\nvalve: V9, normally shut\nvalve: V10, normally shut, open", "", ""),
-    ("junction: V6\nvalve: V99, shut\nvalve: J1, shut", "", ""),
-    ("valve: v9\nvalve: V6, stuck\nvalve: V10", "v9 and V6", ""),
-    ("valve: V6, shut\nvalve: V22, normally shut", "", "V22"),
-    ("valve: V6, normally shut, open\nvalve: V1, shut", "V6", "V1"),
+  (written, opened, shut, missing) = each(
+    ("valve: V6, shut\nvalve: V9, normally shut\nvalve: V10, normally shut, open", "", "", ""),
+    ("junction: V6\nvalve: V99, shut\nvalve: J1, shut", "", "", "V6 and V9"),
+    ("valve: v9\nvalve: V6, stuck\nvalve: V10", "v9 and V6", "", ""),
+    ("valve: V6, shut\nvalve: V22, normally shut", "", "V22", "V9"),
+    ("valve: V6, normally shut, open\nvalve: V1, shut", "V6", "V1", "V9"),
   )
   tab = open_tab("/")
   for valve in ["V6", "V9"] { mark(tab, "shut: {valve}") }
@@ -176,7 +177,8 @@ test "text asks first just when it opens or shuts a valve, and names each" {
     expect question(tab).contains("This text {verb} {valves}.") == (valves != "")
   }
 
-  if opened != "" or shut != "" {
+  expect question(tab).contains(" called {missing},") == (missing != "")
+  if opened != "" or shut != "" or missing != "" {
     tab.click("Keep editing")
     expect drawn_as(tab, "shut") == ["V6", "V9"]
     tab.click("Use this network")

@@ -128,6 +128,26 @@ pub fn Scenario.moved_in(self, network: Network) -> List<Int> {
   })
 }
 
+// The valves here that are stuck or out of their normal positions, where another version of the
+// network has no valve of that name.
+pub fn Scenario.missing_from(self, network: Network) -> List<Int> {
+  claim every valve: Int {
+    result.has(valve)
+      == (@network.has_place(valve)
+        and (@network.places[valve].kind == :valve(true)
+          or @network.places[valve].is_shut != @network.places[valve].is_normally_shut)
+        and not (any place in network.places {
+          place.kind is :valve(_) and has_name(@network, valve, place.name)
+        }))
+  }
+
+  kept = network.places.filter(place => place.is_valve()).map(place => name_key(place.name))
+  @network.places_where(place => {
+    (place.is_stuck() or place.is_shut != place.is_normally_shut)
+      and not kept.has(name_key(place.name))
+  })
+}
+
 fn valve_keys(network: Network, is_shut: Bool) -> List<Text> {
   network.places
     .filter(place => place.is_valve() and place.is_shut == is_shut)
