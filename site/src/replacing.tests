@@ -124,3 +124,31 @@ test "a yes removes nothing if another tab has marked a valve meanwhile" {
   expect tab.is_visible("Another tab has just changed the network, so nothing was removed.")
   expect other.is_visible("Burst on Mill Lane") and drawn_as(other, "stuck_shut") == ["V17"]
 }
+
+test "a burst that only a stuck shut valve isolates isn't replaced or cleared without asking" {
+  set_time_limit(120s)
+  (dock_road, high_street) = ("Dock Road, V23 to The Docks", "High Street, V9 to J3")
+  tab = open_tab("/")
+  click_pipe(tab, dock_road)
+  for label in ["shut: V23", "stuck: V23"] { mark(tab, label) }
+  click_pipe(tab, high_street)
+  expect question(tab).contains("Replace the burst on Dock Road?")
+  tab.click("Keep it")
+
+  tab.click("Edit network")
+  click_pipe(tab, dock_road)
+  tab.click("Remove")
+  expect question(tab).contains("This clears the burst on Dock Road")
+  tab.click("Keep it")
+  tab.click("Isolate")
+  expect tab.is_visible("Burst on Dock Road") and tab.is_visible("The burst is isolated.")
+
+  for (button, bursts) in [("Mark repaired", 0), ("Undo", 1), ("Redo", 0)] {
+    tab.click(button)
+    expect question(tab) == "" and tab.count(css(".burst")) == bursts
+  }
+
+  click_pipe(tab, high_street)
+  click_pipe(tab, "North Road, J1 to V2")
+  expect question(tab) == "" and tab.is_visible("Burst on North Road")
+}
