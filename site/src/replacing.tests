@@ -1,8 +1,10 @@
 // Text or an edit that takes away the burst's pipe would have the page offer to reopen its valves.
+import json
 import test_tabs { BrowserTab, becomes_true, css, open_tab }
 import ./helpers { choose, click_pipe, click_place, drawn_as, mark, question, use_text }
 import ./readback { open_on }
-import ./rules/helpers as sketches { pipe_between }
+import ./rules/helpers as sketches { pipe_between, sketch, wet_places }
+import ./rules/model { burst_in, places_of_kind, shut_now }
 import ./rules/notation { read_network, write_network }
 
 with test_tabs
@@ -151,4 +153,39 @@ test "a burst that only a stuck shut valve isolates isn't replaced or cleared wi
   click_pipe(tab, high_street)
   click_pipe(tab, "North Road, J1 to V2")
   expect question(tab) == "" and tab.is_visible("Burst on North Road")
+}
+
+// A working valve has been moved, or the burst is dry and wouldn't be with every stuck shut valve
+// freed and back in its normal position.
+fn is_job_under_way(town: Scenario) -> Bool {
+  (places, shut) = (town.network.places, shut_now(town.network))
+  is_fed_with = [shut, shut.filter(valve => places[valve].is_normally_shut)].map(
+    valves => wet_places(town.network, valves)[burst_in(town).from]
+  )
+  (not is_fed_with[0] and is_fed_with[1])
+    or places_of_kind(town.network, :valve(false))
+      .any(valve => places[valve].is_shut != places[valve].is_normally_shut)
+}
+
+test "whatever valves stand before a burst, losing it is asked about just while a job is under way" {
+  set_time_limit(120s)
+  (is_removed, first) = (each(false, true), each("V", "K", "Y", "L", "S", "X"))
+  tab = open_tab("/")
+  for second in ["V", "K", "Y", "L"] {
+    for other in ["K", "Y", "L", "S"] {
+      town = Scenario { network: sketch("J1-J2-{first}1-{second}2-R-{other}3-J1"), burst: 0 }
+      tab.store(:local, "scenario", json.encode(town))
+      if is_removed {
+        tab.click("Edit network")
+        tab.press_in("Main Street, J1 to J2", "enter")
+        tab.press("delete")
+      } else {
+        tab.press_in("Main Street, J2 to {first}1", "enter")
+      }
+
+      expect (question(tab) != "") == is_job_under_way(town)
+      if is_job_under_way(town) { tab.press("escape") }
+      expect (tab.stored(:local, "scenario") == json.encode(town)) == is_job_under_way(town)
+    }
+  }
 }
