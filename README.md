@@ -32,9 +32,11 @@ whose pages are experimental, and has only been tried in Chromium.
   close a valve that "can stay open", the panel and the walk say that's only until supply is restored.
 - **Back to normal.** *Mark repaired* moves no valve. With no burst, while a working valve is out of
   its normal position, the panel and its order list the valves to open, then those to close, then
-  who is dry now. While one is, the page asks before another burst replaces the reported one, and
-  before text or an edit clears it. No step cuts off anyone who normally has supply. So if a valve
-  that's stuck shut leaves them relying on a normally shut one, that one is listed to be left open.
+  who is dry now. No step cuts off anyone who normally has supply. So if a valve that's stuck shut
+  leaves them relying on a normally shut one, that one is listed to be left open.
+- **Mid-job,** the page asks before another burst replaces the reported one, and before text or an
+  edit clears it. That's while a working valve is out of its normal position, or while no water
+  reaches the burst but would if the normally open valves that are stuck shut were open.
 - **Clicks and taps** act on the place or the pipe that's drawn there, with every tool and at every
   zoom, and so does the end of a dragged pipe. A place wins over a pipe beneath it, and along its own
   pipes it keeps a margin of 8 map units, or 14 from a dragged pipe. Where two places or two pipes
@@ -70,13 +72,13 @@ text that:
 - frees a stuck valve, opens or shuts a valve, or replaces another tab's change to the network;
 - has no valve with the name of one that's stuck or out of its normal position. The page names that
   valve, and doesn't guess what it's now called;
-- clears the burst while a working valve is out of its normal position;
+- clears the burst mid-job;
 - has a main whose street has the name of a place that isn't on that main, as when the street is
   forgotten, unless the open network already has that street.
 
 If another tab changes the network while one of those questions is open, a yes replaces nothing, and
 the page says so. The same goes for text, a removal or another burst, if another tab changes the
-burst while a working valve is out of its normal position. *Mark repaired*, Undo and Redo never ask.
+burst and it's then mid-job. *Mark repaired*, Undo and Redo never ask.
 
 ## What it takes for granted
 
@@ -203,6 +205,8 @@ position unless it's stuck open.
     nor the closing list, nor who is dry, nor who had supply before
     ([sticking.stet](site/src/rules/sticking.stet)). That rule 14's part stays the same too is only
     tested.
+19. Valves that are stuck shut are found to hold a burst just when no water reaches it now, and it
+    would with the normally open ones among them open. That the page then asks is only tested.
 
 Throughout, the wording round the names and figures is only tested. So are the order of the dry rows,
 and which valve is chosen where either of two would do.

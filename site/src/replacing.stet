@@ -4,7 +4,7 @@ import widgets/toasts
 import ./desk
 import ./rules/invent { invent }
 import ./rules/network { Network }
-import ./rules/normal { is_all_normal }
+import ./rules/normal { is_all_normal, is_held_by_stuck_valves }
 import ./rules/sample { alderwick }
 import ./rules/scenario { Scenario }
 
@@ -26,12 +26,20 @@ pub fn loss_warning() -> List<Text> {
   ]
 }
 
+// What shows that a job is under way, if anything does.
+fn sign_of_job() -> Text? {
+  if not is_all_normal(desk.network) { return "Some valves are out of their normal positions" }
+  if not is_held_by_stuck_valves(desk.network, try desk.scenario.burst_pipe()) { return none }
+  "This burst is isolated by valves that are stuck shut"
+}
+
 // This is empty unless a change would clear the burst in the middle of a job.
 pub fn clearing_warning(next: Scenario) -> List<Text> {
   burst = desk.scenario.burst_pipe() else return []
-  if next.burst is not none or is_all_normal(desk.network) { return [] }
+  if next.burst is not none { return [] }
+  sign = sign_of_job() else return []
   [
-    "This clears the burst on {burst.street}, as if it were repaired. Some valves are out of their normal positions, so the page could then offer to open those that keep water from it.",
+    "This clears the burst on {burst.street}, as if it were repaired. {sign}, so the page could then offer to open those that keep water from it.",
   ]
 }
 
@@ -69,7 +77,7 @@ pub fn may_replace(title: Str, reasons: [Text], decline: Str, act: Act = :replac
 pub fn may_risk_burst(title: Str, reasons: [Text], decline: Str, act: Act = :replace) -> Bool {
   asked_about = desk.scenario.burst
   if not await may_replace(title, reasons, decline, act: act) { return false }
-  if desk.scenario.burst != asked_about and not is_all_normal(desk.network) {
+  if desk.scenario.burst != asked_about and sign_of_job() is not none {
     toasts.show("Another tab has just changed the burst, so {act.outcome}.", kind: :warning)
     return false
   }
@@ -77,16 +85,16 @@ pub fn may_risk_burst(title: Str, reasons: [Text], decline: Str, act: Act = :rep
   true
 }
 
-const burst_warning = "Some valves are out of their normal positions. The page follows one burst at a time, so it could then offer to open the valves that keep water from this one."
+const burst_warning = "The page follows one burst at a time, so it could then offer to open the valves that keep water from this one."
 
 pub action report_burst(pipe: Int) {
   skip if running
 
   if desk.scenario.burst_pipe() is some(burst)
       and desk.scenario.burst != pipe
-      and not is_all_normal(desk.network) {
+      and sign_of_job() is some(sign) {
     title = "Replace the burst on {burst.street}?"
-    if not await may_risk_burst(title, [burst_warning], "Keep it") { return }
+    if not await may_risk_burst(title, ["{sign}. {burst_warning}"], "Keep it") { return }
   }
 
   desk.set_burst(pipe)

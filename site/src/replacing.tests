@@ -3,8 +3,8 @@ import json
 import test_tabs { BrowserTab, becomes_true, css, open_tab }
 import ./helpers { choose, click_pipe, click_place, drawn_as, mark, question, use_text }
 import ./readback { open_on }
-import ./rules/helpers as sketches { pipe_between, sketch, wet_places }
-import ./rules/model { burst_in, places_of_kind, shut_now }
+import ./rules/helpers as sketches { pipe_between, sketch }
+import ./rules/model { is_job_under_way }
 import ./rules/notation { read_network, write_network }
 
 with test_tabs
@@ -74,7 +74,7 @@ table Standing | details: Str           | is_asked: Bool {
   stuck_shut   | "stuck shut"           | false
 }
 
-test "it's asked about just while a working valve is out of its normal position" {
+test "a valve far from the burst has it asked about just if it's working and out of position" {
   set_time_limit(120s)
   (way, standing) = (each(Way.new_valve, Way.pipe_by_button), each(Standing.all))
   network =
@@ -155,16 +155,16 @@ test "a burst that only a stuck shut valve isolates isn't replaced or cleared wi
   expect question(tab) == "" and tab.is_visible("Burst on North Road")
 }
 
-// A working valve has been moved, or the burst is dry and wouldn't be with every stuck shut valve
-// freed and back in its normal position.
-fn is_job_under_way(town: Scenario) -> Bool {
-  (places, shut) = (town.network.places, shut_now(town.network))
-  is_fed_with = [shut, shut.filter(valve => places[valve].is_normally_shut)].map(
-    valves => wet_places(town.network, valves)[burst_in(town).from]
-  )
-  (not is_fed_with[0] and is_fed_with[1])
-    or places_of_kind(town.network, :valve(false))
-      .any(valve => places[valve].is_shut != places[valve].is_normally_shut)
+test "a yes doesn't clear a burst that another tab has just reported behind a stuck shut valve" {
+  (tab, other) = (open_tab("/"), open_tab("/"))
+  use_text(tab, write_network(alderwick).replace("valve: V23,", "valve: V23, stuck shut,"))
+  tab.click("Replace")
+  use_text(tab, "title: Elsewhere")
+  other.press_in("Dock Road, V23 to The Docks", "enter")
+  expect becomes_true(2s, () => drawn_as(tab, "close") == [])
+  accept(tab)
+  expect tab.is_visible("Another tab has just changed the burst, so it wasn't replaced.")
+  expect other.is_visible("Burst on Dock Road")
 }
 
 test "whatever valves stand before a burst, losing it is asked about just while a job is under way" {

@@ -4,7 +4,7 @@ import test_tabs { BrowserTab, css, open_tab, wait }
 import ./helpers
 import ./readback { expect_page_shows, label_of, named, open_on, spoken }
 import ./rules/helpers as sketches { position_of }
-import ./rules/model { Answer, answer_in, odd_town, places_of_kind }
+import ./rules/model { Answer, answer_in, is_job_under_way, odd_town, places_of_kind }
 import ./rules/network { Network }
 import ./rules/scenario { Scenario }
 
@@ -108,11 +108,10 @@ fn work_a_shift(seed: Int, is_mid_job: Bool) {
         pipe = rng.below(town.network.pipes.size)
         label = label_of(town.network, town.network.pipes[pipe])
         tab.press_in(css(".pipe[aria-label=\"{label}\"]"), "enter")
-        is_mid_way = places_of_kind(town.network, :valve(false)).any(valve => {
-          town.network.places[valve].is_shut != town.network.places[valve].is_normally_shut
-        })
+        if town.burst is some(reported) and reported != pipe and is_job_under_way(town) {
+          tab.click("Replace")
+        }
 
-        if is_mid_way and town.burst is some(reported) and reported != pipe { tab.click("Replace") }
         desk.change(current, Scenario { ..town, burst: pipe })
       }
       :repair => {

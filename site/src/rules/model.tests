@@ -188,6 +188,20 @@ pub fn reopening_for(network: Network) -> Reopening? {
   Reopening { opening, closing, held, relying: losers(network, shut, held) }
 }
 
+// A working valve has been moved, or the burst is dry and wouldn't be with every stuck shut valve
+// freed and back in its normal position.
+pub fn is_job_under_way(town: Scenario) -> Bool {
+  (places, shut, burst) = (town.network.places, shut_now(town.network), burst_in(town))
+  is_fed_with = [shut, shut.filter(valve => places[valve].is_normally_shut)].map(valves => {
+    wet = wet_places(town.network, valves)
+    wet[burst.from] or wet[burst.to]
+  })
+
+  (not is_fed_with[0] and is_fed_with[1])
+    or places_of_kind(town.network, :valve(false))
+      .any(valve => places[valve].is_shut != places[valve].is_normally_shut)
+}
+
 // For each place, whether it's open to the burst even with every working valve shut.
 pub fn open_to_burst(take network: Network, burst: Pipe) -> List<Bool> {
   shut = not_stuck_open(network)

@@ -1,9 +1,9 @@
 // Putting every working valve back in its normal position, once there's no burst.
-import ./network { Network, all_but, is_rising }
+import ./network { Network, Pipe, all_but, is_rising }
 import ./report { is_normally_supplied }
 import ./sparing { with_spare_valves }
 import ./supply { dry_neighborhoods, is_dry_neighborhood, is_supplied, opening_is_harmless, supply }
-import ./zone { can_close }
+import ./zone { can_close, is_leaking, leaks }
 
 // The valves of `opening` are opened first, and then those of `closing` are closed.
 pub data WayBack {
@@ -50,6 +50,21 @@ pub fn is_all_normal(network: Network) -> Bool {
   }
 
   network.places.all(place => place.is_stuck() or place.is_shut == place.is_normally_shut)
+}
+
+// No water reaches the burst now, but it would if the normally open valves that are stuck shut were
+// open.
+pub fn is_held_by_stuck_valves(network: Network, burst: Pipe) -> Bool {
+  spec others = network.shut_valves().filter(valve => {
+    network.places[valve].kind == :valve(false) or network.places[valve].is_normally_shut
+  })
+
+  claim result
+    == (not leaks(network, network.shut_valves(), burst) and leaks(network, others, burst))
+
+  seized = network.places_where(place => place.is_stuck_shut() and not place.is_normally_shut)
+  shut = network.shut_valves()
+  not is_leaking(network, shut, burst) and is_leaking(network, all_but(shut, seized), burst)
 }
 
 pub fn way_back(network: Network) -> WayBack? {

@@ -1,11 +1,18 @@
 // The zone is all that's open to a burst even when every working valve is shut.
 import ./network { Network, Pipe, is_rising }
 import ./routes { Reach, all_or_none, is_finished, is_open_route, is_sound, search }
-import ./supply { Route, end_of, flows_along, flows_on, is_from_source, is_supplied }
+import ./supply { Route, end_of, flows_along, flows_on, is_from_source, is_supplied, supply }
 
 // Some open route brings water from a source to one end or the other of the burst pipe.
 pub spec fn leaks(network: Network, shut: [Int], burst: Pipe) -> Bool {
   is_supplied(network, shut, burst.from) or is_supplied(network, shut, burst.to)
+}
+
+pub fn is_leaking(network: Network, shut: [Int], burst: Pipe) -> Bool {
+  claim result == leaks(network, shut, burst)
+
+  water = supply(network, shut)
+  water.has(burst.from) or water.has(burst.to)
 }
 
 // All of these are valves, and none is stuck.
