@@ -94,6 +94,44 @@ test "going back to normal doesn't close the only way round a valve that's stuck
   expect not tab.is_visible(warning)
 }
 
+// Mill Lane has been repaired with V22 still shut, and now V19 won't open.
+fn open_stranded_town() -> BrowserTab {
+  tab = open_divided_town()
+  for valve in ["V13", "V17", "V19"] { mark(tab, "shut: {valve}") }
+  tab.click("Mark repaired")
+  mark(tab, "stuck: V19")
+  tab
+}
+
+test "going back to normal opens the way round a valve that's stuck shut, until that's freed" {
+  tab = open_stranded_town()
+  expect order_lines(tab)[2..] == [
+    "[ ] Open V13, Mill Lane",
+    "[ ] Open V17, Orchard Way",
+    "[ ] Open V22, River Road",
+    "Stuck shut: V19",
+    "",
+    "Without water: 3,750 people",
+    "- Southbank, 2,300 people",
+    "- Riverside, 1,450 people",
+  ]
+  expect tab.texts(css(".steps .tag")) == ["V13", "V17", "V22"]
+  expect tab.count(css(".still-dry")) == 0
+  for valve in ["V13", "V17", "V22"] { mark(tab, "open: {valve}") }
+  expect steps_in(tab, ".normal") == [] and tab.is_visible("Without water: 0 people")
+  expect tab.has_text(css(".held-open"), "Leave V22 open for now, or Riverside and Southbank would")
+  mark(tab, "freed: V19")
+  expect steps_in(tab, ".normal") == ["Open V19, Mill Lane", "Close V22, River Road"]
+}
+
+test "if the way round is stuck too, those who will still be dry are named" {
+  tab = open_stranded_town()
+  click_place(tab, "V22")
+  expect steps_in(tab, ".normal") == ["Open V13, Mill Lane", "Open V17, Orchard Way"]
+  warning = "Still dry after the last step: Southbank and Riverside"
+  expect tab.texts(css(".still-dry")) == [warning] and order_lines(tab).last() == warning
+}
+
 test "people who are dry behind the last shut valve are still listed once it's stuck" {
   tab = open_tab("/")
   tab.press_in("Dock Road, V23 to The Docks", "enter")
