@@ -3,7 +3,7 @@ import ./network { Network, Pipe, all_but, is_rising }
 import ./report { is_normally_supplied }
 import ./sparing { with_spare_valves }
 import ./supply { dry_neighborhoods, is_dry_neighborhood, is_supplied, opening_is_harmless, supply }
-import ./zone { can_close, is_leaking, leaks }
+import ./zone { can_close, is_leaking, is_setting, leaks }
 
 // The valves of `opening` are opened first, and then those of `closing` are closed.
 pub data WayBack {
@@ -42,6 +42,14 @@ spec fn keeps_supply(network: Network, before: [Int], after: [Int]) -> Bool {
       not network.places[place].is_neighborhood() and not network.stuck_shut_valves().is_empty()
     }
   }
+}
+
+spec fn can_come_back(network: Network, place: Int) -> Bool {
+  is_normally_supplied(network, place)
+    and network.places[place].is_neighborhood()
+    and (any shut: List<Int> {
+      is_setting(network, shut) and is_supplied(network, shut, place)
+    })
 }
 
 pub fn is_all_normal(network: Network) -> Bool {
@@ -126,6 +134,13 @@ pub fn way_back(network: Network) -> WayBack? {
   claim if result is some(way) {
     every step in 0..step_count(way) {
       keeps_supply(network, shut_after(network, way, step), shut_after(network, way, step + 1))
+    }
+  }
+
+  // It ends with every such neighborhood supplied that any setting of the working valves supplies.
+  claim if result is some(way) {
+    every place: Int {
+      if can_come_back(network, place) { is_supplied(network, shut_at_last(network, way), place) }
     }
   }
 

@@ -4,7 +4,7 @@ import ./plan { Plan, plan_for, skips_one, spares_the_most, valves_with_water_be
 import ./report { is_normally_supplied }
 import ./sparing { is_all_supplied, with_spare_valves }
 import ./supply { is_supplied, opening_is_harmless, supply }
-import ./zone { Zone, boundary_holds, can_block, can_close, is_zone, leaks }
+import ./zone { Zone, boundary_holds, can_block, can_close, is_setting, is_zone, leaks }
 
 // The valves of `closing` are closed first, and then those of `opening` are opened.
 pub data Restoration { closing: List<Int>, opening: List<Int>, back: List<Int> }
@@ -26,11 +26,6 @@ spec fn shut_at_last(plan: Plan, then: Restoration) -> [Int] {
   }
 
   (plan.shut + then.closing).filter(valve => not then.opening.has(valve))
-}
-
-// These can be just the valves that are shut, with no stuck one moved.
-spec fn is_setting(network: Network, shut: [Int]) -> Bool {
-  can_block(network, shut) and (every valve in network.stuck_shut_valves() { shut.has(valve) })
 }
 
 // It's dry and had supply before, and some setting of the working valves supplies it safely.

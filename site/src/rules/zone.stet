@@ -30,6 +30,11 @@ pub spec fn can_block(network: Network, valves: [Int]) -> Bool {
   }
 }
 
+// These can be just the valves that are shut, with no stuck one moved.
+pub spec fn is_setting(network: Network, shut: [Int]) -> Bool {
+  can_block(network, shut) and (every valve in network.stuck_shut_valves() { shut.has(valve) })
+}
+
 // These include every valve that's shut now.
 pub spec fn keeps_shut(network: Network, valves: [Int]) -> Bool {
   every valve in network.shut_valves() { valves.has(valve) }
