@@ -32,8 +32,11 @@ whose pages are experimental, and has only been tried in Chromium.
   close a valve that "can stay open", the panel and the walk say that's only until supply is restored.
 - **Back to normal.** *Mark repaired* moves no valve. With no burst, while a working valve is out of
   its normal position, the panel and its order list the valves to open, then those to close, then
-  who is dry now. No step cuts off anyone who normally has supply. So if a valve that's stuck shut
-  leaves them relying on a normally shut one, that one is listed to be left open.
+  who is dry now. No step cuts off anyone who had supply before, and the steps bring back all of
+  them whom the working valves can supply. So if a valve that's stuck shut leaves them relying on
+  normally shut ones, those are opened after the other openings, in the network's order and with ties
+  as in restoring supply. Once open, they're listed to be left open. The panel and the order name
+  any of those neighborhoods that will still be dry after the last step.
 - **Mid-job,** the page asks before another burst replaces the reported one, and before text or an
   edit clears it. That's while a working valve is out of its normal position, or while no water
   reaches the burst but would if the normally open valves that are stuck shut were open.
@@ -92,8 +95,9 @@ The brief leaves these open, and this is what was decided.
   reservoir or tank that has no pipe, since the plan leaves it out.
 - A valve sticks in the position that it's in. A shut valve blocks every pipe at it.
 - Going back to normal takes the valves to close in the network's order, and leaves open each one
-  that would cut off a neighborhood that normally has supply. With no step left, the panel and the
-  order stay for as long as a valve that's stuck shut keeps such a neighborhood dry.
+  that would cut off a neighborhood that normally has supply. It would rather leave one open than
+  open another. With no step left, the panel and the order stay for as long as a valve that's stuck
+  shut keeps such a neighborhood dry, and name it as still dry.
 - The order for going back to normal has a "Stuck shut" line, and still no "Stuck open" one.
 - A valve beside the burst is left off the list if no water would come through it. The page names
   those valves separately, as a crew may still want to close one to keep a branch from draining.
@@ -146,7 +150,8 @@ position unless it's stuck open.
 7. The work order has a line for each valve to close and each dry neighborhood, with its people and
    the right totals. It marks just those that had no supply before. If isolation is impossible it
    says so, and has only rule 14's valves to close. The orders give the steps of rules 16 and 17 in
-   sequence. Their streets, and their lines of shut, stuck and held-open valves, are only tested.
+   sequence. Their streets, and their lines of shut, stuck and held-open valves and of who is still
+   dry, are only tested.
 8. The panel's dry rows are the plan's neighborhoods, each once, with its own name and people. The
    head count is their sum. "Had no supply before" and "Beside the burst" are true of the rows that
    say so. With a burst, every other row says "Farther along", which doesn't prove that the burst
@@ -194,13 +199,15 @@ position unless it's stuck open.
     - It's only tested that the remaining steps stay the same as each is marked.
 17. A way back to normal ([normal.stet](site/src/rules/normal.stet)) is given just when a working
     valve is out of its normal position, or someone who had supply before is dry.
-    - It moves each such valve once, unless it holds that one open. It moves no other, and so never
-      a stuck one.
+    - It moves each such valve once, unless it holds that one open. The only others that it moves
+      are working, normally shut ones, which it opens after the rest. Skip one of those, and a
+      neighborhood that had supply before stays dry.
     - No step, taken in order, cuts off anyone who had supply before.
+    - It ends with every such neighborhood supplied that any setting of the working valves would
+      supply, and lists as still dry just the rest of them.
     - It holds a valve open only while another is stuck shut, and only if closing it would cut off
       such a neighborhood. It names just those that closing all the held valves would cut off.
-    - It lists as dry exactly those whom no open route supplies now. It doesn't promise to bring
-      them back: behind a valve that's stuck shut, they may still be dry after the last step.
+    - It lists as dry exactly those whom no open route supplies now.
 18. Marking a shut valve stuck, or freeing it, changes neither whether the burst can be isolated,
     nor the closing list, nor who is dry, nor who had supply before
     ([sticking.stet](site/src/rules/sticking.stet)). That rule 14's part stays the same too is only

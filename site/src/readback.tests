@@ -241,6 +241,10 @@ fn expect_way_back(tab: BrowserTab, network: Network) {
     ]
   })
 
+  left_dry = way.still_dry.sorted_by(place => -people_at(network, place))
+  warning = "Still dry after the last step: {spoken(network, left_dry)}"
+  expect tab.texts(css(".still-dry")) == if left_dry == [] { [] } else { [warning] }
+
   tab.click("Copy the work order")
   var lines = steps.map(step => "[ ] {step}") + notes
   if stuck_shut(network) != [] {
@@ -248,8 +252,9 @@ fn expect_way_back(tab: BrowserTab, network: Network) {
   }
 
   boxes = lines.map(line => "{line}\n").join("")
+  ending = if left_dry == [] { "" } else { "\n{warning}" }
   expect tab.copied()
-    == "{network.title}: back to normal\n\n{boxes}\nWithout water: {dry_text(rows)}"
+    == "{network.title}: back to normal\n\n{boxes}\nWithout water: {dry_text(rows)}{ending}"
 }
 
 fn steps_for(network: Network, verb: Str, valves: [Int]) -> List<Text> {
@@ -607,6 +612,18 @@ test "the longest lists of valves stuck shut and held open are shown and copied 
   note = "Leave {held[..248].join(", ")} and K248 open for now, or N would be cut off behind a valve that's stuck shut."
   expect stuck_shut_list(tab) == stuck and tab.texts(css(".held-open")) == [note]
   expect order_lines(tab)[2..4] == [note, "Stuck shut: {stuck[..248].join(", ")} and Y248"]
+}
+
+test "the longest way round a stuck valve and list of those still dry are shown and copied in full" {
+  set_time_limit(120s)
+  (valves, homes) = (List.filled_by(248, i => "K{i}"), List.filled_by(248, i => "N{i}"))
+  network = sketch("N-Y1-R-{valves.join("-")}-N R-Y2-{homes.join("-")}")
+  tab = open_on(Scenario { network })
+  steps = valves.map(valve => "Open {valve}, Main Street")
+  warning = "Still dry after the last step: {homes[..247].join(", ")} and N247"
+  expect steps_in(tab, ".normal") == steps and tab.texts(css(".still-dry")) == [warning]
+  order = order_lines(tab)
+  expect order[2..250] == steps.map(step => "[ ] {step}") and order.last() == warning
 }
 
 test "no long list is cut off by the box that it's in" {

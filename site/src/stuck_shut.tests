@@ -139,8 +139,13 @@ test "people who are dry behind the last shut valve are still listed once it's s
   tab.click("Mark repaired")
   mark(tab, "stuck: V23")
   expect steps_in(tab, ".normal") == [] and tab.texts(css(".normal .dry b")) == ["The Docks"]
-  expect order_lines(tab)[2..]
-    == ["Stuck shut: V23", "", "Without water: 720 people", "- The Docks, 720 people"]
+  expect order_lines(tab)[2..] == [
+    "Stuck shut: V23",
+    "",
+    "Without water: 720 people",
+    "- The Docks, 720 people",
+    "Still dry after the last step: The Docks",
+  ]
 }
 
 const elm_village = """

@@ -14,7 +14,7 @@ import ../rules/report {
 import ../rules/restoring { Restoration, restoration_for }
 import ../rules/revision { if_it_sticks }
 import ../rules/shutdown { shutdown_for }
-import ../rules/work_order { held_open_lines, normal_order, work_order }
+import ../rules/work_order { held_open_lines, normal_order, still_dry_lines, work_order }
 import ./pipe_finder { PipeFinder }
 import ./rows { DryRows, MarkButtons, ValveRow }
 import ./unpiped { UnpipedSources }
@@ -274,5 +274,6 @@ view BackToNormal(way: WayBack) {
     for line in held_open_lines(desk.network, way) { <p class="alert warning held-open">{line}</p> }
     <p role="status">"Without water: {count_people(people_in(desk.network, way.dry))}"</p>
     <DryRows outages={outages(desk.network, way.dry, none)}/>
+    for line in still_dry_lines(desk.network, way) { <p class="alert warning still-dry">{line}</p> }
   </section>
 }

@@ -152,7 +152,13 @@ pub fn comeback_for(network: Network, burst: Pipe) -> Comeback? {
   }
 }
 
-pub data Reopening { opening: List<Int>, closing: List<Int>, held: List<Int>, relying: List<Int> }
+pub data Reopening {
+  opening: List<Int>,
+  closing: List<Int>,
+  held: List<Int>,
+  relying: List<Int>,
+  still_dry: List<Int>,
+}
 
 // The neighborhoods that normally have supply, and would lose it if more valves were closed.
 pub fn losers(network: Network, shut: [Int], more: [Int]) -> List<Int> {
@@ -166,15 +172,24 @@ pub fn losers(network: Network, shut: [Int], more: [Int]) -> List<Int> {
   })
 }
 
-// Opens what it can, and then tries each closing on the town as it then is.
+// Opens every valve that it can, and takes back each normally shut one that nobody needs, from last
+// to first. Then it tries each closing on the town as it then is.
 pub fn reopening_for(network: Network) -> Reopening? {
   moved = places_of_kind(network, :valve(false))
     .filter(valve => network.places[valve].is_shut != network.places[valve].is_normally_shut)
   normally = not_stuck_open(network).filter(valve => network.places[valve].is_normally_shut)
   if moved == [] and losers(network, normally, stuck_shut(network)) == [] { return none }
 
-  opening = moved.filter(valve => network.places[valve].is_shut)
-  var shut = shut_now(network).filter(valve => not opening.has(valve))
+  var shut = stuck_shut(network), ways_round = List<Int>()
+  for valve in reverse openable(network).filter(other => not moved.has(other)) {
+    if losers(network, shut, [valve]) == [] {
+      shut.push(valve)
+    } else {
+      ways_round.insert(0, valve)
+    }
+  }
+
+  opening = moved.filter(valve => network.places[valve].is_shut) + ways_round
   var closing = List<Int>(), held = List<Int>()
   for valve in moved.filter(other => not opening.has(other)) {
     if losers(network, shut, [valve]) == [] {
@@ -185,7 +200,8 @@ pub fn reopening_for(network: Network) -> Reopening? {
     }
   }
 
-  Reopening { opening, closing, held, relying: losers(network, shut, held) }
+  still_dry = losers(network, [], shut)
+  Reopening { opening, closing, held, relying: losers(network, shut, held), still_dry }
 }
 
 // A working valve has been moved, or the burst is dry and wouldn't be with every stuck shut valve

@@ -1,12 +1,13 @@
 // Putting every working valve back in its normal position, once there's no burst.
 import ./network { Network, Pipe, all_but, is_rising }
 import ./report { is_normally_supplied }
-import ./sparing { with_spare_valves }
+import ./sparing { is_all_supplied, with_spare_valves }
 import ./supply { dry_neighborhoods, is_dry_neighborhood, is_supplied, opening_is_harmless, supply }
 import ./zone { can_close, is_leaking, is_setting, leaks }
 
 // The valves of `opening` are opened first, and then those of `closing` are closed.
 pub data WayBack {
+  // The normally open valves, and then any normally shut ones that lead round a stuck one.
   opening: List<Int>,
   closing: List<Int>,
   // Normally shut valves that have to stay open, since they're the way round one that's stuck shut.
@@ -14,6 +15,8 @@ pub data WayBack {
   // The neighborhoods that closing those would cut off.
   relying: List<Int>,
   dry: List<Int>,
+  // The neighborhoods that had supply before, and have none after the last step.
+  still_dry: List<Int>,
 }
 
 // What's shut after this many of the steps.
@@ -52,6 +55,27 @@ spec fn can_come_back(network: Network, place: Int) -> Bool {
     })
 }
 
+// Shutting this valve as well would leave someone dry who can come back.
+spec fn is_needed_open(network: Network, shut: [Int], valve: Int) -> Bool {
+  any place: Int {
+    can_come_back(network, place) and not is_supplied(network, shut + [valve], place)
+  }
+}
+
+// The normally open valves come first, and each kind is in the network's order.
+spec fn is_in_opening_order(network: Network, valves: [Int]) -> Bool {
+  every later in 0..valves.size {
+    every earlier in 0..later {
+      (one, other) = (network.places[valves[earlier]], network.places[valves[later]])
+      if one.is_normally_shut == other.is_normally_shut {
+        valves[earlier] < valves[later]
+      } else {
+        other.is_normally_shut
+      }
+    }
+  }
+}
+
 pub fn is_all_normal(network: Network) -> Bool {
   claim result == every place in network.places {
     if place.kind == :valve(false) { place.is_shut == place.is_normally_shut }
@@ -84,26 +108,36 @@ pub fn way_back(network: Network) -> WayBack? {
         }
       }))
 
-  // It never moves a stuck valve, nor one that's in its normal position, nor any twice.
+  // It never moves a stuck valve, nor any twice, and closes only those that are normally shut.
   claim if result is some(way) {
     can_close(network, way.opening)
       and can_close(network, way.closing)
-      and (every valve in way.opening {
-        network.places[valve].is_shut and not network.places[valve].is_normally_shut
-      })
+      and (every valve in way.opening { network.places[valve].is_shut })
       and (every valve in way.closing {
         not network.places[valve].is_shut and network.places[valve].is_normally_shut
       })
-      and is_rising(way.opening)
+      and is_in_opening_order(network, way.opening)
       and is_rising(way.closing)
   }
 
-  // After the last step, every working valve is in its normal position, unless it's held open.
+  // After the last step, every working valve is in its normal position, unless it's held open or
+  // has just been opened.
   claim if result is some(way) {
     every valve: Int {
       shut_at_last(network, way).has(valve)
         == (network.stuck_shut_valves().has(valve)
-          or (network.normally_shut_valves().has(valve) and not way.held_open.has(valve)))
+          or (network.normally_shut_valves().has(valve)
+            and not way.held_open.has(valve)
+            and not way.opening.has(valve)))
+    }
+  }
+
+  // No normally shut valve is opened that could be spared.
+  claim if result is some(way) {
+    every valve in way.opening {
+      if network.places[valve].is_normally_shut {
+        is_needed_open(network, shut_at_last(network, way), valve)
+      }
     }
   }
 
@@ -144,6 +178,16 @@ pub fn way_back(network: Network) -> WayBack? {
     }
   }
 
+  // It names just those that had supply before and are left without.
+  claim if result is some(way) {
+    is_rising(way.still_dry)
+      and (every place: Int {
+        way.still_dry.has(place)
+          == (is_normally_supplied(network, place)
+            and is_dry_neighborhood(network, shut_at_last(network, way), place))
+      })
+  }
+
   // A neighborhood is listed as dry exactly when no open route supplies it now.
   claim if result is some(way) {
     is_rising(way.dry)
@@ -157,22 +201,26 @@ pub fn way_back(network: Network) -> WayBack? {
   dry = dry_neighborhoods(network, now)
   if is_all_normal(network) and not dry.any(place => usual.has(place)) { return none }
 
-  opening = all_but(now, normally + network.stuck_shut_valves())
+  opening = valves_to_open(network)
   (staying, due) = (all_but(now, opening), all_but(normally, now))
-  prove can_close(network, opening) and can_close(network, due)
+  prove can_close(network, due)
   (held_open, relying) = needed_open(network, staying, due)
-  way = WayBack { opening, closing: all_but(due, held_open), held_open, relying, dry }
+  closing = all_but(due, held_open)
+  prove can_close(network, closing)
+  still_dry = normally_supplied_but_dry(network, copy staying + closing)
+  way = WayBack { opening, closing, held_open, relying, dry, still_dry }
 
   spec last = shut_at_last(network, way)
-  prove last == shut_but_for(staying, due, way.held_open)
+  prove last == shut_but_for(staying, due, way.held_open) and last == staying + way.closing
   prove is_exact(network, staying, way.held_open, way.relying, last)
+  proof still_brings_back(network, way.opening, staying, last)
 
-  // With none stuck shut, the steps end with every valve as it normally is.
+  // With none stuck shut, the steps end with nothing shut that isn't normally.
   if network.stuck_shut_valves().is_empty() {
-    prove every valve in staying { normally.has(valve) }
     prove every valve in last + way.held_open { normally.has(valve) }
-    proof opening_is_harmless(network, normally, last + way.held_open)
-    proof opening_is_harmless(network, normally, last)
+    proof none_is_cut_off(network, last)
+    proof none_is_cut_off(network, last + way.held_open)
+    prove way.relying.is_empty() or way.relying.has(way.relying[0])
     prove way.relying.is_empty()
   }
 
@@ -184,6 +232,110 @@ pub fn way_back(network: Network) -> WayBack? {
   }
 
   way
+}
+
+proof fn none_is_cut_off(network: Network, shut: [Int]) {
+  require every valve in shut { network.normally_shut_valves().has(valve) }
+  claim every place: Int {
+    if is_normally_supplied(network, place) { is_supplied(network, shut, place) }
+  }
+
+  opening_is_harmless(network, network.normally_shut_valves(), shut)
+}
+
+// With these valves shut, all who can come back have water, and each normally shut valve that was
+// opened is needed for that.
+spec fn brings_back(network: Network, opening: [Int], shut: [Int]) -> Bool {
+  (every place: Int {
+    if can_come_back(network, place) { is_supplied(network, shut, place) }
+  })
+    and (every valve in opening {
+      if network.places[valve].is_normally_shut { is_needed_open(network, shut, valve) }
+    })
+}
+
+// The closings cut off no neighborhood, and can't make up for a valve that was opened.
+proof fn still_brings_back(network: Network, opening: [Int], staying: [Int], last: [Int]) {
+  require can_close(network, opening) and brings_back(network, opening, staying)
+  require every valve in staying { last.has(valve) }
+  require every place: Int {
+    if is_cut_off(network, staying, last, place) { not network.places[place].is_neighborhood() }
+  }
+
+  claim brings_back(network, opening, last)
+
+  prove every valve in opening {
+    if is_needed_open(network, staying, valve) { is_needed_open(network, last, valve) }
+  } by {
+    opening_is_harmless(network, last + [valve], staying + [valve])
+  }
+}
+
+// Every working valve that's normally open and shut now, and then the normally shut ones that are
+// needed. The valves that are due to be closed count as open, since those can be held.
+fn valves_to_open(network: Network) -> List<Int> {
+  spec staying = network.shut_valves().filter(valve => not result.has(valve))
+  claim can_close(network, result) and is_in_opening_order(network, result)
+  claim every valve in result { network.shut_valves().has(valve) }
+  claim every valve in staying {
+    network.stuck_shut_valves().has(valve) or network.normally_shut_valves().has(valve)
+  }
+
+  claim brings_back(network, result, staying)
+
+  stuck = network.stuck_shut_valves()
+  moved = network.places_where(
+    place => place.can_close() and place.is_shut and not place.is_normally_shut
+  )
+  spare =
+    network.places_where(place => place.can_close() and place.is_shut and place.is_normally_shut)
+
+  // Ties are settled from last to first, as in restoring supply.
+  wanted = wanted_back(network)
+  sealed = with_spare_valves(network, stuck, spare.reversed(), wanted)
+  opening = moved + all_but(spare, sealed)
+
+  spec left = network.shut_valves().filter(valve => not opening.has(valve))
+  prove every valve: Int { left.has(valve) == sealed.has(valve) }
+  proof opening_is_harmless(network, sealed, left)
+  prove every valve in opening {
+    if network.places[valve].is_normally_shut { is_needed_open(network, left, valve) }
+  } by {
+    opening_is_harmless(network, left + [valve], sealed + [valve])
+  }
+
+  opening
+}
+
+// The most that can have water is what has it with every working valve open.
+fn wanted_back(network: Network) -> List<Int> {
+  claim every place: Int { result.has(place) == can_come_back(network, place) }
+  claim is_all_supplied(network, network.stuck_shut_valves(), result)
+
+  stuck = network.stuck_shut_valves()
+  prove is_setting(network, stuck)
+  prove every shut: List<Int> {
+    if is_setting(network, shut) {
+      every place: Int {
+        if is_supplied(network, shut, place) { is_supplied(network, stuck, place) }
+      }
+    }
+  } by {
+    opening_is_harmless(network, shut, stuck)
+  }
+
+  normally_supplied_with(network, stuck)
+}
+
+fn normally_supplied_but_dry(network: Network, shut: [Int]) -> List<Int> {
+  claim is_rising(result)
+  claim every place: Int {
+    result.has(place)
+      == (is_normally_supplied(network, place) and is_dry_neighborhood(network, shut, place))
+  }
+
+  usual = supply(network, network.normally_shut_valves())
+  dry_neighborhoods(network, shut).filter(place => usual.has(place))
 }
 
 spec fn shut_but_for(staying: [Int], due: [Int], held: [Int]) -> [Int] {

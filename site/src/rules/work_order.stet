@@ -49,6 +49,7 @@ pub fn normal_order(network: Network, way: WayBack) -> Text {
         + valve_lines("Stuck shut", network, network.stuck_shut_valves())
         + [""]
         + people_lines("Without water", network, way.dry, none)
+        + still_dry_lines(network, way)
     ).join("\n")
 
   var lines: List<Text> = ["{network.title}: back to normal", ""]
@@ -58,6 +59,7 @@ pub fn normal_order(network: Network, way: WayBack) -> Text {
   lines.append(valve_lines("Stuck shut", network, network.stuck_shut_valves()))
   lines.push("")
   lines.append(people_lines("Without water", network, way.dry, none))
+  lines.append(still_dry_lines(network, way))
   lines.join("\n")
 }
 
@@ -65,6 +67,13 @@ pub fn held_open_lines(network: Network, way: WayBack) -> List<Text> {
   if way.held_open.is_empty() { return [] }
   (valves, relying) = (list_names(network, way.held_open), list_names(network, way.relying))
   ["Leave {valves} open for now, or {relying} would be cut off behind a valve that's stuck shut."]
+}
+
+// They're named in the order of the dry rows.
+pub fn still_dry_lines(network: Network, way: WayBack) -> List<Text> {
+  if way.still_dry.is_empty() { return [] }
+  places = outages(network, way.still_dry, none).map(outage => outage.place)
+  ["Still dry after the last step: {list_names(network, places)}"]
 }
 
 fn closing_lines(network: Network, plan: Plan) -> List<Text> {
