@@ -148,6 +148,37 @@ test "people who are dry behind the last shut valve are still listed once it's s
   ]
 }
 
+fn dry_rows(tab: BrowserTab) -> List<Text> { tab.texts(css(".rows.dry :is(b, small)")) }
+
+fn end_of_walk(tab: BrowserTab) -> Text {
+  tab.click("Walk out from the burst")
+  while not tab.is_visible("Finish") { tab.click("Next") }
+  tab.texts(css(".walk p")).join("")
+}
+
+test "a burst isn't blamed for people who are dry behind a valve that's shut elsewhere" {
+  tab = open_tab("/")
+  tab.press_in("Dock Road, V23 to The Docks", "enter")
+  mark(tab, "shut: V23")
+  tab.click("Mark repaired")
+  mark(tab, "stuck: V23")
+  docks: List<Text> = ["The Docks", "Behind a shut valve"]
+
+  tab.press_in("North Road, J1 to V2", "enter")
+  expect closing_list(tab) == ["V1", "V2", "V5"] and dry_rows(tab) == docks
+  expect end_of_walk(tab) == "The burst is cut off, and nobody farther along loses supply."
+
+  tab.press_in("College Walk, J4 to V11", "enter")
+  expect dry_rows(tab) == ["College Hill", "Farther along", "The Heights", "Farther along"] + docks
+  expect totals(tab)[1] == "4,030"
+  expect end_of_walk(tab).ends_with("route to College Hill and The Heights, with 3,310 people.")
+
+  tab.press_in("High Street, V9 to J3", "enter")
+  for valve in ["V6", "V9", "V10"] { mark(tab, "shut: {valve}") }
+  expect dry_rows(tab)[2..]
+    == ["Tanners Green", "Farther along", "Weavers Row", "Farther along"] + docks
+}
+
 const elm_village = """
   title: Elm Village
   reservoir: Lake
