@@ -27,7 +27,17 @@ pub spec fn is_normally_supplied(network: Network, place: Int) -> Bool {
   is_supplied(network, network.normally_shut_valves(), place)
 }
 
-// A row has its own neighborhood's name and people, and only blames the burst if it had water.
+// It has water with every source running, once each working valve beside the burst is open.
+spec fn is_supplied_after_repair(network: Network, zone: Zone, place: Int) -> Bool {
+  shut = network.shut_valves().filter(valve => {
+    not (zone.boundary.has(valve) and network.places[valve].kind == :valve(false))
+  })
+
+  is_supplied(network, shut, place)
+}
+
+// A row has its own neighborhood's name and people, and only blames the burst if it had water. One
+// that's farther along also gets its water back with the repair.
 spec fn is_true_of(network: Network, zone: read Zone?, outage: Outage) -> Bool {
   network.has_place(outage.place)
     and outage.name == network.places[outage.place].name
@@ -39,7 +49,11 @@ spec fn is_true_of(network: Network, zone: read Zone?, outage: Outage) -> Bool {
       :farther_along => is_normally_supplied(network, outage.place)
         and zone is some(around)
         and not around.inside.has(outage.place)
-      :shut_off => is_normally_supplied(network, outage.place) and zone is none
+        and is_supplied_after_repair(network, around, outage.place)
+      :shut_off => is_normally_supplied(network, outage.place)
+        and (zone is not some(around)
+          or not (around.inside.has(outage.place)
+            or is_supplied_after_repair(network, around, outage.place)))
       :never_supplied => not is_normally_supplied(network, outage.place)
     }
 }
