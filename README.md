@@ -16,6 +16,9 @@ whose pages are experimental, and has only been tried in Chromium.
   Click a valve to mark it stuck, and the boundary widens. The plan can be copied as a work order.
   If isolation is impossible, both also give the sources to stop, the valves to close once they're
   stopped, and who would then be dry. *Show the burst* frames it with the plan's valves.
+- **Why they're dry.** The rows come in this order: "Beside the burst", "Farther along", "Behind a
+  shut valve" and "Had no supply before". The third is for those who'd still be dry with every
+  working valve beside the burst open, and the walk doesn't blame the burst for them.
 - **Following the job.** A valve is open or shut, and is normally open or normally shut. Tick off a
   crew's work with *Mark shut* and *Mark open*. A shut valve blocks water everywhere, and leaves the
   closing list. It's "Already shut" if it's normally open or beside the burst, also past stuck
@@ -154,8 +157,8 @@ position unless it's stuck open.
    dry, are only tested.
 8. The panel's dry rows are the plan's neighborhoods, each once, with its own name and people. The
    head count is their sum. "Had no supply before" and "Beside the burst" are true of the rows that
-   say so. With a burst, every other row says "Farther along", which doesn't prove that the burst
-   is the cause: it may be a valve that's shut elsewhere ([REVIEWS.md](REVIEWS.md) has a case).
+   say so. Any other row says "Farther along" just if it would have water with every working valve
+   beside the burst open and every source running. Otherwise it says "Behind a shut valve".
 9. "If it sticks" counts just the further people who'd go dry, however the burst was isolated
    without that valve and without opening a shut one. It says "can't isolate" just when there's no
    such way.

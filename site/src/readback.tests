@@ -149,13 +149,28 @@ fn expect_open_route(tab: BrowserTab, network: Network, burst: Pipe) {
 
 data DryRow { rank: Int, name: Text, people: Int }
 
-const causes: List<Text> = ["Beside the burst", "Farther along", "Had no supply before"]
+const causes: List<Text> = [
+  "Beside the burst",
+  "Farther along",
+  "Behind a shut valve",
+  "Had no supply before",
+]
 
 fn dry_rows(network: Network, burst: Pipe, dry: [Int]) -> List<DryRow> {
   (usual, zone) = (usually_wet(network), open_to_burst(network, burst))
+  beside = valves_beside(network, burst)
+  repaired = wet_places(network, shut_now(network).filter(valve => not beside.has(valve)))
   dry
     .map(place => DryRow {
-      rank: if not usual[place] { 2 } else if zone[place] { 0 } else { 1 },
+      rank: if not usual[place] {
+        3
+      } else if zone[place] {
+        0
+      } else if repaired[place] {
+        1
+      } else {
+        2
+      },
       name: network.places[place].name,
       people: people_at(network, place),
     })
@@ -205,7 +220,7 @@ fn expect_restoring(tab: BrowserTab, network: Network, burst: Pipe) {
   expect tab.texts(css(".back :is(b, .number)"))
     == rows.flat_map(row => [row.name, row.people.with_commas()])
   expect tab.texts(css(".back li:has(small) b"))
-    == rows.filter(row => row.rank == 2).map(row => row.name)
+    == rows.filter(row => row.rank == 3).map(row => row.name)
 }
 
 fn expect_way_back(tab: BrowserTab, network: Network) {
@@ -227,19 +242,14 @@ fn expect_way_back(tab: BrowserTab, network: Network) {
     .filled_by(network.places.size, place => place)
     .filter(place => network.places[place].kind is :neighborhood(_) and not wet[place])
     .map(place => DryRow {
-      rank: if usual[place] { 1 } else { 2 },
+      rank: if usual[place] { 2 } else { 3 },
       name: network.places[place].name,
       people: people_at(network, place),
     })
     .sorted_by(row => (row.rank, -row.people))
   expect tab.is_visible("Without water: {headcount(rows.sum(row => row.people))}")
-  expect tab.texts(css(".normal .dry :is(b, small, .number)")) == rows.flat_map(row => {
-    [
-      row.name,
-      if row.rank == 2 { causes[2] } else { "Behind a shut valve" },
-      row.people.with_commas(),
-    ]
-  })
+  expect tab.texts(css(".normal .dry :is(b, small, .number)"))
+    == rows.flat_map(row => [row.name, causes[row.rank], row.people.with_commas()])
 
   left_dry = way.still_dry.sorted_by(place => -people_at(network, place))
   warning = "Still dry after the last step: {spoken(network, left_dry)}"
@@ -328,7 +338,7 @@ fn dry_text(rows: [DryRow]) -> Text {
   var text = headcount(rows.sum(row => row.people))
   for row in rows {
     text.add("\n- {row.name}, {headcount(row.people)}")
-    if row.rank == 2 { text.add(" (had no supply before)") }
+    if row.rank == 3 { text.add(" (had no supply before)") }
   }
 
   text

@@ -1,8 +1,8 @@
 // A plan in figures and words.
-import ./network { Network, Pipe, is_rising }
+import ./network { Network, Pipe, all_but, is_rising }
 import ./plan { Plan, plan_for }
-import ./routes { all_or_none, is_open_route }
-import ./supply { Route, end_of, is_from_source, is_supplied, supply }
+import ./routes { Reach, all_or_none, is_open_route }
+import ./supply { Route, end_of, is_from_source, is_supplied, opening_is_harmless, supply }
 import ./zone { Zone, is_zone, leaks_from_boundary }
 
 pub table Cause  | label: Str {
@@ -27,13 +27,15 @@ pub spec fn is_normally_supplied(network: Network, place: Int) -> Bool {
   is_supplied(network, network.normally_shut_valves(), place)
 }
 
-// It has water with every source running, once each working valve beside the burst is open.
-spec fn is_supplied_after_repair(network: Network, zone: Zone, place: Int) -> Bool {
-  shut = network.shut_valves().filter(valve => {
+// What's still shut once each working valve beside the burst is open.
+spec fn shut_after_repair(network: Network, zone: Zone) -> [Int] {
+  network.shut_valves().filter(valve => {
     not (zone.boundary.has(valve) and network.places[valve].kind == :valve(false))
   })
+}
 
-  is_supplied(network, shut, place)
+spec fn is_supplied_after_repair(network: Network, zone: Zone, place: Int) -> Bool {
+  is_supplied(network, shut_after_repair(network, zone), place)
 }
 
 // A row has its own neighborhood's name and people, and only blames the burst if it had water. One
@@ -67,14 +69,15 @@ pub fn outages(network: Network, dry: [Int], zone: read Zone?) -> List<Outage> {
   claim result.sum(outage => outage.people) == population(network, dry)
 
   usual = supply(network, network.normally_shut_valves())
+  repaired = zone.map(around => supply_after_repair(network, around))
   var found = dry.map(place => Outage {
     place,
     name: network.places[place].name,
     people: network.places[place].people(),
     cause: cause_of(
       usual.has(place),
-      zone is not none,
       zone is some(around) and around.inside.has(place),
+      repaired is some(water) and water.has(place),
     ),
   })
 
@@ -82,11 +85,23 @@ pub fn outages(network: Network, dry: [Int], zone: read Zone?) -> List<Outage> {
   found
 }
 
-table cause_of(had_water: Bool, has_burst: Bool, is_in_zone: Bool) -> Cause {
+fn supply_after_repair(network: Network, zone: Zone) -> Reach {
+  claim every place: Int {
+    result.has(place) == is_supplied_after_repair(network, zone, place)
+  }
+
+  reopened = network.working_valves().filter(valve => zone.boundary.has(valve))
+  shut = all_but(network.shut_valves(), reopened)
+  proof opening_is_harmless(network, shut, shut_after_repair(network, zone))
+  proof opening_is_harmless(network, shut_after_repair(network, zone), shut)
+  supply(network, shut)
+}
+
+table cause_of(had_water: Bool, is_in_zone: Bool, is_back_after_repair: Bool) -> Cause {
   false | _     | _     => :never_supplied
-  true  | false | _     => :shut_off
-  true  | true  | true  => :in_zone
-  true  | true  | false => :farther_along
+  true  | true  | _     => :in_zone
+  true  | false | true  => :farther_along
+  true  | false | false => :shut_off
 }
 
 pub fn people_in(network: Network, places: [Int]) -> Int {

@@ -14,6 +14,20 @@ test "each dry neighborhood has its cause" {
   expect names(network, left_open(plan)) == "V2"
 }
 
+fn causes(chains: Str) -> List<Text> {
+  network = sketch(chains)
+  plan = planned(network, "V1", "J1")
+  outages(network, plan.dry, plan.zone).map(outage => "{outage.name} {outage.cause.name}")
+}
+
+test "a neighborhood is farther along just if opening the valves beside the burst supplies it" {
+  expect causes("R-Y1-N1 R-V1-J1-X1-N2") == ["N2 farther_along", "N1 shut_off"]
+  expect causes("R-V1-J1-S1-J2-X1-N1-X2-N2") == ["N1 farther_along", "N2 shut_off"]
+  expect causes("R-V1-J1-Y1-N1") == ["N1 shut_off"]
+  expect causes("R-V1-J1-K1-N1-X1-R") == ["N1 farther_along"]
+  expect causes("R-X1-J2-V1-J1-N1-V2-N2") == ["N1 in_zone", "N2 shut_off"]
+}
+
 test "a route that can't be cut runs from its source to the burst" {
   network = sketch("R-S1-J1-S2-N1-V1-N2")
   plan = planned(network, "N1", "V1")
