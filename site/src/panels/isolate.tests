@@ -137,6 +137,32 @@ test "every source that can't be cut off is named, since stopping one wouldn't b
   expect tab.is_visible("No working valve cuts off T either, so stopping one source isn't enough.")
 }
 
+const two_ways = """
+  title: Two Ways
+  reservoir: Lake
+  valve: V1, stuck
+  junction: J1
+  junction: J2
+  junction: J3
+  neighborhood: Elms, 300 people
+  main: Elm Road, Lake, V1, J1
+  main: Bypass, Lake, J2, J3, J1
+  main: Spur, J1, Elms
+  """
+
+test "freeing a valve is only advised if the burst could then be isolated" {
+  (text, advice) = each(
+    (two_ways, "Stop it at the source."),
+    (two_ways.replace("main: Bypass", "# Bypass"), "Free V1, or stop it at the source."),
+  )
+  tab = open_tab("/")
+  use_text(tab, text)
+  tab.press_in("Spur, J1 to Elms", "enter")
+  expect tab.is_visible("Isolation is impossible") and tab.is_visible("Once Lake is stopped")
+  expect tab.texts(css(".impossible p"))[0]
+    == "Water from Lake gets to the burst through V1, which won't close. {advice}"
+}
+
 test "a burst can be reported from the keyboard" {
   tab = open_tab("/")
   tab.type("Report a burst", "nowhere")
