@@ -1,5 +1,6 @@
 // Reads back all that an operator or a crew acts on, and compares it with the slow model's answer.
 import json
+import random
 import test_tabs { BrowserTab, css, open_blank_tab }
 import ./helpers {
   closing_list, drawn_as, dry_list, order_lines, pipe_look, shut_list, steps_in, stuck_shut_list,
@@ -9,6 +10,7 @@ import ./rules/helpers as sketches { position_of, sketch, wet_places }
 import ./rules/model {
   Answer, answer_for, answer_in, burst_in, comeback_for, feeding, next_to, odd_town, open_to_burst,
   openable, places_of_kind, reopening_for, shut_now, stuck_shut, usually_wet, valves_beside,
+  worth_a_try,
 }
 import ./rules/network { Network, Pipe }
 import ./rules/scenario { Scenario }
@@ -133,14 +135,19 @@ fn expect_open_route(tab: BrowserTab, network: Network, burst: Pipe) {
   for i in 1..route.size { expect next_to(network, route[i - 1]).has(route[i]) }
 
   stuck = route.filter(place => network.places[place].kind == :valve(true))
-  expect tab.has_text(
-    css(".impossible"),
-    if stuck.is_empty() {
-      "There is no valve between {stops[0]} and the burst."
+  helpful = worth_a_try(network, burst)
+  advice = match helpful.size {
+    0 => "Stop it at the source."
+    1 => "Free {spoken(network, helpful)}, or stop it at the source."
+    else => "Free any one of {spoken(network, helpful)}, or stop it at the source."
+  }
+
+  expect tab.texts(css(".impossible p"))[0]
+    == if stuck.is_empty() and helpful.is_empty() {
+      "There is no valve between {stops[0]} and the burst. It has to be stopped at the source."
     } else {
-      "Water from {stops[0]} gets to the burst through {spoken(network, stuck)}, which"
-    },
-  )
+      "Water from {stops[0]} gets to the burst through {spoken(network, stuck)}, which won't close. {advice}"
+    }
 
   others = feeding(network, burst).filter(source => source != route[0])
   note = "No working valve cuts off {spoken(network, others)} either, so stopping one source isn't enough."
@@ -412,6 +419,28 @@ test "the panel, the map and the work order have the whole plan, in any town" (
 ) {
   town = odd_town(seed, is_mid_job: is_mid_job)
   expect_page_shows(open_on(town), town)
+}
+
+// Few of those towns have a burst that's fed past stuck valves, so here most valves are stuck.
+test "the advice names just the valves that are worth freeing, in towns with many stuck" {
+  set_time_limit(120s)
+  tab = open_on(odd_town(0))
+  var counts = List<Int>()
+  for seed in 0..60 {
+    var town = odd_town(seed, is_mid_job: seed % 2 == 0), rng = random.new(seed)
+    for edit place in town.network.places {
+      if place.kind == :valve(false) and rng.chance(0.7) { place.kind = :valve(true) }
+    }
+
+    if answer_in(town).is_possible { continue }
+    tab.store(:local, "scenario", json.encode(town))
+    expect_open_route(tab, town.network, burst_in(town))
+    if tab.has_text(css(".impossible"), "won't close") {
+      counts.push(min(worth_a_try(town.network, burst_in(town)).size, 2))
+    }
+  }
+
+  expect counts.has(0) and counts.has(1) and counts.has(2)
 }
 
 // Runs a check on each of the first thirty towns, which take turns in one tab, and again mid-job.

@@ -246,6 +246,15 @@ pub fn feeding(network: Network, burst: Pipe) -> List<Int> {
     .sorted()
 }
 
+// The stuck valves with which, freed by itself, the model finds a plan.
+pub fn worth_a_try(network: Network, burst: Pipe) -> List<Int> {
+  places_of_kind(network, :valve(true)).filter(valve => {
+    var freed = copy network
+    freed.places[valve].kind = :valve(false)
+    answer_for(freed, burst).is_possible
+  })
+}
+
 pub fn places_of_kind(network: Network, kind: Kind) -> List<Int> {
   List
     .filled_by(network.places.size, place => place)
