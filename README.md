@@ -15,7 +15,8 @@ whose pages are experimental, and has only been tried in Chromium.
   dry neighborhoods. *Walk out from the burst* goes to each valve and adjoining section in turn.
   Click a valve to mark it stuck, and the boundary widens. The plan can be copied as a work order.
   If isolation is impossible, both also give the sources to stop, the valves to close once they're
-  stopped, and who would then be dry. *Show the burst* frames it with the plan's valves.
+  stopped, and who would then be dry. The panel advises freeing just those stuck valves that would
+  each, freed alone, let the burst be isolated. *Show the burst* frames it with the plan's valves.
 - **Why they're dry.** The rows come in this order: "Beside the burst", "Farther along", "Behind a
   shut valve" and "Had no supply before". The third is for those who'd still be dry with every
   working valve beside the burst open, and the walk doesn't blame the burst for them.
@@ -217,6 +218,8 @@ position unless it's stuck open.
     tested.
 19. Valves that are stuck shut are found to hold a burst just when no water reaches it now, and it
     would with the normally open ones among them open. That the page then asks is only tested.
+20. When isolation is impossible, a stuck valve is found to be worth freeing just when the burst
+    could be isolated with that one working ([revision.stet](site/src/rules/revision.stet)).
 
 Throughout, the wording round the names and figures is only tested. So are the order of the dry rows,
 and which valve is chosen where either of two would do.

@@ -12,7 +12,7 @@ import ../rules/report {
   streets_at, unstoppable_route, unstoppable_sources,
 }
 import ../rules/restoring { Restoration, restoration_for }
-import ../rules/revision { if_it_sticks }
+import ../rules/revision { freeing_advice, if_it_sticks }
 import ../rules/shutdown { shutdown_for }
 import ../rules/work_order { held_open_lines, normal_order, still_dry_lines, work_order }
 import ./pipe_finder { PipeFinder }
@@ -38,7 +38,11 @@ pub view IsolatePanel() {
     closed_later: List<Int> = restoration?.closing else []
 
     <BurstHeading burst={burst}/>
-    if plan.unstoppable is none { <Totals plan={plan}/> } else { <Impossible plan={plan}/> }
+    if plan.unstoppable is none {
+      <Totals plan={plan}/>
+    } else {
+      <Impossible burst={burst} plan={plan}/>
+    }
     <WalkCard plan={plan} closed_later={closed_later}/>
     if plan.unstoppable is none {
       <ClosingList burst={burst} plan={plan} closed_later={closed_later}/>
@@ -95,7 +99,7 @@ view Totals(plan: Plan) {
   </dl>
 }
 
-view Impossible(plan: Plan) {
+view Impossible(burst: Pipe, plan: Plan) {
   route = unstoppable_route(plan)
   stuck = route.filter(place => desk.network.places[place].is_stuck())
   source = list_names(desk.network, route[..1])
@@ -107,7 +111,7 @@ view Impossible(plan: Plan) {
       <p>"There is no valve between {source} and the burst. It has to be stopped at the source."</p>
     } else {
       <p>
-        "Water from {source} gets to the burst through {list_names(desk.network, stuck)}, which won't close. Free a valve on that route, or stop it at the source."
+        "Water from {source} gets to the burst through {list_names(desk.network, stuck)}, which won't close. {freeing_advice(desk.network, burst)}"
       </p>
     }
     if not others.is_empty() {

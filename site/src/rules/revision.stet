@@ -1,9 +1,11 @@
 // How a plan changes when a valve sticks or is freed.
 import ./network { Network, Pipe, is_rising }
 import ./plan { Plan, plan_for }
-import ./report { count_people, list_names, people_in, population }
-import ./supply { is_dry_neighborhood, is_supplied }
-import ./zone { can_block, keeps_shut, leaks }
+import ./report {
+  count_people, list_names, people_in, population, unstoppable_route, unstoppable_route_is_open,
+}
+import ./supply { Route, is_dry_neighborhood, is_from_source, is_supplied, opening_is_harmless }
+import ./zone { can_block, is_leaking, keeps_shut, leaks }
 
 pub data Revision { added: List<Int>, text: Text }
 
@@ -106,5 +108,71 @@ pub fn if_it_sticks(network: Network, burst: Pipe, plan: Plan, valve: Int) -> Te
     "If it sticks: nobody else goes dry"
   } else {
     "If it sticks: {extra.with_commas()} more go dry"
+  }
+}
+
+// With this valve working, and every other as it is, these could be shut and would isolate the
+// burst.
+spec fn isolates_with(network: Network, burst: Pipe, valve: Int, shut: [Int]) -> Bool {
+  (every other in shut { other == valve or can_block(network, [other]) })
+    and not leaks(network, shut, burst)
+}
+
+spec fn helps_if_freed(network: Network, burst: Pipe, valve: Int) -> Bool {
+  any shut: List<Int> { isolates_with(network, burst, valve, shut) }
+}
+
+// The stuck valves that would each, freed alone, let a burst be isolated that can't be now.
+pub fn worth_freeing(network: Network, burst: Pipe) -> List<Int> {
+  require network.has_place(burst.from) and network.has_place(burst.to)
+  claim is_rising(result)
+  claim every valve: Int {
+    result.has(valve)
+      == (plan_for(network, burst).unstoppable is not none
+        and network.has_place(valve)
+        and network.places[valve].kind == :valve(true)
+        and not network.places[valve].is_shut
+        and helps_if_freed(network, burst, valve))
+  }
+
+  plan = plan_for(network, burst)
+  if plan.unstoppable is none { return [] }
+
+  // Such a valve is on every route that can't be cut, so only those on one route need trying.
+  route = unstoppable_route(plan)
+  proof unstoppable_route_is_open(network, burst)
+  prove every valve: Int {
+    every shut: List<Int> {
+      if isolates_with(network, burst, valve, shut) { route.has(valve) }
+    }
+  } by {
+    prove route.has(valve) or is_from_source(network, shut, Route { places: route })
+  }
+
+  network.stuck_open_valves()
+    .filter(valve => route.has(valve) and is_enough_to_free(network, burst, valve))
+}
+
+// If any setting isolates the burst, then so does shutting every valve that can be shut.
+fn is_enough_to_free(network: Network, burst: Pipe, valve: Int) -> Bool {
+  claim result == helps_if_freed(network, burst, valve)
+
+  all = network.blocking_valves() + [valve]
+  prove leaks(network, all, burst) or isolates_with(network, burst, valve, all)
+  prove every shut: List<Int> {
+    if isolates_with(network, burst, valve, shut) { not leaks(network, all, burst) }
+  } by {
+    opening_is_harmless(network, all, shut)
+  }
+
+  not is_leaking(network, all, burst)
+}
+
+pub fn freeing_advice(network: Network, burst: Pipe) -> Text {
+  valves = worth_freeing(network, burst)
+  match valves.size {
+    0 => "Stop it at the source."
+    1 => "Free {list_names(network, valves)}, or stop it at the source."
+    else => "Free any one of {list_names(network, valves)}, or stop it at the source."
   }
 }

@@ -1,4 +1,4 @@
-import ./helpers { pipe_between, position_of, sketch }
+import ./helpers { names, pipe_between, position_of, sketch }
 
 // What it would cost if V2 stuck, when the burst is between V2 and N1.
 fn cost(network: Network) -> Text {
@@ -14,4 +14,18 @@ test "people who never had water neither add to the cost of a stuck valve nor ta
 
 test "a valve that's already stuck is no fallback" {
   expect cost(sketch("R-S1-N2-V2-N1")) == "If it sticks: can't isolate"
+}
+
+fn freeing(chains: Str) -> Text {
+  network = sketch(chains)
+  names(network, worth_freeing(network, network.pipes[0]))
+}
+
+test freeing {
+  "J1-J2-S1-S2-R"            => "S1 S2"
+  "J1-J2-S1-R J2-S2-R"       => ""
+  "J1-J2-S1-J3-S2-R J3-S3-T" => "S1"
+  "J1-S1-R J1-S2-N1 J1-Y1-R" => "S1"
+  "J1-J2-S1-R J2-T"          => ""
+  "J1-J2-S1-V1-R"            => ""
 }
