@@ -131,6 +131,28 @@ The brief leaves these open, and this is what was decided.
 - There's one burst at a time, and a network has at most 500 places and 1,000 pipes. At that size the
   map is crowded, and some steps take a few seconds.
 
+## Limits
+
+These are known, and stay as built. [REVIEWS.md](REVIEWS.md) has inputs for all but the last.
+
+- Every blank map is "Untitled network" until its text renames it. So one drawing's text can replace
+  another drawing without a question, as their titles match.
+- A valve that's fitted on the burst's pipe leaves the burst on the longer part, without a question,
+  mid-job too. Check that it's the side where the crew found it.
+- Text can change a valve's normal position without a question. If older text has a normally shut
+  valve as an ordinary one while it's open, no step closes it afterward.
+- Edit network removes a shut valve without a question, mid-job too, and no order then reopens it.
+- The order for going back to normal doesn't say to restart a source that was stopped, and doesn't
+  mention a normally shut valve that's stuck open.
+- Text without `at X Y` gives a tangled map from about 200 places, and can put one place exactly
+  under another.
+- Enter in the empty "Report a burst" finder picks the network's first pipe. Ctrl+Z doesn't undo a
+  pick while the cursor is still in the finder.
+- With right-to-left names, the route under "Isolation is impossible" can be shown in the wrong
+  order. The sentence above it is right.
+- A burst that normally shut valves isolate by themselves isn't mid-job, so it's replaced or cleared
+  without a question. A later order may open those valves, to supply someone through that pipe.
+
 ## The rules, and what's proved
 
 These are proved of `plan_for` in [plan.stet](site/src/rules/plan.stet), for every network, every
