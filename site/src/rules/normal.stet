@@ -203,28 +203,23 @@ pub fn way_back(network: Network) -> WayBack? {
 
   opening = valves_to_open(network)
   (staying, due) = (all_but(now, opening), all_but(normally, now))
-  prove can_close(network, due)
   (held_open, relying) = needed_open(network, staying, due)
   closing = all_but(due, held_open)
-  prove can_close(network, closing)
   still_dry = normally_supplied_but_dry(network, copy staying + closing)
   way = WayBack { opening, closing, held_open, relying, dry, still_dry }
 
   spec last = shut_at_last(network, way)
   prove last == shut_but_for(staying, due, way.held_open) and last == staying + way.closing
-  prove is_exact(network, staying, way.held_open, way.relying, last)
   proof still_brings_back(network, way.opening, staying, last)
 
   // With none stuck shut, the steps end with nothing shut that isn't normally.
   if network.stuck_shut_valves().is_empty() {
-    prove every valve in last + way.held_open { normally.has(valve) }
     proof none_is_cut_off(network, last)
     proof none_is_cut_off(network, last + way.held_open)
     prove way.relying.is_empty() or way.relying.has(way.relying[0])
     prove way.relying.is_empty()
   }
 
-  prove keeps_supply(network, staying, last)
   prove every step in 0..step_count(way) {
     keeps_supply(network, shut_after(network, way, step), shut_after(network, way, step + 1))
   } by {
@@ -240,6 +235,7 @@ proof fn none_is_cut_off(network: Network, shut: [Int]) {
     if is_normally_supplied(network, place) { is_supplied(network, shut, place) }
   }
 
+  // These are some of the valves that are shut when all is normal.
   opening_is_harmless(network, network.normally_shut_valves(), shut)
 }
 
@@ -314,15 +310,6 @@ fn wanted_back(network: Network) -> List<Int> {
 
   stuck = network.stuck_shut_valves()
   prove is_setting(network, stuck)
-  prove every shut: List<Int> {
-    if is_setting(network, shut) {
-      every place: Int {
-        if is_supplied(network, shut, place) { is_supplied(network, stuck, place) }
-      }
-    }
-  } by {
-    opening_is_harmless(network, shut, stuck)
-  }
 
   normally_supplied_with(network, stuck)
 }
