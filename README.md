@@ -181,7 +181,8 @@ position unless it's stuck open.
 8. The panel's dry rows are the plan's neighborhoods, each once, with its own name and people. The
    head count is their sum. "Had no supply before" and "Beside the burst" are true of the rows that
    say so. Any other row says "Farther along" just if it would have water with every working valve
-   beside the burst open and every source running. Otherwise it says "Behind a shut valve".
+   beside the burst open and every source running. Otherwise, or with no burst, it says "Behind a
+   shut valve".
 9. "If it sticks" counts just the further people who'd go dry, however the burst was isolated
    without that valve and without opening a shut one. It says "can't isolate" just when there's no
    such way.
