@@ -19,7 +19,8 @@ whose pages are experimental, and has only been tried in Chromium.
   each, freed alone, let the burst be isolated. *Show the burst* frames it with the plan's valves.
 - **Why they're dry.** The rows come in this order: "Beside the burst", "Farther along", "Behind a
   shut valve" and "Had no supply before". The third is for those who'd still be dry with every
-  working valve beside the burst open, and the walk doesn't blame the burst for them.
+  working valve beside the burst open, and the walk doesn't blame the burst for them. So a row can
+  move there when a shut valve beside the burst is marked stuck.
 - **Following the job.** A valve is open or shut, and is normally open or normally shut. Tick off a
   crew's work with *Mark shut* and *Mark open*. A shut valve blocks water everywhere, and leaves the
   closing list. It's "Already shut" if it's normally open or beside the burst, also past stuck
