@@ -268,3 +268,27 @@ test "a yes doesn't replace a burst that another tab reported while the question
   expect tab.is_visible("Burst on Mill Lane") and other.is_visible("Burst on Mill Lane")
   expect tab.is_visible("Another tab has just changed the burst, so it wasn't replaced.")
 }
+
+test "restoring says to close before opening, just while there's a valve to close" {
+  tab = open_divided_town()
+  expect tab.texts(css(".restoring .muted"))
+    == ["Close before you open, or water will reach the burst."]
+  for valve in ["V13", "V17", "V19"] { mark(tab, "shut: {valve}") }
+  expect tab.texts(css(".restoring .muted")) == [] and restoring(tab) == ["Open V22, River Road"]
+}
+
+test "going back to normal says to open before closing, just when it has steps of both kinds" {
+  was_restored = each(false, true)
+  tab = open_divided_town()
+  for valve in ["V13", "V17", "V19"] { mark(tab, "shut: {valve}") }
+  if was_restored { mark(tab, "open: V22") }
+  tab.click("Mark repaired")
+  openings: List<Text> = ["Open V13, Mill Lane", "Open V17, Orchard Way", "Open V19, Mill Lane"]
+  (steps, advice) = (steps_in(tab, ".normal"), tab.texts(css(".normal .muted")))
+  if was_restored {
+    expect steps == openings + ["Close V22, River Road"]
+    expect advice == ["Open before you close, so that nobody is cut off on the way."]
+  } else {
+    expect steps == openings and advice == []
+  }
+}

@@ -189,3 +189,20 @@ test "whatever valves stand before a burst, losing it is asked about just while 
     }
   }
 }
+
+test "the question about another burst says what shows that a job is under way" {
+  tab = open_tab("/")
+  click_pipe(tab, "Dock Road, V23 to The Docks")
+  for (label, sign) in [
+    ("shut: V23", "Some valves are out of their normal positions."),
+    ("stuck: V23", "This burst is isolated by valves that are stuck shut."),
+  ] {
+    mark(tab, label)
+    click_pipe(tab, "High Street, V9 to J3")
+    expect tab.is_visible("Replace the burst on Dock Road?")
+    expect tab.texts(css(".room > dialog p")) == [
+      "{sign} The page follows one burst at a time, so it could then offer to open the valves that keep water from this one.",
+    ]
+    tab.click("Keep it")
+  }
+}

@@ -253,3 +253,17 @@ test "a click or a tap acts on what's drawn there, with every tool and at every 
     expect acted_on(tab, network) == if is_idle { none } else { drawn }
   }
 }
+
+test "a click within a valve's margin marks it, and one just beyond goes to its pipe or nothing" {
+  tab = open_sample()
+  (x, y) = each((590, 240), (608, 220), (590, 243), (614, 220))
+  click_at(tab, x, y)
+  expect drawn_as(tab, "stuck") == if (x, y) is (590, 240) | (608, 220) { ["V6"] } else { [] }
+  expect tab.texts(css(".burst-heading :is(h2, p)"))
+    == if y == 243 {
+      ["Burst on Church Street", "Between V6 and J3"]
+    } else {
+      ["Burst on High Street", "Between V9 and J3"]
+    }
+  expect tab.is_disabled("Undo") == (x == 614)
+}

@@ -1,6 +1,6 @@
 import test_tabs { BrowserTab, css, open_tab }
 import ../helpers {
-  click_pipe, click_place, closing_list, drawn_as, dry_list, order_lines, totals, use_text,
+  click_pipe, click_place, closing_list, drawn_as, dry_list, mark, order_lines, totals, use_text,
 }
 import ../readback { open_on }
 import ../rules/helpers as sketches { sketch }
@@ -202,4 +202,17 @@ test "typing a valve's name offers its own pipes before those of longer names" {
   ]
   tab.press("enter")
   expect tab.is_visible("Between Highmoor Reservoir and V1")
+}
+
+test "an impossible plan has no note on a revised list, and all is new once a valve is freed" {
+  tab = open_tab("/")
+  for valve in ["V10", "V7", "V4"] { mark(tab, "stuck: {valve}") }
+  expect tab.texts(css(".impossible p"))[0]
+    == "Water from Beacon Tank gets to the burst through V4, V7 and V10, which won't close. Free any one of V4, V7 and V10, or stop it at the source."
+  expect revision_note(tab) == ""
+  mark(tab, "freed: V7")
+  expect revision_note(tab)
+    == "V7 is freed. Now close V6, V7, V9 and V14. That cuts off another 7,940 people."
+  expect tab.texts(css(".closing li:has(.badge) .tag")) == ["V6", "V7", "V9", "V14"]
+  expect tab.texts(css(".closing .badge")) == ["New", "New", "New", "New"]
 }

@@ -347,3 +347,26 @@ test "the longest question has every line, and opens at its top" {
   expect question(tab).split_text("Line ").list().size == 1001
   expect tab.bounding_box(css(".room > dialog p")).y > 0.0
 }
+
+test "one question gives its reasons in order, from the town that would go to a doubtful street" {
+  tab = open_tab("/")
+  for label in ["shut: V6", "stuck: V9", "stuck: V10"] { mark(tab, label) }
+  use_text(tab, """
+    title: Elms
+    reservoir: Lake
+    valve: V6
+    valve: V9
+    valve: V1, shut
+    main: Lake, V6, V9
+    """)
+  reasons: List<Text> = [
+    "Alderwick would go, and Undo can't bring it back after a reload. It can be downloaded first: open “Type, open or download…” afresh, and press Download before you change the text.",
+    "This clears the burst on High Street, as if it were repaired. Some valves are out of their normal positions, so the page could then offer to open those that keep water from it.",
+    "This text doesn't have V9 as stuck. Use it anyway?",
+    "This text has no valve called V10, which is stuck or out of its normal position. That mark would be lost. Use it anyway?",
+    "This text opens V6. Use it anyway?",
+    "This text shuts V1. Use it anyway?",
+    "Line 6 has “Lake” as its street, but that's a place. Is the street missing?",
+  ]
+  expect tab.texts(css(".room > dialog p")) == [reasons.join(" ")]
+}

@@ -1,5 +1,5 @@
 import test_tabs { BrowserTab, css, open_tab }
-import ../helpers { click_pipe, closing_list, drawn_as, pipe_look }
+import ../helpers { click_pipe, closing_list, drawn_as, pipe_look, totals, use_text }
 import ../readback { open_on }
 import ../rules/helpers as sketches { sketch }
 import ../rules/scenario { Scenario }
@@ -102,4 +102,26 @@ test "the walk and the list say which valve can stay open only until supply is r
   expect tab.has_text(css(".walk"), "It can stay open only until supply is restored.")
   tab.click("Next")
   expect heading(tab) == ["Step 4 of 5", "Leave V3 open"]
+}
+
+test "a valve with both of its sides in the burst's section has nothing new beyond it" {
+  tab = open_tab("/")
+  use_text(tab, """
+    title: Ring
+    reservoir: Lake
+    valve: A
+    valve: B
+    junction: J1
+    neighborhood: Elms, 300 people
+    main: Elm Road, Lake, A, J1, Elms
+    main: Loop, J1, B, Elms
+    """)
+  tab.press_in("Elm Road, A to J1", "enter")
+  expect closing_list(tab) == ["A"] and totals(tab) == ["1", "300"]
+  tab.click("Walk out from the burst")
+  for _ in 0..2 { tab.click("Next") }
+  expect heading(tab) == ["Step 3 of 4", "Leave B open"]
+  expect tab.texts(css(".walk p")) == [
+    "There's nothing new beyond it. No water can come that way once the listed valves are closed.",
+  ]
 }
