@@ -4,9 +4,10 @@ import widgets/toasts
 import ./desk
 import ./rules/invent { invent }
 import ./rules/network { Network }
-import ./rules/normal { is_all_normal, is_held_by_stuck_valves }
+import ./rules/normal { is_all_normal }
 import ./rules/sample { alderwick }
 import ./rules/scenario { Scenario }
+import ./rules/sticking { is_isolated_by_stuck_valves }
 
 // All of these are kept, since Undo can bring back an earlier one.
 var invented: List<Network> = []
@@ -29,7 +30,7 @@ pub fn loss_warning() -> List<Text> {
 // What shows that a job is under way, if anything does.
 fn sign_of_job() -> Text? {
   if not is_all_normal(desk.network) { return "Some valves are out of their normal positions" }
-  if not is_held_by_stuck_valves(desk.network, try desk.scenario.burst_pipe()) { return none }
+  if not is_isolated_by_stuck_valves(desk.network, try desk.scenario.burst_pipe()) { return none }
   "This burst is isolated by valves that are stuck shut"
 }
 

@@ -265,5 +265,6 @@ test "a click within a valve's margin marks it, and one just beyond goes to its 
     } else {
       ["Burst on High Street", "Between V9 and J3"]
     }
+
   expect tab.is_disabled("Undo") == (x == 614)
 }

@@ -84,21 +84,6 @@ pub fn is_all_normal(network: Network) -> Bool {
   network.places.all(place => place.is_stuck() or place.is_shut == place.is_normally_shut)
 }
 
-// No water reaches the burst now, but it would if the normally open valves that are stuck shut were
-// open.
-pub fn is_held_by_stuck_valves(network: Network, burst: Pipe) -> Bool {
-  spec others = network.shut_valves().filter(valve => {
-    network.places[valve].kind == :valve(false) or network.places[valve].is_normally_shut
-  })
-
-  claim result
-    == (not leaks(network, network.shut_valves(), burst) and leaks(network, others, burst))
-
-  seized = network.places_where(place => place.is_stuck_shut() and not place.is_normally_shut)
-  shut = network.shut_valves()
-  not is_leaking(network, shut, burst) and is_leaking(network, all_but(shut, seized), burst)
-}
-
 pub fn way_back(network: Network) -> WayBack? {
   claim (result is none)
     == (is_all_normal(network)

@@ -1,9 +1,25 @@
-// Whether a shut valve is stuck makes no difference to where water goes, or to what's to close.
-import ./network { Network, Pipe }
+// Valves that are stuck shut. They may be all that isolates a burst, but that they're stuck makes
+// no difference to where water goes, or to what's to close.
+import ./network { Network, Pipe, all_but }
 import ./plan { plan_for, spares_the_most }
 import ./report { is_normally_supplied }
 import ./supply { flows_on, is_dry_neighborhood, is_supplied, opening_is_harmless }
-import ./zone { can_block, keeps_shut, leaks, leaks_from_boundary }
+import ./zone { can_block, is_leaking, keeps_shut, leaks, leaks_from_boundary }
+
+// No water reaches the burst now, but it would if the normally open valves that are stuck shut were
+// open.
+pub fn is_isolated_by_stuck_valves(network: Network, burst: Pipe) -> Bool {
+  spec others = network.shut_valves().filter(valve => {
+    network.places[valve].kind == :valve(false) or network.places[valve].is_normally_shut
+  })
+
+  claim result
+    == (not leaks(network, network.shut_valves(), burst) and leaks(network, others, burst))
+
+  wont_open = network.places_where(place => place.is_stuck_shut() and not place.is_normally_shut)
+  shut = network.shut_valves()
+  not is_leaking(network, shut, burst) and is_leaking(network, all_but(shut, wont_open), burst)
+}
 
 // The two networks differ at most in which of their shut valves are stuck.
 pub spec fn is_alike(one: Network, other: Network) -> Bool {
