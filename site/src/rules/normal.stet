@@ -20,18 +20,19 @@ pub data WayBack {
 }
 
 // What's shut after this many of the steps.
-spec fn shut_after(network: Network, way: WayBack, steps: Int) -> [Int] {
+spec fn shut_on_way_back(network: Network, way: WayBack, steps: Int) -> [Int] {
   opened = way.opening[..min(steps, way.opening.size)]
   closed = way.closing[..max(steps - way.opening.size, 0)]
   network.shut_valves().filter(valve => not opened.has(valve)) + closed
 }
 
-spec fn step_count(way: WayBack) -> Int { way.opening.size + way.closing.size }
+spec fn steps_back(way: WayBack) -> Int { way.opening.size + way.closing.size }
 
-spec fn shut_at_last(network: Network, way: WayBack) -> [Int] {
-  shut_after(network, way, step_count(way))
+spec fn shut_once_back(network: Network, way: WayBack) -> [Int] {
+  shut_on_way_back(network, way, steps_back(way))
 }
 
+// It had supply before, and loses its water between these two settings of the valves.
 spec fn is_cut_off(network: Network, before: [Int], after: [Int], place: Int) -> Bool {
   is_normally_supplied(network, place)
     and is_supplied(network, before, place)
@@ -47,7 +48,8 @@ spec fn keeps_supply(network: Network, before: [Int], after: [Int]) -> Bool {
   }
 }
 
-spec fn can_come_back(network: Network, place: Int) -> Bool {
+// It's a neighborhood that had supply before, and some setting of the working valves supplies it.
+spec fn can_be_supplied(network: Network, place: Int) -> Bool {
   is_normally_supplied(network, place)
     and network.places[place].is_neighborhood()
     and (any shut: List<Int> {
@@ -55,10 +57,10 @@ spec fn can_come_back(network: Network, place: Int) -> Bool {
     })
 }
 
-// Shutting this valve as well would leave someone dry who can come back.
-spec fn is_needed_open(network: Network, shut: [Int], valve: Int) -> Bool {
+// Shutting this valve as well would leave someone dry who can be supplied.
+spec fn has_to_be_opened(network: Network, shut: [Int], valve: Int) -> Bool {
   any place: Int {
-    can_come_back(network, place) and not is_supplied(network, shut + [valve], place)
+    can_be_supplied(network, place) and not is_supplied(network, shut + [valve], place)
   }
 }
 
@@ -109,7 +111,7 @@ pub fn way_back(network: Network) -> WayBack? {
   // has just been opened.
   claim if result is some(way) {
     every valve: Int {
-      shut_at_last(network, way).has(valve)
+      shut_once_back(network, way).has(valve)
         == (network.stuck_shut_valves().has(valve)
           or (network.normally_shut_valves().has(valve)
             and not way.held_open.has(valve)
@@ -121,7 +123,7 @@ pub fn way_back(network: Network) -> WayBack? {
   claim if result is some(way) {
     every valve in way.opening {
       if network.places[valve].is_normally_shut {
-        is_needed_open(network, shut_at_last(network, way), valve)
+        has_to_be_opened(network, shut_once_back(network, way), valve)
       }
     }
   }
@@ -133,14 +135,14 @@ pub fn way_back(network: Network) -> WayBack? {
         and not network.shut_valves().has(valve)
         and not network.stuck_shut_valves().is_empty()
         and (any place in way.relying {
-          not is_supplied(network, shut_at_last(network, way) + [valve], place)
+          not is_supplied(network, shut_once_back(network, way) + [valve], place)
         })
     }
   }
 
   // Those who are said to rely on the held valves are just those whom closing them would cut off.
   claim if result is some(way) {
-    last = shut_at_last(network, way)
+    last = shut_once_back(network, way)
     every place: Int {
       way.relying.has(place)
         == (network.has_place(place)
@@ -151,15 +153,21 @@ pub fn way_back(network: Network) -> WayBack? {
 
   // No step, taken in order, cuts off anyone who normally has supply.
   claim if result is some(way) {
-    every step in 0..step_count(way) {
-      keeps_supply(network, shut_after(network, way, step), shut_after(network, way, step + 1))
+    every step in 0..steps_back(way) {
+      keeps_supply(
+        network,
+        shut_on_way_back(network, way, step),
+        shut_on_way_back(network, way, step + 1),
+      )
     }
   }
 
   // It ends with every such neighborhood supplied that any setting of the working valves supplies.
   claim if result is some(way) {
     every place: Int {
-      if can_come_back(network, place) { is_supplied(network, shut_at_last(network, way), place) }
+      if can_be_supplied(network, place) {
+        is_supplied(network, shut_once_back(network, way), place)
+      }
     }
   }
 
@@ -169,7 +177,7 @@ pub fn way_back(network: Network) -> WayBack? {
       and (every place: Int {
         way.still_dry.has(place)
           == (is_normally_supplied(network, place)
-            and is_dry_neighborhood(network, shut_at_last(network, way), place))
+            and is_dry_neighborhood(network, shut_once_back(network, way), place))
       })
   }
 
@@ -188,14 +196,14 @@ pub fn way_back(network: Network) -> WayBack? {
 
   opening = valves_to_open(network)
   (staying, due) = (all_but(now, opening), all_but(normally, now))
-  (held_open, relying) = needed_open(network, staying, due)
-  closing = all_but(due, held_open)
+  held = valves_to_hold(network, staying, due)
+  closing = all_but(due, held.valves)
   still_dry = normally_supplied_but_dry(network, copy staying + closing)
-  way = WayBack { opening, closing, held_open, relying, dry, still_dry }
+  way = WayBack { opening, closing, held_open: held.valves, relying: held.relying, dry, still_dry }
 
-  spec last = shut_at_last(network, way)
+  spec last = shut_once_back(network, way)
   prove last == shut_but_for(staying, due, way.held_open) and last == staying + way.closing
-  proof still_brings_back(network, way.opening, staying, last)
+  proof still_supplies_everyone(network, way.opening, staying, last)
 
   // With none stuck shut, the steps end with nothing shut that isn't normally.
   if network.stuck_shut_valves().is_empty() {
@@ -205,8 +213,12 @@ pub fn way_back(network: Network) -> WayBack? {
     prove way.relying.is_empty()
   }
 
-  prove every step in 0..step_count(way) {
-    keeps_supply(network, shut_after(network, way, step), shut_after(network, way, step + 1))
+  prove every step in 0..steps_back(way) {
+    keeps_supply(
+      network,
+      shut_on_way_back(network, way, step),
+      shut_on_way_back(network, way, step + 1),
+    )
   } by {
     step_is_harmless(network, way, staying, step)
   }
@@ -224,29 +236,29 @@ proof fn none_is_cut_off(network: Network, shut: [Int]) {
   opening_is_harmless(network, network.normally_shut_valves(), shut)
 }
 
-// With these valves shut, all who can come back have water, and each normally shut valve that was
+// With these valves shut, all who can be supplied have water, and each normally shut valve that was
 // opened is needed for that.
-spec fn brings_back(network: Network, opening: [Int], shut: [Int]) -> Bool {
+spec fn supplies_everyone(network: Network, opening: [Int], shut: [Int]) -> Bool {
   (every place: Int {
-    if can_come_back(network, place) { is_supplied(network, shut, place) }
+    if can_be_supplied(network, place) { is_supplied(network, shut, place) }
   })
     and (every valve in opening {
-      if network.places[valve].is_normally_shut { is_needed_open(network, shut, valve) }
+      if network.places[valve].is_normally_shut { has_to_be_opened(network, shut, valve) }
     })
 }
 
 // The closings cut off no neighborhood, and can't make up for a valve that was opened.
-proof fn still_brings_back(network: Network, opening: [Int], staying: [Int], last: [Int]) {
-  require can_close(network, opening) and brings_back(network, opening, staying)
+proof fn still_supplies_everyone(network: Network, opening: [Int], staying: [Int], last: [Int]) {
+  require can_close(network, opening) and supplies_everyone(network, opening, staying)
   require every valve in staying { last.has(valve) }
   require every place: Int {
     if is_cut_off(network, staying, last, place) { not network.places[place].is_neighborhood() }
   }
 
-  claim brings_back(network, opening, last)
+  claim supplies_everyone(network, opening, last)
 
   prove every valve in opening {
-    if is_needed_open(network, staying, valve) { is_needed_open(network, last, valve) }
+    if has_to_be_opened(network, staying, valve) { has_to_be_opened(network, last, valve) }
   } by {
     opening_is_harmless(network, last + [valve], staying + [valve])
   }
@@ -262,7 +274,7 @@ fn valves_to_open(network: Network) -> List<Int> {
     network.stuck_shut_valves().has(valve) or network.normally_shut_valves().has(valve)
   }
 
-  claim brings_back(network, result, staying)
+  claim supplies_everyone(network, result, staying)
 
   stuck = network.stuck_shut_valves()
   moved = network.places_where(
@@ -272,7 +284,7 @@ fn valves_to_open(network: Network) -> List<Int> {
     network.places_where(place => place.can_close() and place.is_shut and place.is_normally_shut)
 
   // Ties are settled from last to first, as in restoring supply.
-  wanted = wanted_back(network)
+  wanted = neighborhoods_to_supply(network)
   sealed = with_spare_valves(network, stuck, spare.reversed(), wanted)
   opening = moved + all_but(spare, sealed)
 
@@ -280,7 +292,7 @@ fn valves_to_open(network: Network) -> List<Int> {
   prove every valve: Int { left.has(valve) == sealed.has(valve) }
   proof opening_is_harmless(network, sealed, left)
   prove every valve in opening {
-    if network.places[valve].is_normally_shut { is_needed_open(network, left, valve) }
+    if network.places[valve].is_normally_shut { has_to_be_opened(network, left, valve) }
   } by {
     opening_is_harmless(network, left + [valve], sealed + [valve])
   }
@@ -289,8 +301,8 @@ fn valves_to_open(network: Network) -> List<Int> {
 }
 
 // The most that can have water is what has it with every working valve open.
-fn wanted_back(network: Network) -> List<Int> {
-  claim every place: Int { result.has(place) == can_come_back(network, place) }
+fn neighborhoods_to_supply(network: Network) -> List<Int> {
+  claim every place: Int { result.has(place) == can_be_supplied(network, place) }
   claim is_all_supplied(network, network.stuck_shut_valves(), result)
 
   stuck = network.stuck_shut_valves()
@@ -318,33 +330,31 @@ spec fn shut_but_for(staying: [Int], due: [Int], held: [Int]) -> [Int] {
   staying + due.filter(valve => not held.has(valve))
 }
 
-// Going from `staying` to `last` cuts off no neighborhood, and closing any held valve then would.
-spec fn is_exact(
-  network: Network,
-  staying: [Int],
-  held: [Int],
-  relying: [Int],
-  last: [Int],
-) -> Bool {
-  (every place: Int {
-    if is_cut_off(network, staying, last, place) { not network.places[place].is_neighborhood() }
-  })
-    and (every valve in held {
-      any place in relying { not is_supplied(network, last + [valve], place) }
-    })
-    and (every place: Int {
-      relying.has(place)
-        == (network.has_place(place)
-          and network.places[place].is_neighborhood()
-          and is_cut_off(network, last, last + held, place))
-    })
-}
+// The valves that have to stay open, and the neighborhoods that closing them would cut off.
+data Held { valves: List<Int>, relying: List<Int> }
 
-// Which of the valves that are due to be closed have to stay open, and for whom.
-fn needed_open(network: Network, staying: [Int], due: [Int]) -> (List<Int>, List<Int>) {
+// Which of the valves that are due to be closed have to stay open, while `staying` are shut.
+fn valves_to_hold(network: Network, staying: [Int], due: [Int]) -> Held {
   proved require every valve in due { not staying.has(valve) }
-  claim every valve in result.0 { due.has(valve) }
-  claim is_exact(network, staying, result.0, result.1, shut_but_for(staying, due, result.0))
+  spec ending = shut_but_for(staying, due, result.valves)
+  claim every valve in result.valves { due.has(valve) }
+
+  // Closing the others cuts off no neighborhood, and closing any held valve as well would.
+  claim every place: Int {
+    if is_cut_off(network, staying, ending, place) { not network.places[place].is_neighborhood() }
+  }
+
+  claim every valve in result.valves {
+    any place in result.relying { not is_supplied(network, ending + [valve], place) }
+  }
+
+  // Those who rely on them are just those whom closing them all would cut off.
+  claim every place: Int {
+    result.relying.has(place)
+      == (network.has_place(place)
+        and network.places[place].is_neighborhood()
+        and is_cut_off(network, ending, ending + result.valves, place))
+  }
 
   wanted = normally_supplied_with(network, staying)
   sealed = with_spare_valves(network, staying, due, wanted)
@@ -365,7 +375,7 @@ fn needed_open(network: Network, staying: [Int], due: [Int]) -> (List<Int>, List
     opening_is_harmless(network, all_closed, last + [valve])
   }
 
-  (held, relying)
+  Held { valves: held, relying }
 }
 
 // The neighborhoods that normally have supply, and have it with these valves shut.
@@ -386,19 +396,23 @@ fn normally_supplied_with(network: Network, shut: [Int]) -> List<Int> {
 
 // An opening cuts nobody off. A closing can only cut off those whom all the closings together do.
 proof fn step_is_harmless(network: Network, way: WayBack, staying: [Int], step: Int) {
-  require 0 <= step < step_count(way)
+  require 0 <= step < steps_back(way)
   require every valve in staying {
     network.shut_valves().has(valve) and not way.opening.has(valve)
   }
 
-  require keeps_supply(network, staying, shut_at_last(network, way))
-  claim keeps_supply(network, shut_after(network, way, step), shut_after(network, way, step + 1))
+  require keeps_supply(network, staying, shut_once_back(network, way))
+  claim keeps_supply(
+    network,
+    shut_on_way_back(network, way, step),
+    shut_on_way_back(network, way, step + 1),
+  )
 
-  (before, after) = (shut_after(network, way, step), shut_after(network, way, step + 1))
+  (before, after) = (shut_on_way_back(network, way, step), shut_on_way_back(network, way, step + 1))
   if step < way.opening.size {
     opening_is_harmless(network, before, after)
   } else {
     opening_is_harmless(network, before, staying)
-    opening_is_harmless(network, shut_at_last(network, way), after)
+    opening_is_harmless(network, shut_once_back(network, way), after)
   }
 }
