@@ -1,9 +1,13 @@
-// Putting every working valve back in its normal position, once there's no burst.
-import ./network { Network, Pipe, all_but, is_rising }
+// Putting every working valve back in its normal position, once there's no burst. reopening.stet
+// chooses the valves to open, and holding.stet those to hold open.
+import ./holding { is_cut_off, shut_but_for, valves_to_hold }
+import ./network { Network, all_but, is_rising }
+import ./reopening {
+  can_be_supplied, has_to_be_opened, is_in_opening_order, supplies_everyone, valves_to_open,
+}
 import ./report { is_normally_supplied }
-import ./sparing { is_all_supplied, with_spare_valves }
 import ./supply { dry_neighborhoods, is_dry_neighborhood, is_supplied, opening_is_harmless, supply }
-import ./zone { can_close, is_leaking, is_setting, leaks }
+import ./zone { can_close }
 
 // The valves of `opening` are opened first, and then those of `closing` are closed.
 pub data WayBack {
@@ -17,73 +21,6 @@ pub data WayBack {
   dry: List<Int>,
   // The neighborhoods that had supply before, and have none after the last step.
   still_dry: List<Int>,
-}
-
-// What's shut after this many of the steps.
-spec fn shut_on_way_back(network: Network, way: WayBack, steps: Int) -> [Int] {
-  opened = way.opening[..min(steps, way.opening.size)]
-  closed = way.closing[..max(steps - way.opening.size, 0)]
-  network.shut_valves().filter(valve => not opened.has(valve)) + closed
-}
-
-spec fn steps_back(way: WayBack) -> Int { way.opening.size + way.closing.size }
-
-spec fn shut_once_back(network: Network, way: WayBack) -> [Int] {
-  shut_on_way_back(network, way, steps_back(way))
-}
-
-// It had supply before, and loses its water between these two settings of the valves.
-spec fn is_cut_off(network: Network, before: [Int], after: [Int], place: Int) -> Bool {
-  is_normally_supplied(network, place)
-    and is_supplied(network, before, place)
-    and not is_supplied(network, after, place)
-}
-
-// Behind a valve that's stuck shut, a place where nobody lives may be left dry.
-spec fn keeps_supply(network: Network, before: [Int], after: [Int]) -> Bool {
-  every place: Int {
-    if is_cut_off(network, before, after, place) {
-      not network.places[place].is_neighborhood() and not network.stuck_shut_valves().is_empty()
-    }
-  }
-}
-
-// It's a neighborhood that had supply before, and some setting of the working valves supplies it.
-spec fn can_be_supplied(network: Network, place: Int) -> Bool {
-  is_normally_supplied(network, place)
-    and network.places[place].is_neighborhood()
-    and (any shut: List<Int> {
-      is_setting(network, shut) and is_supplied(network, shut, place)
-    })
-}
-
-// Shutting this valve as well would leave someone dry who can be supplied.
-spec fn has_to_be_opened(network: Network, shut: [Int], valve: Int) -> Bool {
-  any place: Int {
-    can_be_supplied(network, place) and not is_supplied(network, shut + [valve], place)
-  }
-}
-
-// The normally open valves come first, and each kind is in the network's order.
-spec fn is_in_opening_order(network: Network, valves: [Int]) -> Bool {
-  every later in 0..valves.size {
-    every earlier in 0..later {
-      (one, other) = (network.places[valves[earlier]], network.places[valves[later]])
-      if one.is_normally_shut == other.is_normally_shut {
-        valves[earlier] < valves[later]
-      } else {
-        other.is_normally_shut
-      }
-    }
-  }
-}
-
-pub fn is_all_normal(network: Network) -> Bool {
-  claim result == every place in network.places {
-    if place.kind == :valve(false) { place.is_shut == place.is_normally_shut }
-  }
-
-  network.places.all(place => place.is_stuck() or place.is_shut == place.is_normally_shut)
 }
 
 pub fn way_back(network: Network) -> WayBack? {
@@ -154,11 +91,7 @@ pub fn way_back(network: Network) -> WayBack? {
   // No step, taken in order, cuts off anyone who normally has supply.
   claim if result is some(way) {
     every step in 0..steps_back(way) {
-      keeps_supply(
-        network,
-        shut_on_way_back(network, way, step),
-        shut_on_way_back(network, way, step + 1),
-      )
+      keeps_supply(network, shut_midway(network, way, step), shut_midway(network, way, step + 1))
     }
   }
 
@@ -214,16 +147,53 @@ pub fn way_back(network: Network) -> WayBack? {
   }
 
   prove every step in 0..steps_back(way) {
-    keeps_supply(
-      network,
-      shut_on_way_back(network, way, step),
-      shut_on_way_back(network, way, step + 1),
-    )
+    keeps_supply(network, shut_midway(network, way, step), shut_midway(network, way, step + 1))
   } by {
     step_is_harmless(network, way, staying, step)
   }
 
   way
+}
+
+pub fn is_all_normal(network: Network) -> Bool {
+  claim result == every place in network.places {
+    if place.kind == :valve(false) { place.is_shut == place.is_normally_shut }
+  }
+
+  network.places.all(place => place.is_stuck() or place.is_shut == place.is_normally_shut)
+}
+
+fn normally_supplied_but_dry(network: Network, shut: [Int]) -> List<Int> {
+  claim is_rising(result)
+  claim every place: Int {
+    result.has(place)
+      == (is_normally_supplied(network, place) and is_dry_neighborhood(network, shut, place))
+  }
+
+  usual = supply(network, network.normally_shut_valves())
+  dry_neighborhoods(network, shut).filter(place => usual.has(place))
+}
+
+// What's shut after this many of the steps.
+spec fn shut_midway(network: Network, way: WayBack, steps: Int) -> [Int] {
+  opened = way.opening[..min(steps, way.opening.size)]
+  closed = way.closing[..max(steps - way.opening.size, 0)]
+  network.shut_valves().filter(valve => not opened.has(valve)) + closed
+}
+
+spec fn steps_back(way: WayBack) -> Int { way.opening.size + way.closing.size }
+
+spec fn shut_once_back(network: Network, way: WayBack) -> [Int] {
+  shut_midway(network, way, steps_back(way))
+}
+
+// Behind a valve that's stuck shut, a place where nobody lives may be left dry.
+spec fn keeps_supply(network: Network, before: [Int], after: [Int]) -> Bool {
+  every place: Int {
+    if is_cut_off(network, before, after, place) {
+      not network.places[place].is_neighborhood() and not network.stuck_shut_valves().is_empty()
+    }
+  }
 }
 
 proof fn none_is_cut_off(network: Network, shut: [Int]) {
@@ -234,17 +204,6 @@ proof fn none_is_cut_off(network: Network, shut: [Int]) {
 
   // These are some of the valves that are shut when all is normal.
   opening_is_harmless(network, network.normally_shut_valves(), shut)
-}
-
-// With these valves shut, all who can be supplied have water, and each normally shut valve that was
-// opened is needed for that.
-spec fn supplies_everyone(network: Network, opening: [Int], shut: [Int]) -> Bool {
-  (every place: Int {
-    if can_be_supplied(network, place) { is_supplied(network, shut, place) }
-  })
-    and (every valve in opening {
-      if network.places[valve].is_normally_shut { has_to_be_opened(network, shut, valve) }
-    })
 }
 
 // The closings cut off no neighborhood, and can't make up for a valve that was opened.
@@ -264,136 +223,6 @@ proof fn still_supplies_everyone(network: Network, opening: [Int], staying: [Int
   }
 }
 
-// Every working valve that's normally open and shut now, and then the normally shut ones that are
-// needed. The valves that are due to be closed count as open, since those can be held.
-fn valves_to_open(network: Network) -> List<Int> {
-  spec staying = network.shut_valves().filter(valve => not result.has(valve))
-  claim can_close(network, result) and is_in_opening_order(network, result)
-  claim every valve in result { network.shut_valves().has(valve) }
-  claim every valve in staying {
-    network.stuck_shut_valves().has(valve) or network.normally_shut_valves().has(valve)
-  }
-
-  claim supplies_everyone(network, result, staying)
-
-  stuck = network.stuck_shut_valves()
-  moved = network.places_where(
-    place => place.can_close() and place.is_shut and not place.is_normally_shut
-  )
-  spare =
-    network.places_where(place => place.can_close() and place.is_shut and place.is_normally_shut)
-
-  // Ties are settled from last to first, as in restoring supply.
-  wanted = neighborhoods_to_supply(network)
-  sealed = with_spare_valves(network, stuck, spare.reversed(), wanted)
-  opening = moved + all_but(spare, sealed)
-
-  spec left = network.shut_valves().filter(valve => not opening.has(valve))
-  prove every valve: Int { left.has(valve) == sealed.has(valve) }
-  proof opening_is_harmless(network, sealed, left)
-  prove every valve in opening {
-    if network.places[valve].is_normally_shut { has_to_be_opened(network, left, valve) }
-  } by {
-    opening_is_harmless(network, left + [valve], sealed + [valve])
-  }
-
-  opening
-}
-
-// The most that can have water is what has it with every working valve open.
-fn neighborhoods_to_supply(network: Network) -> List<Int> {
-  claim every place: Int { result.has(place) == can_be_supplied(network, place) }
-  claim is_all_supplied(network, network.stuck_shut_valves(), result)
-
-  stuck = network.stuck_shut_valves()
-  prove is_setting(network, stuck)
-
-  normally_supplied_with(network, stuck)
-}
-
-fn normally_supplied_but_dry(network: Network, shut: [Int]) -> List<Int> {
-  claim is_rising(result)
-  claim every place: Int {
-    result.has(place)
-      == (is_normally_supplied(network, place) and is_dry_neighborhood(network, shut, place))
-  }
-
-  usual = supply(network, network.normally_shut_valves())
-  dry_neighborhoods(network, shut).filter(place => usual.has(place))
-}
-
-spec fn shut_but_for(staying: [Int], due: [Int], held: [Int]) -> [Int] {
-  claim every valve: Int {
-    result.has(valve) == (staying.has(valve) or (due.has(valve) and not held.has(valve)))
-  }
-
-  staying + due.filter(valve => not held.has(valve))
-}
-
-// The valves that have to stay open, and the neighborhoods that closing them would cut off.
-data Held { valves: List<Int>, relying: List<Int> }
-
-// Which of the valves that are due to be closed have to stay open, while `staying` are shut.
-fn valves_to_hold(network: Network, staying: [Int], due: [Int]) -> Held {
-  proved require every valve in due { not staying.has(valve) }
-  spec ending = shut_but_for(staying, due, result.valves)
-  claim every valve in result.valves { due.has(valve) }
-
-  // Closing the others cuts off no neighborhood, and closing any held valve as well would.
-  claim every place: Int {
-    if is_cut_off(network, staying, ending, place) { not network.places[place].is_neighborhood() }
-  }
-
-  claim every valve in result.valves {
-    any place in result.relying { not is_supplied(network, ending + [valve], place) }
-  }
-
-  // Those who rely on them are just those whom closing them all would cut off.
-  claim every place: Int {
-    result.relying.has(place)
-      == (network.has_place(place)
-        and network.places[place].is_neighborhood()
-        and is_cut_off(network, ending, ending + result.valves, place))
-  }
-
-  wanted = normally_supplied_with(network, staying)
-  sealed = with_spare_valves(network, staying, due, wanted)
-  held = all_but(due, sealed)
-  all_closed = copy staying + due
-  water = supply(network, all_closed)
-  relying = wanted.filter(place => not water.has(place))
-
-  spec last = shut_but_for(staying, due, held)
-  proof opening_is_harmless(network, sealed, last)
-  proof opening_is_harmless(network, last, staying)
-  proof opening_is_harmless(network, last + held, all_closed)
-  proof opening_is_harmless(network, all_closed, last + held)
-  prove every valve in held {
-    any place in relying { not is_supplied(network, last + [valve], place) }
-  } by {
-    opening_is_harmless(network, last + [valve], sealed + [valve])
-    opening_is_harmless(network, all_closed, last + [valve])
-  }
-
-  Held { valves: held, relying }
-}
-
-// The neighborhoods that normally have supply, and have it with these valves shut.
-fn normally_supplied_with(network: Network, shut: [Int]) -> List<Int> {
-  claim every place: Int {
-    result.has(place)
-      == (network.has_place(place)
-        and network.places[place].is_neighborhood()
-        and is_normally_supplied(network, place)
-        and is_supplied(network, shut, place))
-  }
-
-  (usual, water) = (supply(network, network.normally_shut_valves()), supply(network, shut))
-  network
-    .places_where(place => place.is_neighborhood())
-    .filter(place => usual.has(place) and water.has(place))
-}
-
 // An opening cuts nobody off. A closing can only cut off those whom all the closings together do.
 proof fn step_is_harmless(network: Network, way: WayBack, staying: [Int], step: Int) {
   require 0 <= step < steps_back(way)
@@ -402,13 +231,9 @@ proof fn step_is_harmless(network: Network, way: WayBack, staying: [Int], step: 
   }
 
   require keeps_supply(network, staying, shut_once_back(network, way))
-  claim keeps_supply(
-    network,
-    shut_on_way_back(network, way, step),
-    shut_on_way_back(network, way, step + 1),
-  )
+  claim keeps_supply(network, shut_midway(network, way, step), shut_midway(network, way, step + 1))
 
-  (before, after) = (shut_on_way_back(network, way, step), shut_on_way_back(network, way, step + 1))
+  (before, after) = (shut_midway(network, way, step), shut_midway(network, way, step + 1))
   if step < way.opening.size {
     opening_is_harmless(network, before, after)
   } else {
