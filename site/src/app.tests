@@ -1,5 +1,5 @@
 import test_tabs { css, open_tab, wait }
-import ./helpers {
+import ./testing/operator {
   choose, click_pipe, click_place, closing_list, drawn_as, dry_list, pipe_look, totals,
 }
 

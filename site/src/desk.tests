@@ -1,7 +1,7 @@
 import json
 import test_tabs { css, open_tab }
-import ./helpers { closing_list, drawn_as }
-import ./rules/helpers as sketches { position_of }
+import ./testing/operator { closing_list, drawn_as }
+import ./testing/sketches { position_of }
 
 with test_tabs
 

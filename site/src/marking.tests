@@ -1,6 +1,6 @@
 // Every control that marks a valve is a toggle, so a press that counted twice would undo itself.
 import test_tabs { BrowserTab, css, open_blank_tab, open_tab, wait }
-import ./helpers { click_place, drawn_as, mark }
+import ./testing/operator { click_place, drawn_as, mark }
 
 with test_tabs
 

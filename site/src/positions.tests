@@ -1,6 +1,6 @@
 // A valve's two positions are set, saved and guarded as its stuck mark is.
 import test_tabs { BrowserTab, css, open_tab, wait }
-import ./helpers {
+import ./testing/operator {
   choose, click_place, closing_list, drawn_as, mark, question, shut_list, stuck_shut_list,
 }
 

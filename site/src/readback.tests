@@ -2,18 +2,19 @@
 import json
 import random
 import test_tabs { BrowserTab, css, open_blank_tab }
-import ./helpers {
+import ./rules/network { Network, Pipe }
+import ./rules/scenario { Scenario }
+import ./testing/model {
+  Answer, answer_for, answer_in, burst_in, comeback_for, feeding, next_to, open_to_burst, openable,
+  places_of_kind, reopening_for, shut_now, stuck_shut, usually_wet, valves_beside, wet_places,
+  worth_a_try,
+}
+import ./testing/odd_towns { odd_town }
+import ./testing/operator {
   closing_list, drawn_as, dry_list, order_lines, pipe_look, shut_list, steps_in, stuck_shut_list,
   totals,
 }
-import ./rules/helpers as sketches { position_of, sketch, wet_places }
-import ./rules/model {
-  Answer, answer_for, answer_in, burst_in, comeback_for, feeding, next_to, odd_town, open_to_burst,
-  openable, places_of_kind, reopening_for, shut_now, stuck_shut, usually_wet, valves_beside,
-  worth_a_try,
-}
-import ./rules/network { Network, Pipe }
-import ./rules/scenario { Scenario }
+import ./testing/sketches { position_of, sketch }
 
 with test_tabs
 

@@ -1,12 +1,13 @@
 // A shift in the control room, with two tabs open, against a plain model of the desk.
 import random
 import test_tabs { BrowserTab, css, open_tab, wait }
-import ./helpers
 import ./readback { expect_page_shows, label_of, named, open_on, spoken }
-import ./rules/helpers as sketches { position_of }
-import ./rules/model { Answer, answer_in, is_job_under_way, odd_town, places_of_kind }
 import ./rules/network { Network }
 import ./rules/scenario { Scenario }
+import ./testing/model { Answer, answer_in, is_job_under_way, places_of_kind }
+import ./testing/odd_towns { odd_town }
+import ./testing/operator { mark }
+import ./testing/sketches { position_of }
 
 with test_tabs
 
@@ -55,11 +56,11 @@ fn list_with(tab: BrowserTab, valve: Str) -> Str {
   if tab.texts(css(".steps .tag")).has(valve) { ".steps" } else { ".rows" }
 }
 
-fn mark(tab: BrowserTab, town: Scenario, valve: Int, is_on_list: Bool) {
+fn toggle_stuck(tab: BrowserTab, town: Scenario, valve: Int, is_on_list: Bool) {
   place = town.network.places[valve]
   if is_on_list {
     label = "{if place.kind == :valve(true) { "freed" } else { "stuck" }}: {place.name}"
-    helpers.mark(tab, label, list: list_with(tab, place.name))
+    mark(tab, label, list: list_with(tab, place.name))
   } else {
     tab.press_in(css(".place[data-name={place.name}]"), "enter")
   }
@@ -89,7 +90,7 @@ fn work_a_shift(seed: Int, is_mid_job: Bool) {
         }
 
         valve = rng.choice(stuck + others) else continue
-        mark(tab, town, valve, move == :mark_on_list)
+        toggle_stuck(tab, town, valve, move == :mark_on_list)
         desk.change(current, toggled(town, valve))
       }
       :turn => {
@@ -97,7 +98,7 @@ fn work_a_shift(seed: Int, is_mid_job: Bool) {
         valve = position_of(town.network, name)
         var next = copy town
         next.network.places[valve].is_shut = not town.network.places[valve].is_shut
-        helpers.mark(
+        mark(
           tab,
           "{if town.network.places[valve].is_shut { "open" } else { "shut" }}: {name}",
           list: list_with(tab, name),

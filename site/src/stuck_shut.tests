@@ -1,10 +1,10 @@
 // Jobs in which a shut valve won't open, with answers that were worked out by hand.
 import test_tabs { BrowserTab, css, open_tab }
-import ./helpers {
-  choose, question, use_text, dry_list, click_place, closing_list, drawn_as, mark, order_lines,
-  shut_list, steps_in, stuck_shut_list, totals,
-}
 import ./job { open_divided_town }
+import ./testing/operator {
+  choose, click_place, closing_list, drawn_as, dry_list, mark, order_lines, question, shut_list,
+  steps_in, stuck_shut_list, totals, use_text,
+}
 
 with test_tabs
 

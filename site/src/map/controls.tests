@@ -2,12 +2,14 @@
 import json
 import random { Rng }
 import test_tabs { BrowserTab, css, open_blank_tab, open_tab, wait }
-import ../helpers { click_at, closing_list, drawn_as, point_to, position, tap_at, totals, use_text }
-import ../rules/helpers as sketches { position_of, sketch }
 import ../rules/network { Network }
 import ../rules/notation { write_network }
 import ../rules/sample { alderwick }
 import ../rules/scenario { Scenario }
+import ../testing/operator {
+  click_at, closing_list, drawn_as, point_to, position, tap_at, totals, use_text,
+}
+import ../testing/sketches { position_of, sketch }
 import ./labels { radius }
 
 with test_tabs

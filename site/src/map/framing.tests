@@ -1,33 +1,10 @@
 import test_tabs { BrowserTab, css, wait }
 import ../readback { open_on }
-import ../rules/helpers { pipe_between, position_of, sketch }
 import ../rules/plan { plan_for }
 import ../rules/scenario { Scenario }
+import ../testing/sketches { grid_town, pipe_between, position_of, sketch }
 
 with test_tabs
-
-// A grid of 12 by 14 corners with a valve between each two, which makes 480 places.
-pub fn grid_town() -> Network {
-  var chains: List<Text> = ["R-V-N0.0"]
-  for row in 0..12 {
-    for column in 0..14 {
-      corner = "N{row}.{column}"
-      if row < 11 { chains.push("{corner}-Vs{row}.{column}-N{row + 1}.{column}") }
-      if column < 13 { chains.push("{corner}-Ve{row}.{column}-N{row}.{column + 1}") }
-    }
-  }
-
-  var network = sketch(chains.join(" "))
-  for edit place in network.places {
-    (before, some(after)) = place.name.cut('.') else continue
-    row = before.trim_chars(ascii_set("NVse")).to_int() else panic("a name has its row")
-    column = after.to_int() else panic("a name has its column")
-    place.at.x = 60 + column * 84 + if before.starts_with("Ve") { 42 } else { 0 }
-    place.at.y = 40 + row * 70 + if before.starts_with("Vs") { 35 } else { 0 }
-  }
-
-  network
-}
 
 fn is_in_frame(tab: BrowserTab, selector: Str) -> Bool {
   (frame, box) = (tab.bounding_box(css(".zoomable-frame")), tab.bounding_box(css(selector)))

@@ -1,5 +1,5 @@
-import ../rules/helpers { position_of }
 import ../rules/sample { alderwick }
+import ../testing/sketches { position_of }
 
 fn side_of(name: Str) -> Side { name_side(alderwick, position_of(alderwick, name)) }
 

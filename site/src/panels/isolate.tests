@@ -1,10 +1,10 @@
 import test_tabs { BrowserTab, css, open_tab }
-import ../helpers {
+import ../readback { open_on }
+import ../rules/scenario { Scenario }
+import ../testing/operator {
   click_pipe, click_place, closing_list, drawn_as, dry_list, mark, order_lines, totals, use_text,
 }
-import ../readback { open_on }
-import ../rules/helpers as sketches { sketch }
-import ../rules/scenario { Scenario }
+import ../testing/sketches { sketch }
 
 with test_tabs
 

@@ -1,5 +1,5 @@
 import test_tabs { BrowserTab, becomes_true, css, open_tab }
-import ../helpers {
+import ../testing/operator {
   choose, click_at, click_pipe, click_place, closing_list, drawn_as, dry_list, question, use_text,
 }
 

@@ -1,11 +1,11 @@
 import random
 import test_tabs { BrowserTab, becomes_true, css, open_tab, wait }
-import ../helpers {
+import ../readback { open_on }
+import ../rules/scenario { Scenario }
+import ../testing/operator {
   choose, click_at, click_pipe, closing_list, drawn_as, dry_list, mark, order_lines, question,
   totals, use_text,
 }
-import ../readback { open_on }
-import ../rules/scenario { Scenario }
 
 with test_tabs
 

@@ -1,8 +1,8 @@
 import test_tabs { BrowserTab, css, open_tab }
-import ../helpers { click_pipe, closing_list, drawn_as, pipe_look, totals, use_text }
 import ../readback { open_on }
-import ../rules/helpers as sketches { sketch }
 import ../rules/scenario { Scenario }
+import ../testing/operator { click_pipe, closing_list, drawn_as, pipe_look, totals, use_text }
+import ../testing/sketches { sketch }
 
 with test_tabs
 

@@ -1,5 +1,5 @@
 import test_tabs { css, open_tab }
-import ../helpers { click_place, closing_list, pipe_look, totals }
+import ../testing/operator { click_place, closing_list, pipe_look, totals }
 
 with test_tabs
 

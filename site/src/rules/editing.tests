@@ -1,5 +1,6 @@
-import ./helpers { pipe_between, position_of, sketch }
-import ./model { next_to, odd_town }
+import ../testing/model { next_to }
+import ../testing/odd_towns { odd_town }
+import ../testing/sketches { pipe_between, position_of, sketch }
 import ./naming { pipe_name }
 import ./notation { read_network, write_network }
 import ./sample { alderwick }

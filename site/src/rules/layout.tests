@@ -1,4 +1,4 @@
-import ./helpers { Tangle, sketch }
+import ../testing/sketches { Tangle, sketch }
 import ./network { Point }
 import ./notation { read_network }
 import ./sample { alderwick }

@@ -1,7 +1,8 @@
 import random
-import ./helpers { names, sketch }
+import ../testing/model { losers, reopening_for, shut_now }
+import ../testing/odd_towns { stick_shut_valves }
+import ../testing/sketches { names, sketch }
 import ./invent { invent }
-import ./model { losers, reopening_for, shut_now, stick_shut_valves }
 
 // The way back in words. Each K has been opened, unless its name ends in "s".
 fn steps(chains: Str) -> Text {

@@ -1,4 +1,4 @@
-import ./model { odd_town }
+import ../testing/odd_towns { odd_town }
 import ./sample { alderwick }
 
 const typed: Str = embed "alderwick.txt"

@@ -1,5 +1,6 @@
-import ./helpers { Tangle, names, pipe_between, sketch, wet_places }
-import ./model { answer_in, burst_in, odd_town, shut_now }
+import ../testing/model { answer_in, burst_in, shut_now, wet_places }
+import ../testing/odd_towns { odd_town }
+import ../testing/sketches { Tangle, names, pipe_between, sketch }
 import ./report { Outage, outages }
 import ./shutdown { shutdown_for }
 

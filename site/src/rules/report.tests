@@ -1,5 +1,4 @@
-import ./helpers { names, pipe_between, sketch }
-import ./plan { plan_for }
+import ../testing/sketches { names, pipe_between, sketch }
 
 fn planned(network: Network, one: Str, other: Str) -> Plan {
   plan_for(network, network.pipes[pipe_between(network, one, other)])

@@ -1,7 +1,8 @@
 import random
-import ./helpers { names, pipe_between, sketch, wet_places }
+import ../testing/model { burst_in, comeback_for, wet_places }
+import ../testing/odd_towns { move_valves, odd_town, stick_shut_valves }
+import ../testing/sketches { names, pipe_between, sketch }
 import ./invent { invent }
-import ./model { burst_in, comeback_for, move_valves, odd_town, stick_shut_valves }
 import ./scenario { Scenario }
 
 // The steps for a burst between V1 and J1, in words.

@@ -1,4 +1,4 @@
-import ./helpers { names, pipe_between, position_of, sketch }
+import ../testing/sketches { names, pipe_between, position_of, sketch }
 
 // What it would cost if V2 stuck, when the burst is between V2 and N1.
 fn cost(network: Network) -> Text {

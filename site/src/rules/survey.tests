@@ -1,4 +1,4 @@
-import ./helpers { Tangle, sketch }
+import ../testing/sketches { Tangle, grid_town, sketch }
 
 expect [0, 1, 49, 50, 149, 150].map(people => risk_of(people, 1000))
   == [:nobody, :low, :low, :medium, :medium, :high]
@@ -22,18 +22,8 @@ test "each pipe is in one section, whose figures hold for a burst on that pipe" 
   }
 }
 
-// A grid of 12 by 14 corners, with a valve between each two, comes close to the map's 500 places.
 test "a network that fills the map is surveyed" {
-  var chains: List<Text> = ["R-V-N0.0"]
-  for row in 0..12 {
-    for column in 0..14 {
-      corner = "N{row}.{column}"
-      if row < 11 { chains.push("{corner}-Vs{corner}-N{row + 1}.{column}") }
-      if column < 13 { chains.push("{corner}-Ve{corner}-N{row}.{column + 1}") }
-    }
-  }
-
-  found = survey(sketch(chains.join(" ")))
+  found = survey(grid_town())
   expect found.size == 169 and found[0].risk == :unstoppable and found[1].people == 16_800
   expect found[2..].all(exposure => exposure.people == 100)
 }

@@ -1,4 +1,4 @@
-import ./helpers { Tangle, names, pipe_between, position_of, sketch }
+import ../testing/sketches { Tangle, names, pipe_between, position_of, sketch }
 import ./plan { plan_for }
 
 // Each step of the walk from a burst between two places of a sketch.

@@ -1,6 +1,7 @@
 // Reads a work order as a crew would, and tries what it says on the slow model.
-import ./helpers { position_of, sketch, wet_places }
-import ./model { burst_in, odd_town, shut_now }
+import ../testing/model { burst_in, shut_now, wet_places }
+import ../testing/odd_towns { odd_town }
+import ../testing/sketches { position_of, sketch }
 import ./plan { plan_for }
 
 fn lines_for(network: Network, burst: Pipe) -> List<Text> {

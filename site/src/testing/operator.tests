@@ -1,4 +1,4 @@
-// Steps and readings that the page tests share.
+// What an operator does on the page, and reads from it.
 import test_tabs { BrowserTab, css, wait }
 
 pub fn click_place(tab: BrowserTab, name: Str) {

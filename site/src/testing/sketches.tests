@@ -1,6 +1,5 @@
-// Small networks for tests, and a slow model of where water goes that shares no code with the
-// rules.
-import ./network { Kind, Network, Pipe, Place, Point }
+// Networks that tests sketch in a line of text.
+import ../rules/network { Kind, Network, Pipe, Place, Point }
 
 // Builds a network from chains such as "R-V1-N1 N1-S1-T". A name's first letter gives its kind:
 // Reservoir, Tank, Valve, Stuck valve, Neighborhood or Junction. X is a valve that has been shut,
@@ -54,6 +53,29 @@ pub fn names(network: Network, places: [Int]) -> Text {
   places.map(place => network.places[place].name).join(" ")
 }
 
+// A grid of 12 by 14 corners with a valve between each two, which makes 480 places.
+pub fn grid_town() -> Network {
+  var chains: List<Text> = ["R-V-N0.0"]
+  for row in 0..12 {
+    for column in 0..14 {
+      corner = "N{row}.{column}"
+      if row < 11 { chains.push("{corner}-Vs{row}.{column}-N{row + 1}.{column}") }
+      if column < 13 { chains.push("{corner}-Ve{row}.{column}-N{row}.{column + 1}") }
+    }
+  }
+
+  var network = sketch(chains.join(" "))
+  for edit place in network.places {
+    (before, some(after)) = place.name.cut('.') else continue
+    row = before.trim_chars(ascii_set("NVse")).to_int() else panic("a name has its row")
+    column = after.to_int() else panic("a name has its column")
+    place.at.x = 60 + column * 84 + if before.starts_with("Ve") { 42 } else { 0 }
+    place.at.y = 40 + row * 70 + if before.starts_with("Vs") { 35 } else { 0 }
+  }
+
+  network
+}
+
 // Any network of nine places, including ones with loose ends, double pipes and pipes that loop
 // back.
 pub type Slot = Int where 0 <= it < 9
@@ -73,18 +95,4 @@ pub fn Tangle.network(self) -> Network {
       to,
     }),
   }
-}
-
-// Spreads water along every pipe, again and again, from each source that isn't stopped.
-pub fn wet_places(network: Network, shut: [Int], stopped: [Int] = []) -> List<Bool> {
-  var wet = network.places.map(place => place.kind == :reservoir or place.kind == :tank)
-  for source in stopped { wet[source] = false }
-  for _ in network.places {
-    for pipe in network.pipes {
-      if wet[pipe.from] and not shut.has(pipe.to) { wet[pipe.to] = true }
-      if wet[pipe.to] and not shut.has(pipe.from) { wet[pipe.from] = true }
-    }
-  }
-
-  wet
 }

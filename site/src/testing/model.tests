@@ -1,84 +1,19 @@
-// Towns of every awkward shape, and a slow answer for each that shares no code with the rules.
-import random { Rng }
-import ./helpers { wet_places }
-import ./network { Kind, Network, People, Pipe, Place, Point }
-import ./scenario { Scenario }
+// The slow model: an answer for any town, by methods that share no code with the rules.
+import ../rules/network { Kind, Network, Pipe, Place, Point }
+import ../rules/scenario { Scenario }
 
-const crowds: List<People> = [0, 0, 1, 37, 410, 410, 2900, 10_000_000]
-
-// A town of up to 48 places, with a burst. Many pipes meet at its first place, which makes for long
-// lists, and some of its parts have no pipe to the rest. Mid-job, its valves are in any position,
-// and in half of the towns some are stuck shut.
-pub fn odd_town(seed: Int, is_mid_job: Bool = false) -> Scenario {
-  var rng = random.new(seed)
-  var network = Network { title: "Town {seed}" }
-
-  // The names are shuffled, so that their order says nothing about the places'.
-  var numbers = List.filled_by(rng.between(3, 48), number => number)
-  rng.shuffle(edit numbers)
-  for place, number in numbers {
-    from = if place < 2 or rng.chance(0.4) { 0 } else { rng.between(max(place - 2, 1), place - 1) }
-    kind = if place == 0 {
-      Kind.neighborhood(crowds[rng.below(crowds.size)])
-    } else if from == 0 and rng.chance(0.95) {
-      Kind.valve(false)
-    } else {
-      odd_kind(edit rng)
+// Spreads water along every pipe, again and again, from each source that isn't stopped.
+pub fn wet_places(network: Network, shut: [Int], stopped: [Int] = []) -> List<Bool> {
+  var wet = network.places.map(place => place.kind == :reservoir or place.kind == :tank)
+  for source in stopped { wet[source] = false }
+  for _ in network.places {
+    for pipe in network.pipes {
+      if wet[pipe.from] and not shut.has(pipe.to) { wet[pipe.to] = true }
+      if wet[pipe.to] and not shut.has(pipe.from) { wet[pipe.from] = true }
     }
-
-    at = Point { x: 80 + place % 8 * 150, y: 80 + place / 8 * 135 }
-    network.places.push(Place { name: "P{number}", kind, at })
-    if rng.chance(0.85) { join(edit rng, edit network, from, place) }
   }
 
-  for _ in 0..rng.below(numbers.size) {
-    join(edit rng, edit network, rng.between(1, numbers.size - 1), rng.between(1, numbers.size - 1))
-  }
-
-  join(edit rng, edit network, 0, 1)
-  rng.shuffle(edit network.pipes)
-  at_hub = network.pipes.find_where(pipe => pipe.from == 0 or pipe.to == 0)
-  burst = if rng.chance(0.6) { at_hub } else { rng.below(network.pipes.size) }
-  if is_mid_job {
-    move_valves(edit rng, edit network)
-    if rng.chance(0.5) { stick_shut_valves(edit rng, edit network) }
-  }
-
-  Scenario { network, burst }
-}
-
-pub fn move_valves(edit rng: Rng, edit network: Network) {
-  share = rng.float()
-  for edit place in network.places {
-    if place.kind is not :valve(_) { continue }
-    place.is_normally_shut = rng.chance(0.25)
-    place.is_shut =
-      place.kind == :valve(false) and rng.chance(if place.is_normally_shut { 0.8 } else { share })
-  }
-}
-
-// Some of the shut valves won't open.
-pub fn stick_shut_valves(edit rng: Rng, edit network: Network) {
-  for edit place in network.places {
-    if place.is_shut and rng.chance(0.3) { place.kind = :valve(true) }
-  }
-}
-
-fn odd_kind(edit rng: Rng) -> Kind {
-  match rng.below(20) {
-    0 => :reservoir
-    1 | 2 => :tank
-    3 => :junction
-    4 | 5 => :valve(true)
-    6..=10 => :valve(false)
-    else => :neighborhood(crowds[rng.below(crowds.size)])
-  }
-}
-
-fn join(edit rng: Rng, edit network: Network, one: Int, other: Int) {
-  if one == other or network.joins(one, other) { return }
-  (from, to) = if rng.chance(0.5) { (one, other) } else { (other, one) }
-  network.pipes.push(Pipe { street: "Street {rng.below(4)}", from, to })
+  wet
 }
 
 pub data Answer { is_possible: Bool, closing: List<Int>, dry: List<Int>, people: Int }
@@ -295,51 +230,3 @@ pub fn burst_in(town: Scenario) -> Pipe {
 }
 
 pub fn answer_in(town: Scenario) -> Answer { answer_for(town.network, burst_in(town)) }
-
-test "the towns have long lists, empty ones, and neighborhoods that are easy to overlook" {
-  towns = List.filled_by(100, seed => odd_town(seed))
-  answers = towns.map(answer_in)
-  expect answers.count(answer => answer.closing.size > 6) >= 5
-  expect answers.count(answer => answer.dry.size > 6) >= 5
-  expect answers.count(answer => answer.is_possible and answer.closing.is_empty()) >= 5
-  expect answers.count(answer => not answer.is_possible and not answer.dry.is_empty()) >= 5
-  expect towns.count(town => {
-    (answer, usual) = (answer_in(town), wet_places(town.network, []))
-    answer.closing.size > 0
-      and answer.dry.any(place => not usual[place])
-      and answer.dry.any(place => town.network.places[place].kind == :neighborhood(0))
-  }) >= 5
-}
-
-test "the towns have sources to stop, with and without valves to close and people who go dry" {
-  towns =
-    List.filled_by(100, seed => odd_town(seed)).filter(town => not answer_in(town).is_possible)
-  answers = towns.map(
-    town => answer_for(town.network, burst_in(town), feeding(town.network, burst_in(town)))
-  )
-  expect towns.count(town => feeding(town.network, burst_in(town)).size > 1) >= 5
-  expect answers.count(answer => answer.closing.is_empty()) >= 5
-  expect answers.count(answer => answer.closing.size > 0 and answer.people > 0) >= 5
-}
-
-test "mid-job, the towns have supply to restore, with and without further valves to close" {
-  towns = List.filled_by(100, seed => odd_town(seed, is_mid_job: true))
-  found = towns.filter_map(town => comeback_for(town.network, burst_in(town)))
-  expect found.count(comeback => comeback.closing.is_empty()) >= 5
-  expect found.count(comeback => comeback.closing.size > 0) >= 3
-  expect found.count(comeback => comeback.opening.size > 1) >= 5
-}
-
-test "mid-job, the towns have valves stuck shut beside the burst, and in the way of restoring" {
-  towns = List.filled_by(100, seed => odd_town(seed, is_mid_job: true))
-  expect towns.count(town => {
-    zone = open_to_burst(town.network, burst_in(town))
-    stuck_shut(town.network).any(valve => next_to(town.network, valve).any(place => zone[place]))
-  }) >= 5
-
-  expect towns.count(town => {
-    var freed = copy town.network
-    for valve in stuck_shut(town.network) { freed.places[valve].kind = :valve(false) }
-    comeback_for(freed, burst_in(town)) != comeback_for(town.network, burst_in(town))
-  }) >= 3
-}
