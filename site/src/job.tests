@@ -1,12 +1,11 @@
 // Follows a job from shutting to reopening, with answers that were worked out by hand.
 import test_tabs { BrowserTab, becomes_true, css, open_tab }
-import ./readback { open_on }
 import ./rules/notation { read_network, write_network }
 import ./rules/sample { alderwick }
 import ./rules/scenario { Scenario }
 import ./testing/operator {
-  choose, click_pipe, click_place, closing_list, drawn_as, dry_list, mark, order_lines, question,
-  shut_list, steps_in, totals, use_text,
+  choose, click_pipe, click_place, closing_list, drawn_as, dry_list, mark, open_on, order_lines,
+  question, shut_list, steps_in, totals, use_text,
 }
 
 with test_tabs

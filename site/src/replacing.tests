@@ -1,10 +1,11 @@
 // Text or an edit that takes away the burst's pipe would have the page offer to reopen its valves.
 import json
 import test_tabs { BrowserTab, becomes_true, css, open_tab }
-import ./readback { open_on }
 import ./rules/notation { read_network, write_network }
 import ./testing/model { is_job_under_way }
-import ./testing/operator { choose, click_pipe, click_place, drawn_as, mark, question, use_text }
+import ./testing/operator {
+  choose, click_pipe, click_place, drawn_as, mark, open_on, question, use_text,
+}
 import ./testing/sketches { pipe_between, sketch }
 
 with test_tabs

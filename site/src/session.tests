@@ -1,13 +1,14 @@
 // A shift in the control room, with two tabs open, against a plain model of the desk.
 import random
 import test_tabs { BrowserTab, css, open_tab, wait }
-import ./readback { expect_page_shows, label_of, named, open_on, spoken }
 import ./rules/network { Network }
 import ./rules/scenario { Scenario }
 import ./testing/model { Answer, answer_in, is_job_under_way, places_of_kind }
 import ./testing/odd_towns { odd_town }
-import ./testing/operator { mark }
+import ./testing/operator { mark, open_on }
+import ./testing/readback { expect_page_shows }
 import ./testing/sketches { position_of }
+import ./testing/wording { label_of, named, spoken }
 
 with test_tabs
 

@@ -1,7 +1,7 @@
 import test_tabs { BrowserTab, css, wait }
-import ../readback { open_on }
 import ../rules/plan { plan_for }
 import ../rules/scenario { Scenario }
+import ../testing/operator { open_on }
 import ../testing/sketches { grid_town, pipe_between, position_of, sketch }
 
 with test_tabs

@@ -1,12 +1,12 @@
 import json
 import test_tabs { BrowserTab, becomes_true, css, open_blank_tab, open_tab, role, wait }
-import ../readback { open_on }
 import ../rules/invent { invent }
 import ../rules/network { Network }
 import ../rules/scenario { Scenario }
 import ../testing/model { next_to }
 import ../testing/operator {
-  click_at, click_pipe, click_place, closing_list, dry_list, pipe_look, point_to, position, totals,
+  click_at, click_pipe, click_place, closing_list, dry_list, open_on, pipe_look, point_to, position,
+  totals,
 }
 
 with test_tabs

@@ -1,9 +1,12 @@
+import json
 import test_tabs { BrowserTab, css, open_tab }
-import ../readback { open_on }
 import ../rules/scenario { Scenario }
+import ../testing/odd_towns { odd_town }
 import ../testing/operator {
-  click_pipe, click_place, closing_list, drawn_as, dry_list, mark, order_lines, totals, use_text,
+  click_pipe, click_place, closing_list, drawn_as, dry_list, mark, open_on, order_lines, totals,
+  use_text,
 }
+import ../testing/readback { expect_page_shows }
 import ../testing/sketches { sketch }
 
 with test_tabs
@@ -215,4 +218,24 @@ test "an impossible plan has no note on a revised list, and all is new once a va
     == "V7 is freed. Now close V6, V7, V9 and V14. That cuts off another 7,940 people."
   expect tab.texts(css(".closing li:has(.badge) .tag")) == ["V6", "V7", "V9", "V14"]
   expect tab.texts(css(".closing .badge")) == ["New", "New", "New", "New"]
+}
+
+// These are the towns that testing/variety.tests shows to have every kind of awkward case.
+test "the panel, the map and the work order have the whole plan, in a hundred towns" {
+  set_time_limit(120s)
+  is_mid_job = each(false, true)
+  tab = open_on(odd_town(0))
+  for seed in 0..100 {
+    town = odd_town(seed, is_mid_job: is_mid_job)
+    tab.store(:local, "scenario", json.encode(town))
+    expect_page_shows(tab, town)
+  }
+}
+
+test "the panel, the map and the work order have the whole plan, in any town" (
+  seed: Int,
+  is_mid_job: Bool,
+) {
+  town = odd_town(seed, is_mid_job: is_mid_job)
+  expect_page_shows(open_on(town), town)
 }

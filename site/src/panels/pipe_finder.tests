@@ -1,5 +1,5 @@
 import test_tabs { css, open_tab }
-import ../readback { label_of }
+import ../testing/wording { label_of }
 
 with test_tabs
 

@@ -1,10 +1,9 @@
 import random
 import test_tabs { BrowserTab, becomes_true, css, open_tab, wait }
-import ../readback { open_on }
 import ../rules/scenario { Scenario }
 import ../testing/operator {
-  choose, click_at, click_pipe, closing_list, drawn_as, dry_list, mark, order_lines, question,
-  totals, use_text,
+  choose, click_at, click_pipe, closing_list, drawn_as, dry_list, mark, open_on, order_lines,
+  question, totals, use_text,
 }
 
 with test_tabs

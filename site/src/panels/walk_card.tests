@@ -1,8 +1,12 @@
 import test_tabs { BrowserTab, css, open_tab }
-import ../readback { open_on }
 import ../rules/scenario { Scenario }
-import ../testing/operator { click_pipe, closing_list, drawn_as, pipe_look, totals, use_text }
+import ../testing/model { answer_in, burst_in, dry_rows, openable, stuck_shut }
+import ../testing/operator {
+  click_pipe, closing_list, drawn_as, open_on, pipe_look, totals, use_text,
+}
+import ../testing/readback { in_thirty_towns }
 import ../testing/sketches { sketch }
+import ../testing/wording { headcount, named }
 
 with test_tabs
 
@@ -124,4 +128,36 @@ test "a valve with both of its sides in the burst's section has nothing new beyo
   expect tab.texts(css(".walk p")) == [
     "There's nothing new beyond it. No water can come that way once the listed valves are closed.",
   ]
+}
+
+test "the walk closes the valves of the closing list, each at its own step, and no others" {
+  set_time_limit(120s)
+  in_thirty_towns((tab, town) => {
+    tab.click("Walk out from the burst")
+    shut = named(town.network, openable(town.network))
+    seized = named(town.network, stuck_shut(town.network))
+    var closed = List<Text>()
+    loop {
+      title = tab.texts(css(".walk h3")).join("")
+      if title.strip_prefix("Close ") is some(valve) { closed.push(valve) }
+      expect drawn_as(tab, "close").sorted() == closed.sorted()
+      expect drawn_as(tab, "shut") == shut
+      is_at_shut = title.words().any(word => shut.has(word))
+      expect title.ends_with(" is already shut") == is_at_shut
+      expect title.ends_with(" is stuck shut") == title.words().any(word => seized.has(word))
+      expect not is_at_shut or tab.is_visible("It's stuck")
+      if tab.is_visible("Finish") { break }
+      tab.click("Next")
+    }
+
+    answer = answer_in(town)
+    expect closed.sorted() == named(town.network, answer.closing).sorted()
+    expect tab.is_visible("The walk has met a source") == not answer.is_possible
+    farther = dry_rows(town.network, burst_in(town), answer.dry).filter(row => row.rank == 1)
+    expect tab.has_text(css(".walk"), "nobody farther along")
+      == (answer.is_possible and farther.is_empty())
+    expect tab.has_text(css(".walk"), ", with {headcount(farther.sum(row => row.people))}.")
+      == (answer.is_possible and not farther.is_empty())
+    tab.click("Finish")
+  })
 }

@@ -1,5 +1,8 @@
 import test_tabs { css, open_tab }
+import ../testing/model { answer_for, one_pipe_a_section, people_at, shut_now, wet_places }
 import ../testing/operator { click_place, closing_list, pipe_look, totals }
+import ../testing/readback { in_thirty_towns }
+import ../testing/wording { spoken }
 
 with test_tabs
 
@@ -26,4 +29,32 @@ test "a stuck valve changes the ranking, and picking a section tries a burst the
   expect pipe_look(tab, "Beacon Lane, J2 to V4") == "unstoppable"
   tab.click("Southbank")
   expect closing_list(tab) == ["V21", "V22"] and totals(tab) == ["2", "2,300"]
+}
+
+test "the weak spots have every section, with its valves and the people that it would cut off" {
+  set_time_limit(120s)
+  in_thirty_towns((tab, town) => {
+    tab.click("Weak spots")
+    network = town.network
+    wet_now = wet_places(network, shut_now(network))
+    answers = one_pipe_a_section(network).map(pipe => answer_for(network, pipe))
+    expect tab.count(css(".unstoppable button")) == answers.count(answer => not answer.is_possible)
+
+    rows = answers.filter(answer => answer.is_possible).map(answer => {
+      people = answer.dry.filter(place => wet_now[place]).sum(place => people_at(network, place))
+      (-people, "{answer.closing.size}", spoken(network, answer.closing))
+    })
+
+    people = tab.texts(css("tbody td:nth-child(3)"))
+    expect people == rows.sorted().map(row => (-row.0).with_commas())
+    valves = tab.texts(css("tbody td:nth-child(2)"))
+    sections = tab.texts(css("tbody td:nth-child(1)"))
+    for (minus_people, count, closing) in rows {
+      expect any i in 0..people.size {
+        people[i] == (-minus_people).with_commas()
+          and valves[i] == count
+          and sections[i].ends_with(closing)
+      }
+    }
+  })
 }

@@ -56,6 +56,48 @@ fn answer_with(network: Network, is_possible: Bool, closing: [Int], stopped: [In
   answer
 }
 
+// `rank` is the position of the row's reason among the four that the panel gives.
+pub data DryRow { rank: Int, name: Text, people: Int }
+
+pub fn dry_rows(network: Network, burst: Pipe, dry: [Int]) -> List<DryRow> {
+  (usual, zone) = (usually_wet(network), open_to_burst(network, burst))
+  beside = valves_beside(network, burst)
+  repaired = wet_places(network, shut_now(network).filter(valve => not beside.has(valve)))
+  dry
+    .map(place => DryRow {
+      rank: if not usual[place] {
+        3
+      } else if zone[place] {
+        0
+      } else if repaired[place] {
+        1
+      } else {
+        2
+      },
+      name: network.places[place].name,
+      people: people_at(network, place),
+    })
+    .sorted_by(row => (row.rank, -row.people))
+}
+
+pub fn dry_rows_with_no_burst(network: Network) -> List<DryRow> {
+  (wet, usual) = (wet_places(network, shut_now(network)), usually_wet(network))
+  List
+    .filled_by(network.places.size, place => place)
+    .filter(place => network.places[place].kind is :neighborhood(_) and not wet[place])
+    .map(place => DryRow {
+      rank: if usual[place] { 2 } else { 3 },
+      name: network.places[place].name,
+      people: people_at(network, place),
+    })
+    .sorted_by(row => (row.rank, -row.people))
+}
+
+pub fn people_at(network: Network, place: Int) -> Int {
+  :neighborhood(people) = network.places[place].kind else panic("only a neighborhood is dry")
+  people
+}
+
 pub data Comeback { closing: List<Int>, opening: List<Int>, back: List<Int> }
 
 // The most places that can have water with the burst dry, if `kept` stay shut, and what else is
@@ -173,6 +215,29 @@ pub fn valves_beside(network: Network, burst: Pipe) -> List<Int> {
   })
 }
 
+pub fn listed_as_shut(network: Network, burst: Pipe) -> List<Int> {
+  beside = valves_beside(network, burst)
+  openable(network).filter(valve => beside.has(valve) or not network.places[valve].is_normally_shut)
+}
+
+// One pipe from each run of pipes that has no valve within it.
+pub fn one_pipe_a_section(take network: Network) -> List<Pipe> {
+  for edit place in network.places {
+    if place.kind == :valve(true) { place.kind = :valve(false) }
+  }
+
+  var found = List<Pipe>(), seen = List.filled(network.places.size, false)
+  for pipe in network.pipes {
+    if seen[pipe.from] or seen[pipe.to] { continue }
+    found.push(pipe)
+    for place, is_open in open_to_burst(network, pipe) {
+      if is_open { seen[place] = true }
+    }
+  }
+
+  found
+}
+
 // The sources that feed the burst even with every working valve shut.
 pub fn feeding(network: Network, burst: Pipe) -> List<Int> {
   zone = open_to_burst(network, burst)
@@ -206,6 +271,10 @@ pub fn openable(network: Network) -> List<Int> {
 
 pub fn stuck_shut(network: Network) -> List<Int> {
   places_of_kind(network, :valve(true)).filter(valve => network.places[valve].is_shut)
+}
+
+pub fn stuck_open(network: Network) -> List<Int> {
+  places_of_kind(network, :valve(true)).filter(valve => not network.places[valve].is_shut)
 }
 
 fn not_stuck_open(network: Network) -> List<Int> {

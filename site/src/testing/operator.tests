@@ -1,5 +1,14 @@
 // What an operator does on the page, and reads from it.
-import test_tabs { BrowserTab, css, wait }
+import json
+import test_tabs { BrowserTab, css, open_blank_tab, wait }
+import ../rules/scenario { Scenario }
+
+pub fn open_on(town: Scenario) -> BrowserTab {
+  tab = open_blank_tab()
+  tab.store(:local, "scenario", json.encode(town))
+  tab.visit("/")
+  tab
+}
 
 pub fn click_place(tab: BrowserTab, name: Str) {
   tab.click(css(".place[data-name=\"{name}\"] .target"))
