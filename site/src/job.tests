@@ -1,17 +1,18 @@
 // Follows a job from shutting to reopening, with answers that were worked out by hand.
 import test_tabs { BrowserTab, becomes_true, css, open_tab }
-import ./rules/notation { read_network, write_network }
-import ./rules/sample { alderwick }
+import ./rules/notation { read_network }
 import ./rules/scenario { Scenario }
 import ./testing/operator {
   choose, click_pipe, click_place, closing_list, drawn_as, dry_list, mark, open_on, order_lines,
   question, shut_list, steps_in, totals, use_text,
 }
+import ./testing/towns {
+  Standing, alderwick_with, dock_road, elm_village, mill_lane, open_divided_town, open_village,
+}
 
 with test_tabs
 
 const isolated = "The burst is isolated."
-const mill_lane = "Mill Lane, V13 to J5"
 
 test "a valve that's marked shut leaves the closing list, until the burst is isolated" {
   tab = open_tab("/")
@@ -69,16 +70,6 @@ test "a valve can be marked shut before the source is stopped" {
     "[ ] V2, North Road",
     "Without water then: 0 people",
   ]
-}
-
-// V22 is kept shut between two districts, and Mill Lane has burst.
-pub fn open_divided_town() -> BrowserTab {
-  tab = open_tab("/")
-  use_text(tab, write_network(alderwick).replace("valve: V22,", "valve: V22, normally shut,"))
-  expect question(tab).contains("This text shuts V22.")
-  tab.click("Replace")
-  click_pipe(tab, mill_lane)
-  tab
 }
 
 fn restoring(tab: BrowserTab) -> List<Text> { steps_in(tab, ".restoring") }
@@ -151,30 +142,17 @@ test "a stuck valve among the restoring steps brings back fewer, or nobody" {
   expect tab.count(css(".restoring")) == 0 and shut_list(tab) == ["V13", "V22"]
 }
 
-const elm_village = """
-  title: Elm Village
-  reservoir: Lake
-  valve: V1
-  valve: V2
-  valve: V3, normally shut
-  valve: V4, shut
+// New Estate is behind a valve that's kept shut, and so has never had supply.
+const new_estate = """
   valve: V5, normally shut
-  junction: J1
-  neighborhood: Elms, 300 people
   neighborhood: New Estate, 50 people
-  main: Elm Road, Lake, V1, J1, V2, Elms
-  main: Back Lane, Lake, V3, Elms
-  main: Mill Lane, Lake, V4, Elms
   main: New Road, Lake, V5, New Estate
   """
 
 test "supply is restored by a normally open valve if it can be, and only to those who had it" {
   (v4, opened, shut_lines) =
     each(("shut", "V4, Mill Lane", 1), ("normally shut", "V3, Back Lane", 0))
-  tab = open_tab("/")
-  use_text(tab, elm_village.replace("V4, shut", "V4, {v4}"))
-  tab.click("Replace")
-  tab.press_in("Elm Road, V1 to J1", "enter")
+  tab = open_village("{elm_village(v4)}\n{new_estate}")
   expect closing_list(tab) == ["V1"] and shut_list(tab) == List.filled(shut_lines, Text("V4"))
   expect dry_list(tab) == ["Elms", "New Estate"]
   expect restoring(tab) == ["Close V2, Elm Road", "Open {opened}"] and back_list(tab) == ["Elms"]
@@ -186,13 +164,11 @@ test "supply is restored by a normally open valve if it can be, and only to thos
 
 test "a valve that's both shut and stuck is refused at its line" {
   tab = open_tab("/")
-  use_text(tab, elm_village.replace("V4, shut", "V4, shut, stuck"))
+  use_text(tab, elm_village("shut, stuck"))
   expect tab.is_visible(
     "Line 6: “stuck” means stuck open. For a valve that won't open, write “stuck shut”."
   )
 }
-
-const dock_road = "Dock Road, V23 to The Docks"
 
 test "a valve that's shut is guarded from another burst and another town, until it's undone" {
   tab = open_tab("/")
@@ -214,23 +190,7 @@ test "a valve that's shut is guarded from another burst and another town, until 
 
 type Report = on_map | in_finder | in_weak_spots
 
-table Standing | details: Str           | is_asked: Bool {
-  shut         | "shut"                 | true
-  opened       | "normally shut, open"  | true
-  kept_shut    | "normally shut"        | false
-  stuck        | "normally shut, stuck" | false
-  repaired     | "shut"                 | false
-}
-
-test "every way to report another burst asks first, just while a working valve is out of position" {
-  set_time_limit(120s)
-  (way, standing) = (each(Report.all), each(Standing.all))
-  network =
-    read_network(write_network(alderwick).replace("valve: V6,", "valve: V6, {standing.details},"))
-  tab = open_on(Scenario { network, burst: if standing == :repaired { none } else { 1 } })
-  if standing != :repaired { tab.press_in("High Street, V9 to J3", "enter") }
-  expect question(tab) == ""
-
+fn report_dock_road(tab: BrowserTab, way: Report) {
   match way {
     :on_map => tab.press_in(dock_road, "enter")
     :in_finder => {
@@ -242,10 +202,30 @@ test "every way to report another burst asks first, just while a working valve i
       tab.click("The Docks")
     }
   }
+}
 
-  expect (question(tab) != "") == standing.is_asked
-  if standing.is_asked { tab.click("Replace") }
+test "every way to report another burst asks first, just while a working valve is out of position" {
+  set_time_limit(120s)
+  (way, standing) = (each(Report.all), each(Standing.all))
+  tab = open_on(Scenario {
+    network: read_network(alderwick_with("V6", standing.details)),
+    burst: 1,
+  })
+
+  tab.press_in("High Street, V9 to J3", "enter")
+  expect question(tab) == ""
+
+  report_dock_road(tab, way)
+  expect (question(tab) != "") == standing.is_moved
+  if standing.is_moved { tab.click("Replace") }
   expect tab.is_visible("Burst on Dock Road")
+}
+
+test "no way to report a burst asks once the last is repaired, though a valve is still shut" {
+  tab = open_on(Scenario { network: read_network(alderwick_with("V6", "shut")) })
+  expect question(tab) == ""
+  report_dock_road(tab, each(Report.all))
+  expect question(tab) == "" and tab.is_visible("Burst on Dock Road")
 }
 
 test "a double click on a pipe doesn't answer the question that it brings up" {

@@ -1,16 +1,15 @@
 // Text or an edit that takes away the burst's pipe would have the page offer to reopen its valves.
 import json
 import test_tabs { BrowserTab, becomes_true, css, open_tab }
-import ./rules/notation { read_network, write_network }
+import ./rules/notation { read_network }
 import ./testing/model { is_job_under_way }
 import ./testing/operator {
   choose, click_pipe, click_place, drawn_as, mark, open_on, question, use_text,
 }
 import ./testing/sketches { pipe_between, sketch }
+import ./testing/towns { Standing, alderwick_with, dock_road, mill_lane }
 
 with test_tabs
-
-const mill_lane = "Mill Lane, V13 to J5"
 
 fn with_new_valve(text: Str) -> Text {
   text.replace("V13, J5", "V13, V24, J5") + "valve: V24, at 310 500\n"
@@ -67,23 +66,14 @@ test "text or an edit that would clear the burst mid-job names its street, and c
   }
 }
 
-table Standing | details: Str           | is_asked: Bool {
-  unmarked     | "open"                 | false
-  opened       | "normally shut, open"  | true
-  kept_shut    | "normally shut"        | false
-  stuck_open   | "normally shut, stuck" | false
-  stuck_shut   | "stuck shut"           | false
-}
-
 test "a valve far from the burst has it asked about just if it's working and out of position" {
   set_time_limit(120s)
   (way, standing) = (each(Way.new_valve, Way.pipe_by_button), each(Standing.all))
-  network =
-    read_network(write_network(alderwick).replace("valve: V22,", "valve: V22, {standing.details},"))
+  network = read_network(alderwick_with("V22", standing.details))
   tab = open_on(Scenario { network, burst: pipe_between(network, "V13", "J5") })
   clear_by(tab, way)
-  expect (question(tab) != "") == standing.is_asked
-  expect (tab.count(css(".burst")) == 1) == standing.is_asked
+  expect (question(tab) != "") == standing.is_moved
+  expect (tab.count(css(".burst")) == 1) == standing.is_moved
 }
 
 test "text and edits that keep the burst aren't asked about, nor is “Mark repaired”" {
@@ -109,7 +99,7 @@ test "a yes changes nothing if another tab has reported another burst meanwhile"
   (tab, other) = (open_isolated_town(), open_tab("/"))
   clear_by(tab, way)
   at_first = tab.attribute(css(".burst"), "transform")
-  other.press_in("Dock Road, V23 to The Docks", "enter")
+  other.press_in(dock_road, "enter")
   accept(other)
   expect becomes_true(2s, () => tab.attribute(css(".burst"), "transform") != at_first)
   accept(tab)
@@ -130,7 +120,7 @@ test "a yes removes nothing if another tab has marked a valve meanwhile" {
 
 test "a burst that only a stuck shut valve isolates isn't replaced or cleared without asking" {
   set_time_limit(120s)
-  (dock_road, high_street) = ("Dock Road, V23 to The Docks", "High Street, V9 to J3")
+  high_street = "High Street, V9 to J3"
   tab = open_tab("/")
   click_pipe(tab, dock_road)
   for label in ["shut: V23", "stuck: V23"] { mark(tab, label) }
@@ -158,10 +148,10 @@ test "a burst that only a stuck shut valve isolates isn't replaced or cleared wi
 
 test "a yes doesn't clear a burst that another tab has just reported behind a stuck shut valve" {
   (tab, other) = (open_tab("/"), open_tab("/"))
-  use_text(tab, write_network(alderwick).replace("valve: V23,", "valve: V23, stuck shut,"))
+  use_text(tab, alderwick_with("V23", "stuck shut"))
   tab.click("Replace")
   use_text(tab, "title: Elsewhere")
-  other.press_in("Dock Road, V23 to The Docks", "enter")
+  other.press_in(dock_road, "enter")
   expect becomes_true(2s, () => drawn_as(tab, "close") == [])
   accept(tab)
   expect tab.is_visible("Another tab has just changed the burst, so it wasn't replaced.")
@@ -193,7 +183,7 @@ test "whatever valves stand before a burst, losing it is asked about just while 
 
 test "the question about another burst says what shows that a job is under way" {
   tab = open_tab("/")
-  click_pipe(tab, "Dock Road, V23 to The Docks")
+  click_pipe(tab, dock_road)
   for (label, sign) in [
     ("shut: V23", "Some valves are out of their normal positions."),
     ("stuck: V23", "This burst is isolated by valves that are stuck shut."),

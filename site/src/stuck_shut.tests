@@ -1,10 +1,10 @@
 // Jobs in which a shut valve won't open, with answers that were worked out by hand.
 import test_tabs { BrowserTab, css, open_tab }
-import ./job { open_divided_town }
 import ./testing/operator {
   choose, click_place, closing_list, drawn_as, dry_list, mark, order_lines, question, shut_list,
-  steps_in, stuck_shut_list, totals, use_text,
+  steps_in, stuck_shut_list, totals,
 }
+import ./testing/towns { dock_road, elm_village, open_divided_town, open_village }
 
 with test_tabs
 
@@ -134,7 +134,7 @@ test "if the way round is stuck too, those who will still be dry are named" {
 
 test "people who are dry behind the last shut valve are still listed once it's stuck" {
   tab = open_tab("/")
-  tab.press_in("Dock Road, V23 to The Docks", "enter")
+  tab.press_in(dock_road, "enter")
   mark(tab, "shut: V23")
   tab.click("Mark repaired")
   mark(tab, "stuck: V23")
@@ -158,7 +158,7 @@ fn end_of_walk(tab: BrowserTab) -> Text {
 
 test "a burst isn't blamed for people who are dry behind a valve that's shut elsewhere" {
   tab = open_tab("/")
-  tab.press_in("Dock Road, V23 to The Docks", "enter")
+  tab.press_in(dock_road, "enter")
   mark(tab, "shut: V23")
   tab.click("Mark repaired")
   mark(tab, "stuck: V23")
@@ -179,36 +179,11 @@ test "a burst isn't blamed for people who are dry behind a valve that's shut els
     == ["Tanners Green", "Farther along", "Weavers Row", "Farther along"] + docks
 }
 
-const elm_village = """
-  title: Elm Village
-  reservoir: Lake
-  valve: V1
-  valve: V2
-  valve: V3, normally shut
-  valve: V4, stuck shut
-  junction: J1
-  neighborhood: Elms, 300 people
-  main: Elm Road, Lake, V1, J1, V2, Elms
-  main: Back Lane, Lake, V3, Elms
-  main: Mill Lane, Lake, V4, Elms
-  """
-
-fn open_village(text: Str) -> BrowserTab {
-  tab = open_tab("/")
-  use_text(tab, text)
-  tab.click("Replace")
-  tab.press_in("Elm Road, V1 to J1", "enter")
-  tab
-}
-
 test "supply is restored by another shut valve, unless that's stuck too" {
   is_stuck_too = each(false, true)
+  text = elm_village("stuck shut")
   tab = open_village(
-    if is_stuck_too {
-      elm_village.replace("normally shut", "normally shut, stuck shut")
-    } else {
-      elm_village
-    }
+    if is_stuck_too { text.replace("normally shut", "normally shut, stuck shut") } else { text }
   )
   expect closing_list(tab) == ["V1"] and dry_list(tab) == ["Elms"]
   if is_stuck_too {
@@ -219,7 +194,7 @@ test "supply is restored by another shut valve, unless that's stuck too" {
 }
 
 test "text keeps a valve stuck shut, and asks before it frees or opens one" {
-  tab = open_village(elm_village)
+  tab = open_village(elm_village("stuck shut"))
   choose(tab, "Type, open or download…")
   text = tab.value("Network text")
   expect text.lines()[6].starts_with("valve: V4, stuck shut, at ")

@@ -5,6 +5,7 @@ import ../testing/operator {
   choose, click_at, click_pipe, closing_list, drawn_as, dry_list, mark, open_on, order_lines,
   question, totals, use_text,
 }
+import ../testing/towns { Standing }
 
 with test_tabs
 
@@ -205,17 +206,6 @@ test "text that renames a marked valve asks first, and names it" {
     } else {
       (["V6", "V9"], "4,630")
     }
-}
-
-table Standing     | details: Str                | is_marked: Bool {
-  open             | "open"                      | false
-  kept_shut        | "normally shut"             | false
-  shut             | "shut"                      | true
-  opened           | "normally shut, open"       | true
-  stuck_open       | "stuck"                     | true
-  stuck_shut       | "stuck shut"                | true
-  opened_and_stuck | "normally shut, stuck"      | true
-  kept_and_stuck   | "normally shut, stuck shut" | true
 }
 
 test "whatever text does with a valve's line, it asks just when a mark would go, and names it" {
