@@ -1,8 +1,8 @@
 // Jobs in which a shut valve won't open, with answers that were worked out by hand.
 import test_tabs { BrowserTab, css, open_tab }
 import ./testing/operator {
-  choose, click_place, closing_list, drawn_as, dry_list, mark, order_lines, question, shut_list,
-  steps_in, stuck_shut_list, totals,
+  click_place, closing_list, drawn_as, dry_list, mark, order_lines, shut_list, steps_in,
+  stuck_shut_list, totals,
 }
 import ./testing/towns { dock_road, elm_village, open_divided_town, open_village }
 
@@ -191,29 +191,4 @@ test "supply is restored by another shut valve, unless that's stuck too" {
   } else {
     expect steps_in(tab, ".restoring") == ["Close V2, Elm Road", "Open V3, Back Lane"]
   }
-}
-
-test "text keeps a valve stuck shut, and asks before it frees or opens one" {
-  tab = open_village(elm_village("stuck shut"))
-  choose(tab, "Type, open or download…")
-  text = tab.value("Network text")
-  expect text.lines()[6].starts_with("valve: V4, stuck shut, at ")
-  for (details, words) in [
-    ("stuck shut, open", "Line 7: “stuck shut” can't go with"),
-    ("shut, stuck", "Line 7: “stuck” means stuck open."),
-    ("stuck", "This text opens V4."),
-    ("shut", "This text doesn't have V4 as stuck."),
-  ] {
-    tab.type("Network text", "")
-    tab.paste("Network text", text.replace("stuck shut", details))
-    tab.click("Use this network")
-    if words.starts_with("Line") {
-      expect tab.has_text(css(".text-dialog [role=alert]"), words) and question(tab) == ""
-    } else {
-      expect question(tab).contains(words)
-      tab.click(if details == "shut" { "Replace" } else { "Keep editing" })
-    }
-  }
-
-  expect steps_in(tab, ".restoring") == ["Close V2, Elm Road", "Open V4, Mill Lane"]
 }

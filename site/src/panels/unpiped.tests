@@ -1,8 +1,9 @@
 import json
-import test_tabs { css }
+import test_tabs { css, open_tab }
 import ../rules/scenario { Scenario }
 import ../testing/odd_towns { odd_town }
-import ../testing/operator { open_on }
+import ../testing/operator { click_pipe, open_on, order_lines, use_text }
+import ../testing/towns { forgotten_street }
 import ../testing/wording { notes_on_unpiped }
 
 with test_tabs
@@ -23,4 +24,14 @@ test "each source with no pipe is pointed out in the editor, and with no burst t
   }
 
   expect most > 1
+}
+
+test "the plan says that it leaves out a lake with no pipe, and that Elms never had supply" {
+  tab = open_tab("/")
+  use_text(tab, forgotten_street)
+  tab.click("Replace")
+  click_pipe(tab, "Spur, J1 to Elms")
+  warning = "Lake has no pipe, so the plan leaves it out."
+  expect tab.is_visible(warning) and order_lines(tab).has(warning)
+  expect order_lines(tab).has("- Elms, 300 people (had no supply before)")
 }

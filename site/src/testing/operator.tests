@@ -1,6 +1,6 @@
 // What an operator does on the page, and reads from it.
 import json
-import test_tabs { BrowserTab, css, open_blank_tab, wait }
+import test_tabs { BrowserTab, css, open_blank_tab, open_tab, wait }
 import ../rules/scenario { Scenario }
 
 pub fn open_on(town: Scenario) -> BrowserTab {
@@ -21,6 +21,13 @@ pub fn click_pipe(tab: BrowserTab, name: Str) {
 pub fn choose(tab: BrowserTab, item: Str) {
   tab.click(css(".network-menu"))
   tab.click(item)
+}
+
+pub fn open_dialog() -> BrowserTab {
+  tab = open_tab("/")
+  tab.click(css(".network-menu"))
+  tab.click("Type, open or download…")
+  tab
 }
 
 // The text is pasted, since typing a whole town takes most of a minute.

@@ -60,3 +60,13 @@ pub fn open_village(text: Str) -> BrowserTab {
   tab.press_in("Elm Road, V1 to J1", "enter")
   tab
 }
+
+// The first main takes Lake for its street, which leaves the lake with no pipe.
+pub const forgotten_street = """
+  reservoir: Lake
+  valve: V1
+  junction: J1
+  neighborhood: Elms, 300 people
+  main: Lake, V1, J1
+  main: Spur, J1, Elms
+  """

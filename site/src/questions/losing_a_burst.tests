@@ -1,15 +1,111 @@
-// Text or an edit that takes away the burst's pipe would have the page offer to reopen its valves.
+// When the page asks before another burst replaces the reported one, or text or an edit clears it.
 import json
 import test_tabs { BrowserTab, becomes_true, css, open_tab }
-import ./rules/notation { read_network }
-import ./testing/model { is_job_under_way }
-import ./testing/operator {
-  choose, click_pipe, click_place, drawn_as, mark, open_on, question, use_text,
+import ../rules/notation { read_network }
+import ../rules/scenario { Scenario }
+import ../testing/model { is_job_under_way }
+import ../testing/operator {
+  choose, click_pipe, click_place, closing_list, drawn_as, mark, open_on, question, use_text,
 }
-import ./testing/sketches { pipe_between, sketch }
-import ./testing/towns { Standing, alderwick_with, dock_road, mill_lane }
+import ../testing/sketches { pipe_between, sketch }
+import ../testing/towns { Standing, alderwick_with, dock_road, mill_lane }
 
 with test_tabs
+
+test "a valve that's shut is guarded from another burst and another town, until it's undone" {
+  tab = open_tab("/")
+  mark(tab, "shut: V6")
+  click_pipe(tab, dock_road)
+  expect question(tab).contains("Replace the burst on High Street?")
+  tab.click("Keep it")
+  expect tab.is_visible("Burst on High Street") and closing_list(tab) == ["V9", "V10"]
+
+  saved = tab.stored(:local, "scenario")
+  choose(tab, "Invent a town")
+  tab.click("Keep it")
+  expect tab.stored(:local, "scenario") == saved
+  tab.click("Undo")
+  expect closing_list(tab) == ["V6", "V9", "V10"]
+  click_pipe(tab, dock_road)
+  expect question(tab) == "" and tab.is_visible("Burst on Dock Road")
+}
+
+type Report = on_map | in_finder | in_weak_spots
+
+fn report_dock_road(tab: BrowserTab, way: Report) {
+  match way {
+    :on_map => tab.press_in(dock_road, "enter")
+    :in_finder => {
+      tab.type("Report a burst", "the docks")
+      tab.press("enter")
+    }
+    :in_weak_spots => {
+      tab.click("Weak spots")
+      tab.click("The Docks")
+    }
+  }
+}
+
+test "every way to report another burst asks first, just while a working valve is out of position" {
+  set_time_limit(120s)
+  (way, standing) = (each(Report.all), each(Standing.all))
+  tab = open_on(Scenario {
+    network: read_network(alderwick_with("V6", standing.details)),
+    burst: 1,
+  })
+
+  tab.press_in("High Street, V9 to J3", "enter")
+  expect question(tab) == ""
+
+  report_dock_road(tab, way)
+  expect (question(tab) != "") == standing.is_moved
+  if standing.is_moved { tab.click("Replace") }
+  expect tab.is_visible("Burst on Dock Road")
+}
+
+test "no way to report a burst asks once the last is repaired, though a valve is still shut" {
+  tab = open_on(Scenario { network: read_network(alderwick_with("V6", "shut")) })
+  expect question(tab) == ""
+  report_dock_road(tab, each(Report.all))
+  expect question(tab) == "" and tab.is_visible("Burst on Dock Road")
+}
+
+test "a double click on a pipe doesn't answer the question that it brings up" {
+  tab = open_tab("/")
+  tab.resize(1440, 900)
+  mark(tab, "shut: V6")
+  tab.double_click(css(".pipe[aria-label='{dock_road}'] .target"))
+  expect question(tab).contains("Replace the burst on High Street?")
+}
+
+test "a yes doesn't replace a burst that another tab reported while the question was open" {
+  (tab, other) = (open_tab("/"), open_tab("/"))
+  mark(tab, "shut: V6")
+  tab.press_in(dock_road, "enter")
+  other.press_in(mill_lane, "enter")
+  other.click("Replace")
+  expect becomes_true(2s, () => drawn_as(tab, "close") == ["V13", "V17", "V19"])
+  tab.click("Replace")
+  expect tab.is_visible("Burst on Mill Lane") and other.is_visible("Burst on Mill Lane")
+  expect tab.is_visible("Another tab has just changed the burst, so it wasn't replaced.")
+}
+
+test "the question about another burst says what shows that a job is under way" {
+  tab = open_tab("/")
+  click_pipe(tab, dock_road)
+  for (label, sign) in [
+    ("shut: V23", "Some valves are out of their normal positions."),
+    ("stuck: V23", "This burst is isolated by valves that are stuck shut."),
+  ] {
+    mark(tab, label)
+    click_pipe(tab, "High Street, V9 to J3")
+    expect tab.is_visible("Replace the burst on Dock Road?")
+    expect tab.texts(css(".room > dialog p")) == [
+      "{sign} The page follows one burst at a time, so it could then offer to open the valves that keep water from this one.",
+    ]
+    tab.click("Keep it")
+  }
+}
 
 fn with_new_valve(text: Str) -> Text {
   text.replace("V13, J5", "V13, V24, J5") + "valve: V24, at 310 500\n"
@@ -178,22 +274,5 @@ test "whatever valves stand before a burst, losing it is asked about just while 
       if is_job_under_way(town) { tab.press("escape") }
       expect (tab.stored(:local, "scenario") == json.encode(town)) == is_job_under_way(town)
     }
-  }
-}
-
-test "the question about another burst says what shows that a job is under way" {
-  tab = open_tab("/")
-  click_pipe(tab, dock_road)
-  for (label, sign) in [
-    ("shut: V23", "Some valves are out of their normal positions."),
-    ("stuck: V23", "This burst is isolated by valves that are stuck shut."),
-  ] {
-    mark(tab, label)
-    click_pipe(tab, "High Street, V9 to J3")
-    expect tab.is_visible("Replace the burst on Dock Road?")
-    expect tab.texts(css(".room > dialog p")) == [
-      "{sign} The page follows one burst at a time, so it could then offer to open the valves that keep water from this one.",
-    ]
-    tab.click("Keep it")
   }
 }
