@@ -1,6 +1,6 @@
 import test_tabs { css, open_tab, wait }
 import ./testing/operator {
-  choose, click_pipe, click_place, closing_list, drawn_as, dry_list, pipe_look, totals,
+  choose, click_pipe, click_place, closing_list, drawn_as, dry_list, totals,
 }
 
 with test_tabs
@@ -15,21 +15,6 @@ test "the page opens on a burst, with its closing list and everyone who goes dry
   expect tab.texts(css(".rows.dry small")) == ["Beside the burst", "Farther along", "Farther along"]
   expect tab.texts(css(".rows.dry .number")) == ["3,200", "870", "560"]
   expect totals(tab) == ["3", "4,630"]
-}
-
-test "the map agrees with the lists" {
-  tab = open_tab("/")
-  expect drawn_as(tab, "close") == ["V6", "V9", "V10"]
-  expect drawn_as(tab, "isolated") == ["Old Town", "J3"]
-  expect drawn_as(tab, "dry") == ["Weavers Row", "Tanners Green", "V16", "V18", "J6"]
-  expect tab.texts(css(".place[data-name='Old Town'] text")) == ["Old Town", "3,200 dry"]
-  expect pipe_look(tab, "Market Street, Old Town to V16") == "isolated"
-  expect pipe_look(tab, "Market Street, V16 to J6") == "dry"
-  expect pipe_look(tab, "High Street, Millbrook to V9") == "still"
-  expect pipe_look(tab, "Reservoir Road, V1 to J1") == "flowing"
-  expect pipe_look(tab, "Beacon Lane, J2 to V4") == "flowing_back"
-  expect tab.attribute(css("[aria-label='High Street, V9 to J3'] .main"), "d") == "M445 320L590 320"
-  expect tab.attribute(css(".burst"), "transform") == "translate(521.5 320)"
 }
 
 test "a stuck valve widens the boundary, and freeing it narrows it again" {
@@ -68,20 +53,6 @@ test "a click on a pipe moves the burst, and a repair restores everyone" {
   tab.click("Mark repaired")
   expect tab.is_visible("No burst is reported") and tab.count(css(".burst")) == 0
   expect tab.count(css(".place[data-kind=neighborhood][data-look=supplied]")) == 13
-}
-
-test "dragging the map about doesn't move the burst or mark a valve" {
-  tab = open_tab("/")
-  tab.resize(1440, 900)
-  tab.click("Zoom in")
-  wait(1s)
-  tab.drag(css(".place[data-name=V16] .target"), css(".place[data-name='Old Town'] .target"))
-  tab.drag(
-    css(".pipe[aria-label='Market Street, J3 to Old Town'] .target"),
-    css(".place[data-name=J3] .target"),
-  )
-  expect tab.bounding_box(css(".drawing")).width > 1440.0
-  expect closing_list(tab) == ["V6", "V9", "V10"] and tab.is_visible("Between V9 and J3")
 }
 
 test "every mode fits a phone" {

@@ -1,6 +1,6 @@
 import json
 import test_tabs { css, open_tab }
-import ./testing/operator { closing_list, drawn_as }
+import ./testing/operator { closing_list, drawn_as, mark, positions_of, shut_list, stuck_shut_list }
 import ./testing/sketches { position_of }
 
 with test_tabs
@@ -91,4 +91,26 @@ test "a stuck valve that couldn't be saved still counts after a look at another 
   tab.hide()
   tab.show()
   expect drawn_as(tab, "stuck").has("V6") and not tab.is_disabled("Undo")
+}
+
+test "a shut valve's stuck mark is shared, undone and saved" {
+  (tab, other) = (open_tab("/"), open_tab("/"))
+  for label in ["shut: V6", "stuck: V6"] { mark(tab, label) }
+  expect stuck_shut_list(other) == ["V6"]
+  tab.click("Undo")
+  expect stuck_shut_list(tab) == [] and shut_list(tab) == ["V6"]
+  tab.click("Redo")
+  tab.reload()
+  expect stuck_shut_list(tab) == ["V6"] and shut_list(tab) == []
+}
+
+// The page wrote this before valves had positions.
+const old_save = `{"network":{"title":"Untitled network","places":[{"name":"T","kind":"tank","at":{"x":100,"y":100}},{"name":"V1","kind":{"valve":false},"at":{"x":300,"y":100}},{"name":"V2","kind":{"valve":true},"at":{"x":500,"y":100}}],"pipes":[{"street":"Elm","from":0,"to":1},{"street":"Elm","from":1,"to":2}]},"burst":1}`
+
+test "a network that was saved before valves had positions has them all open" {
+  tab = open_tab("/")
+  tab.store(:local, "scenario", old_save)
+  tab.reload()
+  expect closing_list(tab) == ["V1"] and drawn_as(tab, "stuck") == ["V2"]
+  expect positions_of(tab, "V1") == (false, false) and positions_of(tab, "V2") == (false, false)
 }

@@ -148,3 +148,9 @@ test "the map can still be dragged by a valve" {
   tab.drag(css(".place[data-name=V16] .target"), css(".place[data-name='Old Town'] .target"))
   expect tab.bounding_box(css(".ground")).y < before - 50.0
 }
+
+test "a double click marks only one valve" {
+  tab = open_tab("/")
+  tab.double_click("Mark stuck: V9")
+  expect drawn_as(tab, "stuck") == ["V9"]
+}

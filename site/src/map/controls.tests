@@ -270,3 +270,17 @@ test "a click within a valve's margin marks it, and one just beyond goes to its 
 
   expect tab.is_disabled("Undo") == (x == 614)
 }
+
+test "dragging the map about doesn't move the burst or mark a valve" {
+  tab = open_tab("/")
+  tab.resize(1440, 900)
+  tab.click("Zoom in")
+  wait(1s)
+  tab.drag(css(".place[data-name=V16] .target"), css(".place[data-name='Old Town'] .target"))
+  tab.drag(
+    css(".pipe[aria-label='Market Street, J3 to Old Town'] .target"),
+    css(".place[data-name=J3] .target"),
+  )
+  expect tab.bounding_box(css(".drawing")).width > 1440.0
+  expect closing_list(tab) == ["V6", "V9", "V10"] and tab.is_visible("Between V9 and J3")
+}

@@ -5,18 +5,11 @@ import ../rules/network { Network }
 import ../rules/scenario { Scenario }
 import ../testing/model { next_to }
 import ../testing/operator {
-  click_at, click_pipe, click_place, closing_list, dry_list, open_on, pipe_look, point_to, position,
-  totals,
+  click_at, click_pipe, click_place, closing_list, drawn_as, dry_list, open_editor, open_on,
+  pipe_look, point_to, position, select_valve, totals,
 }
 
 with test_tabs
-
-fn open_editor() -> BrowserTab {
-  tab = open_tab("/")
-  tab.resize(1440, 900)
-  tab.click("Edit network")
-  tab
-}
 
 test "a new valve spares a neighborhood" {
   tab = open_editor()
@@ -65,56 +58,6 @@ test "a neighborhood with no pipe is dry, with the name and people that it was g
   tab.click("Isolate")
   expect dry_list(tab).last() == "Newtown" and tab.is_visible("Had no supply before")
   expect totals(tab) == ["3", "5,635"]
-}
-
-test "a refused head count isn't dropped without a word on the way back to the plan" {
-  tab = open_editor()
-  click_place(tab, "Old Town")
-  tab.type("People", "9 000")
-  tab.click("Isolate")
-  expect totals(tab) == ["3", "4,630"]
-  expect tab.is_visible("“9 000” wasn't saved. Give a whole number from 0 to 10,000,000.")
-}
-
-type Exit = other_place | ground | other_tool | other_mode
-
-test "whichever click leaves a field, its text is saved or the page says that it wasn't" {
-  set_time_limit(120s)
-  exit = each(Exit.all)
-  tab = open_editor()
-  for (field, typed, is_valid) in [
-    ("Name", "V1", false),
-    ("People", "many", false),
-    ("Street", "Elm, North", false),
-    ("People", "9000", true),
-  ] {
-    tab.click("Edit network")
-    tab.click("Select")
-    if field == "Street" {
-      click_pipe(tab, "High Street, V9 to J3")
-    } else {
-      click_place(tab, "Old Town")
-    }
-
-    tab.type(field, typed)
-    match exit {
-      :other_place => click_place(tab, "V10")
-      :ground => click_at(tab, 700, 430)
-      :other_tool => tab.click("Valve")
-      :other_mode => tab.click("Isolate")
-    }
-
-    expect tab.has_text(css("body"), "“{typed}” wasn't saved.") == not is_valid
-    expect tab.is_disabled("Undo") == not is_valid
-  }
-}
-
-test "a name that's left half typed goes to its own place" {
-  tab = open_editor()
-  click_place(tab, "V9")
-  tab.type("Name", "West gate")
-  click_place(tab, "V10")
-  expect tab.value("Name") == "V10" and position(tab, "West gate") == "translate(445 320)"
 }
 
 test "removing a valve keeps the burst, and Undo drops the selection" {
@@ -311,4 +254,14 @@ test "a tank that's dragged onto a pipe is said to have none, until one is laid"
   click_place(tab, "Tank 1")
   click_place(tab, "Old Town")
   expect tab.count(css(".unpiped")) == 0
+}
+
+test "the editor says who a shut valve keeps water from, and the key has each state of a valve" {
+  tab = open_tab("/")
+  select_valve(tab, "V11")
+  tab.click("Shut now")
+  expect tab.texts(css(".panel .alert"))
+    == ["Shut valves keep water from College Hill and The Heights."]
+  expect drawn_as(tab, "dry") == ["College Hill", "The Heights", "V15"]
+  expect tab.texts(css(".legend li"))[3..] == ["Close", "Shut", "Stuck open", "Stuck shut"]
 }

@@ -1,5 +1,6 @@
-import test_tabs { css }
-import ../testing/operator { closing_list, dry_list, open_dialog, totals }
+import test_tabs { css, open_tab }
+import ../testing/operator { closing_list, dry_list, open_dialog, totals, use_text }
+import ../testing/towns { elm_village }
 
 with test_tabs
 
@@ -56,4 +57,12 @@ test "the burst is kept when its main is written the other way round" {
   tab.paste("Network text", town.replace("valve: V6,", "valve: V6, stuck,"))
   tab.click("Use this network")
   expect tab.is_visible("Between J3 and V9") and closing_list(tab) == ["V2", "V3", "V9", "V10"]
+}
+
+test "a valve that's both shut and stuck is refused at its line" {
+  tab = open_tab("/")
+  use_text(tab, elm_village("shut, stuck"))
+  expect tab.is_visible(
+    "Line 6: “stuck” means stuck open. For a valve that won't open, write “stuck shut”."
+  )
 }

@@ -30,6 +30,24 @@ pub fn open_dialog() -> BrowserTab {
   tab
 }
 
+pub fn open_editor() -> BrowserTab {
+  tab = open_tab("/")
+  tab.resize(1440, 900)
+  tab.click("Edit network")
+  tab
+}
+
+pub fn select_valve(tab: BrowserTab, valve: Str) {
+  tab.click("Edit network")
+  click_place(tab, valve)
+}
+
+// Whether the editor has a valve as shut now, and as normally shut.
+pub fn positions_of(tab: BrowserTab, valve: Str) -> (Bool, Bool) {
+  select_valve(tab, valve)
+  (tab.is_checked("Shut now"), tab.is_checked("Normally shut"))
+}
+
 // The text is pasted, since typing a whole town takes most of a minute.
 pub fn use_text(tab: BrowserTab, text: Str) {
   choose(tab, "Type, open or download…")
@@ -56,6 +74,8 @@ pub fn order_lines(tab: BrowserTab) -> List<Text> {
 pub fn closing_list(tab: BrowserTab) -> List<Text> { tab.texts(css(".closing .tag")) }
 
 pub fn shut_list(tab: BrowserTab) -> List<Text> { tab.texts(css(".rows.shut .tag")) }
+
+pub fn revision_note(tab: BrowserTab) -> Text { tab.texts(css(".revision")).join("") }
 
 pub fn stuck_shut_list(tab: BrowserTab) -> List<Text> { tab.texts(css(".rows.stuck-shut .tag")) }
 
