@@ -1,9 +1,8 @@
 // Which normally shut valves the way back to normal holds open, and for whom.
 import ./network { Network, all_but }
 import ./reopening { normally_supplied_with }
-import ./report { is_normally_supplied }
 import ./sparing { with_spare_valves }
-import ./supply { is_supplied, opening_is_harmless, supply }
+import ./supply { is_normally_supplied, is_supplied, opening_is_harmless, supply }
 
 // The valves that have to stay open, and the neighborhoods that closing them would cut off.
 pub data Held { valves: List<Int>, relying: List<Int> }

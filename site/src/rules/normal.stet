@@ -5,8 +5,10 @@ import ./network { Network, all_but, is_rising }
 import ./reopening {
   can_be_supplied, has_to_be_opened, is_in_opening_order, supplies_everyone, valves_to_open,
 }
-import ./report { is_normally_supplied }
-import ./supply { dry_neighborhoods, is_dry_neighborhood, is_supplied, opening_is_harmless, supply }
+import ./supply {
+  dry_neighborhoods, is_dry_neighborhood, is_normally_supplied, is_supplied, normal_supply,
+  opening_is_harmless,
+}
 import ./zone { can_close }
 
 // The valves of `opening` are opened first, and then those of `closing` are closed.
@@ -123,7 +125,7 @@ pub fn way_back(network: Network) -> WayBack? {
   }
 
   (now, normally) = (network.shut_valves(), network.normally_shut_valves())
-  usual = supply(network, normally)
+  usual = normal_supply(network)
   dry = dry_neighborhoods(network, now)
   if is_all_normal(network) and not dry.any(place => usual.has(place)) { return none }
 
@@ -170,7 +172,7 @@ fn normally_supplied_but_dry(network: Network, shut: [Int]) -> List<Int> {
       == (is_normally_supplied(network, place) and is_dry_neighborhood(network, shut, place))
   }
 
-  usual = supply(network, network.normally_shut_valves())
+  usual = normal_supply(network)
   dry_neighborhoods(network, shut).filter(place => usual.has(place))
 }
 

@@ -1,8 +1,7 @@
 // Which shut valves the way back to normal opens.
 import ./network { Network, all_but }
-import ./report { is_normally_supplied }
 import ./sparing { is_all_supplied, with_spare_valves }
-import ./supply { is_supplied, opening_is_harmless, supply }
+import ./supply { is_normally_supplied, is_supplied, normal_supply, opening_is_harmless, supply }
 import ./zone { can_close, is_setting }
 
 // It's a neighborhood that had supply before, and some setting of the working valves supplies it.
@@ -103,7 +102,7 @@ pub fn normally_supplied_with(network: Network, shut: [Int]) -> List<Int> {
         and is_supplied(network, shut, place))
   }
 
-  (usual, water) = (supply(network, network.normally_shut_valves()), supply(network, shut))
+  (usual, water) = (normal_supply(network), supply(network, shut))
   network
     .places_where(place => place.is_neighborhood())
     .filter(place => usual.has(place) and water.has(place))

@@ -2,7 +2,10 @@
 import ./network { Network, Pipe, all_but, is_rising }
 import ./plan { Plan, plan_for }
 import ./routes { Reach, all_or_none, is_open_route }
-import ./supply { Route, end_of, is_from_source, is_supplied, opening_is_harmless, supply }
+import ./supply {
+  Route, end_of, is_from_source, is_normally_supplied, is_supplied, normal_supply,
+  opening_is_harmless, supply,
+}
 import ./zone { Zone, is_zone, leaks_from_boundary }
 
 pub table Cause  | label: Str {
@@ -20,11 +23,6 @@ pub spec fn residents(network: Network, place: Int) -> Int {
 
 pub spec fn population(network: Network, places: [Int]) -> Int {
   places.sum(place => residents(network, place))
-}
-
-// It has water with every source running, and each valve as it normally is unless it's stuck open.
-pub spec fn is_normally_supplied(network: Network, place: Int) -> Bool {
-  is_supplied(network, network.normally_shut_valves(), place)
 }
 
 // What's still shut once each working valve beside the burst is open.
@@ -68,7 +66,7 @@ pub fn outages(network: Network, dry: [Int], zone: read Zone?) -> List<Outage> {
   claim every outage in result { is_true_of(network, zone, outage) }
   claim result.sum(outage => outage.people) == population(network, dry)
 
-  usual = supply(network, network.normally_shut_valves())
+  usual = normal_supply(network)
   repaired = zone.map(around => supply_after_repair(network, around))
   var found = dry.map(place => Outage {
     place,

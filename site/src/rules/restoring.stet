@@ -1,9 +1,8 @@
 // How to bring water back to dry neighborhoods while the burst stays isolated.
 import ./network { Network, Pipe, all_but, is_rising }
 import ./plan { Plan, plan_for, skips_one, spares_the_most, valves_with_water_behind }
-import ./report { is_normally_supplied }
 import ./sparing { is_all_supplied, with_spare_valves }
-import ./supply { is_supplied, opening_is_harmless, supply }
+import ./supply { is_normally_supplied, is_supplied, normal_supply, opening_is_harmless, supply }
 import ./zone { Zone, boundary_holds, can_block, can_close, is_setting, is_zone, leaks }
 
 // The valves of `closing` are closed first, and then those of `opening` are opened.
@@ -197,7 +196,7 @@ fn wanted_back(network: Network, burst: Pipe, plan: Plan) -> List<Int> {
 
   fewest = never_opened(network, plan.zone)
   most = supply(network, fewest)
-  usual = supply(network, network.normally_shut_valves())
+  usual = normal_supply(network)
   proof boundary_holds(network, burst, plan.zone)
   proof opening_is_harmless(network, fewest, plan.zone.boundary)
   prove is_setting(network, fewest) and not leaks(network, fewest, burst)

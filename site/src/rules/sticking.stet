@@ -2,8 +2,9 @@
 // no difference to where water goes, or to what's to close.
 import ./network { Network, Pipe, all_but }
 import ./plan { plan_for, spares_the_most }
-import ./report { is_normally_supplied }
-import ./supply { flows_on, is_dry_neighborhood, is_supplied, opening_is_harmless }
+import ./supply {
+  flows_on, is_dry_neighborhood, is_normally_supplied, is_supplied, opening_is_harmless,
+}
 import ./zone { can_block, is_leaking, keeps_shut, leaks, leaks_from_boundary }
 
 // No water reaches the burst now, but it would if the normally open valves that are stuck shut were

@@ -25,6 +25,12 @@ pub spec fn is_dry_neighborhood(network: Network, shut: [Int], place: Int) -> Bo
     and not is_supplied(network, shut, place)
 }
 
+// It "had supply before": it has water with every source running, and each valve as it normally is
+// unless it's stuck open.
+pub spec fn is_normally_supplied(network: Network, place: Int) -> Bool {
+  is_supplied(network, network.normally_shut_valves(), place)
+}
+
 pub fn supply(network: Network, shut: [Int]) -> Reach {
   claim every place: Int { result.has(place) == is_supplied(network, shut, place) }
   claim is_sound(network, shut, network.sources(), result)
@@ -40,6 +46,13 @@ pub fn supply(network: Network, shut: [Int]) -> Reach {
   }
 
   water
+}
+
+// Who had supply before.
+pub fn normal_supply(network: Network) -> Reach {
+  claim every place: Int { result.has(place) == is_normally_supplied(network, place) }
+
+  supply(network, network.normally_shut_valves())
 }
 
 pub fn dry_neighborhoods(network: Network, shut: [Int]) -> List<Int> {

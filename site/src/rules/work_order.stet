@@ -4,11 +4,12 @@ import ./network { Network, Pipe }
 import ./normal { WayBack }
 import ./plan { Plan }
 import ./report {
-  already_shut, count_people, is_normally_supplied, list_names, once_stopped, outages, people_in,
-  streets_at, unpiped_notes, unstoppable_sources,
+  already_shut, count_people, list_names, once_stopped, outages, people_in, streets_at,
+  unpiped_notes, unstoppable_sources,
 }
 import ./restoring { restoration_for }
 import ./shutdown { shutdown_for }
+import ./supply { is_normally_supplied }
 import ./zone { Zone }
 
 pub fn work_order(network: Network, burst: Pipe, plan: Plan) -> Text {
