@@ -1,10 +1,10 @@
 // How each pipe and place should look. The map draws a Scene, and decides nothing itself.
-import ../rules/network { Network, Pipe, Place }
+import ../rules/network { Network, Pipe }
 import ../rules/plan { Plan }
-import ../rules/report { unstoppable_route }
 import ../rules/routes { Reach }
 import ../rules/supply { is_supplied, supply }
 import ../rules/survey { Exposure, Risk }
+import ../rules/unstoppable { unstoppable_route }
 import ../rules/walk { Step, trail_to }
 
 pub type PipeLook =

@@ -9,11 +9,12 @@ import ../rules/normal { WayBack, way_back }
 import ../rules/plan { Plan }
 import ../rules/report {
   already_shut, count_people, is_fed, left_open, list_names, once_stopped, outages, people_in,
-  streets_at, unstoppable_route, unstoppable_sources,
+  streets_at,
 }
 import ../rules/restoring { Restoration, restoration_for }
 import ../rules/revision { freeing_advice, if_it_sticks }
 import ../rules/shutdown { shutdown_for }
+import ../rules/unstoppable { unstoppable_route, unstoppable_sources }
 import ../rules/work_order { held_open_lines, normal_order, still_dry_lines, work_order }
 import ./pipe_finder { PipeFinder }
 import ./rows { DryRows, MarkButtons, ValveRow }

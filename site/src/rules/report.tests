@@ -27,13 +27,6 @@ test "a neighborhood is farther along just if opening the valves beside the burs
   expect causes("R-X1-J2-V1-J1-N1-V2-N2") == ["N1 in_zone", "N2 shut_off"]
 }
 
-test "a route that can't be cut runs from its source to the burst" {
-  network = sketch("R-S1-J1-S2-N1-V1-N2")
-  plan = planned(network, "N1", "V1")
-  expect names(network, unstoppable_route(plan)) == "R S1 J1 S2 N1"
-  expect left_open(plan).is_empty()
-}
-
 test "names are listed as a person would say them" {
   network = sketch("V1 V2 V3")
   expect list_names(network, [1]) == "V2"

@@ -1,10 +1,9 @@
 // How a plan changes when a valve sticks or is freed.
 import ./network { Network, Pipe, is_rising }
 import ./plan { Plan, plan_for }
-import ./report {
-  count_people, list_names, people_in, population, unstoppable_route, unstoppable_route_is_open,
-}
+import ./report { count_people, list_names, people_in, population }
 import ./supply { Route, is_dry_neighborhood, is_from_source, is_supplied, opening_is_harmless }
+import ./unstoppable { unstoppable_route, unstoppable_route_is_open }
 import ./zone { can_block, is_leaking, keeps_shut, leaks }
 
 pub data Revision { added: List<Int>, text: Text }

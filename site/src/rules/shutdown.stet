@@ -2,9 +2,9 @@
 // valves against the rest.
 import ./network { Network, Pipe, Place, is_rising }
 import ./plan { Plan, plan_for, skips_one }
-import ./report { unstoppable_sources }
 import ./routes { all_or_none }
 import ./supply { Route, end_of, is_from_source, is_supplied }
+import ./unstoppable { unstoppable_sources }
 import ./zone { can_block, can_close, leaks }
 
 // The plan is for once those sources are stopped.

@@ -5,11 +5,12 @@ import ./normal { WayBack }
 import ./plan { Plan }
 import ./report {
   already_shut, count_people, list_names, once_stopped, outages, people_in, streets_at,
-  unpiped_notes, unstoppable_sources,
+  unpiped_notes,
 }
 import ./restoring { restoration_for }
 import ./shutdown { shutdown_for }
 import ./supply { is_normally_supplied }
+import ./unstoppable { unstoppable_sources }
 import ./zone { Zone }
 
 pub fn work_order(network: Network, burst: Pipe, plan: Plan) -> Text {
