@@ -8,27 +8,29 @@ import ./zone { can_block, is_leaking, keeps_shut, leaks }
 
 pub data Revision { added: List<Int>, text: Text }
 
-pub fn revision(network: Network, valve: Int, before: Plan, after: Plan) -> Revision {
-  claim every other: Int {
-    result.added.has(other) == (after.closing.has(other) and not before.closing.has(other))
+// The note on a revised closing list. An impossible plan has no such list, and so no note.
+pub fn revision(network: Network, valve: Int, before: Plan, after: Plan) -> Revision? {
+  claim (result is none) == (after.unstoppable is not none)
+  claim if result is some(note) {
+    every other: Int {
+      note.added.has(other) == (after.closing.has(other) and not before.closing.has(other))
+    }
   }
+
+  if after.unstoppable is not none { return none }
 
   added = after.closing.filter(other => not before.closing.has(other))
   dropped = before.closing.filter(other => other != valve and not after.closing.has(other))
   extra = people_in(network, after.dry) - people_in(network, before.dry)
 
   var changes = List<Text>()
-  if after.unstoppable is not none {
-    changes.push("The burst can't be isolated.")
-  } else {
-    if not added.is_empty() { changes.push("Now close {list_names(network, added)}.") }
-    if not dropped.is_empty() {
-      changes.push("There's no longer a need to close {list_names(network, dropped)}.")
-    }
-
-    if extra > 0 { changes.push("That cuts off another {count_people(extra)}.") }
-    if extra < 0 { changes.push("That spares {count_people(-extra)}.") }
+  if not added.is_empty() { changes.push("Now close {list_names(network, added)}.") }
+  if not dropped.is_empty() {
+    changes.push("There's no longer a need to close {list_names(network, dropped)}.")
   }
+
+  if extra > 0 { changes.push("That cuts off another {count_people(extra)}.") }
+  if extra < 0 { changes.push("That spares {count_people(-extra)}.") }
 
   place = network.places[valve]
   effect = if changes.is_empty() { "The closing list stays the same." } else { changes.join(" ") }
