@@ -7,9 +7,10 @@ import extra/code_view { CodeField }
 import widgets/dialog
 import ../desk
 import ../replacing { clearing_warning, loss_warning, may_risk_burst }
+import ../rules/comparing { freed_valves, missing_valves, turned_valves }
 import ../rules/network { Network }
 import ../rules/notation { DoubtfulMain, doubtful_mains, has_title, read_network, write_network }
-import ../rules/report { list_names }
+import ../rules/report { join_names }
 
 const example = """
   title: Elm Village
@@ -27,8 +28,8 @@ const example = """
 
 const discard_question = "Discard this text?"
 
-fn missing_question(valves: [Int]) -> Text {
-  names = list_names(desk.network, valves)
+fn missing_question(valves: [Text]) -> Text {
+  names = join_names(valves)
   if valves.size == 1 {
     "This text has no valve called {names}, which is stuck or out of its normal position. That mark would be lost. Use it anyway?"
   } else {
@@ -75,21 +76,20 @@ pub view TextDialog(on.close) {
       )
     }
 
-    questions.append(clearing_warning(desk.scenario.moved_to(network)))
+    questions.append(clearing_warning(desk.scenario.with_network(network)))
 
-    freed = desk.scenario.freed_in(network)
+    freed = freed_valves(desk.network, network)
     if not freed.is_empty() {
-      questions.push("This text doesn't have {list_names(network, freed)} as stuck. Use it anyway?")
+      questions.push("This text doesn't have {join_names(freed)} as stuck. Use it anyway?")
     }
 
-    missing = desk.scenario.missing_from(network)
+    missing = missing_valves(desk.network, network)
     if not missing.is_empty() { questions.push(missing_question(missing)) }
 
-    moved = desk.scenario.moved_in(network)
     for (verb, is_shut) in [("opens", false), ("shuts", true)] {
-      valves = moved.filter(valve => network.places[valve].is_shut == is_shut)
+      valves = turned_valves(desk.network, network, is_shut)
       if not valves.is_empty() {
-        questions.push("This text {verb} {list_names(network, valves)}. Use it anyway?")
+        questions.push("This text {verb} {join_names(valves)}. Use it anyway?")
       }
     }
 
@@ -117,7 +117,7 @@ pub view TextDialog(on.close) {
     questions = questions_for(network, is_titled, doubtful)
     if not await may_risk_burst("Before you use this text", questions, "Keep editing") { return }
 
-    desk.replace_scenario(desk.scenario.moved_to(network))
+    desk.replace_scenario(desk.scenario.with_network(network))
     await on.close()
   }
 

@@ -112,9 +112,12 @@ pub fn count_people(people: Int) -> Text {
   "{people.with_commas()} {if people == 1 { "person" } else { "people" }}"
 }
 
-// Gives "V1", "V1 and V2" or "V1, V2 and V3".
 pub fn list_names(network: Network, places: [Int]) -> Text {
-  names = places.map(place => network.places[place].name)
+  join_names(places.map(place => network.places[place].name))
+}
+
+// Gives "V1", "V1 and V2" or "V1, V2 and V3".
+pub fn join_names(names: [Text]) -> Text {
   if names.size < 2 { return names.join("") }
   "{names[..names.size - 1].join(", ")} and {names[names.size - 1]}"
 }

@@ -77,8 +77,8 @@ spec fn is_burst_in(scenario: Scenario, network: Network, pipe: Pipe) -> Bool {
     or (has_name(network, pipe.from, other) and has_name(network, pipe.to, one))
 }
 
-// The same burst in another version of the network, if that has a pipe between the same two names.
-pub fn Scenario.moved_to(self, take network: Network) -> Scenario {
+// Another version of the network, with the same burst if it has a pipe between the same two names.
+pub fn Scenario.with_network(self, take network: Network) -> Scenario {
   claim result.network == network
   claim if result.burst is some(pipe) { is_burst_in(self, network, network.pipes[pipe]) }
   claim if has_distinct_names(network) and result.burst is none {
@@ -90,66 +90,4 @@ pub fn Scenario.moved_to(self, take network: Network) -> Scenario {
   to = place_named(network, @network.places[pipe.to].name) else return Scenario { network }
   burst = network.pipes.find_where(other => other.joins(from, to))
   Scenario { network, burst }
-}
-
-// The working valves of another version of the network that have the name of a stuck one here.
-pub fn Scenario.freed_in(self, network: Network) -> List<Int> {
-  claim every valve: Int {
-    result.has(valve)
-      == (network.has_place(valve)
-        and network.places[valve].kind == :valve(false)
-        and (any place in @network.places {
-          place.kind == :valve(true) and has_name(network, valve, place.name)
-        }))
-  }
-
-  stuck = @network.places.filter(place => place.is_stuck()).map(place => name_key(place.name))
-  network.working_valves().filter(valve => stuck.has(name_key(network.places[valve].name)))
-}
-
-// The valves of another version of the network that have the name of one in the other position
-// here.
-pub fn Scenario.moved_in(self, network: Network) -> List<Int> {
-  claim every valve: Int {
-    result.has(valve)
-      == (network.has_place(valve)
-        and network.places[valve].is_valve()
-        and (any place in @network.places {
-          place.is_valve()
-            and place.is_shut != network.places[valve].is_shut
-            and has_name(network, valve, place.name)
-        }))
-  }
-
-  shut = valve_keys(@network, true)
-  open = valve_keys(@network, false)
-  network.places_where(place => {
-    place.is_valve() and (if place.is_shut { open } else { shut }).has(name_key(place.name))
-  })
-}
-
-// The valves here that are stuck or out of their normal positions, where another version of the
-// network has no valve of that name.
-pub fn Scenario.missing_from(self, network: Network) -> List<Int> {
-  claim every valve: Int {
-    result.has(valve)
-      == (@network.has_place(valve)
-        and (@network.places[valve].kind == :valve(true)
-          or @network.places[valve].is_shut != @network.places[valve].is_normally_shut)
-        and not (any place in network.places {
-          place.kind is :valve(_) and has_name(@network, valve, place.name)
-        }))
-  }
-
-  kept = network.places.filter(place => place.is_valve()).map(place => name_key(place.name))
-  @network.places_where(place => {
-    (place.is_stuck() or place.is_shut != place.is_normally_shut)
-      and not kept.has(name_key(place.name))
-  })
-}
-
-fn valve_keys(network: Network, is_shut: Bool) -> List<Text> {
-  network.places
-    .filter(place => place.is_valve() and place.is_shut == is_shut)
-    .map(place => name_key(place.name))
 }

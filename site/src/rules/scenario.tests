@@ -5,7 +5,7 @@ import ./notation { read_network }
 fn burst_after(main: Str) -> Text? {
   places = "valve: V1\nneighborhood: Elms\ntank: T\n"
   before = Scenario { network: read_network(places + "main: Elm Road, T, V1, Elms"), burst: 1 }
-  after = before.moved_to(read_network("junction: J1\n{places}main: {main}"))
+  after = before.with_network(read_network("junction: J1\n{places}main: {main}"))
   after.burst_pipe().map(pipe => pipe_name(after.network, pipe))
 }
 
@@ -18,9 +18,9 @@ test burst_after {
 
 test "the burst follows its ends through a change of capitals, but not of name" {
   before = Scenario { network: read_network("valve: V1\ntank: T\nmain: Elm, T, V1"), burst: 0 }
-  expect before.moved_to(read_network("valve: v1\ntank: t\nmain: Elm, T, V1")).burst == 0
-  expect before.moved_to(read_network("valve: V2\ntank: T\nmain: Elm, T, V2")).burst is none
-  expect Scenario { ..before, burst: none }.moved_to(before.network).burst is none
+  expect before.with_network(read_network("valve: v1\ntank: t\nmain: Elm, T, V1")).burst == 0
+  expect before.with_network(read_network("valve: V2\ntank: T\nmain: Elm, T, V2")).burst is none
+  expect Scenario { ..before, burst: none }.with_network(before.network).burst is none
 }
 
 test "a stuck valve can't be moved, and the refusal says which way it's stuck" {
