@@ -4,6 +4,7 @@ import tab
 import extra/undo
 import widgets/toasts
 import ./editor
+import ./questions { may_report_burst }
 import ./rules/revision { Revision, revision }
 import ./rules/sample { alderwick }
 import ./rules/scenario { Mark, Scenario }
@@ -112,6 +113,15 @@ task catch_up {
 }
 
 pub fn set_burst(pipe: Int?) { commit(Scenario { ..@scenario, burst: pipe }) }
+
+pub action report_burst(pipe: Int) {
+  skip if running
+
+  if not await may_report_burst(pipe) { return }
+
+  set_burst(pipe)
+  switch_to(:isolate)
+}
 
 pub fn set_mark(valve: Int, mark: Mark, is_on: Bool) {
   var next = copy @scenario

@@ -1,7 +1,7 @@
 // Drawing a network: the tool in hand, what's selected, and what each click does.
 import widgets/toasts
 import ./desk
-import ./replacing { clearing_warning, may_risk_burst }
+import ./questions { may_remove }
 import ./rules/editing { Refusal, add_place, insert_place, lay_pipe, remove_pipe, remove_place }
 import ./rules/network { Kind, Network, Point, point_near }
 import ./rules/scenario { Scenario }
@@ -94,8 +94,7 @@ pub action remove_selection() {
     :pipe(pipe) => remove_pipe(edit next, pipe)
   }
 
-  title = "Remove this, and clear the burst?"
-  if not await may_risk_burst(title, clearing_warning(next), "Keep it", act: :remove) { return }
+  if not await may_remove(next) { return }
 
   let_go()
   desk.commit(next)

@@ -3,7 +3,6 @@ import page
 import ../desk
 import ../editor { Selection }
 import ../presses { follows_click, is_echo }
-import ../replacing
 import ../rules/network { Place, Point, map_width, point_near }
 import ./aim { Spot, target_at }
 
@@ -60,7 +59,7 @@ pub fn key_on_place(place: Int, event: KeyEvent) {
 }
 
 pub fn pick_pipe(pipe: Int) {
-  if desk.mode == :draw { editor.select(:pipe(pipe)) } else { replacing.report_burst(pipe) }
+  if desk.mode == :draw { editor.select(:pipe(pipe)) } else { desk.report_burst(pipe) }
 }
 
 pub fn click(hearer: Selection?, event: PointerEvent) {

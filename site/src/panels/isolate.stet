@@ -3,7 +3,6 @@ import icons { Icon }
 import widgets/toasts
 import ../desk
 import ../map/board { show_burst }
-import ../replacing
 import ../rules/network { Pipe, all_but }
 import ../rules/normal { WayBack, way_back }
 import ../rules/plan { Plan }
@@ -32,7 +31,7 @@ action copy_order(text: Text) {
 }
 
 pub view IsolatePanel() {
-  <PipeFinder label="Report a burst" on.pick={replacing.report_burst(value)}/>
+  <PipeFinder label="Report a burst" on.pick={desk.report_burst(value)}/>
   <UnpipedSources/>
   if desk.scenario.burst_pipe() is some(burst) and desk.plan is some(plan) {
     restoration = restoration_for(desk.network, burst)

@@ -3,17 +3,24 @@ import icons { Icon }
 import widgets/menus
 import widgets/toasts
 import ../desk
-import ../replacing { invent_town, loss_warning, may_replace }
+import ../questions { may_open_another_network, note_invented }
+import ../rules/invent { invent }
 import ../rules/network { Network }
 import ../rules/scenario { Scenario }
 import ./text_dialog { TextDialog }
 
 type Choice = invented | sample | blank
 
+fn invent_town() -> Scenario {
+  town = invent(Random.below(1 << 32))
+  note_invented(town.network)
+  town
+}
+
 action open(choice: Choice) {
   skip if running
 
-  if not await may_replace("Replace {desk.network.title}?", loss_warning(), "Keep it") { return }
+  if not await may_open_another_network() { return }
 
   scenario = match choice {
     :invented => invent_town()

@@ -1,16 +1,12 @@
 // The network as text, to type, paste, open from a file or download.
 import browser
 import icons { Icon }
-import router
 import uploads { FileButton }
 import extra/code_view { CodeField }
 import widgets/dialog
 import ../desk
-import ../replacing { clearing_warning, loss_warning, may_risk_burst }
-import ../rules/comparing { freed_valves, missing_valves, turned_valves }
-import ../rules/network { Network }
-import ../rules/notation { DoubtfulMain, doubtful_mains, has_title, read_network, write_network }
-import ../rules/report { join_names }
+import ../questions { ask_before_leaving_text, may_discard_text, may_use_text }
+import ../rules/notation { doubtful_mains, has_title, read_network, write_network }
 
 const example = """
   title: Elm Village
@@ -26,17 +22,6 @@ const example = """
   main: Hill Lane, J1, V3, Hilltop
   """
 
-const discard_question = "Discard this text?"
-
-fn missing_question(valves: [Text]) -> Text {
-  names = join_names(valves)
-  if valves.size == 1 {
-    "This text has no valve called {names}, which is stuck or out of its normal position. That mark would be lost. Use it anyway?"
-  } else {
-    "This text has no valves called {names}, which are stuck or out of their normal positions. Those marks would be lost. Use it anyway?"
-  }
-}
-
 pub view TextDialog(on.close) {
   var opened_on = desk.network
   var draft = write_network(desk.network)
@@ -48,58 +33,11 @@ pub view TextDialog(on.close) {
   task guard_draft {
     run while @is_changed
 
-    await router.ask_before_leaving(discard_question)
-  }
-
-  fn may_discard() -> Bool {
-    not @is_changed
-      or await dialog.confirm(
-        discard_question,
-        accept: "Discard",
-        decline: "Keep editing",
-        is_destructive: true,
-      )
+    await ask_before_leaving_text()
   }
 
   fn replace_draft(text: Text) {
-    if await may_discard() { (@draft, @problem) = (text, "") }
-  }
-
-  fn questions_for(network: Network, is_titled: Bool, doubtful: [DoubtfulMain]) -> List<Text> {
-    var questions = List<Text>()
-    if not is_titled or network.title != desk.network.title { questions.append(loss_warning()) }
-
-    // Text that's older than a mark or an edit would undo it without a word.
-    if desk.network != @opened_on {
-      questions.push(
-        "Another tab has changed the network or its stuck valves. Replace that with this text?"
-      )
-    }
-
-    questions.append(clearing_warning(desk.scenario.with_network(network)))
-
-    freed = freed_valves(desk.network, network)
-    if not freed.is_empty() {
-      questions.push("This text doesn't have {join_names(freed)} as stuck. Use it anyway?")
-    }
-
-    missing = missing_valves(desk.network, network)
-    if not missing.is_empty() { questions.push(missing_question(missing)) }
-
-    for (verb, is_shut) in [("opens", false), ("shuts", true)] {
-      valves = turned_valves(desk.network, network, is_shut)
-      if not valves.is_empty() {
-        questions.push("This text {verb} {join_names(valves)}. Use it anyway?")
-      }
-    }
-
-    for main in doubtful {
-      questions.push(
-        "Line {main.line} has “{main.street}” as its street, but that's a place. Is the street missing?"
-      )
-    }
-
-    questions
+    if await may_discard_text(@is_changed) { (@draft, @problem) = (text, "") }
   }
 
   action apply() {
@@ -114,8 +52,7 @@ pub view TextDialog(on.close) {
       return
     }
 
-    questions = questions_for(network, is_titled, doubtful)
-    if not await may_risk_burst("Before you use this text", questions, "Keep editing") { return }
+    if not await may_use_text(network, is_titled, doubtful, @opened_on) { return }
 
     desk.replace_scenario(desk.scenario.with_network(network))
     await on.close()
@@ -134,7 +71,7 @@ pub view TextDialog(on.close) {
   action cancel() {
     skip if running
 
-    if await may_discard() { await on.close() }
+    if await may_discard_text(@is_changed) { await on.close() }
   }
 
   <dialog.AlertDialog class="text-dialog" aria-label="Network as text" on.close={cancel()}>

@@ -2,7 +2,6 @@
 import fields
 import extra/data_table
 import ../desk
-import ../replacing
 import ../rules/report { list_names }
 import ../rules/survey { Exposure }
 
@@ -60,5 +59,5 @@ pub view WeakSpotsPanel() {
 }
 
 view TryButton(row: Row) {
-  <button class="link" on.click={replacing.report_burst(row.pipe)}>{row.section}</button>
+  <button class="link" on.click={desk.report_burst(row.pipe)}>{row.section}</button>
 }
