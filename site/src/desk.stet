@@ -5,6 +5,7 @@ import extra/undo
 import widgets/toasts
 import ./editor
 import ./questions { may_report_burst }
+import ./rules/restoring { Restoration, restoration_for }
 import ./rules/revision { Revision, revision }
 import ./rules/sample { alderwick }
 import ./rules/scenario { Mark, Scenario }
@@ -41,6 +42,12 @@ pub live can_redo = @history.can_redo()
 
 pub live network = @scenario.network
 pub live plan = @scenario.plan()
+
+pub live restoration: Restoration? = if @scenario.burst_pipe() is some(burst) {
+  restoration_for(@network, burst)
+} else {
+  none
+}
 
 // This takes a plan for every section, so it's only worked out while it's on show.
 pub live exposures: List<Exposure> = if @mode == :survey { survey(@network) } else { [] }

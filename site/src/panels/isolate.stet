@@ -10,7 +10,7 @@ import ../rules/report {
   already_shut, count_people, is_fed, left_open, list_names, once_stopped, outages, people_in,
   streets_at,
 }
-import ../rules/restoring { Restoration, restoration_for }
+import ../rules/restoring { Restoration, is_closed_to_restore }
 import ../rules/revision { freeing_advice, if_it_sticks }
 import ../rules/shutdown { shutdown_for }
 import ../rules/unstoppable { unstoppable_route, unstoppable_sources }
@@ -34,25 +34,22 @@ pub view IsolatePanel() {
   <PipeFinder label="Report a burst" on.pick={desk.report_burst(value)}/>
   <UnpipedSources/>
   if desk.scenario.burst_pipe() is some(burst) and desk.plan is some(plan) {
-    restoration = restoration_for(desk.network, burst)
-    closed_later: List<Int> = restoration?.closing else []
-
     <BurstHeading burst={burst}/>
     if plan.unstoppable is none {
       <Totals plan={plan}/>
     } else {
       <Impossible burst={burst} plan={plan}/>
     }
-    <WalkCard plan={plan} closed_later={closed_later}/>
+    <WalkCard plan={plan}/>
     if plan.unstoppable is none {
-      <ClosingList burst={burst} plan={plan} closed_later={closed_later}/>
+      <ClosingList burst={burst} plan={plan}/>
     } else {
       <OnceStopped burst={burst}/>
     }
     <ShutList plan={plan}/>
     <StuckLists/>
     <DryList plan={plan}/>
-    if restoration is some(then) { <Restoring plan={plan} then={then}/> }
+    if desk.restoration is some(then) { <Restoring plan={plan} then={then}/> }
     <footer>
       <button on.click={show_burst(burst, plan)}>
         <Icon name={icons.locate_fixed}/>"Show the burst"
@@ -125,7 +122,7 @@ view Impossible(burst: Pipe, plan: Plan) {
   </div>
 }
 
-view ClosingList(burst: Pipe, plan: Plan, closed_later: [Int]) {
+view ClosingList(burst: Pipe, plan: Plan) {
   <section aria-label="Closing list" tabindex="-1">
     <h3>"Closing list"</h3>
     <p class="revision" role="status">{desk.revised?.text else ""}</p>
@@ -150,14 +147,13 @@ view ClosingList(burst: Pipe, plan: Plan, closed_later: [Int]) {
         </li>
       }
     </ul>
-    <LeftOpen plan={plan} closed_later={closed_later}/>
+    <LeftOpen plan={plan}/>
   </section>
 }
 
-// `closed_later` has the valves that the restoring steps close.
-view LeftOpen(plan: Plan, closed_later: [Int]) {
-  spare = all_but(left_open(plan), closed_later)
-  for_now = all_but(left_open(plan), spare)
+view LeftOpen(plan: Plan) {
+  for_now = left_open(plan).filter(valve => is_closed_to_restore(desk.restoration, valve))
+  spare = all_but(left_open(plan), for_now)
 
   if not spare.is_empty() {
     <p class="muted spare">
@@ -187,7 +183,7 @@ view OnceStopped(burst: Pipe) {
     <ul class="rows">
       for valve in then.plan.closing { <ValveRow valve={valve}/> }
     </ul>
-    <LeftOpen plan={then.plan} closed_later={[]}/>
+    <LeftOpen plan={then.plan}/>
     <p role="status">
       "Without water then: {count_people(people_in(desk.network, then.plan.dry))}"
     </p>

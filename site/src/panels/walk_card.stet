@@ -15,9 +15,9 @@ fn finish() {
   Window.focus("walk-start")
 }
 
-pub view WalkCard(plan: Plan, closed_later: [Int]) {
+pub view WalkCard(plan: Plan) {
   if desk.step_number is some(number) {
-    <Stepper plan={plan} closed_later={closed_later} number={number}/>
+    <Stepper plan={plan} number={number}/>
   } else {
     <button id="walk-start" class="primary" on.click={start()}>
       <Icon name={icons.footprints}/>
@@ -26,10 +26,9 @@ pub view WalkCard(plan: Plan, closed_later: [Int]) {
   }
 }
 
-view Stepper(plan: Plan, closed_later: [Int], number: Int) {
+view Stepper(plan: Plan, number: Int) {
   step = desk.steps.get(number) else return
-  words =
-    caption(desk.network, desk.scenario.burst else return, plan, step, closed_later: closed_later)
+  words = caption(desk.network, desk.scenario.burst else return, plan, desk.restoration, step)
 
   <div class="walk" role="group" aria-label="Walk" tabindex="-1">
     <header>

@@ -8,6 +8,11 @@ import ./zone { Zone, boundary_holds, can_block, can_close, is_setting, is_zone,
 // The valves of `closing` are closed first, and then those of `opening` are opened.
 pub data Restoration { closing: List<Int>, opening: List<Int>, back: List<Int> }
 
+// A valve that the plan leaves open can only stay so until supply is restored, if this holds.
+pub fn is_closed_to_restore(restoration: read Restoration?, valve: Int) -> Bool {
+  restoration is some(then) and then.closing.has(valve)
+}
+
 // What's shut once the plan is carried out, and then this many of the steps.
 spec fn shut_after(plan: Plan, then: Restoration, steps: Int) -> [Int] {
   if steps <= then.closing.size { return plan.shut + then.closing[..steps] }

@@ -2,6 +2,7 @@
 import ./network { Network }
 import ./plan { Plan }
 import ./report { count_people, list_names, outages }
+import ./restoring { Restoration, is_closed_to_restore }
 import ./routes { search }
 import ./sections { Section, section_of, sections_of }
 
@@ -57,17 +58,16 @@ pub fn trail_to(network: Network, burst: Int, valve: Int) -> List<Int> {
 
 pub data Caption { title: Text, text: Text }
 
-// `closed_later` has the valves that the restoring steps close.
 pub fn caption(
   network: Network,
   burst: Int,
   plan: Plan,
+  restoration: read Restoration?,
   step: Step,
-  closed_later: [Int] = [],
 ) -> Caption {
   match step.stop {
     :burst => opening(network, step.beyond[0])
-    :valve(valve) => at_valve(network, burst, plan, step, valve, closed_later.has(valve))
+    :valve(valve) => at_valve(network, burst, plan, restoration, step, valve)
     :end => ending(network, plan)
   }
 }
@@ -89,9 +89,9 @@ fn at_valve(
   network: Network,
   burst: Int,
   plan: Plan,
+  restoration: read Restoration?,
   step: Step,
   valve: Int,
-  is_closed_later: Bool,
 ) -> Caption {
   name = network.places[valve].name
   sections = step.beyond.map(section => adjoining(network, burst, section, valve)).join(" and ")
@@ -111,7 +111,7 @@ fn at_valve(
     ("{name} would close", "That's no use while another route stays open.")
   } else if plan.closing.has(valve) {
     ("Close {name}", "Water would come in from that side.")
-  } else if is_closed_later {
+  } else if is_closed_to_restore(restoration, valve) {
     ("Leave {name} open for now", "It can stay open only until supply is restored.")
   } else {
     ("Leave {name} open", "No water can come that way once the listed valves are closed.")

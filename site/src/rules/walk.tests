@@ -7,7 +7,7 @@ fn told(chains: Str, one: Str, other: Str) -> List<Text> {
   burst = pipe_between(network, one, other)
   plan = plan_for(network, network.pipes[burst])
   walk(network, burst)
-    .map(step => caption(network, burst, plan, step))
+    .map(step => caption(network, burst, plan, none, step))
     .map(words => "{words.title}: {words.text}")
 }
 
@@ -65,7 +65,7 @@ test "the walk covers just the plan's zone, and stops once at each valve round i
   steps = walk(network, 0)
   entered = steps.filter(step => step.enters).flat_map(step => step.beyond)
   expect has_source(network, entered) == (plan.unstoppable is not none)
-  for step in steps { _ = caption(network, 0, plan, step) }
+  for step in steps { _ = caption(network, 0, plan, none, step) }
   if plan.unstoppable is not none { return }
 
   stops = steps.filter_map(step => if step.stop is :valve(valve) and not step.enters {
