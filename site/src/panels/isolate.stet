@@ -7,8 +7,7 @@ import ../rules/network { Pipe, all_but }
 import ../rules/normal { WayBack, way_back }
 import ../rules/plan { Plan }
 import ../rules/report {
-  already_shut, count_people, is_fed, left_open, list_names, once_stopped, outages, people_in,
-  streets_at,
+  count_people, is_fed, left_open, list_names, once_stopped, outages, people_in,
 }
 import ../rules/restoring { Restoration, is_closed_to_restore }
 import ../rules/revision { freeing_advice, if_it_sticks }
@@ -16,7 +15,7 @@ import ../rules/shutdown { shutdown_for }
 import ../rules/unstoppable { unstoppable_route, unstoppable_sources }
 import ../rules/work_order { held_open_lines, normal_order, still_dry_lines, work_order }
 import ./pipe_finder { PipeFinder }
-import ./rows { DryRows, MarkButtons, ValveRow }
+import ./rows { NeighborhoodRows, ShutList, StuckLists, ValveRow }
 import ./unpiped { UnpipedSources }
 import ./walk_card { WalkCard }
 
@@ -134,17 +133,12 @@ view ClosingList(burst: Pipe, plan: Plan) {
     }
     <ul class="rows closing">
       for valve in plan.closing {
-        <li>
-          <b class="tag">{desk.network.places[valve].name}</b>
-          <div>
-            <span class="where">{streets_at(desk.network, valve)}</span>
-            if desk.revised is some(revised) and revised.added.has(valve) {
-              <span class="badge warning">"New"</span>
-            }
-            <small>{if_it_sticks(desk.network, burst, plan, valve)}</small>
-          </div>
-          <MarkButtons valve={valve}/>
-        </li>
+        <ValveRow valve={valve}>
+          if desk.revised is some(revised) and revised.added.has(valve) {
+            <span class="badge warning">"New"</span>
+          }
+          <small>{if_it_sticks(desk.network, burst, plan, valve)}</small>
+        </ValveRow>
       }
     </ul>
     <LeftOpen plan={plan}/>
@@ -187,42 +181,8 @@ view OnceStopped(burst: Pipe) {
     <p role="status">
       "Without water then: {count_people(people_in(desk.network, then.plan.dry))}"
     </p>
-    <DryRows outages={outages(desk.network, then.plan.dry, then.plan.zone)}/>
+    <NeighborhoodRows outages={outages(desk.network, then.plan.dry, then.plan.zone)}/>
   </section>
-}
-
-view ShutList(plan: Plan) {
-  shut = already_shut(desk.network, plan)
-
-  if shut.is_empty() { return }
-
-  <section aria-label="Already shut" tabindex="-1">
-    <h3>"Already shut"</h3>
-    <ul class="rows shut">
-      for valve in shut { <ValveRow valve={valve}/> }
-    </ul>
-  </section>
-}
-
-view StuckLists() {
-  (open, shut) = (desk.network.stuck_open_valves(), desk.network.stuck_shut_valves())
-
-  if not open.is_empty() {
-    <section aria-label="Valves stuck open">
-      <h3>"Stuck open"</h3>
-      <ul class="rows stuck">
-        for valve in open { <ValveRow valve={valve}/> }
-      </ul>
-    </section>
-  }
-  if not shut.is_empty() {
-    <section aria-label="Valves stuck shut">
-      <h3>"Stuck shut"</h3>
-      <ul class="rows stuck-shut">
-        for valve in shut { <ValveRow valve={valve}/> }
-      </ul>
-    </section>
-  }
 }
 
 view DryList(plan: Plan) {
@@ -231,7 +191,7 @@ view DryList(plan: Plan) {
     if plan.dry.is_empty() {
       <p class="muted">"None. An open route still supplies every one."</p>
     }
-    <DryRows outages={outages(desk.network, plan.dry, plan.zone)}/>
+    <NeighborhoodRows outages={outages(desk.network, plan.dry, plan.zone)}/>
   </section>
 }
 
@@ -246,18 +206,7 @@ view Restoring(plan: Plan, then: Restoration) {
       for valve in then.opening { <ValveRow valve={valve} verb="Open"/> }
     </ol>
     <p role="status">"Back in supply: {count_people(people_in(desk.network, then.back))}"</p>
-    <ul class="rows back">
-      for outage in outages(desk.network, then.back, plan.zone) {
-        <li>
-          <Icon name={icons.droplet}/>
-          <div>
-            <b>{outage.name}</b>
-            if outage.cause == :never_supplied { <small>{outage.cause.label}</small> }
-          </div>
-          <span class="number">{outage.people.with_commas()}</span>
-        </li>
-      }
-    </ul>
+    <NeighborhoodRows outages={outages(desk.network, then.back, plan.zone)} are_back={true}/>
   </section>
 }
 
@@ -273,7 +222,7 @@ view BackToNormal(way: WayBack) {
     </ol>
     for line in held_open_lines(desk.network, way) { <p class="alert warning held-open">{line}</p> }
     <p role="status">"Without water: {count_people(people_in(desk.network, way.dry))}"</p>
-    <DryRows outages={outages(desk.network, way.dry, none)}/>
+    <NeighborhoodRows outages={outages(desk.network, way.dry, none)}/>
     for line in still_dry_lines(desk.network, way) { <p class="alert warning still-dry">{line}</p> }
   </section>
 }

@@ -1,21 +1,26 @@
-// The rows of the panel's lists.
+// The panel's lists of valves and of neighborhoods.
 import icons { Icon }
 import ../desk
-import ../rules/report { Outage, streets_at }
+import ../rules/plan { Plan }
+import ../rules/report { Outage, already_shut, streets_at }
 
-// `verb` says what to do with it, where a list has steps of both kinds.
-pub view ValveRow(valve: Int, verb: Str = "") {
+// `verb` says what to do with it, where a list has steps of both kinds. Any children go after its
+// street.
+pub view ValveRow(valve: Int, verb: Str = "", children: view()) {
   place = desk.network.places.get(valve) else return
 
   <li class.is-shut={place.is_shut}>
     if not verb.is_empty() { <span class="verb">{verb}</span> }
     <b class="tag">{place.name}</b>
-    <div class="where">{streets_at(desk.network, valve)}</div>
+    <div>
+      <span class="where">{streets_at(desk.network, valve)}</span>
+      children()
+    </div>
     <MarkButtons valve={valve}/>
   </li>
 }
 
-pub view MarkButtons(valve: Int) {
+view MarkButtons(valve: Int) {
   place = desk.network.places.get(valve) else return
 
   <span class="marks">
@@ -52,12 +57,48 @@ view MarkButton(words: Str, name: Str, ...button) {
   <button class="small" aria-label="{words}: {name}" ...>{words}</button>
 }
 
-pub view DryRows(outages: [Outage]) {
-  <ul class="rows dry">
+// A list under a heading, which isn't drawn if it's empty.
+view ValveList(heading: Str, kind: Literal, valves: [Int], ...section) {
+  if valves.is_empty() { return }
+
+  <section ...>
+    <h3>{heading}</h3>
+    <ul class="rows {kind}">
+      for valve in valves { <ValveRow valve={valve}/> }
+    </ul>
+  </section>
+}
+
+pub view ShutList(plan: Plan) {
+  shut = already_shut(desk.network, plan)
+
+  <ValveList
+    heading="Already shut"
+    kind="shut"
+    valves={shut}
+    aria-label="Already shut"
+    tabindex="-1"
+  />
+}
+
+pub view StuckLists() {
+  (open, shut) = (desk.network.stuck_open_valves(), desk.network.stuck_shut_valves())
+
+  <ValveList heading="Stuck open" kind="stuck" valves={open} aria-label="Valves stuck open"/>
+  <ValveList heading="Stuck shut" kind="stuck-shut" valves={shut} aria-label="Valves stuck shut"/>
+}
+
+// Neighborhoods that are dry, each with its reason. Where the list is of those who come back, the
+// only reason worth giving is that one had no supply before.
+pub view NeighborhoodRows(outages: [Outage], are_back: Bool = false) {
+  <ul class="rows" class.dry={not are_back} class.back={are_back}>
     for outage in outages {
       <li data-cause={outage.cause.name}>
-        <Icon name={icons.droplet_off}/>
-        <div><b>{outage.name}</b><small>{outage.cause.label}</small></div>
+        if are_back { <Icon name={icons.droplet}/> } else { <Icon name={icons.droplet_off}/> }
+        <div>
+          <b>{outage.name}</b>
+          if not are_back or outage.cause == :never_supplied { <small>{outage.cause.label}</small> }
+        </div>
         <span class="number">{outage.people.with_commas()}</span>
       </li>
     }
