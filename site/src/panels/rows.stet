@@ -1,8 +1,10 @@
 // The panel's lists of valves and of neighborhoods.
 import icons { Icon }
 import ../desk
+import ../rules/network { all_but }
 import ../rules/plan { Plan }
-import ../rules/report { Outage, already_shut, streets_at }
+import ../rules/report { Outage, already_shut, left_open, list_names, streets_at }
+import ../rules/restoring { is_closed_to_restore }
 
 // `verb` says what to do with it, where a list has steps of both kinds. Any children go after its
 // street.
@@ -86,6 +88,23 @@ pub view StuckLists() {
 
   <ValveList heading="Stuck open" kind="stuck" valves={open} aria-label="Valves stuck open"/>
   <ValveList heading="Stuck shut" kind="stuck-shut" valves={shut} aria-label="Valves stuck shut"/>
+}
+
+// The valves round the burst that a closing list leaves open.
+pub view LeftOpen(plan: Plan) {
+  for_now = left_open(plan).filter(valve => is_closed_to_restore(desk.restoration, valve))
+  spare = all_but(left_open(plan), for_now)
+
+  if not spare.is_empty() {
+    <p class="muted spare">
+      "{list_names(desk.network, spare)} can stay open, as no water will come that way."
+    </p>
+  }
+  if not for_now.is_empty() {
+    <p class="muted spare">
+      "{list_names(desk.network, for_now)} can stay open only until supply is restored."
+    </p>
+  }
 }
 
 // Neighborhoods that are dry, each with its reason. Where the list is of those who come back, the

@@ -168,12 +168,3 @@ fn is_enough_to_free(network: Network, burst: Pipe, valve: Int) -> Bool {
 
   not is_leaking(network, all, burst)
 }
-
-pub fn freeing_advice(network: Network, burst: Pipe) -> Text {
-  valves = worth_freeing(network, burst)
-  match valves.size {
-    0 => "Stop it at the source."
-    1 => "Free {list_names(network, valves)}, or stop it at the source."
-    else => "Free any one of {list_names(network, valves)}, or stop it at the source."
-  }
-}
