@@ -1,18 +1,11 @@
 // Which place or pipe a pointer is on. This goes by what's drawn, and not by what's on top.
 import ../editor { Selection }
-import ../rules/network { Network, Pipe, Point }
-import ./labels { radius }
-import ./symbols { outline_toward }
+import ../rules/network { Network }
+import ./shapes { Spot, from_pipe, from_point, outline_toward, pipe_radius, radius }
 
 // How far a pointer may miss a pipe's center line, or a place's rim, in the map's units.
 pub const pipe_reach = 14.0
 pub const place_margin = 8.0
-
-// Half of the widest that the style sheet draws a pipe.
-const pipe_radius = 6.0
-
-// A point in the map's units that isn't rounded, and may be off the map.
-pub data Spot { x: F64, y: F64 }
 
 pub fn target_at(network: Network, spot: Spot, margin: F64 = place_margin) -> Selection? {
   from_center = network.places.map(place => from_point(place.at, spot))
@@ -44,16 +37,4 @@ fn nearest(gaps: [F64], counts: fn(Int) -> Bool) -> Int? {
     .filled_by(gaps.size, position => position)
     .filter(counts)
     .min_by(position => ((gaps[position] * 1000.0).round().to_int_clamped(), -position))
-}
-
-fn from_point(point: Point, spot: Spot) -> F64 {
-  (spot.x - F64(point.x)).hypot(spot.y - F64(point.y))
-}
-
-fn from_pipe(network: Network, pipe: Pipe, spot: Spot) -> F64 {
-  (from, to) = (network.places[pipe.from].at, network.places[pipe.to].at)
-  (dx, dy) = (F64(to.x - from.x), F64(to.y - from.y))
-  (x, y) = (spot.x - F64(from.x), spot.y - F64(from.y))
-  share = ((x * dx + y * dy) / max(dx * dx + dy * dy, 1.0)).clamp(0.0, 1.0)
-  (x - dx * share).hypot(y - dy * share)
 }

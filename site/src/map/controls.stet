@@ -4,7 +4,8 @@ import ../desk
 import ../editor { Selection }
 import ../presses { follows_click, is_echo }
 import ../rules/network { Place, Point, map_width, point_near }
-import ./aim { Spot, target_at }
+import ./aim { target_at }
+import ./shapes { Spot }
 
 // A press that moves less than this many pixels is a click.
 const slack = 5.0

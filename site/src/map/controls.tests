@@ -10,7 +10,7 @@ import ../testing/operator {
   click_at, closing_list, drawn_as, point_to, position, tap_at, totals, use_text,
 }
 import ../testing/sketches { position_of, sketch }
-import ./labels { radius }
+import ./shapes { radius }
 
 with test_tabs
 

@@ -4,8 +4,9 @@ import ../rules/naming { kind_name, pipe_name }
 import ../rules/network { Network, Place, map_height, map_width }
 import ./aim { pipe_reach, place_margin }
 import ./controls
-import ./labels { bearing, distance, middle, name_side, radius, street_labels }
+import ./labels { name_side, street_labels }
 import ./scene { PipeLook, PlaceLook, Scene, look_name }
+import ./shapes { bearing, distance, middle, radius }
 import ./symbols { Burst, Hill, Name, Symbol }
 
 pub view Drawing(network: Network, scene: Scene, children: view()) {

@@ -1,6 +1,6 @@
 // Where the map's words go, so that they keep clear of the pipes.
-import math { pi }
 import ../rules/network { Network, Pipe, Place, Point, map_height, map_width }
+import ./shapes { bearing, distance, middle, radius }
 
 // The sides of a place where its name can go, best first.
 pub table Side | dx: F64 | dy: F64 | anchor: Literal {
@@ -15,23 +15,6 @@ pub table Side | dx: F64 | dy: F64 | anchor: Literal {
 }
 
 const letter_width = 8.5
-
-pub fn radius(place: Place) -> F64 {
-  match place.kind {
-    :junction => 5.0
-    :valve(_) => 13.0
-    :reservoir => 40.0
-    :tank => 28.0
-    :neighborhood(people) => min(19.0 + F64(people).sqrt() / 4.5, 36.0)
-  }
-}
-
-pub fn distance(from: Point, to: Point) -> F64 { F64(to.x - from.x).hypot(F64(to.y - from.y)) }
-
-// In degrees, clockwise from east.
-pub fn bearing(from: Point, to: Point) -> F64 {
-  F64(to.y - from.y).atan2(F64(to.x - from.x)) * 180.0 / pi
-}
 
 pub fn name_side(network: Network, place: Int) -> Side {
   here = network.places[place]
@@ -78,16 +61,6 @@ pub fn street_labels(network: Network) -> List<StreetLabel> {
 fn clear_length(network: Network, pipe: Pipe) -> F64 {
   (from, to) = (network.places[pipe.from], network.places[pipe.to])
   distance(from.at, to.at) - radius(from) - radius(to)
-}
-
-// Halfway along the part of a pipe that its two places leave showing.
-pub fn middle(from: Place, to: Place) -> (F64, F64) {
-  length = max(distance(from.at, to.at), 1.0)
-  share = (0.5 + (radius(from) - radius(to)) / (2.0 * length)).clamp(0.0, 1.0)
-  (
-    F64(from.at.x) + F64(to.at.x - from.at.x) * share,
-    F64(from.at.y) + F64(to.at.y - from.at.y) * share,
-  )
 }
 
 fn label_along(street: Str, from: Place, to: Place) -> StreetLabel {

@@ -1,6 +1,6 @@
 // The editor's marks on the map.
 import ../editor
-import ./labels { radius }
+import ./shapes { radius }
 
 pub view Overlay() {
   <g class="overlay">

@@ -1,36 +1,22 @@
 // The picture of each kind of place, drawn round (0, 0).
 import ../rules/network { Place }
-import ./labels { Side, radius }
-
-const ring_radius = 17.0
-
-// An outline's stroke lies half outside it.
-const half_stroke = 1.0
+import ./labels { Side }
+import ./shapes { radius, ring_radius, shore_path }
 
 pub view Symbol(place: Place) {
   size = radius(place)
 
   match place.kind {
     :junction => <circle class="joint" r={size}/>
-    :valve(is_stuck) => <Valve is_stuck={is_stuck} is_shut={place.is_shut}/>
+    :valve(is_stuck) => <Valve size={size} is_stuck={is_stuck} is_shut={place.is_shut}/>
     :reservoir => <Reservoir/>
-    :tank => <Tank/>
+    :tank => <Tank size={size}/>
     :neighborhood(_) => <Houses size={size}/>
   }
 }
 
-// How far a place's picture reaches from its center, in the direction of (x, y).
-pub fn outline_toward(place: Place, x: F64, y: F64) -> F64 {
-  match place.kind {
-    :junction => radius(place)
-    :reservoir => shore_toward(x, y) + half_stroke
-    :valve(true) if place.is_shut => ring_radius + half_stroke
-    else => radius(place) + half_stroke
-  }
-}
-
-pub view Valve(is_stuck: Bool, is_shut: Bool) {
-  <circle class="disc" r="13"/>
+view Valve(size: F64, is_stuck: Bool, is_shut: Bool) {
+  <circle class="disc" r={size}/>
   if is_shut {
     <path class="glyph" d="M-8 -2.5H8V2.5H-8Z"/>
     if is_stuck { <circle class="seized" r={ring_radius}/> }
@@ -41,47 +27,6 @@ pub view Valve(is_stuck: Bool, is_shut: Bool) {
   }
 }
 
-// A lake's shore is four Bézier curves, each of which starts where the last one ends.
-const shore = [
-  [(-50.0, -6.0), (-52.0, -30.0), (-24.0, -40.0), (-2.0, -36.0)],
-  [(-2.0, -36.0), (20.0, -32.0), (42.0, -40.0), (48.0, -14.0)],
-  [(48.0, -14.0), (54.0, 12.0), (40.0, 30.0), (14.0, 35.0)],
-  [(14.0, 35.0), (-12.0, 40.0), (-48.0, 26.0), (-50.0, -6.0)],
-]
-
-const shore_path: Text = "M{shore[0][0].0} {shore[0][0].1}C"
-  + shore.flat_map(curve => curve[1..].map(((x, y)) => "{x} {y}")).join(" ")
-
-const shore_points: List<(F64, F64)> =
-  shore.flat_map(curve => List.filled_by(32, step => along(curve, F64(step) / 32.0)))
-
-fn along(curve: [(F64, F64); 4], share: F64) -> (F64, F64) {
-  rest = 1.0 - share
-  weights = [
-    rest * rest * rest,
-    3.0 * rest * rest * share,
-    3.0 * rest * share * share,
-    share * share * share,
-  ]
-  var x = 0.0, y = 0.0
-  for i, point in curve {
-    (x, y) = (x + weights[i] * point.0, y + weights[i] * point.1)
-  }
-
-  (x, y)
-}
-
-fn shore_toward(x: F64, y: F64) -> F64 {
-  var best = -1.0, reach = 0.0
-  for (across, down) in shore_points {
-    length = (across * across + down * down).sqrt()
-    facing = (across * x + down * y) / length
-    if facing > best { (best, reach) = (facing, length) }
-  }
-
-  reach
-}
-
 view Reservoir() {
   <path class="lake" d={shore_path}/>
   <path
@@ -90,8 +35,8 @@ view Reservoir() {
   />
 }
 
-view Tank() {
-  <circle class="lake" r="28"/>
+view Tank(size: F64) {
+  <circle class="lake" r={size}/>
   <path class="tower" d="M-12 -11L0 -19L12 -11V3H-12Z"/>
   <path class="waves" d="M-8 3L-11 18M8 3L11 18M-9 8L10 15M9 8L-10 15"/>
 }

@@ -75,7 +75,7 @@ pub fn insert_place(edit scenario: Scenario, pipe: Int, kind: Kind, near: Point)
 
   check_room_for_pipe(scenario.network)
   whole = copy scenario.network.pipes[pipe]
-  share = share_along(scenario.network, whole, near)
+  share = scenario.network.share_along(whole, F64(near.x), F64(near.y))
   at = nearest_point(scenario.network, whole, near)
   place = add_place(edit scenario, kind, at)
 
@@ -90,15 +90,8 @@ pub fn insert_place(edit scenario: Scenario, pipe: Int, kind: Kind, near: Point)
 
 pub fn nearest_point(network: Network, pipe: Pipe, near: Point) -> Point {
   (from, to) = (network.places[pipe.from].at, network.places[pipe.to].at)
-  share = share_along(network, pipe, near)
+  share = network.share_along(pipe, F64(near.x), F64(near.y))
   Point { x: mix(from.x, to.x, share), y: mix(from.y, to.y, share) }
-}
-
-fn share_along(network: Network, pipe: Pipe, near: Point) -> F64 {
-  (from, to) = (network.places[pipe.from].at, network.places[pipe.to].at)
-  (dx, dy) = (to.x - from.x, to.y - from.y)
-  along = (near.x - from.x) * dx + (near.y - from.y) * dy
-  (F64(along) / F64(max(dx * dx + dy * dy, 1))).clamp(0.0, 1.0)
 }
 
 fn mix(from: Int, to: Int, share: F64) -> Int {

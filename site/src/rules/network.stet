@@ -75,6 +75,14 @@ pub fn Network.joins(self, one: Int, other: Int) -> Bool {
   @pipes.any(pipe => pipe.joins(one, other))
 }
 
+// Where a pipe comes nearest to (x, y), as a share of the way from its start to its end.
+pub fn Network.share_along(self, pipe: Pipe, x: F64, y: F64) -> F64 {
+  (from, to) = (@places[pipe.from].at, @places[pipe.to].at)
+  (dx, dy) = (F64(to.x - from.x), F64(to.y - from.y))
+  along = (x - F64(from.x)) * dx + (y - F64(from.y)) * dy
+  (along / max(dx * dx + dy * dy, 1.0)).clamp(0.0, 1.0)
+}
+
 // In order, and so with none twice.
 pub spec fn is_rising(places: [Int]) -> Bool {
   every later in 0..places.size {
