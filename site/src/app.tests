@@ -24,9 +24,10 @@ test "a stuck valve widens the boundary, and freeing it narrows it again" {
   expect dry_list(tab)
     == ["Old Town", "College Hill", "Tanners Green", "Weavers Row", "The Heights"]
   expect totals(tab) == ["4", "7,940"]
-  expect drawn_as(tab, "stuck") == ["V10"] and tab.texts(css(".rows.stuck .tag")) == ["V10"]
+  expect drawn_as(tab, "stuck_open") == ["V10"]
+    and tab.texts(css(".rows.stuck-open .tag")) == ["V10"]
   tab.click("Mark freed: V10")
-  expect closing_list(tab) == ["V6", "V9", "V10"] and drawn_as(tab, "stuck") == []
+  expect closing_list(tab) == ["V6", "V9", "V10"] and drawn_as(tab, "stuck_open") == []
 }
 
 test "stuck valves all the way to the tank make isolation impossible" {

@@ -15,7 +15,7 @@ test "changes can be undone and redone, by button or by key" {
   tab.press("ctrl+z")
   expect closing_list(tab) == ["V6", "V9", "V10"] and tab.is_disabled("Undo")
   tab.press("ctrl+shift+z")
-  expect drawn_as(tab, "stuck") == ["V6"]
+  expect drawn_as(tab, "stuck_open") == ["V6"]
   tab.click("Mark stuck: V9")
   expect tab.is_disabled("Redo")
 }
@@ -33,7 +33,8 @@ test "two tabs share their stuck valves, and neither can undo the other's" {
   (one, other) = (open_tab("/"), open_tab("/"))
   one.click("Mark stuck: V6")
   other.click("Mark stuck: V9")
-  expect drawn_as(one, "stuck") == ["V6", "V9"] and drawn_as(other, "stuck") == ["V6", "V9"]
+  expect drawn_as(one, "stuck_open") == ["V6", "V9"]
+    and drawn_as(other, "stuck_open") == ["V6", "V9"]
   expect one.is_disabled("Undo")
 }
 
@@ -64,10 +65,10 @@ test "a save that's cut short anywhere is reported, until the next change replac
   whole = tab.stored(:local, "scenario") else panic("the mark is saved")
   tenths = each(1..=10)
   tab.store(:local, "scenario", whole.first_bytes(whole.size * tenths / 10))
-  expect drawn_as(tab, "stuck") == ["V6"] and not tab.is_visible(damage_notice)
+  expect drawn_as(tab, "stuck_open") == ["V6"] and not tab.is_visible(damage_notice)
   tab.reload()
   expect tab.is_visible(damage_notice) == (tenths < 10)
-  expect drawn_as(tab, "stuck") == if tenths < 10 { [] } else { ["V6"] }
+  expect drawn_as(tab, "stuck_open") == if tenths < 10 { [] } else { ["V6"] }
   tab.click("Mark repaired")
   expect not tab.is_visible(damage_notice)
 }
@@ -80,7 +81,7 @@ test "a tab that slept through another's stuck valve doesn't free it" {
   tab.store(:local, "scenario", json.encode(marked), is_heard: false)
   tab.show()
   tab.click("Mark stuck: V9")
-  expect drawn_as(tab, "stuck") == ["V6", "V9"]
+  expect drawn_as(tab, "stuck_open") == ["V6", "V9"]
 }
 
 test "a stuck valve that couldn't be saved still counts after a look at another tab" {
@@ -90,7 +91,7 @@ test "a stuck valve that couldn't be saved still counts after a look at another 
   tab.click("Mark stuck: V6")
   tab.hide()
   tab.show()
-  expect drawn_as(tab, "stuck").has("V6") and not tab.is_disabled("Undo")
+  expect drawn_as(tab, "stuck_open").has("V6") and not tab.is_disabled("Undo")
 }
 
 test "a shut valve's stuck mark is shared, undone and saved" {
@@ -111,6 +112,6 @@ test "a network that was saved before valves had positions has them all open" {
   tab = open_tab("/")
   tab.store(:local, "scenario", old_save)
   tab.reload()
-  expect closing_list(tab) == ["V1"] and drawn_as(tab, "stuck") == ["V2"]
+  expect closing_list(tab) == ["V1"] and drawn_as(tab, "stuck_open") == ["V2"]
   expect positions_of(tab, "V1") == (false, false) and positions_of(tab, "V2") == (false, false)
 }

@@ -75,7 +75,7 @@ test "however a valve is marked, that valve alone changes, and it's one step of 
   }
 
   make_press(tab, press, target, spot, takes_enter: control != :in_editor)
-  expect drawn_as(tab, "stuck") == if was_stuck { [] } else { ["V6"] }
+  expect drawn_as(tab, "stuck_open") == if was_stuck { [] } else { ["V6"] }
   tab.click("Undo")
   expect tab.is_disabled("Undo")
 }
@@ -108,7 +108,7 @@ test "however a valve is marked shut or open, that valve alone moves, as one ste
   target = if was_shut { "Mark open: V6" } else { "Mark shut: V6" }
   make_press(tab, press, target, target)
   expect drawn_as(tab, "shut") == if was_shut { ["V9", "V10"] } else { ["V6"] }
-  expect drawn_as(tab, "stuck") == []
+  expect drawn_as(tab, "stuck_open") == []
   tab.click("Undo")
   expect tab.is_disabled("Undo")
 }
@@ -120,7 +120,7 @@ test "a later tap frees the valve again, and a quick one on another valve counts
   for valve in ["V6", "V9"] { tab.tap(css(".place[data-name={valve}] .target")) }
   wait(1s)
   tab.tap(css(".place[data-name=V9] .target"))
-  expect drawn_as(tab, "stuck") == ["V6"]
+  expect drawn_as(tab, "stuck_open") == ["V6"]
 }
 
 test "a double click or tap zooms the map on a neighborhood, but not on a valve" {
@@ -152,5 +152,5 @@ test "the map can still be dragged by a valve" {
 test "a double click marks only one valve" {
   tab = open_tab("/")
   tab.double_click("Mark stuck: V9")
-  expect drawn_as(tab, "stuck") == ["V9"]
+  expect drawn_as(tab, "stuck_open") == ["V9"]
 }

@@ -86,7 +86,7 @@ fn work_a_shift(seed: Int, is_mid_job: Bool) {
       :mark_on_list | :mark_on_map => {
         others = match move {
           :mark_on_map => places_of_kind(town.network, :valve(false))
-          else => tab.texts(css(".rows:not(.stuck, .stuck-shut) .tag"))
+          else => tab.texts(css(".rows:not(.stuck-open, .stuck-shut) .tag"))
             .map(name => position_of(town.network, name))
         }
 
@@ -95,7 +95,7 @@ fn work_a_shift(seed: Int, is_mid_job: Bool) {
         desk.change(current, toggled(town, valve))
       }
       :turn => {
-        name = rng.choice(tab.texts(css(".rows:not(.stuck, .stuck-shut) .tag"))) else continue
+        name = rng.choice(tab.texts(css(".rows:not(.stuck-open, .stuck-shut) .tag"))) else continue
         valve = position_of(town.network, name)
         var next = copy town
         next.network.places[valve].is_shut = not town.network.places[valve].is_shut

@@ -32,10 +32,10 @@
 .legend li::before { content: ""; width: 1.3rem; border-top: 4px solid var(--water); border-radius: 2px }
 .legend .isolated::before { border-color: var(--burst) }
 .legend .dry::before { border-top: 3px dashed var(--dry) }
-.legend :is(.close, .shut, .stuck, .stuck-shut)::before { width: 0.85rem; height: 0.85rem; border-radius: 50% }
+.legend :is(.close, .shut, .stuck-open, .stuck-shut)::before { width: 0.85rem; height: 0.85rem; border-radius: 50% }
 .legend .close::before { border: 0; background: var(--close) }
 .legend :is(.shut, .stuck-shut)::before { border: 0; background: linear-gradient(var(--night) 0 0) center / 60% 20% no-repeat var(--shut) }
-.legend .stuck::before { border: 2px solid var(--stuck) }
+.legend .stuck-open::before { border: 2px solid var(--stuck) }
 .legend .stuck-shut::before { margin-inline: 2px; background-color: var(--stuck); outline: 1px solid var(--stuck); outline-offset: 1px }
 
 .drawing { display: block; width: 100%; height: 100%; overflow: visible; user-select: none }
@@ -77,7 +77,7 @@
 .place[data-look=walked] { --ink: var(--burst) }
 .place[data-look=close] { --ink: var(--night); --paper: var(--close) }
 .place[data-look=shut] { --ink: var(--night); --paper: var(--shut) }
-.place[data-look=stuck] { --ink: var(--stuck); --paper: #3d1630 }
+.place[data-look=stuck_open] { --ink: var(--stuck); --paper: #3d1630 }
 .place[data-look=stuck_shut] { --ink: var(--night); --paper: var(--stuck) }
 
 .place :is(circle, path) { transition: fill 0.4s, stroke 0.4s }
@@ -85,7 +85,7 @@
 .place :is(.glyph, .joint) { fill: var(--ink) }
 .place .windows { fill: var(--paper) }
 .place .cross { stroke: var(--ink); stroke-width: 3 }
-.place .seized { fill: none; stroke: var(--stuck); stroke-width: 2 }
+.place .ring { fill: none; stroke: var(--stuck); stroke-width: 2 }
 .place .lake { fill: #1877b3; stroke: #7fd4fa; stroke-width: 2 }
 .place .waves { fill: none; stroke: var(--foam); stroke-width: 2 }
 .place .tower { fill: var(--foam) }
@@ -163,7 +163,7 @@ path.selected { stroke-width: 7 }
   .legend { gap: 0 0.4rem; padding: 0.25rem; font-size: 0.64rem }
   .legend li { gap: 0.15rem }
   .legend li::before { width: 0.6rem }
-  .legend :is(.close, .shut, .stuck, .stuck-shut)::before { width: 0.65rem; height: 0.65rem }
+  .legend :is(.close, .shut, .stuck-open, .stuck-shut)::before { width: 0.65rem; height: 0.65rem }
   .map .zoomable-buttons { scale: 0.75; transform-origin: bottom left }
 
   /* Until the map is zoomed in, it has fewer and larger words. */

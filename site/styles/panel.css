@@ -92,7 +92,7 @@
 .marks { display: grid; flex: none; gap: 0.25rem }
 .verb { min-width: 2.5rem; font-weight: 600 }
 .rows .is-shut .tag { background: var(--shut); box-shadow: inset 0 0 0 1px #7d93a5 }
-.rows:is(.stuck, .stuck-shut) .tag { background: var(--stuck) }
+.rows:is(.stuck-open, .stuck-shut) .tag { background: var(--stuck) }
 
 /* The walk. Its caption has a least height, so that Next stays under the pointer. */
 .walk {

@@ -74,7 +74,7 @@ view Legend() {
       <li class="dry">"Dry"</li>
       <li class="close">"Close"</li>
       <li class="shut">"Shut"</li>
-      <li class="stuck">"Stuck open"</li>
+      <li class="stuck-open">"Stuck open"</li>
       <li class="stuck-shut">"Stuck shut"</li>
     }
   </ul>

@@ -61,7 +61,7 @@ test "a click on a valve marks it, and not one that's fitted just beside it" {
   expect position(tab, "V24") == "translate(590 240)"
   tab.click("Isolate")
   click_at(tab, 590, 220)
-  expect drawn_as(tab, "stuck") == ["V6"] and closing_list(tab) == ["V9", "V10", "V24"]
+  expect drawn_as(tab, "stuck_open") == ["V6"] and closing_list(tab) == ["V9", "V10", "V24"]
 }
 
 test "a click on a pipe that passes close to a valve bursts the pipe, and marks nothing" {
@@ -71,7 +71,7 @@ test "a click on a pipe that passes close to a valve bursts the pipe, and marks 
     write_network(alderwick).replace("V13, J5", "V13, V24, J5") + "valve: V24, at 170 510\n",
   )
   click_at(tab, 240, 525)
-  expect drawn_as(tab, "stuck") == []
+  expect drawn_as(tab, "stuck_open") == []
   expect tab.is_visible("Burst on Mill Lane") and tab.is_visible("Between V24 and J5")
 }
 
@@ -92,7 +92,7 @@ test "of two valves side by side, the one that's pressed is marked once, or drag
   point_to(tab, 590, 220)
   tab.double_click(css(".map"))
   wait(1s)
-  expect drawn_as(tab, "stuck") == ["V6"] and tab.is_disabled("Zoom out")
+  expect drawn_as(tab, "stuck_open") == ["V6"] and tab.is_disabled("Zoom out")
 
   tab.click("Edit network")
   point_to(tab, 590, 220)
@@ -260,7 +260,7 @@ test "a click within a valve's margin marks it, and one just beyond goes to its 
   tab = open_sample()
   (x, y) = each((590, 240), (608, 220), (590, 243), (614, 220))
   click_at(tab, x, y)
-  expect drawn_as(tab, "stuck") == if (x, y) is (590, 240) | (608, 220) { ["V6"] } else { [] }
+  expect drawn_as(tab, "stuck_open") == if (x, y) is (590, 240) | (608, 220) { ["V6"] } else { [] }
   expect tab.texts(css(".burst-heading :is(h2, p)"))
     == if y == 243 {
       ["Burst on Church Street", "Between V6 and J3"]

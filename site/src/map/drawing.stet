@@ -142,7 +142,7 @@ fn note(place: Place, look: PlaceLook) -> Text {
     (:neighborhood(people), _) => people.with_commas()
     (_, :close) => "close"
     (_, :shut) => "shut"
-    (_, :stuck) => "stuck"
+    (_, :stuck_open) => "stuck"
     (_, :stuck_shut) => "stuck shut"
     else => ""
   }

@@ -17,7 +17,7 @@ pub type PipeLook =
   | adjoining
   | at_risk(Risk)
 
-pub type PlaceLook = supplied | dry | isolated | walked | close | shut | stuck | stuck_shut
+pub type PlaceLook = supplied | dry | isolated | walked | close | shut | stuck_open | stuck_shut
 
 // The word that the style sheet knows a look by.
 pub table look_name(look: PipeLook) -> Str {
@@ -47,7 +47,7 @@ spec fn shows_water(network: Network, closing: [Int], looks: [PlaceLook]) -> Boo
     and (every place, look in looks {
       is_stuck = network.places[place].kind == :valve(true)
       match look {
-        :stuck => is_stuck and not network.places[place].is_shut
+        :stuck_open => is_stuck and not network.places[place].is_shut
         :stuck_shut => is_stuck and network.places[place].is_shut
         :shut => not is_stuck and network.places[place].is_shut
         :close => not is_stuck and not network.places[place].is_shut and closing.has(place)
@@ -146,7 +146,7 @@ fn pipe_look(water: Reach, pipe: Pipe) -> PipeLook {
 
 table place_look(is_stuck: Bool, is_shut: Bool, is_to_close: Bool, has_water: Bool) -> PlaceLook {
   true | true | _    | _    => :stuck_shut
-  true | _    | _    | _    => :stuck
+  true | _    | _    | _    => :stuck_open
   _    | true | _    | _    => :shut
   _    | _    | true | _    => :close
   _    | _    | _    | true => :supplied

@@ -19,7 +19,7 @@ view Valve(size: F64, is_stuck: Bool, is_shut: Bool) {
   <circle class="disc" r={size}/>
   if is_shut {
     <path class="glyph" d="M-8 -2.5H8V2.5H-8Z"/>
-    if is_stuck { <circle class="seized" r={ring_radius}/> }
+    if is_stuck { <circle class="ring" r={ring_radius}/> }
   } else if is_stuck {
     <path class="cross" d="M-5 -5L5 5M5 -5L-5 5"/>
   } else {

@@ -80,7 +80,7 @@ test "a stuck valve can't be opened or shut until it's freed, which leaves it as
   switch = if is_shut { "Stuck shut" } else { "Stuck open" }
   tab.click(switch)
   expect tab.is_disabled("Shut now") and not tab.is_disabled("Normally shut")
-  expect drawn_as(tab, if is_shut { "stuck_shut" } else { "stuck" }) == ["V22"]
+  expect drawn_as(tab, if is_shut { "stuck_shut" } else { "stuck_open" }) == ["V22"]
   wait(1s)
   tab.click(switch)
   expect not tab.is_disabled("Shut now") and tab.is_checked("Shut now") == is_shut

@@ -38,7 +38,7 @@ test "the longest list of stuck valves is shown and copied in full, and so is th
   set_time_limit(120s)
   valves = List.filled_by(498, i => "S{i}")
   tab = open_on(Scenario { network: sketch("R-{valves.join("-")}-N"), burst: 498 })
-  expect tab.texts(css(".rows.stuck .tag")) == valves
+  expect tab.texts(css(".rows.stuck-open .tag")) == valves
   expect tab.texts(css(".route")) == ["R → {valves.join(" → ")} → burst"]
   expect order_lines(tab)[3] == "Stuck open: {valves[..497].join(", ")} and S497"
 }
@@ -97,7 +97,7 @@ test "no long list is cut off by the box that it's in" {
   network = sketch(List.filled_by(30, i => "R-V{i}-J-S{i}-N{i}").join(" "))
   tab = open_on(Scenario { network, burst: 1 })
   tab.resize(each(360, 1440), 740)
-  for list in [".closing", ".rows.stuck", ".rows.dry"] {
+  for list in [".closing", ".rows.stuck-open", ".rows.dry"] {
     rows = tab.bounding_boxes(css("{list} li"))
     expect rows.size == 30
     for holder in [list, "section:has(> {list})"] {

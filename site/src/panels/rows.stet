@@ -86,7 +86,7 @@ pub view ShutList(plan: Plan) {
 pub view StuckLists() {
   (open, shut) = (desk.network.stuck_open_valves(), desk.network.stuck_shut_valves())
 
-  <ValveList heading="Stuck open" kind="stuck" valves={open} aria-label="Valves stuck open"/>
+  <ValveList heading="Stuck open" kind="stuck-open" valves={open} aria-label="Valves stuck open"/>
   <ValveList heading="Stuck shut" kind="stuck-shut" valves={shut} aria-label="Valves stuck shut"/>
 }
 

@@ -135,7 +135,7 @@ test "the walk closes the valves of the closing list, each at its own step, and 
   in_thirty_towns((tab, town) => {
     tab.click("Walk out from the burst")
     shut = named(town.network, openable(town.network))
-    seized = named(town.network, stuck_shut(town.network))
+    wont_open = named(town.network, stuck_shut(town.network))
     var closed = List<Text>()
     loop {
       title = tab.texts(css(".walk h3")).join("")
@@ -144,7 +144,7 @@ test "the walk closes the valves of the closing list, each at its own step, and 
       expect drawn_as(tab, "shut") == shut
       is_at_shut = title.words().any(word => shut.has(word))
       expect title.ends_with(" is already shut") == is_at_shut
-      expect title.ends_with(" is stuck shut") == title.words().any(word => seized.has(word))
+      expect title.ends_with(" is stuck shut") == title.words().any(word => wont_open.has(word))
       expect not is_at_shut or tab.is_visible("It's stuck")
       if tab.is_visible("Finish") { break }
       tab.click("Next")

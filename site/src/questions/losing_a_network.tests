@@ -21,14 +21,14 @@ test "an invented town goes without asking, until a valve is marked in it" {
   choose(tab, "Open the sample town")
   expect town.ends_with("minster") and question(tab).contains(town)
   tab.click("Keep it")
-  expect title(tab) == town and drawn_as(tab, "stuck") == [valve]
+  expect title(tab) == town and drawn_as(tab, "stuck_open") == [valve]
 
   tab.reload()
   choose(tab, "Open the sample town")
   tab.click("Replace")
   expect title(tab) == "Alderwick"
   tab.click("Undo")
-  expect title(tab) == town and drawn_as(tab, "stuck") == [valve]
+  expect title(tab) == town and drawn_as(tab, "stuck_open") == [valve]
 }
 
 table History          | is_own_work: Bool {
@@ -108,9 +108,10 @@ test "a yes doesn't cover what another tab did while the question was open" {
   tab.click("Mark stuck: V6")
   replace_by(tab, each(Way.blank, Way.other_title))
   other.click("Mark stuck: V9")
-  expect becomes_true(2s, () => drawn_as(tab, "stuck") == ["V6", "V9"])
+  expect becomes_true(2s, () => drawn_as(tab, "stuck_open") == ["V6", "V9"])
   tab.click("Replace")
-  expect drawn_as(tab, "stuck") == ["V6", "V9"] and drawn_as(other, "stuck") == ["V6", "V9"]
+  expect drawn_as(tab, "stuck_open") == ["V6", "V9"]
+    and drawn_as(other, "stuck_open") == ["V6", "V9"]
   expect tab.is_visible("Another tab has just changed the network, so it wasn't replaced.")
 }
 

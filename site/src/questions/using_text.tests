@@ -15,13 +15,13 @@ with test_tabs
 test "a valve that another tab marks stuck while the text is open isn't freed without asking" {
   (tab, other) = (open_dialog(), open_tab("/"))
   other.click("Mark stuck: V6")
-  expect becomes_true(2s, () => drawn_as(tab, "stuck") == ["V6"])
+  expect becomes_true(2s, () => drawn_as(tab, "stuck_open") == ["V6"])
   tab.click("Use this network")
   tab.click("Keep editing")
-  expect drawn_as(tab, "stuck") == ["V6"] and drawn_as(other, "stuck") == ["V6"]
+  expect drawn_as(tab, "stuck_open") == ["V6"] and drawn_as(other, "stuck_open") == ["V6"]
   tab.click("Use this network")
   tab.click("Replace")
-  expect drawn_as(tab, "stuck") == [] and tab.count(css("dialog")) == 0
+  expect drawn_as(tab, "stuck_open") == [] and tab.count(css("dialog")) == 0
 }
 
 test "a file from before a valve stuck doesn't free it without asking" {
@@ -50,7 +50,7 @@ test "text asks first just when it would let the plan rely on a valve that's stu
   expect question(tab).contains("This text has no valves called {missing},") == (missing != "")
   if freed != "" or missing != "" {
     tab.click("Keep editing")
-    expect drawn_as(tab, "stuck") == ["V6", "V9"] and tab.value("Network text") == text
+    expect drawn_as(tab, "stuck_open") == ["V6", "V9"] and tab.value("Network text") == text
     tab.click("Use this network")
     tab.click("Replace")
   }
@@ -202,7 +202,7 @@ test "whichever streets are forgotten, just those lines are asked about" {
 test "one question has every reason to ask" {
   (tab, other) = (open_dialog(), open_tab("/"))
   other.press_in(css(".place[data-name=V1]"), "enter")
-  expect becomes_true(2s, () => drawn_as(tab, "stuck") == ["V1"])
+  expect becomes_true(2s, () => drawn_as(tab, "stuck_open") == ["V1"])
   tab.type("Network text", forgotten_street)
   tab.click("Use this network")
   for reason in [

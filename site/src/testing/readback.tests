@@ -17,8 +17,8 @@ import ./wording {
 }
 
 pub fn expect_page_shows(tab: BrowserTab, town: Scenario) {
-  expect tab.texts(css(".rows.stuck .tag")) == named(town.network, stuck_open(town.network))
-  expect drawn_as(tab, "stuck") == named(town.network, stuck_open(town.network))
+  expect tab.texts(css(".rows.stuck-open .tag")) == named(town.network, stuck_open(town.network))
+  expect drawn_as(tab, "stuck_open") == named(town.network, stuck_open(town.network))
   for (look, note, valves) in [
     ("shut", "shut", openable(town.network)),
     ("stuck_shut", "stuck shut", stuck_shut(town.network)),
@@ -28,7 +28,7 @@ pub fn expect_page_shows(tab: BrowserTab, town: Scenario) {
   }
 
   expect stuck_shut_list(tab) == named(town.network, stuck_shut(town.network))
-  expect tab.texts(css(".rows:is(.stuck, .stuck-shut) button"))
+  expect tab.texts(css(".rows:is(.stuck-open, .stuck-shut) button"))
     == places_of_kind(town.network, :valve(true)).map(_ => Text("Mark freed"))
   expect tab.texts(css(".unpiped")) == notes_on_unpiped(town.network)
   if town.burst is none {
