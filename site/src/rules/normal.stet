@@ -145,6 +145,8 @@ pub fn way_back(network: Network) -> WayBack? {
     proof none_is_cut_off(network, last)
     proof none_is_cut_off(network, last + way.held_open)
     prove way.relying.is_empty() or way.relying.has(way.relying[0])
+
+    // So nobody relies on a held valve, and none can be held.
     prove way.relying.is_empty()
   }
 

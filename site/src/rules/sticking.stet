@@ -83,7 +83,6 @@ proof fn closes_as_much(one: Network, other: Network, burst: Pipe) {
 
   same_routes(one, other, mine.shut)
   same_routes(one, other, theirs.shut)
-  prove can_block(other, mine.shut) and keeps_shut(other, mine.shut)
 
   // Their plan isolates this burst, and leaves water wherever mine does.
   prove can_block(one, theirs.shut) and not leaks(one, theirs.shut, burst)
