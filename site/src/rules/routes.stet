@@ -56,10 +56,10 @@ pub fn search(network: Network, shut: [Int], starts: [Int]) -> Reach {
   claim is_sound(network, shut, starts, result)
   claim is_finished(network, shut, starts, result)
 
-  neighbors = network.neighbors()
+  (neighbors, is_shut) = (network.neighbors(), flags_for(network, shut))
   var reach = Reach { routes: List.filled(network.places.size, List<Int>()) }
   var queue = List<Int>()
-  visit(network, shut, starts, [], starts, edit reach, edit queue)
+  visit(network, shut, is_shut, starts, [], starts, edit reach, edit queue)
 
   var done = 0
   while done < queue.size {
@@ -70,23 +70,44 @@ pub fn search(network: Network, shut: [Int], starts: [Int]) -> Reach {
 
     place = queue[done]
     route = copy reach.routes[place]
-    visit(network, shut, starts, route, neighbors[place], edit reach, edit queue)
+    visit(network, shut, is_shut, starts, route, neighbors[place], edit reach, edit queue)
     done += 1
   }
 
   reach
 }
 
+spec fn are_flags_for(network: Network, places: [Int], flags: [Bool]) -> Bool {
+  flags.size == network.places.size and (every place, flag in flags { flag == places.has(place) })
+}
+
+// For each place, whether it's one of these. A long closing list takes hundreds of searches, which
+// can't afford to look through a list at every step.
+fn flags_for(network: Network, places: [Int]) -> List<Bool> {
+  claim are_flags_for(network, places, result)
+
+  var flags = List.filled(network.places.size, false)
+  for done, place in places {
+    invariant are_flags_for(network, places[..done], flags)
+
+    if network.has_place(place) { flags[place] = true }
+  }
+
+  flags
+}
+
 // Carries a route on to each of the next places that's open and new, and queues those.
 fn visit(
   network: Network,
   shut: [Int],
+  is_shut: [Bool],
   starts: [Int],
   route: List<Int>,
   next_places: [Int],
   edit reach: Reach,
   edit queue: List<Int>,
 ) {
+  proved require are_flags_for(network, shut, is_shut)
   proved require is_sound(network, shut, starts, reach) and lists_all(queue, reach)
   proved require route.is_empty() or (is_open_route(network, shut, route) and starts.has(route[0]))
   proved require every next in next_places {
@@ -108,7 +129,7 @@ fn visit(
   }
 
   for next in next_places {
-    if reach.has(next) or shut.has(next) { continue }
+    if reach.has(next) or is_shut[next] { continue }
     reach.routes[next] = route + [next]
     queue.push(next)
   }

@@ -12,12 +12,14 @@ pub fn section_of(network: Network, pipe: Int) -> Section {
   inside = search(network, all_valves, [network.pipes[pipe].from, network.pipes[pipe].to])
 
   var pipes = List<Int>(), places = List<Int>(), valves = List<Int>()
+  var is_listed = List.filled(network.places.size, false)
   for position, laid in network.pipes {
     if position != pipe and not inside.has(laid.from) and not inside.has(laid.to) { continue }
     pipes.push(position)
     for end in [laid.from, laid.to] {
-      edit list = if inside.has(end) { places } else { valves }
-      if not list.has(end) { list.push(end) }
+      if is_listed[end] { continue }
+      is_listed[end] = true
+      if inside.has(end) { places.push(end) } else { valves.push(end) }
     }
   }
 
