@@ -1,6 +1,7 @@
 import test_tabs { css, open_tab, wait }
 import ./testing/operator {
-  choose, click_pipe, click_place, closing_list, drawn_as, dry_list, totals,
+  choose, click_pipe, click_place, closing_list, drawn_as, dry_list, mark, order_lines,
+  revision_note, shut_list, totals,
 }
 
 with test_tabs
@@ -15,6 +16,39 @@ test "the page opens on a burst, with its closing list and everyone who goes dry
   expect tab.texts(css(".rows.dry small")) == ["Beside the burst", "Farther along", "Farther along"]
   expect tab.texts(css(".rows.dry .number")) == ["3,200", "870", "560"]
   expect totals(tab) == ["3", "4,630"]
+}
+
+test "the example in README.md runs as shown" {
+  tab = open_tab("/")
+  if each(false, true) { choose(tab, "Open the sample town") }
+  tab.type("Report a burst", "mill lane v13 j5")
+  tab.press("enter")
+  expect closing_list(tab) == ["V13", "V17", "V19"] and totals(tab) == ["3", "0"]
+  mark(tab, "shut: V17")
+  expect shut_list(tab) == ["V17"]
+  mark(tab, "stuck: V13")
+  expect revision_note(tab)
+    == "V13 is stuck. Now close V5 and V9. That cuts off another 3,370 people."
+  expect order_lines(tab).join("\n") == """
+    Alderwick: burst on Mill Lane, V13 to J5
+
+    Valves to close: 3
+    [ ] V5, Mill Lane
+    [ ] V9, High Street
+    [ ] V19, Mill Lane
+    Already shut: V17
+    Stuck open: V13
+
+    Without water: 3,370 people
+    - Millbrook, 1,750 people
+    - Westfield, 980 people
+    - Orchard End, 640 people
+    """
+
+  for valve in ["V5", "V9", "V19"] { mark(tab, "shut: {valve}") }
+  expect tab.is_visible("The burst is isolated.")
+  tab.click("Mark repaired")
+  expect tab.texts(css(".normal .tag")) == ["V5", "V9", "V17", "V19"]
 }
 
 test "a stuck valve widens the boundary, and freeing it narrows it again" {
